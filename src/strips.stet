@@ -1,0 +1,72 @@
+// The layout that the vector code works on.
+//
+// A grid is cut into strips of 32 lanes. Along time, a lane is a channel and a position is a time.
+// Along frequency, it's the other way around. So one piece of code can serve both directions.
+
+pub const width = 32
+
+pub data Shape { lanes: Size, positions: Size }
+
+pub fn Shape.strips(self) -> Size { @lanes.ceil_div(width) }
+
+// Strips are padded to whole tiles of 32 positions, so that they transpose a tile at a time.
+pub fn Shape.stride(self) -> Size { @positions.round_up(width) }
+
+pub fn Shape.size(self) -> Size { @strips() * @stride() }
+
+pub fn Shape.transposed(self) -> Shape { Shape { lanes: @positions, positions: @lanes } }
+
+// A set of cells, as one word for each position of each strip, with a bit for each lane.
+pub data Cells { shape: Shape, words: List<u32> }
+
+pub inline fn has_lane(word: u32, lane: Int) -> Bool { ((word >> lane) & 1) != 0 }
+
+pub fn Cells.empty(shape: Shape) -> Cells { Cells { shape, words: List.filled(shape.size(), 0) } }
+
+// Returns a strip's words, without its padding.
+pub fn Cells.strip(self, strip: Size) -> edit [u32] {
+  @words.chunk(strip, @shape.stride())[..@shape.positions]
+}
+
+pub fn Cells.transposed(self) -> Cells {
+  var turned = Cells.empty(@shape.transposed())
+  turned.words.parallel_chunks(turned.shape.stride(), (start, edit strip) => {
+    position = start / strip.size * width
+    for from in 0..@shape.strips() {
+      at = from * @shape.stride() + position
+      transpose_bits(@words[at..at + width], edit strip.chunk(from, width))
+    }
+  })
+
+  turned
+}
+
+// Transposes a square of 32 by 32 bits, by swapping the corners of smaller and smaller squares.
+simd fn transpose_bits(from: [u32], edit to: [u32]) {
+  require from.size == width, to.size == width
+
+  var words = [u32(0); width]
+  for k in 0..width { words[k] = from[k] }
+  words = swap_corners(words, 16, 0x0000_ffff)
+  words = swap_corners(words, 8, 0x00ff_00ff)
+  words = swap_corners(words, 4, 0x0f0f_0f0f)
+  words = swap_corners(words, 2, 0x3333_3333)
+  words = swap_corners(words, 1, 0x5555_5555)
+  for k in 0..width { to[k] = words[k] }
+}
+
+inline fn swap_corners(words: [u32; width], side: Int, low: u32) -> [u32; width] {
+  require 1 <= side <= 16
+
+  var swapped = [u32(0); width]
+  for k in 0..width {
+    other = words[k ^ side]
+    swapped[k] = if (k & side) == 0 {
+      (words[k] & low) | ((other & low) <<% side)
+    } else {
+      (words[k] & ~low) | ((other >> side) & low)
+    }
+  }
+
+  swapped
+}
