@@ -1,6 +1,6 @@
 // Lets tests work with strips a cell at a time.
 
-import ./strips { Cells, Shape }
+import ./strips { Cells, Scores, Shape }
 
 pub fn cells_where(shape: Shape, is_in: fn(Int, Int) -> Bool) -> Cells {
   var cells = Cells.empty(shape)
@@ -11,4 +11,25 @@ pub fn cells_where(shape: Shape, is_in: fn(Int, Int) -> Bool) -> Cells {
   }
 
   cells
+}
+
+pub fn scores_by(shape: Shape, score: fn(Int, Int) -> Int) -> Scores {
+  var scores = Scores.zeros(shape)
+  for lane in 0..shape.lanes {
+    for position in 0..shape.positions {
+      scores.strip(lane / 32)[position][lane % 32] = i16(score(lane, position))
+    }
+  }
+
+  scores
+}
+
+// Returns the positions that a set has in one lane.
+pub fn positions_in(cells: Cells, lane: Int) -> List<Int> {
+  var positions = List<Int>()
+  for position, word in cells.strip(lane / 32) {
+    if ((word >> (lane % 32)) & 1) == 1 { positions.push(position) }
+  }
+
+  positions
 }

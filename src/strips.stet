@@ -70,3 +70,25 @@ inline fn swap_corners(words: [u32; width], side: Int, low: u32) -> [u32; width]
 
   swapped
 }
+
+pub fn Cells.add(edit self, other: Cells) { add_words(edit @words, other.words) }
+
+simd fn add_words(edit words: [u32], others: [u32]) {
+  require words.size == others.size
+
+  for at in 0..words.size { words[at] |= others[at] }
+}
+
+// How far each cell stands above its background, as one row for each position of each strip. They
+// are integers, so a running sum is exactly what adding up its window would give.
+pub type Row = [i16; width]
+pub data Scores { shape: Shape, rows: List<Row> }
+
+pub fn Scores.zeros(shape: Shape) -> Scores {
+  Scores { shape, rows: List.filled(shape.size(), [0; width]) }
+}
+
+// Returns a strip's rows, without its padding.
+pub fn Scores.strip(self, strip: Size) -> edit [Row] {
+  @rows.chunk(strip, @shape.stride())[..@shape.positions]
+}

@@ -1,0 +1,58 @@
+import random
+import ./helpers { cells_where, positions_in, scores_by }
+import ./plain
+import ./strips { Shape }
+
+// Slides a window along one lane, and returns the positions that it flags.
+fn found_in(line: [Int], flagged: [Int], length: Length, threshold: Int) -> List<Int> {
+  shape = Shape { lanes: 1, positions: line.size }
+  scores = scores_by(shape, (_, at) => line[at])
+  found =
+    slide(scores, cells_where(shape, (_, at) => flagged.has(at)), Window { length, threshold })
+  positions_in(found, 0)
+}
+
+test "a window is flagged only if it's over its limit" {
+  expect found_in([0, 100, 100, 0], [], 2, 100) == []
+  expect found_in([0, 100, 101, 0], [], 2, 100) == [1, 2]
+  expect found_in([201, 0, 0, 0, 201], [], 2, 100) == [0, 1, 3, 4]
+}
+
+test "a window that doesn't fit flags nothing" {
+  expect found_in([900, 900, 900], [], 4, 100) == []
+}
+
+test "a flagged spike doesn't inflate a window" {
+  expect found_in([0, 8193, 0, 0], [], 4, 100) == [0, 1, 2, 3]
+  expect found_in([0, 8193, 0, 0], [1], 4, 100) == []
+}
+
+test "a flagged cell takes half a threshold off the limit" {
+  expect found_in([0, 0, 0, 250], [0, 1, 2], 4, 100) == []
+  expect found_in([0, 0, 0, 251], [0, 1, 2], 4, 100) == [3]
+}
+
+test "the longest window holds the largest and smallest sums" {
+  length = 131_072
+  expect found_in(List.filled(length, 8193), [], length, 8192).size == length
+  expect found_in(List.filled(length, -8192), [], length, 0) == []
+}
+
+type Side = Int where 1 <= it <= 70
+
+test "it flags what the plain version does" (lanes: Side, positions: Side, seed: u32) {
+  var rng = random.new(seed)
+  length = 1 << rng.below(7)
+  threshold = rng.below(8192 / length)
+  flagged_share = rng.float()
+  lines = List.filled_by(lanes, _ => List<Int?>.filled_by(positions, _ => {
+    if rng.chance(flagged_share) { none } else { rng.between(-8192, 8193) }
+  }))
+
+  shape = Shape { lanes, positions }
+  scores = scores_by(shape, (lane, at) => lines[lane][at] else 8193)
+  flagged = cells_where(shape, (lane, at) => lines[lane][at] is none)
+  expected = lines.map(line => plain.runs(line, length, threshold))
+  found = slide(scores, flagged, Window { length, threshold })
+  expect found == cells_where(shape, (lane, at) => expected[lane][at])
+}
