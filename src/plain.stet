@@ -18,3 +18,15 @@ pub fn runs(line: [Int?], length: Int, threshold: Int) -> List<Bool> {
 
   found
 }
+
+// Returns the median of the values that are finite, or NaN if none is.
+pub fn median(values: [F32]) -> F32 {
+  sorted = values.filter(value => value.is_finite()).sorted_by(value => value)
+  if sorted.is_empty() { return F32.nan() }
+  middle = sorted.size / 2
+  if sorted.size % 2 == 1 {
+    sorted[middle]
+  } else {
+    0.5 * sorted[middle - 1] + 0.5 * sorted[middle]
+  }
+}
