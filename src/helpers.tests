@@ -33,3 +33,11 @@ pub fn positions_in(cells: Cells, lane: Int) -> List<Int> {
 
   positions
 }
+
+// Whether two lists have equal numbers, with NaN in the same places.
+pub fn are_same(a: [F32], b: [F32]) -> Bool {
+  a.size == b.size
+    and List
+      .filled_by(a.size, at => { a[at] == b[at] or (a[at].is_nan() and b[at].is_nan()) })
+      .all(is_same => is_same)
+}
