@@ -79,3 +79,72 @@ pub fn smooth(levels: [F32], protected: [Bool], reach: Int) -> List<F32> {
     median(estimates)
   })
 }
+
+// A table has a list of channels for each time, or for each block of times.
+pub type Table = List<List<F32>>
+
+// Returns the usable readings, with NaN for the rest.
+pub fn readings(power: [F32], known_bad: [Bool], channels: Int) -> Table {
+  List.filled_by(power.size / channels, time => List.filled_by(channels, channel => {
+    at = time * channels + channel
+    if known_bad[at] or not power[at].is_finite() { F32.nan() } else { power[at] }
+  }))
+}
+
+// Returns the times that are in each block.
+fn blocks_of(times: Int, block_times: Int) -> List<List<Int>> {
+  count = times.ceil_div(block_times)
+  List.filled_by(count, block => {
+    start = block * times / count
+    List.filled_by((block + 1) * times / count - start, step => start + step)
+  })
+}
+
+fn center(block: [Int]) -> F64 { F64(block[0] + block[block.size - 1]) / 2.0 }
+
+// Returns one channel's level at the center of each block.
+fn levels_of(cells: Table, channel: Int, blocks: [List<Int>]) -> List<F32> {
+  medians = blocks.map(block => median(block.map(time => cells[time][channel])))
+  offsets = blocks.map(block => {
+    usable = block.filter(time => cells[time][channel].is_finite())
+    var sum = F32(0)
+    for time in usable { sum += F32(F64(time) - center(block)) }
+    sum / F32(usable.size)
+  })
+
+  List.filled_by(blocks.size, block => {
+    from = if block > 0 and medians[block - 1].is_finite() { block - 1 } else { block }
+    to = if block + 1 < blocks.size and medians[block + 1].is_finite() { block + 1 } else { block }
+    elapsed = F32(center(blocks[to]) - center(blocks[from])) + (offsets[to] - offsets[from])
+    drift = (medians[to] - medians[from]) / elapsed
+    if drift.is_finite() { medians[block] - drift * offsets[block] } else { medians[block] }
+  })
+}
+
+pub fn background(cells: Table, protected: [Bool], block_times: Int, reach: Int) -> Table {
+  blocks = blocks_of(cells.size, block_times)
+  by_channel = List.filled_by(protected.size, channel => levels_of(cells, channel, blocks))
+  levels = List.filled_by(blocks.size, block => {
+    smooth(by_channel.map(channel => channel[block]), protected, reach)
+  })
+
+  var rows: Table = []
+  for block, times in blocks {
+    for time in times {
+      offset = F32(F64(time) - center(times))
+      near_then_far = if offset < 0.0 { [block - 1, block + 1] } else { [block + 1, block - 1] }
+      rows.push(List.filled_by(protected.size, channel => {
+        level = levels[block][channel]
+        for other in near_then_far {
+          if other < 0 or other >= blocks.size { continue }
+          slope = (levels[other][channel] - level) / F32(center(blocks[other]) - center(times))
+          if slope.is_finite() { return level + slope * offset }
+        }
+
+        level
+      }))
+    }
+  }
+
+  rows
+}

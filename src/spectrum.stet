@@ -3,7 +3,12 @@
 import ./median { Lanes, missing }
 import ./strips { width }
 
-pub inline fn load(values: [F32], at: Int) -> Lanes {
+pub fn in_strips(values: [F32]) -> List<Lanes> {
+  padded = pad(values, values.size, 0, missing)
+  List.filled_by(padded.size / width, strip => load(padded, strip * width))
+}
+
+inline fn load(values: [F32], at: Int) -> Lanes {
   require 0 <= at <= values.size - width
 
   var lanes = [missing; width]
