@@ -148,3 +148,22 @@ pub fn background(cells: Table, protected: [Bool], block_times: Int, reach: Int)
 
   rows
 }
+
+pub fn noise(
+  cells: Table,
+  base: Table,
+  protected: [Bool],
+  block_times: Int,
+  reach: Int,
+) -> List<F32> {
+  blocks = blocks_of(cells.size, block_times)
+  distances = List.filled_by(protected.size, channel => {
+    median(blocks.map(block => median(block.map(time => {
+      distance = (cells[time][channel] - base[time][channel]).abs()
+      least = base[time][channel].abs() / 1_048_576.0
+      if distance < least { least } else { distance }
+    }))))
+  })
+
+  running_median(distances, protected, reach).map(distance => 1.4826 * distance)
+}
