@@ -167,3 +167,12 @@ pub fn noise(
 
   running_median(distances, protected, reach).map(distance => 1.4826 * distance)
 }
+
+// Returns a usable reading's excess in 8192ths of the threshold for one cell, rounded toward 0.
+pub fn score(reading: F32, base: F32, sigma: F32, threshold: F32) -> Int? {
+  if reading.is_nan() { return none }
+  unit = sigma * (threshold / 8192.0)
+  excess = (reading - base)
+    / if unit > F32.smallest_normal() { unit } else { F32.smallest_normal() }
+  if excess.is_nan() { 8193 } else { excess.to_int_clamped(-8192, 8193) }
+}

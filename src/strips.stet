@@ -42,7 +42,7 @@ pub fn Cells.transposed(self) -> Cells {
 }
 
 // Transposes a square of 32 by 32 bits, by swapping the corners of smaller and smaller squares.
-simd fn transpose_bits(from: [u32], edit to: [u32]) {
+pub simd fn transpose_bits(from: [u32], edit to: [u32]) {
   require from.size == width, to.size == width
 
   var words = [u32(0); width]
@@ -91,4 +91,26 @@ pub fn Scores.zeros(shape: Shape) -> Scores {
 // Returns a strip's rows, without its padding.
 pub fn Scores.strip(self, strip: Size) -> edit [Row] {
   @rows.chunk(strip, @shape.stride())[..@shape.positions]
+}
+
+pub fn Scores.transposed(self) -> Scores {
+  var turned = Scores.zeros(@shape.transposed())
+  turned.rows.parallel_chunks(turned.shape.stride(), (start, edit strip) => {
+    position = start / strip.size * width
+    for from in 0..@shape.strips() {
+      at = from * @shape.stride() + position
+      transpose_rows(@rows[at..at + width], edit strip.chunk(from, width))
+    }
+  })
+
+  turned
+}
+
+// The compiler turns these loops into shuffles.
+pub simd fn transpose_rows(from: [Row], edit to: [Row]) {
+  require from.size == width, to.size == width
+
+  for row in 0..width {
+    for k in 0..width { to[row][k] = from[k][row] }
+  }
 }
