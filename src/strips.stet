@@ -71,6 +71,16 @@ inline fn swap_corners(words: [u32; width], side: Int, low: u32) -> [u32; width]
   swapped
 }
 
+// Adds every lane of the chosen positions, including the lanes that are only padding.
+pub fn Cells.fill_positions(edit self, chosen: [Bool]) {
+  for strip in 0..@shape.strips() {
+    edit words = @strip(strip)
+    for at in 0..words.size {
+      words[at] |= if chosen[at] { u32.max_value() } else { 0 }
+    }
+  }
+}
+
 pub fn Cells.add(edit self, other: Cells) { add_words(edit @words, other.words) }
 
 simd fn add_words(edit words: [u32], others: [u32]) {
