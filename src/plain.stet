@@ -1,18 +1,24 @@
 // The plain version: a cell at a time, with no vectors, threads or running sums. It says what the
 // answer is, and only tests, claims and the benchmark use it. It must share no code with the rest.
 
-// Returns the cells of a line that one length of window flags. A cell that's flagged already has
-// no score.
-pub fn runs(line: [Int?], length: Int, threshold: Int) -> List<Bool> {
+// How a window sees a cell. `in_run` means that a shorter window flagged it, in the same direction.
+pub type Cell = open(Int) | in_run | flagged
+
+// Returns the cells of a line that one length of window flags.
+pub fn runs(line: [Cell], length: Int, threshold: Int) -> List<Bool> {
   var found = List.filled(line.size, false)
   for start in 0..line.size - length + 1 {
     var sum = 0, limit = threshold * length
     for cell in line[start..start + length] {
-      if cell is some(score) { sum += score } else { limit -= threshold / 2 }
+      match cell {
+        :open(score) => sum += score
+        :in_run => limit -= threshold
+        :flagged => limit -= threshold / 2
+      }
     }
 
     if sum > limit {
-      for at in start..start + length { found[at] = line[at] is not none }
+      for at in start..start + length { found[at] = line[at] is :open(_) }
     }
   }
 

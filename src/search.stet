@@ -23,8 +23,9 @@ pub fn ladder(longest: Length, falloff: F64) -> List<Window> {
 pub fn run(scored: Scored, protected: [Bool], steps: [Window]) -> Found {
   time_scores = scored.scores.transposed()
   unusable = scored.unusable.transposed()
-  blips = windows.slide(time_scores, unusable, Window { length: 1, threshold: full_scale })
-  var time_runs = Cells.empty(unusable.shape), frequency_runs = Cells.empty(unusable.shape)
+  var time_runs = Cells.empty(unusable.shape), frequency_runs = Cells.empty(scored.scores.shape)
+  blips =
+    windows.slide(time_scores, unusable, time_runs, Window { length: 1, threshold: full_scale })
 
   var flagged = copy unusable
   flagged.add(blips)
@@ -34,17 +35,16 @@ pub fn run(scored: Scored, protected: [Bool], steps: [Window]) -> Found {
   hidden.fill_positions(protected)
 
   for window in steps {
-    along_time = windows.slide(time_scores, flagged, window)
+    along_time = windows.slide(time_scores, flagged, time_runs, window)
     time_runs.add(along_time)
     flagged.add(along_time)
     hidden.add(along_time.transposed())
 
-    along_frequency = windows.slide(scored.scores, hidden, window)
+    along_frequency = windows.slide(scored.scores, hidden, frequency_runs, window)
+    frequency_runs.add(along_frequency)
     hidden.add(along_frequency)
-    turned = along_frequency.transposed()
-    frequency_runs.add(turned)
-    flagged.add(turned)
+    flagged.add(along_frequency.transposed())
   }
 
-  Found { unusable, blips, time_runs, frequency_runs }
+  Found { unusable, blips, time_runs, frequency_runs: frequency_runs.transposed() }
 }

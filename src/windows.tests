@@ -4,12 +4,12 @@ import ./plain
 import ./strips { Shape }
 
 // Slides a window along one lane, and returns the positions that it flags.
-fn found_in(line: [Int], flagged: [Int], length: Length, threshold: Int) -> List<Int> {
+fn found_in(line: [Int], bad: [Int], length: Length, threshold: Int, run: [Int] = []) -> List<Int> {
   shape = Shape { lanes: 1, positions: line.size }
   scores = scores_by(shape, (_, at) => line[at])
-  found =
-    slide(scores, cells_where(shape, (_, at) => flagged.has(at)), Window { length, threshold })
-  positions_in(found, 0)
+  flagged = cells_where(shape, (_, at) => bad.has(at) or run.has(at))
+  runs = cells_where(shape, (_, at) => run.has(at))
+  positions_in(slide(scores, flagged, runs, Window { length, threshold }), 0)
 }
 
 test "a window is flagged only if it's over its limit" {
@@ -32,6 +32,11 @@ test "a flagged cell takes half a threshold off the limit" {
   expect found_in([0, 0, 0, 251], [0, 1, 2], 4, 100) == [3]
 }
 
+test "a run is carried on by cells whose own mean is over the threshold" {
+  expect found_in([8000, 8000, 100, 100], [], 4, 100, run: [0, 1]) == []
+  expect found_in([8000, 8000, 100, 101], [], 4, 100, run: [0, 1]) == [2, 3]
+}
+
 test "the longest window holds the largest and smallest sums" {
   length = 131_072
   expect found_in(List.filled(length, 8193), [], length, 8192).size == length
@@ -45,14 +50,17 @@ test "it flags what the plain version does" (lanes: Side, positions: Side, seed:
   length = 1 << rng.below(7)
   threshold = rng.below(8192 / length)
   flagged_share = rng.float()
-  lines = List.filled_by(lanes, _ => List<Int?>.filled_by(positions, _ => {
-    if rng.chance(flagged_share) { none } else { rng.between(-8192, 8193) }
+  lines = List.filled_by(lanes, _ => List<plain.Cell>.filled_by(positions, _ => {
+    if not rng.chance(flagged_share) { return :open(rng.between(-8192, 8193)) }
+    if rng.chance(0.5) { :in_run } else { :flagged }
   }))
 
   shape = Shape { lanes, positions }
-  scores = scores_by(shape, (lane, at) => lines[lane][at] else 8193)
-  flagged = cells_where(shape, (lane, at) => lines[lane][at] is none)
+  scores =
+    scores_by(shape, (lane, at) => if lines[lane][at] is :open(score) { score } else { 8193 })
+  flagged = cells_where(shape, (lane, at) => lines[lane][at] is not :open(_))
+  runs = cells_where(shape, (lane, at) => lines[lane][at] is :in_run)
   expected = lines.map(line => plain.runs(line, length, threshold))
-  found = slide(scores, flagged, Window { length, threshold })
+  found = slide(scores, flagged, runs, Window { length, threshold })
   expect found == cells_where(shape, (lane, at) => expected[lane][at])
 }
