@@ -1,8 +1,73 @@
 // The plain version: a cell at a time, with no vectors, threads or running sums. It says what the
 // answer is, and only tests, claims and the benchmark use it. It must share no code with the rest.
 
+import ./report { Reason }
+import ./settings { Settings }
+
+// Returns each cell's reason, in the readings' order, for input that `flag` accepts.
+pub fn reasons(
+  power: [F32],
+  channels: Int,
+  known_bad: [Bool]?,
+  lines: [Int],
+  settings: Settings,
+) -> List<Reason> {
+  times = power.size / channels
+  incoming = List.filled_by(power.size, at => known_bad is some(flags) and flags[at])
+  protected = List.filled_by(channels, channel => lines.has(channel))
+  cells = readings(power, incoming, channels)
+  base = background(cells, protected, settings.block_times, settings.channel_reach)
+  sigmas = noise(cells, base, protected, settings.block_times, settings.channel_reach)
+  scores = List.filled_by(power.size, at => {
+    (time, channel) = (at / channels, at % channels)
+    score(cells[time][channel], base[time][channel], sigmas[channel], settings.threshold)
+  })
+
+  var found = List<Reason>.filled_by(power.size, at => {
+    if incoming[at] { return :known_bad }
+    excess = scores[at] else return :not_finite
+    if excess > 8192 { :blip } else { :clean }
+  })
+
+  var length = 2, exact_threshold = 8192.0 / settings.falloff
+  while length <= settings.longest_window {
+    threshold = exact_threshold.to_int() else panic("it's below 8192")
+    for channel in 0..channels {
+      line = List.filled_by(times, time => {
+        at = time * channels + channel
+        seen(scores[at], found[at], :time_run)
+      })
+
+      for time, is_hit in runs(line, length, threshold) {
+        if is_hit { found[time * channels + channel] = :time_run }
+      }
+    }
+
+    for time in 0..times {
+      line = List.filled_by(channels, channel => {
+        at = time * channels + channel
+        if protected[channel] { Cell.flagged } else { seen(scores[at], found[at], :frequency_run) }
+      })
+
+      for channel, is_hit in runs(line, length, threshold) {
+        if is_hit { found[time * channels + channel] = :frequency_run }
+      }
+    }
+
+    length *= 2
+    exact_threshold /= settings.falloff
+  }
+
+  found
+}
+
 // How a window sees a cell. `in_run` means that a shorter window flagged it, in the same direction.
 pub type Cell = open(Int) | in_run | flagged
+
+fn seen(excess: Int?, reason: Reason, direction: Reason) -> Cell {
+  if reason == :clean and excess is some(value) { return :open(value) }
+  if reason == direction { :in_run } else { :flagged }
+}
 
 // Returns the cells of a line that one length of window flags.
 pub fn runs(line: [Cell], length: Int, threshold: Int) -> List<Bool> {

@@ -1,0 +1,42 @@
+import random
+
+// Returns a level of 100 with noise of 1, plus whatever `extra` adds at each time and channel.
+fn sky(times: Int, channels: Int, extra: fn(Int, Int) -> F64) -> List<F32> {
+  var rng = random.new(2027)
+  List.filled_by(
+    times * channels,
+    at => F32(100.0 + rng.normal() + extra(at / channels, at % channels)),
+  )
+}
+
+test "input that doesn't fit together is refused" {
+  power = sky(2, 3, (_, _) => 0.0)
+  expect flag([], 3) fails :no_readings
+  expect flag(power, each(-3, 0, 4, 7)) fails :uneven_rows
+  incoming = List.filled(each(0, 5, 7), false)
+  expect flag(power, 3, known_bad: incoming) fails :wrong_flag_count
+  expect flag(power, 3, protected: [0, 3]) fails :no_such_channel(3)
+  expect flag(power, 3, protected: [-1]) fails :no_such_channel(-1)
+}
+
+test "each kind of flag has its reason, and counts as a loss" {
+  var power = sky(64, 70, (time, channel) => {
+    if channel == 50 { 1.7 } else if time == 40 { 1.7 } else { 0.0 }
+  })
+
+  var known_bad = List.filled(power.size, false)
+  power[5 * 70 + 9] = 1e6
+  power[6 * 70 + 9] = F32.nan()
+  power[7 * 70 + 9] = F32.infinity()
+  known_bad[7 * 70 + 9] = true
+
+  flags = flag(power, 70, known_bad: known_bad)
+  expect flags.reason(4, 9) == :clean
+  expect flags.reason(5, 9) == :blip
+  expect flags.reason(6, 9) == :not_finite
+  expect flags.reason(7, 9) == :known_bad
+  expect flags.reason(20, 50) == :time_run
+  expect flags.reason(40, 9) == :frequency_run
+  expect flags.lost[9] == 4 and flags.loss(9) == 0.0625
+  expect flags.mask == flags.reasons.map(reason => reason != :clean)
+}

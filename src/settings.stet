@@ -1,0 +1,20 @@
+import ./windows { Length }
+
+// The defaults suit averaged readings, whose noise is close to Gaussian.
+pub data Settings {
+  // A single reading is flagged if it's this many standard deviations above the background.
+  threshold: F32 where it > 0.0 and it.is_finite() = 6.0,
+
+  // Each doubling of a window divides its threshold by this. Above the square root of 2, noise
+  // trips long windows more often than short ones.
+  falloff: F64 where it > 1.0 and it.is_finite() = 1.4,
+
+  // The longest window, in cells. It's a power of two.
+  longest_window: Length = 128,
+
+  // The background takes one level from each block of at most this many times, and smooths it over
+  // this many channels on each side. Interference that fills over half of a block and is wider than
+  // the reach passes for background. Larger values catch more of that, but follow curves less well.
+  block_times: Size where it > 0 = 64,
+  channel_reach: Size = 31,
+}
