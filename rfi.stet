@@ -68,5 +68,5 @@ fn detect(grid: Grid, protected: [Bool], settings: Settings) -> search.Found {
   pieces = background.fit(grid, protected, settings.block_times, settings.channel_reach)
   sigmas = noise.estimate(grid, pieces, protected, settings.channel_reach)
   scored = scoring.score(grid, pieces, sigmas, settings.threshold)
-  search.run(scored, protected, search.ladder(settings.longest_window, settings.falloff))
+  search.run(scored, protected, settings)
 }

@@ -40,3 +40,32 @@ test "each kind of flag has its reason, and counts as a loss" {
   expect flags.lost[9] == 4 and flags.loss(9) == 0.0625
   expect flags.mask == flags.reasons.map(reason => reason != :clean)
 }
+
+// Returns the cells of a quiet grid of 40 by 40 that are joined, given its blips.
+fn joined_by(
+  blips: [(Int, Int)],
+  bad: [(Int, Int)] = [],
+  protected: [Int] = [],
+) -> List<(Int, Int)> {
+  cells = List.filled_by(1600, at => (at / 40, at % 40))
+  power = cells.map(cell => if blips.has(cell) { F32(900) } else { F32(100) })
+  flags = flag(power, 40, cells.map(cell => bad.has(cell)), protected)
+  cells.filter(((time, channel)) => flags.reason(time, channel) == :joined)
+}
+
+test "nearby flags are joined, along time and along frequency" {
+  expect joined_by([(30, 5), (34, 5), (39, 5)]) == [(31, 5), (32, 5), (33, 5)]
+  expect joined_by([(5, 30), (5, 33), (5, 37)]) == [(5, 31), (5, 32)]
+  expect joined_by([(5, 5), (7, 6)]) == []
+}
+
+test "incoming flags aren't joined, and keep their reason inside a gap" {
+  expect joined_by([(9, 5)], bad: [(5, 5), (7, 5), (9, 7)]) == []
+  expect joined_by([(5, 5), (8, 5)], bad: [(6, 5)]) == [(7, 5)]
+}
+
+test "a protected channel is joined only along time" {
+  expect joined_by([(5, 20), (7, 20)], protected: [20]) == [(6, 20)]
+  expect joined_by([(5, 19), (5, 21)], protected: [20]) == []
+  expect joined_by([(5, 20), (5, 22)], protected: [20]) == []
+}

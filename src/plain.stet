@@ -58,6 +58,35 @@ pub fn reasons(
     exact_threshold /= settings.falloff
   }
 
+  is_anchor = found.map(reason => reason is :blip | :time_run | :frequency_run)
+  for channel in 0..channels {
+    line = List.filled_by(times, time => is_anchor[time * channels + channel])
+    for time, is_gap in gaps(line, settings.join_times) {
+      at = time * channels + channel
+      if is_gap and found[at] == :clean { found[at] = :joined }
+    }
+  }
+
+  for time in 0..times {
+    line = List.filled_by(channels, c => is_anchor[time * channels + c] and not protected[c])
+    for channel, is_gap in gaps(line, settings.join_channels) {
+      at = time * channels + channel
+      if is_gap and found[at] == :clean and not protected[channel] { found[at] = :joined }
+    }
+  }
+
+  found
+}
+
+// Returns the cells of a line that are in a gap of at most `longest` between two anchors.
+pub fn gaps(anchors: [Bool], longest: Int) -> List<Bool> {
+  var found = List.filled(anchors.size, false), last: Int? = none
+  for at, is_anchor in anchors {
+    if not is_anchor { continue }
+    if last is some(before) and at - before - 1 <= longest { found[before + 1..at].fill(true) }
+    last = at
+  }
+
   found
 }
 

@@ -12,6 +12,7 @@ pub type Reason =
   | blip           // It's over the threshold by itself.
   | time_run       // It's in a window along time that's over its limit.
   | frequency_run  // It's in such a window along frequency.
+  | joined         // It's in a short gap between two of those last three.
 
 // The mask and the reasons are in the readings' order. `lost` counts each channel's flagged cells,
 // including the ones that came in flagged.
@@ -44,6 +45,7 @@ pub fn assemble(found: Found, known_bad: [Bool], times: Size, channels: Size) ->
     paint(found.blips, time, :blip, edit row)
     paint(found.time_runs, time, :time_run, edit row)
     paint(found.frequency_runs, time, :frequency_run, edit row)
+    paint(found.joined, time, :joined, edit row)
     finish(known_bad.chunk(time, channels), edit row, edit mask.chunk(time, channels))
   })
 

@@ -1,12 +1,20 @@
 // Runs the windows, shortest first, along time and then frequency. Each pass leaves out all that
 // the passes before it flagged, in either direction.
 
+import ./joining
 import ./scoring { Scored }
+import ./settings { Settings }
 import ./strips { Cells }
 import ./windows { Length, Window, full_scale }
 
 // These are laid out along time, and no cell is in two of them.
-pub data Found { unusable: Cells, blips: Cells, time_runs: Cells, frequency_runs: Cells }
+pub data Found {
+  unusable: Cells,
+  blips: Cells,
+  time_runs: Cells,
+  frequency_runs: Cells,
+  joined: Cells,
+}
 
 // Returns the windows of 2, 4, 8 cells and so on. Each doubling divides the threshold by `falloff`.
 pub fn ladder(longest: Length, falloff: F64) -> List<Window> {
@@ -20,7 +28,7 @@ pub fn ladder(longest: Length, falloff: F64) -> List<Window> {
   steps
 }
 
-pub fn run(scored: Scored, protected: [Bool], steps: [Window]) -> Found {
+pub fn run(scored: Scored, protected: [Bool], settings: Settings) -> Found {
   time_scores = scored.scores.transposed()
   unusable = scored.unusable.transposed()
   var time_runs = Cells.empty(unusable.shape), frequency_runs = Cells.empty(scored.scores.shape)
@@ -31,10 +39,11 @@ pub fn run(scored: Scored, protected: [Bool], steps: [Window]) -> Found {
   flagged.add(blips)
 
   // To a frequency window, a protected channel looks flagged. So it's neither summed nor marked.
+  lines = Cells.of_positions(scored.scores.shape, protected)
   var hidden = flagged.transposed()
-  hidden.fill_positions(protected)
+  hidden.add(lines)
 
-  for window in steps {
+  for window in ladder(settings.longest_window, settings.falloff) {
     along_time = windows.slide(time_scores, flagged, time_runs, window)
     time_runs.add(along_time)
     flagged.add(along_time)
@@ -46,5 +55,23 @@ pub fn run(scored: Scored, protected: [Bool], steps: [Window]) -> Found {
     flagged.add(along_frequency.transposed())
   }
 
-  Found { unusable, blips, time_runs, frequency_runs: frequency_runs.transposed() }
+  joined = join(flagged, unusable, lines, settings)
+  Found { unusable, blips, time_runs, frequency_runs: frequency_runs.transposed(), joined }
+}
+
+// Returns the unflagged cells in short gaps between the interference that was found. Both
+// directions start from the same flags, so one join never leads to another.
+fn join(flagged: Cells, unusable: Cells, lines: Cells, settings: Settings) -> Cells {
+  var anchors = copy flagged
+  anchors.remove(unusable)
+
+  var outside_lines = anchors.transposed()
+  outside_lines.remove(lines)
+  var across = joining.close_gaps(outside_lines, settings.join_channels)
+  across.remove(lines)
+
+  var joined = joining.close_gaps(anchors, settings.join_times)
+  joined.add(across.transposed())
+  joined.remove(flagged)
+  joined
 }

@@ -5,7 +5,10 @@ import ./strips { Shape }
 fn search(protected: [Int], score: fn(Int, Int) -> Int) -> Found {
   shape = Shape { lanes: 40, positions: 40 }
   scored = Scored { scores: scores_by(shape, score), unusable: Cells.empty(shape) }
-  run(scored, List.filled_by(40, channel => protected.has(channel)), ladder(8, 2.0))
+  run(scored, List.filled_by(40, channel => protected.has(channel)), Settings {
+    longest_window: 8,
+    falloff: 2.0,
+  })
 }
 
 const nothing = Cells.empty(Shape { lanes: 40, positions: 40 })

@@ -12,6 +12,10 @@ pub data Settings {
   // The longest window, in cells. It's a power of two.
   longest_window: Length = 128,
 
+  // A gap of up to this many cells between two pieces of interference is flagged too.
+  join_times: Size = 3,
+  join_channels: Size = 2,
+
   // The background takes one level from each block of at most this many times, and smooths it over
   // this many channels on each side. Interference that fills over half of a block and is wider than
   // the reach passes for background. Larger values catch more of that, but follow curves less well.

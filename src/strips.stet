@@ -71,14 +71,12 @@ inline fn swap_corners(words: [u32; width], side: Int, low: u32) -> [u32; width]
   swapped
 }
 
-// Adds every lane of the chosen positions, including the lanes that are only padding.
-pub fn Cells.fill_positions(edit self, chosen: [Bool]) {
-  for strip in 0..@shape.strips() {
-    edit words = @strip(strip)
-    for at in 0..words.size {
-      words[at] |= if chosen[at] { u32.max_value() } else { 0 }
-    }
-  }
+// Returns every lane of the chosen positions, including the lanes that are only padding.
+pub fn Cells.of_positions(shape: Shape, chosen: [Bool]) -> Cells {
+  var cells = Cells.empty(shape)
+  words = chosen.map(is_chosen => if is_chosen { u32.max_value() } else { 0 })
+  for strip in 0..shape.strips() { cells.strip(strip).copy_from(words) }
+  cells
 }
 
 pub fn Cells.add(edit self, other: Cells) { add_words(edit @words, other.words) }
@@ -87,6 +85,24 @@ simd fn add_words(edit words: [u32], others: [u32]) {
   require words.size == others.size
 
   for at in 0..words.size { words[at] |= others[at] }
+}
+
+pub fn Cells.remove(edit self, other: Cells) { remove_words(edit @words, other.words) }
+
+simd fn remove_words(edit words: [u32], others: [u32]) {
+  require words.size == others.size
+
+  for at in 0..words.size { words[at] &= ~others[at] }
+}
+
+// Stretches each bit forward to cover `length` positions, doubling its reach in each round.
+pub simd fn spread(edit words: [u32], length: Size) {
+  var reach = 1
+  while reach < length {
+    step = min(reach, length - reach)
+    for at in reverse step..words.size { words[at] |= words[at - step] }
+    reach += step
+  }
 }
 
 // How far each cell stands above its background, as one row for each position of each strip. They

@@ -93,15 +93,10 @@ inline fn counted(row: Row, flagged: u32, runs: u32, threshold: i16) -> Row {
   values
 }
 
-// Spreads each start over the unflagged cells of its window, doubling its reach in each round.
+// Turns the windows' starts into the unflagged cells that they cover.
 simd fn cover(edit hits: [u32], length: Length, flagged: [u32]) {
   require flagged.size == hits.size
 
-  var reach = 1
-  while reach < length {
-    for at in reverse reach..hits.size { hits[at] |= hits[at - reach] }
-    reach *= 2
-  }
-
+  strips.spread(edit hits, length)
   for at in 0..hits.size { hits[at] &= ~flagged[at] }
 }
