@@ -22,6 +22,8 @@ pub type Problem =
   | uneven_rows  // The readings don't divide into rows of that many channels.
   | wrong_flag_count
   | no_such_channel(Int)
+  | wrong_noise_count
+  | bad_noise(Int)  // That channel's noise isn't a finite number above 0.
 
 Problem is Shown {
   fn text(self) -> Text {
@@ -30,6 +32,8 @@ Problem is Shown {
       :uneven_rows => "the readings don't divide into rows of that many channels"
       :wrong_flag_count => "known_bad doesn't have one flag for each reading"
       :no_such_channel(channel) => "there's no channel {channel} to protect"
+      :wrong_noise_count => "noise doesn't have one value for each channel"
+      :bad_noise(channel) => "the noise of channel {channel} isn't a finite number above 0"
     }
   }
 }
@@ -60,13 +64,22 @@ pub fn flag(
     is_protected[channel] = true
   }
 
+  if settings.noise is some(sigmas) { check_noise(sigmas, channels) }
+
   grid = Grid { power, known_bad: incoming, times: power.size / channels, channels }
   report.assemble(detect(grid, is_protected, settings), incoming, grid.times, channels)
 }
 
+fn check_noise(sigmas: [F32], channels: Int) {
+  if sigmas.size != channels { fail Problem.wrong_noise_count }
+  for channel, sigma in sigmas {
+    if not (sigma > 0.0 and sigma.is_finite()) { fail Problem.bad_noise(channel) }
+  }
+}
+
 fn detect(grid: Grid, protected: [Bool], settings: Settings) -> search.Found {
   pieces = background.fit(grid, protected, settings.block_times, settings.channel_reach)
-  sigmas = noise.estimate(grid, pieces, protected, settings.channel_reach)
+  sigmas = settings.noise else noise.estimate(grid, pieces, protected, settings.channel_reach)
   scored = scoring.score(grid, pieces, sigmas, settings.threshold)
   search.run(scored, protected, settings)
 }

@@ -69,3 +69,19 @@ test "a protected channel is joined only along time" {
   expect joined_by([(5, 19), (5, 21)], protected: [20]) == []
   expect joined_by([(5, 20), (5, 22)], protected: [20]) == []
 }
+
+test "noise that's given is used in place of the estimate" {
+  // Nearly all of these readings are equal, so they seem to have no noise.
+  var power = List.filled(120, F32(7))
+  power[30..33].copy_from([13.0, 13.1, 13.1])
+  expect flag(power, 3).lost == [1, 1, 1]
+  expect flag(power, 3, settings: Settings { noise: [1.0, 1.0, 2.0], longest_window: 1 }).lost
+    == [0, 1, 0]
+}
+
+test "noise that makes no sense is refused" {
+  power = List.filled(4, F32(7))
+  expect flag(power, 2, settings: Settings { noise: [1.0] }) fails :wrong_noise_count
+  sigma = each(F32(0), -1.0, F32.nan(), F32.infinity())
+  expect flag(power, 2, settings: Settings { noise: [1.0, sigma] }) fails :bad_noise(1)
+}

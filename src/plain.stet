@@ -17,7 +17,8 @@ pub fn reasons(
   protected = List.filled_by(channels, channel => lines.has(channel))
   cells = readings(power, incoming, channels)
   base = background(cells, protected, settings.block_times, settings.channel_reach)
-  sigmas = noise(cells, base, protected, settings.block_times, settings.channel_reach)
+  sigmas =
+    settings.noise else noise(cells, base, protected, settings.block_times, settings.channel_reach)
   scores = List.filled_by(power.size, at => {
     (time, channel) = (at / channels, at % channels)
     score(cells[time][channel], base[time][channel], sigmas[channel], settings.threshold)

@@ -21,4 +21,8 @@ pub data Settings {
   // the reach passes for background. Larger values catch more of that, but follow curves less well.
   block_times: Size where it > 0 = 64,
   channel_reach: Size = 31,
+
+  // Each channel's standard deviation, if you know it. Otherwise it's estimated from the readings,
+  // which goes wrong if they're rounded more coarsely than their noise, or there are only a few.
+  noise: List<F32>? = none,
 }
