@@ -11,9 +11,9 @@ import ./strips { width }
 // Gaussian noise has a standard deviation of this many times its median distance from its center.
 const sigma_per_median: F32 = 1.4826
 
-// No reading counts as closer to its background than this share of it, which is about a millionth.
-// Otherwise the rounding of an F32 would be flagged in data that has no noise.
-const resolution: F32 = 1.0 / 1_048_576.0
+// No reading counts as closer to its background than this share of it. Otherwise, in data with no
+// noise, the rounding of an F32 would be flagged where it adds up along a slope.
+const resolution: F32 = 1.0 / 131_072.0
 
 // The distances are pooled with neighboring channels', so that a streak doesn't pass for noise. A
 // protected channel has only its own. The result is NaN where there's nothing to go by.

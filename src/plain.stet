@@ -261,7 +261,7 @@ pub fn noise(
   distances = List.filled_by(protected.size, channel => {
     median(blocks.map(block => median(block.map(time => {
       distance = (cells[time][channel] - base[time][channel]).abs()
-      least = base[time][channel].abs() / 1_048_576.0
+      least = base[time][channel].abs() / 131_072.0
       if distance < least { least } else { distance }
     }))))
   })
