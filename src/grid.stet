@@ -16,6 +16,11 @@ pub inline fn Grid.row(self, time: Size, first: Size) -> Lanes {
   at = time * @channels + first
   var lanes = [missing; width]
   if first + width <= @channels {
+    // Callers go down a strip and then start on the next, which the processor can't foresee.
+    @power.prefetch(at + 2 * width)
+    @power.prefetch(at + 2 * width + width / 2)
+    @known_bad.prefetch(at + 3 * width)
+
     power = @power[at..at + width]
     known_bad = @known_bad[at..at + width]
     for k in 0..width {

@@ -77,14 +77,12 @@ inline fn sort_both(edit first: [Lanes], edit second: [Lanes]) {
 }
 
 inline fn order(edit rows: [Lanes], low: Int, high: Int) {
-  var least = [missing; width], most = [missing; width]
-  for k in 0..width {
-    least[k] = lesser(rows[low][k], rows[high][k])
-    most[k] = greater(rows[low][k], rows[high][k])
-  }
+  require 0 <= low < high < rows.size
 
-  for k in 0..width { rows[low][k] = least[k] }
-  for k in 0..width { rows[high][k] = most[k] }
+  a = rows[low]
+  b = rows[high]
+  for k in 0..width { rows[low][k] = lesser(a[k], b[k]) }
+  for k in 0..width { rows[high][k] = greater(a[k], b[k]) }
 }
 
 // Each of these is one instruction, which a min or max that looks out for NaN isn't.

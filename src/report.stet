@@ -69,8 +69,9 @@ simd fn finish(known_bad: [Bool], edit reasons: [Reason], edit mask: [Bool]) {
 
   for at in 0..known_bad.size {
     reasons[at] = if known_bad[at] { :known_bad } else { reasons[at] }
-    mask[at] = reasons[at] != :clean
   }
+
+  for at in 0..known_bad.size { mask[at] = reasons[at] is not :clean }
 }
 
 simd fn count_lost(mask: [Bool], times: Size, channels: Size) -> List<Int> {
