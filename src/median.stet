@@ -7,14 +7,20 @@ pub type Lanes = [F32; width]
 
 pub const missing = F32.nan()
 
-// Returns space for `count` values in each lane. It may have a row to spare.
-pub fn scratch(count: Size) -> List<Lanes> { List.filled(count.round_up(2), [missing; width]) }
+// Returns space for `count` values in each lane, with some rows to spare.
+pub fn scratch(count: Size) -> List<Lanes> { List.filled(2 * half_size(count), [missing; width]) }
+
+// The values are sorted in two halves. Halves of 32 are over twice as fast as other sizes, so
+// somewhat smaller ones are padded to that.
+fn half_size(count: Size) -> Size {
+  if 40 < count <= 64 { 32 } else { count.ceil_div(2) }
+}
 
 // Returns each lane's median over the first `count` rows, or NaN for a lane with no values. The
 // rows are scratch space, and are left in no useful state.
 pub simd fn of_rows(edit rows: [Lanes], count: Size) -> Lanes {
-  half = count.ceil_div(2)
-  if count < 2 * half { rows[count] = [missing; width] }
+  half = half_size(count)
+  rows[count..2 * half].fill([missing; width])
 
   // Missing values go to the bottom and the top in turn, which keeps the median in the middle.
   var filler = [-F32.infinity(); width]
@@ -26,7 +32,14 @@ pub simd fn of_rows(edit rows: [Lanes], count: Size) -> Lanes {
     }
   }
 
-  sort_both(edit rows[..half], edit rows[half..2 * half])
+  for part in 0..2 {
+    edit values = rows.chunk(part, half)
+    if half == 32 {
+      sort_32(edit values)
+    } else {
+      each_pair(half, (low, high) => order(edit values, low, high))
+    }
+  }
 
   // With one sorted half laid backward along the other, the lesser of each pair are the lower half
   // of all the values, and the greater are the upper half.
@@ -49,21 +62,18 @@ pub simd fn of_rows(edit rows: [Lanes], count: Size) -> Lanes {
   medians
 }
 
-// Sorts each lane of both lists by Batcher's merge exchange (Knuth's algorithm 5.2.2M, with his
-// letters), which works for any size.
-inline fn sort_both(edit first: [Lanes], edit second: [Lanes]) {
-  require first.size == second.size
-
-  if first.size < 2 { return }
-  top = 1 << (u64(first.size - 1).bit_width() - 1)
+// Visits the pairs that Batcher's merge exchange puts in order, which sorts a list of any size.
+// This is Knuth's algorithm 5.2.2M, with his letters.
+inline fn each_pair(size: Size, visit: fn(Int, Int)) {
+  if size < 2 { return }
+  top = 1 << (u64(size - 1).bit_width() - 1)
   var p = top
   while p > 0 {
     var q = top, r = 0, d = p
     loop {
       var i = r
-      while i + d < first.size {
-        order(edit first, i, i + d)
-        order(edit second, i, i + d)
+      while i + d < size {
+        visit(i, i + d)
         i += 1
         i += (i & p) ^ r  // This skips to the next i for which i & p is r.
       }
@@ -83,6 +93,52 @@ inline fn order(edit rows: [Lanes], low: Int, high: Int) {
   b = rows[high]
   for k in 0..width { rows[low][k] = lesser(a[k], b[k]) }
   for k in 0..width { rows[high][k] = greater(a[k], b[k]) }
+}
+
+fn pairs_for(size: Size) -> List<(Int, Int)> {
+  var pairs = List<(Int, Int)>()
+  each_pair(size, (low, high) => pairs.push((low, high)))
+  pairs
+}
+
+const pairs_for_32 = pairs_for(32)
+
+// Sorts 16 lanes at a time, in registers. That needs every index to be a constant, and the compiler
+// unrolls at most 64 passes of a loop, so there are three loops.
+inline fn sort_32(edit rows: [Lanes]) {
+  require rows.size == 32
+
+  for side in 0..2 {
+    var held = [[F32(0); 16]; 32]
+    for at in 0..32 {
+      for k in 0..16 { held[at][k] = rows[at][16 * side + k] }
+    }
+
+    for at in 0..64 {
+      order_held(edit held, pairs_for_32[at].0, pairs_for_32[at].1)
+    }
+
+    for at in 64..128 {
+      order_held(edit held, pairs_for_32[at].0, pairs_for_32[at].1)
+    }
+
+    for at in 128..pairs_for_32.size {
+      order_held(edit held, pairs_for_32[at].0, pairs_for_32[at].1)
+    }
+
+    for at in 0..32 {
+      for k in 0..16 { rows[at][16 * side + k] = held[at][k] }
+    }
+  }
+}
+
+inline fn order_held(edit held: [[F32; 16]; 32], low: Int, high: Int) {
+  for k in 0..16 {
+    a = held[low][k]
+    b = held[high][k]
+    held[low][k] = lesser(a, b)
+    held[high][k] = greater(a, b)
+  }
 }
 
 // Each of these is one instruction, which a min or max that looks out for NaN isn't.
