@@ -61,7 +61,7 @@ simd fn score_band(
     }
 
     strips.transpose_rows(tile, edit rows.chunk(strip, width))
-    strips.transpose_bits(words, edit unusable.chunk(strip, width))
+    strips.add_transposed_bits(words, edit unusable.chunk(strip, width))
   }
 }
 

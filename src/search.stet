@@ -31,28 +31,20 @@ pub fn ladder(longest: Length, falloff: F64) -> List<Window> {
 pub fn run(scored: Scored, protected: [Bool], settings: Settings) -> Found {
   time_scores = scored.scores.transposed()
   unusable = scored.unusable.transposed()
-  var time_runs = Cells.empty(unusable.shape), frequency_runs = Cells.empty(scored.scores.shape)
-  blips =
-    windows.slide(time_scores, unusable, time_runs, Window { length: 1, threshold: full_scale })
-
-  var flagged = copy unusable
-  flagged.add(blips)
+  var flagged = copy unusable, blips = Cells.empty(unusable.shape)
+  windows.slide(time_scores, Window { length: 1, threshold: full_scale }, edit flagged, edit blips)
 
   // To a frequency window, a protected channel looks flagged. So it's neither summed nor marked.
   lines = Cells.of_positions(scored.scores.shape, protected)
-  var hidden = flagged.transposed()
-  hidden.add(lines)
+  var hidden = copy lines
+  hidden.add_transposed(flagged)
 
+  var time_runs = Cells.empty(flagged.shape), frequency_runs = Cells.empty(hidden.shape)
   for window in ladder(settings.longest_window, settings.falloff) {
-    along_time = windows.slide(time_scores, flagged, time_runs, window)
-    time_runs.add(along_time)
-    flagged.add(along_time)
-    hidden.add(along_time.transposed())
-
-    along_frequency = windows.slide(scored.scores, hidden, frequency_runs, window)
-    frequency_runs.add(along_frequency)
-    hidden.add(along_frequency)
-    flagged.add(along_frequency.transposed())
+    windows.slide(time_scores, window, edit flagged, edit time_runs)
+    hidden.add_transposed(time_runs)
+    windows.slide(scored.scores, window, edit hidden, edit frequency_runs)
+    flagged.add_transposed(frequency_runs)
   }
 
   joined = join(flagged, unusable, lines, settings)
@@ -71,7 +63,7 @@ fn join(flagged: Cells, unusable: Cells, lines: Cells, settings: Settings) -> Ce
   across.remove(lines)
 
   var joined = joining.close_gaps(anchors, settings.join_times)
-  joined.add(across.transposed())
+  joined.add_transposed(across)
   joined.remove(flagged)
   joined
 }

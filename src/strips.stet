@@ -30,19 +30,28 @@ pub fn Cells.strip(self, strip: Size) -> edit [u32] {
 
 pub fn Cells.transposed(self) -> Cells {
   var turned = Cells.empty(@shape.transposed())
-  turned.words.parallel_chunks(turned.shape.stride(), (start, edit strip) => {
-    position = start / strip.size * width
-    for from in 0..@shape.strips() {
-      at = from * @shape.stride() + position
-      transpose_bits(@words[at..at + width], edit strip.chunk(from, width))
-    }
-  })
-
+  turned.add_transposed(self)
   turned
 }
 
+// Adds the cells of a set that's laid out the other way.
+pub fn Cells.add_transposed(edit self, other: Cells) {
+  require other.shape == @shape.transposed()
+
+  stride = other.shape.stride()
+  @words.parallel_chunks(@shape.stride(), (start, edit strip) => {
+    position = start / strip.size * width
+    for from in 0..other.shape.strips() {
+      at = from * stride + position
+      other.words.prefetch(at + 8 * stride)
+      other.words.prefetch(at + 8 * stride + width / 2)
+      add_transposed_bits(other.words[at..at + width], edit strip.chunk(from, width))
+    }
+  })
+}
+
 // Transposes a square of 32 by 32 bits, by swapping the corners of smaller and smaller squares.
-pub simd fn transpose_bits(from: [u32], edit to: [u32]) {
+pub simd fn add_transposed_bits(from: [u32], edit to: [u32]) {
   require from.size == width, to.size == width
 
   var words = [u32(0); width]
@@ -52,7 +61,7 @@ pub simd fn transpose_bits(from: [u32], edit to: [u32]) {
   words = swap_corners(words, 4, 0x0f0f_0f0f)
   words = swap_corners(words, 2, 0x3333_3333)
   words = swap_corners(words, 1, 0x5555_5555)
-  for k in 0..width { to[k] = words[k] }
+  for k in 0..width { to[k] |= words[k] }
 }
 
 inline fn swap_corners(words: [u32; width], side: Int, low: u32) -> [u32; width] {
@@ -77,14 +86,6 @@ pub fn Cells.of_positions(shape: Shape, chosen: [Bool]) -> Cells {
   words = chosen.map(is_chosen => if is_chosen { u32.max_value() } else { 0 })
   for strip in 0..shape.strips() { cells.strip(strip).copy_from(words) }
   cells
-}
-
-pub fn Cells.add(edit self, other: Cells) { add_words(edit @words, other.words) }
-
-simd fn add_words(edit words: [u32], others: [u32]) {
-  require words.size == others.size
-
-  for at in 0..words.size { words[at] |= others[at] }
 }
 
 pub fn Cells.remove(edit self, other: Cells) { remove_words(edit @words, other.words) }
@@ -125,6 +126,7 @@ pub fn Scores.transposed(self) -> Scores {
     position = start / strip.size * width
     for from in 0..@shape.strips() {
       at = from * @shape.stride() + position
+      for row in 0..width { @rows.prefetch(at + @shape.stride() + row) }
       transpose_rows(@rows[at..at + width], edit strip.chunk(from, width))
     }
   })

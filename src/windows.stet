@@ -13,34 +13,30 @@ pub type Length = Int where 1 <= it <= 131_072 and it.is_power_of_two()
 // The threshold is for the mean score of the window's cells.
 pub data Window { length: Length, threshold: Int where 0 <= it <= full_scale }
 
-// Returns the cells that aren't flagged yet, and lie in a window whose sum is over its limit.
+// Finds the unflagged cells that lie in a window whose sum is over its limit, and adds them to both
+// `flagged` and `runs`.
 //
 // A flagged cell is left out of the sum. If it's in one of the `runs` that shorter windows found in
 // this direction, it takes a whole threshold off the limit, so the rest of a streak only needs its
 // mean to be over the threshold. Any other flag is no sign of a streak, and takes off half. With a
 // whole one, plain noise next to a block of known bad cells would often be flagged.
-pub fn slide(scores: Scores, flagged: Cells, runs: Cells, window: Window) -> Cells {
-  require scores.shape == flagged.shape, runs.shape == flagged.shape
+pub fn slide(scores: Scores, window: Window, edit flagged: Cells, edit runs: Cells) {
+  require flagged.shape == scores.shape, runs.shape == scores.shape
 
-  shape = scores.shape
-  var found = Cells.empty(shape)
-  if window.length > shape.positions { return found }
-  stride = shape.stride()
-  edit words = found.words
-  parallel.each_index(shape.strips(), strip => {
-    edit hits = words.chunk(strip, stride)[..shape.positions]
-    if mark_starts(
-      scores.strip(strip),
-      flagged.strip(strip),
-      runs.strip(strip),
-      window,
-      edit hits,
-    ) {
-      cover(edit hits, window.length, flagged.strip(strip))
+  positions = scores.shape.positions
+  if window.length > positions { return }
+  stride = scores.shape.stride()
+  edit flagged_words = flagged.words
+  edit run_words = runs.words
+  parallel.each_index(scores.shape.strips(), strip => {
+    edit strip_flagged = flagged_words.chunk(strip, stride)[..positions]
+    edit strip_runs = run_words.chunk(strip, stride)[..positions]
+    var hits = List.filled(positions, u32(0))
+    if mark_starts(scores.strip(strip), strip_flagged, strip_runs, window, edit hits) {
+      strips.spread(edit hits, window.length)
+      record(hits, edit strip_flagged, edit strip_runs)
     }
   })
-
-  found
 }
 
 // Sets a bit where each window that's over its limit starts, and returns whether there are any.
@@ -94,10 +90,11 @@ inline fn counted(row: Row, flagged: u32, runs: u32, threshold: i16) -> Row {
   values
 }
 
-// Turns the windows' starts into the unflagged cells that they cover.
-simd fn cover(edit hits: [u32], length: Length, flagged: [u32]) {
-  require flagged.size == hits.size
+simd fn record(hits: [u32], edit flagged: [u32], edit runs: [u32]) {
+  require flagged.size == hits.size, runs.size == hits.size
 
-  strips.spread(edit hits, length)
-  for at in 0..hits.size { hits[at] &= ~flagged[at] }
+  for at in 0..hits.size {
+    runs[at] |= hits[at] & ~flagged[at]
+    flagged[at] |= hits[at]
+  }
 }

@@ -7,9 +7,10 @@ import ./strips { Shape }
 fn found_in(line: [Int], bad: [Int], length: Length, threshold: Int, run: [Int] = []) -> List<Int> {
   shape = Shape { lanes: 1, positions: line.size }
   scores = scores_by(shape, (_, at) => line[at])
-  flagged = cells_where(shape, (_, at) => bad.has(at) or run.has(at))
-  runs = cells_where(shape, (_, at) => run.has(at))
-  positions_in(slide(scores, flagged, runs, Window { length, threshold }), 0)
+  var flagged = cells_where(shape, (_, at) => bad.has(at) or run.has(at))
+  var runs = cells_where(shape, (_, at) => run.has(at))
+  slide(scores, Window { length, threshold }, edit flagged, edit runs)
+  positions_in(runs, 0).filter(at => not run.has(at))
 }
 
 test "a window is flagged only if it's over its limit" {
@@ -58,9 +59,12 @@ test "it flags what the plain version does" (lanes: Side, positions: Side, seed:
   shape = Shape { lanes, positions }
   scores =
     scores_by(shape, (lane, at) => if lines[lane][at] is :open(score) { score } else { 8193 })
-  flagged = cells_where(shape, (lane, at) => lines[lane][at] is not :open(_))
-  runs = cells_where(shape, (lane, at) => lines[lane][at] is :in_run)
-  expected = lines.map(line => plain.runs(line, length, threshold))
-  found = slide(scores, flagged, runs, Window { length, threshold })
-  expect found == cells_where(shape, (lane, at) => expected[lane][at])
+  var flagged = cells_where(shape, (lane, at) => lines[lane][at] is not :open(_))
+  var runs = cells_where(shape, (lane, at) => lines[lane][at] is :in_run)
+  slide(scores, Window { length, threshold }, edit flagged, edit runs)
+
+  hits = lines.map(line => plain.runs(line, length, threshold))
+  expect runs == cells_where(shape, (lane, at) => hits[lane][at] or lines[lane][at] is :in_run)
+  expect flagged
+    == cells_where(shape, (lane, at) => hits[lane][at] or lines[lane][at] is not :open(_))
 }
