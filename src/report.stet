@@ -1,5 +1,6 @@
 // Turns what the search found into a mask, reasons and losses.
 
+import masks
 import parallel
 import ./search { Found }
 import ./strips { Cells, has_lane, width }
@@ -39,26 +40,56 @@ pub fn Flags.loss(self, channel: Int) -> F64 {
 
 pub fn assemble(found: Found, known_bad: [Bool], times: Size, channels: Size) -> Flags {
   var reasons = List.filled(known_bad.size, Reason.clean), mask = List.filled(known_bad.size, false)
-  parallel.each_index(times, time => {
-    edit row = reasons.chunk(time, channels)
-    paint(found.unusable, time, :not_finite, edit row)
-    paint(found.blips, time, :blip, edit row)
-    paint(found.time_runs, time, :time_run, edit row)
-    paint(found.frequency_runs, time, :frequency_run, edit row)
-    paint(found.joined, time, :joined, edit row)
-    finish(known_bad.chunk(time, channels), edit row, edit mask.chunk(time, channels))
+  bands = times.ceil_div(width)
+  band_size = width * channels
+  var counts = List.filled(bands * channels, u8(0))
+  parallel.each_index(bands, band => {
+    start = band * width
+    edit band_reasons = reasons.chunk_up_to(band, band_size)
+    edit band_mask = mask.chunk_up_to(band, band_size)
+    paint(found.unusable, :not_finite, start, edit band_reasons)
+    paint(found.blips, :blip, start, edit band_reasons)
+    paint(found.time_runs, :time_run, start, edit band_reasons)
+    paint(found.frequency_runs, :frequency_run, start, edit band_reasons)
+    paint(found.joined, :joined, start, edit band_reasons)
+    finish(known_bad.chunk_up_to(band, band_size), edit band_reasons, edit band_mask)
+    count_band(band_mask, edit counts.chunk(band, channels))
   })
 
-  Flags { times, channels, mask, reasons, lost: count_lost(mask, times, channels) }
+  var lost = List.filled(channels, 0)
+  for band_counts in counts.chunks(channels) {
+    for channel, count in band_counts { lost[channel] += count }
+  }
+
+  Flags { times, channels, mask, reasons, lost }
 }
 
-simd fn paint(cells: Cells, time: Size, reason: Reason, edit row: [Reason]) {
+// Writes the reasons of up to 32 times from `start` on, a tile at a time.
+simd fn paint(cells: Cells, reason: Reason, start: Size, edit reasons: [Reason]) {
+  channels = cells.shape.lanes
+  stride = cells.shape.stride()
   for strip in 0..cells.shape.strips() {
-    word = cells.strip(strip)[time]
-    if word == 0 { continue }
-    edit part = row.chunk_up_to(strip, width)
-    for k in 0..part.size {
-      part[k] = if has_lane(word, k) { reason } else { part[k] }
+    first = strip * width
+    tile = strip * stride + start
+    cells.words.prefetch(tile + 4 * stride)
+    cells.words.prefetch(tile + 4 * stride + width / 2)
+    words = cells.words[tile..tile + width]
+    var steps = u64(masks.bitmask_x32(step => words[step] != 0))
+    while steps != 0 {
+      step = masks.first_set_bit(steps)
+      steps = masks.clear_first_set_bit(steps)
+      word = words[step]
+      at = step * channels + first
+      if first + width <= channels {
+        edit row = reasons[at..at + width]
+        for k in 0..width {
+          row[k] = if has_lane(word, k) { reason } else { row[k] }
+        }
+      } else {
+        for k in 0..channels - first {
+          if has_lane(word, k) { reasons[at + k] = reason }
+        }
+      }
     }
   }
 }
@@ -74,12 +105,9 @@ simd fn finish(known_bad: [Bool], edit reasons: [Reason], edit mask: [Bool]) {
   for at in 0..known_bad.size { mask[at] = reasons[at] is not :clean }
 }
 
-simd fn count_lost(mask: [Bool], times: Size, channels: Size) -> List<Int> {
-  var lost = List.filled(channels, 0)
-  for time in 0..times {
-    row = mask.chunk(time, channels)
-    for channel in 0..channels { lost[channel] += Int(row[channel]) }
+// A band has at most 32 times, so a count can't wrap.
+simd fn count_band(mask: [Bool], edit counts: [u8]) {
+  for row in mask.chunks(counts.size) {
+    for channel in 0..counts.size { counts[channel] = counts[channel] +% u8(row[channel]) }
   }
-
-  lost
 }
