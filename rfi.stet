@@ -48,6 +48,33 @@ pub fn flag(
   protected: [Int] = [],
   settings: Settings = Settings {},
 ) -> Flags fails Problem {
+  // Input is refused exactly when it doesn't fit together.
+  claim succeeds
+    == (power.size > 0
+      and channels > 0
+      and power.size % channels == 0
+      and (if known_bad is some(flags) { flags.size == power.size })
+      and (every channel in protected { 0 <= channel < channels })
+      and (if settings.noise is some(sigmas) {
+        sigmas.size == channels and every sigma in sigmas { sigma > 0.0 and sigma.is_finite() }
+      }))
+
+  // Each reading gets an answer, and is masked exactly when it has a reason.
+  claim if succeeds {
+    result.mask.size == power.size and result.reasons.size == power.size
+  }
+
+  claim if succeeds {
+    every at in 0..power.size { result.mask[at] == (result.reasons[at] != :clean) }
+  }
+
+  // No incoming flag is cleared.
+  claim if succeeds and known_bad is some(flags) {
+    every at in 0..power.size {
+      if flags[at] { result.mask[at] and result.reasons[at] == :known_bad }
+    }
+  }
+
   tested claim if succeeds {
     result.reasons == plain.reasons(power, channels, known_bad, protected, settings)
   }

@@ -38,12 +38,26 @@ pub fn Flags.loss(self, channel: Int) -> F64 {
   F64(@lost[channel]) / F64(@times)
 }
 
+spec fn is_finished(is_known_bad: Bool, reason: Reason, is_masked: Bool) -> Bool {
+  is_masked == (reason != :clean) and (not is_known_bad or reason == :known_bad)
+}
+
 pub fn assemble(found: Found, known_bad: [Bool], times: Size, channels: Size) -> Flags {
+  require channels > 0, known_bad.size == times * channels
+  claim result.mask.size == known_bad.size and result.reasons.size == known_bad.size
+  claim every at in 0..known_bad.size {
+    is_finished(known_bad[at], result.reasons[at], result.mask[at])
+  }
+
   var reasons = List.filled(known_bad.size, Reason.clean), mask = List.filled(known_bad.size, false)
   bands = times.ceil_div(width)
   band_size = width * channels
   var counts = List.filled(bands * channels, u8(0))
   parallel.each_index(bands, band => {
+    invariant every at in 0..min(band * band_size, known_bad.size) {
+      is_finished(known_bad[at], reasons[at], mask[at])
+    }
+
     start = band * width
     edit band_reasons = reasons.chunk_up_to(band, band_size)
     edit band_mask = mask.chunk_up_to(band, band_size)
@@ -97,6 +111,7 @@ simd fn paint(cells: Cells, reason: Reason, start: Size, edit reasons: [Reason])
 // The incoming flags go on last, straight from the caller's list, so no other step can lose one.
 simd fn finish(known_bad: [Bool], edit reasons: [Reason], edit mask: [Bool]) {
   require reasons.size == known_bad.size, mask.size == known_bad.size
+  claim every at in 0..known_bad.size { is_finished(known_bad[at], reasons[at], mask[at]) }
 
   for at in 0..known_bad.size {
     reasons[at] = if known_bad[at] { :known_bad } else { reasons[at] }
