@@ -66,23 +66,20 @@ pub simd fn of_rows(edit rows: [Lanes], count: Size) -> Lanes {
 // This is Knuth's algorithm 5.2.2M, with his letters.
 inline fn each_pair(size: Size, visit: fn(Int, Int)) {
   if size < 2 { return }
-  top = 1 << (u64(size - 1).bit_width() - 1)
-  var p = top
-  while p > 0 {
-    var q = top, r = 0, d = p
-    loop {
-      var i = r
-      while i + d < size {
-        visit(i, i + d)
-        i += 1
-        i += (i & p) ^ r  // This skips to the next i for which i & p is r.
-      }
+  t = u64(size - 1).bit_width()
+  for low_bit in reverse 0..t {
+    p = 1 << low_bit
+    each_pair_apart(size, p, p, 0, visit)
+    for q_bit in reverse low_bit + 1..t { each_pair_apart(size, (1 << q_bit) - p, p, p, visit) }
+  }
+}
 
-      if q == p { break }
-      (d, q, r) = (q - p, q / 2, p)
-    }
+// Visits i and i + d, wherever i & p is r.
+inline fn each_pair_apart(size: Size, d: Size, p: Size, r: Size, visit: fn(Int, Int)) {
+  require p > 0
 
-    p /= 2
+  for run in r..size - d by 2 * p {
+    for i in run..min(run + p, size - d) { visit(i, i + d) }
   }
 }
 
