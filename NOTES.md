@@ -19,3 +19,18 @@
 5. The mask and the reasons match the plain version's exactly.
 6. Every flag has a reason, and a channel's loss is exactly its flagged cells.
 7. Bright blips and faint, persistent streaks are caught, and clean data is left nearly whole.
+
+## Other rules
+- A cell has the reason of the first test that flagged it. At each length, time goes before frequency.
+- A window has to fit inside the grid, so a length that's longer than an axis is skipped there.
+- A window's limit is its length times its threshold. A cell that a shorter window flagged in the
+  same direction takes a whole threshold off that, and any other flagged cell takes off half.
+- To a frequency window, a protected channel is a flagged cell. Windows and joins may reach across
+  one, but never mark it or use what's in it.
+- Only blips and runs are joined, and one join never leads to another.
+- A cell counts as at most one single-cell threshold below its background, so that one dropout can't
+  hide a streak.
+- The estimated noise is at least about a hundred-thousandth of the background, so that rounding
+  isn't flagged.
+- A reading whose background overflows an F32 to NaN is flagged as a blip.
+- A channel's loss includes the flags that came in.

@@ -62,7 +62,7 @@ simd fn mark_starts(
   var leaving = [i16(0); width]
   for start in 0..rows.size - length + 1 {
     last = start + length - 1
-    rows.prefetch(last + 48)
+    rows.prefetch(last + 48)  // Without this, half of the loop's time is spent waiting for memory.
     entering = counted(rows[last], flagged[last], runs[last], threshold)
 
     // Nothing wraps, given the range of a score. These operators only leave out the guards.
