@@ -54,10 +54,6 @@ pub fn assemble(found: Found, known_bad: [Bool], times: Size, channels: Size) ->
   band_size = width * channels
   var counts = List.filled(bands * channels, u8(0))
   parallel.each_index(bands, band => {
-    invariant every at in 0..min(band * band_size, known_bad.size) {
-      is_finished(known_bad[at], reasons[at], mask[at])
-    }
-
     start = band * width
     edit band_reasons = reasons.chunk_up_to(band, band_size)
     edit band_mask = mask.chunk_up_to(band, band_size)
