@@ -1,34 +1,9 @@
 // Times the flagger on a made-up observation. Its arguments are the times, the channels and
 // optionally --compare, which also runs the plain version and fails unless the two agree.
 
-import random
 import rfi { Settings }
 import ../src/plain
-
-data Observation { power: List<F32>, known_bad: List<Bool> }
-
-// About a tenth of the cells are spoiled, by streaks, bursts, blips and dead channels.
-fn observe(times: Int, channels: Int) -> Observation {
-  var rng = random.new(1)
-  streaks = List.filled_by(channels, _ => if rng.chance(0.05) { strength(edit rng) } else { 0.0 })
-  is_dead = List.filled_by(channels, _ => rng.chance(0.02))
-  band = List.filled_by(channels, channel => 1000.0 + 50.0 * (F64(channel) / 700.0).sin())
-  var power = List<F32>(), known_bad = List<Bool>()
-  for time in 0..times {
-    gain = 1.0 + 0.01 * (F64(time) / 500.0).sin()
-    burst = if rng.chance(0.02) { strength(edit rng) } else { 0.0 }
-    for channel in 0..channels {
-      blip = if rng.chance(0.001) { 100.0 } else { 0.0 }
-      power.push(F32(band[channel] * gain + rng.normal() + streaks[channel] + burst + blip))
-    }
-
-    known_bad.extend(is_dead)
-  }
-
-  Observation { power, known_bad }
-}
-
-fn strength(edit rng: random.Rng) -> F64 { (4.0 * rng.float()).exp() }
+import ./sky { Observation, Sky }
 
 fn speed(took: Duration, cells: Int) -> Text {
   "{took}, {(took.float_seconds() * 1e9 / F64(cells)).to_fixed(2)} ns a cell"
@@ -47,14 +22,19 @@ fn main() -> u8 {
   channels = args[1].to_int() else return usage()
   if times < 1 or channels < 1 or times.checked_mul(channels) is none { return usage() }
 
-  seen = observe(times, channels)
-  protected = List.filled_by(channels / 100, at => channels / 2 + at)
-  for _ in 0..3 {
+  var source = Sky.new(channels), seen = Observation { power: [], known_bad: [], protected: [] }
+  source.observe(times, channels, edit seen)
+  protected = seen.protected
+  var best = 24h, flagged = 0, calls = 0
+  began = Clock.monotonic()
+  while calls == 0 or (not should_compare and Clock.monotonic() - began < 2s) {
     start = Clock.monotonic()
-    flags = rfi.flag(seen.power, channels, seen.known_bad, protected)
-    took = Clock.monotonic() - start
-    Console.print("fast:  {speed(took, seen.power.size)}, {flags.lost.sum()} cells flagged")
+    flagged = rfi.flag(seen.power, channels, seen.known_bad, protected).lost.sum()
+    best = min(best, Clock.monotonic() - start)
+    calls += 1
   }
+
+  Console.print("fast:  {speed(best, seen.power.size)}, best of {calls}, {flagged} cells flagged")
 
   if should_compare {
     start = Clock.monotonic()
