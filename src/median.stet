@@ -1,5 +1,7 @@
-// Takes 32 medians side by side, with a sorting network, so that no branch depends on the data.
+// Takes 32 medians side by side, with networks of comparisons.
 
+import masks
+import ./networks { Step }
 import ./strips { width }
 
 // A value for each lane. One that isn't finite stands for a missing value.
@@ -7,24 +9,27 @@ pub type Lanes = [F32; width]
 
 pub const missing = F32.nan()
 
-// Returns space for `count` values in each lane, with some rows to spare.
-pub fn scratch(count: Size) -> List<Lanes> { List.filled(2 * half_size(count), [missing; width]) }
+// What fits in one register.
+type Half = [F32; 16]
 
-// The values are sorted in two halves. Halves of 32 are over twice as fast as other sizes, so
-// somewhat smaller ones are padded to that.
-fn half_size(count: Size) -> Size {
-  if 40 < count <= 64 { 32 } else { count.ceil_div(2) }
+// Returns space for `count` values in each lane, with some rows to spare.
+pub fn scratch(count: Size) -> List<Lanes> { List.filled(padded(count), [missing; width]) }
+
+// Returns the size of the network that takes this many values. It's always even.
+pub fn padded(count: Size) -> Size {
+  if count <= 2 { return 2 }
+  count.round_up(if count <= 32 { 8 } else if count <= 64 { 4 } else { 2 })
 }
 
 // Returns each lane's median over the first `count` rows, or NaN for a lane with no values. The
 // rows are scratch space, and are left in no useful state.
 pub simd fn of_rows(edit rows: [Lanes], count: Size) -> Lanes {
-  half = half_size(count)
-  rows[count..2 * half].fill([missing; width])
+  edit used = rows[..padded(count)]
+  used[count..].fill([missing; width])
 
   // Missing values go to the bottom and the top in turn, which keeps the median in the middle.
   var filler = [-F32.infinity(); width]
-  for edit row in rows[..2 * half] {
+  for edit row in used {
     for k in 0..width {
       is_present = row[k].is_finite()
       row[k] = if is_present { row[k] } else { filler[k] }
@@ -32,13 +37,118 @@ pub simd fn of_rows(edit rows: [Lanes], count: Size) -> Lanes {
     }
   }
 
+  middle = middle_of(used)
+  var medians = [missing; width]
+  for k in 0..width {
+    is_count_odd = filler[k] > 0.0
+    medians[k] = if is_count_odd {
+      middle.above[k]
+    } else {
+      0.5 * middle.below[k] + 0.5 * middle.above[k]
+    }
+  }
+
+  medians
+}
+
+// The greatest of the lower half of each lane's values, and the least of the upper half.
+pub data Middle { below: Lanes, above: Lanes }
+
+// The number of rows is one that `padded` returns. A lane with a NaN gets no useful answer.
+pub simd fn middle_of(rows: [Lanes]) -> Middle {
+  middle = match rows.size {
+    2 => by_network<2>(rows, networks.for_2)
+    8 => by_network<8>(rows, networks.for_8)
+    16 => by_network<16>(rows, networks.for_16)
+    24 => by_network<24>(rows, networks.for_24)
+    32 => by_network<32>(rows, networks.for_32)
+    36 => by_network<36>(rows, networks.for_36)
+    40 => by_network<40>(rows, networks.for_40)
+    44 => by_network<44>(rows, networks.for_44)
+    48 => by_network<48>(rows, networks.for_48)
+    52 => by_network<52>(rows, networks.for_52)
+    56 => by_network<56>(rows, networks.for_56)
+    60 => by_network<60>(rows, networks.for_60)
+    64 => by_network<64>(rows, networks.for_64)
+    else => return by_sorting(rows)
+  }
+
+  is_split = masks.bitmask_x32(k => middle.below[k] > middle.above[k]) == 0
+  if is_split { middle } else { by_sorting(rows) }
+}
+
+// The answer is right unless `below` is over `above`, which shows that the halves overlap.
+inline fn by_network<n>(rows: [Lanes], steps: [Step]) -> Middle {
+  require rows.size == n
+
+  var middle = Middle { below: [missing; width], above: [missing; width] }
+  for side in 0..2 {
+    var held = [[missing; 16]; n], below = [-F32.infinity(); 16], above = [F32.infinity(); 16]
+
+    // Every index has to be a constant, and the compiler unrolls at most 64 passes of a loop.
+    for at in min(0, steps.size)..min(64, steps.size) {
+      compare(rows, side, steps[at], edit held, edit below, edit above)
+    }
+
+    for at in min(64, steps.size)..min(128, steps.size) {
+      compare(rows, side, steps[at], edit held, edit below, edit above)
+    }
+
+    for at in min(128, steps.size)..min(192, steps.size) {
+      compare(rows, side, steps[at], edit held, edit below, edit above)
+    }
+
+    for at in min(192, steps.size)..min(256, steps.size) {
+      compare(rows, side, steps[at], edit held, edit below, edit above)
+    }
+
+    for at in min(256, steps.size)..min(320, steps.size) {
+      compare(rows, side, steps[at], edit held, edit below, edit above)
+    }
+
+    for k in 0..16 { middle.below[16 * side + k] = below[k] }
+    for k in 0..16 { middle.above[16 * side + k] = above[k] }
+  }
+
+  middle
+}
+
+inline fn compare<n>(
+  rows: [Lanes],
+  side: Int,
+  step: Step,
+  edit held: [Half; n],
+  edit below: Half,
+  edit above: Half,
+) {
+  require rows.size == n, 0 <= side < 2
+
+  (low, high) = (Int(step.low), Int(step.high))
+  for k in 0..16 {
+    a = if step.starts_low { rows[low][16 * side + k] } else { held[low][k] }
+    b = if step.starts_high { rows[high][16 * side + k] } else { held[high][k] }
+    held[low][k] = lesser(a, b)
+    held[high][k] = greater(a, b)
+  }
+
+  if step.ends_low { finish(held[low], low < n / 2, edit below, edit above) }
+  if step.ends_high { finish(held[high], high < n / 2, edit below, edit above) }
+}
+
+inline fn finish(values: Half, is_lower: Bool, edit below: Half, edit above: Half) {
+  if is_lower {
+    for k in 0..16 { below[k] = greater(below[k], values[k]) }
+  } else {
+    for k in 0..16 { above[k] = lesser(above[k], values[k]) }
+  }
+}
+
+simd fn by_sorting(unsorted: [Lanes]) -> Middle {
+  var rows = copy unsorted
+  half = rows.size / 2
   for part in 0..2 {
     edit values = rows.chunk(part, half)
-    if half == 32 {
-      sort_32(edit values)
-    } else {
-      each_pair(half, (low, high) => order(edit values, low, high))
-    }
+    each_pair(half, (low, high) => order(edit values, low, high))
   }
 
   // With one sorted half laid backward along the other, the lesser of each pair are the lower half
@@ -53,13 +163,7 @@ pub simd fn of_rows(edit rows: [Lanes], count: Size) -> Lanes {
     }
   }
 
-  var medians = [missing; width]
-  for k in 0..width {
-    is_count_odd = filler[k] > 0.0
-    medians[k] = if is_count_odd { above[k] } else { 0.5 * below[k] + 0.5 * above[k] }
-  }
-
-  medians
+  Middle { below, above }
 }
 
 // Visits the pairs that Batcher's merge exchange puts in order, which sorts a list of any size.
@@ -92,57 +196,11 @@ inline fn order(edit rows: [Lanes], low: Int, high: Int) {
   for k in 0..width { rows[high][k] = greater(a[k], b[k]) }
 }
 
-fn pairs_for(size: Size) -> List<(Int, Int)> {
-  var pairs = List<(Int, Int)>()
-  each_pair(size, (low, high) => pairs.push((low, high)))
-  pairs
-}
-
-const pairs_for_32 = pairs_for(32)
-
-// Sorts 16 lanes at a time, in registers. That needs every index to be a constant, and the compiler
-// unrolls at most 64 passes of a loop, so there are three loops.
-inline fn sort_32(edit rows: [Lanes]) {
-  require rows.size == 32
-
-  for side in 0..2 {
-    var held = [[F32(0); 16]; 32]
-    for at in 0..32 {
-      for k in 0..16 { held[at][k] = rows[at][16 * side + k] }
-    }
-
-    for at in 0..64 {
-      order_held(edit held, pairs_for_32[at].0, pairs_for_32[at].1)
-    }
-
-    for at in 64..128 {
-      order_held(edit held, pairs_for_32[at].0, pairs_for_32[at].1)
-    }
-
-    for at in 128..pairs_for_32.size {
-      order_held(edit held, pairs_for_32[at].0, pairs_for_32[at].1)
-    }
-
-    for at in 0..32 {
-      for k in 0..16 { rows[at][16 * side + k] = held[at][k] }
-    }
-  }
-}
-
-inline fn order_held(edit held: [[F32; 16]; 32], low: Int, high: Int) {
-  for k in 0..16 {
-    a = held[low][k]
-    b = held[high][k]
-    held[low][k] = lesser(a, b)
-    held[high][k] = greater(a, b)
-  }
-}
-
 // Each of these is one instruction, which a min or max that looks out for NaN isn't.
-inline fn lesser(a: F32, b: F32) -> F32 {
+pub inline fn lesser(a: F32, b: F32) -> F32 {
   if a < b { a } else { b }
 }
 
-inline fn greater(a: F32, b: F32) -> F32 {
+pub inline fn greater(a: F32, b: F32) -> F32 {
   if a > b { a } else { b }
 }
