@@ -7,8 +7,8 @@
 import parallel
 import ./grid { Grid }
 import ./median { Lanes, missing }
-import ./spectrum
-import ./strips { width }
+import ./spectrum { Band, finite_or }
+import ./strips { Range, width }
 
 // A range of times.
 pub data Block { start: Size, end: Size } where start < end
@@ -45,7 +45,14 @@ pub fn fit(grid: Grid, protected: [Bool], block_times: Size, reach: Size) -> Lis
   })
 
   samples = parallel.map(blocks, block => sample(grid, block))
-  levels = parallel.filled_by(count, at => spectrum.smooth(centered(samples, at), protected, reach))
+  words = strips.words_of(protected)
+  band = Band { channels: grid.channels, protected: words, reach }
+  levels = parallel.filled_by(count, at => {
+    rough = spectrum.in_strips(centered(samples, at))
+    smoothed = spectrum.smooth(rough, band, Range { start: 0, end: rough.size })
+    List.filled_by(grid.channels, channel => smoothed[channel / width][channel % width])
+  })
+
   parallel.filled_by(count, at => piece(blocks, levels, at))
 }
 
@@ -111,8 +118,4 @@ fn piece(blocks: [Block], levels: [List<F32>], at: Size) -> Piece {
 fn slopes_to(blocks: [Block], levels: [List<F32>], at: Size, other: Size) -> List<F32> {
   distance = blocks[at].distance(blocks[other])
   List.filled_by(levels[at].size, c => (levels[other][c] - levels[at][c]) / distance)
-}
-
-fn finite_or(value: F32, fallback: F32) -> F32 {
-  if value.is_finite() { value } else { fallback }
 }

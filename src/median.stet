@@ -10,7 +10,7 @@ pub type Lanes = [F32; width]
 pub const missing = F32.nan()
 
 // What fits in one register.
-type Half = [F32; 16]
+pub type Half = [F32; 16]
 
 // Returns space for `count` values in each lane, with some rows to spare.
 pub fn scratch(count: Size) -> List<Lanes> { List.filled(padded(count), [missing; width]) }
@@ -168,7 +168,7 @@ simd fn by_sorting(unsorted: [Lanes]) -> Middle {
 
 // Visits the pairs that Batcher's merge exchange puts in order, which sorts a list of any size.
 // This is Knuth's algorithm 5.2.2M, with his letters.
-inline fn each_pair(size: Size, visit: fn(Int, Int)) {
+pub inline fn each_pair(size: Size, visit: fn(Int, Int)) {
   if size < 2 { return }
   t = u64(size - 1).bit_width()
   for low_bit in reverse 0..t {

@@ -5,8 +5,8 @@ import parallel
 import ./background { Piece }
 import ./grid { Grid }
 import ./median { Lanes, missing }
-import ./spectrum
-import ./strips { width }
+import ./spectrum { Band }
+import ./strips { Range, width }
 
 // Gaussian noise has a standard deviation of this many times its median distance from its center.
 const sigma_per_median: F32 = 1.4826
@@ -25,8 +25,10 @@ pub fn estimate(grid: Grid, pieces: [Piece], protected: [Bool], reach: Size) -> 
     median.of_rows(edit rows, by_block.size)
   })
 
-  distances = List.filled_by(grid.channels, channel => by_channel[channel / width][channel % width])
-  spectrum.running_median(distances, protected, reach).map(distance => sigma_per_median * distance)
+  words = strips.words_of(protected)
+  band = Band { channels: grid.channels, protected: words, reach }
+  pooled = spectrum.running_median(by_channel, band, Range { start: 0, end: by_channel.size })
+  List.filled_by(grid.channels, at => sigma_per_median * pooled[at / width][at % width])
 }
 
 simd fn median_distances(grid: Grid, piece: Piece) -> List<Lanes> {

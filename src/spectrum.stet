@@ -1,55 +1,245 @@
-// Smooths along frequency. A spectrum has a value for each channel, and NaN where there is none.
+// Smooths along frequency. A spectrum has a value for each channel, in strips, and NaN where there
+// is none.
 
-import ./median { Lanes, missing }
-import ./strips { width }
+import masks
+import ./folding { Folded }
+import ./median { Half, Lanes, greater, lesser, missing }
+import ./sliding { Inputs, Middles, Outputs }
+import ./strips { Range, has_lane, width }
+
+// `protected` has a word for each strip, with a bit for each channel.
+pub data Band { channels: Size, protected: [u32], reach: Size }
 
 pub fn in_strips(values: [F32]) -> List<Lanes> {
   padded = pad(values, values.size, 0, missing)
   List.filled_by(padded.size / width, strip => load(padded, strip * width))
 }
 
-inline fn load(values: [F32], at: Int) -> Lanes {
-  require 0 <= at <= values.size - width
+// Returns the median of the channels within reach of each one in the `wanted` strips. A protected
+// channel keeps its own value, and has no say in its neighbors'.
+pub fn running_median(values: [Lanes], band: Band, wanted: Range) -> List<Lanes> {
+  var medians = if can_slide(band.reach, wanted) {
+    slide(hide(values, band.protected, wanted), wanted.size())
+  } else {
+    medians_along(flatten(values, band), [], band.reach, wanted)
+  }
 
-  var lanes = [missing; width]
-  for k in 0..width { lanes[k] = values[at + k] }
-  lanes
-}
-
-// Returns the median of the channels within `reach` of each one. A protected channel keeps its own
-// value, and has no say in its neighbors'.
-pub fn running_median(values: [F32], protected: [Bool], reach: Size) -> List<F32> {
-  restore(medians_within(hide(values, protected), reach), values, protected)
+  restore(edit medians, values, band.protected, wanted)
+  medians
 }
 
 // Does the same, but follows the slope of the band. On a slope that's steeper than the noise, a
 // plain running median is just the middle channel's own value, streak and all.
-pub fn smooth(levels: [F32], protected: [Bool], reach: Size) -> List<F32> {
-  open = hide(levels, protected)
-  rises = List.filled_by(open.size - 1, channel => open[channel + 1] - open[channel])
-  slopes = medians_within(rises, reach).map(slope => if slope.is_finite() { slope } else { 0.0 })
-  restore(medians_along(open, slopes, reach), levels, protected)
+pub fn smooth(levels: [Lanes], band: Band, wanted: Range) -> List<Lanes> {
+  var smoothed = if can_slide(band.reach, wanted) {
+    slide_along_slopes(hide(levels, band.protected, wanted), wanted.size())
+  } else {
+    open = flatten(levels, band)
+    rises = List.filled_by(open.size - 1, channel => open[channel + 1] - open[channel])
+    slopes =
+      medians_along(rises, [], band.reach, Range { start: 0, end: rises.size.ceil_div(width) })
+    steps = List.filled_by(rises.size, at => finite_or(slopes[at / width][at % width], 0.0))
+    medians_along(open, steps, band.reach, wanted)
+  }
+
+  restore(edit smoothed, levels, band.protected, wanted)
+  smoothed
 }
 
-fn hide(values: [F32], protected: [Bool]) -> List<F32> {
-  List.filled_by(values.size, at => if protected[at] { missing } else { values[at] })
+pub inline fn finite_or(value: F32, fallback: F32) -> F32 {
+  if value.is_finite() { value } else { fallback }
 }
 
-fn restore(smoothed: [F32], own: [F32], protected: [Bool]) -> List<F32> {
-  List.filled_by(own.size, at => if protected[at] { own[at] } else { smoothed[at] })
+// Sliding works on 16 strips at once, which doesn't pay if there are only a few.
+fn can_slide(reach: Size, wanted: Range) -> Bool { reach == sliding.reach and wanted.size() >= 3 }
+
+// The strips on each side that a strip's smooth levels depend on, at that reach.
+const margin = 2
+
+// Returns the wanted strips and their margins, without the protected channels, in groups of 16.
+simd fn hide(values: [Lanes], protected: [u32], wanted: Range) -> List<Lanes> {
+  count = wanted.size() + 2 * margin
+  var open = List.filled(count.round_up(16), [F32(0); width])
+  for at in 0..count {
+    strip = wanted.start - margin + at
+    if 0 <= strip < values.size {
+      word = protected[strip]
+      for k in 0..width {
+        open[at][k] = if has_lane(word, k) { missing } else { values[strip][k] }
+      }
+    } else {
+      open[at] = [missing; width]
+    }
+  }
+
+  open
 }
 
-fn medians_within(values: [F32], reach: Size) -> List<F32> { medians_along(values, [], reach) }
+// Returns a value for each channel, without the protected ones.
+fn flatten(values: [Lanes], band: Band) -> List<F32> {
+  var open = List<F32>()
+  for lanes in values { open.extend(lanes) }
+  open.truncate(band.channels)
+  for strip, word in band.protected {
+    if word == 0 { continue }
+    for k in 0..width {
+      if has_lane(word, k) { open[strip * width + k] = missing }
+    }
+  }
+
+  open
+}
+
+simd fn restore(edit smoothed: [Lanes], own: [Lanes], protected: [u32], wanted: Range) {
+  for at, edit lanes in smoothed {
+    word = protected[wanted.start + at]
+    if word == 0 { continue }
+    kept = own[wanted.start + at]
+    for k in 0..width {
+      lanes[k] = if has_lane(word, k) { kept[k] } else { lanes[k] }
+    }
+  }
+}
+
+simd fn slide(open: [Lanes], count: Size) -> List<Lanes> {
+  folded = Folded.of(open)
+  var medians = List.filled(count.round_up(16), [F32(0); width]), middles = Middles {}
+  var inputs = [[F32(0); 16]; sliding.span], outputs = [[F32(0); 16]; width]
+  for first in 0..count by 16 {
+    for at in 0..sliding.span { inputs[at] = folded.get(first + 1, at + 1) }
+    middles.find(edit inputs)
+    for at in 0..width { outputs[at] = middles.median(at, (value, _) => value) }
+    folding.unfold(outputs, edit medians[first..first + 16])
+  }
+
+  medians.truncate(count)
+  medians
+}
+
+simd fn slide_along_slopes(open: [Lanes], count: Size) -> List<Lanes> {
+  levels = Folded.of(open)
+  var inputs = [[F32(0); 16]; sliding.span], outputs = [[F32(0); 16]; width], middles = Middles {}
+
+  // The slopes start one strip after the levels do.
+  var slopes = Folded.new(count + 2)
+  for first in 0..count + 2 by 16 {
+    var before = levels.get(first, 1)
+    for at in 0..sliding.span {
+      after = levels.get(first, at + 2)
+      for k in 0..16 { inputs[at][k] = after[k] - before[k] }
+      before = after
+    }
+
+    middles.find(edit inputs)
+    for at in 0..width {
+      var slope = middles.median(at, (value, _) => value)
+      for k in 0..16 { slope[k] = finite_or(slope[k], 0.0) }
+      slopes.set(first, at, slope)
+    }
+  }
+
+  var smoothed = List.filled(count.round_up(16), [F32(0); width])
+  for first in 0..count by 16 {
+    var inexact = u64(level_out(levels, slopes, first, edit inputs, edit middles, edit outputs))
+    folding.unfold(outputs, edit smoothed[first..first + 16])
+    while inexact != 0 {
+      strip = first + masks.first_set_bit(inexact)
+      inexact = masks.clear_first_set_bit(inexact)
+      if strip < count { smoothed[strip] = smooth_strip(open, slopes, strip) }
+    }
+  }
+
+  smoothed.truncate(count)
+  smoothed
+}
+
+// Smooths 16 strips, and returns a bit for each one whose answer can't be trusted.
+//
+// Carrying a level along the slopes to channel c gives `level - height + height of c`, where a
+// height is a running sum of slopes. So one running median of `level - height` serves every
+// channel. That matches to the last bit as long as only the last addition rounds, since rounding
+// keeps values in order. And the others seldom do round, because slopes are differences of levels.
+//
+// To be sure, we measure from the least level, and take a `bound` of a fraction of that. The levels
+// near the least are multiples of the bound's last bit. If the slopes are too, every sum that's
+// within the bound is exact. A level that's further off may round, but stays beyond the bound.
+inline fn level_out(
+  levels: Folded,
+  slopes: Folded,
+  first: Size,
+  edit inputs: Inputs,
+  edit middles: Middles,
+  edit outputs: Outputs,
+) -> u16 {
+  var least = [F32.infinity(); 16], bound = [F32(0); 16]
+  for at in 0..sliding.span {
+    level = levels.get(first + 1, at + 1)
+    inputs[at] = level
+    for k in 0..16 { least[k] = lesser(level[k], least[k]) }
+  }
+
+  for k in 0..16 { bound[k] = greater(0.5 * least[k], -0.25 * least[k]) }
+
+  // Heights start from the middle input, and `largest` is infinite if one may have been rounded.
+  middle = sliding.span / 2
+  var rise = [F32(0); 16], fall = [F32(0); 16], largest = [F32(0); 16]
+  for distance in 0..middle {
+    (up, down) = (middle + distance, middle - 1 - distance)
+    add_step(slopes.get(first, down + 1), bound, edit fall, edit largest)
+    for k in 0..16 { inputs[up][k] = (inputs[up][k] - least[k]) - rise[k] }
+    for k in 0..16 { inputs[down][k] = (inputs[down][k] - least[k]) + fall[k] }
+    if distance < width / 2 {
+      outputs[up - sliding.reach] = rise
+      for k in 0..16 { outputs[down - sliding.reach][k] = -fall[k] }
+    }
+
+    add_step(slopes.get(first, up + 1), bound, edit rise, edit largest)
+  }
+
+  middles.find(edit inputs)
+  for at in 0..width {
+    height = outputs[at]
+    outputs[at] = middles.median(at, (value, k) => (value + height[k]) + least[k])
+    for k in 0..16 {
+      largest[k] = greater(largest[k], greater(middles.below[at][k], middles.above[at][k]))
+    }
+  }
+
+  // Outside this range, the bound could be rounded, or a level could overflow as it's carried.
+  ~masks.bitmask_x16(k => (largest[k] <= 0.5 * bound[k]) & (bound[k] > 1e-36) & (bound[k] < 1e29))
+}
+
+inline fn add_step(slope: Half, bound: Half, edit sum: Half, edit largest: Half) {
+  for k in 0..16 {
+    sum[k] += slope[k]
+    size = slope[k].abs()
+    is_multiple = (size + bound[k]) - bound[k] == size
+    largest[k] = if is_multiple { greater(largest[k], sum[k].abs()) } else { F32.infinity() }
+  }
+}
+
+// Smooths one strip the long way, from the same slopes.
+fn smooth_strip(open: [Lanes], slopes: Folded, strip: Size) -> Lanes {
+  var levels = List<F32>()
+  for lanes in open[strip + 1..strip + 4] { levels.extend(lanes) }
+  steps = List.filled_by(3 * width, channel => slopes.get(strip, channel)[0])
+  medians_along(levels, steps, sliding.reach, Range { start: 1, end: 2 })[0]
+}
 
 // Carries the values within reach along the slopes to each channel, and takes their median. Slope
 // c is the rise from channel c to the next, and is 0 past the end of the list.
-simd fn medians_along(values: [F32], slopes: [F32], wanted_reach: Size) -> List<F32> {
-  reach = min(wanted_reach, values.size)
+simd fn medians_along(
+  values: [F32],
+  slopes: [F32],
+  full_reach: Size,
+  wanted: Range,
+) -> List<Lanes> {
+  reach = min(full_reach, values.size)
   padded = pad(values, values.size, reach, missing)
   steps = pad(slopes, values.size, reach, 0.0)
-  var rows = median.scratch(2 * reach + 1), medians = List<F32>()
-  for first in 0..values.size by width {
-    center = reach + first
+  var rows = median.scratch(2 * reach + 1), medians = List<Lanes>()
+  for strip in wanted.start..wanted.end {
+    center = reach + strip * width
     rows[0] = load(padded, center)
 
     // Each rise starts from its own channel, so a huge value elsewhere costs it no precision.
@@ -69,16 +259,23 @@ simd fn medians_along(values: [F32], slopes: [F32], wanted_reach: Size) -> List<
       rows[2 * distance] = below
     }
 
-    medians.extend(median.of_rows(edit rows, 2 * reach + 1))
+    medians.push(median.of_rows(edit rows, 2 * reach + 1))
   }
 
-  medians.truncate(values.size)
   medians
 }
 
-// Returns the values in whole strips of at least `size`, with `margin` more on each side.
-fn pad(values: [F32], size: Size, margin: Size, filler: F32) -> List<F32> {
-  var padded = List.filled(size.round_up(width) + 2 * margin, filler)
-  padded[margin..margin + values.size].copy_from(values)
+inline fn load(values: [F32], at: Int) -> Lanes {
+  require 0 <= at <= values.size - width
+
+  var lanes = [missing; width]
+  for k in 0..width { lanes[k] = values[at + k] }
+  lanes
+}
+
+// Returns the values in whole strips of at least `size`, with `extra` more on each side.
+fn pad(values: [F32], size: Size, extra: Size, filler: F32) -> List<F32> {
+  var padded = List.filled(size.round_up(width) + 2 * extra, filler)
+  padded[extra..extra + values.size].copy_from(values)
   padded
 }

@@ -5,6 +5,17 @@
 
 pub const width = 32
 
+pub data Range { start: Size, end: Size } where start <= end
+
+pub fn Range.size(self) -> Size { @end - @start }
+
+// Returns a word for each strip, with the bits of the chosen lanes.
+pub fn words_of(chosen: [Bool]) -> List<u32> {
+  var words = List.filled(chosen.size.ceil_div(width), u32(0))
+  for lane, is_chosen in chosen { words[lane / width] |= u32(is_chosen) << (lane % width) }
+  words
+}
+
 pub data Shape { lanes: Size, positions: Size }
 
 pub fn Shape.strips(self) -> Size { @lanes.ceil_div(width) }
