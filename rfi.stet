@@ -2,14 +2,15 @@
 
 pub module
 
-import ./src/background
 import ./src/grid { Grid }
-import ./src/noise
 import ./src/plain
 import ./src/report
 import ./src/scoring
 import ./src/search
 import ./src/settings as options
+import ./src/spectrum { Band }
+import ./src/strips { Range }
+import ./src/survey { Survey }
 import ./src/windows
 
 pub type Settings = options.Settings
@@ -105,8 +106,10 @@ fn check_noise(sigmas: [F32], channels: Int) {
 }
 
 fn detect(grid: Grid, protected: [Bool], settings: Settings) -> search.Found {
-  pieces = background.fit(grid, protected, settings.block_times, settings.channel_reach)
-  sigmas = settings.noise else noise.estimate(grid, pieces, protected, settings.channel_reach)
-  scored = scoring.score(grid, pieces, sigmas, settings.threshold)
+  words = strips.words_of(protected)
+  band = Band { channels: grid.channels, protected: words, reach: settings.channel_reach }
+  surveyed = Survey.of(grid, band, settings)
+  sigmas = surveyed.sigmas(band, settings, Range { start: 0, end: grid.strips() })
+  scored = scoring.score(grid, surveyed, sigmas, settings.threshold)
   search.run(scored, protected, settings)
 }

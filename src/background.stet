@@ -4,14 +4,21 @@
 // levels are smoothed along frequency. Straight lines then join the blocks' centers. Medians aren't
 // moved far by interference, however bright it is, so one round is enough.
 
-import parallel
-import ./grid { Grid }
+import ./grid { Column, Grid }
 import ./median { Lanes, missing }
-import ./spectrum { Band, finite_or }
-import ./strips { Range, width }
+import ./spectrum { finite_or }
+import ./strips { Range, has_lane, width }
 
 // A range of times.
 pub data Block { start: Size, end: Size } where start < end
+
+// Returns the blocks in order of time. Their sizes are as equal as they can be.
+pub fn blocks_of(times: Size, block_times: Size) -> List<Block> {
+  require block_times > 0
+
+  count = times.ceil_div(block_times)
+  List.filled_by(count, at => Block { start: at * times / count, end: (at + 1) * times / count })
+}
 
 pub fn Block.size(self) -> Size { @end - @start }
 
@@ -23,99 +30,128 @@ fn Block.distance(self, other: Block) -> F32 {
   0.5 * F32((other.start + other.end) - (@start + @end))
 }
 
-// The background of one block: each channel's level at its center, and the slopes on either side.
-pub data Piece { block: Block, levels: List<Lanes>, early: List<Lanes>, late: List<Lanes> }
+// For some strips, each channel's median over a block, and the mean offset of the cells that it was
+// taken from. `unusable` has a word for each time of the first strip, then the second, and so on.
+pub data Sample { block: Block, medians: List<Lanes>, offsets: List<Lanes>, unusable: List<u32> }
 
-pub inline fn Piece.row(self, time: Size, strip: Size) -> Lanes {
-  offset = @block.offset(time)
-  slopes = if offset < 0.0 { @early[strip] } else { @late[strip] }
-  levels = @levels[strip]
-  var lanes = [missing; width]
-  for k in 0..width { lanes[k] = levels[k] + slopes[k] * offset }
-  lanes
-}
+pub simd fn sample(grid: Grid, block: Block, wanted: Range) -> Sample {
+  count = block.size()
+  var rows = median.scratch(count)
+  var medians = List<Lanes>(), offsets = List<Lanes>()
+  var unusable = List.filled(wanted.size() * count, u32(0))
+  medians.reserve(wanted.size())
+  offsets.reserve(wanted.size())
+  for at in 0..wanted.size() {
+    edit words = unusable.chunk(at, count)
+    grid.with_column(wanted.start + at, block.start, count, column => {
+      gather(column, edit rows, edit words)
+    })
 
-// Returns the pieces in order of time. Their sizes are as equal as they can be.
-pub fn fit(grid: Grid, protected: [Bool], block_times: Size, reach: Size) -> List<Piece> {
-  require block_times > 0
-
-  count = grid.times.ceil_div(block_times)
-  blocks = List.filled_by(count, at => {
-    Block { start: at * grid.times / count, end: (at + 1) * grid.times / count }
-  })
-
-  samples = parallel.map(blocks, block => sample(grid, block))
-  words = strips.words_of(protected)
-  band = Band { channels: grid.channels, protected: words, reach }
-  levels = parallel.filled_by(count, at => {
-    rough = spectrum.in_strips(centered(samples, at))
-    smoothed = spectrum.smooth(rough, band, Range { start: 0, end: rough.size })
-    List.filled_by(grid.channels, channel => smoothed[channel / width][channel % width])
-  })
-
-  parallel.filled_by(count, at => piece(blocks, levels, at))
-}
-
-// Each channel's median over a block, and the mean offset of the cells that it was taken from.
-data Sample { block: Block, medians: List<F32>, offsets: List<F32> }
-
-simd fn sample(grid: Grid, block: Block) -> Sample {
-  var rows = median.scratch(block.size()), medians = List<F32>(), offsets = List<F32>()
-  for first in 0..grid.channels by width {
-    var sums = [F32(0); width], counts = [F32(0); width]
-    for time in block.start..block.end {
-      readings = grid.row(time, first)
-      offset = block.offset(time)
-      for k in 0..width {
-        sums[k] += if readings[k].is_finite() { offset } else { 0.0 }
-        counts[k] += if readings[k].is_finite() { 1.0 } else { 0.0 }
-      }
-
-      rows[time - block.start] = readings
-    }
-
-    for k in 0..width { sums[k] /= counts[k] }
-    offsets.extend(sums)
-    medians.extend(median.of_rows(edit rows, block.size()))
+    gaps = median.gaps_in(words)
+    offsets.push(mean_offsets(block, words, gaps))
+    medians.push(median.of_usable(edit rows, words, gaps))
   }
 
-  medians.truncate(grid.channels)
-  offsets.truncate(grid.channels)
-  Sample { block, medians, offsets }
+  Sample { block, medians, offsets, unusable }
+}
+
+simd fn gather(column: Column, edit rows: [Lanes], edit unusable: [u32]) {
+  require unusable.size <= rows.size
+
+  var sums = [F32(0); width]
+  for step in 0..unusable.size {
+    column.prefetch(step)
+    readings = column.readings(step)
+    rows[step] = readings
+    unusable[step] = column.flags(step)
+    for k in 0..width { sums[k] += readings[k] }
+  }
+
+  // A sum can only be finite if all of its readings are.
+  if grid.not_finite(sums) != 0 {
+    for step in 0..unusable.size { unusable[step] |= grid.not_finite(rows[step]) }
+  }
+}
+
+// Up to this many times, a sum of offsets is exact in any order, and that of all of them is 0.
+const longest_exact_block = 4096
+
+inline fn mean_offsets(block: Block, unusable: [u32], gaps: median.Gaps) -> Lanes {
+  var sums = [F32(0); width], counts = [F32(0); width]
+  if block.size() > longest_exact_block {
+    for step, word in unusable {
+      tally(edit sums, edit counts, ~word, block.offset(block.start + step), 1.0)
+    }
+  } else if gaps.are_scattered {
+    counts = [F32(block.size()); width]
+    median.each_gap(unusable, gaps, (step, word) => {
+      tally(edit sums, edit counts, word, -block.offset(block.start + step), -1.0)
+    })
+  } else {
+    return sums
+  }
+
+  for k in 0..width { sums[k] /= counts[k] }
+  sums
+}
+
+inline fn tally(edit sums: Lanes, edit counts: Lanes, lanes: u32, offset: F32, count: F32) {
+  for k in 0..width {
+    sums[k] += if has_lane(lanes, k) { offset } else { 0.0 }
+    counts[k] += if has_lane(lanes, k) { count } else { 0.0 }
+  }
 }
 
 // Returns the levels at a block's center. Where one end of the block is known to be bad, the median
-// belongs to another time, so it's moved along the drift that the blocks on each side show.
-fn centered(samples: [Sample], at: Size) -> List<F32> {
-  own = samples[at]
-  previous = samples[max(at - 1, 0)]
-  next = samples[min(at + 1, samples.size - 1)]
-  List.filled_by(own.medians.size, channel => {
-    if own.offsets[channel] == 0.0 { return own.medians[channel] }
-    from = if previous.medians[channel].is_finite() { previous } else { own }
-    to = if next.medians[channel].is_finite() { next } else { own }
-    elapsed = from.block.distance(to.block) + (to.offsets[channel] - from.offsets[channel])
-    drift = (to.medians[channel] - from.medians[channel]) / elapsed
-    own.medians[channel] - finite_or(drift, 0.0) * own.offsets[channel]
-  })
-}
-
-// Where there's no level on one side, the slope from the other side is carried on. A block is its
-// own neighbor at each end of the grid, which gives no slope, as 0 / 0 is NaN.
-fn piece(blocks: [Block], levels: [List<F32>], at: Size) -> Piece {
-  before = slopes_to(blocks, levels, at, max(at - 1, 0))
-  after = slopes_to(blocks, levels, at, min(at + 1, blocks.size - 1))
-  early = List.filled_by(before.size, c => finite_or(before[c], finite_or(after[c], 0.0)))
-  late = List.filled_by(before.size, c => finite_or(after[c], finite_or(before[c], 0.0)))
-  Piece {
-    block: blocks[at],
-    levels: spectrum.in_strips(levels[at]),
-    early: spectrum.in_strips(early),
-    late: spectrum.in_strips(late),
+// belongs to another time, so it's moved along the drift that the blocks on each side show. At each
+// end of the grid, a block is its own neighbor.
+pub simd fn centered(previous: Sample, own: Sample, next: Sample) -> List<Lanes> {
+  var levels = copy own.medians
+  (back, ahead) = (previous.block.distance(own.block), own.block.distance(next.block))
+  across = previous.block.distance(next.block)
+  for strip, edit level in levels {
+    (before, offset, after) = (previous.offsets[strip], own.offsets[strip], next.offsets[strip])
+    (earlier, later) = (previous.medians[strip], next.medians[strip])
+    for k in 0..width {
+      (has_earlier, has_later) = (earlier[k].is_finite(), later[k].is_finite())
+      to_later = if has_earlier { across } else { ahead }
+      to_own = if has_earlier { back } else { 0.0 }
+      moved = (if has_later { after[k] } else { offset[k] })
+        - (if has_earlier { before[k] } else { offset[k] })
+      elapsed = (if has_later { to_later } else { to_own }) + moved
+      change = finite_or(later[k], level[k]) - finite_or(earlier[k], level[k])
+      level[k] -= finite_or(change / elapsed, 0.0) * offset[k]
+    }
   }
+
+  levels
 }
 
-fn slopes_to(blocks: [Block], levels: [List<F32>], at: Size, other: Size) -> List<F32> {
-  distance = blocks[at].distance(blocks[other])
-  List.filled_by(levels[at].size, c => (levels[other][c] - levels[at][c]) / distance)
+// The background of one strip in one block: its levels at the center, and the slopes on each side.
+pub data Piece { levels: Lanes, early: Lanes, late: Lanes }
+
+// `levels` has a list of strips for each block. Where there's no level on one side, the slope from
+// the other side is carried on. A block that's its own neighbor gives no slope, as 0 / 0 is NaN.
+pub inline fn piece(blocks: [Block], levels: [List<Lanes>], at: Size, strip: Size) -> Piece {
+  (previous, next) = (max(at - 1, 0), min(at + 1, blocks.size - 1))
+  (back, ahead) = (blocks[at].distance(blocks[previous]), blocks[at].distance(blocks[next]))
+  (earlier, own, later) = (levels[previous][strip], levels[at][strip], levels[next][strip])
+  var early = [missing; width], late = [missing; width]
+  for k in 0..width {
+    (before, after) = ((earlier[k] - own[k]) / back, (later[k] - own[k]) / ahead)
+    early[k] = finite_or(before, finite_or(after, 0.0))
+    late[k] = finite_or(after, finite_or(before, 0.0))
+  }
+
+  Piece { levels: own, early, late }
+}
+
+pub inline fn Piece.row(self, offset: F32) -> Lanes {
+  along(@levels, if offset < 0.0 { @early } else { @late }, offset)
+}
+
+pub inline fn along(levels: Lanes, slopes: Lanes, offset: F32) -> Lanes {
+  var lanes = [missing; width]
+  for k in 0..width { lanes[k] = levels[k] + slopes[k] * offset }
+  lanes
 }

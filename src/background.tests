@@ -1,13 +1,22 @@
 import random
 import ./helpers { are_same }
 import ./plain
+import ./settings { Settings }
+import ./spectrum { Band }
+import ./survey { Survey }
 
 // Returns the background of every cell, in the readings' order.
 fn cells_of(grid: Grid, protected: [Bool], block_times: Size, reach: Size) -> List<F32> {
+  words = strips.words_of(protected)
+  band = Band { channels: grid.channels, protected: words, reach }
+  surveyed = Survey.of(grid, band, Settings { block_times }, least_stripe: 1)
   var cells = List<F32>()
-  for part in fit(grid, protected, block_times, reach) {
-    for time in part.block.start..part.block.end {
-      for channel in 0..grid.channels { cells.push(part.row(time, channel / 32)[channel % 32]) }
+  for at, block in surveyed.blocks {
+    for time in block.start..block.end {
+      for strip in 0..grid.strips() {
+        row = surveyed.piece(at, strip).row(block.offset(time))
+        cells.extend(row.first_items(grid.channels - strip * width))
+      }
     }
   }
 
@@ -48,4 +57,15 @@ test "it fits what the plain version does" (times: Side, channels: Side, seed: u
   expected =
     plain.background(plain.readings(power, known_bad, channels), protected, block_times, reach)
   expect are_same(fitted, expected.flatten())
+}
+
+test "it does with many stripes and blocks, and with a very long block" {
+  (times, channels, block_times) = each((20, 200, 3), (70, 33, 1), (8400, 1, 4200))
+  var rng = random.new(1)
+  power = List.filled_by(times * channels, at => F32(500.0 + F64(at) / 50.0 + rng.normal()))
+  known_bad = List.filled_by(power.size, _ => rng.chance(0.1))
+  protected = List.filled(channels, false)
+  fitted = cells_of(Grid { power, known_bad, times, channels }, protected, block_times, 31)
+  cells = plain.readings(power, known_bad, channels)
+  expect are_same(fitted, plain.background(cells, protected, block_times, 31).flatten())
 }

@@ -2,7 +2,7 @@
 
 import masks
 import ./networks { Step }
-import ./strips { width }
+import ./strips { has_lane, width }
 
 // A value for each lane. One that isn't finite stands for a missing value.
 pub type Lanes = [F32; width]
@@ -51,8 +51,68 @@ pub simd fn of_rows(edit rows: [Lanes], count: Size) -> Lanes {
   medians
 }
 
+// Sums up a word for each row, which has a bit for each lane whose value is unusable. The empty
+// lanes have no usable value. Gaps in any other lane are scattered.
+pub data Gaps { empty_lanes: u32, are_scattered: Bool }
+
+pub inline fn gaps_in(unusable: [u32]) -> Gaps {
+  var in_all = u32.max_value(), in_any: u32 = 0
+  for word in unusable {
+    in_all &= word
+    in_any |= word
+  }
+
+  Gaps { empty_lanes: in_all, are_scattered: in_any != in_all }
+}
+
+// Visits the rows that have scattered gaps.
+pub inline fn each_gap(unusable: [u32], gaps: Gaps, visit: fn(Size, u32)) {
+  if not gaps.are_scattered { return }
+  for step, word in unusable {
+    if word != gaps.empty_lanes { visit(step, word) }
+  }
+}
+
+// Like `of_rows`, for a caller who knows which values are missing, and that the others are finite.
+pub inline fn of_usable(edit rows: [Lanes], unusable: [u32], gaps: Gaps) -> Lanes {
+  middle_of_usable(edit rows, unusable, gaps).median(gaps)
+}
+
 // The greatest of the lower half of each lane's values, and the least of the upper half.
 pub data Middle { below: Lanes, above: Lanes }
+
+pub data Split { below: Lanes, above: Lanes, odd_lanes: u32 }
+
+pub inline fn Split.median(self, gaps: Gaps) -> Lanes {
+  var medians = [missing; width]
+  for k in 0..width {
+    found = if has_lane(@odd_lanes, k) { @above[k] } else { 0.5 * @below[k] + 0.5 * @above[k] }
+    medians[k] = if has_lane(gaps.empty_lanes, k) { missing } else { found }
+  }
+
+  medians
+}
+
+pub simd fn middle_of_usable(edit rows: [Lanes], unusable: [u32], gaps: Gaps) -> Split {
+  edit used = rows[..padded(unusable.size)]
+  var odd_lanes: u32 = 0
+  for edit row in used[unusable.size..] {
+    row = [if odd_lanes == 0 { -F32.infinity() } else { F32.infinity() }; width]
+    odd_lanes = ~odd_lanes
+  }
+
+  each_gap(unusable, gaps, (step, word) => {
+    for k in 0..width {
+      filler = if has_lane(odd_lanes, k) { F32.infinity() } else { -F32.infinity() }
+      used[step][k] = if has_lane(word, k) { filler } else { used[step][k] }
+    }
+
+    odd_lanes ^= word
+  })
+
+  middle = middle_of(used)
+  Split { below: middle.below, above: middle.above, odd_lanes }
+}
 
 // The number of rows is one that `padded` returns. A lane with a NaN gets no useful answer.
 pub simd fn middle_of(rows: [Lanes]) -> Middle {

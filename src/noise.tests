@@ -1,6 +1,21 @@
 import random
 import ./helpers { are_same }
 import ./plain
+import ./settings { Settings }
+import ./survey { Survey }
+
+fn estimate(grid: Grid, protected: [Bool], block_times: Size, reach: Size) -> List<F32> {
+  words = strips.words_of(protected)
+  band = Band { channels: grid.channels, protected: words, reach }
+  surveyed = Survey.of(grid, band, Settings { block_times }, least_stripe: 1)
+  var sigmas = List<F32>()
+  for strip in 0..grid.strips() {
+    sigmas.extend(surveyed.sigmas(band, Settings {}, Range { start: strip, end: strip + 1 })[0])
+  }
+
+  sigmas.truncate(grid.channels)
+  sigmas
+}
 
 test "it finds the noise under spikes and a streak, and a protected channel's own" {
   var rng = random.new(7)
@@ -13,7 +28,7 @@ test "it finds the noise under spikes and a streak, and a protected channel's ow
   known_bad = List.filled(power.size, false)
   grid = Grid { power, known_bad, times: 512, channels: 24 }
   protected = List.filled_by(24, channel => channel == 20)
-  for channel, sigma in estimate(grid, background.fit(grid, protected, 64, 8), protected, 8) {
+  for channel, sigma in estimate(grid, protected, 64, 8) {
     expect if protected[channel] { sigma.is_near(9.0, 0.9) } else { sigma.is_near(3.0, 0.2) }
   }
 }
@@ -30,7 +45,7 @@ test "it estimates what the plain version does" (times: Side, channels: Side, se
   reach = rng.below(12)
 
   grid = Grid { power, known_bad, times, channels }
-  found = estimate(grid, background.fit(grid, protected, block_times, reach), protected, reach)
+  found = estimate(grid, protected, block_times, reach)
   cells = plain.readings(power, known_bad, channels)
   base = plain.background(cells, protected, block_times, reach)
   expect are_same(found, plain.noise(cells, base, protected, block_times, reach))

@@ -1,20 +1,20 @@
 // Turns readings into scores: how far each one is above its background, as an integer.
 
+import arrays
 import masks
 import parallel
-import ./background { Piece }
 import ./grid { Grid }
 import ./median { Lanes }
-import ./spectrum
 import ./strips { Cells, Row, Scores, Shape, width }
+import ./survey { Survey }
 import ./windows { full_scale }
 
 // Both are laid out along frequency. A cell is unusable if it's known to be bad or isn't finite.
 pub data Scored { scores: Scores, unusable: Cells }
 
 // A reading that's `threshold` times its channel's noise above the background scores full_scale.
-pub fn score(grid: Grid, pieces: [Piece], noise: [F32], threshold: F32) -> Scored {
-  units = spectrum.in_strips(noise.map(sigma => unit(sigma, threshold)))
+pub fn score(grid: Grid, surveyed: Survey, noise: [Lanes], threshold: F32) -> Scored {
+  units = noise.map(sigmas => arrays.map(sigmas, sigma => unit(sigma, threshold)))
   shape = Shape { lanes: grid.times, positions: grid.channels }
   stride = shape.stride()
   var scores = Scores.zeros(shape), unusable = Cells.empty(shape)
@@ -23,7 +23,7 @@ pub fn score(grid: Grid, pieces: [Piece], noise: [F32], threshold: F32) -> Score
   parallel.each_index(shape.strips(), band => {
     score_band(
       grid,
-      pieces,
+      surveyed,
       units,
       band * width,
       edit rows.chunk(band, stride),
@@ -43,22 +43,36 @@ fn unit(sigma: F32, threshold: F32) -> F32 {
 // Scores up to 32 times from `start` on, a tile at a time.
 simd fn score_band(
   grid: Grid,
-  pieces: [Piece],
+  surveyed: Survey,
   units: [Lanes],
   start: Size,
   edit rows: [Row],
   edit unusable: [u32],
 ) {
-  first_piece = pieces.partition_point(piece => piece.block.end <= start)
+  blocks = surveyed.blocks
+  first_block = blocks.partition_point(block => block.end <= start)
+  count = min(width, grid.times - start)
   var tile = [[i16(0); width]; width], words = [u32(0); width]
   for strip in 0..units.size {
-    var at = first_piece
-    for time in start..min(start + width, grid.times) {
-      if time == pieces[at].block.end { at += 1 }
-      readings = grid.row(time, strip * width)
-      tile[time - start] = score_row(readings, pieces[at].row(time, strip), units[strip])
-      words[time - start] = masks.bitmask_x32(k => not readings[k].is_finite())
-    }
+    grid.with_column(strip, start, count, column => {
+      var at = first_block, piece = surveyed.piece(at, strip)
+      for step in 0..count {
+        if start + step == blocks[at].end {
+          at += 1
+          piece = surveyed.piece(at, strip)
+        }
+
+        column.prefetch(step)
+        var readings = column.readings(step)
+        flags = column.flags(step)
+        for k in 0..width {
+          readings[k] = if strips.has_lane(flags, k) { F32.nan() } else { readings[k] }
+        }
+
+        tile[step] = score_row(readings, piece.row(blocks[at].offset(start + step)), units[strip])
+        words[step] = masks.bitmask_x32(k => not readings[k].is_finite())
+      }
+    })
 
     strips.transpose_rows(tile, edit rows.chunk(strip, width))
     strips.add_transposed_bits(words, edit unusable.chunk(strip, width))

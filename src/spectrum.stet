@@ -10,6 +10,11 @@ import ./strips { Range, has_lane, width }
 // `protected` has a word for each strip, with a bit for each channel.
 pub data Band { channels: Size, protected: [u32], reach: Size }
 
+pub fn Band.part(self, part: Range) -> Band {
+  channels = min(part.end * width, @channels) - part.start * width
+  Band { channels, protected: @protected[part.start..part.end], reach: @reach }
+}
+
 pub fn in_strips(values: [F32]) -> List<Lanes> {
   padded = pad(values, values.size, 0, missing)
   List.filled_by(padded.size / width, strip => load(padded, strip * width))

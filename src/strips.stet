@@ -9,6 +9,19 @@ pub data Range { start: Size, end: Size } where start <= end
 
 pub fn Range.size(self) -> Size { @end - @start }
 
+// Returns the range with a margin on each side, as far as that's within 0..limit.
+pub fn Range.widened(self, margin: Size, limit: Size) -> Range {
+  Range { start: max(@start - margin, 0), end: min(@end + margin, limit) }
+}
+
+// Returns where this range is, counting from the start of one that holds it.
+pub fn Range.within(self, outer: Range) -> Range {
+  Range { start: @start - outer.start, end: @end - outer.start }
+}
+
+// Returns the bits of a lane and all that come after it. The lane may be outside the strip.
+pub inline fn lanes_from(lane: Int) -> u32 { u32.wrap(u64.max_value() <<% lane.clamp(0, width)) }
+
 // Returns a word for each strip, with the bits of the chosen lanes.
 pub fn words_of(chosen: [Bool]) -> List<u32> {
   var words = List.filled(chosen.size.ceil_div(width), u32(0))
