@@ -5,16 +5,15 @@ pub module
 import ./src/grid { Grid }
 import ./src/plain
 import ./src/report
-import ./src/scoring
 import ./src/search
 import ./src/settings as options
 import ./src/spectrum { Band }
-import ./src/strips { Range }
+import ./src/strips
 import ./src/survey { Survey }
-import ./src/windows
+import ./src/tile
 
 pub type Settings = options.Settings
-pub type Length = windows.Length
+pub type Length = tile.Length
 pub type Flags = report.Flags
 pub type Reason = report.Reason
 
@@ -95,7 +94,9 @@ pub fn flag(
   if settings.noise is some(sigmas) { check_noise(sigmas, channels) }
 
   grid = Grid { power, known_bad: incoming, times: power.size / channels, channels }
-  report.assemble(detect(grid, is_protected, settings), incoming, grid.times, channels)
+  var lost = List.filled(channels, 0)
+  found = detect(grid, is_protected, settings, edit lost)
+  report.assemble(found, lost, incoming, grid.times, channels)
 }
 
 fn check_noise(sigmas: [F32], channels: Int) {
@@ -105,11 +106,13 @@ fn check_noise(sigmas: [F32], channels: Int) {
   }
 }
 
-fn detect(grid: Grid, protected: [Bool], settings: Settings) -> search.Found {
+fn detect(
+  grid: Grid,
+  protected: [Bool],
+  settings: Settings,
+  edit lost: [Int],
+) -> List<search.Found> {
   words = strips.words_of(protected)
   band = Band { channels: grid.channels, protected: words, reach: settings.channel_reach }
-  surveyed = Survey.of(grid, band, settings)
-  sigmas = surveyed.sigmas(band, settings, Range { start: 0, end: grid.strips() })
-  scored = scoring.score(grid, surveyed, sigmas, settings.threshold)
-  search.run(scored, protected, settings)
+  search.run(grid, band, Survey.of(grid, band, settings), settings, edit lost)
 }

@@ -1,37 +1,25 @@
-// Lets tests work with strips a cell at a time.
+// Lets tests work with tiles a cell at a time.
 
-import ./strips { Cells, Scores, Shape }
+import ./tile { Marks, Tile }
+import ./strips
 
-pub fn cells_where(shape: Shape, is_in: fn(Int, Int) -> Bool) -> Cells {
-  var cells = Cells.empty(shape)
-  for lane in 0..shape.lanes {
-    for position in 0..shape.positions {
-      if is_in(lane, position) { cells.strip(lane / 32)[position] |= u32(1) << (lane % 32) }
-    }
-  }
-
-  cells
+// Returns a tile that keeps all of its scores, with nothing flagged or protected.
+pub fn blank_tile(times: Size, channels: Size) -> Tile {
+  Tile.new(times, channels, List.filled(channels.ceil_div(32), u32(0)), times.round_up(16))
 }
 
-pub fn scores_by(shape: Shape, score: fn(Int, Int) -> Int) -> Scores {
-  var scores = Scores.zeros(shape)
-  for lane in 0..shape.lanes {
-    for position in 0..shape.positions {
-      scores.strip(lane / 32)[position][lane % 32] = i16(score(lane, position))
-    }
-  }
-
-  scores
+pub fn set_bit(edit words: [u32], pitch: Size, time: Int, channel: Int) {
+  words[channel / 32 * pitch + time] |= u32(1) << (channel % 32)
 }
 
-// Returns the positions that a set has in one lane.
-pub fn positions_in(cells: Cells, lane: Int) -> List<Int> {
-  var positions = List<Int>()
-  for position, word in cells.strip(lane / 32) {
-    if ((word >> (lane % 32)) & 1) == 1 { positions.push(position) }
-  }
-
-  positions
+// Returns a cell's bits in `by_time`, `by_frequency` and `other`.
+pub fn bits_of(marks: Marks, time: Int, channel: Int) -> (Bool, Bool, Bool) {
+  (at, lane) = (channel / 32 * marks.pitch + time, channel % 32)
+  (
+    strips.has_lane(marks.by_time[at], lane),
+    strips.has_lane(marks.by_frequency[at], lane),
+    strips.has_lane(marks.other[at], lane),
+  )
 }
 
 // Whether two lists have equal numbers, with NaN in the same places.

@@ -1,9 +1,9 @@
 // Turns what the search found into a mask, reasons and losses.
 
-import masks
 import parallel
 import ./search { Found }
-import ./strips { Cells, has_lane, width }
+import ./strips { width }
+import ./tile { Marks }
 
 // A cell has the reason of the first test that flagged it.
 pub type Reason =
@@ -42,7 +42,13 @@ spec fn is_finished(is_known_bad: Bool, reason: Reason, is_masked: Bool) -> Bool
   is_masked == (reason != :clean) and (not is_known_bad or reason == :known_bad)
 }
 
-pub fn assemble(found: Found, known_bad: [Bool], times: Size, channels: Size) -> Flags {
+pub fn assemble(
+  found: [Found],
+  take lost: List<Int>,
+  known_bad: [Bool],
+  times: Size,
+  channels: Size,
+) -> Flags {
   require channels > 0, known_bad.size == times * channels
   claim result.mask.size == known_bad.size and result.reasons.size == known_bad.size
   claim every at in 0..known_bad.size {
@@ -50,75 +56,105 @@ pub fn assemble(found: Found, known_bad: [Bool], times: Size, channels: Size) ->
   }
 
   var reasons = List.filled(known_bad.size, Reason.clean), mask = List.filled(known_bad.size, false)
-  bands = times.ceil_div(width)
-  band_size = width * channels
-  var counts = List.filled(bands * channels, u8(0))
-  parallel.each_index(bands, band => {
-    start = band * width
-    edit band_reasons = reasons.chunk_up_to(band, band_size)
-    edit band_mask = mask.chunk_up_to(band, band_size)
-    paint(found.unusable, :not_finite, start, edit band_reasons)
-    paint(found.blips, :blip, start, edit band_reasons)
-    paint(found.time_runs, :time_run, start, edit band_reasons)
-    paint(found.frequency_runs, :frequency_run, start, edit band_reasons)
-    paint(found.joined, :joined, start, edit band_reasons)
-    finish(known_bad.chunk_up_to(band, band_size), edit band_reasons, edit band_mask)
-    count_band(band_mask, edit counts.chunk(band, channels))
+  band_times = min(times.ceil_div(8), 256)
+  band_size = band_times * channels
+  parallel.each_index(times.ceil_div(band_times), band => {
+    paint(
+      found,
+      band * band_times,
+      channels,
+      known_bad.chunk_up_to(band, band_size),
+      edit reasons.chunk_up_to(band, band_size),
+      edit mask.chunk_up_to(band, band_size),
+    )
   })
-
-  var lost = List.filled(channels, 0)
-  for band_counts in counts.chunks(channels) {
-    for channel, count in band_counts { lost[channel] += count }
-  }
 
   Flags { times, channels, mask, reasons, lost }
 }
 
-// Writes the reasons of up to 32 times from `start` on, a tile at a time.
-simd fn paint(cells: Cells, reason: Reason, start: Size, edit reasons: [Reason]) {
-  channels = cells.shape.lanes
-  stride = cells.shape.stride()
-  for strip in 0..cells.shape.strips() {
-    first = strip * width
-    tile = strip * stride + start
-    cells.words.prefetch(tile + 4 * stride)
-    cells.words.prefetch(tile + 4 * stride + width / 2)
-    words = cells.words[tile..tile + width]
-    var steps = u64(masks.bitmask_x32(step => words[step] != 0))
-    while steps != 0 {
-      step = masks.first_set_bit(steps)
-      steps = masks.clear_first_set_bit(steps)
-      word = words[step]
-      at = step * channels + first
-      if first + width <= channels {
-        edit row = reasons[at..at + width]
-        for k in 0..width {
-          row[k] = if has_lane(word, k) { reason } else { row[k] }
-        }
-      } else {
-        for k in 0..channels - first {
-          if has_lane(word, k) { reasons[at + k] = reason }
+// Writes the reasons and the mask of some times, from `start` on. It takes a few strips through 16
+// times before it moves on, so that their marks stay in the cache.
+simd fn paint(
+  found: [Found],
+  start: Size,
+  channels: Size,
+  known_bad: [Bool],
+  edit reasons: [Reason],
+  edit mask: [Bool],
+) {
+  var codes = [u8(0); batch * width]
+  times = reasons.size / channels
+  for first_step in 0..times by 16 {
+    for part in found {
+      for strip in part.own.start..part.own.end by batch {
+        count = min(batch, part.own.end - strip)
+        for step in first_step..min(first_step + 16, times) {
+          encode(part.marks, strip - part.own.start + part.skipped, count, start + step, edit codes)
+          from = step * channels + strip * width
+          to = min(from + count * width, (step + 1) * channels)
+          finish(
+            codes[..to - from],
+            known_bad[from..to],
+            edit reasons[from..to],
+            edit mask[from..to],
+          )
         }
       }
     }
   }
 }
 
+const batch = 64
+
+// The position of each reason, by the three bits of a cell's marks.
+const positions: [u8; 8] = [0, 4, 5, 3, 6, 6, 6, 2]
+
+// Writes the position of each cell's reason. Vector code can work with those, but not with reasons.
+inline fn encode(marks: Marks, first: Size, count: Size, time: Size, edit codes: [u8]) {
+  pitch = marks.pitch
+  for strip in 0..count by 2 {
+    at = (first + strip) * pitch + time
+    by_time = u64(marks.by_time[at]) | (u64(marks.by_time[at + pitch]) << width)
+    by_frequency = u64(marks.by_frequency[at]) | (u64(marks.by_frequency[at + pitch]) << width)
+    other = u64(marks.other[at]) | (u64(marks.other[at + pitch]) << width)
+    var bits = [u8(0); 64]
+    for k in 0..64 {
+      bits[k] = if ((by_time >> k) & 1) != 0 { 1 } else { 0 }
+    }
+
+    for k in 0..64 {
+      bits[k] = if ((by_frequency >> k) & 1) != 0 { bits[k] +% 2 } else { bits[k] }
+    }
+
+    for k in 0..64 {
+      bits[k] = if ((other >> k) & 1) != 0 { bits[k] +% 4 } else { bits[k] }
+    }
+
+    edit out = codes[strip * width..][..64]
+    for k in 0..64 { out[k] = positions[Int(bits[k] & 7)] }
+  }
+}
+
 // The incoming flags go on last, straight from the caller's list, so no other step can lose one.
-simd fn finish(known_bad: [Bool], edit reasons: [Reason], edit mask: [Bool]) {
-  require reasons.size == known_bad.size, mask.size == known_bad.size
+simd fn finish(codes: [u8], known_bad: [Bool], edit reasons: [Reason], edit mask: [Bool]) {
+  require codes.size == known_bad.size, reasons.size == known_bad.size, mask.size == known_bad.size
   claim every at in 0..known_bad.size { is_finished(known_bad[at], reasons[at], mask[at]) }
 
   for at in 0..known_bad.size {
-    reasons[at] = if known_bad[at] { :known_bad } else { reasons[at] }
+    code: u8 = if known_bad[at] { 1 } else { codes[at] }
+    reasons[at] = reason_at(code)
+    mask[at] = code != 0
   }
-
-  for at in 0..known_bad.size { mask[at] = reasons[at] is not :clean }
 }
 
-// A band has at most 32 times, so a count can't wrap.
-simd fn count_band(mask: [Bool], edit counts: [u8]) {
-  for row in mask.chunks(counts.size) {
-    for channel in 0..counts.size { counts[channel] = counts[channel] +% u8(row[channel]) }
+inline fn reason_at(position: u8) -> Reason {
+  match position {
+    0 => :clean
+    1 => :known_bad
+    2 => :not_finite
+    3 => :blip
+    4 => :time_run
+    5 => :frequency_run
+    else => :joined
   }
 }

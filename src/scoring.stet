@@ -1,81 +1,125 @@
 // Turns readings into scores: how far each one is above its background, as an integer.
 
-import arrays
 import masks
-import parallel
-import ./grid { Grid }
+import ./background { along }
+import ./grid { Grid, not_finite }
 import ./median { Lanes }
-import ./strips { Cells, Row, Scores, Shape, width }
+import ./sieve { Sieve, group_size }
+import ./strips { Range, has_lane, width }
 import ./survey { Survey }
-import ./windows { full_scale }
+import ./tile { Row, Tile, full_scale }
 
-// Both are laid out along frequency. A cell is unusable if it's known to be bad or isn't finite.
-pub data Scored { scores: Scores, unusable: Cells }
+// Scores one tile. `pieces` has the levels, early slopes and late slopes of each strip, for each of
+// the latest `slots` blocks, which are enough for any group of times.
+pub type Scorer {
+  first_strip: Size,
+  units: List<Lanes>,
+  slots: Size,
+  pieces: List<Lanes>,
+  blocks_begun: Size = 0,
+}
 
 // A reading that's `threshold` times its channel's noise above the background scores full_scale.
-pub fn score(grid: Grid, surveyed: Survey, noise: [Lanes], threshold: F32) -> Scored {
-  units = noise.map(sigmas => arrays.map(sigmas, sigma => unit(sigma, threshold)))
-  shape = Shape { lanes: grid.times, positions: grid.channels }
-  stride = shape.stride()
-  var scores = Scores.zeros(shape), unusable = Cells.empty(shape)
-  edit rows = scores.rows
-  edit words = unusable.words
-  parallel.each_index(shape.strips(), band => {
-    score_band(
-      grid,
-      surveyed,
-      units,
-      band * width,
-      edit rows.chunk(band, stride),
-      edit words.chunk(band, stride),
-    )
-  })
+pub simd fn Scorer.new(
+  surveyed: Survey,
+  first_strip: Size,
+  take sigmas: List<Lanes>,
+  threshold: F32,
+) -> Scorer {
+  for edit lanes in sigmas {
+    for k in 0..width { lanes[k] = unit(lanes[k], threshold) }
+  }
 
-  Scored { scores, unusable }
+  shortest = surveyed.blocks[0].size()
+  slots = min(surveyed.blocks.size, if shortest >= group_size { 2 } else { group_size })
+  pieces = List.filled(3 * slots * sigmas.size, [F32(0); width])
+  Scorer { first_strip, units: sigmas, slots, pieces }
 }
 
 // Returns the power that one point of score stands for. It's never 0, so that a reading that equals
 // its background scores 0 even if there's no noise.
-fn unit(sigma: F32, threshold: F32) -> F32 {
-  (sigma * (threshold / F32(full_scale))).max_ignoring_nan(F32.smallest_normal())
+inline fn unit(sigma: F32, threshold: F32) -> F32 {
+  median.greater(sigma * (threshold / F32(full_scale)), F32.smallest_normal())
 }
 
-// Scores up to 32 times from `start` on, a tile at a time.
-simd fn score_band(
+// Where the first strip's levels and slopes are for one time, and its offset in its block.
+data Step { levels: Size, slopes: Size, offset: F32 }
+
+// Scores the next stretch of times, and flags its blips and unusable cells.
+pub fn Scorer.run(
+  edit self,
   grid: Grid,
   surveyed: Survey,
-  units: [Lanes],
-  start: Size,
-  edit rows: [Row],
-  edit unusable: [u32],
+  stretch: Range,
+  edit tile: Tile,
+  edit sifted: Sieve,
 ) {
-  blocks = surveyed.blocks
-  first_block = blocks.partition_point(block => block.end <= start)
-  count = min(width, grid.times - start)
-  var tile = [[i16(0); width]; width], words = [u32(0); width]
-  for strip in 0..units.size {
-    grid.with_column(strip, start, count, column => {
-      var at = first_block, piece = surveyed.piece(at, strip)
-      for step in 0..count {
-        if start + step == blocks[at].end {
-          at += 1
-          piece = surveyed.piece(at, strip)
+  for time in stretch.start..min(stretch.end, grid.times) by group_size {
+    count = min(group_size, grid.times - time)
+    var steps = [Step { levels: 0, slopes: 0, offset: 0.0 }; group_size]
+    for step in 0..count { steps[step] = @step_at(surveyed, time + step) }
+    @score_group(grid, time, steps[..count], edit tile, edit sifted)
+  }
+}
+
+fn Scorer.step_at(edit self, surveyed: Survey, time: Size) -> Step {
+  if @blocks_begun == 0 or time == surveyed.blocks[@blocks_begun - 1].end { @begin_block(surveyed) }
+  block = @blocks_begun - 1
+  levels = block % @slots * 3 * @units.size
+  offset = surveyed.blocks[block].offset(time)
+  Step { levels, slopes: levels + if offset < 0.0 { 1 } else { 2 }, offset }
+}
+
+simd fn Scorer.begin_block(edit self, surveyed: Survey) {
+  edit pieces = @pieces.chunk(@blocks_begun % @slots, 3 * @units.size)
+  for strip in 0..@units.size {
+    piece = surveyed.piece(@blocks_begun, @first_strip + strip)
+    pieces[3 * strip] = piece.levels
+    pieces[3 * strip + 1] = piece.early
+    pieces[3 * strip + 2] = piece.late
+  }
+
+  @blocks_begun += 1
+}
+
+simd fn Scorer.score_group(
+  self,
+  grid: Grid,
+  time: Size,
+  steps: [Step],
+  edit tile: Tile,
+  edit sifted: Sieve,
+) {
+  var peaks_before = [u16(0); width]
+  edit marks = tile.marks
+  for strip, units in @units {
+    edit rows = tile.scores[strip * tile.kept + time..][..group_size]
+    at = strip * marks.pitch + time
+    edit by_time = marks.by_time[at..at + group_size]
+    edit by_frequency = marks.by_frequency[at..at + group_size]
+    edit other = marks.other[at..at + group_size]
+    pieces = @pieces[3 * strip..]
+    grid.with_column(@first_strip + strip, time, steps.size, column => {
+      for k, step in steps {
+        column.prefetch(k)
+        readings = column.readings(k)
+        scores =
+          score_row(readings, along(pieces[step.levels], pieces[step.slopes], step.offset), units)
+        unusable = column.flags(k) | not_finite(readings)
+        flagged = unusable | masks.bitmask_x32(lane => scores[lane] > full_scale)
+        for lane in 0..width {
+          rows[k][lane] = if has_lane(flagged, lane) { 0 } else { scores[lane] }
         }
 
-        column.prefetch(step)
-        var readings = column.readings(step)
-        flags = column.flags(step)
-        for k in 0..width {
-          readings[k] = if strips.has_lane(flags, k) { F32.nan() } else { readings[k] }
-        }
-
-        tile[step] = score_row(readings, piece.row(blocks[at].offset(start + step)), units[strip])
-        words[step] = masks.bitmask_x32(k => not readings[k].is_finite())
+        other[k] = unusable
+        by_time[k] = flagged
+        by_frequency[k] = flagged
       }
     })
 
-    strips.transpose_rows(tile, edit rows.chunk(strip, width))
-    strips.add_transposed_bits(words, edit unusable.chunk(strip, width))
+    peaks = sifted.peaks.sums(rows)
+    sifted.note_peaks(time, strip, peaks_before, peaks)
+    peaks_before = peaks
   }
 }
 
@@ -87,8 +131,7 @@ inline fn score_row(readings: Lanes, expected: Lanes, units: Lanes) -> Row {
   for k in 0..width {
     exact = (readings[k] - expected[k]) / units[k]
     capped = if exact < F32(full_scale + 1) { exact } else { F32(full_scale + 1) }
-    score = i16(capped.to_int_clamped(-full_scale, full_scale + 1))
-    scores[k] = if readings[k].is_finite() { score } else { 0 }
+    scores[k] = i16(capped.to_int_clamped(-full_scale, full_scale + 1))
   }
 
   scores

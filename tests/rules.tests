@@ -103,6 +103,19 @@ test "it is at the edges of a strip, and with the longest windows" {
   expect_plain_answer(Case { ..case, settings: Settings { threshold: 4.0, longest_window: 256 } })
 }
 
+type Long = Int where 130 <= it <= 1300
+type Short = Int where 1 <= it <= 6
+
+test "it is across the seams of tiles and stripes" (times: Short, channels: Long, seed: u32) {
+  var rng = random.new(seed)
+  expect_plain_answer(observation(times, 1000 + channels, edit rng))
+}
+
+test "it is from one stretch of times to the next" (times: Long, channels: Short, seed: u32) {
+  var rng = random.new(seed)
+  expect_plain_answer(observation(times, channels, edit rng))
+}
+
 test "what a known bad cell holds changes nothing" (times: Side, channels: Side, seed: u32) {
   var rng = random.new(seed)
   case = observation(times, channels, edit rng)

@@ -1,0 +1,227 @@
+// Slides a window along frequency, wherever the sieve can't rule out a hit.
+
+import masks
+import ./sieve { Sieve, Suspect, group_size }
+import ./strips { Range, lanes_from, width }
+import ./tile { Row, Tile, Window, counted }
+
+// A bit for each window over its limit that starts in one strip at one time.
+data Hit { strip: Size, step: Size, starts: u32 }
+
+pub type Scratch { suspects: List<Suspect>, hits: List<Hit> = [] }
+
+pub fn Scratch.new(strips: Size) -> Scratch {
+  Scratch { suspects: List.filled(strips + 1, Suspect { strip: 0, steps: 0 }) }
+}
+
+// Flags the open cells of a stretch of times that are in a window whose sum is over its limit.
+pub simd fn run(
+  edit tile: Tile,
+  window: Window,
+  stretch: Range,
+  edit sifted: Sieve,
+  edit scratch: Scratch,
+) {
+  if window.length > tile.channels { return }
+  for time in stretch.start..min(stretch.end, tile.times) by group_size {
+    count = sifted.suspects(tile, window, time, edit scratch.suspects)
+    scratch.hits.clear()
+    find_hits(tile, window, time, scratch.suspects[..count], edit scratch.hits)
+    record(edit tile, window.length, time, scratch.hits, edit sifted)
+  }
+}
+
+simd fn find_hits(
+  tile: Tile,
+  window: Window,
+  time: Size,
+  suspects: [Suspect],
+  edit hits: List<Hit>,
+) {
+  match window.length {
+    2 => each_suspect(
+      tile,
+      window,
+      suspects,
+      edit hits,
+      (strip, step) => short_starts(tile, window, 2, strip, time + step),
+    )
+    4 => each_suspect(
+      tile,
+      window,
+      suspects,
+      edit hits,
+      (strip, step) => short_starts(tile, window, 4, strip, time + step),
+    )
+    8 => each_suspect(
+      tile,
+      window,
+      suspects,
+      edit hits,
+      (strip, step) => short_starts(tile, window, 8, strip, time + step),
+    )
+    16 => each_suspect(
+      tile,
+      window,
+      suspects,
+      edit hits,
+      (strip, step) => short_starts(tile, window, 16, strip, time + step),
+    )
+    else => {
+      var carries = [Carry { strip: -window.length, sum: 0 }; group_size]
+      each_suspect(tile, window, suspects, edit hits, (strip, step) => {
+        long_starts(tile, window, strip, time + step, edit carries[step])
+      })
+    }
+  }
+}
+
+inline fn each_suspect(
+  tile: Tile,
+  window: Window,
+  suspects: [Suspect],
+  edit hits: List<Hit>,
+  starts_in: fn(Size, Size) -> u32,
+) {
+  for suspect in suspects {
+    strip = Int(suspect.strip)
+    fitting = ~lanes_from(tile.channels - window.length + 1 - strip * width)
+    var steps = u64(suspect.steps)
+    while steps != 0 {
+      step = masks.first_set_bit(steps)
+      steps = masks.clear_first_set_bit(steps)
+      starts = starts_in(strip, step) & fitting
+      if starts != 0 { hits.push(Hit { strip, step, starts }) }
+    }
+  }
+}
+
+// To these windows, a protected channel looks flagged. So it's neither summed nor marked.
+inline fn values_at(tile: Tile, window: Window, strip: Size, time: Size) -> Row {
+  at = strip * tile.marks.pitch + time
+  counted(
+    tile.scores[strip * tile.kept + time],
+    tile.marks.by_frequency[at],
+    tile.marks.by_time[at] | tile.lines[strip],
+    i16(window.threshold),
+  )
+}
+
+// Four cells fit in 16 bits, since windows of two have flagged any pair at full scale.
+inline fn short_starts(tile: Tile, window: Window, length: Int, strip: Size, time: Size) -> u32 {
+  var own = values_at(tile, window, strip, time), next = values_at(tile, window, strip + 1, time)
+  double(edit own, edit next, 1)
+  if length > 2 { double(edit own, edit next, 2) }
+  if length <= 4 {
+    limit = i16(window.limit())
+    return masks.bitmask_x32(k => own[k] > limit)
+  }
+
+  var sums = [i32(0); width]
+  for quarter in 0..4 {
+    if 4 * quarter >= length { continue }
+    fours = shifted(own, next, 4 * quarter)
+    for k in 0..width { sums[k] = sums[k] +% i32(fours[k]) }
+  }
+
+  limit = i32(window.limit())
+  masks.bitmask_x32(k => sums[k] > limit)
+}
+
+// Adds the lane that's `distance` further on to each one. The last few of `next` come out wrong.
+inline fn double(edit own: Row, edit next: Row, distance: Int) {
+  (later, last) = (shifted(own, next, distance), shifted(next, next, distance))
+  for k in 0..width { own[k] = own[k].saturating_add(later[k]) }
+  for k in 0..width { next[k] = next[k].saturating_add(last[k]) }
+}
+
+inline fn shifted(own: Row, next: Row, distance: Int) -> Row {
+  var lanes = [i16(0); width]
+  for k in 0..width {
+    lanes[k] = if k + distance < width {
+      own[(k + distance) & 31]
+    } else {
+      next[(k + distance) & 31]
+    }
+  }
+
+  lanes
+}
+
+// The sum of the window that starts at a strip's first channel.
+data Carry { strip: Int, sum: i32 }
+
+// Nothing wraps here, given the range of a score. The operators only leave out the guards.
+inline fn long_starts(
+  tile: Tile,
+  window: Window,
+  strip: Size,
+  time: Size,
+  edit carry: Carry,
+) -> u32 {
+  span = window.length / width
+  if carry.strip != strip {
+    var total = [i32(0); width]
+    for other in strip..strip + span {
+      values = values_at(tile, window, other, time)
+      for k in 0..width { total[k] = total[k] +% i32(values[k]) }
+    }
+
+    carry.sum = 0
+    for k in 0..width { carry.sum = carry.sum +% total[k] }
+  }
+
+  (leaving, entering) =
+    (values_at(tile, window, strip, time), values_at(tile, window, strip + span, time))
+  var changes = [i16(0); width], pairs = [i32(0); 16]
+  for k in 0..width { changes[k] = entering[k] -% leaving[k] }
+  for k in 0..16 { pairs[k] = i32(changes[2 * k]) + i32(changes[2 * k + 1]) }
+  through = plus_earlier(plus_earlier(plus_earlier(plus_earlier(pairs, 1), 2), 4), 8)
+
+  // The windows at even and odd lanes are worked out apart, by how far they're over the limit.
+  start = carry.sum -% i32(window.limit())
+  var evens = [i32(0); 16], odds = [i32(0); 16]
+  for k in 0..16 { evens[k] = start +% (through[k] -% pairs[k]) }
+  for k in 0..16 { odds[k] = evens[k] +% i32(changes[2 * k]) }
+  carry = Carry { strip: strip + 1, sum: carry.sum +% through[15] }
+  masks.bitmask_x32(k => (if k % 2 == 0 { evens[k / 2] } else { odds[k / 2] }) > 0)
+}
+
+inline fn plus_earlier(sums: [i32; 16], distance: Int) -> [i32; 16] {
+  var more = [i32(0); 16]
+  for k in 0..16 {
+    more[k] = sums[k] +% if k >= distance { sums[(k - distance) & 15] } else { 0 }
+  }
+
+  more
+}
+
+// Adds the open cells of the windows that hit to the runs.
+inline fn record(edit tile: Tile, length: Size, time: Size, hits: [Hit], edit sifted: Sieve) {
+  if length <= width {
+    for hit in hits {
+      var covered = u64(hit.starts)
+      for round in 0..u64(length - 1).bit_width() { covered |= covered <<% (1 << round) }
+      add_run(edit tile, hit.strip, time + hit.step, u32.wrap(covered))
+      add_run(edit tile, hit.strip + 1, time + hit.step, u32(covered >> width))
+      if length < sieve.longest_short { sifted.suspect_around(time + hit.step, hit.strip) }
+    }
+  } else {
+    var whole_until = [0; group_size]
+    for hit in hits {
+      last = hit.strip + length / width
+      add_run(edit tile, hit.strip, time + hit.step, lanes_from(hit.starts.trailing_zeros()))
+      for strip in max(hit.strip + 1, whole_until[hit.step])..last {
+        add_run(edit tile, strip, time + hit.step, u32.max_value())
+      }
+
+      add_run(edit tile, last, time + hit.step, ~lanes_from(hit.starts.bit_width() - 1))
+      whole_until[hit.step] = last
+    }
+  }
+}
+
+inline fn add_run(edit tile: Tile, strip: Size, time: Size, covered: u32) {
+  at = strip * tile.marks.pitch + time
+  tile.marks.by_frequency[at] |= covered & ~(tile.marks.by_time[at] | tile.lines[strip])
+}
