@@ -1,12 +1,15 @@
 // Slides a window along frequency, wherever the sieve can't rule out a hit.
 
 import masks
-import ./sieve { Sieve, Suspect, group_size }
-import ./strips { Range, lanes_from, width }
-import ./tile { Row, Tile, Window, counted }
+import ./sieve { Sieve, Suspect }
+import ./strips { Range, depth, lanes_from, width }
+import ./tile { Marks, Row, Scores, Tile, Window, counted }
+
+// A time within a layer.
+type Step = Int where 0 <= it < depth
 
 // A bit for each window over its limit that starts in one strip at one time.
-data Hit { strip: Size, step: Size, starts: u32 }
+data Hit { strip: Size, step: Step, starts: u32 }
 
 pub type Scratch { suspects: List<Suspect>, hits: List<Hit> = [] }
 
@@ -14,7 +17,10 @@ pub fn Scratch.new(strips: Size) -> Scratch {
   Scratch { suspects: List.filled(strips + 1, Suspect { strip: 0, steps: 0 }) }
 }
 
-// Flags the open cells of a stretch of times that are in a window whose sum is over its limit.
+// One layer of a tile.
+data Layer { scores: [Scores], marks: [Marks], lines: [u32], channels: Size }
+
+// Flags the open cells of a stretch of layers that are in a window whose sum is over its limit.
 pub simd fn run(
   edit tile: Tile,
   window: Window,
@@ -23,72 +29,66 @@ pub simd fn run(
   edit scratch: Scratch,
 ) {
   if window.length > tile.channels { return }
-  for time in stretch.start..min(stretch.end, tile.times) by group_size {
-    count = sifted.suspects(tile, window, time, edit scratch.suspects)
+  for at in stretch.start..stretch.end {
+    count = sifted.suspects(tile, window, at, edit scratch.suspects)
+    layer = Layer {
+      scores: tile.scores_in(at),
+      marks: tile.marks_in(at),
+      lines: tile.lines,
+      channels: tile.channels,
+    }
+
     scratch.hits.clear()
-    find_hits(tile, window, time, scratch.suspects[..count], edit scratch.hits)
-    record(edit tile, window.length, time, scratch.hits, edit sifted)
+    find_hits(layer, window, scratch.suspects[..count], edit scratch.hits)
+    record(edit tile.marks.chunk(at, tile.stride()), tile.lines, window.length, scratch.hits)
+    if window.length < sieve.longest_short {
+      place = tile.place(at)
+      for hit in scratch.hits { sifted.suspect_around(place, hit.strip, hit.step) }
+    }
   }
 }
 
-simd fn find_hits(
-  tile: Tile,
-  window: Window,
-  time: Size,
-  suspects: [Suspect],
-  edit hits: List<Hit>,
-) {
+simd fn find_hits(layer: Layer, window: Window, suspects: [Suspect], edit hits: List<Hit>) {
   match window.length {
-    2 => each_suspect(
-      tile,
-      window,
-      suspects,
-      edit hits,
-      (strip, step) => short_starts(tile, window, 2, strip, time + step),
-    )
-    4 => each_suspect(
-      tile,
-      window,
-      suspects,
-      edit hits,
-      (strip, step) => short_starts(tile, window, 4, strip, time + step),
-    )
-    8 => each_suspect(
-      tile,
-      window,
-      suspects,
-      edit hits,
-      (strip, step) => short_starts(tile, window, 8, strip, time + step),
-    )
-    16 => each_suspect(
-      tile,
-      window,
-      suspects,
-      edit hits,
-      (strip, step) => short_starts(tile, window, 16, strip, time + step),
-    )
+    2 => find_short(layer, window, 2, suspects, edit hits)
+    4 => find_short(layer, window, 4, suspects, edit hits)
+    8 => find_short(layer, window, 8, suspects, edit hits)
+    16 => find_short(layer, window, 16, suspects, edit hits)
     else => {
-      var carries = [Carry { strip: -window.length, sum: 0 }; group_size]
-      each_suspect(tile, window, suspects, edit hits, (strip, step) => {
-        long_starts(tile, window, strip, time + step, edit carries[step])
+      var carries = [Carry { strip: -1, sum: 0 }; depth]
+      each_suspect(layer, window, suspects, edit hits, (strip, step) => {
+        long_starts(layer, window, strip, step, edit carries[step])
       })
     }
   }
 }
 
+// The length is given apart from the window, so that it's a constant.
+inline fn find_short(
+  layer: Layer,
+  window: Window,
+  length: Int,
+  suspects: [Suspect],
+  edit hits: List<Hit>,
+) {
+  each_suspect(layer, window, suspects, edit hits, (strip, step) => {
+    short_starts(layer, window, length, strip, step)
+  })
+}
+
 inline fn each_suspect(
-  tile: Tile,
+  layer: Layer,
   window: Window,
   suspects: [Suspect],
   edit hits: List<Hit>,
-  starts_in: fn(Size, Size) -> u32,
+  starts_in: fn(Size, Step) -> u32,
 ) {
   for suspect in suspects {
     strip = Int(suspect.strip)
-    fitting = ~lanes_from(tile.channels - window.length + 1 - strip * width)
+    fitting = ~lanes_from(layer.channels - window.length + 1 - strip * width)
     var steps = u64(suspect.steps)
     while steps != 0 {
-      step = masks.first_set_bit(steps)
+      step: Step = masks.first_set_bit(steps)
       steps = masks.clear_first_set_bit(steps)
       starts = starts_in(strip, step) & fitting
       if starts != 0 { hits.push(Hit { strip, step, starts }) }
@@ -97,19 +97,15 @@ inline fn each_suspect(
 }
 
 // To these windows, a protected channel looks flagged. So it's neither summed nor marked.
-inline fn values_at(tile: Tile, window: Window, strip: Size, time: Size) -> Row {
-  at = strip * tile.marks.pitch + time
-  counted(
-    tile.scores[strip * tile.kept + time],
-    tile.marks.by_frequency[at],
-    tile.marks.by_time[at] | tile.lines[strip],
-    i16(window.threshold),
-  )
+inline fn values_at(layer: Layer, window: Window, strip: Size, step: Step) -> Row {
+  marks = layer.marks[strip]
+  flagged = marks.by_time[step] | layer.lines[strip]
+  counted(layer.scores[strip][step], marks.by_frequency[step], flagged, i16(window.threshold))
 }
 
 // Four cells fit in 16 bits, since windows of two have flagged any pair at full scale.
-inline fn short_starts(tile: Tile, window: Window, length: Int, strip: Size, time: Size) -> u32 {
-  var own = values_at(tile, window, strip, time), next = values_at(tile, window, strip + 1, time)
+inline fn short_starts(layer: Layer, window: Window, length: Int, strip: Size, step: Step) -> u32 {
+  var own = values_at(layer, window, strip, step), next = values_at(layer, window, strip + 1, step)
   double(edit own, edit next, 1)
   if length > 2 { double(edit own, edit next, 2) }
   if length <= 4 {
@@ -153,17 +149,17 @@ data Carry { strip: Int, sum: i32 }
 
 // Nothing wraps here, given the range of a score. The operators only leave out the guards.
 inline fn long_starts(
-  tile: Tile,
+  layer: Layer,
   window: Window,
   strip: Size,
-  time: Size,
+  step: Step,
   edit carry: Carry,
 ) -> u32 {
   span = window.length / width
   if carry.strip != strip {
     var total = [i32(0); width]
     for other in strip..strip + span {
-      values = values_at(tile, window, other, time)
+      values = values_at(layer, window, other, step)
       for k in 0..width { total[k] = total[k] +% i32(values[k]) }
     }
 
@@ -172,7 +168,7 @@ inline fn long_starts(
   }
 
   (leaving, entering) =
-    (values_at(tile, window, strip, time), values_at(tile, window, strip + span, time))
+    (values_at(layer, window, strip, step), values_at(layer, window, strip + span, step))
   var changes = [i16(0); width], pairs = [i32(0); 16]
   for k in 0..width { changes[k] = entering[k] -% leaving[k] }
   for k in 0..16 { pairs[k] = i32(changes[2 * k]) + i32(changes[2 * k + 1]) }
@@ -197,31 +193,30 @@ inline fn plus_earlier(sums: [i32; 16], distance: Int) -> [i32; 16] {
 }
 
 // Adds the open cells of the windows that hit to the runs.
-inline fn record(edit tile: Tile, length: Size, time: Size, hits: [Hit], edit sifted: Sieve) {
+inline fn record(edit marks: [Marks], lines: [u32], length: Size, hits: [Hit]) {
   if length <= width {
     for hit in hits {
       var covered = u64(hit.starts)
       for round in 0..u64(length - 1).bit_width() { covered |= covered <<% (1 << round) }
-      add_run(edit tile, hit.strip, time + hit.step, u32.wrap(covered))
-      add_run(edit tile, hit.strip + 1, time + hit.step, u32(covered >> width))
-      if length < sieve.longest_short { sifted.suspect_around(time + hit.step, hit.strip) }
+      add_run(edit marks, lines, hit.strip, hit.step, u32.wrap(covered))
+      add_run(edit marks, lines, hit.strip + 1, hit.step, u32(covered >> width))
     }
   } else {
-    var whole_until = [0; group_size]
+    var whole_until = [0; depth]
     for hit in hits {
       last = hit.strip + length / width
-      add_run(edit tile, hit.strip, time + hit.step, lanes_from(hit.starts.trailing_zeros()))
+      add_run(edit marks, lines, hit.strip, hit.step, lanes_from(hit.starts.trailing_zeros()))
       for strip in max(hit.strip + 1, whole_until[hit.step])..last {
-        add_run(edit tile, strip, time + hit.step, u32.max_value())
+        add_run(edit marks, lines, strip, hit.step, u32.max_value())
       }
 
-      add_run(edit tile, last, time + hit.step, ~lanes_from(hit.starts.bit_width() - 1))
+      add_run(edit marks, lines, last, hit.step, ~lanes_from(hit.starts.bit_width() - 1))
       whole_until[hit.step] = last
     }
   }
 }
 
-inline fn add_run(edit tile: Tile, strip: Size, time: Size, covered: u32) {
-  at = strip * tile.marks.pitch + time
-  tile.marks.by_frequency[at] |= covered & ~(tile.marks.by_time[at] | tile.lines[strip])
+inline fn add_run(edit marks: [Marks], lines: [u32], strip: Size, step: Step, covered: u32) {
+  edit patch = marks[strip]
+  patch.by_frequency[step] |= covered & ~(patch.by_time[step] | lines[strip])
 }

@@ -1,114 +1,134 @@
 // Slides a window along time, in 32 channels at once.
 
 import masks
-import ./strips { Range, Words, load, store, width }
-import ./tile { Row, Tile, Window, counted }
+import ./strips { Range, Words, depth, either, has_lane, lanes_from, width, without }
+import ./tile { Marks, Row, Scores, Tile, Window, counted }
 
-// One length of window, which is moved on through a tile a stretch of times at a time. It holds
-// back the hits on times past the stretch, since the next stretch's windows have to see those
+// One length of window, which is moved on through a tile a stretch of layers at a time. It holds
+// back the hits on layers past the stretch, since the next stretch's windows have to see those
 // unflagged.
-pub type Pass { window: Window, held: List<u32> = [], is_held: List<Bool> = [] }
+pub type Pass { window: Window, held: List<Words> = [], is_held: List<Bool> = [] }
 
 pub fn Pass.new(window: Window) -> Pass { Pass { window } }
 
-// How far past a stretch its windows reach, in whole registers.
-pub fn lag(window: Window) -> Size { (window.length - 1).round_up(16) }
+// Returns how many layers past a stretch its windows reach.
+pub fn lag(window: Window) -> Size { (window.length - 1).ceil_div(depth) }
 
-// `hits` is all zeros between uses, apart from its first register.
-pub type Scratch { hits: List<u32>, values: List<Row> }
+pub type Scratch { hits: List<Words> = [], values: List<Scores> = [] }
 
-pub fn Scratch.new(kept: Size) -> Scratch {
-  Scratch { hits: List.filled(2 * kept + 48, 0), values: List.filled(kept, [0; width]) }
-}
+pub fn Scratch.new() -> Scratch { Scratch {} }
 
-// Flags the open cells of a stretch that are in a window whose sum is over its limit. Stretches
-// start and end on multiples of 16, and come in order.
+// Flags the open cells of a stretch of layers that are in a window whose sum is over its limit.
 pub simd fn Pass.run(edit self, edit tile: Tile, stretch: Range, edit scratch: Scratch) {
   (length, extra) = (@window.length, lag(@window))
   if length > tile.times { return }
-  is_last = stretch.end >= tile.times
+  is_last = stretch.end == tile.layers()
   if not is_last and @held.is_empty() {
-    @held = List.filled(tile.strips * extra, 0)
+    @held = List.filled(tile.strips * extra, [0; depth])
     @is_held = List.filled(tile.strips, false)
   }
 
-  count = min(stretch.end + length - 1, tile.times) - stretch.start
-  edit marks = tile.marks
+  count = min(stretch.end * depth + length - 1, tile.times) - stretch.start * depth
+  layers = count.ceil_div(depth)
+  places = List.filled_by(layers, at => tile.place(stretch.start + at))
+  scratch.hits.grow_to(layers, [0; depth])
+  scratch.values.grow_to(length / depth, [[0; width]; depth])
+  stride = tile.stride()
+  edit hits = scratch.hits[..layers]
   for strip in 0..tile.strips {
-    at = strip * marks.pitch + stretch.start
-    was_held = not @is_held.is_empty() and @is_held[strip]
+    edit marks = tile.marks[stretch.start * stride + strip..]
     is_hit = count >= length
-      and mark_starts(
-        tile.scores[strip * tile.kept + stretch.start..][..count],
-        marks.by_time[at..at + count],
-        marks.by_frequency[at..at + count],
+      and find_hits(
+        Patches { scores: tile.scores[strip..], places, marks, stride, count },
         @window,
-        edit scratch,
+        edit scratch.values,
+        edit hits,
       )
 
+    was_held = not @is_held.is_empty() and @is_held[strip]
     if not (is_hit or was_held) { continue }
-    edit hits = scratch.hits[16..]
-    if is_hit { spread(edit hits[..count.round_up(16)], length) }
-    if was_held { add_words(@held.chunk(strip, extra), edit hits) }
-    end = at + stretch.size()
-    record(edit hits, marks.by_frequency[at..end], edit marks.by_time[at..end])
-    if not is_last {
-      @is_held[strip] = move_words(edit hits[stretch.size()..], edit @held.chunk(strip, extra))
+
+    var any_held = [u32(0); depth]
+    for at in 0..stretch.size() + if is_last { 0 } else { extra } {
+      var covered = [u32(0); depth]
+      if is_hit and at < layers { covered = hits[at] }
+      if was_held and at < extra { covered = either(covered, @held[strip * extra + at]) }
+      if at < stretch.size() {
+        edit patch = marks[at * stride]
+        patch.by_time = either(patch.by_time, without(covered, patch.by_frequency))
+      } else {
+        @held[strip * extra + at - stretch.size()] = covered
+        any_held = either(any_held, covered)
+      }
     }
+
+    if not is_last { @is_held[strip] = has_any(any_held) }
   }
 }
 
-// Sets a bit where each window that's over its limit starts, and returns whether there are any.
-inline fn mark_starts(
-  rows: [Row],
-  in_runs: [u32],
-  flagged: [u32],
+inline fn has_any(words: Words) -> Bool { masks.bitmask_x16(k => words[k] != 0) != 0 }
+
+// One strip's patches for `count` times. `places` has where each one's scores are.
+data Patches { scores: [Scores], places: [Size], marks: [Marks], stride: Size, count: Size }
+
+// Sets the bits of the cells that are in a window that's over its limit, and returns whether there
+// are any.
+inline fn find_hits(
+  patches: Patches,
   window: Window,
-  edit scratch: Scratch,
+  edit values: [Scores],
+  edit hits: [Words],
 ) -> Bool {
-  edit ends = scratch.hits[17 - min(window.length, 16)..]
-  if window.length == 2 {
-    by_doubling(rows, in_runs, flagged, window, 2, edit ends)
-  } else if window.length == 4 {
-    by_doubling(rows, in_runs, flagged, window, 4, edit ends)
-  } else if window.length == 8 and window.limit() < i16.max_value() {
-    by_doubling(rows, in_runs, flagged, window, 8, edit ends)
-  } else {
-    by_running_sum(rows, in_runs, flagged, window, edit scratch.values, edit scratch.hits[16..])
+  match window.length {
+    2 => by_doubling(patches, window, 2, edit hits)
+    4 => by_doubling(patches, window, 4, edit hits)
+    8 => by_doubling(patches, window, 8, edit hits)
+    else => by_running_sum(patches, window, edit values, edit hits)
   }
 
-  var any_start = [u32(0); 16]
-  for at in 16..16 + rows.size - window.length + 1 by 16 {
-    starts = load(scratch.hits, at)
-    for k in 0..16 { any_start[k] |= starts[k] }
+  // So far a bit is where a window ends, and some of those windows don't fit.
+  var any_end = [u32(0); depth]
+  for at, edit ends in hits {
+    fitting = lanes_from(window.length - 1 - at * depth) & ~lanes_from(patches.count - at * depth)
+    var kept = ends
+    for k in 0..depth {
+      kept[k] = if has_lane(fitting, k) { kept[k] } else { 0 }
+    }
+
+    ends = kept
+    any_end = either(any_end, kept)
   }
 
-  masks.bitmask_x16(k => any_start[k] != 0) != 0
+  if not has_any(any_end) { return false }
+  spread_back(edit hits, window.length)
+  true
 }
 
 // Adds up a short window in 16 bits. Four cells fit, since windows of two have flagged any pair at
-// full scale. A sum of eight may saturate, but that leaves it on the same side of the limit.
-inline fn by_doubling(
-  rows: [Row],
-  in_runs: [u32],
-  flagged: [u32],
-  window: Window,
-  length: Int,
-  edit ends: [u32],
-) {
-  require in_runs.size == rows.size, flagged.size == rows.size, ends.size >= rows.size
-
-  (threshold, limit) = (i16(window.threshold), i16(window.limit()))
+// full scale. Eight don't, so there we compare how far each four is from half of the limit.
+inline fn by_doubling(patches: Patches, window: Window, length: Int, edit ends: [Words]) {
+  (threshold, limit) = (i16(window.threshold), i16(min(length, 4) * window.threshold))
   var one = [i16(0); width], twos = [one; 2], fours = [one; 4]
-  for at in 0..rows.size {
-    entering = counted(rows[at], in_runs[at], flagged[at], threshold)
-    two = plus(entering, one)
-    four = plus(two, twos[0])
-    sums = if length == 2 { two } else if length == 4 { four } else { plus(four, fours[0]) }
-    ends[at] = masks.bitmask_x32(k => sums[k] > limit)
-    one = entering
-    twos = [twos[1], two]
-    fours = [fours[1], fours[2], fours[3], four]
+  for layer, edit words in ends {
+    (rows, marks) = (patches.scores[patches.places[layer]], patches.marks[layer * patches.stride])
+    for half in 0..2 {
+      if half == 1 and layer * depth + 8 >= patches.count { break }
+      for step in 0..8 {
+        at = 8 * half + step
+        entering = counted(rows[at], marks.by_time[at], marks.by_frequency[at], threshold)
+        two = plus(entering, one)
+        four = plus(two, twos[0])
+        words[at] = masks.bitmask_x32(k => match length {
+          2 => two[k] > limit
+          4 => four[k] > limit
+          else => four[k].saturating_sub(limit) > limit.saturating_sub(fours[0][k])
+        })
+
+        one = entering
+        twos = [twos[1], two]
+        fours = [fours[1], fours[2], fours[3], four]
+      }
+    }
   }
 }
 
@@ -118,101 +138,74 @@ inline fn plus(a: Row, b: Row) -> Row {
   sums
 }
 
+// Nothing wraps here, given the range of a score. The operators only leave out the guards.
 simd fn by_running_sum(
-  rows: [Row],
-  in_runs: [u32],
-  flagged: [u32],
+  patches: Patches,
   window: Window,
-  edit values: [Row],
-  edit starts: [u32],
+  edit values: [Scores],
+  edit ends: [Words],
 ) {
-  require in_runs.size == rows.size, flagged.size == rows.size, window.length <= rows.size
-  require values.size > rows.size, starts.size >= rows.size
-
-  (length, threshold, limit) = (window.length, i16(window.threshold), i32(window.limit()))
+  (span, threshold, limit) = (window.length / depth, i16(window.threshold), i32(window.limit()))
   var sums = [i32(0); width]
-  values[0] = [0; width]
-  for at in 0..length - 1 {
-    entering = counted(rows[at], in_runs[at], flagged[at], threshold)
-    values[at + 1] = entering
-    for k in 0..width { sums[k] = sums[k] +% i32(entering[k]) }
+  for layer in 0..span {
+    (rows, marks) = (patches.scores[patches.places[layer]], patches.marks[layer * patches.stride])
+    edit kept = values[layer]
+    for pair in 0..depth / 2 {
+      (at, next) = (2 * pair, 2 * pair + 1)
+      first = counted(rows[at], marks.by_time[at], marks.by_frequency[at], threshold)
+      second = counted(rows[next], marks.by_time[next], marks.by_frequency[next], threshold)
+      kept[at] = first
+      kept[next] = second
+      for k in 0..width { sums[k] = sums[k] +% i32(first[k] +% second[k]) }
+    }
   }
 
-  for start in 0..rows.size - length + 1 {
-    last = start + length - 1
-    entering = counted(rows[last], in_runs[last], flagged[last], threshold)
-    values[last + 1] = entering
-    leaving = values[start]
-
-    // Nothing wraps, given the range of a score. These operators only leave out the guards.
-    for k in 0..width { sums[k] = sums[k] +% i32(entering[k] -% leaving[k]) }
-    starts[start] = masks.bitmask_x32(k => sums[k] > limit)
+  ends[span - 1][depth - 1] = masks.bitmask_x32(k => sums[k] > limit)
+  for layer in span..ends.size {
+    (rows, marks) = (patches.scores[patches.places[layer]], patches.marks[layer * patches.stride])
+    edit kept = values[layer & (span - 1)]
+    edit words = ends[layer]
+    for half in 0..2 {
+      if half == 1 and layer * depth + 8 >= patches.count { break }
+      for step in 0..8 {
+        at = 8 * half + step
+        entering = counted(rows[at], marks.by_time[at], marks.by_frequency[at], threshold)
+        leaving = kept[at]
+        for k in 0..width { sums[k] = sums[k] +% i32(entering[k] -% leaving[k]) }
+        kept[at] = entering
+        words[at] = masks.bitmask_x32(k => sums[k] > limit)
+      }
+    }
   }
 }
 
-// Stretches each bit forward to cover `length` words, doubling its reach in each round.
-inline fn spread(edit words: [u32], length: Size) {
-  var before = [[u32(0); 16]; 4]
-  for at in 0..words.size by 16 {
-    var covered = load(words, at)
+// Stretches each bit back to cover `length` times, doubling its reach in each round.
+inline fn spread_back(edit patches: [Words], length: Size) {
+  var after = [[u32(0); depth]; 4]
+  for layer in reverse 0..patches.size {
+    var covered = patches[layer]
     for round in 0..4 {
-      (earlier, reach) = (before[round], 1 << round)
-      before[round] = covered
-      if reach < length { covered = with_earlier(covered, earlier, reach) }
+      (later, reach) = (after[round], 1 << round)
+      after[round] = covered
+      if reach < length { covered = with_later(covered, later, reach) }
     }
 
-    store(edit words, at, covered)
+    patches[layer] = covered
   }
 
-  for round in 4..u64(length - 1).bit_width() {
+  for round in 0..u64((length - 1) / depth).bit_width() {
     reach = 1 << round
-    for register in reverse reach / 16..words.size / 16 {
-      var covered = load(words, 16 * register)
-      earlier = load(words, 16 * register - reach)
-      for k in 0..16 { covered[k] |= earlier[k] }
-      store(edit words, 16 * register, covered)
+    for layer in 0..patches.size - reach {
+      patches[layer] = either(patches[layer], patches[layer + reach])
     }
   }
 }
 
-inline fn with_earlier(own: Words, earlier: Words, reach: Int) -> Words {
-  var both = [u32(0); 16]
-  for k in 0..16 {
-    both[k] = own[k] | if k >= reach { own[(k - reach) & 15] } else { earlier[(k - reach) & 15] }
+inline fn with_later(own: Words, later: Words, reach: Int) -> Words {
+  var moved = [u32(0); depth]
+  for k in 0..depth {
+    moved[k] = if k + reach < depth { own[(k + reach) & 15] } else { later[(k + reach) & 15] }
   }
 
-  both
-}
-
-// Adds the hits on open cells to the runs, and clears them.
-inline fn record(edit hits: [u32], flagged: [u32], edit runs: [u32]) {
-  for at in 0..runs.size by 16 {
-    (hit, closed) = (load(hits, at), load(flagged, at))
-    var run = load(runs, at)
-    for k in 0..16 { run[k] |= hit[k] & ~closed[k] }
-    store(edit runs, at, run)
-    store(edit hits, at, [0; 16])
-  }
-}
-
-inline fn add_words(from: [u32], edit to: [u32]) {
-  for at in 0..from.size by 16 {
-    var both = load(to, at)
-    more = load(from, at)
-    for k in 0..16 { both[k] |= more[k] }
-    store(edit to, at, both)
-  }
-}
-
-// Leaves zeros behind, and returns whether it moved anything else.
-inline fn move_words(edit from: [u32], edit to: [u32]) -> Bool {
-  var any_bit = [u32(0); 16]
-  for at in 0..to.size by 16 {
-    moved = load(from, at)
-    for k in 0..16 { any_bit[k] |= moved[k] }
-    store(edit to, at, moved)
-    store(edit from, at, [0; 16])
-  }
-
-  masks.bitmask_x16(k => any_bit[k] != 0) != 0
+  either(own, moved)
 }

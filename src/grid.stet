@@ -56,8 +56,8 @@ fn copy_column<T: Plain>(cells: [T], stride: Size, count: Size, lanes: Size, fil
   copied
 }
 
-pub inline fn Column.readings(self, step: Size) -> Lanes {
-  at = step * @stride
+pub inline fn Column.readings(self, step: Size, across: Size = 0) -> Lanes {
+  at = step * @stride + across
   power = @power[at..at + width]
   var lanes = [missing; width]
   for k in 0..width { lanes[k] = power[k] }
@@ -75,6 +75,11 @@ pub inline fn Column.prefetch(self, step: Size) {
   @power.prefetch(step * @stride + 2 * width)
   @power.prefetch(step * @stride + 2 * width + width / 2)
   @known_bad.prefetch(step * @flag_stride + 3 * width)
+}
+
+pub inline fn Column.prefetch_readings(self, step: Size, across: Size) {
+  @power.prefetch(step * @stride + across)
+  @power.prefetch(step * @stride + across + width / 2)
 }
 
 pub inline fn not_finite(readings: Lanes) -> u32 {

@@ -1,24 +1,39 @@
 // Lets tests work with tiles a cell at a time.
 
 import ./tile { Marks, Tile }
-import ./strips
+import ./strips { depth, has_lane, width }
+import ./tile { Marks, Tile }
 
 // Returns a tile that keeps all of its scores, with nothing flagged or protected.
 pub fn blank_tile(times: Size, channels: Size) -> Tile {
-  Tile.new(times, channels, List.filled(channels.ceil_div(32), u32(0)), times.round_up(16))
+  lines = List.filled(channels.ceil_div(width), u32(0))
+  var tile = Tile.new(times, channels, lines, times.ceil_div(depth))
+  tile.scores.grow_to(tile.layers() * tile.stride(), [[0; width]; depth])
+  tile.marks.grow_to(tile.layers() * tile.stride(), Marks {})
+  tile
 }
 
-pub fn set_bit(edit words: [u32], pitch: Size, time: Int, channel: Int) {
-  words[channel / 32 * pitch + time] |= u32(1) << (channel % 32)
+pub fn patch_of(stride: Size, time: Int, channel: Int) -> Int {
+  time / depth * stride + channel / width
+}
+
+pub fn score_of(tile: Tile, time: Int, channel: Int) -> edit i16 {
+  tile.scores[patch_of(tile.stride(), time, channel)][time % depth][channel % width]
+}
+
+pub fn mark(edit tile: Tile, time: Int, channel: Int, by_time: Bool, by_frequency: Bool) {
+  edit marks = tile.marks[patch_of(tile.stride(), time, channel)]
+  marks.by_time[time % depth] |= u32(by_time) << (channel % width)
+  marks.by_frequency[time % depth] |= u32(by_frequency) << (channel % width)
 }
 
 // Returns a cell's bits in `by_time`, `by_frequency` and `other`.
-pub fn bits_of(marks: Marks, time: Int, channel: Int) -> (Bool, Bool, Bool) {
-  (at, lane) = (channel / 32 * marks.pitch + time, channel % 32)
+pub fn bits_of(patches: [Marks], stride: Size, time: Int, channel: Int) -> (Bool, Bool, Bool) {
+  (marks, step, lane) = (patches[patch_of(stride, time, channel)], time % depth, channel % width)
   (
-    strips.has_lane(marks.by_time[at], lane),
-    strips.has_lane(marks.by_frequency[at], lane),
-    strips.has_lane(marks.other[at], lane),
+    has_lane(marks.by_time[step], lane),
+    has_lane(marks.by_frequency[step], lane),
+    has_lane(marks.other[step], lane),
   )
 }
 

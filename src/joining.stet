@@ -4,62 +4,72 @@
 // is then in a gap, or is an anchor, if that left it and a gap's length after it all covered. A
 // joined cell is no anchor, so one join never leads to another.
 
-import ./strips { Range, Words, load, store, width }
+import ./strips { Words, both, depth, either, width, without }
 import ./tile { Marks, Tile }
 
 // Joins one strip's flags along time.
-pub simd fn join_times(
-  edit marks: Marks,
-  times: Size,
-  strip: Size,
-  longest_gap: Size,
-  edit scratch: List<u32>,
-) {
-  gap = min(longest_gap, times)
-  (margin, size) = (gap.round_up(16), times.round_up(16))
-  scratch.grow_to(size + 3 * margin, 0)
+pub simd fn join_times(edit tile: Tile, strip: Size, longest_gap: Size, edit scratch: List<u32>) {
+  gap = min(longest_gap, tile.times)
+  (margin, layers, stride) = (gap.round_up(depth), tile.layers(), tile.stride())
+  registers = layers + margin / depth
+  scratch.grow_to(registers * depth + 2 * margin, 0)
   edit words = scratch[..]
-  first = strip * marks.pitch
-  for at in 0..size by 16 { store(edit words, margin + at, anchors(marks, first + at)) }
-  for at in size..size + margin by 16 { store(edit words, margin + at, [0; 16]) }
+  edit marks = tile.marks[strip..]
+  for layer in 0..layers {
+    marks.prefetch(layer * stride + 1)
+    store(edit words, margin + layer * depth, anchors(marks[layer * stride]))
+  }
 
-  registers = (size + margin) / 16
+  for layer in layers..registers { store(edit words, margin + layer * depth, [0; depth]) }
   each_doubling(gap + 1, distance => {
     for register in reverse 0..registers {
-      at = margin + 16 * register
+      at = margin + depth * register
       store(edit words, at, either(load(words, at), load(words, at - distance)))
     }
   })
 
   each_doubling(gap + 1, distance => {
     for register in 0..registers {
-      at = margin + 16 * register
+      at = margin + depth * register
       store(edit words, at, both(load(words, at), load(words, at + distance)))
     }
   })
 
-  for at in 0..size by 16 { add_joined(edit marks, first + at, load(words, margin + at)) }
+  for layer in 0..layers {
+    add_joined(edit marks[layer * stride], load(words, margin + layer * depth))
+  }
 }
 
-// Joins the flags of 16 times along frequency, leaving out the protected channels.
+inline fn load(words: [u32], at: Int) -> Words {
+  part = words[at..at + depth]
+  var loaded = [u32(0); depth]
+  for k in 0..depth { loaded[k] = part[k] }
+  loaded
+}
+
+inline fn store(edit words: [u32], at: Int, stored: Words) {
+  edit part = words[at..at + depth]
+  for k in 0..depth { part[k] = stored[k] }
+}
+
+// Joins one layer's flags along frequency, leaving out the protected channels.
 pub simd fn join_channels(
   edit tile: Tile,
-  time: Size,
+  layer: Size,
   longest_gap: Size,
   edit scratch: List<Words>,
 ) {
   gap = min(longest_gap, tile.channels)
   margin = gap / width + 1
-  scratch.grow_to(tile.strips + 3 * margin, [0; 16])
+  scratch.grow_to(tile.strips + 3 * margin, [0; depth])
   edit words = scratch[..]
-  pitch = tile.marks.pitch
-  for strip in 0..tile.strips {
-    words[margin + strip] =
-      both(anchors(tile.marks, strip * pitch + time), [~tile.lines[strip]; 16])
+  edit marks = tile.marks.chunk(layer, tile.stride())[..tile.strips]
+  for strip, patch in marks {
+    words[margin + strip] = without(anchors(patch), [tile.lines[strip]; depth])
   }
 
   end = tile.strips + 2 * margin
-  for at in end - margin..end { words[at] = [0; 16] }
+  for at in end - margin..end { words[at] = [0; depth] }
   each_doubling(gap + 1, distance => {
     (whole, part) = (distance / width, distance % width)
     for at in reverse margin..end {
@@ -75,12 +85,8 @@ pub simd fn join_channels(
     }
   })
 
-  for strip in 0..tile.strips {
-    add_joined(
-      edit tile.marks,
-      strip * pitch + time,
-      both(words[margin + strip], [~tile.lines[strip]; 16]),
-    )
+  for strip, edit patch in marks {
+    add_joined(edit patch, without(words[margin + strip], [tile.lines[strip]; depth]))
   }
 }
 
@@ -94,33 +100,15 @@ inline fn straddling(first: Words, second: Words, lane: Int) -> Words {
   if lane == 0 { return first }
   if lane == width { return second }
   (down, up) = (lane & 31, (width - lane) & 31)
-  var words = [u32(0); 16]
-  for k in 0..16 { words[k] = (first[k] >> down) | (second[k] <<% up) }
+  var words = [u32(0); depth]
+  for k in 0..depth { words[k] = (first[k] >> down) | (second[k] <<% up) }
   words
 }
 
-inline fn anchors(marks: Marks, at: Size) -> Words {
-  var found = either(load(marks.by_time, at), load(marks.by_frequency, at))
-  unusable = load(marks.other, at)
-  for k in 0..16 { found[k] &= ~unusable[k] }
-  found
+inline fn anchors(marks: Marks) -> Words {
+  without(either(marks.by_time, marks.by_frequency), marks.other)
 }
 
-inline fn add_joined(edit marks: Marks, at: Size, closed: Words) {
-  flagged = either(load(marks.by_time, at), load(marks.by_frequency, at))
-  var other = load(marks.other, at)
-  for k in 0..16 { other[k] |= closed[k] & ~flagged[k] }
-  store(edit marks.other, at, other)
-}
-
-inline fn either(a: Words, b: Words) -> Words {
-  var words = [u32(0); 16]
-  for k in 0..16 { words[k] = a[k] | b[k] }
-  words
-}
-
-inline fn both(a: Words, b: Words) -> Words {
-  var words = [u32(0); 16]
-  for k in 0..16 { words[k] = a[k] & b[k] }
-  words
+inline fn add_joined(edit marks: Marks, closed: Words) {
+  marks.other = either(marks.other, without(closed, either(marks.by_time, marks.by_frequency)))
 }

@@ -1,5 +1,5 @@
 import random
-import ./helpers { bits_of, blank_tile, set_bit }
+import ./helpers { bits_of, blank_tile, mark }
 import ./plain
 
 // Returns each line's anchors and joined cells. The lines all run along time, or all along
@@ -10,22 +10,20 @@ fn close_lines(lines: [List<Bool>], gap: Size, is_along_time: Bool) -> List<List
   for index, line in lines {
     for at, is_anchor in line {
       (time, channel) = if is_along_time { (at, index) } else { (index, at) }
-      if is_anchor {
-        set_bit(edit tile.marks.by_time, tile.marks.pitch, time, channel)
-      }
+      if is_anchor { mark(edit tile, time, channel, true, false) }
     }
   }
 
   var words = List<u32>(), registers = List<Words>()
   if is_along_time {
-    for strip in 0..tile.strips { join_times(edit tile.marks, size, strip, gap, edit words) }
+    for strip in 0..tile.strips { join_times(edit tile, strip, gap, edit words) }
   } else {
-    for time in 0..tile.times by 16 { join_channels(edit tile, time, gap, edit registers) }
+    for layer in 0..tile.layers() { join_channels(edit tile, layer, gap, edit registers) }
   }
 
   List.filled_by(lines.size, index => List.filled_by(size, at => {
     (time, channel) = if is_along_time { (at, index) } else { (index, at) }
-    bits_of(tile.marks, time, channel) != (false, false, false)
+    bits_of(tile.marks, tile.stride(), time, channel) != (false, false, false)
   }))
 }
 

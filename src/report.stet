@@ -2,7 +2,7 @@
 
 import parallel
 import ./search { Found }
-import ./strips { width }
+import ./strips { depth, width }
 import ./tile { Marks }
 
 // A cell has the reason of the first test that flagged it.
@@ -83,15 +83,21 @@ simd fn paint(
   edit mask: [Bool],
 ) {
   var codes = [u8(0); batch * width]
-  times = reasons.size / channels
-  for first_step in 0..times by 16 {
+  end = start + reasons.size / channels
+  for layer in start / depth..end.ceil_div(depth) {
     for part in found {
       for strip in part.own.start..part.own.end by batch {
         count = min(batch, part.own.end - strip)
-        for step in first_step..min(first_step + 16, times) {
-          encode(part.marks, strip - part.own.start + part.skipped, count, start + step, edit codes)
-          from = step * channels + strip * width
-          to = min(from + count * width, (step + 1) * channels)
+        first = layer * part.stride + part.skipped + strip - part.own.start
+        for time in max(layer * depth, start)..min((layer + 1) * depth, end) {
+          from = (time - start) * channels + strip * width
+          to = min(from + count * width, (time - start + 1) * channels)
+          encode(part.marks[first..][..count.round_up(2)], time % depth, edit codes, at => {
+            known_bad.prefetch(from + channels + at)
+            reasons.prefetch(from + channels + at)
+            mask.prefetch(from + channels + at)
+          })
+
           finish(
             codes[..to - from],
             known_bad[from..to],
@@ -110,13 +116,15 @@ const batch = 64
 const positions: [u8; 8] = [0, 4, 5, 3, 6, 6, 6, 2]
 
 // Writes the position of each cell's reason. Vector code can work with those, but not with reasons.
-inline fn encode(marks: Marks, first: Size, count: Size, time: Size, edit codes: [u8]) {
-  pitch = marks.pitch
-  for strip in 0..count by 2 {
-    at = (first + strip) * pitch + time
-    by_time = u64(marks.by_time[at]) | (u64(marks.by_time[at + pitch]) << width)
-    by_frequency = u64(marks.by_frequency[at]) | (u64(marks.by_frequency[at + pitch]) << width)
-    other = u64(marks.other[at]) | (u64(marks.other[at + pitch]) << width)
+inline fn encode(marks: [Marks], step: Size, edit codes: [u8], prefetch: fn(Size)) {
+  require step < depth
+
+  for pair in 0..marks.size / 2 {
+    (first, second) = (marks[2 * pair], marks[2 * pair + 1])
+    by_time = u64(first.by_time[step]) | (u64(second.by_time[step]) << width)
+    by_frequency = u64(first.by_frequency[step]) | (u64(second.by_frequency[step]) << width)
+    other = u64(first.other[step]) | (u64(second.other[step]) << width)
+    prefetch(64 * pair)
     var bits = [u8(0); 64]
     for k in 0..64 {
       bits[k] = if ((by_time >> k) & 1) != 0 { 1 } else { 0 }
@@ -130,7 +138,7 @@ inline fn encode(marks: Marks, first: Size, count: Size, time: Size, edit codes:
       bits[k] = if ((other >> k) & 1) != 0 { bits[k] +% 4 } else { bits[k] }
     }
 
-    edit out = codes[strip * width..][..64]
+    edit out = codes[64 * pair..][..64]
     for k in 0..64 { out[k] = positions[Int(bits[k] & 7)] }
   }
 }

@@ -2,27 +2,28 @@
 
 import masks
 import ./background { along }
-import ./grid { Grid, not_finite }
+import ./grid { Column, Grid }
 import ./median { Lanes }
-import ./sieve { Sieve, group_size }
-import ./strips { Range, has_lane, width }
+import ./sieve { Sieve }
+import ./strips { Range, Words, depth, either, width }
 import ./survey { Survey }
-import ./tile { Row, Tile, full_scale }
+import ./tile { Marks, Row, Tile, full_scale, put }
 
-// Scores one tile. `pieces` has the levels, early slopes and late slopes of each strip, for each of
-// the latest `slots` blocks, which are enough for any group of times.
+// Scores one tile, a layer at a time. `pieces` has the levels, early slopes and late slopes of each
+// strip, for each of the latest `slots` blocks, which are enough for any layer.
 pub type Scorer {
-  first_strip: Size,
+  wanted: Range,
   units: List<Lanes>,
   slots: Size,
-  pieces: List<Lanes>,
+  pieces: List<Lanes> = [],
   blocks_begun: Size = 0,
+  unusable: List<Words> = [],
 }
 
 // A reading that's `threshold` times its channel's noise above the background scores full_scale.
 pub simd fn Scorer.new(
   surveyed: Survey,
-  first_strip: Size,
+  wanted: Range,
   take sigmas: List<Lanes>,
   threshold: F32,
 ) -> Scorer {
@@ -30,10 +31,10 @@ pub simd fn Scorer.new(
     for k in 0..width { lanes[k] = unit(lanes[k], threshold) }
   }
 
-  shortest = surveyed.blocks[0].size()
-  slots = min(surveyed.blocks.size, if shortest >= group_size { 2 } else { group_size })
-  pieces = List.filled(3 * slots * sigmas.size, [F32(0); width])
-  Scorer { first_strip, units: sigmas, slots, pieces }
+  slots = min(surveyed.blocks.size, if surveyed.blocks[0].size() >= depth { 2 } else { depth })
+  var scorer = Scorer { wanted, units: sigmas, slots }
+  scorer.pieces.reserve_exact(3 * slots * wanted.size())
+  scorer
 }
 
 // Returns the power that one point of score stands for. It's never 0, so that a reading that equals
@@ -45,21 +46,32 @@ inline fn unit(sigma: F32, threshold: F32) -> F32 {
 // Where the first strip's levels and slopes are for one time, and its offset in its block.
 data Step { levels: Size, slopes: Size, offset: F32 }
 
-// Scores the next stretch of times, and flags its blips and unusable cells.
+// Scores the next layer, and flags its blips and unusable cells.
 pub fn Scorer.run(
   edit self,
   grid: Grid,
   surveyed: Survey,
-  stretch: Range,
+  layer: Size,
   edit tile: Tile,
   edit sifted: Sieve,
 ) {
-  for time in stretch.start..min(stretch.end, grid.times) by group_size {
-    count = min(group_size, grid.times - time)
-    var steps = [Step { levels: 0, slopes: 0, offset: 0.0 }; group_size]
-    for step in 0..count { steps[step] = @step_at(surveyed, time + step) }
-    @score_group(grid, time, steps[..count], edit tile, edit sifted)
+  time = layer * depth
+  count = min(depth, grid.times - time)
+  var steps = [Step { levels: 0, slopes: 0, offset: 0.0 }; depth]
+  for step in 0..count { steps[step] = @step_at(surveyed, time + step) }
+  surveyed.copy_unusable(layer, @wanted, edit @unusable)
+
+  // The last strip may run past the end of the readings, so it has a column of its own.
+  last = tile.strips - 1
+  for (start, end) in [(0, last), (last, last + 1)] {
+    if start == end { continue }
+    grid.with_column(@wanted.start + start, time, count, column => {
+      @score_strips(column, Range { start, end }, layer, steps[..count], edit tile, edit sifted)
+    })
   }
+
+  put(edit tile.scores, tile.place(layer) + tile.strips, [[0; width]; depth])
+  tile.marks.push(Marks {})
 }
 
 fn Scorer.step_at(edit self, surveyed: Survey, time: Size) -> Step {
@@ -71,68 +83,63 @@ fn Scorer.step_at(edit self, surveyed: Survey, time: Size) -> Step {
 }
 
 simd fn Scorer.begin_block(edit self, surveyed: Survey) {
-  edit pieces = @pieces.chunk(@blocks_begun % @slots, 3 * @units.size)
+  first = @blocks_begun % @slots * 3 * @units.size
   for strip in 0..@units.size {
-    piece = surveyed.piece(@blocks_begun, @first_strip + strip)
-    pieces[3 * strip] = piece.levels
-    pieces[3 * strip + 1] = piece.early
-    pieces[3 * strip + 2] = piece.late
+    piece = surveyed.piece(@blocks_begun, @wanted.start + strip)
+    put(edit @pieces, first + 3 * strip, piece.levels)
+    put(edit @pieces, first + 3 * strip + 1, piece.early)
+    put(edit @pieces, first + 3 * strip + 2, piece.late)
   }
 
   @blocks_begun += 1
 }
 
-simd fn Scorer.score_group(
+// The column is that of the first strip, and runs on through the others.
+simd fn Scorer.score_strips(
   self,
-  grid: Grid,
-  time: Size,
+  column: Column,
+  part: Range,
+  layer: Size,
   steps: [Step],
   edit tile: Tile,
   edit sifted: Sieve,
 ) {
-  var peaks_before = [u16(0); width]
-  edit marks = tile.marks
-  for strip, units in @units {
-    edit rows = tile.scores[strip * tile.kept + time..][..group_size]
-    at = strip * marks.pitch + time
-    edit by_time = marks.by_time[at..at + group_size]
-    edit by_frequency = marks.by_frequency[at..at + group_size]
-    edit other = marks.other[at..at + group_size]
-    pieces = @pieces[3 * strip..]
-    grid.with_column(@first_strip + strip, time, steps.size, column => {
-      for k, step in steps {
-        column.prefetch(k)
-        readings = column.readings(k)
-        scores =
-          score_row(readings, along(pieces[step.levels], pieces[step.slopes], step.offset), units)
-        unusable = column.flags(k) | not_finite(readings)
-        flagged = unusable | masks.bitmask_x32(lane => scores[lane] > full_scale)
-        for lane in 0..width {
-          rows[k][lane] = if has_lane(flagged, lane) { 0 } else { scores[lane] }
-        }
+  require steps.size <= depth
 
-        other[k] = unusable
-        by_time[k] = flagged
-        by_frequency[k] = flagged
-      }
-    })
+  place = tile.place(layer)
+  var rows = [[i16(0); width]; depth], blips = [u32(0); depth]
+  for strip in part.start..part.end {
+    (pieces, units) = (@pieces[3 * strip..], @units[strip])
+    across = (strip - part.start) * width
 
-    peaks = sifted.peaks.sums(rows)
-    sifted.note_peaks(time, strip, peaks_before, peaks)
-    peaks_before = peaks
+    // A store that misses the cache holds up all those after it.
+    tile.scores.prefetch(place + strip + 1)
+    tile.marks.prefetch(tile.marks.size + 2)
+    for k, step in steps {
+      column.prefetch_readings(k, across + 2 * width)
+      expected = along(pieces[step.levels], pieces[step.slopes], step.offset)
+      row = score_row(column.readings(k, across), expected, units)
+      rows[k] = row
+      blips[k] = masks.bitmask_x32(lane => row[lane] > full_scale)
+    }
+
+    put(edit tile.scores, place + strip, rows)
+    sifted.add_peaks(place, strip, rows)
+    flagged = either(blips, @unusable[strip])
+    tile.marks.push(Marks { by_time: flagged, by_frequency: flagged, other: @unusable[strip] })
   }
 }
 
 // Nothing is lost by the upper limit, since a cell that reaches it is flagged by itself. The lower
-// one keeps a single dropout from hiding a long streak. NaN goes to the top, so a reading whose
-// background overflowed is flagged.
+// one keeps a single dropout from hiding a long streak. The sign is flipped twice so that NaN goes
+// to the top, and a reading whose background overflowed is flagged.
 inline fn score_row(readings: Lanes, expected: Lanes, units: Lanes) -> Row {
   var scores = [i16(0); width]
   for k in 0..width {
-    exact = (readings[k] - expected[k]) / units[k]
-    capped = if exact < F32(full_scale + 1) { exact } else { F32(full_scale + 1) }
-    scores[k] = i16(capped.to_int_clamped(-full_scale, full_scale + 1))
+    dip = (expected[k] - readings[k]) / units[k]
+    scores[k] = i16(dip.to_int_clamped(-full_scale - 1, full_scale))
   }
 
+  for k in 0..width { scores[k] = 0 -% scores[k] }
   scores
 }

@@ -15,15 +15,17 @@ import ./scoring { Scorer }
 import ./settings { Settings }
 import ./sieve { Sieve }
 import ./spectrum { Band }
-import ./strips { Range, Words, has_lane, width }
+import ./strips { Range, Words, depth, has_lane, width }
 import ./survey { Survey }
 import ./tile { Length, Marks, Tile, Window, full_scale }
 
-// The marks of some of the grid's strips, which start `skipped` strips into them.
-pub data Found { own: Range, skipped: Size, marks: Marks }
+// The marks of some of the grid's strips. Each layer has `stride` patches, and starts `skipped`
+// early.
+pub data Found { own: Range, skipped: Size, stride: Size, marks: List<Marks> }
 
-// These change the speed, and never the answer. A stretch is a multiple of 16 times.
-pub data Sizes { least_tile: Size = 16, greatest_tile: Size = 128, stretch: Size = 128 }
+// These change the speed, and never the answer. A tile is measured in strips, and a stretch in
+// layers.
+pub data Sizes { least_tile: Size = 16, greatest_tile: Size = 128, stretch: Size = 8 }
 
 // Returns the windows of 2, 4, 8 cells and so on. Each doubling divides the threshold by `falloff`.
 pub fn ladder(longest: Length, falloff: F64) -> List<Window> {
@@ -55,15 +57,15 @@ pub fn run(
   parallel.map_parts(edit lost, channel_bounds, (at, edit own_lost) => {
     own = Range { start: bounds[at], end: bounds[at + 1] }
     seen = own.widened(margin, grid.strips())
-    var marks = search_tile(grid, band, surveyed, settings, windows, seen, sizes.stretch)
+    var tile = search_tile(grid, band, surveyed, settings, windows, seen, sizes.stretch)
     var scratch = List<u32>()
+    skipped = own.start - seen.start
     for strip in 0..own.size() {
-      inner = own.start - seen.start + strip
-      joining.join_times(edit marks, grid.times, inner, settings.join_times, edit scratch)
-      count_lost(marks, grid.times, inner, edit own_lost.chunk_up_to(strip, width))
+      joining.join_times(edit tile, skipped + strip, settings.join_times, edit scratch)
+      count_lost(tile, skipped + strip, edit own_lost.chunk_up_to(strip, width))
     }
 
-    Found { own, skipped: own.start - seen.start, marks }
+    Found { own, skipped, stride: tile.stride(), marks: take tile.marks }
   })
 }
 
@@ -86,21 +88,23 @@ fn search_tile(
   windows: [Window],
   seen: Range,
   least_stretch: Size,
-) -> Marks {
+) -> Tile {
   lags = windows.map(window => if window.length <= grid.times { along_time.lag(window) } else { 0 })
   stretch = max(least_stretch, lags.max() else 0)
-  all = grid.times.round_up(16)
+  all = grid.times.ceil_div(depth)
   part = band.part(seen)
   var tile = Tile.new(grid.times, part.channels, part.protected, min(stretch + lags.sum(), all))
-  var scorer =
-    Scorer.new(surveyed, seen.start, surveyed.sigmas(band, settings, seen), settings.threshold)
+  var scorer = Scorer.new(surveyed, seen, surveyed.sigmas(band, settings, seen), settings.threshold)
   var sifted = Sieve.new(tile, windows, settings.threshold)
   var passes = windows.map(Pass.new), done = List<Size>.filled(windows.size, 0)
-  var down = along_time.Scratch.new(tile.kept), across = along_frequency.Scratch.new(tile.strips)
+  var down = along_time.Scratch.new(), across = along_frequency.Scratch.new(tile.strips)
   var gaps = List<Words>()
   for start in 0..all by stretch {
     var ready = Range { start, end: min(start + stretch, all) }
-    scorer.run(grid, surveyed, ready, edit tile, edit sifted)
+    for layer in ready.start..ready.end {
+      scorer.run(grid, surveyed, layer, edit tile, edit sifted)
+    }
+
     for at, window in windows {
       if window.length == 2 * sieve.longest_short { sifted.add_totals(tile, ready) }
       end = if ready.end == all { all } else { max(ready.end - lags[at], 0) }
@@ -111,26 +115,28 @@ fn search_tile(
       along_frequency.run(edit tile, window, ready, edit sifted, edit across)
     }
 
-    for time in ready.start..ready.end by 16 {
-      joining.join_channels(edit tile, time, settings.join_channels, edit gaps)
+    for layer in ready.start..ready.end {
+      joining.join_channels(edit tile, layer, settings.join_channels, edit gaps)
     }
   }
 
-  take tile.marks
+  tile
 }
 
-simd fn count_lost(marks: Marks, times: Size, strip: Size, edit lost: [Int]) {
-  first = strip * marks.pitch
+// The counts of this many layers fit in 16 bits.
+const layers_counted = 2048
+
+simd fn count_lost(tile: Tile, strip: Size, edit lost: [Int]) {
   var totals = [0; width]
-  for start in first..first + times by 32_768 {
-    end = min(start + 32_768, first + times)
-    (by_time, by_frequency) = (marks.by_time[start..end], marks.by_frequency[start..end])
-    other = marks.other[start..end]
+  for start in 0..tile.layers() by layers_counted {
     var counts = [u16(0); width]
-    for at in 0..end - start {
-      word = by_time[at] | by_frequency[at] | other[at]
-      for k in 0..width {
-        counts[k] = if has_lane(word, k) { counts[k] +% 1 } else { counts[k] }
+    for layer in start..min(start + layers_counted, tile.layers()) {
+      marks = tile.marks[layer * tile.stride() + strip]
+      for at in 0..depth {
+        word = marks.by_time[at] | marks.by_frequency[at] | marks.other[at]
+        for k in 0..width {
+          counts[k] = if has_lane(word, k) { counts[k] +% 1 } else { counts[k] }
+        }
       }
     }
 

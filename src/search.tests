@@ -28,12 +28,12 @@ fn search(protected: [Int], score: fn(Int, Int) -> Int) -> Cells {
   marks =
     run(Grid { ..flat, power }, band, Survey.of(flat, band, settings), settings, edit lost)[0].marks
   Cells {
-    blips: cells_where((time, channel) => bits_of(marks, time, channel) == (true, true, false)),
+    blips: cells_where((time, channel) => bits_of(marks, 3, time, channel) == (true, true, false)),
     time_runs: cells_where(
-      (time, channel) => bits_of(marks, time, channel) == (true, false, false)
+      (time, channel) => bits_of(marks, 3, time, channel) == (true, false, false)
     ),
     frequency_runs: cells_where(
-      (time, channel) => bits_of(marks, time, channel) == (false, true, false)
+      (time, channel) => bits_of(marks, 3, time, channel) == (false, true, false)
     ),
   }
 }
@@ -129,12 +129,13 @@ test "the sizes of tiles and stretches change no answer" (
   surveyed = Survey.of(grid, band, settings)
   var lost = List.filled(channels, 0), lost_in_parts = List.filled(channels, 0)
   [whole] = run(grid, band, surveyed, settings, edit lost) else panic("it's too narrow to cut")
-  small = Sizes { least_tile: 1, greatest_tile: 1, stretch: 16 }
+  small = Sizes { least_tile: 1, greatest_tile: 1, stretch: 1 }
   for part in run(grid, band, surveyed, settings, edit lost_in_parts, small) {
     for channel in part.own.start * width..min(part.own.end * width, channels) {
       inner = channel - (part.own.start - part.skipped) * width
       for time in 0..times {
-        expect bits_of(part.marks, time, inner) == bits_of(whole.marks, time, channel)
+        expect bits_of(part.marks, part.stride, time, inner)
+          == bits_of(whole.marks, whole.stride, time, channel)
       }
     }
   }

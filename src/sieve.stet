@@ -1,18 +1,16 @@
 // Rules out most windows along frequency, from sums over blocks of 8 channels.
 //
-// The sieve only ever overestimates a window, so it changes no answer. It works on groups of 8
-// times, and a register has a lane for each time of a strip's first block, then its second, and so
-// on.
+// The sieve only ever overestimates a window, so it changes no answer. It works on half a patch at
+// a time, with a lane for each of the 8 times of its first block, then its second, and so on.
 
 import masks
-import ./strips { Range, has_lane, width }
-import ./tile { Row, Tile, Window, full_scale }
+import ./strips { Range, Words, depth, either, has_lane, lanes_from, width, without }
+import ./tile { Marks, Scores, Tile, Window, full_scale, put }
 
-pub const group_size = 8
-pub type Blocks = [u16; width]
+type Blocks = [u16; width]
 
-// A strip where a window that's over its limit may start, with a bit for each such time of a group.
-pub data Suspect { strip: u32, steps: u8 }
+// A strip where a window that's over its limit may start, with a bit for each such time of a layer.
+pub data Suspect { strip: u32, steps: u16 }
 
 // Windows up to this long are sifted by their peaks, and longer ones by their totals.
 pub const longest_short = 8
@@ -20,37 +18,29 @@ pub const longest_short = 8
 // The totals of a window that's any longer wouldn't fit in 16 bits, so it's tried everywhere.
 const longest_long = 256
 
-// Both lists have a stretch of strips for each of the latest `groups`.
+// `peaked` and `totals` have an item for each patch that the tile has scores for.
 pub type Sieve {
-  pub readonly peaks: Peaks,
+  peaks: Peaks,
   floor: i16,
-  groups: Size,
-  stride: Size,
-  peaked: List<u8>,
-  totals: List<Blocks>,
-  running: List<u16>,
+  peaked: List<u16>,
+  last_peaks: [Blocks; 2] = [[0; width]; 2],
+  totals: List<[Blocks; 2]> = [],
+  running: List<[Blocks; 2]> = [],
 }
 
 // `threshold` is the one for a single cell, in standard deviations.
 pub fn Sieve.new(tile: Tile, ladder: [Window], threshold: F32) -> Sieve {
-  (groups, stride) = (tile.kept / group_size, tile.strips + 1)
   Sieve {
     peaks: Peaks.of(ladder.filter(window => window.length <= longest_short)),
     floor: i16((-0.5 * F32(full_scale) / threshold).to_int_clamped(-full_scale / 2, 0)),
-    groups,
-    stride,
-    peaked: List.filled(groups * stride, 0),
-    totals: List.filled(groups * stride, [0; width]),
-    running: List.filled((stride + 1) * width, 0),
+    peaked: List.filled(tile.kept * tile.stride(), 0),
   }
 }
-
-inline fn Sieve.start_of(self, time: Size) -> Size { time / group_size % @groups * @stride }
 
 // A cell's peak is the part of its score that's over `base`. A short window lies in two blocks, and
 // unless it has part of a run, it can only hit if their peaks add up to over `least`. That holds
 // whichever of its cells are flagged later.
-pub data Peaks { base: i16, least: i16 }
+data Peaks { base: i16, least: u16 }
 
 fn Peaks.of(windows: [Window]) -> Peaks {
   base = (windows.map(window => window.threshold).min() else 0) * 2 / 3
@@ -62,41 +52,49 @@ fn Peaks.of(windows: [Window]) -> Peaks {
     }
   }
 
-  Peaks { base: i16(base), least: i16(least) }
+  Peaks { base: i16(base), least: u16(least) }
 }
 
-// Returns the sum of the peaks in each block. Flagged cells have to score 0.
-pub inline fn Peaks.sums(self, rows: [Row]) -> Blocks {
-  require rows.size == group_size
+// Adding this wraps the score of a blip around to the bottom, and no other.
+const blip_shift: i16 = i16.max_value() - full_scale
 
-  var parts = [[u16(0); width]; group_size]
-  for step in 0..group_size {
-    for k in 0..width {
-      parts[step][k] = u16.wrap(max(rows[step][k], @base) -% @base)
+// Notes where short windows may start, given each patch of a layer in turn.
+pub inline fn Sieve.add_peaks(edit self, place: Size, strip: Size, rows: Scores) {
+  (base, least) = (@peaks.base + blip_shift, @peaks.least)
+  var own_steps: u16 = 0, steps_before: u16 = 0
+  for half in 0..2 {
+    var parts = [[u16(0); width]; 8], pairs = [u16(0); width]
+    for step in 0..8 {
+      row = rows[8 * half + step]
+      for k in 0..width {
+        parts[step][k] = u16.wrap(max(row[k] +% blip_shift, base) -% base)
+      }
     }
+
+    own = add_blocks(parts, (a, b) => a.saturating_add(b))
+    earlier = straddling(@last_peaks[half], own, 24)
+    for k in 0..width { pairs[k] = own[k].saturating_add(earlier[k]) }
+
+    // The first pair of blocks starts in the strip before.
+    over = masks.bitmask_x32(k => pairs[k] > least)
+    steps_before |= u16(u8.wrap(over)) << (8 * half)
+    own_steps |= any_block(over >> 8) << (8 * half)
+    @last_peaks[half] = own
   }
 
-  add_blocks(parts, (a, b) => a.saturating_add(b))
+  @peaked[place + strip] = own_steps
+  if strip > 0 { @peaked[place + strip - 1] |= steps_before }
 }
 
-// Notes where short windows may start, given the peaks of a strip and of the one before it.
-pub inline fn Sieve.note_peaks(edit self, time: Size, strip: Size, before: Blocks, own: Blocks) {
-  least = i32(@peaks.least)
-  var pairs = [u16(0); width]
-  for k in 0..width {
-    pairs[k] = own[k].saturating_add(if k < 8 { before[(k - 8) & 31] } else { own[(k - 8) & 31] })
-  }
-
-  over = masks.bitmask_x32(k => pairs[k] > u16(least))
-  at = @start_of(time) + strip
-  @peaked[at] = u8.wrap((over >> 8) | (over >> 16) | (over >> 24))
-  if strip > 0 { @peaked[at - 1] |= u8.wrap(over) }
+// Returns a bit for each time at which any of the blocks has one.
+inline fn any_block(lanes: u32) -> u16 {
+  pairs = lanes | (lanes >> 16)
+  u16(u8.wrap(pairs | (pairs >> 8)))
 }
 
 // A run may reach into the next strip, and a window may reach into it from the one before.
-pub inline fn Sieve.suspect_around(edit self, time: Size, strip: Size) {
-  at = @start_of(time)
-  for other in max(strip - 1, 0)..=strip + 1 { @peaked[at + other] |= u8(1) << (time % group_size) }
+pub inline fn Sieve.suspect_around(edit self, place: Size, strip: Size, step: Size) {
+  for other in max(strip - 1, 0)..=strip + 1 { @peaked[place + other] |= u16(1) << step }
 }
 
 // A block's total is in units of this many points of score.
@@ -107,34 +105,35 @@ const unit = 128
 // touches add up to at least as much as the window does.
 pub simd fn Sieve.add_totals(edit self, tile: Tile, stretch: Range) {
   floor = @floor
-  for time in stretch.start..min(stretch.end, tile.times) by group_size {
-    edit totals = @totals[@start_of(time)..][..tile.strips]
-    for strip, edit total in totals {
-      rows = tile.scores[strip * tile.kept + time..][..group_size]
-      closed = words_at(tile.marks.by_time, tile, strip, time)
-      in_runs = words_at(tile.marks.by_frequency, tile, strip, time)
-      lines = tile.lines[strip]
-      var parts = [[u16(0); width]; group_size]
-      for step in 0..group_size {
-        flagged = closed[step] | in_runs[step] | lines
-        for k in 0..width {
-          score = if has_lane(flagged, k) { floor } else { max(rows[step][k], floor) }
-          parts[step][k] = u16.wrap(score -% floor)
+  @totals.reserve_exact(tile.kept * tile.stride() - @totals.size)
+  for layer in stretch.start..stretch.end {
+    (scores, place) = (tile.scores_in(layer), tile.place(layer))
+    for strip, marks in tile.marks_in(layer) {
+      @totals.prefetch(place + strip + 4)
+      (rows, lines) = (scores[strip], tile.lines[strip])
+      var totals = [[u16(0); width]; 2]
+      for half in 0..2 {
+        var parts = [[u16(0); width]; 8]
+        for step in 0..8 {
+          at = 8 * half + step
+          flagged = marks.by_time[at] | marks.by_frequency[at] | lines
+          for k in 0..width {
+            score = if has_lane(flagged, k) { floor } else { max(rows[at][k], floor) }
+            parts[step][k] = u16.wrap(score -% floor)
+          }
         }
+
+        means = add_blocks(parts, (a, b) => u16((u32(a) + u32(b) + 1) >> 1))
+        for k in 0..width { totals[half][k] = (means[k] +% (unit / 8 - 1)) / (unit / 8) }
       }
 
-      means = add_blocks(parts, (a, b) => u16((u32(a) + u32(b) + 1) >> 1))
-      for k in 0..width { total[k] = (means[k] +% (unit / 8 - 1)) / (unit / 8) }
+      put(edit @totals, place + strip, totals)
     }
   }
 }
 
-inline fn words_at(words: [u32], tile: Tile, strip: Size, time: Size) -> [u32] {
-  words[strip * tile.marks.pitch + time..][..group_size]
-}
-
 // Combines the 8 lanes of each block, in pairs.
-inline fn add_blocks(rows: [Blocks; group_size], combine: fn(u16, u16) -> u16) -> Blocks {
+inline fn add_blocks(rows: [Blocks; 8], combine: fn(u16, u16) -> u16) -> Blocks {
   var twos = [[u16(0); width]; 4], fours = [[u16(0); width]; 2]
   for at in 0..4 {
     twos[at] = interleave(rows[2 * at], rows[2 * at + 1], 1, combine)
@@ -160,34 +159,60 @@ inline fn interleave(a: Blocks, b: Blocks, size: Int, combine: fn(u16, u16) -> u
   both
 }
 
-// Lists the suspects in the group that starts at `time`, and returns how many there are.
+// Lists the suspects in a layer, and returns how many there are.
 pub simd fn Sieve.suspects(
   edit self,
   tile: Tile,
   window: Window,
-  time: Size,
+  layer: Size,
   edit found: [Suspect],
 ) -> Size {
   count = (tile.channels - window.length) / width + 1
-  real_steps = ~u8.wrap(strips.lanes_from(tile.times - time))
-  at = @start_of(time)
+  real_steps = ~u16.wrap(lanes_from(tile.times - layer * depth))
+  place = tile.place(layer)
   if window.length <= longest_short {
-    peaked = @peaked[at..at + count]
+    peaked = @peaked[place..place + count]
     return list(count, edit found, strip => peaked[strip] & real_steps)
   }
 
   if window.length > longest_long { return list(count, edit found, _ => real_steps) }
-  add_up(tile, window, time, @floor, @totals[at..at + @stride], edit @running[8..])
+  @running.grow_to(tile.stride() + 1, [[0; width]; 2])
+  add_up(
+    tile.marks_in(layer),
+    tile.lines,
+    window,
+    @floor,
+    @totals[place..][..tile.stride()],
+    edit @running[1..],
+  )
+
+  // A window of 16 that starts in block j touches blocks j to j + 2, and so on.
   limit = u16(window.length * (window.threshold - @floor) / unit)
-  (running, later) = (@running[..], @running[window.length + 8..])
+  (before, own, next) = (@running[..count], @running[1..count + 1], @running[2..count + 2])
+  far = @running[1 + window.length / width..][..count]
   list(count, edit found, strip => {
-    (from, to) = (running[strip * width..][..width], later[strip * width..][..width])
-    over = masks.bitmask_x32(k => to[k] -% from[k] > limit)
-    u8.wrap(over | (over >> 8) | (over >> 16) | (over >> 24)) & real_steps
+    var steps: u16 = 0
+    for half in 0..2 {
+      from = straddling(before[strip][half], own[strip][half], 24)
+      var to = far[strip][half]
+      if window.length < width { to = straddling(to, next[strip][half], 16) }
+      steps |= any_block(masks.bitmask_x32(k => to[k] -% from[k] > limit)) << (8 * half)
+    }
+
+    steps & real_steps
   })
 }
 
-inline fn list(strip_count: Size, edit found: [Suspect], steps_of: fn(Size) -> u8) -> Size {
+inline fn straddling(first: Blocks, second: Blocks, lane: Int) -> Blocks {
+  var lanes = [u16(0); width]
+  for k in 0..width {
+    lanes[k] = if k + lane < width { first[(k + lane) & 31] } else { second[(k + lane) & 31] }
+  }
+
+  lanes
+}
+
+inline fn list(strip_count: Size, edit found: [Suspect], steps_of: fn(Size) -> u16) -> Size {
   var count: Size = 0
   for strip in 0..strip_count {
     steps = steps_of(strip)
@@ -201,45 +226,42 @@ inline fn list(strip_count: Size, edit found: [Suspect], steps_of: fn(Size) -> u
 // Writes the running sums of the blocks, which wrap, though no window's sum does. Each flagged cell
 // adds what it takes off the limit. If it was open when the totals were taken, it's counted twice.
 inline fn add_up(
-  tile: Tile,
+  marks: [Marks],
+  lines: [u32],
   window: Window,
-  time: Size,
   floor: i16,
-  totals: [Blocks],
-  edit running: [u16],
+  totals: [[Blocks; 2]],
+  edit running: [[Blocks; 2]],
 ) {
+  require lines.size == marks.size, totals.size == marks.size, running.size == marks.size
+
   for_flag = u16((window.threshold / 2 - floor).ceil_div(unit))
   for_run = u16((window.threshold - floor).ceil_div(unit))
-  var before = [u16(0); width]
-  for strip, total in totals {
-    closed = words_at(tile.marks.by_time, tile, strip, time)
-    in_runs = words_at(tile.marks.by_frequency, tile, strip, time)
-    lines = tile.lines[strip]
-    var flags = [u32(0); group_size], runs = [u32(0); group_size], sums = [u16(0); width]
-    for step in 0..group_size {
-      flags[step] = closed[step] | lines
-      runs[step] = in_runs[step] & ~closed[step]
-    }
+  var before = [[u16(0); width]; 2]
+  for strip, patch in marks {
+    flags = counts(either(patch.by_time, [lines[strip]; depth]))
+    runs = counts(without(patch.by_frequency, patch.by_time))
+    for half in 0..2 {
+      var sums = totals[strip][half]
+      for k in 0..width {
+        at = 32 * half + 4 * (k % 8) + k / 8
+        sums[k] = sums[k] +% u16(flags[at]) *% for_flag +% u16(runs[at]) *% for_run
+      }
 
-    (flag_counts, run_counts) = (counts(flags), counts(runs))
-    for k in 0..width {
-      sums[k] = total[k] +% flag_counts[k] *% for_flag +% run_counts[k] *% for_run
+      sums = plus_earlier(plus_earlier(sums, 8), 16)
+      for k in 0..width { sums[k] = sums[k] +% before[half][24 + k % 8] }
+      running[strip][half] = sums
+      before[half] = sums
     }
-
-    sums = plus_earlier(plus_earlier(sums, 8), 16)
-    for k in 0..width { sums[k] = sums[k] +% before[24 + k % 8] }
-    edit out = running[strip * width..][..width]
-    for k in 0..width { out[k] = sums[k] }
-    before = sums
   }
 }
 
-inline fn counts(words: [u32; group_size]) -> Blocks {
-  var bytes = [u8(0); width], blocks = [u16(0); width]
-  for k in 0..width { bytes[k] = u8.wrap(words[k / 4] >> (8 * (k % 4))) }
-  for k in 0..width { bytes[k] = u8(bytes[k].count_ones()) }
-  for k in 0..width { blocks[k] = u16(bytes[4 * (k % 8) + k / 8]) }
-  blocks
+// Returns how many bits are set in each byte.
+inline fn counts(words: Words) -> [u8; 64] {
+  var bytes = [u8(0); 64]
+  for k in 0..64 { bytes[k] = u8.wrap(words[k / 4] >> (8 * (k % 4))) }
+  for k in 0..64 { bytes[k] = u8(bytes[k].count_ones()) }
+  bytes
 }
 
 inline fn plus_earlier(sums: Blocks, distance: Int) -> Blocks {

@@ -31,17 +31,25 @@ pub fn words_of(chosen: [Bool]) -> List<u32> {
   words
 }
 
-// The words of 16 times, which fill a register.
-pub type Words = [u32; 16]
+// Times are cut into layers of 16. One strip's part of a layer is a patch, whose words fill a
+// register.
+pub const depth = 16
+pub type Words = [u32; depth]
 
-pub inline fn load(words: [u32], at: Int) -> Words {
-  part = words[at..at + 16]
-  var loaded = [u32(0); 16]
-  for k in 0..16 { loaded[k] = part[k] }
-  loaded
+pub inline fn either(a: Words, b: Words) -> Words {
+  var words = [u32(0); depth]
+  for k in 0..depth { words[k] = a[k] | b[k] }
+  words
 }
 
-pub inline fn store(edit words: [u32], at: Int, stored: Words) {
-  edit part = words[at..at + 16]
-  for k in 0..16 { part[k] = stored[k] }
+pub inline fn both(a: Words, b: Words) -> Words {
+  var words = [u32(0); depth]
+  for k in 0..depth { words[k] = a[k] & b[k] }
+  words
+}
+
+pub inline fn without(a: Words, b: Words) -> Words {
+  var words = [u32(0); depth]
+  for k in 0..depth { words[k] = a[k] & ~b[k] }
+  words
 }

@@ -9,11 +9,12 @@ import ./grid { Grid }
 import ./median { Lanes }
 import ./settings { Settings }
 import ./spectrum { Band }
-import ./strips { Range, width }
+import ./strips { Range, Words, depth, width }
 import ./noise
 
-// `levels` has a list of strips for each block. There are no distances if the noise was given.
-data Stripe { levels: List<List<Lanes>>, distances: List<Lanes> }
+// `levels` has a list of strips for each block. `unusable` goes a layer at a time. There are no
+// distances if the noise was given.
+data Stripe { levels: List<List<Lanes>>, unusable: List<Words>, distances: List<Lanes> }
 
 pub type Survey { pub readonly blocks: List<Block>, stripe_size: Size, stripes: List<Stripe> }
 
@@ -54,7 +55,8 @@ fn survey_stripe(
   inner = own.within(seen)
   seen_band = band.part(seen)
   var samples = List<Sample>(), levels = List<List<Lanes>>(), distances = List<List<Lanes>>()
-  var finished: Size = 0
+  var unusable = List<Words>(), finished: Size = 0
+  unusable.reserve_exact(grid.times.ceil_div(depth) * own.size())
   for start in 0..blocks.size by batch {
     end = min(start + batch, blocks.size)
     samples.append(parallel.map(blocks[start..end], block => background.sample(grid, block, seen)))
@@ -72,23 +74,60 @@ fn survey_stripe(
     if needs_noise {
       distances.append(parallel.filled_by(ready - finished, step => {
         at = finished + step
-        unusable = samples[at].unusable[inner.start * blocks[at].size()..]
-        noise.median_distances(grid, blocks, levels, at, own, unusable)
+        words = samples[at].unusable[inner.start * blocks[at].size()..]
+        noise.median_distances(grid, blocks, levels, at, own, words)
       }))
     }
 
     for edit used in samples[finished..ready] {
+      add_unusable(used, inner, edit unusable)
       used = Sample { block: used.block, medians: [], offsets: [], unusable: [] }
     }
 
     finished = ready
   }
 
-  Stripe { levels, distances: if needs_noise { noise.over_blocks(distances) } else { [] } }
+  Stripe {
+    levels,
+    unusable,
+    distances: if needs_noise { noise.over_blocks(distances) } else { [] },
+  }
+}
+
+simd fn add_unusable(sample: Sample, wanted: Range, edit layers: List<Words>) {
+  (block, count) = (sample.block, wanted.size())
+  layers.grow_to(block.end.ceil_div(depth) * count, [0; depth])
+  for layer in block.start / depth..block.end.ceil_div(depth) {
+    (from, to) = (max(block.start - layer * depth, 0), min(block.end - layer * depth, depth))
+    for strip, edit words in layers.chunk(layer, count) {
+      at = (wanted.start + strip) * block.size() + layer * depth - block.start
+      if 0 <= at <= sample.unusable.size - depth {
+        nearby = sample.unusable[at..at + depth]
+        var lanes = words
+        for k in 0..depth {
+          lanes[k] = if (i32(k) >= i32(from)) & (i32(k) < i32(to)) { nearby[k] } else { lanes[k] }
+        }
+
+        words = lanes
+      } else {
+        words[from..to].copy_from(sample.unusable[at + from..at + to])
+      }
+    }
+  }
 }
 
 pub inline fn Survey.piece(self, block: Size, strip: Size) -> Piece {
   background.piece(@blocks, @stripes[strip / @stripe_size].levels, block, strip % @stripe_size)
+}
+
+// Lists the cells of some patches that are known to be bad or aren't finite.
+pub fn Survey.copy_unusable(self, layer: Size, wanted: Range, edit words: List<Words>) {
+  words.clear()
+  for at in wanted.start / @stripe_size..wanted.end.ceil_div(@stripe_size) {
+    (stripe, first) = (@stripes[at], at * @stripe_size)
+    patches = stripe.unusable.chunk(layer, stripe.levels[0].size)
+    words.extend(patches[max(wanted.start - first, 0)..min(wanted.end - first, patches.size)])
+  }
 }
 
 // Returns the standard deviations of the wanted strips' noise.

@@ -1,10 +1,11 @@
 // The state of the search in some neighboring strips, which it goes through in order of time.
 
-import ./strips { has_lane, width }
+import ./strips { Words, depth, has_lane, width }
 
 // How far each cell of a strip stands above its background at one time. Scores are integers, so a
 // running sum is exactly what adding up its window would give.
 pub type Row = [i16; width]
+pub type Scores = [Row; depth]
 
 // A single cell is flagged if its score is over this. An unflagged cell's score is within this of
 // 0, so the sum of the longest window fits in 32 bits.
@@ -17,7 +18,7 @@ pub data Window { length: Length, threshold: Int where 0 <= it < full_scale }
 
 pub fn Window.limit(self) -> Int { @length * @threshold }
 
-// A cell's reason, as a bit in each of three sets. Strip s starts at word s * pitch.
+// The reasons of a patch's cells, as a bit in each of three sets.
 //
 //     by_time  by_frequency  other
 //        1          0          0     a run along time
@@ -25,41 +26,49 @@ pub fn Window.limit(self) -> Int { @length * @threshold }
 //        1          1          0     a blip
 //        1          1          1     known bad or not finite
 //        0          0          1     joined
-pub data Marks { pitch: Size, by_time: List<u32>, by_frequency: List<u32>, other: List<u32> }
+pub data Marks {
+  by_time: Words = [0; depth],
+  by_frequency: Words = [0; depth],
+  other: Words = [0; depth],
+}
 
-// `lines` has each strip's protected channels. There's room for one more strip than `strips`.
-//
-// Only the latest `kept` times have scores. A strip's start at `strip * kept`, so they run on into
-// the next strip's place, once that one is done with it.
+// Both lists go a layer at a time, and each layer has a blank patch after its last strip. They grow
+// as the layers are scored, but only the latest `kept` layers have scores. `lines` has each strip's
+// protected channels.
 pub data Tile {
   times: Size,
   channels: Size,
   strips: Size,
   lines: List<u32>,
-  kept: Size,
-  scores: List<Row>,
-  marks: Marks,
+  kept: Size where it > 0,
+  scores: List<Scores> = [],
+  marks: List<Marks> = [],
 }
 
-pub fn Tile.new(times: Size, channels: Size, lines: [u32], least_kept: Size) -> Tile {
-  strips = lines.size
-  kept = least_kept | 1  // Strides are odd, so that the strips use different parts of the cache.
-  pitch = 16 * (times.ceil_div(16) | 1)
-  words = (strips + 1) * pitch
-  Tile {
-    times,
-    channels,
-    strips,
-    lines: lines + [0],
-    kept,
-    scores: List.filled(strips * kept + times.round_up(16), [0; width]),
-    marks: Marks {
-      pitch,
-      by_time: List.filled(words, 0),
-      by_frequency: List.filled(words, 0),
-      other: List.filled(words, 0),
-    },
-  }
+pub fn Tile.new(times: Size, channels: Size, lines: [u32], kept: Size) -> Tile {
+  var tile = Tile { times, channels, strips: lines.size, lines: lines + [0], kept }
+  tile.scores.reserve_exact(kept * tile.stride())
+  tile.marks.reserve_exact(tile.layers() * tile.stride())
+  tile
+}
+
+pub fn Tile.layers(self) -> Size { @times.ceil_div(depth) }
+
+pub fn Tile.stride(self) -> Size { @strips + 1 }
+
+// Returns where a layer's scores start.
+pub fn Tile.place(self, layer: Size) -> Size { layer % @kept * @stride() }
+
+pub inline fn Tile.scores_in(self, layer: Size) -> [Scores] {
+  @scores[@place(layer)..][..@stride()]
+}
+
+pub inline fn Tile.marks_in(self, layer: Size) -> edit [Marks] { @marks.chunk(layer, @stride()) }
+
+// Sets an item of a list that's filled in order, and may be filled again. Clearing the list first
+// would cost as much as a pass of a window.
+pub inline fn put<T: Plain>(edit list: List<T>, at: Size, item: T) {
+  if at == list.size { list.push(item) } else { list[at] = item }
 }
 
 // Returns what each cell adds to a window. `in_runs` and `flagged` are the words for the window's

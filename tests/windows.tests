@@ -3,30 +3,25 @@
 import random
 import ../src/along_frequency
 import ../src/along_time { Pass }
-import ../src/helpers { bits_of, blank_tile, set_bit }
+import ../src/helpers { bits_of, blank_tile, mark, score_of }
 import ../src/plain { Cell }
-import ../src/sieve { Sieve, group_size }
-import ../src/strips { Range }
+import ../src/sieve { Sieve }
+import ../src/strips { Range, depth }
 import ../src/tile { Length, Tile, Window }
 
 // Flagged cells get a score too, which no window may use.
 fn tile_of(lines: [List<Cell>], is_along_time: Bool) -> Tile {
   size = lines[0].size
   var tile = if is_along_time { blank_tile(size, lines.size) } else { blank_tile(lines.size, size) }
-  edit marks = tile.marks
   for index, line in lines {
     for at, cell in line {
       (time, channel) = if is_along_time { (at, index) } else { (index, at) }
-      score = if cell is :open(value) { value } else { 8193 }
-      tile.scores[channel / 32 * tile.kept + time][channel % 32] = i16(score)
+      score = if cell is :open(value) { value } else { 8193 - at % 2 * 16_385 }
+      score_of(edit tile, time, channel) = i16(score)
       if cell is :open(_) { continue }
-      if cell == :flagged or is_along_time {
-        set_bit(edit marks.by_time, marks.pitch, time, channel)
-      }
-
-      if cell == :flagged or not is_along_time {
-        set_bit(edit marks.by_frequency, marks.pitch, time, channel)
-      }
+      (by_time, by_frequency) =
+        (cell == :flagged or is_along_time, cell == :flagged or not is_along_time)
+      mark(edit tile, time, channel, by_time, by_frequency)
     }
   }
 
@@ -34,25 +29,26 @@ fn tile_of(lines: [List<Cell>], is_along_time: Bool) -> Tile {
 }
 
 fn slide_along_time(edit tile: Tile, window: Window, stretch: Size) {
-  var pass = Pass.new(window), scratch = along_time.Scratch.new(tile.kept)
-  for start in 0..tile.times by stretch {
-    pass.run(
-      edit tile,
-      Range { start, end: min(start + stretch, tile.times.round_up(16)) },
-      edit scratch,
-    )
+  var pass = Pass.new(window), scratch = along_time.Scratch.new()
+  for start in 0..tile.layers() by stretch {
+    pass.run(edit tile, Range { start, end: min(start + stretch, tile.layers()) }, edit scratch)
   }
 }
 
 fn slide_along_frequency(edit tile: Tile, window: Window) {
-  all = Range { start: 0, end: tile.times }
+  all = Range { start: 0, end: tile.layers() }
   var sifted = Sieve.new(tile, [window], 6.0), scratch = along_frequency.Scratch.new(tile.strips)
-  for time in 0..tile.times by group_size {
-    var before = [u16(0); 32]
-    for strip in 0..tile.strips {
-      peaks = sifted.peaks.sums(tile.scores[strip * tile.kept + time..][..group_size])
-      sifted.note_peaks(time, strip, before, peaks)
-      before = peaks
+  for layer in 0..tile.layers() {
+    for strip, rows in tile.scores_in(layer)[..tile.strips] {
+      sifted.add_peaks(tile.place(layer), strip, rows)
+    }
+  }
+
+  // The sieve hears of each run from the window that found it.
+  for at, marks in tile.marks {
+    for step in 0..depth {
+      if (marks.by_frequency[step] & ~marks.by_time[step]) == 0 { continue }
+      sifted.suspect_around(at - at % tile.stride(), at % tile.stride(), step)
     }
   }
 
@@ -76,7 +72,7 @@ fn slid(
 
   List.filled_by(lines.size, index => List<Cell>.filled_by(lines[0].size, at => {
     (time, channel) = if is_along_time { (at, index) } else { (index, at) }
-    (by_time, by_frequency, _) = bits_of(tile.marks, time, channel)
+    (by_time, by_frequency, _) = bits_of(tile.marks, tile.stride(), time, channel)
     (own, other) = if is_along_time { (by_time, by_frequency) } else { (by_frequency, by_time) }
     if other { :flagged } else if own { :in_run } else { lines[index][at] }
   }))
@@ -106,7 +102,7 @@ test "a window that doesn't fit flags nothing" {
 }
 
 test "a flagged spike doesn't inflate a window" {
-  expect found_in([0, 8193, 0, 0], [], 4, 100) == [0, 1, 2, 3]
+  expect found_in([0, 8192, 0, 0], [], 4, 100) == [0, 1, 2, 3]
   expect found_in([0, 8193, 0, 0], [1], 4, 100) == []
 }
 
@@ -149,7 +145,7 @@ test "it flags what the plain version does" (count: Side, size: Side, seed: u32)
     if rng.chance(0.5) { :in_run } else { :flagged }
   }))
 
-  expect_plain_runs(lines, Window { length, threshold }, 16 + 16 * rng.below(5))
+  expect_plain_runs(lines, Window { length, threshold }, 1 + rng.below(5))
 }
 
 // The rest of each line is far under the limit, so the sieve has nothing else to go by.
@@ -172,5 +168,5 @@ test "it does for a window that's within a point of its limit" (size: LongSide, 
     line
   })
 
-  expect_plain_runs(lines, Window { length, threshold }, 16 + 16 * rng.below(9))
+  expect_plain_runs(lines, Window { length, threshold }, 1 + rng.below(9))
 }
