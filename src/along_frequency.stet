@@ -3,6 +3,7 @@
 import masks
 import ./sieve { Sieve, Suspect }
 import ./strips { Range, depth, lanes_from, width }
+import ./tallies
 import ./tile { Marks, Row, Scores, Tile, Window, counted }
 
 // A time within a layer.
@@ -40,9 +41,20 @@ pub simd fn run(
 
     scratch.hits.clear()
     find_hits(layer, window, scratch.suspects[..count], edit scratch.hits)
-    record(edit tile.marks.chunk(at, tile.stride()), tile.lines, window.length, scratch.hits)
+    place = tile.place(at)
+    edit marks = tile.marks.chunk(at, tile.stride())
+    needs_tallies =
+      tallies.shortest <= window.length <= tallies.longest and 2 * window.length <= tile.times
+    each_covered(scratch.hits, window.length, (strip, step, covered) => {
+      edit patch = marks[strip]
+      found = covered & ~(patch.by_time[step] | patch.by_frequency[step] | tile.lines[strip])
+      patch.by_frequency[step] |= found
+      if needs_tallies {
+        sifted.tallies[place + strip].add_flags(step, found, sifted.floor)
+      }
+    })
+
     if window.length < sieve.longest_short {
-      place = tile.place(at)
       for hit in scratch.hits { sifted.suspect_around(place, hit.strip, hit.step) }
     }
   }
@@ -192,31 +204,26 @@ inline fn plus_earlier(sums: [i32; 16], distance: Int) -> [i32; 16] {
   more
 }
 
-// Adds the open cells of the windows that hit to the runs.
-inline fn record(edit marks: [Marks], lines: [u32], length: Size, hits: [Hit]) {
+// Visits the cells of the windows that hit, a word at a time.
+inline fn each_covered(hits: [Hit], length: Size, visit: fn(Size, Step, u32)) {
   if length <= width {
     for hit in hits {
       var covered = u64(hit.starts)
       for round in 0..u64(length - 1).bit_width() { covered |= covered <<% (1 << round) }
-      add_run(edit marks, lines, hit.strip, hit.step, u32.wrap(covered))
-      add_run(edit marks, lines, hit.strip + 1, hit.step, u32(covered >> width))
+      visit(hit.strip, hit.step, u32.wrap(covered))
+      visit(hit.strip + 1, hit.step, u32(covered >> width))
     }
   } else {
     var whole_until = [0; depth]
     for hit in hits {
       last = hit.strip + length / width
-      add_run(edit marks, lines, hit.strip, hit.step, lanes_from(hit.starts.trailing_zeros()))
+      visit(hit.strip, hit.step, lanes_from(hit.starts.trailing_zeros()))
       for strip in max(hit.strip + 1, whole_until[hit.step])..last {
-        add_run(edit marks, lines, strip, hit.step, u32.max_value())
+        visit(strip, hit.step, u32.max_value())
       }
 
-      add_run(edit marks, lines, last, hit.step, ~lanes_from(hit.starts.bit_width() - 1))
+      visit(last, hit.step, ~lanes_from(hit.starts.bit_width() - 1))
       whole_until[hit.step] = last
     }
   }
-}
-
-inline fn add_run(edit marks: [Marks], lines: [u32], strip: Size, step: Step, covered: u32) {
-  edit patch = marks[strip]
-  patch.by_frequency[step] |= covered & ~(patch.by_time[step] | lines[strip])
 }

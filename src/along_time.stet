@@ -1,6 +1,8 @@
 // Slides a window along time, in 32 channels at once.
 
 import masks
+import ./sieve { Sieve }
+import ./tallies
 import ./strips { Range, Words, depth, either, has_lane, lanes_from, width, without }
 import ./tile { Marks, Row, Scores, Tile, Window, counted }
 
@@ -14,12 +16,22 @@ pub fn Pass.new(window: Window) -> Pass { Pass { window } }
 // Returns how many layers past a stretch its windows reach.
 pub fn lag(window: Window) -> Size { (window.length - 1).ceil_div(depth) }
 
-pub type Scratch { hits: List<Words> = [], values: List<Scores> = [] }
+pub type Scratch {
+  hits: List<Words> = [],
+  values: List<Scores> = [],
+  running: List<[[u16; width]; 2]> = [],
+}
 
 pub fn Scratch.new() -> Scratch { Scratch {} }
 
 // Flags the open cells of a stretch of layers that are in a window whose sum is over its limit.
-pub simd fn Pass.run(edit self, edit tile: Tile, stretch: Range, edit scratch: Scratch) {
+pub simd fn Pass.run(
+  edit self,
+  edit tile: Tile,
+  stretch: Range,
+  edit sifted: Sieve,
+  edit scratch: Scratch,
+) {
   (length, extra) = (@window.length, lag(@window))
   if length > tile.times { return }
   is_last = stretch.end == tile.layers()
@@ -33,16 +45,43 @@ pub simd fn Pass.run(edit self, edit tile: Tile, stretch: Range, edit scratch: S
   places = List.filled_by(layers, at => tile.place(stretch.start + at))
   scratch.hits.grow_to(layers, [0; depth])
   scratch.values.grow_to(length / depth, [[0; width]; depth])
+  has_tallies = tallies.shortest <= length <= tallies.longest
+  needs_tallies = has_tallies and 2 * length <= tile.times
+  if has_tallies {
+    scratch.running = List.filled(layers + extra + 1, [[0; width]; 2])
+  }
+
   stride = tile.stride()
-  edit hits = scratch.hits[..layers]
   for strip in 0..tile.strips {
     edit marks = tile.marks[stretch.start * stride + strip..]
-    is_hit = count >= length
+    var suspect = Range { start: 0, end: layers }
+    if length <= sieve.longest_short {
+      suspect =
+        sifted.peaked_layers(strip, Range { start: stretch.start, end: stretch.start + layers })
+    } else if has_tallies
+        and not tallies.may_hit(
+          sifted.tallies[strip..],
+          places,
+          @window,
+          sifted.floor,
+          edit scratch.running,
+        ) {
+      suspect = Range { start: 0, end: 0 }
+    }
+
+    suspect_count = min(suspect.end * depth, count) - suspect.start * depth
+    is_hit = suspect_count >= length
       and find_hits(
-        Patches { scores: tile.scores[strip..], places, marks, stride, count },
+        Patches {
+          scores: tile.scores[strip..],
+          places: places[suspect.start..],
+          marks: marks[suspect.start * stride..],
+          stride,
+          count: suspect_count,
+        },
         @window,
         edit scratch.values,
-        edit hits,
+        edit scratch.hits[suspect.start..suspect.end],
       )
 
     was_held = not @is_held.is_empty() and @is_held[strip]
@@ -51,11 +90,16 @@ pub simd fn Pass.run(edit self, edit tile: Tile, stretch: Range, edit scratch: S
     var any_held = [u32(0); depth]
     for at in 0..stretch.size() + if is_last { 0 } else { extra } {
       var covered = [u32(0); depth]
-      if is_hit and at < layers { covered = hits[at] }
+      if is_hit and suspect.start <= at < suspect.end { covered = scratch.hits[at] }
       if was_held and at < extra { covered = either(covered, @held[strip * extra + at]) }
       if at < stretch.size() {
         edit patch = marks[at * stride]
-        patch.by_time = either(patch.by_time, without(covered, patch.by_frequency))
+        found = without(covered, either(patch.by_time, patch.by_frequency))
+        patch.by_time = either(patch.by_time, found)
+        if needs_tallies and has_any(found) {
+          place = places[at] + strip
+          sifted.tallies[place].redo(tile.scores[place], patch, sifted.floor)
+        }
       } else {
         @held[strip * extra + at - stretch.size()] = covered
         any_held = either(any_held, covered)

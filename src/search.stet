@@ -111,7 +111,7 @@ fn search_tile(
       ready = Range { start: done[at], end }
       done[at] = end
       if ready.size() == 0 { break }
-      passes[at].run(edit tile, ready, edit down)
+      passes[at].run(edit tile, ready, edit sifted, edit down)
       along_frequency.run(edit tile, window, ready, edit sifted, edit across)
     }
 

@@ -5,6 +5,7 @@
 
 import masks
 import ./strips { Range, Words, depth, either, has_lane, lanes_from, width, without }
+import ./tallies { Tally, unit }
 import ./tile { Marks, Scores, Tile, Window, full_scale, put }
 
 type Blocks = [u16; width]
@@ -16,14 +17,21 @@ pub data Suspect { strip: u32, steps: u16 }
 pub const longest_short = 8
 
 // The totals of a window that's any longer wouldn't fit in 16 bits, so it's tried everywhere.
-const longest_long = 256
+const longest_long = tallies.longest
+
+// A strip's peaks down its latest 8 times. Bit i of `peaked` says if a short window along time may
+// end in the layer that's i before the latest.
+data Column { peaks: [u16; width] = [0; width], peaked: u64 = 0 }
 
 // `peaked` and `totals` have an item for each patch that the tile has scores for.
 pub type Sieve {
   peaks: Peaks,
-  floor: i16,
+  pub readonly floor: i16,
+  pub tallies: List<Tally> = [],
   peaked: List<u16>,
   last_peaks: [Blocks; 2] = [[0; width]; 2],
+  columns: List<Column>,
+  layers_seen: Size = 0,
   totals: List<[Blocks; 2]> = [],
   running: List<[Blocks; 2]> = [],
 }
@@ -32,7 +40,8 @@ pub type Sieve {
 pub fn Sieve.new(tile: Tile, ladder: [Window], threshold: F32) -> Sieve {
   Sieve {
     peaks: Peaks.of(ladder.filter(window => window.length <= longest_short)),
-    floor: i16((-0.5 * F32(full_scale) / threshold).to_int_clamped(-full_scale / 2, 0)),
+    floor: i16((-0.5 * F32(full_scale) / threshold).to_int_clamped(-full_scale / 4, 0) / unit),
+    columns: List.filled(tile.strips, Column {}),
     peaked: List.filled(tile.kept * tile.stride(), 0),
   }
 }
@@ -61,7 +70,9 @@ const blip_shift: i16 = i16.max_value() - full_scale
 // Notes where short windows may start, given each patch of a layer in turn.
 pub inline fn Sieve.add_peaks(edit self, place: Size, strip: Size, rows: Scores) {
   (base, least) = (@peaks.base + blip_shift, @peaks.least)
-  var own_steps: u16 = 0, steps_before: u16 = 0
+  var own_steps: u16 = 0, steps_before: u16 = 0, greatest = [u16(0); width]
+  edit column = @columns[strip]
+  if strip == 0 { @layers_seen += 1 }
   for half in 0..2 {
     var parts = [[u16(0); width]; 8], pairs = [u16(0); width]
     for step in 0..8 {
@@ -70,6 +81,17 @@ pub inline fn Sieve.add_peaks(edit self, place: Size, strip: Size, rows: Scores)
         parts[step][k] = u16.wrap(max(row[k] +% blip_shift, base) -% base)
       }
     }
+
+    var down = parts[0]
+    for step in 1..8 {
+      for k in 0..width { down[k] = down[k].saturating_add(parts[step][k]) }
+    }
+
+    for k in 0..width {
+      greatest[k] = max(greatest[k], down[k].saturating_add(column.peaks[k]))
+    }
+
+    column.peaks = down
 
     own = add_blocks(parts, (a, b) => a.saturating_add(b))
     earlier = straddling(@last_peaks[half], own, 24)
@@ -82,8 +104,24 @@ pub inline fn Sieve.add_peaks(edit self, place: Size, strip: Size, rows: Scores)
     @last_peaks[half] = own
   }
 
+  column.peaked = (column.peaked <<% 1) | u64(masks.bitmask_x32(k => greatest[k] > least) != 0)
   @peaked[place + strip] = own_steps
   if strip > 0 { @peaked[place + strip - 1] |= steps_before }
+}
+
+// Returns the part of some layers that has every short window along time that may hit in a strip.
+// The runs that those find lead to other hits only in the layers next to them.
+pub inline fn Sieve.peaked_layers(self, strip: Size, layers: Range) -> Range {
+  oldest = @layers_seen - layers.start  // This is the bit of the layer before the first.
+  if oldest > 61 { return Range { start: 0, end: layers.size() } }
+
+  // Now the top bit is that layer's, and the rest run up to the one after the last.
+  bits = (@columns[strip].peaked <<% (63 - oldest)) & ~(u64.max_value() >> (layers.size() + 2))
+  if bits == 0 { return Range { start: 0, end: 0 } }
+  Range {
+    start: max(bits.leading_zeros() - 2, 0),
+    end: min(64 - bits.trailing_zeros(), layers.size()),
+  }
 }
 
 // Returns a bit for each time at which any of the blocks has one.
@@ -97,37 +135,35 @@ pub inline fn Sieve.suspect_around(edit self, place: Size, strip: Size, step: Si
   for other in max(strip - 1, 0)..=strip + 1 { @peaked[place + other] |= u16(1) << step }
 }
 
-// A block's total is in units of this many points of score.
-const unit = 128
-
 // Adds up how far the open cells of each block are over the floor, which is half a standard
 // deviation under the background. Nothing counts as under the floor, so the blocks that a window
 // touches add up to at least as much as the window does.
 pub simd fn Sieve.add_totals(edit self, tile: Tile, stretch: Range) {
   floor = @floor
   @totals.reserve_exact(tile.kept * tile.stride() - @totals.size)
+  @tallies.reserve_exact(tile.kept * tile.stride() - @tallies.size)
   for layer in stretch.start..stretch.end {
     (scores, place) = (tile.scores_in(layer), tile.place(layer))
     for strip, marks in tile.marks_in(layer) {
       @totals.prefetch(place + strip + 4)
-      (rows, lines) = (scores[strip], tile.lines[strip])
-      var totals = [[u16(0); width]; 2]
+      @tallies.prefetch(place + strip + 4)
+      rows = scores[strip]
+      var totals = [[u16(0); width]; 2], tally = Tally {}
       for half in 0..2 {
-        var parts = [[u16(0); width]; 8]
+        var coarse = [[i16(0); width]; 8], parts = [[u16(0); width]; 8]
         for step in 0..8 {
-          at = 8 * half + step
-          flagged = marks.by_time[at] | marks.by_frequency[at] | lines
-          for k in 0..width {
-            score = if has_lane(flagged, k) { floor } else { max(rows[at][k], floor) }
-            parts[step][k] = u16.wrap(score -% floor)
-          }
+          coarse[step] = tallies.coarse(rows, marks, 8 * half + step, floor)
+          for k in 0..width { parts[step][k] = u16.wrap(max(coarse[step][k], floor)) }
         }
 
-        means = add_blocks(parts, (a, b) => u16((u32(a) + u32(b) + 1) >> 1))
-        for k in 0..width { totals[half][k] = (means[k] +% (unit / 8 - 1)) / (unit / 8) }
+        tally.add_half(half, coarse, floor)
+        sums = add_blocks(parts, (a, b) => a +% b)
+        for k in 0..width { totals[half][k] = sums[k] +% u16.wrap(8 *% (1 -% floor)) }
       }
 
+      if tile.lines[strip] == u32.max_value() { totals = [[0; width]; 2] }
       put(edit @totals, place + strip, totals)
+      put(edit @tallies, place + strip, tally)
     }
   }
 }
@@ -187,7 +223,7 @@ pub simd fn Sieve.suspects(
   )
 
   // A window of 16 that starts in block j touches blocks j to j + 2, and so on.
-  limit = u16(window.length * (window.threshold - @floor) / unit)
+  limit = u16(window.length * (window.threshold - @floor * unit) / unit)
   (before, own, next) = (@running[..count], @running[1..count + 1], @running[2..count + 2])
   far = @running[1 + window.length / width..][..count]
   list(count, edit found, strip => {
@@ -235,8 +271,8 @@ inline fn add_up(
 ) {
   require lines.size == marks.size, totals.size == marks.size, running.size == marks.size
 
-  for_flag = u16((window.threshold / 2 - floor).ceil_div(unit))
-  for_run = u16((window.threshold - floor).ceil_div(unit))
+  for_flag = u16((window.threshold / 2).ceil_div(unit) - floor)
+  for_run = u16(window.threshold.ceil_div(unit) - floor)
   var before = [[u16(0); width]; 2]
   for strip, patch in marks {
     flags = counts(either(patch.by_time, [lines[strip]; depth]))

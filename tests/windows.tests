@@ -28,21 +28,37 @@ fn tile_of(lines: [List<Cell>], is_along_time: Bool) -> Tile {
   tile
 }
 
+// A run along time can only have come from a peak, so the sieve is shown one in each patch that has
+// any.
+fn sieve_of(tile: Tile, window: Window) -> Sieve {
+  var sifted = Sieve.new(tile, [window], 6.0)
+  for layer in 0..tile.layers() {
+    for strip in 0..tile.strips {
+      marks = tile.marks_in(layer)[strip]
+      has_run = strips.without(marks.by_time, marks.by_frequency) != [0; depth]
+      rows = if has_run { [[i16(8192); 32]; depth] } else { tile.scores_in(layer)[strip] }
+      sifted.add_peaks(tile.place(layer), strip, rows)
+    }
+  }
+
+  sifted.add_totals(tile, Range { start: 0, end: tile.layers() })
+  sifted
+}
+
 fn slide_along_time(edit tile: Tile, window: Window, stretch: Size) {
-  var pass = Pass.new(window), scratch = along_time.Scratch.new()
+  var pass = Pass.new(window), sifted = sieve_of(tile, window), scratch = along_time.Scratch.new()
   for start in 0..tile.layers() by stretch {
-    pass.run(edit tile, Range { start, end: min(start + stretch, tile.layers()) }, edit scratch)
+    pass.run(
+      edit tile,
+      Range { start, end: min(start + stretch, tile.layers()) },
+      edit sifted,
+      edit scratch,
+    )
   }
 }
 
 fn slide_along_frequency(edit tile: Tile, window: Window) {
-  all = Range { start: 0, end: tile.layers() }
-  var sifted = Sieve.new(tile, [window], 6.0), scratch = along_frequency.Scratch.new(tile.strips)
-  for layer in 0..tile.layers() {
-    for strip, rows in tile.scores_in(layer)[..tile.strips] {
-      sifted.add_peaks(tile.place(layer), strip, rows)
-    }
-  }
+  var sifted = sieve_of(tile, window), scratch = along_frequency.Scratch.new(tile.strips)
 
   // The sieve hears of each run from the window that found it.
   for at, marks in tile.marks {
@@ -52,8 +68,13 @@ fn slide_along_frequency(edit tile: Tile, window: Window) {
     }
   }
 
-  sifted.add_totals(tile, all)
-  along_frequency.run(edit tile, window, all, edit sifted, edit scratch)
+  along_frequency.run(
+    edit tile,
+    window,
+    Range { start: 0, end: tile.layers() },
+    edit sifted,
+    edit scratch,
+  )
 }
 
 // Returns the lines as they are after the window has been along them.
