@@ -4,8 +4,9 @@
 // levels are smoothed along frequency. Straight lines then join the blocks' centers. Medians aren't
 // moved far by interference, however bright it is, so one round is enough.
 
-import ./grid { Column, Grid }
+import ./grid { Grid }
 import ./median { Lanes, missing }
+import ./slab { Slab }
 import ./spectrum { finite_or }
 import ./strips { Range, has_lane, width }
 
@@ -31,46 +32,23 @@ fn Block.distance(self, other: Block) -> F32 {
 }
 
 // For some strips, each channel's median over a block, and the mean offset of the cells that it was
-// taken from. `unusable` has a word for each time of the first strip, then the second, and so on.
-pub data Sample { block: Block, medians: List<Lanes>, offsets: List<Lanes>, unusable: List<u32> }
+// taken from.
+pub data Sample { block: Block, slab: Slab, medians: List<Lanes>, offsets: List<Lanes> }
 
 pub simd fn sample(grid: Grid, block: Block, wanted: Range) -> Sample {
-  count = block.size()
-  var rows = median.scratch(count)
+  var slab = Slab.of(grid, block.start, block.size(), wanted), rows = median.scratch(block.size())
   var medians = List<Lanes>(), offsets = List<Lanes>()
-  var unusable = List.filled(wanted.size() * count, u32(0))
   medians.reserve(wanted.size())
   offsets.reserve(wanted.size())
-  for at in 0..wanted.size() {
-    edit words = unusable.chunk(at, count)
-    grid.with_column(wanted.start + at, block.start, count, column => {
-      gather(column, edit rows, edit words)
-    })
-
+  for strip in 0..wanted.size() {
+    slab.gather(grid, strip, edit rows)
+    words = slab.unusable_in(strip)
     gaps = median.gaps_in(words)
     offsets.push(mean_offsets(block, words, gaps))
     medians.push(median.of_usable(edit rows, words, gaps))
   }
 
-  Sample { block, medians, offsets, unusable }
-}
-
-simd fn gather(column: Column, edit rows: [Lanes], edit unusable: [u32]) {
-  require unusable.size <= rows.size
-
-  var sums = [F32(0); width]
-  for step in 0..unusable.size {
-    column.prefetch(step)
-    readings = column.readings(step)
-    rows[step] = readings
-    unusable[step] = column.flags(step)
-    for k in 0..width { sums[k] += readings[k] }
-  }
-
-  // A sum can only be finite if all of its readings are.
-  if grid.not_finite(sums) != 0 {
-    for step in 0..unusable.size { unusable[step] |= grid.not_finite(rows[step]) }
-  }
+  Sample { block, slab, medians, offsets }
 }
 
 // Up to this many times, a sum of offsets is exact in any order, and that of all of them is 0.

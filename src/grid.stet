@@ -1,8 +1,8 @@
 // The caller's readings, which are only ever borrowed for reading.
 
 import masks
-import ./median { Lanes, missing }
-import ./strips { width }
+import ./median { Lanes }
+import ./strips { Range, width }
 
 // Both lists have all the channels of the first time, then those of the second, and so on.
 // `known_bad` is empty if there are no incoming flags.
@@ -14,72 +14,71 @@ pub data Grid { power: [F32], known_bad: [Bool], times: Size, channels: Size }
 
 pub fn Grid.strips(self) -> Size { @channels.ceil_div(width) }
 
-// One strip's cells, from some time on. Lanes that are past the last channel count as known bad.
-pub type Column { power: [F32], known_bad: [Bool], stride: Size, flag_stride: Size, padding: u32 }
+// Some neighboring strips' cells, from some time on. Lanes that are past the last channel count as
+// known bad.
+pub type Columns { power: [F32], known_bad: [Bool], stride: Size }
 
-const no_flags = List.filled(width, false)
-
-pub inline fn Grid.with_column(self, strip: Size, time: Size, count: Size, visit: fn(Column)) {
-  first = strip * width
-  at = time * @channels + first
-  padding = strips.lanes_from(@channels - first)
-  has_flags = not @known_bad.is_empty()
-  if at + (count - 1) * @channels + width <= @power.size {
-    visit(Column {
-      power: @power[at..],
-      known_bad: if has_flags { @known_bad[at..] } else { no_flags[..] },
-      stride: @channels,
-      flag_stride: if has_flags { @channels } else { 0 },
-      padding,
-    })
-  } else {
-    // The last lanes would be past the end of the caller's lists.
-    power = copy_column(@power[at..], @channels, count, @channels - first, 0.0)
-    known_bad = copy_column(
-      @known_bad.last_items(@power.size - at),
-      @channels,
-      count,
-      @channels - first,
-      false,
-    )
-    visit(Column { power, known_bad, stride: width, flag_stride: width, padding })
+// Only whole strips can be read from these.
+pub inline fn Grid.columns(self, strip: Size, time: Size) -> Columns {
+  at = time * @channels + strip * width
+  Columns {
+    power: @power[at..],
+    known_bad: @known_bad.last_items(@power.size - at),
+    stride: @channels,
   }
 }
 
-fn copy_column<T: Plain>(cells: [T], stride: Size, count: Size, lanes: Size, filler: T) -> List<T> {
-  var copied = List.filled(count * width, filler)
-  if cells.is_empty() { return copied }
-  for step in 0..count {
-    copied.chunk(step, width)[..lanes].copy_from(cells[step * stride..][..lanes])
+// Visits the wanted strips at `count` times, in parts that count from the first of those strips.
+pub inline fn Grid.each_part(
+  self,
+  wanted: Range,
+  time: Size,
+  count: Size,
+  visit: fn(Columns, Range),
+) {
+  whole = min(wanted.end, @channels / width) - wanted.start
+  if whole > 0 {
+    visit(@columns(wanted.start, time), Range { start: 0, end: whole })
   }
 
-  copied
+  // The last strip may be short, so it's copied out.
+  if whole < wanted.size() {
+    lanes = @channels % width
+    at = (time + 1) * @channels - lanes
+    var power = List.filled(count * width, F32(0)), known_bad = List.filled(count * width, true)
+    for step in 0..count {
+      (from, to) = (at + step * @channels, step * width)
+      for k in 0..lanes {
+        power[to + k] = @power[from + k]
+        known_bad[to + k] = not @known_bad.is_empty() and @known_bad[from + k]
+      }
+    }
+
+    columns = Columns { power, known_bad, stride: width }
+    visit(columns, Range { start: whole, end: whole + 1 })
+  }
 }
 
-pub inline fn Column.readings(self, step: Size, across: Size = 0) -> Lanes {
+// `across` counts channels from the start of the first strip.
+pub inline fn Columns.readings(self, step: Size, across: Size) -> Lanes {
+  median.load(@power, step * @stride + across)
+}
+
+pub inline fn Columns.flags(self, step: Size, across: Size) -> u32 {
+  if @known_bad.is_empty() { return 0 }
   at = step * @stride + across
-  power = @power[at..at + width]
-  var lanes = [missing; width]
-  for k in 0..width { lanes[k] = power[k] }
-  lanes
-}
-
-pub inline fn Column.flags(self, step: Size) -> u32 {
-  at = step * @flag_stride
   known_bad = @known_bad[at..at + width]
-  masks.bitmask_x32(k => known_bad[k]) | @padding
+  masks.bitmask_x32(k => known_bad[k])
 }
 
 // Callers go down a strip and then start on the next, which the processor can't foresee.
-pub inline fn Column.prefetch(self, step: Size) {
-  @power.prefetch(step * @stride + 2 * width)
-  @power.prefetch(step * @stride + 2 * width + width / 2)
-  @known_bad.prefetch(step * @flag_stride + 3 * width)
+pub inline fn Columns.prefetch(self, step: Size, across: Size) {
+  @power.prefetch(step * @stride + across + 2 * width)
+  @power.prefetch(step * @stride + across + 2 * width + width / 2)
 }
 
-pub inline fn Column.prefetch_readings(self, step: Size, across: Size) {
-  @power.prefetch(step * @stride + across)
-  @power.prefetch(step * @stride + across + width / 2)
+pub inline fn Columns.prefetch_flags(self, step: Size, across: Size) {
+  @known_bad.prefetch(step * @stride + across + 4 * width)
 }
 
 pub inline fn not_finite(readings: Lanes) -> u32 {

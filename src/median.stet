@@ -12,6 +12,14 @@ pub const missing = F32.nan()
 // What fits in one register.
 pub type Half = [F32; 16]
 
+pub inline fn load(values: [F32], at: Int) -> Lanes {
+  require 0 <= at <= values.size - width
+
+  var lanes = [missing; width]
+  for k in 0..width { lanes[k] = values[at + k] }
+  lanes
+}
+
 // Returns space for `count` values in each lane, with some rows to spare.
 pub fn scratch(count: Size) -> List<Lanes> { List.filled(padded(count), [missing; width]) }
 

@@ -3,8 +3,9 @@
 
 import masks
 import ./background { Block, Piece, along }
-import ./grid { Column, Grid }
+import ./grid { Grid }
 import ./median { Lanes, greater, missing }
+import ./slab { Slab }
 import ./spectrum { Band }
 import ./strips { Range, has_lane, width }
 
@@ -16,37 +17,30 @@ const sigma_per_median: F32 = 1.4826
 const resolution: F32 = 1.0 / 131_072.0
 
 // Returns each channel's median distance from the background in block `at`. The levels are those of
-// the wanted strips, and so are the words that say which cells are unusable.
+// the slab's wanted strips.
 pub simd fn median_distances(
   grid: Grid,
+  slab: Slab,
+  wanted: Range,
   blocks: [Block],
   levels: [List<Lanes>],
   at: Size,
-  wanted: Range,
-  unusable: [u32],
 ) -> List<Lanes> {
   block = blocks[at]
-  count = block.size()
-  offsets = List.filled_by(count, step => block.offset(block.start + step))
-  var rows = median.scratch(count), medians = List<Lanes>()
+  offsets = List.filled_by(block.size(), step => block.offset(block.start + step))
+  var rows = median.scratch(block.size()), medians = List<Lanes>()
   medians.reserve(wanted.size())
-  for strip in 0..wanted.size() {
-    piece = background.piece(blocks, levels, at, strip)
-    words = unusable.chunk(strip, count)
+  for strip in wanted.start..wanted.end {
+    piece = background.piece(blocks, levels, at, strip - wanted.start)
+    words = slab.unusable_in(strip)
     gaps = median.gaps_in(words)
-    grid.with_column(wanted.start + strip, block.start, count, column => {
-      measure(column, piece, offsets, edit rows)
-    })
-
+    measure(grid, slab, strip, piece, offsets, edit rows)
     middle = median.middle_of_usable(edit rows, words, gaps)
     if (unsure_lanes(middle.below, piece, offsets) & ~gaps.empty_lanes) == 0 {
       medians.push(middle.median(gaps))
     } else {
-      grid.with_column(wanted.start + strip, block.start, count, column => {
-        measure_with_care(column, piece, offsets, words, edit rows)
-      })
-
-      medians.push(median.of_rows(edit rows, count))
+      measure_with_care(grid, slab, strip, piece, offsets, edit rows)
+      medians.push(median.of_rows(edit rows, block.size()))
     }
   }
 
@@ -54,27 +48,20 @@ pub simd fn median_distances(
 }
 
 // This leaves out the resolution and overflow, which seldom matter.
-simd fn measure(column: Column, piece: Piece, offsets: [F32], edit rows: [Lanes]) {
-  require offsets.size <= rows.size
-
-  half = offsets.size / 2
-  measure_steps(column, piece.levels, piece.early, offsets[..half], 0, edit rows)
-  measure_steps(column, piece.levels, piece.late, offsets, half, edit rows)
-}
-
-inline fn measure_steps(
-  column: Column,
-  levels: Lanes,
-  slopes: Lanes,
+inline fn measure(
+  grid: Grid,
+  slab: Slab,
+  strip: Size,
+  piece: Piece,
   offsets: [F32],
-  from: Size,
   edit rows: [Lanes],
 ) {
-  var held_levels = levels, held_slopes = slopes
-  for step in from..offsets.size {
-    readings = column.readings(step)
-    expected = along(held_levels, held_slopes, offsets[step])
-    for k in 0..width { rows[step][k] = (readings[k] - expected[k]).abs() }
+  for sweep in slab.sweeps {
+    slopes = if offsets[sweep.start] < 0.0 { piece.early } else { piece.late }
+    slab.each_row(grid, strip, sweep, (step, readings) => {
+      expected = along(piece.levels, slopes, offsets[step])
+      for k in 0..width { rows[step][k] = (readings[k] - expected[k]).abs() }
+    })
   }
 }
 
@@ -90,20 +77,23 @@ inline fn unsure_lanes(lower_medians: Lanes, piece: Piece, offsets: [F32]) -> u3
 }
 
 simd fn measure_with_care(
-  column: Column,
+  grid: Grid,
+  slab: Slab,
+  strip: Size,
   piece: Piece,
   offsets: [F32],
-  unusable: [u32],
   edit rows: [Lanes],
 ) {
-  for step, offset in offsets {
-    (readings, expected, word) = (column.readings(step), piece.row(offset), unusable[step])
-    for k in 0..width {
-      distance = (readings[k] - expected[k]).abs()
-      least = resolution * expected[k].abs()
-      floored = if distance < least { least } else { distance }  // This keeps a NaN.
-      rows[step][k] = if has_lane(word, k) { missing } else { floored }
-    }
+  for sweep in slab.sweeps {
+    slab.each_row(grid, strip, sweep, (step, readings) => {
+      (expected, word) = (piece.row(offsets[step]), slab.unusable_in(strip)[step])
+      for k in 0..width {
+        distance = (readings[k] - expected[k]).abs()
+        least = resolution * expected[k].abs()
+        floored = if distance < least { least } else { distance }  // This keeps a NaN.
+        rows[step][k] = if has_lane(word, k) { missing } else { floored }
+      }
+    })
   }
 }
 

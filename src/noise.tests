@@ -3,8 +3,9 @@ import ./helpers { are_same }
 import ./plain
 import ./settings { Settings }
 import ./survey { Survey }
+import ./grid
 
-fn estimate(grid: Grid, protected: [Bool], block_times: Size, reach: Size) -> List<F32> {
+fn estimate(grid: grid.Grid, protected: [Bool], block_times: Size, reach: Size) -> List<F32> {
   words = strips.words_of(protected)
   band = Band { channels: grid.channels, protected: words, reach }
   surveyed = Survey.of(grid, band, Settings { block_times }, least_stripe: 1)
@@ -26,7 +27,7 @@ test "it finds the noise under spikes and a streak, and a protected channel's ow
   })
 
   known_bad = List.filled(power.size, false)
-  grid = Grid { power, known_bad, times: 512, channels: 24 }
+  grid = grid.Grid { power, known_bad, times: 512, channels: 24 }
   protected = List.filled_by(24, channel => channel == 20)
   for channel, sigma in estimate(grid, protected, 64, 8) {
     expect if protected[channel] { sigma.is_near(9.0, 0.9) } else { sigma.is_near(3.0, 0.2) }
@@ -44,7 +45,7 @@ test "it estimates what the plain version does" (times: Side, channels: Side, se
   block_times = 1 + rng.below(30)
   reach = rng.below(12)
 
-  grid = Grid { power, known_bad, times, channels }
+  grid = grid.Grid { power, known_bad, times, channels }
   found = estimate(grid, protected, block_times, reach)
   cells = plain.readings(power, known_bad, channels)
   base = plain.background(cells, protected, block_times, reach)

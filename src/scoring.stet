@@ -2,7 +2,7 @@
 
 import masks
 import ./background { along }
-import ./grid { Column, Grid }
+import ./grid { Columns, Grid }
 import ./median { Lanes }
 import ./sieve { Sieve }
 import ./strips { Range, Words, depth, either, width }
@@ -61,14 +61,9 @@ pub fn Scorer.run(
   for step in 0..count { steps[step] = @step_at(surveyed, time + step) }
   surveyed.copy_unusable(layer, @wanted, edit @unusable)
 
-  // The last strip may run past the end of the readings, so it has a column of its own.
-  last = tile.strips - 1
-  for (start, end) in [(0, last), (last, last + 1)] {
-    if start == end { continue }
-    grid.with_column(@wanted.start + start, time, count, column => {
-      @score_strips(column, Range { start, end }, layer, steps[..count], edit tile, edit sifted)
-    })
-  }
+  grid.each_part(@wanted, time, count, (columns, part) => {
+    @score_strips(columns, part, layer, steps[..count], edit tile, edit sifted)
+  })
 
   put(edit tile.scores, tile.place(layer) + tile.strips, [[0; width]; depth])
   tile.marks.push(Marks {})
@@ -94,10 +89,9 @@ simd fn Scorer.begin_block(edit self, surveyed: Survey) {
   @blocks_begun += 1
 }
 
-// The column is that of the first strip, and runs on through the others.
 simd fn Scorer.score_strips(
   self,
-  column: Column,
+  columns: Columns,
   part: Range,
   layer: Size,
   steps: [Step],
@@ -116,9 +110,9 @@ simd fn Scorer.score_strips(
     tile.scores.prefetch(place + strip + 1)
     tile.marks.prefetch(tile.marks.size + 2)
     for k, step in steps {
-      column.prefetch_readings(k, across + 2 * width)
+      columns.prefetch(k, across)
       expected = along(pieces[step.levels], pieces[step.slopes], step.offset)
-      row = score_row(column.readings(k, across), expected, units)
+      row = score_row(columns.readings(k, across), expected, units)
       rows[k] = row
       blips[k] = masks.bitmask_x32(lane => row[lane] > full_scale)
     }

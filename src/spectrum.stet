@@ -3,7 +3,7 @@
 
 import masks
 import ./folding { Folded }
-import ./median { Half, Lanes, greater, lesser, missing }
+import ./median { Half, Lanes, greater, lesser, load, missing }
 import ./sliding { Inputs, Middles, Outputs }
 import ./strips { Range, has_lane, width }
 
@@ -268,14 +268,6 @@ simd fn medians_along(
   }
 
   medians
-}
-
-inline fn load(values: [F32], at: Int) -> Lanes {
-  require 0 <= at <= values.size - width
-
-  var lanes = [missing; width]
-  for k in 0..width { lanes[k] = values[at + k] }
-  lanes
 }
 
 // Returns the values in whole strips of at least `size`, with `extra` more on each side.

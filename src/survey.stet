@@ -8,6 +8,7 @@ import ./background { Block, Piece, Sample }
 import ./grid { Grid }
 import ./median { Lanes }
 import ./settings { Settings }
+import ./slab { Slab }
 import ./spectrum { Band }
 import ./strips { Range, Words, depth, width }
 import ./noise
@@ -74,14 +75,13 @@ fn survey_stripe(
     if needs_noise {
       distances.append(parallel.filled_by(ready - finished, step => {
         at = finished + step
-        words = samples[at].unusable[inner.start * blocks[at].size()..]
-        noise.median_distances(grid, blocks, levels, at, own, words)
+        noise.median_distances(grid, samples[at].slab, inner, blocks, levels, at)
       }))
     }
 
     for edit used in samples[finished..ready] {
       add_unusable(used, inner, edit unusable)
-      used = Sample { block: used.block, medians: [], offsets: [], unusable: [] }
+      used = Sample { block: used.block, slab: Slab.empty(), medians: [], offsets: [] }
     }
 
     finished = ready
@@ -101,8 +101,8 @@ simd fn add_unusable(sample: Sample, wanted: Range, edit layers: List<Words>) {
     (from, to) = (max(block.start - layer * depth, 0), min(block.end - layer * depth, depth))
     for strip, edit words in layers.chunk(layer, count) {
       at = (wanted.start + strip) * block.size() + layer * depth - block.start
-      if 0 <= at <= sample.unusable.size - depth {
-        nearby = sample.unusable[at..at + depth]
+      if 0 <= at <= sample.slab.unusable.size - depth {
+        nearby = sample.slab.unusable[at..at + depth]
         var lanes = words
         for k in 0..depth {
           lanes[k] = if (i32(k) >= i32(from)) & (i32(k) < i32(to)) { nearby[k] } else { lanes[k] }
@@ -110,7 +110,7 @@ simd fn add_unusable(sample: Sample, wanted: Range, edit layers: List<Words>) {
 
         words = lanes
       } else {
-        words[from..to].copy_from(sample.unusable[at + from..at + to])
+        words[from..to].copy_from(sample.slab.unusable[at + from..at + to])
       }
     }
   }

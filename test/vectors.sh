@@ -8,6 +8,7 @@ stet build bench/main.stet --no-avx512 -o tmp/vectors-narrow
 
 for program in tmp/vectors tmp/vectors-narrow; do
   "$program" 900 4096 --compare
+  "$program" 70 16400 --compare
   "$program" 333 517 --compare
   "$program" 37 1001 --compare
   "$program" 1 5000 --compare

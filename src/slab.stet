@@ -1,0 +1,120 @@
+// One block's readings in some strips.
+//
+// A median needs a strip at all of a block's times. Reading a wide grid that way is slow, since the
+// processor only follows a few rows at once, and with a power of two of channels, they all fall on
+// the same place in its cache. So a wide grid is copied, in sweeps of a few times across the
+// strips.
+
+import ./grid { Columns, Grid, not_finite }
+import ./median { Lanes }
+import ./strips { Range, width }
+
+const longest_sweep = 16
+
+// A block of up to this many cells fits in the cache however its rows fall, so it isn't copied.
+const most_in_place = 1 << 18
+
+// `copied` goes by sweep, then strip, then time, and `unusable` by strip and then time. No sweep
+// crosses the middle of the block.
+pub type Slab {
+  start: Size = 0,
+  times: Size = 0,
+  strips: Range = Range { start: 0, end: 0 },
+  pub readonly sweeps: List<Range> = [],
+  copied: List<F32> = [],
+  pub readonly unusable: List<u32> = [],
+}
+
+pub fn Slab.empty() -> Slab { Slab {} }
+
+pub fn Slab.of(grid: Grid, start: Size, times: Size, wanted: Range) -> Slab {
+  var slab = Slab { start, times, strips: wanted, unusable: List.filled(wanted.size() * times, 0) }
+  is_in_place = times * grid.channels <= most_in_place and wanted.end * width <= grid.channels
+  if not is_in_place { slab.copied.reserve_exact(wanted.size() * times * width) }
+  for (from, to) in [(0, times / 2), (times / 2, times)] {
+    count = (to - from).ceil_div(if is_in_place { times } else { longest_sweep })
+    for at in 0..count {
+      sweep = Range {
+        start: from + at * (to - from) / count,
+        end: from + (at + 1) * (to - from) / count,
+      }
+
+      slab.sweeps.push(sweep)
+      if is_in_place { continue }
+      grid.each_part(wanted, start + sweep.start, sweep.size(), (columns, part) => {
+        slab.copy_strips(columns, part, sweep)
+      })
+    }
+  }
+
+  slab
+}
+
+simd fn Slab.copy_strips(edit self, columns: Columns, part: Range, sweep: Range) {
+  for strip in part.start..part.end {
+    across = (strip - part.start) * width
+    for step, edit word in @unusable.chunk(strip, @times)[sweep.start..sweep.end] {
+      columns.prefetch(step, across)
+      columns.prefetch_flags(step, across)
+      @copied.prefetch(@copied.size + 16 * width)
+      @copied.prefetch(@copied.size + 16 * width + width / 2)
+      @copied.extend(columns.readings(step, across))
+      word = columns.flags(step, across)
+    }
+  }
+}
+
+// Visits a strip's readings in one sweep, with each one's time in the block.
+pub inline fn Slab.each_row(self, grid: Grid, strip: Size, sweep: Range, visit: fn(Size, Lanes)) {
+  is_in_place = @copied.is_empty()
+  first = if is_in_place {
+    (@start + sweep.start) * grid.channels + (@strips.start + strip) * width
+  } else {
+    (sweep.start * @strips.size() + strip * sweep.size()) * width
+  }
+
+  power = if is_in_place { grid.power[first..] } else { @copied[first..] }
+  (stride, next) = if is_in_place {
+    (grid.channels, 2 * width)
+  } else {
+    (width, sweep.size() * width)
+  }
+
+  for step in 0..sweep.size() {
+    power.prefetch(step * stride + next)
+    power.prefetch(step * stride + next + width / 2)
+    visit(sweep.start + step, median.load(power, step * stride))
+  }
+}
+
+// Returns a word for each time, with the cells that are known to be bad or aren't finite. The strip
+// has to have been gathered.
+pub inline fn Slab.unusable_in(self, strip: Size) -> [u32] { @unusable.chunk(strip, @times) }
+
+// Copies a strip's readings out in order of time, and finds which of them are unusable.
+pub inline fn Slab.gather(edit self, grid: Grid, strip: Size, edit rows: [Lanes]) {
+  var sums = [F32(0); width]
+  if @copied.is_empty() {
+    columns = grid.columns(@strips.start + strip, @start)
+    for step, edit word in @unusable.chunk(strip, @times) {
+      columns.prefetch(step, 0)
+      columns.prefetch_flags(step, 0)
+      keep(columns.readings(step, 0), edit rows[step], edit sums)
+      word = columns.flags(step, 0)
+    }
+  } else {
+    for sweep in @sweeps {
+      @each_row(grid, strip, sweep, (step, readings) => keep(readings, edit rows[step], edit sums))
+    }
+  }
+
+  // A sum can only be finite if all of its readings are.
+  if not_finite(sums) != 0 {
+    for step, edit word in @unusable.chunk(strip, @times) { word |= not_finite(rows[step]) }
+  }
+}
+
+inline fn keep(readings: Lanes, edit row: Lanes, edit sums: Lanes) {
+  row = readings
+  for k in 0..width { sums[k] += readings[k] }
+}
