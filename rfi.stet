@@ -8,7 +8,7 @@ import ./src/report
 import ./src/search
 import ./src/settings as options
 import ./src/spectrum { Band }
-import ./src/strips
+import ./src/strips { width }
 import ./src/survey { Survey }
 import ./src/tile
 
@@ -81,23 +81,24 @@ pub fn flag(
 
   if power.is_empty() { fail :no_readings }
   if channels < 1 or power.size % channels != 0 { fail :uneven_rows }
-  no_flags = List.filled(if known_bad is none { power.size } else { 0 }, false)
-  incoming = known_bad else no_flags[..]
-  if incoming.size != power.size { fail :wrong_flag_count }
+  if known_bad is some(flags) and flags.size != power.size { fail :wrong_flag_count }
 
-  var is_protected = List.filled(channels, false)
+  var lines = List.filled(channels.ceil_div(width), u32(0))
   for channel in protected {
     if not (0 <= channel < channels) { fail :no_such_channel(channel) }
-    is_protected[channel] = true
+    lines[channel / width] |= u32(1) << (channel % width)
   }
 
   if settings.noise is some(sigmas) { check_noise(sigmas, channels) }
 
+  incoming = known_bad else no_flags[..]
   grid = Grid { power, known_bad: incoming, times: power.size / channels, channels }
   var lost = List.filled(channels, 0)
-  found = detect(grid, is_protected, settings, edit lost)
+  found = detect(grid, lines, settings, edit lost)
   report.assemble(found, lost, incoming, grid.times, channels)
 }
+
+const no_flags: List<Bool> = []
 
 fn check_noise(sigmas: [F32], channels: Int) {
   if sigmas.size != channels { fail Problem.wrong_noise_count }
@@ -106,13 +107,7 @@ fn check_noise(sigmas: [F32], channels: Int) {
   }
 }
 
-fn detect(
-  grid: Grid,
-  protected: [Bool],
-  settings: Settings,
-  edit lost: [Int],
-) -> List<search.Found> {
-  words = strips.words_of(protected)
-  band = Band { channels: grid.channels, protected: words, reach: settings.channel_reach }
+fn detect(grid: Grid, lines: [u32], settings: Settings, edit lost: [Int]) -> List<search.Found> {
+  band = Band { channels: grid.channels, protected: lines, reach: settings.channel_reach }
   search.run(grid, band, Survey.of(grid, band, settings), settings, edit lost)
 }

@@ -49,13 +49,10 @@ pub fn assemble(
   times: Size,
   channels: Size,
 ) -> Flags {
-  require channels > 0, known_bad.size == times * channels
-  claim result.mask.size == known_bad.size and result.reasons.size == known_bad.size
-  claim every at in 0..known_bad.size {
-    is_finished(known_bad[at], result.reasons[at], result.mask[at])
-  }
+  require channels > 0, known_bad.is_empty() or known_bad.size == times * channels
 
-  var reasons = List.filled(known_bad.size, Reason.clean), mask = List.filled(known_bad.size, false)
+  size = times * channels
+  var (reasons, mask) = blanks(size)
   band_times = min(times.ceil_div(8), 256)
   band_size = band_times * channels
   parallel.each_index(times.ceil_div(band_times), band => {
@@ -63,13 +60,21 @@ pub fn assemble(
       found,
       band * band_times,
       channels,
-      known_bad.chunk_up_to(band, band_size),
+      if known_bad.is_empty() { known_bad } else { known_bad.chunk_up_to(band, band_size) },
       edit reasons.chunk_up_to(band, band_size),
       edit mask.chunk_up_to(band, band_size),
     )
   })
 
   Flags { times, channels, mask, reasons, lost }
+}
+
+// `List.filled` shares out the work of clearing a large list, or leaves it to the system.
+fn blanks(size: Size) -> (List<Reason>, List<Bool>) {
+  claim result.0.size == size and result.1.size == size
+
+  if not (1 << 16 < size < 1 << 20) { return (List.filled(size, :clean), List.filled(size, false)) }
+  parallel.both_complete(() => List.filled(size, Reason.clean), () => List.filled(size, false))
 }
 
 // Writes the reasons and the mask of some times, from `start` on. It takes a few strips through 16
@@ -100,7 +105,7 @@ simd fn paint(
 
           finish(
             codes[..to - from],
-            known_bad[from..to],
+            if known_bad.is_empty() { no_flags[..to - from] } else { known_bad[from..to] },
             edit reasons[from..to],
             edit mask[from..to],
           )
@@ -111,6 +116,7 @@ simd fn paint(
 }
 
 const batch = 64
+const no_flags = List.filled(batch * width, false)
 
 // The position of each reason, by the three bits of a cell's marks.
 const positions: [u8; 8] = [0, 4, 5, 3, 6, 6, 6, 2]
