@@ -25,7 +25,7 @@ pub data Found { own: Range, skipped: Size, stride: Size, marks: List<Marks> }
 
 // These change the speed, and never the answer. A tile is measured in strips, and a stretch in
 // layers.
-pub data Sizes { least_tile: Size = 16, greatest_tile: Size = 128, stretch: Size = 8 }
+pub data Sizes { least_tile: Size = 16, greatest_tile: Size = 64, stretch: Size = 8 }
 
 // Returns the windows of 2, 4, 8 cells and so on. Each doubling divides the threshold by `falloff`.
 pub fn ladder(longest: Length, falloff: F64) -> List<Window> {
