@@ -1,5 +1,5 @@
 import random
-import ./helpers { are_same }
+import ./helpers { are_same, words_of }
 import ./plain
 import ./settings { Settings }
 import ./spectrum { Band }
@@ -7,7 +7,7 @@ import ./survey { Survey }
 
 // Returns the background of every cell, in the readings' order.
 fn cells_of(grid: Grid, protected: [Bool], block_times: Size, reach: Size) -> List<F32> {
-  words = strips.words_of(protected)
+  words = words_of(protected)
   band = Band { channels: grid.channels, protected: words, reach }
   surveyed = Survey.of(grid, band, Settings { block_times }, least_stripe: 1)
   var cells = List<F32>()

@@ -1,6 +1,5 @@
 // Lets tests work with tiles a cell at a time.
 
-import ./tile { Marks, Tile }
 import ./strips { depth, has_lane, width }
 import ./tile { Marks, Tile }
 
@@ -43,4 +42,11 @@ pub fn are_same(a: [F32], b: [F32]) -> Bool {
     and List
       .filled_by(a.size, at => { a[at] == b[at] or (a[at].is_nan() and b[at].is_nan()) })
       .all(is_same => is_same)
+}
+
+// Returns a word for each strip, with the bits of the chosen lanes.
+pub fn words_of(chosen: [Bool]) -> List<u32> {
+  var words = List.filled(chosen.size.ceil_div(width), u32(0))
+  for lane, is_chosen in chosen { words[lane / width] |= u32(is_chosen) << (lane % width) }
+  words
 }

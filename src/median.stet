@@ -89,6 +89,7 @@ pub inline fn of_usable(edit rows: [Lanes], unusable: [u32], gaps: Gaps) -> Lane
 // The greatest of the lower half of each lane's values, and the least of the upper half.
 pub data Middle { below: Lanes, above: Lanes }
 
+// The same, with the lanes that have an odd count of values, whose median is `above`.
 pub data Split { below: Lanes, above: Lanes, odd_lanes: u32 }
 
 pub inline fn Split.median(self, gaps: Gaps) -> Lanes {

@@ -1,12 +1,12 @@
 import random
-import ./helpers { are_same }
+import ./helpers { are_same, words_of }
 import ./plain
 import ./settings { Settings }
 import ./survey { Survey }
 import ./grid
 
 fn estimate(grid: grid.Grid, protected: [Bool], block_times: Size, reach: Size) -> List<F32> {
-  words = strips.words_of(protected)
+  words = words_of(protected)
   band = Band { channels: grid.channels, protected: words, reach }
   surveyed = Survey.of(grid, band, Settings { block_times }, least_stripe: 1)
   var sigmas = List<F32>()

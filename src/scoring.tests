@@ -1,4 +1,4 @@
-import ./helpers { bits_of, score_of }
+import ./helpers { bits_of, score_of, words_of }
 import ./settings { Settings }
 import ./spectrum { Band }
 import ./grid
@@ -8,7 +8,7 @@ import ./tile
 import ./sieve
 
 fn survey_of(grid: grid.Grid, protected: [Bool], block_times: Size) -> survey.Survey {
-  words = strips.words_of(protected)
+  words = words_of(protected)
   survey.Survey.of(
     grid,
     Band { channels: grid.channels, protected: words, reach: 8 },

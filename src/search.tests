@@ -1,5 +1,5 @@
 import random
-import ./helpers { bits_of }
+import ./helpers { bits_of, words_of }
 
 // Each list has times and channels, in order.
 data Cells {
@@ -19,7 +19,7 @@ fn search(protected: [Int], score: fn(Int, Int) -> Int) -> Cells {
     noise: List.filled(40, 1024.0),
   }
 
-  words = strips.words_of(List.filled_by(40, channel => protected.has(channel)))
+  words = words_of(List.filled_by(40, channel => protected.has(channel)))
   band = Band { channels: 40, protected: words, reach: 8 }
   (zeros, power) =
     (all_cells.map(_ => F32(0)), all_cells.map(((time, channel)) => F32(score(time, channel))))
@@ -124,7 +124,7 @@ test "the sizes of tiles and stretches change no answer" (
     join_channels: rng.below(40),
   }
 
-  words = strips.words_of(List.filled_by(channels, _ => rng.chance(0.02)))
+  words = words_of(List.filled_by(channels, _ => rng.chance(0.02)))
   band = Band { channels, protected: words, reach: 4 }
   surveyed = Survey.of(grid, band, settings)
   var lost = List.filled(channels, 0), lost_in_parts = List.filled(channels, 0)

@@ -1,5 +1,5 @@
 import random
-import ./helpers { are_same }
+import ./helpers { are_same, words_of }
 import ./plain
 
 fn smoothed(levels: [F32], protected: [Bool], reach: Size) -> List<F32> {
@@ -16,7 +16,7 @@ fn across(
   reach: Size,
   filter: fn([Lanes], Band, Range) -> List<Lanes>,
 ) -> List<F32> {
-  words = strips.words_of(protected)
+  words = words_of(protected)
   band = Band { channels: levels.size, protected: words, reach }
   filtered = filter(in_strips(levels), band, Range { start: 0, end: words.size })
   List.filled_by(levels.size, channel => filtered[channel / width][channel % width])

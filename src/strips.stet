@@ -24,13 +24,6 @@ pub inline fn has_lane(word: u32, lane: Int) -> Bool { ((word >> lane) & 1) != 0
 // Returns the bits of a lane and all that come after it. The lane may be outside the strip.
 pub inline fn lanes_from(lane: Int) -> u32 { u32.wrap(u64.max_value() <<% lane.clamp(0, width)) }
 
-// Returns a word for each strip, with the bits of the chosen lanes.
-pub fn words_of(chosen: [Bool]) -> List<u32> {
-  var words = List.filled(chosen.size.ceil_div(width), u32(0))
-  for lane, is_chosen in chosen { words[lane / width] |= u32(is_chosen) << (lane % width) }
-  words
-}
-
 // Times are cut into layers of 16. One strip's part of a layer is a patch, whose words fill a
 // register.
 pub const depth = 16

@@ -1,79 +1,11 @@
 // The rules in NOTES.md, tried on generated observations.
 
 import random
-import rfi { Flags, Settings }
+import rfi { Settings }
 import ../src/plain
+import ./cases { Case, observation, odd_readings }
 
 type Side = Int where 1 <= it <= 70
-
-data Case {
-  power: List<F32>,
-  channels: Int,
-  known_bad: List<Bool>,
-  protected: List<Int>,
-  settings: Settings,
-}
-
-fn Case.flags(self) -> Flags {
-  rfi.flag(@power, @channels, @known_bad, @protected, @settings)
-}
-
-const odd_readings: List<F32> = [
-  F32.nan(),
-  F32.infinity(),
-  -F32.infinity(),
-  F32.max_value(),
-  -F32.max_value(),
-  0.0,
-  -0.0,
-  1e-44,
-]
-
-// Makes a tilted, noisy grid with patches of interference, and settings that flag a fair amount.
-fn observation(times: Int, channels: Int, edit rng: random.Rng) -> Case {
-  var power = List.filled_by(times * channels, at => {
-    F32(100.0 + 0.1 * F64(at / channels) + 0.5 * F64(at % channels) + rng.normal())
-  })
-
-  var known_bad = List.filled(power.size, false)
-  for _ in 0..rng.below(12) {
-    (first_time, first_channel) = (rng.below(times), rng.below(channels))
-    (duration, span) = (1 << rng.below(8), 1 << rng.below(8))
-    is_known = rng.chance(0.25)
-    strength = F32(rng.float() * 30.0 / F64(duration * span).sqrt() + 1.0)
-    for time in first_time..min(first_time + duration, times) {
-      for at in time * channels + first_channel
-          ..time * channels + min(first_channel + span, channels) {
-        power[at] += strength
-        if is_known { known_bad[at] = true }
-      }
-    }
-  }
-
-  odd_share = [0.0, 0.01, 0.01, 0.7][rng.below(4)]
-  for at in 0..power.size {
-    if rng.chance(odd_share) { power[at] = odd_readings[rng.below(odd_readings.size)] }
-    if rng.chance(0.02) { known_bad[at] = true }
-  }
-
-  settings = Settings {
-    threshold: F32(2.5 + 4.0 * rng.float()),
-    falloff: 1.1 + 0.5 * rng.float(),
-    longest_window: 1 << rng.below(9),
-    join_times: rng.below(6),
-    join_channels: rng.below(6),
-    block_times: 1 + rng.below(70),
-    channel_reach: rng.below(35),
-    noise: if rng.chance(0.2) {
-      List.filled_by(channels, _ => F32(0.5 + rng.float()))
-    } else {
-      none
-    },
-  }
-
-  protected = List.filled_by(rng.below(6), _ => rng.below(channels))
-  Case { power, channels, known_bad, protected, settings }
-}
 
 fn expect_plain_answer(case: Case) {
   flags = case.flags()
@@ -114,6 +46,13 @@ test "it is across the seams of tiles and stripes" (times: Short, channels: Long
 test "it is from one stretch of times to the next" (times: Long, channels: Short, seed: u32) {
   var rng = random.new(seed)
   expect_plain_answer(observation(times, channels, edit rng))
+}
+
+test "no incoming flags are like a list of clear ones" (times: Side, channels: Side, seed: u32) {
+  var rng = random.new(seed)
+  case = observation(times, channels, edit rng)
+  expect rfi.flag(case.power, channels, none, case.protected, case.settings)
+    == Case { ..case, known_bad: List.filled(case.power.size, false) }.flags()
 }
 
 test "what a known bad cell holds changes nothing" (times: Side, channels: Side, seed: u32) {
