@@ -6,7 +6,7 @@ import ./tile { Marks, Tile }
 // Returns a tile that keeps all of its scores, with nothing flagged or protected.
 pub fn blank_tile(times: Size, channels: Size) -> Tile {
   lines = List.filled(channels.ceil_div(width), u32(0))
-  var tile = Tile.new(times, channels, lines, times.ceil_div(depth))
+  var tile = Tile.new(times, channels, lines, max(times.ceil_div(depth), 1))
   tile.scores.grow_to(tile.layers() * tile.stride(), [[0; width]; depth])
   tile.marks.grow_to(tile.layers() * tile.stride(), Marks {})
   tile

@@ -40,6 +40,7 @@ test closed {
   ".#.#..#...#.", 2       => ".######...#."
   ".#.#..#...#.", 1 << 56 => ".##########."
   "..#..", 9              => "..#.."
+  "", 3                   => ""
 }
 
 type Side = Int where 1 <= it <= 70
