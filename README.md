@@ -68,25 +68,41 @@ Gaussian noise and a smooth band. They need changing in these cases:
   to estimate it from: a single time, or under 16 times for a protected channel.
 
 ## Speed
-Eight hours of 8-second dumps in 32,768 channels is 118 million cells. On a 2.1 GHz Xeon, that takes
-0.5 s on four cores. On one it takes 1.5 s with AVX-512, or 2.3 s with AVX2, and the plain version
-is about 80 times slower. It needs about 5 bytes a cell beside your input. The work goes in strips
-of 32, so a grid with fewer times or channels than that costs about as much as one with 32.
+These are times for a night's observing at the default settings, on a shared 2.7 GHz Xeon where they
+vary by a quarter from run to run:
 
-To time it: `stet build bench/main.stet -o tmp/bench && tmp/bench 3600 32768`.
+| Grids | Times by channels | Four cores | Four, without AVX-512 | One core |
+|-|-|-|-|-|
+| 1,000 | 75 by 4,096 | 0.38 s | 0.77 s | 0.91 s |
+| 100 | 113 by 32,768 | 0.34 s | 0.62 s | 1.10 s |
+| 4 | 3,600 by 32,768 | 0.60 s | 0.95 s | 1.82 s |
+
+The plain version is over 100 times slower than one core. A large grid needs about 2.5 bytes a cell
+beside your input, of which 2 are the mask and the reasons.
+
+The background and the noise are found in stripes of channels (src/survey.stet), and the windows are
+run in tiles that stay in the cache (src/search.stet). Cheap upper bounds rule out most windows
+without adding them up. None of that changes an answer, but some grids and settings cost more a cell:
+- Any `channel_reach` but 31, or a `block_times` over 64, uses a slower way to take medians.
+- A grid of under about 1,000 channels is searched on one core.
+- The work goes in patches of 16 times by 32 channels, and part of a patch costs as much as a whole.
+
+To time the night: `stet build bench/night.stet -o tmp/night && tmp/night`. To time one grid:
+`stet build bench/main.stet -o tmp/bench && tmp/bench 3600 32768`.
 
 ## What's proved and what's tested
 The compiler enforces that the readings are never altered, since `flag` only borrows them to read.
 
 Proved, for every call that returns:
-- An incoming flag is never cleared, and keeps the reason `known_bad`.
 - Every reading gets an answer, and is in the mask exactly when its reason isn't `clean`.
 - Input is refused exactly when it's empty, its sizes don't fit together, a protected channel doesn't
   exist, or a given noise isn't a finite number above 0.
 
 Only tested:
+- An incoming flag is never cleared, and keeps the reason `known_bad`.
 - The mask and reasons match those of the plain version, src/plain.stet, exactly. That's tried on
-  generated grids, and on the built vector code with 3.7 million cells.
+  generated grids, and on the built vector code with up to 3.7 million cells and with 1,000 mixes of
+  shape and settings.
 - What a known bad cell holds changes nothing, and a flagged spike inflates no longer window.
 - A protected channel is flagged as if it were alone, and changes no other channel's flags.
 - Each channel's loss is its count of flagged cells.
