@@ -71,3 +71,96 @@ pub fn observation(times: Int, channels: Int, edit rng: random.Rng) -> Case {
   protected = List.filled_by(rng.below(6), _ => rng.below(channels))
   Case { power, channels, known_bad, protected, settings }
 }
+
+// Like `observation`, but any setting may be anywhere in its range, any share of the channels may
+// be protected, and the readings may be in any unit. Smoothing costs the plain version a step for
+// each channel in reach of each level, so the reach is only as long as `most_steps` pays for.
+pub fn extreme(times: Int, channels: Int, most_steps: Int, edit rng: random.Rng) -> Case {
+  var case = observation(times, channels, edit rng)
+  for _ in 0..rng.below(4) { add_long_streak(edit case, edit rng) }
+  if rng.chance(0.5) { rescale(edit case, edit rng) }
+  if rng.chance(0.3) { case.known_bad = any_subset(case.power.size, edit rng) }
+  if rng.chance(0.5) {
+    is_line = any_subset(channels, edit rng)
+    case.protected += List.filled_by(channels, at => at).filter(at => is_line[at])
+    rng.shuffle(edit case.protected)
+  }
+
+  edit settings = case.settings
+  if rng.chance(0.5) { settings.threshold = any_positive(edit rng) }
+  if rng.chance(0.5) { settings.falloff = any_falloff(edit rng) }
+  if rng.chance(0.5) { settings.longest_window = 1 << rng.below(18) }
+  if rng.chance(0.3) { settings.join_times = any_size(times, edit rng) }
+  if rng.chance(0.3) { settings.join_channels = any_size(channels, edit rng) }
+  if rng.chance(0.5) { settings.block_times = max(any_size(times, edit rng), 1) }
+  if rng.chance(0.1) {
+    settings.noise = List.filled_by(channels, _ => any_positive(edit rng))
+  }
+
+  // The usual reach has code of its own.
+  reach = if rng.chance(0.5) { any_size(channels, edit rng) } else { 31 }
+  affordable = most_steps / (times.ceil_div(settings.block_times) * channels)
+  settings.channel_reach = if channels <= affordable { reach } else { min(reach, affordable) }
+  case
+}
+
+// Adds a streak of any length, in either direction, that may be too faint for all but the longest
+// windows.
+fn add_long_streak(edit case: Case, edit rng: random.Rng) {
+  times = case.power.size / case.channels
+  (first, size, stride) = if rng.chance(0.5) {
+    (rng.below(case.channels), times, case.channels)
+  } else {
+    (rng.below(times) * case.channels, case.channels, 1)
+  }
+
+  length = 1 + rng.below(size)
+  start = rng.below(size - length + 1)
+  strength = F32(8.0 * rng.float().powi(3))
+  for at in start..start + length { case.power[first + at * stride] += strength }
+}
+
+// Moves the readings toward or past 0, may round them coarsely, and changes their unit.
+fn rescale(edit case: Case, edit rng: random.Rng) {
+  shift = one_of([F32(0), -100.0, -130.0, -1e4, 1e4, 1e7], edit rng)
+  unit = one_of([F32(1), -1.0, 1e-42, 1e-38, 1e-26, 1e20, 1e27, 1e36], edit rng)
+  is_rounded = rng.chance(0.3)
+  for edit reading in case.power {
+    reading = unit * (shift + if is_rounded { reading.round() } else { reading })
+  }
+}
+
+// Chooses nothing, everything, scattered items or long runs of them.
+fn any_subset(size: Int, edit rng: random.Rng) -> List<Bool> {
+  share = one_of([0.0, 0.1, 0.3, 0.5, 0.9, 1.0], edit rng)
+  run = 1 << rng.below(size.bit_width())
+  is_chosen = List.filled_by(size.ceil_div(run), _ => rng.chance(share))
+  List.filled_by(size, at => is_chosen[at / run])
+}
+
+fn any_positive(edit rng: random.Rng) -> F32 {
+  if rng.chance(0.2) {
+    return one_of([F32(1e-45), 1e-20, 1e20, F32.max_value()], edit rng)
+  }
+
+  F32((9.0 * rng.float() - 3.0).exp())
+}
+
+fn any_falloff(edit rng: random.Rng) -> F64 {
+  if rng.chance(0.3) {
+    return one_of([1.0 + F64.epsilon(), 2.0, 8192.0, F64.max_value()], edit rng)
+  }
+
+  1.0 + (8.0 * rng.float() - 6.0).exp()
+}
+
+// Returns a count of cells along an axis of that size. It may be far more than there are.
+fn any_size(axis: Int, edit rng: random.Rng) -> Size {
+  if rng.chance(0.4) {
+    return one_of([0, 1, axis - 1, axis, axis + 1, 1 << 32, 1 << 56], edit rng)
+  }
+
+  rng.below(2 << rng.below(axis.bit_width()))
+}
+
+fn one_of<T: Copy>(items: [T], edit rng: random.Rng) -> T { items[rng.below(items.size)] }

@@ -3,7 +3,7 @@
 import random
 import rfi { Settings }
 import ../src/plain
-import ./cases { Case, observation, odd_readings }
+import ./cases { Case, extreme, observation, odd_readings }
 
 type Side = Int where 1 <= it <= 70
 
@@ -27,6 +27,11 @@ test "the answer is the plain version's" (times: Side, channels: Side, seed: u32
   expect_plain_answer(observation(times, channels, edit rng))
 }
 
+test "it is with any settings, and readings in any unit" (times: Side, channels: Side, seed: u32) {
+  var rng = random.new(seed)
+  expect_plain_answer(extreme(times, channels, 20_000, edit rng))
+}
+
 test "it is at the edges of a strip, and with the longest windows" {
   (times, channels) =
     each((1, 1), (1, 300), (300, 1), (31, 33), (32, 32), (33, 64), (65, 31), (270, 9), (9, 270))
@@ -48,16 +53,22 @@ test "it is from one stretch of times to the next" (times: Long, channels: Short
   expect_plain_answer(observation(times, channels, edit rng))
 }
 
+// A test that calls this runs with a usual case and with an extreme one.
+fn each_case(times: Int, channels: Int, edit rng: random.Rng) -> Case {
+  if each(false, true) { return extreme(times, channels, 20_000, edit rng) }
+  observation(times, channels, edit rng)
+}
+
 test "no incoming flags are like a list of clear ones" (times: Side, channels: Side, seed: u32) {
   var rng = random.new(seed)
-  case = observation(times, channels, edit rng)
+  case = each_case(times, channels, edit rng)
   expect rfi.flag(case.power, channels, none, case.protected, case.settings)
     == Case { ..case, known_bad: List.filled(case.power.size, false) }.flags()
 }
 
 test "what a known bad cell holds changes nothing" (times: Side, channels: Side, seed: u32) {
   var rng = random.new(seed)
-  case = observation(times, channels, edit rng)
+  case = each_case(times, channels, edit rng)
   power = List.filled_by(case.power.size, at => {
     if case.known_bad[at] { odd_readings[rng.below(odd_readings.size)] } else { case.power[at] }
   })
@@ -67,7 +78,7 @@ test "what a known bad cell holds changes nothing" (times: Side, channels: Side,
 
 test "a protected channel is flagged as if it were alone" (times: Side, channels: Side, seed: u32) {
   var rng = random.new(seed)
-  case = observation(times, channels, edit rng)
+  case = each_case(times, channels, edit rng)
   flags = case.flags()
   for channel in case.protected {
     alone = Case {
@@ -89,7 +100,7 @@ test "a protected channel is flagged as if it were alone" (times: Side, channels
 
 test "a protected channel changes no other's flags" (times: Side, channels: Side, seed: u32) {
   var rng = random.new(seed)
-  case = observation(times, channels, edit rng)
+  case = each_case(times, channels, edit rng)
   is_line = List.filled_by(case.power.size, at => case.protected.has(at % channels))
   power = List.filled_by(case.power.size, at => {
     if is_line[at] { F32(1000.0 * rng.float().powi(9)) } else { case.power[at] }
