@@ -69,7 +69,7 @@ pub fn flag(
   }
 
   // No incoming flag is cleared.
-  tested claim if succeeds and known_bad is some(flags) {
+  claim if succeeds and known_bad is some(flags) {
     every at in 0..power.size {
       if flags[at] { result.mask[at] and result.reasons[at] == :known_bad }
     }

@@ -2,7 +2,7 @@
 
 import parallel
 import ./search { Found }
-import ./strips { depth, width }
+import ./strips { Range, depth, width }
 import ./tile { Marks }
 
 // A cell has the reason of the first test that flagged it.
@@ -38,8 +38,41 @@ pub fn Flags.loss(self, channel: Int) -> F64 {
   F64(@lost[channel]) / F64(@times)
 }
 
+// A cell is masked exactly when it has a reason, and if it came in flagged, that's the reason.
 spec fn is_finished(is_known_bad: Bool, reason: Reason, is_masked: Bool) -> Bool {
   is_masked == (reason != :clean) and (not is_known_bad or reason == :known_bad)
+}
+
+spec fn agree(reasons: [Reason], mask: [Bool]) -> Bool {
+  reasons.size == mask.size and every at in 0..mask.size { mask[at] == (reasons[at] != :clean) }
+}
+
+// The incoming flags of these cells are among the reasons.
+spec fn are_kept(known_bad: [Bool], reasons: [Reason], from: Int, to: Int) -> Bool {
+  every at in max(from, 0)..min(to, min(known_bad.size, reasons.size)) {
+    if known_bad[at] { reasons[at] == :known_bad }
+  }
+}
+
+// No incoming flag that was among the reasons has been painted over.
+spec fn stay_kept(known_bad: [Bool], before: [Reason], after: [Reason]) -> Bool {
+  before.size == after.size and every at in 0..min(known_bad.size, after.size) {
+    if known_bad[at] and before[at] == :known_bad { after[at] == :known_bad }
+  }
+}
+
+// The incoming flags of some channels are among the reasons, at each of the first few times.
+spec fn are_kept_in(
+  known_bad: [Bool],
+  reasons: [Reason],
+  times: Int,
+  channels: Int,
+  from: Int,
+  to: Int,
+) -> Bool {
+  every time in 0..times {
+    are_kept(known_bad, reasons, time * channels + from, time * channels + min(to, channels))
+  }
 }
 
 pub fn assemble(
@@ -50,15 +83,21 @@ pub fn assemble(
   channels: Size,
 ) -> Flags {
   require channels > 0, known_bad.is_empty() or known_bad.size == times * channels
+  proved require search.covers(found, channels)
+  claim result.mask.size == times * channels and agree(result.reasons, result.mask)
+  claim are_kept(known_bad, result.reasons, 0, times * channels)
 
   size = times * channels
   var (reasons, mask) = blanks(size)
   band_times = min(times.ceil_div(8), 256)
   band_size = band_times * channels
   parallel.each_index(times.ceil_div(band_times), band => {
+    invariant mask.size == size and agree(reasons, mask)
+    invariant are_kept(known_bad, reasons, 0, band * band_size)
+
     paint(
       found,
-      band * band_times,
+      Range { start: band * band_times, end: min((band + 1) * band_times, times) },
       channels,
       if known_bad.is_empty() { known_bad } else { known_bad.chunk_up_to(band, band_size) },
       edit reasons.chunk_up_to(band, band_size),
@@ -72,46 +111,134 @@ pub fn assemble(
 // `List.filled` shares out the work of clearing a large list, or leaves it to the system.
 fn blanks(size: Size) -> (List<Reason>, List<Bool>) {
   claim result.0.size == size and result.1.size == size
+  claim agree(result.0, result.1)
 
   if not (1 << 16 < size < 1 << 20) { return (List.filled(size, :clean), List.filled(size, false)) }
   parallel.both_complete(() => List.filled(size, Reason.clean), () => List.filled(size, false))
 }
 
-// Writes the reasons and the mask of some times, from `start` on. It takes a few strips through 16
-// times before it moves on, so that their marks stay in the cache.
-simd fn paint(
+// Writes the reasons and the mask of some times, a layer at a time.
+fn paint(
   found: [Found],
-  start: Size,
+  times: Range,
   channels: Size,
   known_bad: [Bool],
   edit reasons: [Reason],
   edit mask: [Bool],
 ) {
-  var codes = [u8(0); batch * width]
-  end = start + reasons.size / channels
-  for layer in start / depth..end.ceil_div(depth) {
-    for part in found {
-      for strip in part.own.start..part.own.end by batch {
-        count = min(batch, part.own.end - strip)
-        first = layer * part.stride + part.skipped + strip - part.own.start
-        for time in max(layer * depth, start)..min((layer + 1) * depth, end) {
-          from = (time - start) * channels + strip * width
-          to = min(from + count * width, (time - start + 1) * channels)
-          encode(part.marks[first..][..count.round_up(2)], time % depth, edit codes, at => {
-            known_bad.prefetch(from + channels + at)
-            reasons.prefetch(from + channels + at)
-            mask.prefetch(from + channels + at)
-          })
+  proved require search.covers(found, channels)
+  proved require mask.size == times.size() * channels and agree(reasons, mask)
+  proved require known_bad.is_empty() or known_bad.size == mask.size
+  claim agree(reasons, mask) and are_kept(known_bad, reasons, 0, mask.size)
 
-          finish(
-            codes[..to - from],
-            if known_bad.is_empty() { no_flags[..to - from] } else { known_bad[from..to] },
-            edit reasons[from..to],
-            edit mask[from..to],
-          )
-        }
-      }
+  var time: Size = times.start
+  while time < times.end {
+    invariant times.start <= time <= times.end and agree(reasons, mask)
+    invariant are_kept(known_bad, reasons, 0, (time - times.start) * channels)
+
+    layer = Range { start: time, end: min((time / depth + 1) * depth, times.end) }
+    from = (time - times.start) * channels
+    to = from + layer.size() * channels
+    incoming = if known_bad.is_empty() { known_bad } else { known_bad[from..to] }
+    paint_layer(found, layer, channels, incoming, edit reasons[from..to], edit mask[from..to])
+    time = layer.end
+  }
+}
+
+// Does that for times of one layer. It takes a few strips through all of them before it moves on,
+// so that their marks stay in the cache.
+simd fn paint_layer(
+  found: [Found],
+  times: Range,
+  channels: Size,
+  known_bad: [Bool],
+  edit reasons: [Reason],
+  edit mask: [Bool],
+) {
+  proved require search.covers(found, channels)
+  proved require mask.size == times.size() * channels and agree(reasons, mask)
+  claim agree(reasons, mask) and are_kept(known_bad, reasons, 0, mask.size)
+
+  var codes = [u8(0); batch * width]
+  spec var done = 0
+  for at, part in found {
+    invariant agree(reasons, mask) and done == search.strips_in(found, at)
+    invariant are_kept_in(known_bad, reasons, times.size(), channels, 0, done * width)
+
+    var strip: Size = part.own.start
+    while strip < part.own.end {
+      invariant agree(reasons, mask) and part.own.start <= strip <= part.own.end
+      invariant are_kept_in(known_bad, reasons, times.size(), channels, 0, strip * width)
+
+      strips = Range { start: strip, end: min(strip + batch, part.own.end) }
+      paint_strips(part, strips, times, channels, known_bad, edit codes, edit reasons, edit mask)
+      strip = strips.end
     }
+
+    spec done = part.own.end
+  }
+
+  proof whole_rows_are_kept(known_bad, reasons, times.size(), channels)
+}
+
+proof fn whole_rows_are_kept(known_bad: [Bool], reasons: [Reason], times: Int, channels: Int) {
+  require times >= 0, channels >= 0, are_kept_in(known_bad, reasons, times, channels, 0, channels)
+  claim are_kept(known_bad, reasons, 0, times * channels)
+
+  if times > 0 {
+    whole_rows_are_kept(known_bad, reasons, times - 1, channels)
+    prove are_kept(known_bad, reasons, (times - 1) * channels, (times - 1) * channels + channels)
+  }
+}
+
+inline fn paint_strips(
+  part: Found,
+  strips: Range,
+  times: Range,
+  channels: Size,
+  known_bad: [Bool],
+  edit codes: [u8; batch * width],
+  edit reasons: [Reason],
+  edit mask: [Bool],
+) {
+  proved require agree(reasons, mask)
+  claim agree(reasons, mask) and stay_kept(known_bad, old reasons, reasons)
+  claim are_kept_in(
+    known_bad,
+    reasons,
+    times.size(),
+    channels,
+    strips.start * width,
+    strips.end * width,
+  )
+
+  first = times.start / depth * part.stride + part.skipped + strips.start - part.own.start
+  marks = part.marks[first..][..strips.size().round_up(2)]
+  for step in 0..times.size() {
+    invariant agree(reasons, mask) and stay_kept(known_bad, old reasons, reasons)
+    invariant are_kept_in(
+      known_bad,
+      reasons,
+      step,
+      channels,
+      strips.start * width,
+      strips.end * width,
+    )
+
+    from = step * channels + strips.start * width
+    to = step * channels + min(strips.end * width, channels)
+    encode(marks, (times.start + step) % depth, edit codes, at => {
+      known_bad.prefetch(from + channels + at)
+      reasons.prefetch(from + channels + at)
+      mask.prefetch(from + channels + at)
+    })
+
+    finish(
+      codes[..to - from],
+      if known_bad.is_empty() { no_flags[..to - from] } else { known_bad[from..to] },
+      edit reasons[from..to],
+      edit mask[from..to],
+    )
   }
 }
 

@@ -23,6 +23,17 @@ import ./tile { Length, Marks, Tile, Window, full_scale }
 // early.
 pub data Found { own: Range, skipped: Size, stride: Size, marks: List<Marks> }
 
+// How many strips the first few tiles own.
+pub spec fn strips_in(found: [Found], count: Int) -> Int {
+  if 0 < count <= found.size { found[count - 1].own.end } else { 0 }
+}
+
+// Each tile starts where the one before it ends, and together they have every channel.
+pub spec fn covers(found: [Found], channels: Int) -> Bool {
+  strips_in(found, found.size) == channels.ceil_div(width)
+    and every at in 0..found.size { found[at].own.start == strips_in(found, at) }
+}
+
 // These change the speed, and never the answer. A tile is measured in strips, and a stretch in
 // layers.
 pub data Sizes { least_tile: Size = 16, greatest_tile: Size = 64, stretch: Size = 8 }
@@ -48,6 +59,8 @@ pub fn run(
   edit lost: [Int],
   sizes: Sizes = Sizes {},
 ) -> List<Found> {
+  claim covers(result, grid.channels)
+
   windows = ladder(settings.longest_window, settings.falloff)
     .into_filtered(window => window.length <= max(grid.times, grid.channels))
   reach = windows.sum(window => if window.length <= grid.channels { window.length - 1 } else { 0 })
@@ -71,6 +84,9 @@ pub fn run(
 
 // Returns where the tiles start and end. With their margins, they're about equally wide.
 fn cut(strips: Size, margin: Size, sizes: Sizes) -> List<Int> {
+  proved require strips > 0
+  claim result.size > 1 and result[0] == 0 and result[result.size - 1] == strips
+
   most = max(strips / max(sizes.least_tile, 2 * margin), 1)
   count = min(strips.ceil_div(sizes.greatest_tile).round_up(4), most)
   List.filled_by(count + 1, at => {
