@@ -3,6 +3,7 @@
 pub module
 
 import ./src/grid { Grid }
+import ./src/losses
 import ./src/plain
 import ./src/report
 import ./src/search
@@ -75,6 +76,19 @@ pub fn flag(
     }
   }
 
+  // A channel's loss is its count of flagged cells.
+  claim if succeeds {
+    result.channels == channels
+      and result.times * channels == power.size
+      and result.lost.size == channels
+  }
+
+  claim if succeeds {
+    every channel in 0..channels {
+      result.lost[channel] == losses.flagged_in(result.mask, channels, channel, result.times)
+    }
+  }
+
   tested claim if succeeds {
     result.reasons == plain.reasons(power, channels, known_bad, protected, settings)
   }
@@ -93,9 +107,8 @@ pub fn flag(
 
   incoming = known_bad else no_flags[..]
   grid = Grid { power, known_bad: incoming, times: power.size / channels, channels }
-  var lost = List.filled(channels, 0)
-  found = detect(grid, lines, settings, edit lost)
-  report.assemble(found, lost, incoming, grid.times, channels)
+  found = detect(grid, lines, settings)
+  report.assemble(found, incoming, grid.times, channels)
 }
 
 const no_flags: List<Bool> = []
@@ -107,7 +120,7 @@ fn check_noise(sigmas: [F32], channels: Int) {
   }
 }
 
-fn detect(grid: Grid, lines: [u32], settings: Settings, edit lost: [Int]) -> List<search.Found> {
+fn detect(grid: Grid, lines: [u32], settings: Settings) -> List<search.Found> {
   band = Band { channels: grid.channels, protected: lines, reach: settings.channel_reach }
-  search.run(grid, band, Survey.of(grid, band, settings), settings, edit lost)
+  search.run(grid, band, Survey.of(grid, band, settings), settings)
 }

@@ -41,6 +41,12 @@ test "each kind of flag has its reason, and counts as a loss" {
   expect flags.mask == flags.reasons.map(reason => reason != :clean)
 }
 
+test "a channel can be lost for more times than a narrow count holds" {
+  times = each(255, 256, 2048, 66_000)
+  flags = flag(List.filled(2 * times, 1.0), 2, List.filled_by(2 * times, at => at % 2 == 1))
+  expect flags.lost == [0, times] and flags.loss(1) == 1.0
+}
+
 // Returns the cells of a quiet grid of 40 by 40 that are joined, given its blips.
 fn joined_by(
   blips: [(Int, Int)],

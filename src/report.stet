@@ -1,6 +1,7 @@
 // Turns what the search found into a mask, reasons and losses.
 
 import parallel
+import ./losses { are_counts, flagged_in }
 import ./search { Found }
 import ./strips { Range, depth, width }
 import ./tile { Marks }
@@ -75,27 +76,31 @@ spec fn are_kept_in(
   }
 }
 
-pub fn assemble(
-  found: [Found],
-  take lost: List<Int>,
-  known_bad: [Bool],
-  times: Size,
-  channels: Size,
-) -> Flags {
+// The times are shared among the cores in bands.
+const longest_band = losses.most_times / depth * depth
+
+pub fn assemble(found: [Found], known_bad: [Bool], times: Size, channels: Size) -> Flags {
   require channels > 0, known_bad.is_empty() or known_bad.size == times * channels
   proved require search.covers(found, channels)
   claim result.mask.size == times * channels and agree(result.reasons, result.mask)
   claim are_kept(known_bad, result.reasons, 0, times * channels)
+  claim result.times == times and result.channels == channels
+  claim are_losses(result.lost, result.mask, channels, times)
 
   size = times * channels
   var (reasons, mask) = blanks(size)
-  band_times = min(times.ceil_div(8), 256)
+  band_times = min(times.ceil_div(8), longest_band)
   band_size = band_times * channels
-  parallel.each_index(times.ceil_div(band_times), band => {
+  var counts = List.filled(times.ceil_div(band_times), List<u8>())
+  parallel.each_index(counts.size, band => {
+    invariant every done in 0..band {
+      are_band_counts(counts[done], mask, times, channels, done * band_times, band_times)
+    }
+
     invariant mask.size == size and agree(reasons, mask)
     invariant are_kept(known_bad, reasons, 0, band * band_size)
 
-    paint(
+    counts[band] = paint(
       found,
       Range { start: band * band_times, end: min((band + 1) * band_times, times) },
       channels,
@@ -105,7 +110,41 @@ pub fn assemble(
     )
   })
 
+  var lost = List.filled(channels, 0)
+  for band, more in counts {
+    invariant are_losses(lost, mask, channels, min(band * band_times, times))
+
+    spec start = band * band_times
+    spec end = min(start + band_times, times)
+    spec part = mask[start * channels..end * channels]
+    prove are_counts(more, part, channels, end - start)
+    losses.add_counts(edit lost, more)
+    prove every channel in 0..channels {
+      lost[channel] == flagged_in(mask, channels, channel, end)
+    } by {
+      losses.counts_add_up(mask, part, channels, channel, start, end - start)
+    }
+  }
+
   Flags { times, channels, mask, reasons, lost }
+}
+
+spec fn are_losses(lost: [Int], mask: [Bool], channels: Int, times: Int) -> Bool {
+  lost.size == channels
+    and every channel in 0..channels { lost[channel] == flagged_in(mask, channels, channel, times) }
+}
+
+spec fn are_band_counts(
+  counts: [u8],
+  mask: [Bool],
+  times: Int,
+  channels: Int,
+  start: Int,
+  most: Int,
+) -> Bool {
+  end = min(start + most, times)
+  0 <= start * channels <= end * channels <= mask.size
+    and are_counts(counts, mask[start * channels..end * channels], channels, end - start)
 }
 
 // `List.filled` shares out the work of clearing a large list, or leaves it to the system.
@@ -117,7 +156,8 @@ fn blanks(size: Size) -> (List<Reason>, List<Bool>) {
   parallel.both_complete(() => List.filled(size, Reason.clean), () => List.filled(size, false))
 }
 
-// Writes the reasons and the mask of some times, a layer at a time.
+// Writes the reasons and the mask of some times, and returns each channel's count of flags. Each
+// layer is counted while it's still in the cache.
 fn paint(
   found: [Found],
   times: Range,
@@ -125,24 +165,36 @@ fn paint(
   known_bad: [Bool],
   edit reasons: [Reason],
   edit mask: [Bool],
-) {
-  proved require search.covers(found, channels)
+) -> List<u8> {
+  proved require search.covers(found, channels) and times.size() <= longest_band
   proved require mask.size == times.size() * channels and agree(reasons, mask)
   proved require known_bad.is_empty() or known_bad.size == mask.size
   claim agree(reasons, mask) and are_kept(known_bad, reasons, 0, mask.size)
+  claim are_counts(result, mask, channels, times.size())
 
-  var time: Size = times.start
+  var time: Size = times.start, counts = List.filled(channels, u8(0))
   while time < times.end {
     invariant times.start <= time <= times.end and agree(reasons, mask)
     invariant are_kept(known_bad, reasons, 0, (time - times.start) * channels)
+    invariant are_counts(counts, mask, channels, time - times.start)
 
     layer = Range { start: time, end: min((time / depth + 1) * depth, times.end) }
     from = (time - times.start) * channels
     to = from + layer.size() * channels
     incoming = if known_bad.is_empty() { known_bad } else { known_bad[from..to] }
+    spec earlier = mask
     paint_layer(found, layer, channels, incoming, edit reasons[from..to], edit mask[from..to])
+    prove every channel in 0..channels {
+      counts[channel] == flagged_in(mask, channels, channel, time - times.start)
+    } by {
+      losses.counts_add_up(mask, earlier, channels, channel, 0, time - times.start)
+    }
+
+    losses.add_times(edit counts, mask, time - times.start, layer.end - times.start)
     time = layer.end
   }
+
+  counts
 }
 
 // Does that for times of one layer. It takes a few strips through all of them before it moves on,

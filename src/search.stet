@@ -15,7 +15,7 @@ import ./scoring { Scorer }
 import ./settings { Settings }
 import ./sieve { Sieve }
 import ./spectrum { Band }
-import ./strips { Range, Words, depth, has_lane, width }
+import ./strips { Range, Words, depth, width }
 import ./survey { Survey }
 import ./tile { Length, Marks, Tile, Window, full_scale }
 
@@ -50,13 +50,11 @@ pub fn ladder(longest: Length, falloff: F64) -> List<Window> {
   steps
 }
 
-// Also counts each channel's flagged cells.
 pub fn run(
   grid: Grid,
   band: Band,
   surveyed: Survey,
   settings: Settings,
-  edit lost: [Int],
   sizes: Sizes = Sizes {},
 ) -> List<Found> {
   claim covers(result, grid.channels)
@@ -66,8 +64,7 @@ pub fn run(
   reach = windows.sum(window => if window.length <= grid.channels { window.length - 1 } else { 0 })
   margin = (reach + min(settings.join_channels, grid.channels)).ceil_div(width)
   bounds = cut(grid.strips(), margin, sizes)
-  channel_bounds = bounds.map(strip => min(strip * width, grid.channels))
-  parallel.map_parts(edit lost, channel_bounds, (at, edit own_lost) => {
+  parallel.filled_by(bounds.size - 1, at => {
     own = Range { start: bounds[at], end: bounds[at + 1] }
     seen = own.widened(margin, grid.strips())
     var tile = search_tile(grid, band, surveyed, settings, windows, seen, sizes.stretch)
@@ -75,7 +72,6 @@ pub fn run(
     skipped = own.start - seen.start
     for strip in 0..own.size() {
       joining.join_times(edit tile, skipped + strip, settings.join_times, edit scratch)
-      count_lost(tile, skipped + strip, edit own_lost.chunk_up_to(strip, width))
     }
 
     Found { own, skipped, stride: tile.stride(), marks: take tile.marks }
@@ -137,27 +133,4 @@ fn search_tile(
   }
 
   tile
-}
-
-// The counts of this many layers fit in 16 bits.
-const layers_counted = 2048
-
-simd fn count_lost(tile: Tile, strip: Size, edit lost: [Int]) {
-  var totals = [0; width]
-  for start in 0..tile.layers() by layers_counted {
-    var counts = [u16(0); width]
-    for layer in start..min(start + layers_counted, tile.layers()) {
-      marks = tile.marks[layer * tile.stride() + strip]
-      for at in 0..depth {
-        word = marks.by_time[at] | marks.by_frequency[at] | marks.other[at]
-        for k in 0..width {
-          counts[k] = if has_lane(word, k) { counts[k] +% 1 } else { counts[k] }
-        }
-      }
-    }
-
-    for k in 0..width { totals[k] = totals[k] +% Int(counts[k]) }
-  }
-
-  lost.copy_from(totals[..lost.size])
 }

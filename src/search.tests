@@ -24,9 +24,7 @@ fn search(protected: [Int], score: fn(Int, Int) -> Int) -> Cells {
   (zeros, power) =
     (all_cells.map(_ => F32(0)), all_cells.map(((time, channel)) => F32(score(time, channel))))
   flat = Grid { power: zeros, known_bad: [], times: 40, channels: 40 }
-  var lost = List.filled(40, 0)
-  marks =
-    run(Grid { ..flat, power }, band, Survey.of(flat, band, settings), settings, edit lost)[0].marks
+  marks = run(Grid { ..flat, power }, band, Survey.of(flat, band, settings), settings)[0].marks
   Cells {
     blips: cells_where((time, channel) => bits_of(marks, 3, time, channel) == (true, true, false)),
     time_runs: cells_where(
@@ -127,10 +125,9 @@ test "the sizes of tiles and stretches change no answer" (
   words = words_of(List.filled_by(channels, _ => rng.chance(0.02)))
   band = Band { channels, protected: words, reach: 4 }
   surveyed = Survey.of(grid, band, settings)
-  var lost = List.filled(channels, 0), lost_in_parts = List.filled(channels, 0)
-  [whole] = run(grid, band, surveyed, settings, edit lost) else panic("it's too narrow to cut")
+  [whole] = run(grid, band, surveyed, settings) else panic("it's too narrow to cut")
   small = Sizes { least_tile: 1, greatest_tile: 1, stretch: 1 }
-  for part in run(grid, band, surveyed, settings, edit lost_in_parts, small) {
+  for part in run(grid, band, surveyed, settings, small) {
     for channel in part.own.start * width..min(part.own.end * width, channels) {
       inner = channel - (part.own.start - part.skipped) * width
       for time in 0..times {
@@ -139,6 +136,4 @@ test "the sizes of tiles and stretches change no answer" (
       }
     }
   }
-
-  expect lost_in_parts == lost
 }
