@@ -121,6 +121,9 @@ fn check_noise(sigmas: [F32], channels: Int) {
 }
 
 fn detect(grid: Grid, lines: [u32], settings: Settings) -> List<search.Found> {
+  proved require Band { channels: grid.channels, protected: lines, reach: 0 }.is_valid()
+  proved require if settings.noise is some(given) { given.size == grid.channels }
+
   band = Band { channels: grid.channels, protected: lines, reach: settings.channel_reach }
   search.run(grid, band, Survey.of(grid, band, settings), settings)
 }

@@ -4,6 +4,8 @@
 // levels are smoothed along frequency. Straight lines then join the blocks' centers. Medians aren't
 // moved far by interference, however bright it is, so one round is enough.
 
+must only panic explicitly
+
 import ./grid { Grid }
 import ./median { Lanes, missing }
 import ./slab { Slab }
@@ -13,12 +15,26 @@ import ./strips { Range, has_lane, width }
 // A range of times.
 pub data Block { start: Size, end: Size } where start < end
 
+// Each time is in exactly one block.
+pub spec fn are_blocks_of(blocks: [Block], times: Int) -> Bool {
+  blocks.size > 0
+    and blocks[0].start == 0
+    and blocks[blocks.size - 1].end == times
+    and (every block in blocks { block.end <= times })
+    and every at in 1..blocks.size { blocks[at].start == blocks[at - 1].end }
+}
+
 // Returns the blocks in order of time. Their sizes are as equal as they can be.
 pub fn blocks_of(times: Size, block_times: Size) -> List<Block> {
   require block_times > 0
+  claim if times > 0 { are_blocks_of(result, times) }
 
   count = times.ceil_div(block_times)
-  List.filled_by(count, at => Block { start: at * times / count, end: (at + 1) * times / count })
+  all = Range { start: 0, end: times }
+  List.filled_by(count, at => {
+    proof strips.parts_have_items(times, at, count)
+    Block { start: all.boundary(at, count), end: all.boundary(at + 1, count) }
+  })
 }
 
 pub fn Block.size(self) -> Size { @end - @start }
@@ -35,7 +51,22 @@ fn Block.distance(self, other: Block) -> F32 {
 // taken from.
 pub data Sample { block: Block, slab: Slab, medians: List<Lanes>, offsets: List<Lanes> }
 
+pub spec fn Sample.has_strips(self, count: Int) -> Bool {
+  @medians.size == count and @offsets.size == count
+}
+
+pub spec fn Sample.is_of(self, grid: Grid, block: Block, wanted: Range) -> Bool {
+  @block == block
+    and @has_strips(wanted.size())
+    and @slab.fits(grid)
+    and @slab.times == block.size()
+    and @slab.strips == wanted
+}
+
 pub simd fn sample(grid: Grid, block: Block, wanted: Range) -> Sample {
+  proved require block.end <= grid.times and wanted.start < wanted.end <= grid.strips()
+  claim result.is_of(grid, block, wanted)
+
   var slab = Slab.of(grid, block.start, block.size(), wanted), rows = median.scratch(block.size())
   var medians = List<Lanes>(), offsets = List<Lanes>()
   medians.reserve(wanted.size())
@@ -84,6 +115,11 @@ inline fn tally(edit sums: Lanes, edit counts: Lanes, lanes: u32, offset: F32, c
 // belongs to another time, so it's moved along the drift that the blocks on each side show. At each
 // end of the grid, a block is its own neighbor.
 pub simd fn centered(previous: Sample, own: Sample, next: Sample) -> List<Lanes> {
+  spec count = own.medians.size
+
+  proved require previous.has_strips(count) and own.has_strips(count) and next.has_strips(count)
+  claim result.size == count
+
   var levels = copy own.medians
   (back, ahead) = (previous.block.distance(own.block), own.block.distance(next.block))
   across = previous.block.distance(next.block)
@@ -111,6 +147,9 @@ pub data Piece { levels: Lanes, early: Lanes, late: Lanes }
 // `levels` has a list of strips for each block. Where there's no level on one side, the slope from
 // the other side is carried on. A block that's its own neighbor gives no slope, as 0 / 0 is NaN.
 pub inline fn piece(blocks: [Block], levels: [List<Lanes>], at: Size, strip: Size) -> Piece {
+  proved require at < blocks.size and min(at + 1, blocks.size - 1) < levels.size
+  proved require every of_block in levels { strip < of_block.size }
+
   (previous, next) = (max(at - 1, 0), min(at + 1, blocks.size - 1))
   (back, ahead) = (blocks[at].distance(blocks[previous]), blocks[at].distance(blocks[next]))
   (earlier, own, later) = (levels[previous][strip], levels[at][strip], levels[next][strip])

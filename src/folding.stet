@@ -1,19 +1,27 @@
 // A spectrum with a strip in each lane, so that vector code can walk along 16 strips at once.
 
+must only panic explicitly
+
 import ./median { Half, Lanes, missing }
-import ./strips { width }
+import ./strips { most_items, width }
 
 // Row p has channel p of every strip.
-pub type Folded { values: List<F32>, pitch: Size }
+pub type Folded { values: List<F32>, pub readonly pitch: Size }
+  claim @values.size == width * @pitch
 
 // It has room to read 16 strips from any of these on.
 pub fn Folded.new(strips: Size) -> Folded {
+  proved require strips <= most_items
+  claim result.pitch == strips.round_up(16) + 16
+
   pitch = strips.round_up(16) + 16
   Folded { values: List.filled(width * pitch, 0.0), pitch }
 }
 
 // Returns a channel of 16 strips. It counts from the start of each, and may be in a later one.
 pub inline fn Folded.get(self, strip: Int, channel: Int) -> Half {
+  proved require strip >= 0 and channel >= 0 and strip + channel / width + 16 <= @pitch
+
   at = (channel & 31) * @pitch + strip + (channel >> 5)
   values = @values[at..at + 16]
   var lanes = [missing; 16]
@@ -22,13 +30,17 @@ pub inline fn Folded.get(self, strip: Int, channel: Int) -> Half {
 }
 
 pub inline fn Folded.set(edit self, strip: Int, channel: Int, lanes: Half) {
+  proved require 0 <= strip <= @pitch - 16 and 0 <= channel < width
+
   at = channel * @pitch + strip
   edit values = @values[at..at + 16]
   for k in 0..16 { values[k] = lanes[k] }
 }
 
-// The number of strips is a multiple of 16.
 pub simd fn Folded.of(strips: [Lanes]) -> Folded {
+  proved require strips.size % 16 == 0
+  claim result.pitch == strips.size + 16
+
   var folded = Folded.new(strips.size)
   for first in 0..strips.size by 16 {
     group = strips[first..first + 16]

@@ -1,5 +1,7 @@
 // The caller's readings, which are only ever borrowed for reading.
 
+must only panic explicitly
+
 import masks
 import ./median { Lanes }
 import ./strips { Range, width }
@@ -18,8 +20,15 @@ pub fn Grid.strips(self) -> Size { @channels.ceil_div(width) }
 // known bad.
 pub type Columns { power: [F32], known_bad: [Bool], stride: Size }
 
+pub spec fn Columns.has(self, step: Int, across: Int) -> Bool {
+  step * @stride + across + width <= @power.size
+    and (@known_bad.size == 0 or @known_bad.size == @power.size)
+}
+
 // Only whole strips can be read from these.
 pub inline fn Grid.columns(self, strip: Size, time: Size) -> Columns {
+  proved require time < @times and (strip + 1) * width <= @channels
+
   at = time * @channels + strip * width
   Columns {
     power: @power[at..],
@@ -36,6 +45,8 @@ pub inline fn Grid.each_part(
   count: Size,
   visit: fn(Columns, Range),
 ) {
+  proved require wanted.start < wanted.end <= @strips() and time < time + count <= @times
+
   whole = min(wanted.end, @channels / width) - wanted.start
   if whole > 0 {
     visit(@columns(wanted.start, time), Range { start: 0, end: whole })
@@ -44,9 +55,11 @@ pub inline fn Grid.each_part(
   // The last strip may be short, so it's copied out.
   if whole < wanted.size() {
     lanes = @channels % width
+    prove (time + 1) * @channels <= @power.size
     at = (time + 1) * @channels - lanes
     var power = List.filled(count * width, F32(0)), known_bad = List.filled(count * width, true)
     for step in 0..count {
+      prove (time + step + 1) * @channels <= @power.size
       (from, to) = (at + step * @channels, step * width)
       for k in 0..lanes {
         power[to + k] = @power[from + k]
@@ -61,10 +74,14 @@ pub inline fn Grid.each_part(
 
 // `across` counts channels from the start of the first strip.
 pub inline fn Columns.readings(self, step: Size, across: Size) -> Lanes {
+  proved require @has(step, across)
+
   median.load(@power, step * @stride + across)
 }
 
 pub inline fn Columns.flags(self, step: Size, across: Size) -> u32 {
+  proved require @has(step, across)
+
   if @known_bad.is_empty() { return 0 }
   at = step * @stride + across
   known_bad = @known_bad[at..at + width]

@@ -1,5 +1,7 @@
 // Takes 32 medians side by side, with networks of comparisons.
 
+must only panic explicitly
+
 import masks
 import ./networks { Step }
 import ./strips { has_lane, width }
@@ -21,10 +23,16 @@ pub inline fn load(values: [F32], at: Int) -> Lanes {
 }
 
 // Returns space for `count` values in each lane, with some rows to spare.
-pub fn scratch(count: Size) -> List<Lanes> { List.filled(padded(count), [missing; width]) }
+pub fn scratch(count: Size) -> List<Lanes> {
+  claim result.size == padded(count)
+
+  List.filled(padded(count), [missing; width])
+}
 
 // Returns the size of the network that takes this many values. It's always even.
 pub fn padded(count: Size) -> Size {
+  claim result >= max(count, 2)
+
   if count <= 2 { return 2 }
   count.round_up(if count <= 32 { 8 } else if count <= 64 { 4 } else { 2 })
 }
@@ -32,6 +40,8 @@ pub fn padded(count: Size) -> Size {
 // Returns each lane's median over the first `count` rows, or NaN for a lane with no values. The
 // rows are scratch space, and are left in no useful state.
 pub simd fn of_rows(edit rows: [Lanes], count: Size) -> Lanes {
+  proved require padded(count) <= rows.size
+
   edit used = rows[..padded(count)]
   used[count..].fill([missing; width])
 
@@ -83,6 +93,8 @@ pub inline fn each_gap(unusable: [u32], gaps: Gaps, visit: fn(Size, u32)) {
 
 // Like `of_rows`, for a caller who knows which values are missing, and that the others are finite.
 pub inline fn of_usable(edit rows: [Lanes], unusable: [u32], gaps: Gaps) -> Lanes {
+  proved require padded(unusable.size) <= rows.size
+
   middle_of_usable(edit rows, unusable, gaps).median(gaps)
 }
 
@@ -103,6 +115,8 @@ pub inline fn Split.median(self, gaps: Gaps) -> Lanes {
 }
 
 pub simd fn middle_of_usable(edit rows: [Lanes], unusable: [u32], gaps: Gaps) -> Split {
+  proved require padded(unusable.size) <= rows.size
+
   edit used = rows[..padded(unusable.size)]
   var odd_lanes: u32 = 0
   for edit row in used[unusable.size..] {

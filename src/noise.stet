@@ -1,6 +1,8 @@
 // Estimates the standard deviation of each channel's noise, from how far its readings usually are
 // from the background.
 
+must only panic explicitly
+
 import masks
 import ./background { Block, Piece, along }
 import ./grid { Grid }
@@ -26,6 +28,13 @@ pub simd fn median_distances(
   levels: [List<Lanes>],
   at: Size,
 ) -> List<Lanes> {
+  proved require at < blocks.size and min(at + 1, blocks.size - 1) < levels.size
+  proved require slab.fits(grid)
+    and slab.times == blocks[at].size()
+    and wanted.end <= slab.strips.size()
+  proved require every of_block in levels { of_block.size == wanted.size() }
+  claim result.size == wanted.size()
+
   block = blocks[at]
   offsets = List.filled_by(block.size(), step => block.offset(block.start + step))
   var rows = median.scratch(block.size()), medians = List<Lanes>()
@@ -84,6 +93,9 @@ simd fn measure_with_care(
   offsets: [F32],
   edit rows: [Lanes],
 ) {
+  proved require slab.fits(grid) and strip < slab.strips.size()
+  proved require offsets.size == slab.times and slab.times <= rows.size
+
   for sweep in slab.sweeps {
     slab.each_row(grid, strip, sweep, (step, readings) => {
       (expected, word) = (piece.row(offsets[step]), slab.unusable_in(strip)[step])
@@ -99,6 +111,10 @@ simd fn measure_with_care(
 
 // Returns each channel's median over the blocks.
 pub fn over_blocks(distances: [List<Lanes>]) -> List<Lanes> {
+  proved require distances.size > 0
+    and every of_block in distances { of_block.size == distances[0].size }
+  claim result.size == distances[0].size
+
   var rows = median.scratch(distances.size)
   List.filled_by(distances[0].size, strip => {
     for at, of_block in distances { rows[at] = of_block[strip] }
@@ -109,6 +125,11 @@ pub fn over_blocks(distances: [List<Lanes>]) -> List<Lanes> {
 // The distances are pooled with neighboring channels', so that a streak doesn't pass for noise. A
 // protected channel has only its own. The result is NaN where there's nothing to go by.
 pub simd fn pooled(distances: [Lanes], band: Band, wanted: Range) -> List<Lanes> {
+  proved require band.is_valid()
+    and wanted.end <= distances.size
+    and distances.size == band.protected.size
+  claim result.size == wanted.size()
+
   var sigmas = spectrum.running_median(distances, band, wanted)
   for edit lanes in sigmas {
     for k in 0..width { lanes[k] *= sigma_per_median }

@@ -5,6 +5,8 @@
 // the same place in its cache. So a wide grid is copied, in sweeps of a few times across the
 // strips.
 
+must only panic explicitly
+
 import ./grid { Columns, Grid, not_finite }
 import ./median { Lanes }
 import ./strips { Range, width }
@@ -18,39 +20,77 @@ const most_in_place = 1 << 18
 // crosses the middle of the block.
 pub type Slab {
   start: Size = 0,
-  times: Size = 0,
-  strips: Range = Range { start: 0, end: 0 },
+  pub readonly times: Size = 0,
+  pub readonly strips: Range = Range { start: 0, end: 0 },
   pub readonly sweeps: List<Range> = [],
   copied: List<F32> = [],
   pub readonly unusable: List<u32> = [],
 }
 
+spec fn Slab.is_within(self, grid: Grid) -> Bool {
+  @start < @start + @times <= grid.times
+    and @strips.start < @strips.end <= grid.strips()
+    and @unusable.size == @strips.size() * @times
+    and every sweep in @sweeps { sweep.start < sweep.end <= @times }
+}
+
+// Every reading is either in the copy, or in a whole strip of the grid.
+pub spec fn Slab.fits(self, grid: Grid) -> Bool {
+  @is_within(grid)
+    and if @copied.size == 0 {
+      @strips.end * width <= grid.channels
+    } else {
+      @copied.size == @times * @strips.size() * width
+    }
+}
+
 pub fn Slab.empty() -> Slab { Slab {} }
 
 pub fn Slab.of(grid: Grid, start: Size, times: Size, wanted: Range) -> Slab {
+  proved require start < start + times <= grid.times and wanted.start < wanted.end <= grid.strips()
+  claim result.fits(grid) and result.times == times and result.strips == wanted
+
   var slab = Slab { start, times, strips: wanted, unusable: List.filled(wanted.size() * times, 0) }
   is_in_place = times * grid.channels <= most_in_place and wanted.end * width <= grid.channels
   if not is_in_place { slab.copied.reserve_exact(wanted.size() * times * width) }
-  for (from, to) in [(0, times / 2), (times / 2, times)] {
-    count = (to - from).ceil_div(if is_in_place { times } else { longest_sweep })
-    for at in 0..count {
-      sweep = Range {
-        start: from + at * (to - from) / count,
-        end: from + (at + 1) * (to - from) / count,
-      }
-
-      slab.sweeps.push(sweep)
-      if is_in_place { continue }
-      grid.each_part(wanted, start + sweep.start, sweep.size(), (columns, part) => {
-        slab.copy_strips(columns, part, sweep)
-      })
-    }
-  }
-
+  slab.add_sweeps(grid, Range { start: 0, end: times / 2 }, is_in_place)
+  slab.add_sweeps(grid, Range { start: times / 2, end: times }, is_in_place)
   slab
 }
 
+fn Slab.add_sweeps(edit self, grid: Grid, half: Range, is_in_place: Bool) {
+  proved require @is_within(grid) and half.end <= @times
+  claim @is_within(grid)
+  claim @copied.size
+    == old @copied.size + if is_in_place { 0 } else { half.size() * @strips.size() * width }
+
+  count = half.size().ceil_div(if is_in_place { @times } else { longest_sweep })
+  wanted = @strips
+  var start: Size = half.start
+  for at in 0..count {
+    invariant @is_within(grid)
+      and start == if at == 0 { half.start } else { half.boundary(at, count) }
+    invariant @copied.size
+      == old @copied.size
+        + if is_in_place { 0 } else { (start - half.start) * @strips.size() * width }
+
+    proof strips.parts_have_items(half.size(), at, count)
+    sweep = Range { start, end: half.boundary(at + 1, count) }
+    start = sweep.end
+    @sweeps.push(sweep)
+    if is_in_place { continue }
+    grid.each_part(wanted, @start + sweep.start, sweep.size(), (columns, part) => {
+      @copy_strips(columns, part, sweep)
+    })
+  }
+}
+
 simd fn Slab.copy_strips(edit self, columns: Columns, part: Range, sweep: Range) {
+  proved require sweep.start < sweep.end <= @times and part.end * @times <= @unusable.size
+  proved require columns.has(sweep.size() - 1, (part.size() - 1) * width)
+  claim @unusable.size == old @unusable.size
+  claim @copied.size == old @copied.size + part.size() * sweep.size() * width
+
   for strip in part.start..part.end {
     across = (strip - part.start) * width
     for step, edit word in @unusable.chunk(strip, @times)[sweep.start..sweep.end] {
@@ -66,6 +106,8 @@ simd fn Slab.copy_strips(edit self, columns: Columns, part: Range, sweep: Range)
 
 // Visits a strip's readings in one sweep, with each one's time in the block.
 pub inline fn Slab.each_row(self, grid: Grid, strip: Size, sweep: Range, visit: fn(Size, Lanes)) {
+  proved require @fits(grid) and strip < @strips.size() and sweep.start < sweep.end <= @times
+
   is_in_place = @copied.is_empty()
   first = if is_in_place {
     (@start + sweep.start) * grid.channels + (@strips.start + strip) * width
@@ -89,10 +131,17 @@ pub inline fn Slab.each_row(self, grid: Grid, strip: Size, sweep: Range, visit: 
 
 // Returns a word for each time, with the cells that are known to be bad or aren't finite. The strip
 // has to have been gathered.
-pub inline fn Slab.unusable_in(self, strip: Size) -> [u32] { @unusable.chunk(strip, @times) }
+pub inline fn Slab.unusable_in(self, strip: Size) -> [u32] {
+  proved require (strip + 1) * @times <= @unusable.size
+
+  @unusable.chunk(strip, @times)
+}
 
 // Copies a strip's readings out in order of time, and finds which of them are unusable.
 pub inline fn Slab.gather(edit self, grid: Grid, strip: Size, edit rows: [Lanes]) {
+  proved require @fits(grid) and strip < @strips.size() and @times <= rows.size
+  claim @fits(grid)
+
   var sums = [F32(0); width]
   if @copied.is_empty() {
     columns = grid.columns(@strips.start + strip, @start)

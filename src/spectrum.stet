@@ -1,21 +1,39 @@
 // Smooths along frequency. A spectrum has a value for each channel, in strips, and NaN where there
 // is none.
 
+must only panic explicitly
+
 import masks
 import ./folding { Folded }
 import ./median { Half, Lanes, greater, lesser, load, missing }
 import ./sliding { Inputs, Middles, Outputs }
-import ./strips { Range, has_lane, width }
+import ./strips { Range, has_lane, most_items, width }
 
 // `protected` has a word for each strip, with a bit for each channel.
 pub data Band { channels: Size, protected: [u32], reach: Size }
 
+pub spec fn Band.is_valid(self) -> Bool {
+  0 < @channels <= most_items
+    and @protected.size == @channels.ceil_div(width)
+    and every strip, word in @protected {
+      every lane in 0..width {
+        if has_lane(word, lane) { strip * width + lane < @channels }
+      }
+    }
+}
+
 pub fn Band.part(self, part: Range) -> Band {
+  proved require @is_valid() and part.start < part.end <= @protected.size
+  claim result.is_valid() and result.protected == @protected[part.start..part.end]
+  claim result.channels == min(part.end * width, @channels) - part.start * width
+
   channels = min(part.end * width, @channels) - part.start * width
   Band { channels, protected: @protected[part.start..part.end], reach: @reach }
 }
 
 pub fn in_strips(values: [F32]) -> List<Lanes> {
+  claim result.size == values.size.ceil_div(width)
+
   padded = pad(values, values.size, 0, missing)
   List.filled_by(padded.size / width, strip => load(padded, strip * width))
 }
@@ -23,6 +41,11 @@ pub fn in_strips(values: [F32]) -> List<Lanes> {
 // Returns the median of the channels within reach of each one in the `wanted` strips. A protected
 // channel keeps its own value, and has no say in its neighbors'.
 pub fn running_median(values: [Lanes], band: Band, wanted: Range) -> List<Lanes> {
+  proved require band.is_valid()
+    and wanted.end <= values.size
+    and values.size == band.protected.size
+  claim result.size == wanted.size()
+
   var medians = if can_slide(band.reach, wanted) {
     slide(hide(values, band.protected, wanted), wanted.size())
   } else {
@@ -36,6 +59,11 @@ pub fn running_median(values: [Lanes], band: Band, wanted: Range) -> List<Lanes>
 // Does the same, but follows the slope of the band. On a slope that's steeper than the noise, a
 // plain running median is just the middle channel's own value, streak and all.
 pub fn smooth(levels: [Lanes], band: Band, wanted: Range) -> List<Lanes> {
+  proved require band.is_valid()
+    and wanted.end <= levels.size
+    and levels.size == band.protected.size
+  claim result.size == wanted.size()
+
   var smoothed = if can_slide(band.reach, wanted) {
     slide_along_slopes(hide(levels, band.protected, wanted), wanted.size())
   } else {
@@ -63,6 +91,9 @@ const margin = 2
 
 // Returns the wanted strips and their margins, without the protected channels, in groups of 16.
 simd fn hide(values: [Lanes], protected: [u32], wanted: Range) -> List<Lanes> {
+  proved require protected.size == values.size and wanted.end <= values.size
+  claim result.size == (wanted.size() + 2 * margin).round_up(16)
+
   count = wanted.size() + 2 * margin
   var open = List.filled(count.round_up(16), [F32(0); width])
   for at in 0..count {
@@ -82,6 +113,9 @@ simd fn hide(values: [Lanes], protected: [u32], wanted: Range) -> List<Lanes> {
 
 // Returns a value for each channel, without the protected ones.
 fn flatten(values: [Lanes], band: Band) -> List<F32> {
+  proved require band.is_valid() and values.size == band.protected.size
+  claim result.size == band.channels
+
   var open = List<F32>()
   for lanes in values { open.extend(lanes) }
   open.truncate(band.channels)
@@ -96,6 +130,8 @@ fn flatten(values: [Lanes], band: Band) -> List<F32> {
 }
 
 simd fn restore(edit smoothed: [Lanes], own: [Lanes], protected: [u32], wanted: Range) {
+  proved require smoothed.size == wanted.size() and wanted.end <= min(own.size, protected.size)
+
   for at, edit lanes in smoothed {
     word = protected[wanted.start + at]
     if word == 0 { continue }
@@ -107,6 +143,9 @@ simd fn restore(edit smoothed: [Lanes], own: [Lanes], protected: [u32], wanted: 
 }
 
 simd fn slide(open: [Lanes], count: Size) -> List<Lanes> {
+  proved require open.size == (count + 2 * margin).round_up(16)
+  claim result.size == count
+
   folded = Folded.of(open)
   var medians = List.filled(count.round_up(16), [F32(0); width]), middles = Middles {}
   var inputs = [[F32(0); 16]; sliding.span], outputs = [[F32(0); 16]; width]
@@ -122,6 +161,9 @@ simd fn slide(open: [Lanes], count: Size) -> List<Lanes> {
 }
 
 simd fn slide_along_slopes(open: [Lanes], count: Size) -> List<Lanes> {
+  proved require open.size == (count + 2 * margin).round_up(16)
+  claim result.size == count
+
   levels = Folded.of(open)
   var inputs = [[F32(0); 16]; sliding.span], outputs = [[F32(0); 16]; width], middles = Middles {}
 
@@ -176,6 +218,8 @@ inline fn level_out(
   edit middles: Middles,
   edit outputs: Outputs,
 ) -> u16 {
+  proved require first + 32 <= min(levels.pitch, slopes.pitch)
+
   var least = [F32.infinity(); 16], bound = [F32(0); 16]
   for at in 0..sliding.span {
     level = levels.get(first + 1, at + 1)
@@ -225,6 +269,8 @@ inline fn add_step(slope: Half, bound: Half, edit sum: Half, edit largest: Half)
 
 // Smooths one strip the long way, from the same slopes.
 fn smooth_strip(open: [Lanes], slopes: Folded, strip: Size) -> Lanes {
+  proved require strip + 4 <= open.size and strip + 18 <= slopes.pitch
+
   var levels = List<F32>()
   for lanes in open[strip + 1..strip + 4] { levels.extend(lanes) }
   steps = List.filled_by(3 * width, channel => slopes.get(strip, channel)[0])
@@ -239,6 +285,9 @@ simd fn medians_along(
   full_reach: Size,
   wanted: Range,
 ) -> List<Lanes> {
+  proved require slopes.size <= values.size and wanted.end <= values.size.ceil_div(width)
+  claim result.size == wanted.size()
+
   reach = min(full_reach, values.size)
   padded = pad(values, values.size, reach, missing)
   steps = pad(slopes, values.size, reach, 0.0)
@@ -272,6 +321,9 @@ simd fn medians_along(
 
 // Returns the values in whole strips of at least `size`, with `extra` more on each side.
 fn pad(values: [F32], size: Size, extra: Size, filler: F32) -> List<F32> {
+  proved require values.size <= size
+  claim result.size == size.round_up(width) + 2 * extra
+
   var padded = List.filled(size.round_up(width) + 2 * extra, filler)
   padded[extra..extra + values.size].copy_from(values)
   padded

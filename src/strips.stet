@@ -3,7 +3,12 @@
 // A grid is cut into strips of 32 channels, with a lane for each. A set of cells has a word for
 // each time of each strip, with a bit for each lane.
 
+must only panic explicitly
+
 pub const width = 32
+
+// No list has room for more items than this, so no grid has more cells.
+pub const most_items = 1 << 48
 
 pub data Range { start: Size, end: Size } where start <= end
 
@@ -11,12 +16,30 @@ pub fn Range.size(self) -> Size { @end - @start }
 
 // Returns the range with a margin on each side, as far as that's within 0..limit.
 pub fn Range.widened(self, margin: Size, limit: Size) -> Range {
+  proved require @end <= limit
+
   Range { start: max(@start - margin, 0), end: min(@end + margin, limit) }
 }
 
 // Returns where this range is, counting from the start of one that holds it.
 pub fn Range.within(self, outer: Range) -> Range {
+  proved require outer.start <= @start
+
   Range { start: @start - outer.start, end: @end - outer.start }
+}
+
+// Returns where a part starts, if the range is cut into parts that are as equal as they can be.
+pub fn Range.boundary(self, part: Size, count: Size) -> Size {
+  require part <= count and count > 0
+  claim result == @start + @size() * part / count and @start <= result <= @end
+
+  @start + (@size().mul_div(part, count, :floor) else never)
+}
+
+// No part is empty, unless there are more parts than items.
+pub proof fn parts_have_items(size: Int, part: Int, count: Int) {
+  require 0 <= part < count <= size
+  claim size * part / count < size * (part + 1) / count
 }
 
 pub inline fn has_lane(word: u32, lane: Int) -> Bool { ((word >> lane) & 1) != 0 }

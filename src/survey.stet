@@ -3,6 +3,8 @@
 // The noise is measured two blocks behind the background, while the readings are still in the
 // cache. A stripe samples a margin of its neighbors' channels too, so that it never waits for them.
 
+must only panic explicitly
+
 import parallel
 import ./background { Block, Piece, Sample }
 import ./grid { Grid }
@@ -10,14 +12,45 @@ import ./median { Lanes }
 import ./settings { Settings }
 import ./slab { Slab }
 import ./spectrum { Band }
-import ./strips { Range, Words, depth, width }
+import ./strips { Range, Words, depth, most_items, width }
 import ./noise
 
 // `levels` has a list of strips for each block. `unusable` goes a layer at a time. There are no
 // distances if the noise was given.
 data Stripe { levels: List<List<Lanes>>, unusable: List<Words>, distances: List<Lanes> }
 
-pub type Survey { pub readonly blocks: List<Block>, stripe_size: Size, stripes: List<Stripe> }
+spec fn Stripe.has(self, strips: Int, blocks: Int, layers: Int) -> Bool {
+  @levels.size == blocks
+    and @unusable.size == layers * strips
+    and every of_block in @levels { of_block.size == strips }
+}
+
+pub type Survey {
+  pub readonly times: Size,
+  pub readonly strips: Size,
+  pub readonly blocks: List<Block>,
+  stripe_size: Size,
+  stripes: List<Stripe>,
+}
+
+spec fn Survey.strips_in(self, stripe: Int) -> Int {
+  min(@stripe_size, @strips - stripe * @stripe_size)
+}
+
+// It has the background of every cell of its grid.
+pub spec fn Survey.is_valid(self) -> Bool {
+  background.are_blocks_of(@blocks, @times)
+    and @stripe_size > 0
+    and @strips <= @stripes.size * @stripe_size
+    and every at, stripe in @stripes {
+      stripe.has(@strips_in(at), @blocks.size, @times.ceil_div(depth))
+    }
+}
+
+pub spec fn Survey.has_noise(self, band: Band, settings: Settings) -> Bool {
+  if settings.noise is some(given) { return given.size == band.channels }
+  every at, stripe in @stripes { stripe.distances.size == @strips_in(at) }
+}
 
 // Three blocks of this many strips fit in a core's own cache.
 pub const usual_stripe = 32
@@ -28,8 +61,16 @@ pub fn Survey.of(
   settings: Settings,
   least_stripe: Size = usual_stripe,
 ) -> Survey {
+  proved require band.is_valid()
+    and band.channels == grid.channels
+    and 0 < least_stripe <= usual_stripe
+  proved require if settings.noise is some(given) { given.size == grid.channels }
+  claim result.times == grid.times and result.strips == grid.strips()
+  claim result.is_valid() and result.has_noise(band, settings)
+
   blocks = background.blocks_of(grid.times, settings.block_times)
   margin = (2 * min(band.reach, grid.channels)).ceil_div(width)
+  prove 0 <= margin <= most_items / 16
   stripe_size = least_stripe * max(margin.ceil_div(4), 1)
   count = grid.strips().ceil_div(stripe_size)
 
@@ -40,7 +81,7 @@ pub fn Survey.of(
     survey_stripe(grid, blocks, band, own, margin, batch, settings.noise is none)
   })
 
-  Survey { blocks, stripe_size, stripes }
+  Survey { times: grid.times, strips: grid.strips(), blocks, stripe_size, stripes }
 }
 
 fn survey_stripe(
@@ -52,13 +93,32 @@ fn survey_stripe(
   batch: Size,
   needs_noise: Bool,
 ) -> Stripe {
+  proved require band.is_valid() and band.channels == grid.channels and batch > 0
+  proved require background.are_blocks_of(blocks, grid.times)
+    and own.start < own.end <= grid.strips()
+  claim result.has(own.size(), blocks.size, grid.times.ceil_div(depth))
+  claim if needs_noise { result.distances.size == own.size() }
+
   seen = own.widened(margin, grid.strips())
   inner = own.within(seen)
   seen_band = band.part(seen)
   var samples = List<Sample>(), levels = List<List<Lanes>>(), distances = List<List<Lanes>>()
   var unusable = List<Words>(), finished: Size = 0
+  prove grid.times * own.size() <= grid.times * grid.channels
   unusable.reserve_exact(grid.times.ceil_div(depth) * own.size())
-  for start in 0..blocks.size by batch {
+  while samples.size < blocks.size {
+    invariant samples.size <= blocks.size
+    invariant levels.size
+      == if samples.size == blocks.size { blocks.size } else { max(samples.size - 1, 0) }
+    invariant finished
+      == if samples.size == blocks.size { blocks.size } else { max(samples.size - 2, 0) }
+    invariant every at in finished..samples.size { samples[at].is_of(grid, blocks[at], seen) }
+    invariant every of_block in levels { of_block.size == own.size() }
+    invariant every of_block in distances { of_block.size == own.size() }
+    invariant if needs_noise { distances.size == finished }
+    invariant unusable.size == layers_in(blocks, finished) * own.size()
+
+    start = samples.size
     end = min(start + batch, blocks.size)
     samples.append(parallel.map(blocks[start..end], block => background.sample(grid, block, seen)))
 
@@ -79,7 +139,16 @@ fn survey_stripe(
       }))
     }
 
-    for edit used in samples[finished..ready] {
+    spec sampled = samples
+    for at in finished..ready {
+      invariant unusable.size == layers_in(blocks, at) * own.size()
+      invariant samples.size == end
+        and every later in at..end { identical(samples[later], sampled[later]) }
+
+      edit used = samples[at]
+      prove sampled[at].is_of(grid, blocks[at], seen)
+      prove layers_in(blocks, at) <= blocks[at].end.ceil_div(depth)
+      prove layers_in(blocks, at) * own.size() <= blocks[at].end.ceil_div(depth) * own.size()
       add_unusable(used, inner, edit unusable)
       used = Sample { block: used.block, slab: Slab.empty(), medians: [], offsets: [] }
     }
@@ -94,7 +163,16 @@ fn survey_stripe(
   }
 }
 
+// How many layers the first few blocks reach into.
+spec fn layers_in(blocks: [Block], count: Int) -> Int {
+  if 0 < count <= blocks.size { blocks[count - 1].end.ceil_div(depth) } else { 0 }
+}
+
 simd fn add_unusable(sample: Sample, wanted: Range, edit layers: List<Words>) {
+  proved require wanted.end * sample.block.size() <= sample.slab.unusable.size
+  proved require sample.block.end * wanted.size() <= most_items
+  claim layers.size == max(old layers.size, sample.block.end.ceil_div(depth) * wanted.size())
+
   (block, count) = (sample.block, wanted.size())
   layers.grow_to(block.end.ceil_div(depth) * count, [0; depth])
   for layer in block.start / depth..block.end.ceil_div(depth) {
@@ -117,13 +195,20 @@ simd fn add_unusable(sample: Sample, wanted: Range, edit layers: List<Words>) {
 }
 
 pub inline fn Survey.piece(self, block: Size, strip: Size) -> Piece {
+  proved require @is_valid() and block < @blocks.size and strip < @strips
+
   background.piece(@blocks, @stripes[strip / @stripe_size].levels, block, strip % @stripe_size)
 }
 
 // Lists the cells of some patches that are known to be bad or aren't finite.
 pub fn Survey.copy_unusable(self, layer: Size, wanted: Range, edit words: List<Words>) {
+  proved require @is_valid() and layer * depth < @times and wanted.start < wanted.end <= @strips
+  claim words.size == wanted.size()
+
   words.clear()
   for at in wanted.start / @stripe_size..wanted.end.ceil_div(@stripe_size) {
+    invariant words.size == (at * @stripe_size).clamp(wanted.start, wanted.end) - wanted.start
+
     (stripe, first) = (@stripes[at], at * @stripe_size)
     patches = stripe.unusable.chunk(layer, stripe.levels[0].size)
     words.extend(patches[max(wanted.start - first, 0)..min(wanted.end - first, patches.size)])
@@ -132,6 +217,10 @@ pub fn Survey.copy_unusable(self, layer: Size, wanted: Range, edit words: List<W
 
 // Returns the standard deviations of the wanted strips' noise.
 pub fn Survey.sigmas(self, band: Band, settings: Settings, wanted: Range) -> List<Lanes> {
+  proved require @is_valid() and @has_noise(band, settings) and wanted.start < wanted.end <= @strips
+  proved require band.is_valid() and band.protected.size == @strips
+  claim result.size == wanted.size()
+
   if settings.noise is some(given) {
     return spectrum.in_strips(given[wanted.start * width..min(wanted.end * width, given.size)])
   }
