@@ -2,9 +2,11 @@
 
 pub module
 
+// A panic would stop the caller's whole pipeline, so every index, sum and conversion is proved.
+must not panic
+
 import ./src/grid { Grid }
 import ./src/losses
-import ./src/plain
 import ./src/report
 import ./src/search
 import ./src/settings as options
@@ -89,41 +91,41 @@ pub fn flag(
     }
   }
 
-  tested claim if succeeds {
-    result.reasons == plain.reasons(power, channels, known_bad, protected, settings)
-  }
-
   if power.is_empty() { fail :no_readings }
   if channels < 1 or power.size % channels != 0 { fail :uneven_rows }
   if known_bad is some(flags) and flags.size != power.size { fail :wrong_flag_count }
 
-  var lines = List.filled(channels.ceil_div(width), u32(0))
-  for channel in protected {
-    if not (0 <= channel < channels) { fail :no_such_channel(channel) }
-    lines[channel / width] |= u32(1) << (channel % width)
-  }
-
+  lines = lines_of(protected, channels)
   if settings.noise is some(sigmas) { check_noise(sigmas, channels) }
 
   incoming = known_bad else no_flags[..]
   grid = Grid { power, known_bad: incoming, times: power.size / channels, channels }
-  found = detect(grid, lines, settings)
+  band = Band { channels, protected: lines, reach: settings.channel_reach }
+  found = search.run(grid, band, Survey.of(grid, band, settings), settings)
   report.assemble(found, incoming, grid.times, channels)
 }
 
 const no_flags: List<Bool> = []
+
+// Returns a word for each strip, with a bit for each protected channel.
+fn lines_of(protected: [Int], channels: Size) -> List<u32> {
+  claim succeeds == every channel in protected { 0 <= channel < channels }
+  claim if succeeds { strips.are_channels(result, channels) }
+
+  var lines = List.filled(channels.ceil_div(width), u32(0))
+  for channel in protected {
+    invariant strips.are_channels(lines, channels)
+
+    if not (0 <= channel < channels) { fail Problem.no_such_channel(channel) }
+    lines[channel / width] |= u32(1) << (channel % width)
+  }
+
+  lines
+}
 
 fn check_noise(sigmas: [F32], channels: Int) {
   if sigmas.size != channels { fail Problem.wrong_noise_count }
   for channel, sigma in sigmas {
     if not (sigma > 0.0 and sigma.is_finite()) { fail Problem.bad_noise(channel) }
   }
-}
-
-fn detect(grid: Grid, lines: [u32], settings: Settings) -> List<search.Found> {
-  proved require Band { channels: grid.channels, protected: lines, reach: 0 }.is_valid()
-  proved require if settings.noise is some(given) { given.size == grid.channels }
-
-  band = Band { channels: grid.channels, protected: lines, reach: settings.channel_reach }
-  search.run(grid, band, Survey.of(grid, band, settings), settings)
 }

@@ -1,4 +1,5 @@
 import random
+import ./tests/checked
 
 // Returns a level of 100 with noise of 1, plus whatever `extra` adds at each time and channel.
 fn sky(times: Int, channels: Int, extra: fn(Int, Int) -> F64) -> List<F32> {
@@ -30,7 +31,7 @@ test "each kind of flag has its reason, and counts as a loss" {
   power[7 * 70 + 9] = F32.infinity()
   known_bad[7 * 70 + 9] = true
 
-  flags = flag(power, 70, known_bad: known_bad)
+  flags = checked.flag(power, 70, known_bad: known_bad)
   expect flags.reason(4, 9) == :clean
   expect flags.reason(5, 9) == :blip
   expect flags.reason(6, 9) == :not_finite
@@ -43,7 +44,7 @@ test "each kind of flag has its reason, and counts as a loss" {
 
 test "a channel can be lost for more times than a narrow count holds" {
   times = each(255, 256, 2048, 66_000)
-  flags = flag(List.filled(2 * times, 1.0), 2, List.filled_by(2 * times, at => at % 2 == 1))
+  flags = checked.flag(List.filled(2 * times, 1.0), 2, List.filled_by(2 * times, at => at % 2 == 1))
   expect flags.lost == [0, times] and flags.loss(1) == 1.0
 }
 
@@ -55,7 +56,7 @@ fn joined_by(
 ) -> List<(Int, Int)> {
   cells = List.filled_by(1600, at => (at / 40, at % 40))
   power = cells.map(cell => if blips.has(cell) { F32(900) } else { F32(100) })
-  flags = flag(power, 40, cells.map(cell => bad.has(cell)), protected)
+  flags = checked.flag(power, 40, cells.map(cell => bad.has(cell)), protected)
   cells.filter(((time, channel)) => flags.reason(time, channel) == :joined)
 }
 
@@ -80,9 +81,11 @@ test "noise that's given is used in place of the estimate" {
   // Nearly all of these readings are equal, so they seem to have no noise.
   var power = List.filled(120, F32(7))
   power[30..33].copy_from([13.0, 13.1, 13.1])
-  expect flag(power, 3).lost == [1, 1, 1]
-  expect flag(power, 3, settings: Settings { noise: [1.0, 1.0, 2.0], longest_window: 1 }).lost
-    == [0, 1, 0]
+  expect checked.flag(power, 3).lost == [1, 1, 1]
+  expect checked.flag(power, 3, settings: Settings {
+    noise: [1.0, 1.0, 2.0],
+    longest_window: 1,
+  }).lost == [0, 1, 0]
 }
 
 test "noise that makes no sense is refused" {

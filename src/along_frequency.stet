@@ -2,24 +2,34 @@
 
 import masks
 import ./sieve { Sieve, Suspect }
-import ./strips { Range, depth, lanes_from, width }
+import ./strips { Range, Step, depth, lanes_from, most_items, width }
 import ./tallies
 import ./tile { Marks, Row, Scores, Tile, Window, counted }
-
-// A time within a layer.
-type Step = Int where 0 <= it < depth
 
 // A bit for each window over its limit that starts in one strip at one time.
 data Hit { strip: Size, step: Step, starts: u32 }
 
-pub type Scratch { suspects: List<Suspect>, hits: List<Hit> = [] }
+pub type Scratch { pub readonly suspects: List<Suspect>, hits: List<Hit> = [] }
 
 pub fn Scratch.new(strips: Size) -> Scratch {
+  proved require strips <= most_items
+
   Scratch { suspects: List.filled(strips + 1, Suspect { strip: 0, steps: 0 }) }
 }
 
 // One layer of a tile.
 data Layer { scores: [Scores], marks: [Marks], lines: [u32], channels: Size }
+
+spec fn Layer.is_valid(self) -> Bool {
+  @marks.size == @channels.ceil_div(width) + 1
+    and @scores.size == @marks.size
+    and @lines.size == @marks.size
+}
+
+// Whether a window fits, if it starts at the first channel of this strip.
+spec fn Layer.has_room(self, window: Window, strip: Int) -> Bool {
+  strip * width + window.length <= @channels
+}
 
 // Flags the open cells of a stretch of layers that are in a window whose sum is over its limit.
 pub simd fn run(
@@ -29,6 +39,12 @@ pub simd fn run(
   edit sifted: Sieve,
   edit scratch: Scratch,
 ) {
+  proved require tile.is_valid() and sifted.fits(tile) and stretch.end <= tile.scored
+  proved require window.length <= sieve.longest_short
+    or sifted.totals.size >= tile.kept_patches(stretch.end)
+  proved require scratch.suspects.size > tile.strips
+  claim tile.is_valid() and sifted.fits(tile) and scratch.suspects.size > tile.strips
+
   if window.length > tile.channels { return }
   for at in stretch.start..stretch.end {
     count = sifted.suspects(tile, window, at, edit scratch.suspects)
@@ -61,6 +77,10 @@ pub simd fn run(
 }
 
 simd fn find_hits(layer: Layer, window: Window, suspects: [Suspect], edit hits: List<Hit>) {
+  proved require layer.is_valid() and hits.size == 0
+  proved require every suspect in suspects { layer.has_room(window, suspect.strip) }
+  claim every hit in hits { layer.has_room(window, hit.strip) }
+
   match window.length {
     2 => find_short(layer, window, 2, suspects, edit hits)
     4 => find_short(layer, window, 4, suspects, edit hits)
@@ -83,6 +103,10 @@ inline fn find_short(
   suspects: [Suspect],
   edit hits: List<Hit>,
 ) {
+  proved require layer.is_valid() and hits.size == 0
+  proved require every suspect in suspects { layer.has_room(window, suspect.strip) }
+  claim every hit in hits { layer.has_room(window, hit.strip) }
+
   each_suspect(layer, window, suspects, edit hits, (strip, step) => {
     short_starts(layer, window, length, strip, step)
   })
@@ -110,6 +134,8 @@ inline fn each_suspect(
 
 // To these windows, a protected channel looks flagged. So it's neither summed nor marked.
 inline fn values_at(layer: Layer, window: Window, strip: Size, step: Step) -> Row {
+  proved require layer.is_valid() and strip < layer.marks.size
+
   marks = layer.marks[strip]
   flagged = marks.by_time[step] | layer.lines[strip]
   counted(layer.scores[strip][step], marks.by_frequency[step], flagged, i16(window.threshold))
@@ -117,6 +143,8 @@ inline fn values_at(layer: Layer, window: Window, strip: Size, step: Step) -> Ro
 
 // Four cells fit in 16 bits, since windows of two have flagged any pair at full scale.
 inline fn short_starts(layer: Layer, window: Window, length: Int, strip: Size, step: Step) -> u32 {
+  proved require layer.is_valid() and layer.has_room(window, strip)
+
   var own = values_at(layer, window, strip, step), next = values_at(layer, window, strip + 1, step)
   double(edit own, edit next, 1)
   if length > 2 { double(edit own, edit next, 2) }
@@ -167,6 +195,8 @@ inline fn long_starts(
   step: Step,
   edit carry: Carry,
 ) -> u32 {
+  proved require layer.is_valid() and layer.has_room(window, strip)
+
   span = window.length / width
   if carry.strip != strip {
     var total = [i32(0); width]

@@ -9,12 +9,22 @@ import ./tile { Marks, Row, Scores, Tile, Window, counted }
 // One length of window, which is moved on through a tile a stretch of layers at a time. It holds
 // back the hits on layers past the stretch, since the next stretch's windows have to see those
 // unflagged.
-pub type Pass { window: Window, held: List<Words> = [], is_held: List<Bool> = [] }
+pub type Pass { pub readonly window: Window, held: List<Words> = [], is_held: List<Bool> = [] }
 
 pub fn Pass.new(window: Window) -> Pass { Pass { window } }
 
+pub spec fn Pass.fits(self, strips: Int) -> Bool {
+  (@held.size == 0 and @is_held.size == 0)
+    or (@held.size == strips * lag(@window) and @is_held.size == strips)
+}
+
 // Returns how many layers past a stretch its windows reach.
 pub fn lag(window: Window) -> Size { (window.length - 1).ceil_div(depth) }
+
+// How many layers have to be ready before a stretch can be run.
+spec fn Pass.reach(self, tile: Tile, stretch: Range) -> Int {
+  if @window.length > tile.times { 0 } else { min(stretch.end + lag(@window), tile.layers()) }
+}
 
 pub type Scratch {
   hits: List<Words> = [],
@@ -32,6 +42,15 @@ pub simd fn Pass.run(
   edit sifted: Sieve,
   edit scratch: Scratch,
 ) {
+  proved require tile.is_valid()
+    and stretch.start < stretch.end <= tile.scored
+    and @reach(tile, stretch) <= tile.scored
+  proved require sifted.fits(tile) and sifted.layers_seen == tile.scored
+  proved require @window.length < tallies.shortest
+    or sifted.totals.size >= tile.kept_patches(@reach(tile, stretch))
+  proved require @window.length > 1 and @fits(tile.strips)
+  claim tile.is_valid() and sifted.fits(tile) and @fits(tile.strips)
+
   (length, extra) = (@window.length, lag(@window))
   if length > tile.times { return }
   is_last = stretch.end == tile.layers()
@@ -115,6 +134,12 @@ inline fn has_any(words: Words) -> Bool { masks.bitmask_x16(k => words[k] != 0) 
 // One strip's patches for `count` times. `places` has where each one's scores are.
 data Patches { scores: [Scores], places: [Size], marks: [Marks], stride: Size, count: Size }
 
+spec fn Patches.has_layers(self, layers: Int) -> Bool {
+  layers <= @places.size
+    and (layers - 1) * @stride < @marks.size
+    and every place in @places { place < @scores.size }
+}
+
 // Sets the bits of the cells that are in a window that's over its limit, and returns whether there
 // are any.
 inline fn find_hits(
@@ -123,6 +148,10 @@ inline fn find_hits(
   edit values: [Scores],
   edit hits: [Words],
 ) -> Bool {
+  proved require patches.has_layers(hits.size)
+    and 1 < window.length <= patches.count <= hits.size * depth
+  proved require values.size >= window.length / depth
+
   match window.length {
     2 => by_doubling(patches, window, 2, edit hits)
     4 => by_doubling(patches, window, 4, edit hits)
@@ -151,6 +180,8 @@ inline fn find_hits(
 // Adds up a short window in 16 bits. Four cells fit, since windows of two have flagged any pair at
 // full scale. Eight don't, so there we compare how far each four is from half of the limit.
 inline fn by_doubling(patches: Patches, window: Window, length: Int, edit ends: [Words]) {
+  proved require patches.has_layers(ends.size)
+
   (threshold, limit) = (i16(window.threshold), i16(min(length, 4) * window.threshold))
   var one = [i16(0); width], twos = [one; 2], fours = [one; 4]
   for layer, edit words in ends {
@@ -189,6 +220,9 @@ simd fn by_running_sum(
   edit values: [Scores],
   edit ends: [Words],
 ) {
+  proved require patches.has_layers(ends.size)
+    and 0 < window.length / depth <= min(values.size, ends.size)
+
   (span, threshold, limit) = (window.length / depth, i16(window.threshold), i32(window.limit()))
   var sums = [i32(0); width]
   for layer in 0..span {

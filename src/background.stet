@@ -4,8 +4,6 @@
 // levels are smoothed along frequency. Straight lines then join the blocks' centers. Medians aren't
 // moved far by interference, however bright it is, so one round is enough.
 
-must only panic explicitly
-
 import ./grid { Grid }
 import ./median { Lanes, missing }
 import ./slab { Slab }
@@ -86,6 +84,8 @@ pub simd fn sample(grid: Grid, block: Block, wanted: Range) -> Sample {
 const longest_exact_block = 4096
 
 inline fn mean_offsets(block: Block, unusable: [u32], gaps: median.Gaps) -> Lanes {
+  require unusable.size == block.size()
+
   var sums = [F32(0); width], counts = [F32(0); width]
   if block.size() > longest_exact_block {
     for step, word in unusable {

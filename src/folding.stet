@@ -1,7 +1,5 @@
 // A spectrum with a strip in each lane, so that vector code can walk along 16 strips at once.
 
-must only panic explicitly
-
 import ./median { Half, Lanes, missing }
 import ./strips { most_items, width }
 

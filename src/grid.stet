@@ -1,7 +1,5 @@
 // The caller's readings, which are only ever borrowed for reading.
 
-must only panic explicitly
-
 import masks
 import ./median { Lanes }
 import ./strips { Range, width }
@@ -45,7 +43,7 @@ pub inline fn Grid.each_part(
   count: Size,
   visit: fn(Columns, Range),
 ) {
-  proved require wanted.start < wanted.end <= @strips() and time < time + count <= @times
+  require wanted.start < wanted.end <= @strips(), time < time + count <= @times
 
   whole = min(wanted.end, @channels / width) - wanted.start
   if whole > 0 {
@@ -54,22 +52,28 @@ pub inline fn Grid.each_part(
 
   // The last strip may be short, so it's copied out.
   if whole < wanted.size() {
-    lanes = @channels % width
-    prove (time + 1) * @channels <= @power.size
-    at = (time + 1) * @channels - lanes
-    var power = List.filled(count * width, F32(0)), known_bad = List.filled(count * width, true)
-    for step in 0..count {
-      prove (time + step + 1) * @channels <= @power.size
-      (from, to) = (at + step * @channels, step * width)
-      for k in 0..lanes {
-        power[to + k] = @power[from + k]
-        known_bad[to + k] = not @known_bad.is_empty() and @known_bad[from + k]
-      }
-    }
-
+    (power, known_bad) = @copy_short_strip(time, count)
     columns = Columns { power, known_bad, stride: width }
     visit(columns, Range { start: whole, end: whole + 1 })
   }
+}
+
+fn Grid.copy_short_strip(self, time: Size, count: Size) -> (List<F32>, List<Bool>) {
+  proved require time < time + count <= @times
+  claim result.0.size == count * width and result.1.size == count * width
+
+  lanes = @channels % width
+  var power = List.filled(count * width, F32(0)), known_bad = List.filled(count * width, true)
+  for step in 0..count {
+    proof mul_monotonic(time + step + 1, @times, @channels)
+    (from, to) = ((time + step + 1) * @channels - lanes, step * width)
+    for k in 0..lanes {
+      power[to + k] = @power[from + k]
+      known_bad[to + k] = not @known_bad.is_empty() and @known_bad[from + k]
+    }
+  }
+
+  (power, known_bad)
 }
 
 // `across` counts channels from the start of the first strip.
@@ -90,11 +94,15 @@ pub inline fn Columns.flags(self, step: Size, across: Size) -> u32 {
 
 // Callers go down a strip and then start on the next, which the processor can't foresee.
 pub inline fn Columns.prefetch(self, step: Size, across: Size) {
+  proved require @has(step, across)
+
   @power.prefetch(step * @stride + across + 2 * width)
   @power.prefetch(step * @stride + across + 2 * width + width / 2)
 }
 
 pub inline fn Columns.prefetch_flags(self, step: Size, across: Size) {
+  proved require @has(step, across)
+
   @known_bad.prefetch(step * @stride + across + 4 * width)
 }
 

@@ -9,6 +9,9 @@ import ./tile { Marks, Tile }
 
 // Joins one strip's flags along time.
 pub simd fn join_times(edit tile: Tile, strip: Size, longest_gap: Size, edit scratch: List<u32>) {
+  proved require tile.is_valid() and tile.scored == tile.layers() and strip < tile.strips
+  claim tile.is_valid()
+
   gap = min(longest_gap, tile.times)
   (margin, layers, stride) = (gap.round_up(depth), tile.layers(), tile.stride())
   registers = layers + margin / depth
@@ -59,6 +62,9 @@ pub simd fn join_channels(
   longest_gap: Size,
   edit scratch: List<Words>,
 ) {
+  proved require tile.is_valid() and layer < tile.scored
+  claim tile.is_valid()
+
   gap = min(longest_gap, tile.channels)
   margin = gap / width + 1
   scratch.grow_to(tile.strips + 3 * margin, [0; depth])

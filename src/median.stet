@@ -1,7 +1,5 @@
 // Takes 32 medians side by side, with networks of comparisons.
 
-must only panic explicitly
-
 import masks
 import ./networks { Step }
 import ./strips { has_lane, width }

@@ -1,8 +1,6 @@
 // Estimates the standard deviation of each channel's noise, from how far its readings usually are
 // from the background.
 
-must only panic explicitly
-
 import masks
 import ./background { Block, Piece, along }
 import ./grid { Grid }
@@ -65,12 +63,18 @@ inline fn measure(
   offsets: [F32],
   edit rows: [Lanes],
 ) {
+  proved require slab.fits(grid) and strip < slab.strips.size()
+  proved require offsets.size == slab.times and slab.times <= rows.size
+
   for sweep in slab.sweeps {
+    prove sweep.start < sweep.end <= slab.times
     slopes = if offsets[sweep.start] < 0.0 { piece.early } else { piece.late }
-    slab.each_row(grid, strip, sweep, (step, readings) => {
+    swept = slab.swept(grid, strip, sweep)
+    for step in sweep.start..sweep.end {
+      readings = swept.readings(step - sweep.start)
       expected = along(piece.levels, slopes, offsets[step])
       for k in 0..width { rows[step][k] = (readings[k] - expected[k]).abs() }
-    })
+    }
   }
 }
 
@@ -97,7 +101,10 @@ simd fn measure_with_care(
   proved require offsets.size == slab.times and slab.times <= rows.size
 
   for sweep in slab.sweeps {
-    slab.each_row(grid, strip, sweep, (step, readings) => {
+    prove sweep.start < sweep.end <= slab.times
+    swept = slab.swept(grid, strip, sweep)
+    for step in sweep.start..sweep.end {
+      readings = swept.readings(step - sweep.start)
       (expected, word) = (piece.row(offsets[step]), slab.unusable_in(strip)[step])
       for k in 0..width {
         distance = (readings[k] - expected[k]).abs()
@@ -105,7 +112,7 @@ simd fn measure_with_care(
         floored = if distance < least { least } else { distance }  // This keeps a NaN.
         rows[step][k] = if has_lane(word, k) { missing } else { floored }
       }
-    })
+    }
   }
 }
 

@@ -3,7 +3,7 @@
 import parallel
 import ./losses { are_counts, flagged_in }
 import ./search { Found }
-import ./strips { Range, depth, width }
+import ./strips { Range, depth, most_items, width }
 import ./tile { Marks }
 
 // A cell has the reason of the first test that flagged it.
@@ -27,14 +27,14 @@ pub data Flags {
 }
 
 pub fn Flags.reason(self, time: Int, channel: Int) -> Reason {
-  require 0 <= time < @times, 0 <= channel < @channels
+  require 0 <= time < @times, 0 <= channel < @channels, @reasons.size == @times * @channels
 
   @reasons[time * @channels + channel]
 }
 
 // Returns the share of a channel's cells that are flagged, from 0 to 1.
 pub fn Flags.loss(self, channel: Int) -> F64 {
-  require 0 <= channel < @channels
+  require 0 <= channel < @channels, @lost.size == @channels
 
   F64(@lost[channel]) / F64(@times)
 }
@@ -80,6 +80,8 @@ spec fn are_kept_in(
 const longest_band = losses.most_times / depth * depth
 
 pub fn assemble(found: [Found], known_bad: [Bool], times: Size, channels: Size) -> Flags {
+  proved require 0 < times * channels <= most_items
+  proved require every part in found { part.has_layers(times.ceil_div(depth)) }
   require channels > 0, known_bad.is_empty() or known_bad.size == times * channels
   proved require search.covers(found, channels)
   claim result.mask.size == times * channels and agree(result.reasons, result.mask)
@@ -166,6 +168,7 @@ fn paint(
   edit reasons: [Reason],
   edit mask: [Bool],
 ) -> List<u8> {
+  proved require channels > 0 and every part in found { part.has_layers(times.end.ceil_div(depth)) }
   proved require search.covers(found, channels) and times.size() <= longest_band
   proved require mask.size == times.size() * channels and agree(reasons, mask)
   proved require known_bad.is_empty() or known_bad.size == mask.size
@@ -207,6 +210,8 @@ simd fn paint_layer(
   edit reasons: [Reason],
   edit mask: [Bool],
 ) {
+  proved require known_bad.is_empty() or known_bad.size == mask.size
+  proved require every part in found { part.has_layers(times.start / depth + 1) }
   proved require search.covers(found, channels)
   proved require mask.size == times.size() * channels and agree(reasons, mask)
   claim agree(reasons, mask) and are_kept(known_bad, reasons, 0, mask.size)
@@ -253,6 +258,14 @@ inline fn paint_strips(
   edit reasons: [Reason],
   edit mask: [Bool],
 ) {
+  proved require part.has_layers(times.start / depth + 1) and strips.size() <= batch
+  proved require part.own.start
+    <= strips.start
+    < strips.end
+    <= part.own.end
+    <= channels.ceil_div(width)
+  proved require mask.size == times.size() * channels
+    and (known_bad.is_empty() or known_bad.size == mask.size)
   proved require agree(reasons, mask)
   claim agree(reasons, mask) and stay_kept(known_bad, old reasons, reasons)
   claim are_kept_in(

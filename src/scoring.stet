@@ -5,19 +5,27 @@ import ./background { along }
 import ./grid { Columns, Grid }
 import ./median { Lanes }
 import ./sieve { Sieve }
-import ./strips { Range, Words, depth, either, width }
+import ./strips { Range, Words, depth, either, most_items, width }
 import ./survey { Survey }
 import ./tile { Marks, Row, Tile, full_scale, put }
 
 // Scores one tile, a layer at a time. `pieces` has the levels, early slopes and late slopes of each
 // strip, for each of the latest `slots` blocks, which are enough for any layer.
 pub type Scorer {
-  wanted: Range,
+  pub readonly wanted: Range,
   units: List<Lanes>,
   slots: Size,
   pieces: List<Lanes> = [],
   blocks_begun: Size = 0,
   unusable: List<Words> = [],
+}
+
+pub spec fn Scorer.fits(self, surveyed: Survey) -> Bool {
+  @wanted.start < @wanted.end <= surveyed.strips <= most_items
+    and @units.size == @wanted.size()
+    and 0 < @slots <= depth
+    and @blocks_begun <= surveyed.blocks.size
+    and @pieces.size == min(@blocks_begun, @slots) * 3 * @units.size
 }
 
 // A reading that's `threshold` times its channel's noise above the background scores full_scale.
@@ -27,6 +35,10 @@ pub simd fn Scorer.new(
   take sigmas: List<Lanes>,
   threshold: F32,
 ) -> Scorer {
+  proved require surveyed.is_valid() and wanted.start < wanted.end <= surveyed.strips <= most_items
+  proved require sigmas.size == wanted.size()
+  claim result.fits(surveyed) and result.wanted == wanted
+
   for edit lanes in sigmas {
     for k in 0..width { lanes[k] = unit(lanes[k], threshold) }
   }
@@ -46,6 +58,10 @@ inline fn unit(sigma: F32, threshold: F32) -> F32 {
 // Where the first strip's levels and slopes are for one time, and its offset in its block.
 data Step { levels: Size, slopes: Size, offset: F32 }
 
+spec fn Scorer.has_pieces_for(self, step: Step) -> Bool {
+  step.levels + 3 * @units.size <= @pieces.size and step.slopes <= step.levels + 2
+}
+
 // Scores the next layer, and flags its blips and unusable cells.
 pub fn Scorer.run(
   edit self,
@@ -55,10 +71,24 @@ pub fn Scorer.run(
   edit tile: Tile,
   edit sifted: Sieve,
 ) {
+  proved require surveyed.is_valid()
+    and surveyed.times == grid.times
+    and surveyed.strips == grid.strips()
+  proved require @fits(surveyed) and tile.strips == @wanted.size() and tile.times == grid.times
+  proved require tile.is_valid() and layer == tile.scored and layer < tile.layers()
+  proved require sifted.fits(tile) and sifted.layers_seen == layer
+  claim @fits(surveyed) and tile.is_valid() and sifted.fits(tile)
+  claim tile.scored == layer + 1 and sifted.layers_seen == layer + 1
+
   time = layer * depth
   count = min(depth, grid.times - time)
   var steps = [Step { levels: 0, slopes: 0, offset: 0.0 }; depth]
-  for step in 0..count { steps[step] = @step_at(surveyed, time + step) }
+  for step in 0..count {
+    invariant @fits(surveyed) and every done in 0..step { @has_pieces_for(steps[done]) }
+
+    steps[step] = @step_at(surveyed, time + step)
+  }
+
   surveyed.copy_unusable(layer, @wanted, edit @unusable)
 
   grid.each_part(@wanted, time, count, (columns, part) => {
@@ -67,9 +97,13 @@ pub fn Scorer.run(
 
   put(edit tile.scores, tile.place(layer) + tile.strips, [[0; width]; depth])
   tile.marks.push(Marks {})
+  tile.scored = layer + 1
 }
 
 fn Scorer.step_at(edit self, surveyed: Survey, time: Size) -> Step {
+  proved require surveyed.is_valid() and @fits(surveyed) and time < surveyed.times
+  claim @fits(surveyed) and @has_pieces_for(result) and @pieces.size >= old @pieces.size
+
   if @blocks_begun == 0 or time == surveyed.blocks[@blocks_begun - 1].end { @begin_block(surveyed) }
   block = @blocks_begun - 1
   levels = block % @slots * 3 * @units.size
@@ -78,8 +112,15 @@ fn Scorer.step_at(edit self, surveyed: Survey, time: Size) -> Step {
 }
 
 simd fn Scorer.begin_block(edit self, surveyed: Survey) {
+  proved require surveyed.is_valid() and @fits(surveyed) and @blocks_begun < surveyed.blocks.size
+  claim @fits(surveyed)
+    and @blocks_begun == old @blocks_begun + 1
+    and @pieces.size >= old @pieces.size
+
   first = @blocks_begun % @slots * 3 * @units.size
   for strip in 0..@units.size {
+    invariant @pieces.size == max(old @pieces.size, first + 3 * strip)
+
     piece = surveyed.piece(@blocks_begun, @wanted.start + strip)
     put(edit @pieces, first + 3 * strip, piece.levels)
     put(edit @pieces, first + 3 * strip + 1, piece.early)
@@ -98,11 +139,25 @@ simd fn Scorer.score_strips(
   edit tile: Tile,
   edit sifted: Sieve,
 ) {
+  proved require tile.has_shape() and sifted.fits(tile) and sifted.layers_seen <= most_items
+  proved require part.start < part.end <= tile.strips
+    and @units.size == tile.strips
+    and @unusable.size == tile.strips
+  proved require columns.has(steps.size - 1, (part.size() - 1) * width)
+  proved require steps.size > 0 and every step in steps { @has_pieces_for(step) }
+  proved require tile.scores.size >= tile.place(layer) + part.start
+  claim tile.scores.size == max(old tile.scores.size, tile.place(layer) + part.end)
+  claim tile.marks.size == old tile.marks.size + part.size()
+  claim sifted.fits(tile) and sifted.layers_seen == old sifted.layers_seen + Int(part.start == 0)
   require steps.size <= depth
 
   place = tile.place(layer)
   var rows = [[i16(0); width]; depth], blips = [u32(0); depth]
   for strip in part.start..part.end {
+    invariant tile.scores.size == max(old tile.scores.size, place + strip)
+    invariant tile.marks.size == old tile.marks.size + strip - part.start
+    invariant sifted.layers_seen == old sifted.layers_seen + Int(part.start == 0 and strip > 0)
+
     (pieces, units) = (@pieces[3 * strip..], @units[strip])
     across = (strip - part.start) * width
 

@@ -3,25 +3,28 @@
 //
 // The grid is cut into tiles of whole strips, which are searched apart. Each takes in a margin of
 // its neighbors, as wide as all the windows together, so that what it gets wrong at its edges can't
-// reach its own strips. Within a tile, each pass follows the one before it down through the times,
-// as closely as its window allows, so only a few hundred times of scores are ever kept.
+// reach its own strips.
 
 import parallel
-import ./along_frequency
-import ./along_time { Pass }
 import ./grid { Grid }
 import ./joining
+import ./relay { Relay, is_ladder }
 import ./scoring { Scorer }
 import ./settings { Settings }
 import ./sieve { Sieve }
 import ./spectrum { Band }
-import ./strips { Range, Words, depth, width }
+import ./strips { Range, Words, depth, most_items, parts_have_items, width }
 import ./survey { Survey }
-import ./tile { Length, Marks, Tile, Window, full_scale }
+import ./tile { Marks, Tile, Window, full_scale }
 
 // The marks of some of the grid's strips. Each layer has `stride` patches, and starts `skipped`
 // early.
 pub data Found { own: Range, skipped: Size, stride: Size, marks: List<Marks> }
+
+// It has the marks of all its own strips, and of one more after them.
+pub spec fn Found.has_layers(self, layers: Int) -> Bool {
+  @skipped + @own.size() < @stride and @marks.size >= layers * @stride
+}
 
 // How many strips the first few tiles own.
 pub spec fn strips_in(found: [Found], count: Int) -> Int {
@@ -30,24 +33,42 @@ pub spec fn strips_in(found: [Found], count: Int) -> Int {
 
 // Each tile starts where the one before it ends, and together they have every channel.
 pub spec fn covers(found: [Found], channels: Int) -> Bool {
-  strips_in(found, found.size) == channels.ceil_div(width)
-    and every at in 0..found.size { found[at].own.start == strips_in(found, at) }
+  strips_in(found, found.size) == channels.ceil_div(width) and every at in 0..found.size {
+    found[at].own.start == strips_in(found, at) and found[at].own.end <= channels.ceil_div(width)
+  }
 }
 
 // These change the speed, and never the answer. A tile is measured in strips, and a stretch in
 // layers.
-pub data Sizes { least_tile: Size = 16, greatest_tile: Size = 64, stretch: Size = 8 }
+pub data Sizes { least_tile: Count = 16, greatest_tile: Count = 64, stretch: Count = 8 }
+pub type Count = Int where 0 < it <= most_items
 
 // Returns the windows of 2, 4, 8 cells and so on. Each doubling divides the threshold by `falloff`.
-pub fn ladder(longest: Length, falloff: F64) -> List<Window> {
+pub fn ladder(longest: Size, falloff: F64) -> List<Window> {
+  proved require longest <= 131_072 and falloff > 1.0 and falloff.is_finite()
+  claim is_ladder(result)
+
   var steps = List<Window>(), length = 2, threshold = F64(full_scale)
   while length <= longest {
+    invariant is_ladder(steps) and length == 2 << steps.size
+    invariant 0.0 <= threshold <= F64(full_scale)
+
     threshold /= falloff
-    steps.push(Window { length, threshold: threshold.to_int() else panic("falloff is over 1") })
+    steps.push(Window { length, threshold: threshold.to_int(0, full_scale - 1) else never })
+
     length *= 2
   }
 
   steps
+}
+
+spec fn belong_together(grid: Grid, band: Band, surveyed: Survey, settings: Settings) -> Bool {
+  band.is_valid()
+    and band.channels == grid.channels
+    and surveyed.is_valid()
+    and surveyed.has_noise(band, settings)
+    and surveyed.times == grid.times
+    and surveyed.strips == grid.strips()
 }
 
 pub fn run(
@@ -57,80 +78,128 @@ pub fn run(
   settings: Settings,
   sizes: Sizes = Sizes {},
 ) -> List<Found> {
+  proved require belong_together(grid, band, surveyed, settings)
+  claim every part in result { part.has_layers(grid.times.ceil_div(depth)) }
   claim covers(result, grid.channels)
 
-  windows = ladder(settings.longest_window, settings.falloff)
-    .into_filtered(window => window.length <= max(grid.times, grid.channels))
-  reach = windows.sum(window => if window.length <= grid.channels { window.length - 1 } else { 0 })
-  margin = (reach + min(settings.join_channels, grid.channels)).ceil_div(width)
+  windows = ladder(min(settings.longest_window, max(grid.times, grid.channels)), settings.falloff)
+  margin = margin_for(windows, settings.join_channels, grid.channels)
   bounds = cut(grid.strips(), margin, sizes)
-  parallel.filled_by(bounds.size - 1, at => {
+  found = parallel.filled_by(bounds.size - 1, at => {
     own = Range { start: bounds[at], end: bounds[at + 1] }
-    seen = own.widened(margin, grid.strips())
-    var tile = search_tile(grid, band, surveyed, settings, windows, seen, sizes.stretch)
-    var scratch = List<u32>()
-    skipped = own.start - seen.start
-    for strip in 0..own.size() {
-      joining.join_times(edit tile, skipped + strip, settings.join_times, edit scratch)
-    }
-
-    Found { own, skipped, stride: tile.stride(), marks: take tile.marks }
+    search_tile(grid, band, surveyed, settings, windows, own, margin, sizes.stretch)
   })
+
+  prove every at, part in found {
+    part.own.start == bounds[at] and part.own.end == bounds[at + 1]
+  }
+
+  found
+}
+
+// Returns how many strips a tile has to see on each side of its own.
+fn margin_for(windows: [Window], longest_gap: Size, channels: Size) -> Size {
+  proved require windows.size <= 17 and channels <= most_items
+  claim result <= most_items
+
+  var reach = min(longest_gap, channels)
+  for at, window in windows {
+    invariant 0 <= reach <= channels + at * 131_072
+
+    if window.length <= channels { reach += window.length - 1 }
+  }
+
+  reach.ceil_div(width)
 }
 
 // Returns where the tiles start and end. With their margins, they're about equally wide.
-fn cut(strips: Size, margin: Size, sizes: Sizes) -> List<Int> {
+fn cut(strips: Size, margin: Size, sizes: Sizes) -> List<Size> {
+  proved require strips <= most_items and margin <= most_items
+  claim every at in 0..result.size - 1 { result[at] < result[at + 1] <= strips }
   proved require strips > 0
   claim result.size > 1 and result[0] == 0 and result[result.size - 1] == strips
 
   most = max(strips / max(sizes.least_tile, 2 * margin), 1)
   count = min(strips.ceil_div(sizes.greatest_tile).round_up(4), most)
-  List.filled_by(count + 1, at => {
-    if at == 0 { return 0 }
-    if at == count { strips } else { margin + at * (strips - 2 * margin) / count }
-  })
+  if count == 1 { return [0, strips] }
+
+  prove max(sizes.least_tile, 2 * margin) * count <= strips
+  prove 2 * margin + count <= strips
+  inner = Range { start: margin, end: strips - margin }
+  var bounds: List<Size> = [0]
+  for at in 1..count {
+    invariant bounds.size == at
+      and bounds[0] == 0
+      and bounds[at - 1] <= inner.boundary(at - 1, count)
+    invariant every done in 1..at { bounds[done - 1] < bounds[done] <= strips }
+
+    proof parts_have_items(inner.size(), at - 1, count)
+    bounds.push(inner.boundary(at, count))
+  }
+
+  proof parts_have_items(inner.size(), count - 1, count)
+  bounds + [strips]
 }
 
-// Does everything but join along time.
 fn search_tile(
   grid: Grid,
   band: Band,
   surveyed: Survey,
   settings: Settings,
   windows: [Window],
-  seen: Range,
-  least_stretch: Size,
-) -> Tile {
-  lags = windows.map(window => if window.length <= grid.times { along_time.lag(window) } else { 0 })
+  own: Range,
+  margin: Size,
+  least_stretch: Count,
+) -> Found {
+  proved require belong_together(grid, band, surveyed, settings) and is_ladder(windows)
+  proved require own.start < own.end <= grid.strips()
+  claim result.own == own and result.has_layers(grid.times.ceil_div(depth))
+
+  lags = windows.map(window => relay.lag(window, grid.times))
+  prove every lag in lags { lag <= 8192 }
+  prove 0 <= lags.sum() <= 8192 * lags.size
   stretch = max(least_stretch, lags.max() else 0)
   all = grid.times.ceil_div(depth)
+  seen = own.widened(margin, grid.strips())
   part = band.part(seen)
   var tile = Tile.new(grid.times, part.channels, part.protected, min(stretch + lags.sum(), all))
   var scorer = Scorer.new(surveyed, seen, surveyed.sigmas(band, settings, seen), settings.threshold)
   var sifted = Sieve.new(tile, windows, settings.threshold)
-  var passes = windows.map(Pass.new), done = List<Size>.filled(windows.size, 0)
-  var down = along_time.Scratch.new(), across = along_frequency.Scratch.new(tile.strips)
+  var runners = Relay.new(windows, tile)
   var gaps = List<Words>()
-  for start in 0..all by stretch {
-    var ready = Range { start, end: min(start + stretch, all) }
+  while tile.scored < all {
+    invariant tile.is_valid() and scorer.fits(surveyed)
+    invariant sifted.fits(tile) and sifted.layers_seen == tile.scored
+    invariant runners.has_seen(tile.scored, tile, sifted)
+
+    ready = Range { start: tile.scored, end: min(tile.scored + stretch, all) }
     for layer in ready.start..ready.end {
+      invariant tile.is_valid() and tile.scored == layer and scorer.fits(surveyed)
+      invariant sifted.fits(tile) and sifted.layers_seen == layer
+
       scorer.run(grid, surveyed, layer, edit tile, edit sifted)
     }
 
-    for at, window in windows {
-      if window.length == 2 * sieve.longest_short { sifted.add_totals(tile, ready) }
-      end = if ready.end == all { all } else { max(ready.end - lags[at], 0) }
-      ready = Range { start: done[at], end }
-      done[at] = end
-      if ready.size() == 0 { break }
-      passes[at].run(edit tile, ready, edit sifted, edit down)
-      along_frequency.run(edit tile, window, ready, edit sifted, edit across)
-    }
-
-    for layer in ready.start..ready.end {
+    finished = runners.run(edit tile, ready, edit sifted)
+    for layer in finished.start..finished.end {
       joining.join_channels(edit tile, layer, settings.join_channels, edit gaps)
     }
   }
 
-  tile
+  finish(tile, own, seen, settings.join_times)
+}
+
+// Joins the tile's own strips along time.
+fn finish(take tile: Tile, own: Range, seen: Range, longest_gap: Size) -> Found {
+  proved require tile.is_valid() and tile.scored == tile.layers() and tile.strips == seen.size()
+  proved require seen.start <= own.start and own.end <= seen.end
+  claim result.own == own and result.has_layers((old tile).layers())
+
+  inner = own.within(seen)
+  var scratch = List<u32>()
+  for strip in inner.start..inner.end {
+    joining.join_times(edit tile, strip, longest_gap, edit scratch)
+  }
+
+  Found { own, skipped: inner.start, stride: tile.stride(), marks: take tile.marks }
 }

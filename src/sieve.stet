@@ -4,14 +4,14 @@
 // a time, with a lane for each of the 8 times of its first block, then its second, and so on.
 
 import masks
-import ./strips { Range, Words, depth, either, has_lane, lanes_from, width, without }
-import ./tallies { Tally, unit }
+import ./strips { Range, Words, depth, either, has_lane, lanes_from, most_items, width, without }
+import ./tallies { Floor, Tally, unit }
 import ./tile { Marks, Scores, Tile, Window, full_scale, put }
 
 type Blocks = [u16; width]
 
 // A strip where a window that's over its limit may start, with a bit for each such time of a layer.
-pub data Suspect { strip: u32, steps: u16 }
+pub data Suspect { strip: Size, steps: u16 }
 
 // Windows up to this long are sifted by their peaks, and longer ones by their totals.
 pub const longest_short = 8
@@ -26,21 +26,30 @@ data Column { peaks: [u16; width] = [0; width], peaked: u64 = 0 }
 // `peaked` and `totals` have an item for each patch that the tile has scores for.
 pub type Sieve {
   peaks: Peaks,
-  pub readonly floor: i16,
+  pub readonly floor: Floor,
   pub tallies: List<Tally> = [],
   peaked: List<u16>,
   last_peaks: [Blocks; 2] = [[0; width]; 2],
   columns: List<Column>,
-  layers_seen: Size = 0,
-  totals: List<[Blocks; 2]> = [],
+  pub readonly layers_seen: Size = 0,
+  pub readonly totals: List<[Blocks; 2]> = [],
   running: List<[Blocks; 2]> = [],
+}
+
+pub spec fn Sieve.fits(self, tile: Tile) -> Bool {
+  @columns.size == tile.strips
+    and @peaked.size == tile.kept_patches(tile.kept)
+    and @tallies.size == @totals.size
 }
 
 // `threshold` is the one for a single cell, in standard deviations.
 pub fn Sieve.new(tile: Tile, ladder: [Window], threshold: F32) -> Sieve {
+  proved require tile.has_shape()
+  claim result.fits(tile) and result.layers_seen == 0 and result.totals.size == 0
+
   Sieve {
     peaks: Peaks.of(ladder.filter(window => window.length <= longest_short)),
-    floor: i16((-0.5 * F32(full_scale) / threshold).to_int_clamped(-full_scale / 4, 0) / unit),
+    floor: Floor((-0.5 * F32(full_scale) / threshold).to_int_clamped(-full_scale / 4, 0) / unit),
     columns: List.filled(tile.strips, Column {}),
     peaked: List.filled(tile.kept * tile.stride(), 0),
   }
@@ -49,13 +58,17 @@ pub fn Sieve.new(tile: Tile, ladder: [Window], threshold: F32) -> Sieve {
 // A cell's peak is the part of its score that's over `base`. A short window lies in two blocks, and
 // unless it has part of a run, it can only hit if their peaks add up to over `least`. That holds
 // whichever of its cells are flagged later.
-data Peaks { base: i16, least: u16 }
+data Peaks { base: i16 where 0 <= it < full_scale, least: u16 }
 
 fn Peaks.of(windows: [Window]) -> Peaks {
   base = (windows.map(window => window.threshold).min() else 0) * 2 / 3
   var least = 2 * full_scale
   for window in windows {
+    invariant least >= 0
+
     for open in 1..=window.length {
+      invariant least >= 0
+
       needed = window.limit() - (window.length - open) * (window.threshold / 2)
       if needed < open * full_scale { least = min(least, needed - open * base) }
     }
@@ -69,6 +82,9 @@ const blip_shift: i16 = i16.max_value() - full_scale
 
 // Notes where short windows may start, given each patch of a layer in turn.
 pub inline fn Sieve.add_peaks(edit self, place: Size, strip: Size, rows: Scores) {
+  proved require strip < @columns.size and place + strip < @peaked.size
+  proved require strip > 0 or @layers_seen <= most_items
+
   (base, least) = (@peaks.base + blip_shift, @peaks.least)
   var own_steps: u16 = 0, steps_before: u16 = 0, greatest = [u16(0); width]
   edit column = @columns[strip]
@@ -112,6 +128,9 @@ pub inline fn Sieve.add_peaks(edit self, place: Size, strip: Size, rows: Scores)
 // Returns the part of some layers that has every short window along time that may hit in a strip.
 // The runs that those find lead to other hits only in the layers next to them.
 pub inline fn Sieve.peaked_layers(self, strip: Size, layers: Range) -> Range {
+  proved require strip < @columns.size and layers.end <= @layers_seen
+  claim result.end <= layers.size()
+
   oldest = @layers_seen - layers.start  // This is the bit of the layer before the first.
   if oldest > 61 { return Range { start: 0, end: layers.size() } }
 
@@ -132,6 +151,8 @@ inline fn any_block(lanes: u32) -> u16 {
 
 // A run may reach into the next strip, and a window may reach into it from the one before.
 pub inline fn Sieve.suspect_around(edit self, place: Size, strip: Size, step: Size) {
+  proved require place + strip + 1 < @peaked.size and step < depth
+
   for other in max(strip - 1, 0)..=strip + 1 { @peaked[place + other] |= u16(1) << step }
 }
 
@@ -139,12 +160,21 @@ pub inline fn Sieve.suspect_around(edit self, place: Size, strip: Size, step: Si
 // deviation under the background. Nothing counts as under the floor, so the blocks that a window
 // touches add up to at least as much as the window does.
 pub simd fn Sieve.add_totals(edit self, tile: Tile, stretch: Range) {
+  proved require tile.is_valid() and @fits(tile) and stretch.end <= tile.scored
+  proved require @totals.size == tile.kept_patches(stretch.start)
+  claim @fits(tile) and @totals.size == tile.kept_patches(stretch.end)
+
   floor = @floor
   @totals.reserve_exact(tile.kept * tile.stride() - @totals.size)
   @tallies.reserve_exact(tile.kept * tile.stride() - @tallies.size)
   for layer in stretch.start..stretch.end {
+    invariant @totals.size == tile.kept_patches(layer) and @tallies.size == @totals.size
+
     (scores, place) = (tile.scores_in(layer), tile.place(layer))
     for strip, marks in tile.marks_in(layer) {
+      invariant @totals.size == max(tile.kept_patches(layer), place + strip)
+        and @tallies.size == @totals.size
+
       @totals.prefetch(place + strip + 4)
       @tallies.prefetch(place + strip + 4)
       rows = scores[strip]
@@ -203,6 +233,12 @@ pub simd fn Sieve.suspects(
   layer: Size,
   edit found: [Suspect],
 ) -> Size {
+  proved require tile.is_valid() and @fits(tile) and layer < tile.scored
+  proved require window.length <= tile.channels and found.size >= tile.strips
+  proved require window.length <= longest_short or @totals.size >= tile.kept_patches(layer + 1)
+  claim result <= found.size
+  claim every at in 0..result { found[at].strip * width + window.length <= tile.channels }
+
   count = (tile.channels - window.length) / width + 1
   real_steps = ~u16.wrap(lanes_from(tile.times - layer * depth))
   place = tile.place(layer)
@@ -219,7 +255,7 @@ pub simd fn Sieve.suspects(
     window,
     @floor,
     @totals[place..][..tile.stride()],
-    edit @running[1..],
+    edit @running[1..][..tile.stride()],
   )
 
   // A window of 16 that starts in block j touches blocks j to j + 2, and so on.
@@ -249,10 +285,13 @@ inline fn straddling(first: Blocks, second: Blocks, lane: Int) -> Blocks {
 }
 
 inline fn list(strip_count: Size, edit found: [Suspect], steps_of: fn(Size) -> u16) -> Size {
+  proved require strip_count <= found.size
+  claim result <= strip_count and every at in 0..result { found[at].strip < strip_count }
+
   var count: Size = 0
   for strip in 0..strip_count {
     steps = steps_of(strip)
-    found[count] = Suspect { strip: u32(strip), steps }
+    found[count] = Suspect { strip, steps }
     count += Int(steps != 0)
   }
 
@@ -265,7 +304,7 @@ inline fn add_up(
   marks: [Marks],
   lines: [u32],
   window: Window,
-  floor: i16,
+  floor: Floor,
   totals: [[Blocks; 2]],
   edit running: [[Blocks; 2]],
 ) {

@@ -5,8 +5,6 @@
 // the same place in its cache. So a wide grid is copied, in sweeps of a few times across the
 // strips.
 
-must only panic explicitly
-
 import ./grid { Columns, Grid, not_finite }
 import ./median { Lanes }
 import ./strips { Range, width }
@@ -104,28 +102,31 @@ simd fn Slab.copy_strips(edit self, columns: Columns, part: Range, sweep: Range)
   }
 }
 
-// Visits a strip's readings in one sweep, with each one's time in the block.
-pub inline fn Slab.each_row(self, grid: Grid, strip: Size, sweep: Range, visit: fn(Size, Lanes)) {
+// One strip's readings in one sweep. Those of a later strip start at `next`.
+pub type Swept { power: [F32], stride: Size, next: Size }
+
+pub spec fn Swept.has(self, step: Int) -> Bool { step * @stride + width <= @power.size }
+
+// `step` counts times from the start of the sweep.
+pub inline fn Swept.readings(self, step: Size) -> Lanes {
+  proved require @has(step)
+
+  @power.prefetch(step * @stride + @next)
+  @power.prefetch(step * @stride + @next + width / 2)
+  median.load(@power, step * @stride)
+}
+
+pub inline fn Slab.swept(self, grid: Grid, strip: Size, sweep: Range) -> Swept {
   proved require @fits(grid) and strip < @strips.size() and sweep.start < sweep.end <= @times
+  claim result.has(sweep.size() - 1)
 
-  is_in_place = @copied.is_empty()
-  first = if is_in_place {
-    (@start + sweep.start) * grid.channels + (@strips.start + strip) * width
+  if @copied.is_empty() {
+    proof mul_monotonic(@start + sweep.end, grid.times, grid.channels)
+    first = (@start + sweep.start) * grid.channels + (@strips.start + strip) * width
+    Swept { power: grid.power[first..], stride: grid.channels, next: 2 * width }
   } else {
-    (sweep.start * @strips.size() + strip * sweep.size()) * width
-  }
-
-  power = if is_in_place { grid.power[first..] } else { @copied[first..] }
-  (stride, next) = if is_in_place {
-    (grid.channels, 2 * width)
-  } else {
-    (width, sweep.size() * width)
-  }
-
-  for step in 0..sweep.size() {
-    power.prefetch(step * stride + next)
-    power.prefetch(step * stride + next + width / 2)
-    visit(sweep.start + step, median.load(power, step * stride))
+    first = (sweep.start * @strips.size() + strip * sweep.size()) * width
+    Swept { power: @copied[first..], stride: width, next: sweep.size() * width }
   }
 }
 
@@ -153,7 +154,11 @@ pub inline fn Slab.gather(edit self, grid: Grid, strip: Size, edit rows: [Lanes]
     }
   } else {
     for sweep in @sweeps {
-      @each_row(grid, strip, sweep, (step, readings) => keep(readings, edit rows[step], edit sums))
+      prove sweep.start < sweep.end <= @times
+      swept = @swept(grid, strip, sweep)
+      for step, edit row in rows[sweep.start..sweep.end] {
+        keep(swept.readings(step), edit row, edit sums)
+      }
     }
   }
 

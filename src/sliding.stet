@@ -5,8 +5,6 @@
 // which are too far from the middle. That's repeated for quarters, eighths and so on, until each
 // window has one value left. It takes 48 operations a median, where a network takes 594.
 
-must only panic explicitly
-
 import masks
 import ./median { Half, greater, lesser }
 import ./strips { width }

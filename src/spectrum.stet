@@ -1,8 +1,6 @@
 // Smooths along frequency. A spectrum has a value for each channel, in strips, and NaN where there
 // is none.
 
-must only panic explicitly
-
 import masks
 import ./folding { Folded }
 import ./median { Half, Lanes, greater, lesser, load, missing }
@@ -13,13 +11,7 @@ import ./strips { Range, has_lane, most_items, width }
 pub data Band { channels: Size, protected: [u32], reach: Size }
 
 pub spec fn Band.is_valid(self) -> Bool {
-  0 < @channels <= most_items
-    and @protected.size == @channels.ceil_div(width)
-    and every strip, word in @protected {
-      every lane in 0..width {
-        if has_lane(word, lane) { strip * width + lane < @channels }
-      }
-    }
+  0 < @channels <= most_items and strips.are_channels(@protected, @channels)
 }
 
 pub fn Band.part(self, part: Range) -> Band {

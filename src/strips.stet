@@ -3,9 +3,8 @@
 // A grid is cut into strips of 32 channels, with a lane for each. A set of cells has a word for
 // each time of each strip, with a bit for each lane.
 
-must only panic explicitly
-
 pub const width = 32
+pub type Lane = Int where 0 <= it < width
 
 // No list has room for more items than this, so no grid has more cells.
 pub const most_items = 1 << 48
@@ -42,7 +41,16 @@ pub proof fn parts_have_items(size: Int, part: Int, count: Int) {
   claim size * part / count < size * (part + 1) / count
 }
 
-pub inline fn has_lane(word: u32, lane: Int) -> Bool { ((word >> lane) & 1) != 0 }
+pub inline fn has_lane(word: u32, lane: Lane) -> Bool { ((word >> lane) & 1) != 0 }
+
+// Whether these are a word for each strip, with no bits past the last channel.
+pub spec fn are_channels(words: [u32], channels: Int) -> Bool {
+  words.size == channels.ceil_div(width) and every strip, word in words {
+    every lane in 0..width {
+      if has_lane(word, lane) { strip * width + lane < channels }
+    }
+  }
+}
 
 // Returns the bits of a lane and all that come after it. The lane may be outside the strip.
 pub inline fn lanes_from(lane: Int) -> u32 { u32.wrap(u64.max_value() <<% lane.clamp(0, width)) }
@@ -50,6 +58,7 @@ pub inline fn lanes_from(lane: Int) -> u32 { u32.wrap(u64.max_value() <<% lane.c
 // Times are cut into layers of 16. One strip's part of a layer is a patch, whose words fill a
 // register.
 pub const depth = 16
+pub type Step = Int where 0 <= it < depth  // A time within a layer.
 pub type Words = [u32; depth]
 
 pub inline fn either(a: Words, b: Words) -> Words {

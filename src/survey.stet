@@ -3,8 +3,6 @@
 // The noise is measured two blocks behind the background, while the readings are still in the
 // cache. A stripe samples a margin of its neighbors' channels too, so that it never waits for them.
 
-must only panic explicitly
-
 import parallel
 import ./background { Block, Piece, Sample }
 import ./grid { Grid }
@@ -54,23 +52,22 @@ pub spec fn Survey.has_noise(self, band: Band, settings: Settings) -> Bool {
 
 // Three blocks of this many strips fit in a core's own cache.
 pub const usual_stripe = 32
+pub type StripeSize = Int where 0 < it <= usual_stripe
 
 pub fn Survey.of(
   grid: Grid,
   band: Band,
   settings: Settings,
-  least_stripe: Size = usual_stripe,
+  least_stripe: StripeSize = usual_stripe,
 ) -> Survey {
-  proved require band.is_valid()
-    and band.channels == grid.channels
-    and 0 < least_stripe <= usual_stripe
+  proved require band.is_valid() and band.channels == grid.channels
+
   proved require if settings.noise is some(given) { given.size == grid.channels }
   claim result.times == grid.times and result.strips == grid.strips()
   claim result.is_valid() and result.has_noise(band, settings)
 
   blocks = background.blocks_of(grid.times, settings.block_times)
   margin = (2 * min(band.reach, grid.channels)).ceil_div(width)
-  prove 0 <= margin <= most_items / 16
   stripe_size = least_stripe * max(margin.ceil_div(4), 1)
   count = grid.strips().ceil_div(stripe_size)
 
@@ -104,7 +101,9 @@ fn survey_stripe(
   seen_band = band.part(seen)
   var samples = List<Sample>(), levels = List<List<Lanes>>(), distances = List<List<Lanes>>()
   var unusable = List<Words>(), finished: Size = 0
-  prove grid.times * own.size() <= grid.times * grid.channels
+  prove grid.times.ceil_div(depth) * own.size()
+    <= grid.times * own.size()
+    <= grid.times * grid.channels
   unusable.reserve_exact(grid.times.ceil_div(depth) * own.size())
   while samples.size < blocks.size {
     invariant samples.size <= blocks.size
@@ -125,6 +124,7 @@ fn survey_stripe(
     // Each step needs the one before it to have done the next block too.
     lag = if end == blocks.size { 0 } else { 1 }
     smoothed = levels.size
+    prove smoothed + lag <= end
     levels.append(parallel.filled_by(end - lag - smoothed, step => {
       at = smoothed + step
       (previous, next) = (samples[max(at - 1, 0)], samples[min(at + 1, blocks.size - 1)])
@@ -169,7 +169,8 @@ spec fn layers_in(blocks: [Block], count: Int) -> Int {
 }
 
 simd fn add_unusable(sample: Sample, wanted: Range, edit layers: List<Words>) {
-  proved require wanted.end * sample.block.size() <= sample.slab.unusable.size
+  proved require sample.slab.unusable.size == sample.slab.strips.size() * sample.block.size()
+  proved require wanted.end <= sample.slab.strips.size()
   proved require sample.block.end * wanted.size() <= most_items
   claim layers.size == max(old layers.size, sample.block.end.ceil_div(depth) * wanted.size())
 

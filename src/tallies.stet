@@ -3,7 +3,7 @@
 // It only ever overestimates a window, so it changes no answer.
 
 import masks
-import ./strips { depth, has_lane, width }
+import ./strips { Step, depth, has_lane, width }
 import ./tile { Marks, Row, Scores, Window }
 
 // Windows of these lengths use tallies. The sum of a longer one might not fit in 16 bits.
@@ -14,6 +14,9 @@ pub const longest = 128
 const unit_bits = 6
 pub const unit = 1 << unit_bits
 
+// No coarse score counts as under the floor, which is at most a quarter of full scale below 0.
+pub type Floor = i16 where -32 <= it <= 0
+
 // A flagged cell counts as scoring 0. What it really adds depends on the window, so the top bits of
 // a sum count that in halves of a threshold.
 const total_bits = 11
@@ -21,7 +24,7 @@ const half_threshold: i16 = 1 << total_bits
 
 // Returns the scores in units, rounded down, with nothing under the floor. The floor is in units
 // too. A flagged cell is far under it, by one or two `half_threshold`s.
-pub inline fn coarse(rows: Scores, marks: Marks, step: Int, floor: i16) -> Row {
+pub inline fn coarse(rows: Scores, marks: Marks, step: Step, floor: Floor) -> Row {
   (in_runs, flagged) = (marks.by_time[step], marks.by_frequency[step])
   var row = rows[step]
   for k in 0..width { row[k] = max(row[k] >> unit_bits, floor) }
@@ -40,7 +43,9 @@ pub inline fn coarse(rows: Scores, marks: Marks, step: Int, floor: i16) -> Row {
 // half has the total of how far its cells are over the floor, rounded up.
 pub data Tally { halves: [Row; 2] = [[0; width]; 2], peaks: Row = [0; width] }
 
-pub inline fn Tally.add_half(edit self, half: Int, rows: [Row; 8], floor: i16) {
+pub inline fn Tally.add_half(edit self, half: Int, rows: [Row; 8], floor: Floor) {
+  require 0 <= half < 2
+
   var sums = [8 *% (1 -% floor); width]
   for step in 0..8 {
     for k in 0..width { sums[k] = sums[k] +% rows[step][k] }
@@ -50,7 +55,7 @@ pub inline fn Tally.add_half(edit self, half: Int, rows: [Row; 8], floor: i16) {
   @halves[half] = sums
 }
 
-pub simd fn Tally.redo(edit self, rows: Scores, marks: Marks, floor: i16) {
+pub simd fn Tally.redo(edit self, rows: Scores, marks: Marks, floor: Floor) {
   var tally = Tally {}
   for half in 0..2 {
     var parts = [[i16(0); width]; 8]
@@ -62,9 +67,7 @@ pub simd fn Tally.redo(edit self, rows: Scores, marks: Marks, floor: i16) {
 }
 
 // Allows for cells that a window along frequency has just flagged. Their scores stay in the total.
-pub inline fn Tally.add_flags(edit self, step: Size, flagged: u32, floor: i16) {
-  require step < depth
-
+pub inline fn Tally.add_flags(edit self, step: Step, flagged: u32, floor: Floor) {
   more = 0 -% floor -% half_threshold
   edit half = @halves[step / 8]
   for k in 0..width {
@@ -78,9 +81,13 @@ pub inline fn may_hit(
   tallies: [Tally],
   places: [Size],
   window: Window,
-  floor: i16,
+  floor: Floor,
   edit running: [[[u16; width]; 2]],
 ) -> Bool {
+  proved require shortest <= window.length <= longest
+    and running.size > window.length / depth + places.size
+  proved require every place in places { place < tallies.size }
+
   span = window.length / depth
   for_half = u16(window.threshold.ceil_div(2 * unit))
 

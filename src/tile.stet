@@ -1,6 +1,6 @@
 // The state of the search in some neighboring strips, which it goes through in order of time.
 
-import ./strips { Words, depth, has_lane, width }
+import ./strips { Words, depth, has_lane, most_items, width }
 
 // How far each cell of a strip stands above its background at one time. Scores are integers, so a
 // running sum is exactly what adding up its window would give.
@@ -33,7 +33,7 @@ pub data Marks {
 }
 
 // Both lists go a layer at a time, and each layer has a blank patch after its last strip. They grow
-// as the layers are scored, but only the latest `kept` layers have scores. `lines` has each strip's
+// with the `scored` layers, but only the latest `kept` layers have scores. `lines` has each strip's
 // protected channels.
 pub data Tile {
   times: Size,
@@ -41,11 +41,38 @@ pub data Tile {
   strips: Size,
   lines: List<u32>,
   kept: Size where it > 0,
+  scored: Size = 0,
   scores: List<Scores> = [],
   marks: List<Marks> = [],
 }
 
+pub spec fn Tile.has_shape(self) -> Bool {
+  0 < @times <= most_items
+    and 0 < @channels <= most_items
+    and @strips == @channels.ceil_div(width)
+    and @lines.size == @strips + 1
+    and @kept <= @layers()
+    and @layers() * (@strips + 1) <= 2 * most_items
+}
+
+// How many patches have scores, once this many layers have been scored.
+pub spec fn Tile.kept_patches(self, layers: Int) -> Int { min(layers, @kept) * (@strips + 1) }
+
+pub spec fn Tile.is_valid(self) -> Bool {
+  @has_shape()
+    and @scored <= @layers()
+    and @marks.size == @scored * (@strips + 1)
+    and @scores.size == @kept_patches(@scored)
+}
+
 pub fn Tile.new(times: Size, channels: Size, lines: [u32], kept: Size) -> Tile {
+  proved require times > 0 and channels > 0 and times * channels <= most_items
+  proved require lines.size == channels.ceil_div(width) and 0 < kept <= times.ceil_div(depth)
+  claim result.is_valid() and result.scored == 0
+
+  proof mul_monotonic(kept, times.ceil_div(depth), lines.size + 1)
+  proof mul_monotonic(times.ceil_div(depth), times, lines.size + 1)
+  proof mul_monotonic(lines.size + 1, 2 * channels, times)
   var tile = Tile { times, channels, strips: lines.size, lines: lines + [0], kept }
   tile.scores.reserve_exact(kept * tile.stride())
   tile.marks.reserve_exact(tile.layers() * tile.stride())
@@ -54,20 +81,37 @@ pub fn Tile.new(times: Size, channels: Size, lines: [u32], kept: Size) -> Tile {
 
 pub fn Tile.layers(self) -> Size { @times.ceil_div(depth) }
 
-pub fn Tile.stride(self) -> Size { @strips + 1 }
+pub fn Tile.stride(self) -> Size {
+  proved require @strips <= most_items
+
+  @strips + 1
+}
 
 // Returns where a layer's scores start.
-pub fn Tile.place(self, layer: Size) -> Size { layer % @kept * @stride() }
+pub fn Tile.place(self, layer: Size) -> Size {
+  proved require @has_shape()
+  claim result + @stride() <= @kept_patches(layer + 1) <= @kept * @stride() <= 2 * most_items
+
+  layer % @kept * @stride()
+}
 
 pub inline fn Tile.scores_in(self, layer: Size) -> [Scores] {
+  proved require @is_valid() and layer < @scored
+
   @scores[@place(layer)..][..@stride()]
 }
 
-pub inline fn Tile.marks_in(self, layer: Size) -> edit [Marks] { @marks.chunk(layer, @stride()) }
+pub inline fn Tile.marks_in(self, layer: Size) -> [Marks] {
+  proved require @is_valid() and layer < @scored
+
+  @marks.chunk(layer, @stride())
+}
 
 // Sets an item of a list that's filled in order, and may be filled again. Clearing the list first
 // would cost as much as a pass of a window.
 pub inline fn put<T: Plain>(edit list: List<T>, at: Size, item: T) {
+  proved require at <= list.size
+
   if at == list.size { list.push(item) } else { list[at] = item }
 }
 

@@ -2,6 +2,7 @@
 
 import random
 import rfi { Flags, Settings }
+import ./checked
 
 pub data Case {
   power: List<F32>,
@@ -12,7 +13,7 @@ pub data Case {
 }
 
 pub fn Case.flags(self) -> Flags {
-  rfi.flag(@power, @channels, @known_bad, @protected, @settings)
+  checked.flag(@power, @channels, @known_bad, @protected, @settings)
 }
 
 pub const odd_readings: List<F32> = [

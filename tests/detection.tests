@@ -2,6 +2,7 @@
 
 import random
 import rfi { Flags, Settings }
+import ./checked
 
 const times = 256
 const channels = 160
@@ -32,23 +33,23 @@ fn share(flags: Flags, is_chosen: fn(Int, Int) -> Bool) -> F64 {
 
 test "clean data is left nearly whole, in any unit" {
   unit = each(F32(1), 1e-26, 1e20)
-  flags = rfi.flag(sky((_, _) => 0.0).map(power => power * unit), channels)
+  flags = checked.flag(sky((_, _) => 0.0).map(power => power * unit), channels)
   expect share(flags, (_, _) => true) < 0.001
 }
 
 test "data with no noise isn't flagged for its rounding" {
   flat = List.filled(times * channels, each(F32(0), 0.1, -5.0, F32.max_value()))
-  expect rfi.flag(flat, channels).lost.sum() == 0
+  expect checked.flag(flat, channels).lost.sum() == 0
   tilted = List.filled_by(
     times * channels,
     at => 9.1 + F32(at / channels) / 7.0 + F32(at % channels) / 3.0,
   )
-  expect rfi.flag(tilted, channels).lost.sum() == 0
+  expect checked.flag(tilted, channels).lost.sum() == 0
 }
 
 test "a bright blip costs only its own cell" {
   strength = each(12.0, 1e4, 1e30)
-  flags = rfi.flag(
+  flags = checked.flag(
     sky((time, channel) => if time % 50 == 7 and channel % 50 == 9 { strength } else { 0.0 }),
     channels,
   )
@@ -58,14 +59,15 @@ test "a bright blip costs only its own cell" {
 
 test "a persistent streak is caught, even as faint as the noise" {
   strength = each(1.0, 2.0, 4.0, 7.0, 1e6)
-  flags = rfi.flag(sky((_, channel) => if channel % 40 == 20 { strength } else { 0.0 }), channels)
+  flags =
+    checked.flag(sky((_, channel) => if channel % 40 == 20 { strength } else { 0.0 }), channels)
   expect share(flags, (_, channel) => channel % 40 == 20) > 0.97
   expect share(flags, (_, channel) => channel % 40 != 20) < 0.001
 }
 
 test "so is a burst across the band" {
   strength = each(1.0, 2.0, 4.0, 7.0, 1e6)
-  flags = rfi.flag(sky((time, _) => if time % 50 == 20 { strength } else { 0.0 }), channels)
+  flags = checked.flag(sky((time, _) => if time % 50 == 20 { strength } else { 0.0 }), channels)
 
   // This is shorter than the streak, so at its faintest, noise can hide a larger share at one end.
   expect share(flags, (time, _) => time % 50 == 20) > if strength == 1.0 { 0.9 } else { 0.97 }
@@ -78,8 +80,8 @@ test "a spectral line is lost unless it's protected, and a blip on it is still c
     blip + if 80 <= channel < 83 { 50.0 } else { 0.0 }
   })
 
-  expect rfi.flag(power, channels).lost[80..83] == [times, times, times]
-  flags = rfi.flag(power, channels, protected: [80, 81, 82])
+  expect checked.flag(power, channels).lost[80..83] == [times, times, times]
+  flags = checked.flag(power, channels, protected: [80, 81, 82])
   expect flags.reason(99, 81) == :blip
   expect flags.lost.sum() == 1
 }
@@ -89,12 +91,12 @@ test "known bad stretches don't spread, though the gain drifts" {
     64 <= at / channels < 110 or 140 <= at / channels < 250 or 30 <= at % channels < 90
   })
 
-  flags = rfi.flag(sky((_, _) => 0.0), channels, known_bad)
+  flags = checked.flag(sky((_, _) => 0.0), channels, known_bad)
   expect share(flags, (time, channel) => not known_bad[time * channels + channel]) < 0.001
 }
 
 test "a dropout isn't flagged, and nor are its neighbors" {
-  flags = rfi.flag(
+  flags = checked.flag(
     sky((time, channel) => if time == 50 or channel == 50 { -1000.0 } else { 0.0 }),
     channels,
   )
@@ -105,7 +107,7 @@ fn is_in_patch(time: Int, channel: Int) -> Bool { 60 <= time < 140 and 50 <= cha
 
 test "a long, wide patch needs a stiffer background" {
   power = sky((time, channel) => if is_in_patch(time, channel) { 100.0 } else { 0.0 })
-  expect share(rfi.flag(power, channels), is_in_patch) < 0.9
-  flags = rfi.flag(power, channels, settings: Settings { channel_reach: 80 })
+  expect share(checked.flag(power, channels), is_in_patch) < 0.9
+  flags = checked.flag(power, channels, settings: Settings { channel_reach: 80 })
   expect share(flags, is_in_patch) == 1.0
 }

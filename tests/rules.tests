@@ -4,6 +4,7 @@ import random
 import rfi { Settings }
 import ../src/plain
 import ./cases { Case, extreme, observation, odd_readings }
+import ./checked
 
 type Side = Int where 1 <= it <= 70
 
@@ -62,7 +63,7 @@ fn each_case(times: Int, channels: Int, edit rng: random.Rng) -> Case {
 test "no incoming flags are like a list of clear ones" (times: Side, channels: Side, seed: u32) {
   var rng = random.new(seed)
   case = each_case(times, channels, edit rng)
-  expect rfi.flag(case.power, channels, none, case.protected, case.settings)
+  expect checked.flag(case.power, channels, none, case.protected, case.settings)
     == Case { ..case, known_bad: List.filled(case.power.size, false) }.flags()
 }
 
