@@ -4,6 +4,7 @@ pub module
 
 // A panic would stop the caller's whole pipeline, so every index, sum and conversion is proved.
 must not panic
+must terminate
 
 import ./src/grid { Grid }
 import ./src/losses

@@ -171,6 +171,7 @@ fn search_tile(
     invariant tile.is_valid() and scorer.fits(surveyed)
     invariant sifted.fits(tile) and sifted.layers_seen == tile.scored
     invariant runners.has_seen(tile.scored, tile, sifted)
+    decreases all - tile.scored
 
     ready = Range { start: tile.scored, end: min(tile.scored + stretch, all) }
     for layer in ready.start..ready.end {
