@@ -92,6 +92,13 @@ pub fn flag(
     }
   }
 
+  // No window along frequency flags a protected channel.
+  claim if succeeds {
+    every at, reason in result.reasons {
+      if protected.has(at % channels) { reason != :frequency_run }
+    }
+  }
+
   if power.is_empty() { fail :no_readings }
   if channels < 1 or power.size % channels != 0 { fail :uneven_rows }
   if known_bad is some(flags) and flags.size != power.size { fail :wrong_flag_count }
@@ -103,7 +110,7 @@ pub fn flag(
   grid = Grid { power, known_bad: incoming, times: power.size / channels, channels }
   band = Band { channels, protected: lines, reach: settings.channel_reach }
   found = search.run(grid, band, Survey.of(grid, band, settings), settings)
-  report.assemble(found, incoming, grid.times, channels)
+  report.assemble(found, proof_only(lines), incoming, grid.times, channels)
 }
 
 const no_flags: List<Bool> = []
@@ -112,9 +119,13 @@ const no_flags: List<Bool> = []
 fn lines_of(protected: [Int], channels: Size) -> List<u32> {
   claim succeeds == every channel in protected { 0 <= channel < channels }
   claim if succeeds { strips.are_channels(result, channels) }
+  claim if succeeds {
+    every channel in protected { strips.has_channel(result, channel) }
+  }
 
   var lines = List.filled(channels.ceil_div(width), u32(0))
-  for channel in protected {
+  for at, channel in protected {
+    invariant every listed in protected[..at] { strips.has_channel(lines, listed) }
     invariant strips.are_channels(lines, channels)
 
     if not (0 <= channel < channels) { fail Problem.no_such_channel(channel) }

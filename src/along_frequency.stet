@@ -4,7 +4,7 @@ import masks
 import ./sieve { Sieve, Suspect }
 import ./strips { Range, Step, depth, lanes_from, most_items, width }
 import ./tallies
-import ./tile { Marks, Row, Scores, Tile, Window, counted }
+import ./tile { Marks, Row, Scores, Tile, Window, counted, spare_lines }
 
 // A bit for each window over its limit that starts in one strip at one time.
 data Hit { strip: Size, step: Step, starts: u32 }
@@ -43,10 +43,14 @@ pub simd fn run(
   proved require window.length <= sieve.longest_short
     or sifted.totals.size >= tile.kept_patches(stretch.end)
   proved require scratch.suspects.size > tile.strips
+  proved require spare_lines(tile.marks, tile.lines)
   claim tile.is_valid() and sifted.fits(tile) and scratch.suspects.size > tile.strips
+  claim spare_lines(tile.marks, tile.lines)
 
   if window.length > tile.channels { return }
   for at in stretch.start..stretch.end {
+    invariant spare_lines(tile.marks, tile.lines)
+
     count = sifted.suspects(tile, window, at, edit scratch.suspects)
     layer = Layer {
       scores: tile.scores_in(at),
@@ -58,13 +62,15 @@ pub simd fn run(
     scratch.hits.clear()
     find_hits(layer, window, scratch.suspects[..count], edit scratch.hits)
     place = tile.place(at)
+    proof strips.rows_repeat(at, tile.lines.size, tile.marks.size)
     edit marks = tile.marks.chunk(at, tile.stride())
     needs_tallies =
       tallies.shortest <= window.length <= tallies.longest and 2 * window.length <= tile.times
+    prove every other, patch in marks { patch.spare(tile.lines[other]) }
     each_covered(scratch.hits, window.length, (strip, step, covered) => {
-      edit patch = marks[strip]
-      found = covered & ~(patch.by_time[step] | patch.by_frequency[step] | tile.lines[strip])
-      patch.by_frequency[step] |= found
+      invariant every other, patch in marks { patch.spare(tile.lines[other]) }
+
+      found = marks[strip].add_frequency_runs(step, covered, tile.lines[strip])
       if needs_tallies {
         sifted.tallies[place + strip].add_flags(step, found, sifted.floor)
       }

@@ -3,8 +3,8 @@
 import masks
 import ./sieve { Sieve }
 import ./tallies
-import ./strips { Range, Words, depth, either, has_lane, lanes_from, width, without }
-import ./tile { Marks, Row, Scores, Tile, Window, counted }
+import ./strips { Range, Words, depth, either, has_lane, lanes_from, width }
+import ./tile { Marks, Row, Scores, Tile, Window, counted, spare_lines }
 
 // One length of window, which is moved on through a tile a stretch of layers at a time. It holds
 // back the hits on layers past the stretch, since the next stretch's windows have to see those
@@ -49,7 +49,9 @@ pub simd fn Pass.run(
   proved require @window.length < tallies.shortest
     or sifted.totals.size >= tile.kept_patches(@reach(tile, stretch))
   proved require @window.length > 1 and @fits(tile.strips)
+  proved require spare_lines(tile.marks, tile.lines)
   claim tile.is_valid() and sifted.fits(tile) and @fits(tile.strips)
+  claim spare_lines(tile.marks, tile.lines)
 
   (length, extra) = (@window.length, lag(@window))
   if length > tile.times { return }
@@ -72,7 +74,9 @@ pub simd fn Pass.run(
 
   stride = tile.stride()
   for strip in 0..tile.strips {
-    edit marks = tile.marks[stretch.start * stride + strip..]
+    invariant spare_lines(tile.marks, tile.lines)
+
+    first = stretch.start * stride + strip
     var suspect = Range { start: 0, end: layers }
     if length <= sieve.longest_short {
       suspect =
@@ -94,7 +98,7 @@ pub simd fn Pass.run(
         Patches {
           scores: tile.scores[strip..],
           places: places[suspect.start..],
-          marks: marks[suspect.start * stride..],
+          marks: tile.marks[first + suspect.start * stride..],
           stride,
           count: suspect_count,
         },
@@ -108,13 +112,14 @@ pub simd fn Pass.run(
 
     var any_held = [u32(0); depth]
     for at in 0..stretch.size() + if is_last { 0 } else { extra } {
+      invariant spare_lines(tile.marks, tile.lines)
+
       var covered = [u32(0); depth]
       if is_hit and suspect.start <= at < suspect.end { covered = scratch.hits[at] }
       if was_held and at < extra { covered = either(covered, @held[strip * extra + at]) }
       if at < stretch.size() {
-        edit patch = marks[at * stride]
-        found = without(covered, either(patch.by_time, patch.by_frequency))
-        patch.by_time = either(patch.by_time, found)
+        edit patch = tile.marks[first + at * stride]
+        found = patch.add_time_runs(covered)
         if needs_tallies and has_any(found) {
           place = places[at] + strip
           sifted.tallies[place].redo(tile.scores[place], patch, sifted.floor)

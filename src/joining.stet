@@ -5,12 +5,14 @@
 // joined cell is no anchor, so one join never leads to another.
 
 import ./strips { Words, both, depth, either, width, without }
-import ./tile { Marks, Tile }
+import ./tile { Marks, Tile, spare_lines }
 
 // Joins one strip's flags along time.
 pub simd fn join_times(edit tile: Tile, strip: Size, longest_gap: Size, edit scratch: List<u32>) {
   proved require tile.is_valid() and tile.scored == tile.layers() and strip < tile.strips
+  proved require spare_lines(tile.marks, tile.lines)
   claim tile.is_valid()
+  claim spare_lines(tile.marks, tile.lines)
 
   gap = min(longest_gap, tile.times)
   (margin, layers, stride) = (gap.round_up(depth), tile.layers(), tile.stride())
@@ -63,7 +65,9 @@ pub simd fn join_channels(
   edit scratch: List<Words>,
 ) {
   proved require tile.is_valid() and layer < tile.scored
+  proved require spare_lines(tile.marks, tile.lines)
   claim tile.is_valid()
+  claim spare_lines(tile.marks, tile.lines)
 
   gap = min(longest_gap, tile.channels)
   margin = gap / width + 1

@@ -3,7 +3,7 @@
 import parallel
 import ./losses { are_counts, flagged_in }
 import ./search { Found }
-import ./strips { Range, depth, most_items, width }
+import ./strips { Range, depth, has_channel, has_lane, most_items, width }
 import ./tile { Marks }
 
 // A cell has the reason of the first test that flagged it.
@@ -76,18 +76,33 @@ spec fn are_kept_in(
   }
 }
 
+// No cell of a protected channel has the reason `frequency_run`.
+pub spec fn are_spared(reasons: [Reason], channels: Int, lines: [u32]) -> Bool {
+  channels > 0 and every at, reason in reasons {
+    if reason == :frequency_run { not has_channel(lines, at % channels) }
+  }
+}
+
 // The times are shared among the cores in bands.
 const longest_band = losses.most_times / depth * depth
 
-pub fn assemble(found: [Found], known_bad: [Bool], times: Size, channels: Size) -> Flags {
+pub fn assemble(
+  found: [Found],
+  lines: ProofOnly<List<u32>>,
+  known_bad: [Bool],
+  times: Size,
+  channels: Size,
+) -> Flags {
   proved require 0 < times * channels <= most_items
   proved require every part in found { part.has_layers(times.ceil_div(depth)) }
   require channels > 0, known_bad.is_empty() or known_bad.size == times * channels
   proved require search.covers(found, channels)
+  proved require every part in found { part.spares(lines) }
   claim result.mask.size == times * channels and agree(result.reasons, result.mask)
   claim are_kept(known_bad, result.reasons, 0, times * channels)
   claim result.times == times and result.channels == channels
   claim are_losses(result.lost, result.mask, channels, times)
+  claim are_spared(result.reasons, channels, lines)
 
   size = times * channels
   var (reasons, mask) = blanks(size)
@@ -95,6 +110,8 @@ pub fn assemble(found: [Found], known_bad: [Bool], times: Size, channels: Size) 
   band_size = band_times * channels
   var counts = List.filled(times.ceil_div(band_times), List<u8>())
   parallel.each_index(counts.size, band => {
+    invariant every at in band * band_size..reasons.size { reasons[at] == :clean }
+    invariant are_spared(reasons, channels, lines)
     invariant every done in 0..band {
       are_band_counts(counts[done], mask, times, channels, done * band_times, band_times)
     }
@@ -102,8 +119,10 @@ pub fn assemble(found: [Found], known_bad: [Bool], times: Size, channels: Size) 
     invariant mask.size == size and agree(reasons, mask)
     invariant are_kept(known_bad, reasons, 0, band * band_size)
 
+    proof strips.rows_repeat(band * band_times, channels, size)
     counts[band] = paint(
       found,
+      lines,
       Range { start: band * band_times, end: min((band + 1) * band_times, times) },
       channels,
       if known_bad.is_empty() { known_bad } else { known_bad.chunk_up_to(band, band_size) },
@@ -153,6 +172,7 @@ spec fn are_band_counts(
 fn blanks(size: Size) -> (List<Reason>, List<Bool>) {
   claim result.0.size == size and result.1.size == size
   claim agree(result.0, result.1)
+  claim every reason in result.0 { reason == :clean }
 
   if not (1 << 16 < size < 1 << 20) { return (List.filled(size, :clean), List.filled(size, false)) }
   parallel.both_complete(() => List.filled(size, Reason.clean), () => List.filled(size, false))
@@ -162,6 +182,7 @@ fn blanks(size: Size) -> (List<Reason>, List<Bool>) {
 // layer is counted while it's still in the cache.
 fn paint(
   found: [Found],
+  lines: ProofOnly<List<u32>>,
   times: Range,
   channels: Size,
   known_bad: [Bool],
@@ -172,11 +193,15 @@ fn paint(
   proved require search.covers(found, channels) and times.size() <= longest_band
   proved require mask.size == times.size() * channels and agree(reasons, mask)
   proved require known_bad.is_empty() or known_bad.size == mask.size
+  proved require every part in found { part.spares(lines) }
+  proved require every reason in reasons { reason == :clean }
   claim agree(reasons, mask) and are_kept(known_bad, reasons, 0, mask.size)
   claim are_counts(result, mask, channels, times.size())
+  claim are_spared(reasons, channels, lines)
 
   var time: Size = times.start, counts = List.filled(channels, u8(0))
   while time < times.end {
+    invariant are_spared(reasons, channels, lines)
     invariant times.start <= time <= times.end and agree(reasons, mask)
     invariant are_kept(known_bad, reasons, 0, (time - times.start) * channels)
     invariant are_counts(counts, mask, channels, time - times.start)
@@ -186,7 +211,16 @@ fn paint(
     to = from + layer.size() * channels
     incoming = if known_bad.is_empty() { known_bad } else { known_bad[from..to] }
     spec earlier = mask
-    paint_layer(found, layer, channels, incoming, edit reasons[from..to], edit mask[from..to])
+    proof strips.rows_repeat(time - times.start, channels, mask.size)
+    paint_layer(
+      found,
+      lines,
+      layer,
+      channels,
+      incoming,
+      edit reasons[from..to],
+      edit mask[from..to],
+    )
     prove every channel in 0..channels {
       counts[channel] == flagged_in(mask, channels, channel, time - times.start)
     } by {
@@ -204,6 +238,7 @@ fn paint(
 // so that their marks stay in the cache.
 simd fn paint_layer(
   found: [Found],
+  lines: ProofOnly<List<u32>>,
   times: Range,
   channels: Size,
   known_bad: [Bool],
@@ -214,21 +249,36 @@ simd fn paint_layer(
   proved require every part in found { part.has_layers(times.start / depth + 1) }
   proved require search.covers(found, channels)
   proved require mask.size == times.size() * channels and agree(reasons, mask)
+  proved require every part in found { part.spares(lines) }
+  proved require are_spared(reasons, channels, lines)
   claim agree(reasons, mask) and are_kept(known_bad, reasons, 0, mask.size)
+  claim are_spared(reasons, channels, lines)
 
   var codes = [u8(0); batch * width]
   spec var done = 0
   for at, part in found {
+    invariant are_spared(reasons, channels, lines)
     invariant agree(reasons, mask) and done == search.strips_in(found, at)
     invariant are_kept_in(known_bad, reasons, times.size(), channels, 0, done * width)
 
     var strip: Size = part.own.start
     while strip < part.own.end {
+      invariant are_spared(reasons, channels, lines)
       invariant agree(reasons, mask) and part.own.start <= strip <= part.own.end
       invariant are_kept_in(known_bad, reasons, times.size(), channels, 0, strip * width)
 
       strips = Range { start: strip, end: min(strip + batch, part.own.end) }
-      paint_strips(part, strips, times, channels, known_bad, edit codes, edit reasons, edit mask)
+      paint_strips(
+        part,
+        lines,
+        strips,
+        times,
+        channels,
+        known_bad,
+        edit codes,
+        edit reasons,
+        edit mask,
+      )
       strip = strips.end
     }
 
@@ -250,6 +300,7 @@ proof fn whole_rows_are_kept(known_bad: [Bool], reasons: [Reason], times: Int, c
 
 inline fn paint_strips(
   part: Found,
+  lines: ProofOnly<List<u32>>,
   strips: Range,
   times: Range,
   channels: Size,
@@ -267,6 +318,7 @@ inline fn paint_strips(
   proved require mask.size == times.size() * channels
     and (known_bad.is_empty() or known_bad.size == mask.size)
   proved require agree(reasons, mask)
+  proved require part.spares(lines) and are_spared(reasons, channels, lines)
   claim agree(reasons, mask) and stay_kept(known_bad, old reasons, reasons)
   claim are_kept_in(
     known_bad,
@@ -276,10 +328,20 @@ inline fn paint_strips(
     strips.start * width,
     strips.end * width,
   )
+  claim are_spared(reasons, channels, lines)
 
   first = times.start / depth * part.stride + part.skipped + strips.start - part.own.start
   marks = part.marks[first..][..strips.size().round_up(2)]
+  prove every at in 0..strips.size() { marks[at].spare(lines[strips.start + at]) } by {
+    index_splits(
+      times.start / depth,
+      part.skipped + strips.start - part.own.start + at,
+      part.stride,
+    )
+  }
+
   for step in 0..times.size() {
+    invariant are_spared(reasons, channels, lines)
     invariant agree(reasons, mask) and stay_kept(known_bad, old reasons, reasons)
     invariant are_kept_in(
       known_bad,
@@ -298,6 +360,13 @@ inline fn paint_strips(
       mask.prefetch(from + channels + at)
     })
 
+    prove every at in from..to {
+      if codes[at - from] == Int(Reason.frequency_run) { not has_channel(lines, at % channels) }
+    } by {
+      index_splits(step, at - step * channels, channels)
+      prove marks[(at - from) / width].spare(lines[at % channels / width])
+    }
+
     finish(
       codes[..to - from],
       if known_bad.is_empty() { no_flags[..to - from] } else { known_bad[from..to] },
@@ -313,11 +382,26 @@ const no_flags = List.filled(batch * width, false)
 // The position of each reason, by the three bits of a cell's marks.
 const positions: [u8; 8] = [0, 4, 5, 3, 6, 6, 6, 2]
 
+// Of the first few cells, only those that are marked as a run along frequency have its position.
+spec fn are_runs_marked(codes: [u8], marks: [Marks], step: Int, count: Int) -> Bool {
+  0 <= step < depth and count <= min(codes.size, marks.size * width) and every at in 0..count {
+    patch = marks[at / width]
+    if codes[at] == Int(Reason.frequency_run) {
+      has_lane(patch.by_frequency[step], at % width)
+        and not has_lane(patch.by_time[step], at % width)
+    }
+  }
+}
+
 // Writes the position of each cell's reason. Vector code can work with those, but not with reasons.
 inline fn encode(marks: [Marks], step: Size, edit codes: [u8], prefetch: fn(Size)) {
   require step < depth
+  proved require marks.size * width <= codes.size
+  claim are_runs_marked(codes, marks, step, marks.size / 2 * 64)
 
   for pair in 0..marks.size / 2 {
+    invariant are_runs_marked(codes, marks, step, 64 * pair)
+
     (first, second) = (marks[2 * pair], marks[2 * pair + 1])
     by_time = u64(first.by_time[step]) | (u64(second.by_time[step]) << width)
     by_frequency = u64(first.by_frequency[step]) | (u64(second.by_frequency[step]) << width)
@@ -345,6 +429,9 @@ inline fn encode(marks: [Marks], step: Size, edit codes: [u8], prefetch: fn(Size
 simd fn finish(codes: [u8], known_bad: [Bool], edit reasons: [Reason], edit mask: [Bool]) {
   require codes.size == known_bad.size, reasons.size == known_bad.size, mask.size == known_bad.size
   claim every at in 0..known_bad.size { is_finished(known_bad[at], reasons[at], mask[at]) }
+  claim every at, reason in reasons {
+    if reason == :frequency_run { codes[at] == Int(Reason.frequency_run) }
+  }
 
   for at in 0..known_bad.size {
     code: u8 = if known_bad[at] { 1 } else { codes[at] }

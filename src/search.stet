@@ -15,7 +15,7 @@ import ./sieve { Sieve }
 import ./spectrum { Band }
 import ./strips { Range, Words, depth, most_items, parts_have_items, width }
 import ./survey { Survey }
-import ./tile { Marks, Tile, Window, full_scale }
+import ./tile { Marks, Tile, Window, full_scale, spare_lines }
 
 // The marks of some of the grid's strips. Each layer has `stride` patches, and starts `skipped`
 // early.
@@ -24,6 +24,14 @@ pub data Found { own: Range, skipped: Size, stride: Size, marks: List<Marks> }
 // It has the marks of all its own strips, and of one more after them.
 pub spec fn Found.has_layers(self, layers: Int) -> Bool {
   @skipped + @own.size() < @stride and @marks.size >= layers * @stride
+}
+
+// `lines` has the protected channels of the whole grid.
+pub spec fn Found.spares(self, lines: [u32]) -> Bool {
+  @stride > 0 and @own.end <= lines.size and every at, patch in @marks {
+    strip = @own.start - @skipped + at % @stride
+    if @own.start <= strip < @own.end { patch.spare(lines[strip]) }
+  }
 }
 
 // How many strips the first few tiles own.
@@ -81,6 +89,7 @@ pub fn run(
   proved require belong_together(grid, band, surveyed, settings)
   claim every part in result { part.has_layers(grid.times.ceil_div(depth)) }
   claim covers(result, grid.channels)
+  claim every part in result { part.spares(band.protected) }
 
   windows = ladder(min(settings.longest_window, max(grid.times, grid.channels)), settings.falloff)
   margin = margin_for(windows, settings.join_channels, grid.channels)
@@ -154,6 +163,7 @@ fn search_tile(
   proved require belong_together(grid, band, surveyed, settings) and is_ladder(windows)
   proved require own.start < own.end <= grid.strips()
   claim result.own == own and result.has_layers(grid.times.ceil_div(depth))
+  claim result.spares(band.protected)
 
   lags = windows.map(window => relay.lag(window, grid.times))
   prove every lag in lags { lag <= 8192 }
@@ -168,6 +178,7 @@ fn search_tile(
   var runners = Relay.new(windows, tile)
   var gaps = List<Words>()
   while tile.scored < all {
+    invariant spare_lines(tile.marks, tile.lines)
     invariant tile.is_valid() and scorer.fits(surveyed)
     invariant sifted.fits(tile) and sifted.layers_seen == tile.scored
     invariant runners.has_seen(tile.scored, tile, sifted)
@@ -194,7 +205,10 @@ fn search_tile(
 fn finish(take tile: Tile, own: Range, seen: Range, longest_gap: Size) -> Found {
   proved require tile.is_valid() and tile.scored == tile.layers() and tile.strips == seen.size()
   proved require seen.start <= own.start and own.end <= seen.end
+  proved require spare_lines(tile.marks, tile.lines)
   claim result.own == own and result.has_layers((old tile).layers())
+  claim spare_lines(result.marks, (old tile).lines) and result.stride == (old tile).lines.size
+  claim result.skipped == own.start - seen.start
 
   inner = own.within(seen)
   var scratch = List<u32>()

@@ -43,6 +43,10 @@ pub proof fn parts_have_items(size: Int, part: Int, count: Int) {
 
 pub inline fn has_lane(word: u32, lane: Lane) -> Bool { ((word >> lane) & 1) != 0 }
 
+pub spec fn has_channel(words: [u32], channel: Int) -> Bool {
+  0 <= channel < words.size * width and has_lane(words[channel / width], channel % width)
+}
+
 // Whether these are a word for each strip, with no bits past the last channel.
 pub spec fn are_channels(words: [u32], channels: Int) -> Bool {
   words.size == channels.ceil_div(width) and every strip, word in words {
@@ -77,4 +81,10 @@ pub inline fn without(a: Words, b: Words) -> Words {
   var words = [u32(0); depth]
   for k in 0..depth { words[k] = a[k] & ~b[k] }
   words
+}
+
+// An item of a table has the same column, whichever row it's counted from.
+pub proof fn rows_repeat(row: Int, columns: Int, size: Int) {
+  require row >= 0, columns > 0
+  claim every at in row * columns..size { (at - row * columns) % columns == at % columns }
 }

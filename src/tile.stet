@@ -1,6 +1,6 @@
 // The state of the search in some neighboring strips, which it goes through in order of time.
 
-import ./strips { Words, depth, has_lane, most_items, width }
+import ./strips { Step, Words, depth, either, has_lane, most_items, width, without }
 
 // How far each cell of a strip stands above its background at one time. Scores are integers, so a
 // running sum is exactly what adding up its window would give.
@@ -30,6 +30,36 @@ pub data Marks {
   by_time: Words = [0; depth],
   by_frequency: Words = [0; depth],
   other: Words = [0; depth],
+}
+
+// None of these lanes has a cell that's marked as a run along frequency.
+pub spec fn Marks.spare(self, lanes: u32) -> Bool {
+  every step in 0..depth { (@by_frequency[step] & ~@by_time[step] & lanes) == 0 }
+}
+
+// Marks the covered cells that are still open, and returns them.
+pub inline fn Marks.add_time_runs(edit self, covered: Words) -> Words {
+  claim every lanes: u32 {
+    if (old self).spare(lanes) { @spare(lanes) }
+  }
+
+  found = without(covered, either(@by_time, @by_frequency))
+  @by_time = either(@by_time, found)
+  found
+}
+
+// The same for one time's windows along frequency, which leave out the protected channels.
+pub inline fn Marks.add_frequency_runs(edit self, step: Step, covered: u32, lines: u32) -> u32 {
+  claim if (old self).spare(lines) { @spare(lines) }
+
+  found = covered & ~(@by_time[step] | @by_frequency[step] | lines)
+  @by_frequency[step] |= found
+  found
+}
+
+// No protected channel has one, in any layer.
+pub spec fn spare_lines(marks: [Marks], lines: [u32]) -> Bool {
+  lines.size > 0 and every at, patch in marks { patch.spare(lines[at % lines.size]) }
 }
 
 // Both lists go a layer at a time, and each layer has a blank patch after its last strip. They grow
@@ -69,6 +99,7 @@ pub fn Tile.new(times: Size, channels: Size, lines: [u32], kept: Size) -> Tile {
   proved require times > 0 and channels > 0 and times * channels <= most_items
   proved require lines.size == channels.ceil_div(width) and 0 < kept <= times.ceil_div(depth)
   claim result.is_valid() and result.scored == 0
+  claim result.lines == lines + [0]
 
   proof mul_monotonic(kept, times.ceil_div(depth), lines.size + 1)
   proof mul_monotonic(times.ceil_div(depth), times, lines.size + 1)
