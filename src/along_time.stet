@@ -4,7 +4,7 @@ import masks
 import ./sieve { Sieve }
 import ./tallies
 import ./strips { Range, Words, depth, either, has_lane, lanes_from, width }
-import ./tile { Marks, Row, Scores, Tile, Window, counted, spare_lines }
+import ./tile { Marks, Scores, Sums, Tile, Window, counted, spare_lines }
 
 // One length of window, which is moved on through a tile a stretch of layers at a time. It holds
 // back the hits on layers past the stretch, since the next stretch's windows have to see those
@@ -28,7 +28,7 @@ spec fn Pass.reach(self, tile: Tile, stretch: Range) -> Int {
 
 pub type Scratch {
   hits: List<Words> = [],
-  values: List<Scores> = [],
+  values: List<[Sums; depth]> = [],
   running: List<[[u16; width]; 2]> = [],
 }
 
@@ -150,7 +150,7 @@ spec fn Patches.has_layers(self, layers: Int) -> Bool {
 inline fn find_hits(
   patches: Patches,
   window: Window,
-  edit values: [Scores],
+  edit values: [[Sums; depth]],
   edit hits: [Words],
 ) -> Bool {
   proved require patches.has_layers(hits.size)
@@ -212,7 +212,7 @@ inline fn by_doubling(patches: Patches, window: Window, length: Int, edit ends: 
   }
 }
 
-inline fn plus(a: Row, b: Row) -> Row {
+inline fn plus(a: Sums, b: Sums) -> Sums {
   var sums = [i16(0); width]
   for k in 0..width { sums[k] = a[k].saturating_add(b[k]) }
   sums
@@ -222,7 +222,7 @@ inline fn plus(a: Row, b: Row) -> Row {
 simd fn by_running_sum(
   patches: Patches,
   window: Window,
-  edit values: [Scores],
+  edit values: [[Sums; depth]],
   edit ends: [Words],
 ) {
   proved require patches.has_layers(ends.size)

@@ -1,7 +1,7 @@
 // Lets tests work with tiles a cell at a time.
 
 import ./strips { depth, has_lane, width }
-import ./tile { Marks, Tile }
+import ./tile { Marks, Score, Tile }
 
 // Returns a tile that keeps all of its scores, with nothing flagged or protected.
 pub fn blank_tile(times: Size, channels: Size) -> Tile {
@@ -16,7 +16,7 @@ pub fn patch_of(stride: Size, time: Int, channel: Int) -> Int {
   time / depth * stride + channel / width
 }
 
-pub fn score_of(tile: Tile, time: Int, channel: Int) -> edit i16 {
+pub fn score_of(tile: Tile, time: Int, channel: Int) -> edit Score {
   tile.scores[patch_of(tile.stride(), time, channel)][time % depth][channel % width]
 }
 

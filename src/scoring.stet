@@ -7,7 +7,7 @@ import ./median { Lanes }
 import ./sieve { Sieve }
 import ./strips { Range, Words, depth, either, most_items, width }
 import ./survey { Survey }
-import ./tile { Marks, Row, Tile, full_scale, put, spare_lines }
+import ./tile { Marks, Row, Scores, Tile, full_scale, put, spare_lines }
 
 // Scores one tile, a layer at a time. `pieces` has the levels, early slopes and late slopes of each
 // strip, for each of the latest `slots` blocks, which are enough for any layer.
@@ -156,7 +156,7 @@ simd fn Scorer.score_strips(
   claim spare_lines(tile.marks, tile.lines)
 
   place = tile.place(layer)
-  var rows = [[i16(0); width]; depth], blips = [u32(0); depth]
+  var rows: Scores = [[0; width]; depth], blips = [u32(0); depth]
   for strip in part.start..part.end {
     invariant spare_lines(tile.marks, tile.lines)
     invariant tile.scores.size == max(old tile.scores.size, place + strip)
@@ -188,12 +188,11 @@ simd fn Scorer.score_strips(
 // one keeps a single dropout from hiding a long streak. The sign is flipped twice so that NaN goes
 // to the top, and a reading whose background overflowed is flagged.
 inline fn score_row(readings: Lanes, expected: Lanes, units: Lanes) -> Row {
-  var scores = [i16(0); width]
+  var scores: Row = [0; width]
   for k in 0..width {
     dip = (expected[k] - readings[k]) / units[k]
-    scores[k] = i16(dip.to_int_clamped(-full_scale - 1, full_scale))
+    scores[k] = -i16(dip.to_int_clamped(-full_scale - 1, full_scale))
   }
 
-  for k in 0..width { scores[k] = 0 -% scores[k] }
   scores
 }

@@ -4,7 +4,7 @@
 
 import masks
 import ./strips { Step, depth, has_lane, width }
-import ./tile { Marks, Row, Scores, Window }
+import ./tile { Marks, Scores, Sums, Window }
 
 // Windows of these lengths use tallies. The sum of a longer one might not fit in 16 bits.
 pub const shortest = 16
@@ -24,10 +24,11 @@ const half_threshold: i16 = 1 << total_bits
 
 // Returns the scores in units, rounded down, with nothing under the floor. The floor is in units
 // too. A flagged cell is far under it, by one or two `half_threshold`s.
-pub inline fn coarse(rows: Scores, marks: Marks, step: Step, floor: Floor) -> Row {
+pub inline fn coarse(rows: Scores, marks: Marks, step: Step, floor: Floor) -> Sums {
   (in_runs, flagged) = (marks.by_time[step], marks.by_frequency[step])
-  var row = rows[step]
-  for k in 0..width { row[k] = max(row[k] >> unit_bits, floor) }
+  scores = rows[step]
+  var row = [i16(0); width]
+  for k in 0..width { row[k] = max(scores[k] >> unit_bits, floor) }
   for k in 0..width {
     row[k] = if has_lane(in_runs, k) { -2 * half_threshold } else { row[k] }
   }
@@ -41,9 +42,9 @@ pub inline fn coarse(rows: Scores, marks: Marks, step: Step, floor: Floor) -> Ro
 
 // Sums up each channel of a patch. `peaks` has the greatest coarse score of an open cell, and each
 // half has the total of how far its cells are over the floor, rounded up.
-pub data Tally { halves: [Row; 2] = [[0; width]; 2], peaks: Row = [0; width] }
+pub data Tally { halves: [Sums; 2] = [[0; width]; 2], peaks: Sums = [0; width] }
 
-pub inline fn Tally.add_half(edit self, half: Int, rows: [Row; 8], floor: Floor) {
+pub inline fn Tally.add_half(edit self, half: Int, rows: [Sums; 8], floor: Floor) {
   require 0 <= half < 2
 
   var sums = [8 *% (1 -% floor); width]

@@ -1,11 +1,16 @@
 // The state of the search in some neighboring strips, which it goes through in order of time.
 
+import ./model { worth }
 import ./strips { Step, Words, depth, either, has_lane, most_items, width, without }
 
 // How far each cell of a strip stands above its background at one time. Scores are integers, so a
 // running sum is exactly what adding up its window would give.
-pub type Row = [i16; width]
+pub type Score = i16 where -full_scale <= it <= full_scale + 1
+pub type Row = [Score; width]
 pub type Scores = [Row; depth]
+
+// Something other than a score for each lane, such as the sum of a few.
+pub type Sums = [i16; width]
 
 // A single cell is flagged if its score is over this. An unflagged cell's score is within this of
 // 0, so the sum of the longest window fits in 32 bits.
@@ -154,7 +159,12 @@ pub inline fn put<T: Plain>(edit list: List<T>, at: Size, item: T) {
 // rest of a streak only needs its mean to be over the threshold. Any other flag is no sign of a
 // streak, and takes off half. With a whole one, plain noise next to a block of known bad cells
 // would often be flagged.
-pub inline fn counted(row: Row, in_runs: u32, flagged: u32, threshold: i16) -> Row {
+pub inline fn counted(row: Row, in_runs: u32, flagged: u32, threshold: Score) -> Sums {
+  proved require threshold >= 0
+  claim every k in 0..width {
+    result[k] == worth(row[k], has_lane(in_runs, k), has_lane(flagged, k), threshold)
+  }
+
   var values = [i16(0); width]
   for k in 0..width {
     values[k] = if has_lane(in_runs, k) { threshold } else { row[k] }
@@ -165,4 +175,22 @@ pub inline fn counted(row: Row, in_runs: u32, flagged: u32, threshold: i16) -> R
   }
 
   values
+}
+
+// However bright a flagged cell is, it adds the same to a window, and never more than a threshold.
+pub proof fn flagged_scores_are_ignored(
+  dim: Row,
+  bright: Row,
+  in_runs: u32,
+  flagged: u32,
+  threshold: Score,
+) {
+  require threshold >= 0
+  require every k in 0..width { has_lane(in_runs | flagged, k) or dim[k] == bright[k] }
+  claim counted(dim, in_runs, flagged, threshold) == counted(bright, in_runs, flagged, threshold)
+  claim every k in 0..width {
+    if has_lane(in_runs | flagged, k) {
+      counted(bright, in_runs, flagged, threshold)[k] <= threshold
+    }
+  }
 }

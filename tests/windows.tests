@@ -7,7 +7,7 @@ import ../src/helpers { bits_of, blank_tile, mark, score_of }
 import ../src/plain { Cell }
 import ../src/sieve { Sieve }
 import ../src/strips { Range, depth }
-import ../src/tile { Length, Tile, Window }
+import ../src/tile { Length, Scores, Tile, Window }
 
 // Flagged cells get a score too, which no window may use.
 fn tile_of(lines: [List<Cell>], is_along_time: Bool) -> Tile {
@@ -36,7 +36,7 @@ fn sieve_of(tile: Tile, window: Window) -> Sieve {
     for strip in 0..tile.strips {
       marks = tile.marks_in(layer)[strip]
       has_run = strips.without(marks.by_time, marks.by_frequency) != [0; depth]
-      rows = if has_run { [[i16(8192); 32]; depth] } else { tile.scores_in(layer)[strip] }
+      rows: Scores = if has_run { [[8192; 32]; depth] } else { tile.scores_in(layer)[strip] }
       sifted.add_peaks(tile.place(layer), strip, rows)
     }
   }
