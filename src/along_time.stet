@@ -2,9 +2,10 @@
 
 import masks
 import ./sieve { Sieve }
-import ./tallies
 import ./strips { Range, Words, depth, either, has_lane, lanes_from, width }
-import ./tile { Marks, Scores, Sums, Tile, Window, counted, spare_lines }
+import ./tallies
+import ./tile { Sums, Tile, Window, spare_lines }
+import ./time_sums { Patches, by_doubling, by_running_sum }
 
 // One length of window, which is moved on through a tile a stretch of layers at a time. It holds
 // back the hits on layers past the stretch, since the next stretch's windows have to see those
@@ -136,15 +137,6 @@ pub simd fn Pass.run(
 
 inline fn has_any(words: Words) -> Bool { masks.bitmask_x16(k => words[k] != 0) != 0 }
 
-// One strip's patches for `count` times. `places` has where each one's scores are.
-data Patches { scores: [Scores], places: [Size], marks: [Marks], stride: Size, count: Size }
-
-spec fn Patches.has_layers(self, layers: Int) -> Bool {
-  layers <= @places.size
-    and (layers - 1) * @stride < @marks.size
-    and every place in @places { place < @scores.size }
-}
-
 // Sets the bits of the cells that are in a window that's over its limit, and returns whether there
 // are any.
 inline fn find_hits(
@@ -180,86 +172,6 @@ inline fn find_hits(
   if not has_any(any_end) { return false }
   spread_back(edit hits, window.length)
   true
-}
-
-// Adds up a short window in 16 bits. Four cells fit, since windows of two have flagged any pair at
-// full scale. Eight don't, so there we compare how far each four is from half of the limit.
-inline fn by_doubling(patches: Patches, window: Window, length: Int, edit ends: [Words]) {
-  proved require patches.has_layers(ends.size)
-
-  (threshold, limit) = (i16(window.threshold), i16(min(length, 4) * window.threshold))
-  var one = [i16(0); width], twos = [one; 2], fours = [one; 4]
-  for layer, edit words in ends {
-    (rows, marks) = (patches.scores[patches.places[layer]], patches.marks[layer * patches.stride])
-    for half in 0..2 {
-      if half == 1 and layer * depth + 8 >= patches.count { break }
-      for step in 0..8 {
-        at = 8 * half + step
-        entering = counted(rows[at], marks.by_time[at], marks.by_frequency[at], threshold)
-        two = plus(entering, one)
-        four = plus(two, twos[0])
-        words[at] = masks.bitmask_x32(k => match length {
-          2 => two[k] > limit
-          4 => four[k] > limit
-          else => four[k].saturating_sub(limit) > limit.saturating_sub(fours[0][k])
-        })
-
-        one = entering
-        twos = [twos[1], two]
-        fours = [fours[1], fours[2], fours[3], four]
-      }
-    }
-  }
-}
-
-inline fn plus(a: Sums, b: Sums) -> Sums {
-  var sums = [i16(0); width]
-  for k in 0..width { sums[k] = a[k].saturating_add(b[k]) }
-  sums
-}
-
-// Nothing wraps here, given the range of a score. The operators only leave out the guards.
-simd fn by_running_sum(
-  patches: Patches,
-  window: Window,
-  edit values: [[Sums; depth]],
-  edit ends: [Words],
-) {
-  proved require patches.has_layers(ends.size)
-    and 0 < window.length / depth <= min(values.size, ends.size)
-
-  (span, threshold, limit) = (window.length / depth, i16(window.threshold), i32(window.limit()))
-  var sums = [i32(0); width]
-  for layer in 0..span {
-    (rows, marks) = (patches.scores[patches.places[layer]], patches.marks[layer * patches.stride])
-    edit kept = values[layer]
-    for pair in 0..depth / 2 {
-      (at, next) = (2 * pair, 2 * pair + 1)
-      first = counted(rows[at], marks.by_time[at], marks.by_frequency[at], threshold)
-      second = counted(rows[next], marks.by_time[next], marks.by_frequency[next], threshold)
-      kept[at] = first
-      kept[next] = second
-      for k in 0..width { sums[k] = sums[k] +% i32(first[k] +% second[k]) }
-    }
-  }
-
-  ends[span - 1][depth - 1] = masks.bitmask_x32(k => sums[k] > limit)
-  for layer in span..ends.size {
-    (rows, marks) = (patches.scores[patches.places[layer]], patches.marks[layer * patches.stride])
-    edit kept = values[layer & (span - 1)]
-    edit words = ends[layer]
-    for half in 0..2 {
-      if half == 1 and layer * depth + 8 >= patches.count { break }
-      for step in 0..8 {
-        at = 8 * half + step
-        entering = counted(rows[at], marks.by_time[at], marks.by_frequency[at], threshold)
-        leaving = kept[at]
-        for k in 0..width { sums[k] = sums[k] +% i32(entering[k] -% leaving[k]) }
-        kept[at] = entering
-        words[at] = masks.bitmask_x32(k => sums[k] > limit)
-      }
-    }
-  }
 }
 
 // Stretches each bit back to cover `length` times, doubling its reach in each round.
