@@ -75,6 +75,7 @@ pub simd fn Pass.run(
 
   stride = tile.stride()
   for strip in 0..tile.strips {
+    invariant if has_tallies { tallies.starts_at_0(scratch.running, @window) }
     invariant spare_lines(tile.marks, tile.lines)
 
     first = stretch.start * stride + strip
@@ -85,7 +86,13 @@ pub simd fn Pass.run(
     } else if has_tallies
         and not tallies.may_hit(
           sifted.tallies[strip..],
-          places,
+          Patches {
+            scores: tile.scores[strip..],
+            places,
+            marks: tile.marks[first..],
+            stride,
+            count,
+          },
           @window,
           sifted.floor,
           edit scratch.running,

@@ -37,3 +37,73 @@ pub proof fn sum_is_bounded(line: [Int], start: Int, length: Int) {
 pub spec fn fours_fit(line: [Int]) -> Bool {
   every start in 0..line.size { sum_of(line, start, 4) <= 32_767 }
 }
+
+// How far each cell is over a floor, if it is.
+pub spec fn heights(line: [Int], floor: Int) -> List<Int> {
+  line.map(value => max(value - floor, 0))
+}
+
+// Each block of 8 cells has a bound, in units of 64, on how far its cells are over the floor. The
+// bounds are small enough for 17 of them to fit in 16 bits.
+pub spec fn are_bounds(blocks: [Int], line: [Int], floor: Int) -> Bool {
+  line.size == 8 * blocks.size and every at, bound in blocks {
+    0 <= bound <= 3800 and sum_of(heights(line, floor), 8 * at, 8) <= 64 * bound
+  }
+}
+
+// A window adds up to no more than the blocks that it touches allow.
+pub proof fn blocks_bound_a_window(
+  blocks: [Int],
+  line: [Int],
+  floor: Int,
+  start: Int,
+  length: Int,
+  first: Int,
+  count: Int,
+) {
+  require are_bounds(blocks, line, floor), 0 <= start <= start + length <= line.size
+  require 8 * first <= start, start + length <= 8 * (first + count)
+  claim sum_of(line, start, length) - length * floor <= 64 * sum_of(blocks, first, count)
+
+  over = heights(line, floor)
+  prove every size in 0..length + 1 {
+    sum_of(line, start, size) - size * floor <= sum_of(over, start, size)
+  }
+
+  prove every at in first..first + count {
+    sum_of(over, 8 * at, 8) <= 64 * sum_of(blocks, at, 1)
+  } by {
+    eight_cells(over, 8 * at)
+  }
+
+  prove every size in 0..count + 1 {
+    sum_of(over, 8 * first, 8 * size) <= 64 * sum_of(blocks, first, size)
+  }
+
+  sum_is_at_least_0(over, 8 * first, start - 8 * first)
+  sum_is_at_least_0(over, start + length, 8 * (first + count) - start - length)
+}
+
+pub proof fn eight_cells(line: [Int], start: Int) {
+  claim sum_of(line, start, 8) == sum_of_8(at => line.get(start + at) else 0)
+
+  prove every at in 0..8 { sum_of(line, start + at, 1) == (line.get(start + at) else 0) }
+}
+
+pub spec fn sum_of_8(term: fn(Int) -> Int) -> Int {
+  term(0) + term(1) + term(2) + term(3) + term(4) + term(5) + term(6) + term(7)
+}
+
+pub proof fn sum_is_at_least_0(line: [Int], start: Int, length: Int) {
+  require length >= 0, every value in line { value >= 0 }
+  claim sum_of(line, start, length) >= 0
+
+  if length > 0 { sum_is_at_least_0(line, start, length - 1) }
+}
+
+pub proof fn sum_is_at_most(line: [Int], start: Int, length: Int, most: Int) {
+  require length >= 0, most >= 0, every value in line { value <= most }
+  claim sum_of(line, start, length) <= length * most
+
+  if length > 0 { sum_is_at_most(line, start, length - 1, most) }
+}

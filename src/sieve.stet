@@ -180,13 +180,12 @@ pub simd fn Sieve.add_totals(edit self, tile: Tile, stretch: Range) {
       rows = scores[strip]
       var totals = [[u16(0); width]; 2], tally = Tally {}
       for half in 0..2 {
-        var coarse = [[i16(0); width]; 8], parts = [[u16(0); width]; 8]
+        coarse = tally.add_half(rows, marks, half, floor)
+        var parts = [[u16(0); width]; 8]
         for step in 0..8 {
-          coarse[step] = tallies.coarse(rows, marks, 8 * half + step, floor)
           for k in 0..width { parts[step][k] = u16.wrap(max(coarse[step][k], floor)) }
         }
 
-        tally.add_half(half, coarse, floor)
         sums = add_blocks(parts, (a, b) => a +% b)
         for k in 0..width { totals[half][k] = sums[k] +% u16.wrap(8 *% (1 -% floor)) }
       }
