@@ -40,15 +40,8 @@ pub simd fn run(
     invariant spare_lines(tile.marks, tile.lines)
 
     count = sifted.suspects(tile, window, at, edit scratch.suspects)
-    layer = Layer {
-      scores: tile.scores_in(at),
-      marks: tile.marks_in(at),
-      lines: tile.lines,
-      channels: tile.channels,
-    }
-
     scratch.hits.clear()
-    find_hits(layer, window, scratch.suspects[..count], edit scratch.hits)
+    find_hits(Layer.of(tile, at), window, scratch.suspects[..count], edit scratch.hits)
     place = tile.place(at)
     proof strips.rows_repeat(at, tile.lines.size, tile.marks.size)
     edit marks = tile.marks.chunk(at, tile.stride())

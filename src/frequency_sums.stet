@@ -3,8 +3,8 @@
 
 import masks
 import ./model { is_over, sum_is_bounded, sum_of, worth }
-import ./strips { Step, has_lane, most_items, width }
-import ./tile { Marks, Scores, Sums, Window, counted }
+import ./strips { Step, depth, has_lane, most_items, width }
+import ./tile { Marks, Scores, Sums, Tile, Window, counted }
 
 // One layer of a tile.
 pub data Layer { scores: [Scores], marks: [Marks], lines: [u32], channels: Size }
@@ -13,6 +13,17 @@ pub spec fn Layer.is_valid(self) -> Bool {
   @marks.size == @channels.ceil_div(width) + 1
     and @scores.size == @marks.size
     and @lines.size == @marks.size
+}
+
+pub inline fn Layer.of(tile: Tile, at: Size) -> Layer {
+  proved require tile.is_valid() and at < tile.scored
+
+  Layer {
+    scores: tile.scores_in(at),
+    marks: tile.marks_in(at),
+    lines: tile.lines,
+    channels: tile.channels,
+  }
 }
 
 // Whether a window fits, if it starts at the first channel of this strip.
@@ -40,6 +51,15 @@ spec fn Layer.worth_at(self, window: Window, step: Step, channel: Int) -> Int {
     is_flagged,
     window.threshold,
   )
+}
+
+// These bits have every time at which a window that's over its limit starts in the strip.
+pub spec fn Layer.hits_only_at(self, window: Window, strip: Int, steps: u16) -> Bool {
+  @is_valid() and every step in 0..depth {
+    every k in 0..width {
+      if is_over(@line(window, step), strip * width + k, window) { has_lane(steps, step) }
+    }
+  }
 }
 
 // To these windows, a protected channel looks flagged. So it's neither summed nor marked.

@@ -4,11 +4,12 @@
 // a time, with a lane for each of the 8 times of its first block, then its second, and so on.
 
 import masks
-import ./strips { Range, Words, depth, either, has_lane, lanes_from, most_items, width, without }
+import ./blocks { Blocks, any_block, straddling }
+import ./frequency_sums { Layer }
+import ./strips { Range, depth, lanes_from, most_items, width }
 import ./tallies { Floor, Tally, unit }
-import ./tile { Marks, Scores, Tile, Window, full_scale, put }
-
-type Blocks = [u16; width]
+import ./tile { Scores, Tile, Window, full_scale, put }
+import ./totals { Sifting, Totals }
 
 // A strip where a window that's over its limit may start, with a bit for each such time of a layer.
 pub data Suspect { strip: Size, steps: u16 }
@@ -32,8 +33,8 @@ pub type Sieve {
   last_peaks: [Blocks; 2] = [[0; width]; 2],
   columns: List<Column>,
   pub readonly layers_seen: Size = 0,
-  pub readonly totals: List<[Blocks; 2]> = [],
-  running: List<[Blocks; 2]> = [],
+  pub readonly totals: List<Totals> = [],
+  running: List<Totals> = [],
 }
 
 pub spec fn Sieve.fits(self, tile: Tile) -> Bool {
@@ -109,7 +110,7 @@ pub inline fn Sieve.add_peaks(edit self, place: Size, strip: Size, rows: Scores)
 
     column.peaks = down
 
-    own = add_blocks(parts, (a, b) => a.saturating_add(b))
+    own = blocks.saturating_sums(parts)
     earlier = straddling(@last_peaks[half], own, 24)
     for k in 0..width { pairs[k] = own[k].saturating_add(earlier[k]) }
 
@@ -143,12 +144,6 @@ pub inline fn Sieve.peaked_layers(self, strip: Size, layers: Range) -> Range {
   }
 }
 
-// Returns a bit for each time at which any of the blocks has one.
-inline fn any_block(lanes: u32) -> u16 {
-  pairs = lanes | (lanes >> 16)
-  u16(u8.wrap(pairs | (pairs >> 8)))
-}
-
 // A run may reach into the next strip, and a window may reach into it from the one before.
 pub inline fn Sieve.suspect_around(edit self, place: Size, strip: Size, step: Size) {
   proved require place + strip + 1 < @peaked.size and step < depth
@@ -156,9 +151,7 @@ pub inline fn Sieve.suspect_around(edit self, place: Size, strip: Size, step: Si
   for other in max(strip - 1, 0)..=strip + 1 { @peaked[place + other] |= u16(1) << step }
 }
 
-// Adds up how far the open cells of each block are over the floor, which is half a standard
-// deviation under the background. Nothing counts as under the floor, so the blocks that a window
-// touches add up to at least as much as the window does.
+// Takes the totals and the tallies of some layers.
 pub simd fn Sieve.add_totals(edit self, tile: Tile, stretch: Range) {
   proved require tile.is_valid() and @fits(tile) and stretch.end <= tile.scored
   proved require @totals.size == tile.kept_patches(stretch.start)
@@ -177,51 +170,11 @@ pub simd fn Sieve.add_totals(edit self, tile: Tile, stretch: Range) {
 
       @totals.prefetch(place + strip + 4)
       @tallies.prefetch(place + strip + 4)
-      rows = scores[strip]
-      var totals = [[u16(0); width]; 2], tally = Tally {}
-      for half in 0..2 {
-        coarse = tally.add_half(rows, marks, half, floor)
-        var parts = [[u16(0); width]; 8]
-        for step in 0..8 {
-          for k in 0..width { parts[step][k] = u16.wrap(max(coarse[step][k], floor)) }
-        }
-
-        sums = add_blocks(parts, (a, b) => a +% b)
-        for k in 0..width { totals[half][k] = sums[k] +% u16.wrap(8 *% (1 -% floor)) }
-      }
-
-      if tile.lines[strip] == u32.max_value() { totals = [[0; width]; 2] }
-      put(edit @totals, place + strip, totals)
+      (sums, tally) = totals.of_patch(scores[strip], marks, tile.lines[strip], floor)
+      put(edit @totals, place + strip, sums)
       put(edit @tallies, place + strip, tally)
     }
   }
-}
-
-// Combines the 8 lanes of each block, in pairs.
-inline fn add_blocks(rows: [Blocks; 8], combine: fn(u16, u16) -> u16) -> Blocks {
-  var twos = [[u16(0); width]; 4], fours = [[u16(0); width]; 2]
-  for at in 0..4 {
-    twos[at] = interleave(rows[2 * at], rows[2 * at + 1], 1, combine)
-  }
-
-  for at in 0..2 {
-    fours[at] = interleave(twos[2 * at], twos[2 * at + 1], 2, combine)
-  }
-
-  interleave(fours[0], fours[1], 4, combine)
-}
-
-// Combines the halves of each block, and takes `size` lanes from `a` and from `b` in turn.
-inline fn interleave(a: Blocks, b: Blocks, size: Int, combine: fn(u16, u16) -> u16) -> Blocks {
-  var lows = [u16(0); width], highs = [u16(0); width], both = [u16(0); width]
-  for k in 0..width {
-    from = k / 8 * 8 + k % 8 / (2 * size) * size + k % size
-    lows[k] = if (k & size) == 0 { a[from] } else { b[from] }
-    highs[k] = if (k & size) == 0 { a[from + 4] } else { b[from + 4] }
-  }
-
-  for k in 0..width { both[k] = combine(lows[k], highs[k]) }
-  both
 }
 
 // Lists the suspects in a layer, and returns how many there are.
@@ -248,39 +201,22 @@ pub simd fn Sieve.suspects(
 
   if window.length > longest_long { return list(count, edit found, _ => real_steps) }
   @running.grow_to(tile.stride() + 1, [[0; width]; 2])
-  add_up(
-    tile.marks_in(layer),
-    tile.lines,
+  sifting = Sifting {
+    layer: Layer.of(tile, layer),
+    totals: @totals[place..][..tile.stride()],
     window,
-    @floor,
-    @totals[place..][..tile.stride()],
-    edit @running[1..][..tile.stride()],
-  )
-
-  // A window of 16 that starts in block j touches blocks j to j + 2, and so on.
-  limit = u16(window.length * (window.threshold - @floor * unit) / unit)
-  (before, own, next) = (@running[..count], @running[1..count + 1], @running[2..count + 2])
-  far = @running[1 + window.length / width..][..count]
-  list(count, edit found, strip => {
-    var steps: u16 = 0
-    for half in 0..2 {
-      from = straddling(before[strip][half], own[strip][half], 24)
-      var to = far[strip][half]
-      if window.length < width { to = straddling(to, next[strip][half], 16) }
-      steps |= any_block(masks.bitmask_x32(k => to[k] -% from[k] > limit)) << (8 * half)
-    }
-
-    steps & real_steps
-  })
-}
-
-inline fn straddling(first: Blocks, second: Blocks, lane: Int) -> Blocks {
-  var lanes = [u16(0); width]
-  for k in 0..width {
-    lanes[k] = if k + lane < width { first[(k + lane) & 31] } else { second[(k + lane) & 31] }
+    floor: @floor,
   }
 
-  lanes
+  sifting.add_up(edit @running)
+  var listed: Size = 0
+  for strip in 0..count {
+    invariant listed <= strip and every at in 0..listed { found[at].strip < strip }
+
+    add_suspect(edit found, edit listed, strip, sifting.steps_in(@running, strip) & real_steps)
+  }
+
+  listed
 }
 
 inline fn list(strip_count: Size, edit found: [Suspect], steps_of: fn(Size) -> u16) -> Size {
@@ -288,61 +224,12 @@ inline fn list(strip_count: Size, edit found: [Suspect], steps_of: fn(Size) -> u
   claim result <= strip_count and every at in 0..result { found[at].strip < strip_count }
 
   var count: Size = 0
-  for strip in 0..strip_count {
-    steps = steps_of(strip)
-    found[count] = Suspect { strip, steps }
-    count += Int(steps != 0)
-  }
-
+  for strip in 0..strip_count { add_suspect(edit found, edit count, strip, steps_of(strip)) }
   count
 }
 
-// Writes the running sums of the blocks, which wrap, though no window's sum does. Each flagged cell
-// adds what it takes off the limit. If it was open when the totals were taken, it's counted twice.
-inline fn add_up(
-  marks: [Marks],
-  lines: [u32],
-  window: Window,
-  floor: Floor,
-  totals: [[Blocks; 2]],
-  edit running: [[Blocks; 2]],
-) {
-  require lines.size == marks.size, totals.size == marks.size, running.size == marks.size
-
-  for_flag = u16((window.threshold / 2).ceil_div(unit) - floor)
-  for_run = u16(window.threshold.ceil_div(unit) - floor)
-  var before = [[u16(0); width]; 2]
-  for strip, patch in marks {
-    flags = counts(either(patch.by_time, [lines[strip]; depth]))
-    runs = counts(without(patch.by_frequency, patch.by_time))
-    for half in 0..2 {
-      var sums = totals[strip][half]
-      for k in 0..width {
-        at = 32 * half + 4 * (k % 8) + k / 8
-        sums[k] = sums[k] +% u16(flags[at]) *% for_flag +% u16(runs[at]) *% for_run
-      }
-
-      sums = plus_earlier(plus_earlier(sums, 8), 16)
-      for k in 0..width { sums[k] = sums[k] +% before[half][24 + k % 8] }
-      running[strip][half] = sums
-      before[half] = sums
-    }
-  }
-}
-
-// Returns how many bits are set in each byte.
-inline fn counts(words: Words) -> [u8; 64] {
-  var bytes = [u8(0); 64]
-  for k in 0..64 { bytes[k] = u8.wrap(words[k / 4] >> (8 * (k % 4))) }
-  for k in 0..64 { bytes[k] = u8(bytes[k].count_ones()) }
-  bytes
-}
-
-inline fn plus_earlier(sums: Blocks, distance: Int) -> Blocks {
-  var more = [u16(0); width]
-  for k in 0..width {
-    more[k] = sums[k] +% if k >= distance { sums[(k - distance) & 31] } else { 0 }
-  }
-
-  more
+// A strip with no times is written too, and then written over, which saves a branch.
+inline fn add_suspect(edit found: [Suspect], edit count: Size, strip: Size, steps: u16) {
+  found[count] = Suspect { strip, steps }
+  count += Int(steps != 0)
 }

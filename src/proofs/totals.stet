@@ -1,0 +1,119 @@
+// Why a window along frequency that's over its limit has blocks whose bounds are over it too.
+
+part of totals
+
+proof fn hits_are_over_their_bounds(sifting: Sifting, step: Step, start: Int) {
+  require sifting.is_covered(), start >= 0, sifting.layer.has_room(sifting.window, start / width)
+  require is_over(sifting.layer.line(sifting.window, step), start, sifting.window)
+  claim sifting.is_suspect(step, start / 8)
+
+  (bounds, length) = (sifting.bounds(step), sifting.window.length)
+  line = sifting.layer.line(sifting.window, step)
+  totals_are_bounds(sifting, step)
+  model.sum_is_at_least_0(bounds, start / 8, length / 8 + 1)
+  model.sum_is_at_most(bounds, start / 8, length / 8 + 1, 3800)
+  model.blocks_bound_a_window(
+    bounds,
+    line,
+    sifting.floor * unit,
+    start,
+    length,
+    start / 8,
+    length / 8 + 1,
+  )
+}
+
+proof fn totals_are_bounds(sifting: Sifting, step: Step) {
+  require sifting.is_covered()
+  claim model.are_bounds(
+    sifting.bounds(step),
+    sifting.layer.line(sifting.window, step),
+    sifting.floor * unit,
+  )
+
+  (layer, window, floor, bounds) =
+    (sifting.layer, sifting.window, sifting.floor, sifting.bounds(step))
+  over = model.heights(layer.line(window, step), floor * unit)
+  prove every at in 0..bounds.size {
+    0 <= bounds[at] <= 3800 and sum_of(over, 8 * at, 8) <= 64 * bounds[at]
+  } by {
+    (strip, block) = (at / 4, at % 4)
+    (rows, marks, lines) = (layer.scores[strip], layer.marks[strip], layer.lines[strip])
+    prove bounds[at]
+      == bound_of(sifting.totals[strip], marks, lines, step, block, Weights.of(window, floor))
+    prove every k in 0..8 {
+      over[8 * at + k] == height_at(rows, marks, lines, step, 8 * block + k, window, floor)
+    }
+
+    model.eight_cells(over, 8 * at)
+    total_is_a_bound(sifting.totals[strip], rows, marks, lines, step, block, window, floor)
+  }
+}
+
+spec fn height_at(
+  rows: Scores,
+  marks: Marks,
+  lines: u32,
+  step: Step,
+  lane: Int,
+  window: Window,
+  floor: Floor,
+) -> Int {
+  if not (0 <= lane < width) { return 0 }
+  is_flagged = has_lane(marks.by_time[step], lane) or has_lane(lines, lane)
+  is_in_run = has_lane(marks.by_frequency[step], lane)
+  max(model.worth(rows[step][lane], is_in_run, is_flagged, window.threshold) - floor * unit, 0)
+}
+
+proof fn total_is_a_bound(
+  totals: Totals,
+  rows: Scores,
+  marks: Marks,
+  lines: u32,
+  step: Step,
+  block: Int,
+  window: Window,
+  floor: Floor,
+) {
+  spec weights = Weights.of(window, floor)
+  spec bound = bound_of(totals, marks, lines, step, block, weights)
+
+  require 0 <= block < 4, cover(totals, rows, marks, lines, floor)
+
+  claim 0 <= bound <= 3800
+  claim sum_of_8(at => height_at(rows, marks, lines, step, 8 * block + at, window, floor))
+    <= unit * bound
+
+  (flags, runs) = (marks.by_time[step] | lines, marks.by_frequency[step] & ~marks.by_time[step])
+  prove cover_half(totals[step / 8], rows, marks, lines, step / 8, floor)
+  prove sum_of_8(at => share_at(rows, marks, lines, step, 8 * block + at, floor))
+    <= totals[step / 8][8 * block + step % 8]
+    <= 1288
+  prove 0 <= count_in(flags, block) * weights.flag <= 8 * 96
+  prove 0 <= count_in(runs, block) * weights.run <= 8 * 160
+  prove every k in 0..width {
+    for_flags = Int(has_lane(flags, k)) * weights.flag + Int(has_lane(runs, k)) * weights.run
+    height_at(rows, marks, lines, step, k, window, floor)
+      <= unit * (share_at(rows, marks, lines, step, k, floor) + for_flags)
+  }
+}
+
+proof fn ones_are_counted(word: u32, block: Int) {
+  require 0 <= block < 4
+  claim u8.wrap(word >> (8 * block)).count_ones() == count_in(word, block) by { cases block }
+}
+
+proof fn wraps_cancel(row: Sums, wrapped: Blocks, first: Int, floor: Floor) {
+  require 0 <= first <= width - 8
+  require every k in 0..width { wrapped[k] == Int(max(row[k], floor)).floor_mod(65_536) }
+  claim sum_of_8(at => wrapped.get(first + at) else 0) % 65_536
+    == sum_of_8(at => max(row.get(first + at) else 0, floor)).floor_mod(65_536)
+
+  wraps = sum_of_8(at => Int(max(row.get(first + at) else 0, floor) < 0))
+  prove every k in 0..width {
+    wrapped[k] == max(row[k], floor) + 65_536 * Int(max(row[k], floor) < 0)
+  }
+
+  prove sum_of_8(at => wrapped.get(first + at) else 0)
+    == sum_of_8(at => max(row.get(first + at) else 0, floor)) + 65_536 * wraps
+}
