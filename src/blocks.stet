@@ -78,7 +78,7 @@ pub inline fn steps_of(early: u32, late: u32) -> u16 {
 }
 
 // Returns a bit for each time at which any of the blocks has one.
-pub inline fn any_block(lanes: u32) -> u16 {
+inline fn any_block(lanes: u32) -> u16 {
   claim result < 256 and every k in 0..width {
     if has_lane(lanes, k) { has_lane(result, k % 8) }
   }

@@ -1,11 +1,9 @@
-// Rules out most windows along frequency, from sums over blocks of 8 channels.
-//
-// The sieve only ever overestimates a window, so it changes no answer. It works on half a patch at
-// a time, with a lane for each of the 8 times of its first block, then its second, and so on.
+// Rules out most windows without adding them up. It keeps a tile's peaks, totals and tallies, which
+// only ever overestimate a window, so it changes no answer.
 
-import masks
-import ./blocks { Blocks, any_block, straddling }
+import ./blocks { Blocks }
 import ./frequency_sums { Layer }
+import ./peaks { Peaks }
 import ./strips { Range, depth, lanes_from, most_items, width }
 import ./tallies { Floor, Tally, unit }
 import ./tile { Scores, Tile, Window, full_scale, put }
@@ -56,74 +54,17 @@ pub fn Sieve.new(tile: Tile, ladder: [Window], threshold: F32) -> Sieve {
   }
 }
 
-// A cell's peak is the part of its score that's over `base`. A short window lies in two blocks, and
-// unless it has part of a run, it can only hit if their peaks add up to over `least`. That holds
-// whichever of its cells are flagged later.
-data Peaks { base: i16 where 0 <= it < full_scale, least: u16 }
-
-fn Peaks.of(windows: [Window]) -> Peaks {
-  base = (windows.map(window => window.threshold).min() else 0) * 2 / 3
-  var least = 2 * full_scale
-  for window in windows {
-    invariant least >= 0
-
-    for open in 1..=window.length {
-      invariant least >= 0
-
-      needed = window.limit() - (window.length - open) * (window.threshold / 2)
-      if needed < open * full_scale { least = min(least, needed - open * base) }
-    }
-  }
-
-  Peaks { base: i16(base), least: u16(least) }
-}
-
-// Adding this wraps the score of a blip around to the bottom, and no other.
-const blip_shift: i16 = i16.max_value() - full_scale
-
 // Notes where short windows may start, given each patch of a layer in turn.
 pub inline fn Sieve.add_peaks(edit self, place: Size, strip: Size, rows: Scores) {
   proved require strip < @columns.size and place + strip < @peaked.size
   proved require strip > 0 or @layers_seen <= most_items
 
-  (base, least) = (@peaks.base + blip_shift, @peaks.least)
-  var own_steps: u16 = 0, steps_before: u16 = 0, greatest = [u16(0); width]
-  edit column = @columns[strip]
   if strip == 0 { @layers_seen += 1 }
-  for half in 0..2 {
-    var parts = [[u16(0); width]; 8], pairs = [u16(0); width]
-    for step in 0..8 {
-      row = rows[8 * half + step]
-      for k in 0..width {
-        parts[step][k] = u16.wrap(max(row[k] +% blip_shift, base) -% base)
-      }
-    }
-
-    var down = parts[0]
-    for step in 1..8 {
-      for k in 0..width { down[k] = down[k].saturating_add(parts[step][k]) }
-    }
-
-    for k in 0..width {
-      greatest[k] = max(greatest[k], down[k].saturating_add(column.peaks[k]))
-    }
-
-    column.peaks = down
-
-    own = blocks.saturating_sums(parts)
-    earlier = straddling(@last_peaks[half], own, 24)
-    for k in 0..width { pairs[k] = own[k].saturating_add(earlier[k]) }
-
-    // The first pair of blocks starts in the strip before.
-    over = masks.bitmask_x32(k => pairs[k] > least)
-    steps_before |= u16(u8.wrap(over)) << (8 * half)
-    own_steps |= any_block(over >> 8) << (8 * half)
-    @last_peaks[half] = own
-  }
-
-  column.peaked = (column.peaked <<% 1) | u64(masks.bitmask_x32(k => greatest[k] > least) != 0)
-  @peaked[place + strip] = own_steps
-  if strip > 0 { @peaked[place + strip - 1] |= steps_before }
+  edit column = @columns[strip]
+  found = @peaks.sift(rows, edit column.peaks, edit @last_peaks)
+  column.peaked = (column.peaked <<% 1) | u64(found.is_along_time)
+  @peaked[place + strip] = found.own_steps
+  if strip > 0 { @peaked[place + strip - 1] |= found.steps_before }
 }
 
 // Returns the part of some layers that has every short window along time that may hit in a strip.
