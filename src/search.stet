@@ -8,6 +8,7 @@
 import parallel
 import ./grid { Grid }
 import ./joining
+import ./margins
 import ./relay { Relay, is_ladder }
 import ./scoring { Scorer }
 import ./settings { Settings }
@@ -92,11 +93,12 @@ pub fn run(
   claim every part in result { part.spares(band.protected) }
 
   windows = ladder(min(settings.longest_window, max(grid.times, grid.channels)), settings.falloff)
-  margin = margin_for(windows, settings.join_channels, grid.channels)
+  margin = margins.needed(windows, settings.join_channels, grid.channels)
   bounds = cut(grid.strips(), margin, sizes)
   found = parallel.filled_by(bounds.size - 1, at => {
     own = Range { start: bounds[at], end: bounds[at + 1] }
-    search_tile(grid, band, surveyed, settings, windows, own, margin, sizes.stretch)
+    seen = own.widened(margin, grid.strips())
+    search_tile(grid, band, surveyed, settings, windows, own, seen, sizes.stretch)
   })
 
   prove every at, part in found {
@@ -104,21 +106,6 @@ pub fn run(
   }
 
   found
-}
-
-// Returns how many strips a tile has to see on each side of its own.
-fn margin_for(windows: [Window], longest_gap: Size, channels: Size) -> Size {
-  proved require windows.size <= 17 and channels <= most_items
-  claim result <= most_items
-
-  var reach = min(longest_gap, channels)
-  for at, window in windows {
-    invariant 0 <= reach <= channels + at * 131_072
-
-    if window.length <= channels { reach += window.length - 1 }
-  }
-
-  reach.ceil_div(width)
 }
 
 // Returns where the tiles start and end. With their margins, they're about equally wide.
@@ -157,11 +144,12 @@ fn search_tile(
   settings: Settings,
   windows: [Window],
   own: Range,
-  margin: Size,
+  seen: Range,
   least_stretch: Count,
 ) -> Found {
   proved require belong_together(grid, band, surveyed, settings) and is_ladder(windows)
-  proved require own.start < own.end <= grid.strips()
+  proved require seen.start <= own.start < own.end <= seen.end <= grid.strips()
+  proved require margins.is_wide_enough(seen, own, windows, settings.join_channels, grid.channels)
   claim result.own == own and result.has_layers(grid.times.ceil_div(depth))
   claim result.spares(band.protected)
 
@@ -170,7 +158,6 @@ fn search_tile(
   prove 0 <= lags.sum() <= 8192 * lags.size
   stretch = max(least_stretch, lags.max() else 0)
   all = grid.times.ceil_div(depth)
-  seen = own.widened(margin, grid.strips())
   part = band.part(seen)
   var tile = Tile.new(grid.times, part.channels, part.protected, min(stretch + lags.sum(), all))
   var scorer = Scorer.new(surveyed, seen, surveyed.sigmas(band, settings, seen), settings.threshold)
