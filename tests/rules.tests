@@ -33,6 +33,23 @@ test "it is with any settings, and readings in any unit" (times: Side, channels:
   expect_plain_answer(extreme(times, channels, 20_000, edit rng))
 }
 
+test "it is with readings and settings that Stet picks" (
+  cells: List<(F32, Bool)>,
+  is_line: List<Bool>,
+  settings: Settings,
+) {
+  channels = max(min(is_line.size, cells.size), 1)
+  rows = cells[..cells.size - cells.size % channels]
+  if rows.is_empty() { return }
+  expect_plain_answer(Case {
+    power: rows.map(cell => cell.0),
+    channels,
+    known_bad: rows.map(cell => cell.1),
+    protected: List.filled_by(channels, at => at).filter(at => is_line.get(at) == true),
+    settings: Settings { ..settings, noise: none },
+  })
+}
+
 test "it is at the edges of a strip, and with the longest windows" {
   (times, channels) =
     each((1, 1), (1, 300), (300, 1), (31, 33), (32, 32), (33, 64), (65, 31), (270, 9), (9, 270))
