@@ -4,6 +4,7 @@ import random
 import rfi { Settings }
 import ../src/plain
 import ./cases { Case, extreme, observation, odd_readings }
+import ./chains
 import ./checked
 
 type Side = Int where 1 <= it <= 70
@@ -48,6 +49,11 @@ test "it is with readings and settings that Stet picks" (
     protected: List.filled_by(channels, at => at).filter(at => is_line.get(at) == true),
     settings: Settings { ..settings, noise: none },
   })
+}
+
+test "it is where each window only hits because of the one before it" (seed: u32) {
+  var rng = random.new(seed)
+  expect_plain_answer(chains.case(70, edit rng))
 }
 
 test "it is at the edges of a strip, and with the longest windows" {

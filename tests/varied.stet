@@ -6,6 +6,7 @@ import random
 import rfi { Settings }
 import ../src/plain
 import ./cases { Case }
+import ./chains
 
 // Short sides are as likely as long ones.
 fn side(longest: Int, edit rng: random.Rng) -> Int {
@@ -61,7 +62,8 @@ fn agrees(case: Case) -> Bool {
 fn main() -> u8 {
   count = Env.args().first()?.to_int() else 100
   is_wrong = parallel.filled_by(count, seed => {
-    not (agrees(usual_case(seed)) and agrees(extreme_case(seed)))
+    var rng = random.new(seed)
+    not [usual_case(seed), extreme_case(seed), chains.case(160, edit rng)].all(agrees)
   })
 
   if is_wrong.find(true) is some(seed) {
@@ -74,6 +76,6 @@ fn main() -> u8 {
     return 1
   }
 
-  Console.print("the two versions agree on {count} usual cases and {count} extreme ones")
+  Console.print("the two versions agree on {count} cases of each kind")
   0
 }
