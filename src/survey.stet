@@ -116,6 +116,7 @@ fn survey_stripe(
     invariant every of_block in distances { of_block.size == own.size() }
     invariant if needs_noise { distances.size == finished }
     invariant unusable.size == layers_in(blocks, finished) * own.size()
+    decreases blocks.size - samples.size
 
     start = samples.size
     end = min(start + batch, blocks.size)
