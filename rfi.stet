@@ -124,10 +124,7 @@ fn lines_of(protected: [Int], channels: Size) -> List<u32> {
   }
 
   var lines = List.filled(channels.ceil_div(width), u32(0))
-  for at, channel in protected {
-    invariant every listed in protected[..at] { strips.has_channel(lines, listed) }
-    invariant strips.are_channels(lines, channels)
-
+  for channel in protected {
     if not (0 <= channel < channels) { fail Problem.no_such_channel(channel) }
     lines[channel / width] |= u32(1) << (channel % width)
   }

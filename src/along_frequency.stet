@@ -37,17 +37,13 @@ pub simd fn run(
 
   if window.length > tile.channels { return }
   for at in stretch.start..stretch.end {
-    invariant spare_lines(tile.marks, tile.lines)
-
     count = sifted.suspects(tile, window, at, edit scratch.suspects)
     scratch.hits.clear()
     find_hits(Layer.of(tile, at), window, scratch.suspects[..count], edit scratch.hits)
     place = tile.place(at)
-    proof strips.rows_repeat(at, tile.lines.size, tile.marks.size)
     edit marks = tile.marks.chunk(at, tile.stride())
     needs_tallies =
       tallies.shortest <= window.length <= tallies.longest and 2 * window.length <= tile.times
-    prove every other, patch in marks { patch.spare(tile.lines[other]) }
     each_covered(scratch.hits, window.length, (strip, step, covered) => {
       invariant every other, patch in marks { patch.spare(tile.lines[other]) }
 

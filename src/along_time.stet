@@ -75,7 +75,6 @@ pub simd fn Pass.run(
 
   stride = tile.stride()
   for strip in 0..tile.strips {
-    invariant if has_tallies { tallies.starts_at_0(scratch.running, @window) }
     invariant spare_lines(tile.marks, tile.lines)
 
     first = stretch.start * stride + strip
@@ -120,8 +119,6 @@ pub simd fn Pass.run(
 
     var any_held = [u32(0); depth]
     for at in 0..stretch.size() + if is_last { 0 } else { extra } {
-      invariant spare_lines(tile.marks, tile.lines)
-
       var covered = [u32(0); depth]
       if is_hit and suspect.start <= at < suspect.end { covered = scratch.hits[at] }
       if was_held and at < extra { covered = either(covered, @held[strip * extra + at]) }

@@ -30,7 +30,6 @@ pub fn blocks_of(times: Size, block_times: Size) -> List<Block> {
   count = times.ceil_div(block_times)
   all = Range { start: 0, end: times }
   List.filled_by(count, at => {
-    proof strips.parts_have_items(times, at, count)
     Block { start: all.boundary(at, count), end: all.boundary(at + 1, count) }
   })
 }

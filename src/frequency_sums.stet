@@ -100,20 +100,13 @@ pub inline fn short_starts(
   spec line = layer.line(window, step)
   var own: Sums = values_at(layer, window, strip, step)
   var next: Sums = values_at(layer, window, strip + 1, step)
-  prove every k in 0..2 * width { lane_of(own, next, k) == sum_of(line, strip * width + k, 1) }
   double(edit own, edit next, 1)
-  prove every k in 0..2 * width - 1 {
-    lane_of(own, next, k) == sum_of(line, strip * width + k, 2)
-  } by {
-    sum_is_bounded(line, strip * width + k, 2)
-  }
+  prove every k in 0..2 * width - 1 { lane_of(own, next, k) == sum_of(line, strip * width + k, 2) }
 
   if length > 2 {
     double(edit own, edit next, 2)
     prove every k in 0..2 * width - 3 {
       lane_of(own, next, k) == min(sum_of(line, strip * width + k, 4), 32_767)
-    } by {
-      sum_is_bounded(line, strip * width + k, 4)
     }
   }
 
@@ -276,7 +269,6 @@ inline fn slide(
     sum_is_bounded(line, first + k, window.length)
   }
 
-  prove every k in 0..width { -8192 <= leaving[k] <= 8193 and -8192 <= entering[k] <= 8193 }
   var changes = [i16(0); width], pairs = [i32(0); 16]
   for k in 0..width { changes[k] = entering[k] -% leaving[k] }
   prove every k in 0..width {
@@ -285,10 +277,6 @@ inline fn slide(
   }
 
   for k in 0..16 { pairs[k] = i32(changes[2 * k]) + i32(changes[2 * k + 1]) }
-  prove every k in 0..16 {
-    pairs[k]
-      == sum_of(line, first + 2 * k + 2, window.length) - sum_of(line, first + 2 * k, window.length)
-  }
 
   through = running_sums(pairs)
   prove every k in 0..16 {
@@ -297,7 +285,6 @@ inline fn slide(
 
   // The windows at even and odd lanes are worked out apart, by how far they're over the limit.
   limit = i32(window.limit())
-  prove 0 <= limit <= 8191 * 131_072
   start = carry.sum -% limit
   var evens = [i32(0); 16], odds = [i32(0); 16]
   for k in 0..16 { evens[k] = start +% (through[k] -% pairs[k]) }

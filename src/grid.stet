@@ -65,7 +65,6 @@ fn Grid.copy_short_strip(self, time: Size, count: Size) -> (List<F32>, List<Bool
   lanes = @channels % width
   var power = List.filled(count * width, F32(0)), known_bad = List.filled(count * width, true)
   for step in 0..count {
-    proof mul_monotonic(time + step + 1, @times, @channels)
     (from, to) = ((time + step + 1) * @channels - lanes, step * width)
     for k in 0..lanes {
       power[to + k] = @power[from + k]

@@ -141,9 +141,7 @@ pub proof fn a_tile_is_enough(
   claim is_in_gap(searched(grid[start..end], windows), at - start, time, longest_gap)
     == is_in_gap(searched(grid, windows), at, time, longest_gap)
 
-  (tile, whole) = (searched(grid[start..end], windows), searched(grid, windows))
   searches_agree(grid, windows, start, end)
-  gaps_agree(tile, whole, start, reach_of(windows, grid.size), longest_gap, at, time)
 }
 
 // A tile is right, except within `reach` of where it was cut from the whole grid.
@@ -198,7 +196,6 @@ proof fn passes_agree(
   )
   claim along_frequency(tile, at - start, window) == along_frequency(whole, at, window)
 
-  prove tile[at - start] == whole[at]
   prove every time in 0..whole[at].size {
     is_hit(line_at(tile, time, window), at - start, window)
       == is_hit(line_at(whole, time, window), at, window)
@@ -220,38 +217,5 @@ proof fn hits_agree(part: [Int], line: [Int], start: Int, window: Window, at: In
 
   prove every end in from..to + 1 {
     sum_of(part, from - start, end - from) == sum_of(line, from, end - from)
-  }
-
-  prove every first in from..to - window.length + 1 {
-    is_over(part, first - start, window) == is_over(line, first, window)
-  }
-
-  prove every first in from - start..to - start - window.length + 1 {
-    is_over(part, first, window) == is_over(line, start + first, window)
-  }
-}
-
-proof fn gaps_agree(
-  tile: [List<Cell>],
-  whole: [List<Cell>],
-  start: Int,
-  reach: Int,
-  longest_gap: Size,
-  at: Int,
-  time: Int,
-) {
-  require agrees(tile, whole, start, reach)
-  require sees_around(
-    start,
-    start + tile.size,
-    whole.size,
-    at,
-    reach + min(longest_gap, whole.size),
-  )
-  claim is_in_gap(tile, at - start, time, longest_gap) == is_in_gap(whole, at, time, longest_gap)
-
-  prove every away in 1..longest_gap + 1 {
-    is_anchor(tile, at - start - away, time) == is_anchor(whole, at - away, time)
-      and is_anchor(tile, at - start + away, time) == is_anchor(whole, at + away, time)
   }
 }

@@ -70,12 +70,6 @@ pub proof fn blocks_bound_a_window(
     sum_of(line, start, size) - size * floor <= sum_of(over, start, size)
   }
 
-  prove every at in first..first + count {
-    sum_of(over, 8 * at, 8) <= 64 * sum_of(blocks, at, 1)
-  } by {
-    eight_cells(over, 8 * at)
-  }
-
   prove every size in 0..count + 1 {
     sum_of(over, 8 * first, 8 * size) <= 64 * sum_of(blocks, first, size)
   }
@@ -86,8 +80,6 @@ pub proof fn blocks_bound_a_window(
 
 pub proof fn eight_cells(line: [Int], start: Int) {
   claim sum_of(line, start, 8) == sum_of_8(at => line.get(start + at) else 0)
-
-  prove every at in 0..8 { sum_of(line, start + at, 1) == (line.get(start + at) else 0) }
 }
 
 pub spec fn sum_of_8(term: fn(Int) -> Int) -> Int {

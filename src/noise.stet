@@ -67,7 +67,6 @@ inline fn measure(
   proved require offsets.size == slab.times and slab.times <= rows.size
 
   for sweep in slab.sweeps {
-    prove sweep.start < sweep.end <= slab.times
     slopes = if offsets[sweep.start] < 0.0 { piece.early } else { piece.late }
     swept = slab.swept(grid, strip, sweep)
     for step in sweep.start..sweep.end {
@@ -101,7 +100,6 @@ simd fn measure_with_care(
   proved require offsets.size == slab.times and slab.times <= rows.size
 
   for sweep in slab.sweeps {
-    prove sweep.start < sweep.end <= slab.times
     swept = slab.swept(grid, strip, sweep)
     for step in sweep.start..sweep.end {
       readings = swept.readings(step - sweep.start)

@@ -32,12 +32,7 @@ pub fn Peaks.of(windows: [Window]) -> Peaks {
 
   base = (windows.map(window => window.threshold).min() else 0) * 2 / 3
   var least = 2 * full_scale
-  for at, window in windows {
-    invariant 0 <= least <= 2 * full_scale
-      and every done in 0..at { suits(least, base, windows[done]) }
-
-    least = min(least, least_for(window, base))
-  }
+  for window in windows { least = min(least, least_for(window, base)) }
 
   Peaks { base: i16(base), least: u16(least) }
 }
@@ -48,9 +43,6 @@ fn least_for(window: Window, base: Int) -> Size {
 
   var least = 2 * full_scale
   for open in 1..window.length + 1 {
-    invariant 0 <= least <= 2 * full_scale
-      and every done in 1..open { is_low_enough(least, base, window, done) }
-
     needed = window.limit() - (window.length - open) * (window.threshold / 2)
     if needed < open * full_scale { least = min(least, needed - open * base) }
   }

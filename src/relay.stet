@@ -83,14 +83,12 @@ pub fn Relay.run(edit self, edit tile: Tile, scored: Range, edit sifted: Sieve) 
 
   var ready = scored
   for at in 0..@runners.size {
-    invariant spare_lines(tile.marks, tile.lines)
     invariant tile.is_valid() and sifted.fits(tile) and @fits(tile.times, tile.strips)
     invariant ready.end <= tile.scored and (at > 0 or ready.end == tile.scored)
     invariant @is_at(at, ready, tile, sifted)
 
     if at == first_long { sifted.add_totals(tile, ready) }
     prove every later in first_long..at { @runners[later].done <= @runners[first_long - 1].done }
-    prove at < first_long or sifted.totals.size >= tile.kept_patches(ready.end)
     edit runner = @runners[at]
     spec ahead = ready.end
     end = if ready.end == tile.layers() { ready.end } else { max(ready.end - runner.lag, 0) }

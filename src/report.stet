@@ -203,15 +203,15 @@ fn paint(
   while time < times.end {
     invariant are_spared(reasons, channels, lines)
     invariant times.start <= time <= times.end and agree(reasons, mask)
+
+    // The times so far are painted and counted.
     invariant are_kept(known_bad, reasons, 0, (time - times.start) * channels)
-    invariant are_counts(counts, mask, channels, time - times.start)
+      and are_counts(counts, mask, channels, time - times.start)
 
     layer = Range { start: time, end: min((time / depth + 1) * depth, times.end) }
     from = (time - times.start) * channels
     to = from + layer.size() * channels
     incoming = if known_bad.is_empty() { known_bad } else { known_bad[from..to] }
-    spec earlier = mask
-    proof strips.rows_repeat(time - times.start, channels, mask.size)
     paint_layer(
       found,
       lines,
@@ -221,11 +221,6 @@ fn paint(
       edit reasons[from..to],
       edit mask[from..to],
     )
-    prove every channel in 0..channels {
-      counts[channel] == flagged_in(mask, channels, channel, time - times.start)
-    } by {
-      losses.counts_add_up(mask, earlier, channels, channel, 0, time - times.start)
-    }
 
     losses.add_times(edit counts, mask, time - times.start, layer.end - times.start)
     time = layer.end
@@ -257,7 +252,6 @@ simd fn paint_layer(
   var codes = [u8(0); batch * width]
   spec var done = 0
   for at, part in found {
-    invariant are_spared(reasons, channels, lines)
     invariant agree(reasons, mask) and done == search.strips_in(found, at)
     invariant are_kept_in(known_bad, reasons, times.size(), channels, 0, done * width)
 
@@ -265,6 +259,8 @@ simd fn paint_layer(
     while strip < part.own.end {
       invariant are_spared(reasons, channels, lines)
       invariant agree(reasons, mask) and part.own.start <= strip <= part.own.end
+
+      // The tiles are in order, so every channel before this strip is painted.
       invariant are_kept_in(known_bad, reasons, times.size(), channels, 0, strip * width)
 
       strips = Range { start: strip, end: min(strip + batch, part.own.end) }
@@ -292,10 +288,7 @@ proof fn whole_rows_are_kept(known_bad: [Bool], reasons: [Reason], times: Int, c
   require times >= 0, channels >= 0, are_kept_in(known_bad, reasons, times, channels, 0, channels)
   claim are_kept(known_bad, reasons, 0, times * channels)
 
-  if times > 0 {
-    whole_rows_are_kept(known_bad, reasons, times - 1, channels)
-    prove are_kept(known_bad, reasons, (times - 1) * channels, (times - 1) * channels + channels)
-  }
+  if times > 0 { whole_rows_are_kept(known_bad, reasons, times - 1, channels) }
 }
 
 inline fn paint_strips(
@@ -332,26 +325,8 @@ inline fn paint_strips(
 
   first = times.start / depth * part.stride + part.skipped + strips.start - part.own.start
   marks = part.marks[first..][..strips.size().round_up(2)]
-  prove every at in 0..strips.size() { marks[at].spare(lines[strips.start + at]) } by {
-    index_splits(
-      times.start / depth,
-      part.skipped + strips.start - part.own.start + at,
-      part.stride,
-    )
-  }
 
   for step in 0..times.size() {
-    invariant are_spared(reasons, channels, lines)
-    invariant agree(reasons, mask) and stay_kept(known_bad, old reasons, reasons)
-    invariant are_kept_in(
-      known_bad,
-      reasons,
-      step,
-      channels,
-      strips.start * width,
-      strips.end * width,
-    )
-
     from = step * channels + strips.start * width
     to = step * channels + min(strips.end * width, channels)
     encode(marks, (times.start + step) % depth, edit codes, at => {
@@ -400,8 +375,6 @@ inline fn encode(marks: [Marks], step: Size, edit codes: [u8], prefetch: fn(Size
   claim are_runs_marked(codes, marks, step, marks.size / 2 * 64)
 
   for pair in 0..marks.size / 2 {
-    invariant are_runs_marked(codes, marks, step, 64 * pair)
-
     (first, second) = (marks[2 * pair], marks[2 * pair + 1])
     by_time = u64(first.by_time[step]) | (u64(second.by_time[step]) << width)
     by_frequency = u64(first.by_frequency[step]) | (u64(second.by_frequency[step]) << width)

@@ -158,9 +158,6 @@ simd fn Scorer.score_strips(
   place = tile.place(layer)
   var rows: Scores = [[0; width]; depth], blips = [u32(0); depth]
   for strip in part.start..part.end {
-    invariant spare_lines(tile.marks, tile.lines)
-    invariant tile.scores.size == max(old tile.scores.size, place + strip)
-    invariant tile.marks.size == old tile.marks.size + strip - part.start
     invariant sifted.layers_seen == old sifted.layers_seen + Int(part.start == 0 and strip > 0)
 
     (pieces, units) = (@pieces[3 * strip..], @units[strip])

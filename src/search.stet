@@ -95,17 +95,11 @@ pub fn run(
   windows = ladder(min(settings.longest_window, max(grid.times, grid.channels)), settings.falloff)
   margin = margins.needed(windows, settings.join_channels, grid.channels)
   bounds = cut(grid.strips(), margin, sizes)
-  found = parallel.filled_by(bounds.size - 1, at => {
+  parallel.filled_by(bounds.size - 1, at => {
     own = Range { start: bounds[at], end: bounds[at + 1] }
     seen = own.widened(margin, grid.strips())
     search_tile(grid, band, surveyed, settings, windows, own, seen, sizes.stretch)
   })
-
-  prove every at, part in found {
-    part.own.start == bounds[at] and part.own.end == bounds[at + 1]
-  }
-
-  found
 }
 
 // Returns where the tiles start and end. With their margins, they're about equally wide.
@@ -127,13 +121,10 @@ fn cut(strips: Size, margin: Size, sizes: Sizes) -> List<Size> {
     invariant bounds.size == at
       and bounds[0] == 0
       and bounds[at - 1] <= inner.boundary(at - 1, count)
-    invariant every done in 1..at { bounds[done - 1] < bounds[done] <= strips }
 
-    proof parts_have_items(inner.size(), at - 1, count)
     bounds.push(inner.boundary(at, count))
   }
 
-  proof parts_have_items(inner.size(), count - 1, count)
   bounds + [strips]
 }
 

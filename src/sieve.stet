@@ -152,8 +152,6 @@ pub simd fn Sieve.suspects(
   sifting.add_up(edit @running)
   var listed: Size = 0
   for strip in 0..count {
-    invariant listed <= strip and every at in 0..listed { found[at].strip < strip }
-
     add_suspect(edit found, edit listed, strip, sifting.steps_in(@running, strip) & real_steps)
   }
 

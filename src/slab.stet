@@ -121,7 +121,6 @@ pub inline fn Slab.swept(self, grid: Grid, strip: Size, sweep: Range) -> Swept {
   claim result.has(sweep.size() - 1)
 
   if @copied.is_empty() {
-    proof mul_monotonic(@start + sweep.end, grid.times, grid.channels)
     first = (@start + sweep.start) * grid.channels + (@strips.start + strip) * width
     Swept { power: grid.power[first..], stride: grid.channels, next: 2 * width }
   } else {
@@ -154,7 +153,6 @@ pub inline fn Slab.gather(edit self, grid: Grid, strip: Size, edit rows: [Lanes]
     }
   } else {
     for sweep in @sweeps {
-      prove sweep.start < sweep.end <= @times
       swept = @swept(grid, strip, sweep)
       for step, edit row in rows[sweep.start..sweep.end] {
         keep(swept.readings(step), edit row, edit sums)

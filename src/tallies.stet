@@ -219,8 +219,6 @@ pub proof fn added_flags_are_covered(
     every k in 0..width {
       is_total(after.halves[half][k], rows, marked, half, k, floor)
     }
-  } by {
-    cases step
   }
 }
 
@@ -358,14 +356,6 @@ inline fn greatest_sums(
       }
     }
 
-    invariant every k in 0..width {
-      are_at_most(bounds(tallies, places, window, k), window, 2 * layer, greatest[k])
-    }
-
-    invariant every at in 0..layer {
-      every k in 0..width { tallies[places[at]].peaks[k] <= peaks[k] }
-    }
-
     tally = tallies[place]
     for k in 0..width { peaks[k] = max(peaks[k], tally.peaks[k]) }
     for half in 0..2 {
@@ -430,7 +420,6 @@ inline fn add_bounds(
   }
 
   for k in 0..width { sums[k] = plus_bound(sums[k], packed[k], window) }
-  prove run_to(sums, tallies, places, window, done + 1)
   for k in 0..width { greatest[k] = max(greatest[k], sums[k] -% before[k]) }
 }
 

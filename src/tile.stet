@@ -106,9 +106,7 @@ pub fn Tile.new(times: Size, channels: Size, lines: [u32], kept: Size) -> Tile {
   claim result.is_valid() and result.scored == 0
   claim result.lines == lines + [0]
 
-  proof mul_monotonic(kept, times.ceil_div(depth), lines.size + 1)
   proof mul_monotonic(times.ceil_div(depth), times, lines.size + 1)
-  proof mul_monotonic(lines.size + 1, 2 * channels, times)
   var tile = Tile { times, channels, strips: lines.size, lines: lines + [0], kept }
   tile.scores.reserve_exact(kept * tile.stride())
   tile.marks.reserve_exact(tile.layers() * tile.stride())

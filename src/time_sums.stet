@@ -106,7 +106,6 @@ pub inline fn by_doubling(patches: Patches, window: Window, length: Int, edit en
       if layer * depth + 8 * half >= patches.count { break }
       spec first = layer * depth + 8 * half
       for step in 0..8 {
-        invariant recent.is_before(first + step, patches, window)
         invariant if patches.fit_in_16_bits(window) {
           patches.end_before(ends, window, first + step)
         }
@@ -140,9 +139,6 @@ inline fn Recent.add(
   limit = i16(min(length, 4) * window.threshold)
   entering = patches.values(window, layer, step)
   two = plus(entering, @one)
-  prove patches.add_up_to(two, window, time + 1, 2) by {
-    doubles(patches, window, time + 1, 1, entering, @one)
-  }
 
   (four, earlier) = (plus(two, @twos[0]), @fours[0])
   prove patches.add_up_to(four, window, time + 1, 4) by {
@@ -175,14 +171,6 @@ proof fn doubles(
   require patches.add_up_to(later, window, time, length),
     patches.add_up_to(earlier, window, time - length, length)
   claim patches.add_up_to(plus(later, earlier), window, time, 2 * length)
-
-  prove every k in 0..width {
-    plus(later, earlier)[k]
-      == min(sum_of(patches.line(window, k), time - 2 * length, 2 * length), 32_767)
-  } by {
-    sum_is_bounded(patches.line(window, k), time - length, length)
-    sum_is_bounded(patches.line(window, k), time - 2 * length, length)
-  }
 }
 
 inline fn plus(a: Sums, b: Sums) -> Sums {
@@ -233,14 +221,10 @@ pub simd fn by_running_sum(
   (span, limit) = (window.length / depth, i32(window.limit()))
   var sums = [i32(0); width]
   for layer in 0..span {
-    invariant patches.run_to(sums, window, layer * depth)
-    invariant every at in 0..layer { patches.have_in(values[at], window, at, 0, depth) }
-
     add_layer(patches, window, layer, edit values[layer], edit sums)
   }
 
   ends[span - 1][depth - 1] = masks.bitmask_x32(k => sums[k] > limit)
-  prove patches.end_at(ends[span - 1][depth - 1], window, window.length - 1)
   var oldest: Size = 0
   for layer in span..ends.size {
     invariant oldest < span and patches.end_before(ends, window, layer * depth)
@@ -276,7 +260,6 @@ inline fn add_layer(
 
   for pair in 0..depth / 2 {
     invariant patches.run_to(sums, window, layer * depth + 2 * pair)
-    invariant patches.have_in(kept, window, layer, 0, 2 * pair)
 
     first = patches.values(window, layer, 2 * pair)
     second = patches.values(window, layer, 2 * pair + 1)
@@ -310,8 +293,6 @@ inline fn slide_layer(
 
   limit = i32(window.limit())
   for half in 0..2 {
-    invariant patches.have_slid(window, layer, 8 * half, kept, sums, ends)
-
     if half == 1 and layer * depth + 8 >= patches.count { break }
     for step in 0..8 {
       invariant patches.have_slid(window, layer, 8 * half + step, kept, sums, ends)
@@ -324,7 +305,6 @@ inline fn slide_layer(
       prove patches.run_to(sums, window, first + at + 1)
       kept[at] = entering
       ends[at] = masks.bitmask_x32(k => sums[k] > limit)
-      prove patches.end_at(ends[at], window, first + at)
     }
   }
 }

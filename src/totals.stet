@@ -96,10 +96,7 @@ pub inline fn of_patch(rows: Scores, marks: Marks, lines: u32, floor: Floor) -> 
     prove cover_half(totals[half], rows, marks, lines, half, floor)
   }
 
-  if lines == u32.max_value() {
-    prove every k in 0..width { has_lane(lines, k) }
-    totals = [[0; width]; 2]
-  }
+  if lines == u32.max_value() { totals = [[0; width]; 2] }
 
   (totals, tally)
 }
@@ -233,9 +230,6 @@ pub inline fn Sifting.add_up(self, edit running: [Totals]) {
   var before = [[u16(0); width]; 2]
   running[0] = before
   for strip, totals in @totals {
-    invariant @are_running(running, strip)
-      and every half in 0..2 { @run_to(before[half], half, 4 * strip - 3) }
-
     bounds = bounds_of(totals, @layer.marks[strip], @layer.lines[strip], weights)
     before = [@carry_on(before[0], bounds[0], strip, 0), @carry_on(before[1], bounds[1], strip, 1)]
     running[strip + 1] = before

@@ -19,10 +19,6 @@ proof fn low_peaks_are_quiet(
     prove flag_at(patches.marks[time / depth * patches.stride], step, lane) > 0
       or units_at(patches.scores[place], step, lane, floor) <= tallies[place].peaks[lane]
   }
-
-  prove every start in 0..line.size { not is_over(line, start, window) } by {
-    model.sum_is_at_most(line, start, window.length, window.threshold)
-  }
 }
 
 proof fn low_sums_are_quiet(blocks: [Int], line: [Int], window: Window, floor: Int, most: Int) {
@@ -34,9 +30,7 @@ proof fn low_sums_are_quiet(blocks: [Int], line: [Int], window: Window, floor: I
   touched = window.length / 8 + 1
   prove every start in 0..line.size - window.length + 1 { not is_over(line, start, window) } by {
     end = (start + window.length + 7) / 8
-    model.sum_is_at_least_0(blocks, end - touched, touched)
     model.sum_is_at_most(blocks, end - touched, touched, 3800)
-    prove sum_of(blocks, end - touched, touched) <= most
     model.blocks_bound_a_window(
       blocks,
       line,
@@ -109,10 +103,7 @@ proof fn total_is_a_bound(
   flags = sum_of_8(at => flag_at(marks, 8 * half + at, lane))
   for_half = window.threshold.ceil_div(2 * unit)
   prove 0 <= flags <= 16 and 0 <= packed + flags * half_threshold < half_threshold
-  prove (packed >> total_bits) == -flags
-    and (packed & (half_threshold - 1)) == packed + flags * half_threshold
   prove bound_of(packed, window) == packed + flags * half_threshold + flags * for_half
-  prove 0 <= flags * for_half <= 1024
   prove every at in 0..8 {
     flag = flag_at(marks, 8 * half + at, lane)
     units = if flag == 0 { units_at(rows, 8 * half + at, lane, floor) } else { 0 }

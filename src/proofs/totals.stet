@@ -10,7 +10,6 @@ proof fn hits_are_over_their_bounds(sifting: Sifting, step: Step, start: Int) {
   (bounds, length) = (sifting.bounds(step), sifting.window.length)
   line = sifting.layer.line(sifting.window, step)
   totals_are_bounds(sifting, step)
-  model.sum_is_at_least_0(bounds, start / 8, length / 8 + 1)
   model.sum_is_at_most(bounds, start / 8, length / 8 + 1, 3800)
   model.blocks_bound_a_window(
     bounds,
@@ -39,8 +38,6 @@ proof fn totals_are_bounds(sifting: Sifting, step: Step) {
   } by {
     (strip, block) = (at / 4, at % 4)
     (rows, marks, lines) = (layer.scores[strip], layer.marks[strip], layer.lines[strip])
-    prove bounds[at]
-      == bound_of(sifting.totals[strip], marks, lines, step, block, Weights.of(window, floor))
     prove every k in 0..8 {
       over[8 * at + k] == height_at(rows, marks, lines, step, 8 * block + k, window, floor)
     }
@@ -85,12 +82,9 @@ proof fn total_is_a_bound(
     <= unit * bound
 
   (flags, runs) = (marks.by_time[step] | lines, marks.by_frequency[step] & ~marks.by_time[step])
-  prove cover_half(totals[step / 8], rows, marks, lines, step / 8, floor)
   prove sum_of_8(at => share_at(rows, marks, lines, step, 8 * block + at, floor))
     <= totals[step / 8][8 * block + step % 8]
     <= 1288
-  prove 0 <= count_in(flags, block) * weights.flag <= 8 * 96
-  prove 0 <= count_in(runs, block) * weights.run <= 8 * 160
   prove every k in 0..width {
     for_flags = Int(has_lane(flags, k)) * weights.flag + Int(has_lane(runs, k)) * weights.run
     height_at(rows, marks, lines, step, k, window, floor)
@@ -100,7 +94,7 @@ proof fn total_is_a_bound(
 
 proof fn ones_are_counted(word: u32, block: Int) {
   require 0 <= block < 4
-  claim u8.wrap(word >> (8 * block)).count_ones() == count_in(word, block) by { cases block }
+  claim u8.wrap(word >> (8 * block)).count_ones() == count_in(word, block)
 }
 
 proof fn wraps_cancel(row: Sums, wrapped: Blocks, first: Int, floor: Floor) {
@@ -110,9 +104,6 @@ proof fn wraps_cancel(row: Sums, wrapped: Blocks, first: Int, floor: Floor) {
     == sum_of_8(at => max(row.get(first + at) else 0, floor)).floor_mod(65_536)
 
   wraps = sum_of_8(at => Int(max(row.get(first + at) else 0, floor) < 0))
-  prove every k in 0..width {
-    wrapped[k] == max(row[k], floor) + 65_536 * Int(max(row[k], floor) < 0)
-  }
 
   prove sum_of_8(at => wrapped.get(first + at) else 0)
     == sum_of_8(at => max(row.get(first + at) else 0, floor)) + 65_536 * wraps
