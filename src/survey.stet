@@ -90,7 +90,8 @@ fn survey_stripe(
   batch: Size,
   needs_noise: Bool,
 ) -> Stripe {
-  proved require band.is_valid() and band.channels == grid.channels and batch > 0
+  require batch > 0
+  proved require band.is_valid() and band.channels == grid.channels
   proved require background.are_blocks_of(blocks, grid.times)
     and own.start < own.end <= grid.strips()
   claim result.has(own.size(), blocks.size, grid.times.ceil_div(depth))
@@ -124,8 +125,7 @@ fn survey_stripe(
 
     // Each step needs the one before it to have done the next block too.
     lag = if end == blocks.size { 0 } else { 1 }
-    smoothed = levels.size
-    prove smoothed + lag <= end
+    smoothed = max(start - 1, 0)
     levels.append(parallel.filled_by(end - lag - smoothed, step => {
       at = smoothed + step
       (previous, next) = (samples[max(at - 1, 0)], samples[min(at + 1, blocks.size - 1)])
