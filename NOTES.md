@@ -19,6 +19,7 @@
 5. The mask and the reasons match the plain version's exactly.
 6. Every flag has a reason, and a channel's loss is exactly its flagged cells.
 7. Bright blips and faint, persistent streaks are caught, and clean data is left nearly whole.
+8. No readings or settings make `flag` panic or run forever, so it never stops my pipeline.
 
 ## Other rules
 - A cell has the reason of the first test that flagged it. At each length, time goes before frequency.

@@ -93,21 +93,38 @@ To time the night: `stet build bench/night.stet -o tmp/night && tmp/night`. To t
 ## What's proved and what's tested
 The compiler enforces that the readings are never altered, since `flag` only borrows them to read.
 
-Proved, for every call that returns:
-- Every reading gets an answer, and is in the mask exactly when its reason isn't `clean`.
+**Proved of `flag`,** for all readings and all settings:
+- It always ends, and never panics. That doesn't cover running out of memory, or how long it takes.
 - Input is refused exactly when it's empty, its sizes don't fit together, a protected channel doesn't
   exist, or a given noise isn't a finite number above 0.
-
-Only tested:
+- Every reading gets an answer, and is in the mask exactly when its reason isn't `clean`.
 - An incoming flag is never cleared, and keeps the reason `known_bad`.
+- `flags.lost[channel]` is the count of that channel's cells in the mask.
+- No cell of a protected channel gets the reason `frequency_run`.
+
+**Proved of the search's parts.** These stop short of proving that the whole matches the plain version.
+
+| What's proved | What's only tested |
+|-|-|
+| A cell that the search has marked adds a fixed amount to a window, whatever its reading. So does a protected channel, along frequency (src/tile.stet, src/frequency_sums.stet) | That every known bad cell, blip and run is marked before the next window is added up |
+| The vector code finds a window over its limit exactly when exact arithmetic does, so no wrapping spoils a sum (src/time_sums.stet, src/frequency_sums.stet) | Turning those hits into marks. Also, windows of 8, and of 16 along frequency, count on shorter ones having flagged any four cells in a row that are exactly at the single-cell threshold |
+| The sieve's bounds never rule out a window of 16 to 128 that's over its limit, if they're up to date. They are when they're made (src/tallies.stet, src/totals.stet) | That the search stores them, updates them after each new flag, and tries each window that they leave |
+| A window of up to 8 that's over its limit, with no part of a run in it, has a high pair of blocks around it, and the sieve finds every such pair (src/peaks.stet) | That the search then tries the windows at those pairs, and the ones next to a run |
+| Each tile's margin is as wide as all the windows and a join can reach. In a model of the search, such a tile finds the same runs and gaps as the whole grid (src/margins.stet) | That the real search follows the model |
+
+**Only tested:**
 - The mask and reasons match those of the plain version, src/plain.stet, exactly. That's tried on
-  generated grids, and on the built vector code with up to 3.7 million cells and with 1,000 mixes of
-  shape and settings.
-- What a known bad cell holds changes nothing, and a flagged spike inflates no longer window.
-- A protected channel is flagged as if it were alone, and changes no other channel's flags.
-- Each channel's loss is its count of flagged cells.
+  generated grids, and on the built vector code with up to 3.7 million cells and with 3,000 mixes of
+  shape and settings. They draw on the whole range of every setting, with up to all channels
+  protected. No proof says what values the background, the noise or the scores have, or which gaps
+  are joined.
+- What a known bad cell holds changes nothing.
+- A protected channel is flagged as if it were alone, isn't joined along frequency, and changes no
+  other channel's flags.
+- `flags.reason` and `flags.loss` read the right items.
 - Blips, streaks and bursts are caught, and clean data is kept. That's all on made-up data, and none
   from a real telescope.
 
-Indexes and sizes that the compiler couldn't prove safe are checked at run time. So are the ranges
-of the settings, and a value outside one panics.
+**Checked at run time,** in your own code. It's a panic to make `Settings` with a value outside its
+range, or to call `flags.reason` or `flags.loss` for a cell that isn't in the grid, or after resizing
+the lists that they read.
