@@ -4,7 +4,6 @@ pub module
 
 // A panic would stop the caller's whole pipeline, so every index, sum and conversion is proved.
 must not panic
-must terminate
 
 import ./src/grid { Grid }
 import ./src/losses
@@ -52,6 +51,8 @@ pub fn flag(
   protected: [Int] = [],
   settings: Settings = Settings {},
 ) -> Flags fails Problem {
+  claim terminates
+
   // Input is refused exactly when it doesn't fit together.
   claim succeeds
     == (power.size > 0
