@@ -5,6 +5,7 @@ blips and faint, persistent streaks. It returns a mask, the reason for each flag
 channel.
 
 Add it to your program with `stet add PATH/TO/THIS/FOLDER radio/rfi`.
+Your own `stet prove` then checks some of its proofs again, and saves them in your proofs/ folder.
 
 ```stet
 import radio/rfi

@@ -95,11 +95,23 @@ pub fn run(
   windows = ladder(min(settings.longest_window, max(grid.times, grid.channels)), settings.falloff)
   margin = margins.needed(windows, settings.join_channels, grid.channels)
   bounds = cut(grid.strips(), margin, sizes)
-  parallel.filled_by(bounds.size - 1, at => {
+  blank = Found { own: Range { start: 0, end: 0 }, skipped: 0, stride: 0, marks: [] }
+  var found = List.filled(bounds.size - 1, blank)
+  parallel.each_index(found.size, at => {
+    invariant every done in 0..at {
+      part = found[done]
+      part.own.start == bounds[done]
+        and part.own.end == bounds[done + 1]
+        and part.has_layers(grid.times.ceil_div(depth))
+        and part.spares(band.protected)
+    }
+
     own = Range { start: bounds[at], end: bounds[at + 1] }
     seen = own.widened(margin, grid.strips())
-    search_tile(grid, band, surveyed, settings, windows, own, seen, sizes.stretch)
+    found[at] = search_tile(grid, band, surveyed, settings, windows, own, seen, sizes.stretch)
   })
+
+  found
 }
 
 // Returns where the tiles start and end. With their margins, they're about equally wide.
@@ -155,14 +167,16 @@ fn search_tile(
   var sifted = Sieve.new(tile, windows, settings.threshold)
   var runners = Relay.new(windows, tile)
   var gaps = List<Words>()
-  while tile.scored < all {
+  var start: Size = 0
+  while start < all {
+    invariant start == tile.scored
     invariant spare_lines(tile.marks, tile.lines)
     invariant tile.is_valid() and scorer.fits(surveyed)
     invariant sifted.fits(tile) and sifted.layers_seen == tile.scored
     invariant runners.has_seen(tile.scored, tile, sifted)
-    decreases all - tile.scored
 
-    ready = Range { start: tile.scored, end: min(tile.scored + stretch, all) }
+    ready = Range { start, end: min(start + stretch, all) }
+    start = ready.end
     for layer in ready.start..ready.end {
       invariant tile.is_valid() and tile.scored == layer and scorer.fits(surveyed)
       invariant sifted.fits(tile) and sifted.layers_seen == layer

@@ -2,6 +2,10 @@
 //
 // The noise is measured two blocks behind the background, while the readings are still in the
 // cache. A stripe samples a margin of its neighbors' channels too, so that it never waits for them.
+//
+// The parallel loops here and in search.stet use `each_index`. With `map` or `filled_by`, the
+// proofs pass in this package but fail in a program that imports it, which slow/caller.sh would
+// show.
 
 import parallel
 import ./background { Block, Piece, Sample }
@@ -73,9 +77,10 @@ pub fn Survey.of(
 
   // If there are too few stripes to keep the cores busy, each shares out its blocks.
   batch = if count < 4 { 32 } else { 1 }
-  stripes = parallel.filled_by(count, at => {
+  var stripes = List.filled(count, Stripe { levels: [], unusable: [], distances: [] })
+  parallel.each_index(count, at => {
     own = Range { start: at * stripe_size, end: min((at + 1) * stripe_size, grid.strips()) }
-    survey_stripe(grid, blocks, band, own, margin, batch, settings.noise is none)
+    stripes[at] = survey_stripe(grid, blocks, band, own, margin, batch, settings.noise is none)
   })
 
   Survey { times: grid.times, strips: grid.strips(), blocks, stripe_size, stripes }
@@ -106,8 +111,9 @@ fn survey_stripe(
     <= grid.times * own.size()
     <= grid.times * grid.channels
   unusable.reserve_exact(grid.times.ceil_div(depth) * own.size())
-  while samples.size < blocks.size {
-    invariant samples.size <= blocks.size
+  var start: Size = 0
+  while start < blocks.size {
+    invariant samples.size == start and start <= blocks.size
     invariant levels.size
       == if samples.size == blocks.size { blocks.size } else { max(samples.size - 1, 0) }
     invariant finished
@@ -117,27 +123,36 @@ fn survey_stripe(
     invariant every of_block in distances { of_block.size == own.size() }
     invariant if needs_noise { distances.size == finished }
     invariant unusable.size == layers_in(blocks, finished) * own.size()
-    decreases blocks.size - samples.size
 
-    start = samples.size
     end = min(start + batch, blocks.size)
-    samples.append(parallel.map(blocks[start..end], block => background.sample(grid, block, seen)))
+    samples.append(sample_each(grid, blocks[start..end], seen))
 
     // Each step needs the one before it to have done the next block too.
     lag = if end == blocks.size { 0 } else { 1 }
     smoothed = max(start - 1, 0)
-    levels.append(parallel.filled_by(end - lag - smoothed, step => {
+    var new_levels = List.filled(end - lag - smoothed, List<Lanes>())
+    parallel.each_index(new_levels.size, step => {
+      invariant every done in 0..step { new_levels[done].size == own.size() }
+
       at = smoothed + step
       (previous, next) = (samples[max(at - 1, 0)], samples[min(at + 1, blocks.size - 1)])
-      spectrum.smooth(background.centered(previous, samples[at], next), seen_band, inner)
-    }))
+      new_levels[step] =
+        spectrum.smooth(background.centered(previous, samples[at], next), seen_band, inner)
+    })
 
+    levels.append(new_levels)
     ready = max(levels.size - lag, 0)
     if needs_noise {
-      distances.append(parallel.filled_by(ready - finished, step => {
+      var new_distances = List.filled(ready - finished, List<Lanes>())
+      parallel.each_index(new_distances.size, step => {
+        invariant every done in 0..step { new_distances[done].size == own.size() }
+
         at = finished + step
-        noise.median_distances(grid, samples[at].slab, inner, blocks, levels, at)
-      }))
+        new_distances[step] =
+          noise.median_distances(grid, samples[at].slab, inner, blocks, levels, at)
+      })
+
+      distances.append(new_distances)
     }
 
     spec sampled = samples
@@ -151,10 +166,10 @@ fn survey_stripe(
       prove layers_in(blocks, at) <= blocks[at].end.ceil_div(depth)
       prove layers_in(blocks, at) * own.size() <= blocks[at].end.ceil_div(depth) * own.size()
       add_unusable(used, inner, edit unusable)
-      used = Sample { block: used.block, slab: Slab.empty(), medians: [], offsets: [] }
+      used = empty_sample(used.block)
     }
 
-    finished = ready
+    (start, finished) = (end, ready)
   }
 
   Stripe {
@@ -162,6 +177,26 @@ fn survey_stripe(
     unusable,
     distances: if needs_noise { noise.over_blocks(distances) } else { [] },
   }
+}
+
+fn sample_each(grid: Grid, blocks: [Block], wanted: Range) -> List<Sample> {
+  proved require wanted.start < wanted.end <= grid.strips()
+    and every block in blocks { block.end <= grid.times }
+  claim result.size == blocks.size
+    and every at, sample in result { sample.is_of(grid, blocks[at], wanted) }
+
+  var samples = blocks.map(empty_sample)
+  parallel.each_index(blocks.size, at => {
+    invariant every done in 0..at { samples[done].is_of(grid, blocks[done], wanted) }
+
+    samples[at] = background.sample(grid, blocks[at], wanted)
+  })
+
+  samples
+}
+
+fn empty_sample(block: Block) -> Sample {
+  Sample { block, slab: Slab.empty(), medians: [], offsets: [] }
 }
 
 // How many layers the first few blocks reach into.
