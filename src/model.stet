@@ -75,7 +75,6 @@ pub proof fn blocks_bound_a_window(
   }
 
   sum_is_at_least_0(over, 8 * first, start - 8 * first)
-  sum_is_at_least_0(over, start + length, 8 * (first + count) - start - length)
 }
 
 pub proof fn eight_cells(line: [Int], start: Int) {

@@ -257,9 +257,6 @@ simd fn paint_layer(
 
     var strip: Size = part.own.start
     while strip < part.own.end {
-      invariant are_spared(reasons, channels, lines)
-      invariant agree(reasons, mask) and part.own.start <= strip <= part.own.end
-
       // The tiles are in order, so every channel before this strip is painted.
       invariant are_kept_in(known_bad, reasons, times.size(), channels, 0, strip * width)
 

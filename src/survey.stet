@@ -145,8 +145,6 @@ fn survey_stripe(
     if needs_noise {
       var new_distances = List.filled(ready - finished, List<Lanes>())
       parallel.each_index(new_distances.size, step => {
-        invariant every done in 0..step { new_distances[done].size == own.size() }
-
         at = finished + step
         new_distances[step] =
           noise.median_distances(grid, samples[at].slab, inner, blocks, levels, at)
@@ -158,12 +156,9 @@ fn survey_stripe(
     spec sampled = samples
     for at in finished..ready {
       invariant unusable.size == layers_in(blocks, at) * own.size()
-      invariant samples.size == end
-        and every later in at..end { identical(samples[later], sampled[later]) }
 
       edit used = samples[at]
       prove sampled[at].is_of(grid, blocks[at], seen)
-      prove layers_in(blocks, at) <= blocks[at].end.ceil_div(depth)
       prove layers_in(blocks, at) * own.size() <= blocks[at].end.ceil_div(depth) * own.size()
       add_unusable(used, inner, edit unusable)
       used = empty_sample(used.block)
@@ -187,8 +182,6 @@ fn sample_each(grid: Grid, blocks: [Block], wanted: Range) -> List<Sample> {
 
   var samples = blocks.map(empty_sample)
   parallel.each_index(blocks.size, at => {
-    invariant every done in 0..at { samples[done].is_of(grid, blocks[done], wanted) }
-
     samples[at] = background.sample(grid, blocks[at], wanted)
   })
 

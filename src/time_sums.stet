@@ -299,7 +299,6 @@ inline fn slide_layer(
 
       at = 8 * half + step
       (entering, leaving) = (patches.values(window, layer, at), kept[at])
-      prove patches.have_at(leaving, window, first + at - window.length)
       proof sums_fit(patches, window, first + at + 1)
       for k in 0..width { sums[k] = sums[k] +% i32(entering[k] -% leaving[k]) }
       prove patches.run_to(sums, window, first + at + 1)
