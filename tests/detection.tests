@@ -95,6 +95,20 @@ test "known bad stretches don't spread, though the gain drifts" {
   expect share(flags, (time, channel) => not known_bad[time * channels + channel]) < 0.001
 }
 
+test "known bad channels don't spread or hide a streak, even if no two good ones are adjacent" {
+  known_bad = List.filled_by(times * channels, at => at % 2 == 1)
+  power = sky((_, channel) => if channel == 80 { 1.5 } else { 0.0 })
+  flags = checked.flag(power, channels, known_bad)
+  expect share(flags, (_, channel) => channel % 2 == 0 and channel != 80) < 0.001
+  expect flags.loss(80) > 0.97
+}
+
+test "plain noise isn't flagged at the band's edges" {
+  var rng = random.new(each(0..8))
+  power = List.filled_by(times * 32, _ => F32(1000.0 + rng.normal()))
+  expect checked.flag(power, 32).lost.sum() == 0
+}
+
 test "a dropout isn't flagged, and nor are its neighbors" {
   flags = checked.flag(
     sky((time, channel) => if time == 50 or channel == 50 { -1000.0 } else { 0.0 }),
