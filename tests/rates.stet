@@ -1,0 +1,115 @@
+// Measures how much clean data the defaults lose, and how much interference they catch, over many
+// drawn observations of each kind. One observation says little, since a wrong background is rare
+// and then costs many cells. test/rates.sh runs it.
+
+import parallel
+import random
+import rfi { Settings }
+import ./cases { Case }
+
+const trials = 400
+
+// Which channels are missing, in an observation that has a faint streak.
+type Kind = whole_band | comb | scattered_channels | missing_bands
+
+// `is_spoiled` has the cells with interference.
+data Trial { case: Case, is_spoiled: List<Bool> }
+
+// Makes noise of 1 on a band that slopes, with a gain that drifts.
+fn Trial.new(times: Int, channels: Int, edit rng: random.Rng) -> Trial {
+  (slope, drift) = (rng.normal() * rng.float().powi(3), 0.02 * rng.float() - 0.01)
+  power = List.filled_by(times * channels, at => {
+    F32(5000.0 + slope * F64(at % channels) + drift * F64(at / channels) + rng.normal())
+  })
+
+  nothing = List.filled(power.size, false)
+  case = Case { power, channels, known_bad: nothing, protected: [], settings: Settings {} }
+  Trial { case, is_spoiled: nothing }
+}
+
+fn Trial.spoil(edit self, time: Int, channel: Int, strength: F32) {
+  @case.power[time * @case.channels + channel] += strength
+  @is_spoiled[time * @case.channels + channel] = true
+}
+
+// The missing channels are known bad or protected, and another has a streak as faint as the noise.
+fn with_streak(is_missing: [Bool], edit rng: random.Rng) -> Trial {
+  (times, channels) = (rng.between(128, 300), is_missing.size)
+  all = List.filled_by(channels, channel => channel)
+  var trial = Trial.new(times, channels, edit rng)
+  if rng.chance(0.7) {
+    trial.case.known_bad = List.filled_by(times * channels, at => is_missing[at % channels])
+  } else {
+    trial.case.protected = all.filter(channel => is_missing[channel])
+  }
+
+  present = all.filter(channel => not is_missing[channel])
+  if rng.choice(present) is some(channel) {
+    for time in 0..times { trial.spoil(time, channel, 1.0) }
+  }
+
+  trial
+}
+
+// Returns runs of missing and present items in turn, each no longer than its limit.
+fn in_runs(size: Int, most_missing: Int, most_present: Int, edit rng: random.Rng) -> List<Bool> {
+  var items = List<Bool>(), is_missing = rng.chance(0.5)
+  while items.size < size {
+    items.grow_by(1 + rng.below(if is_missing { most_missing } else { most_present }), is_missing)
+    is_missing = not is_missing
+  }
+
+  items.truncate(size)
+  items
+}
+
+fn draw(kind: Kind, seed: Int) -> Trial {
+  var rng = random.new(seed)
+  channels = rng.between(32, 250)
+  match kind {
+    :whole_band => with_streak(List.filled(channels, false), edit rng)
+    :comb => {
+      period = rng.between(2, 6)
+      with_streak(List.filled_by(channels, channel => channel % period != 0), edit rng)
+    }
+    :scattered_channels => {
+      share = 0.8 * rng.float()
+      with_streak(List.filled_by(channels, _ => rng.chance(share)), edit rng)
+    }
+    :missing_bands => with_streak(in_runs(channels, 50, 100, edit rng), edit rng)
+  }
+}
+
+data Count { cells: Int = 0, flagged: Int = 0 }
+
+// Counts the usable cells that are clean, and those that are spoiled.
+fn Trial.counts(self) -> [Count; 2] {
+  var counts = [Count {}; 2]
+  for at, is_flagged in @case.flags().mask {
+    if @case.known_bad[at] { continue }
+    edit count = counts[Int(@is_spoiled[at])]
+    count.cells += 1
+    count.flagged += Int(is_flagged)
+  }
+
+  counts
+}
+
+fn percent_flagged(counts: [Count]) -> F64 {
+  100.0 * F64(counts.sum(count => count.flagged)) / F64(counts.sum(count => count.cells))
+}
+
+fn main() -> u8 {
+  var has_failed = false
+  for kind in Kind.all {
+    counts = parallel.filled_by(trials, seed => draw(kind, seed).counts())
+    lost = percent_flagged(counts.map(pair => pair[0]))
+    caught = percent_flagged(counts.map(pair => pair[1]))
+    is_good = lost < 0.1 and caught > 95.0
+    verdict = if is_good { "ok" } else { "FAILED" }
+    Console.print("{kind}: lost {lost.to_fixed(3)}%, caught {caught.to_fixed(2)}%: {verdict}")
+    if not is_good { has_failed = true }
+  }
+
+  u8(has_failed)
+}
