@@ -69,3 +69,14 @@ test "it does with many stripes and blocks, and with a very long block" {
   cells = plain.readings(power, known_bad, channels)
   expect are_same(fitted, plain.background(cells, protected, block_times, 31).flatten())
 }
+
+test "it does where so few channels are usable that a rise reaches far into the next stripe" {
+  (channels, reach) = (700, each(16, 31, 32))
+  var rng = random.new(each(0..4))
+  power = List.filled_by(channels, at => F32(500.0 + F64(at) + rng.normal()))
+  known_bad = List.filled_by(channels, _ => rng.chance(0.7))
+  protected = List.filled(channels, false)
+  fitted = cells_of(Grid { power, known_bad, times: 1, channels }, protected, 1, reach)
+  cells = plain.readings(power, known_bad, channels)
+  expect are_same(fitted, plain.background(cells, protected, 1, reach).flatten())
+}

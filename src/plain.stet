@@ -152,11 +152,27 @@ pub fn running_median(values: [F32], protected: [Bool], reach: Int) -> List<F32>
   })
 }
 
+// Returns the rise from a channel to the next, as shown by a pair of channels around those two.
+// That's the closest pair that's at least 5 apart, or failing that, the closest of all.
+fn rise_after(levels: [F32], channel: Int, reach: Int) -> F32 {
+  var closest: F32? = none
+  for distance in 1..=min(reach, levels.size) {
+    low = levels.get(channel - (distance - 1) / 2) else break
+    high = levels.get(channel + 1 + distance / 2) else break
+    if not (high - low).is_finite() { continue }
+    rise = (low + (high - low) / F32(distance)) - low
+    if distance >= 5 { return rise }
+    if closest is none { closest = rise }
+  }
+
+  closest else F32.nan()
+}
+
 // Each channel within reach gives an estimate of a channel's level, which is its own level less the
 // band's slope between the two. The median of those is the smooth level.
 pub fn smooth(levels: [F32], protected: [Bool], reach: Int) -> List<F32> {
   open = unprotected(levels, protected)
-  rises = List.filled_by(open.size - 1, channel => open[channel + 1] - open[channel])
+  rises = List.filled_by(open.size - 1, channel => rise_after(open, channel, reach))
   slopes = List.filled_by(rises.size, channel => {
     slope = median(around(rises, channel, reach))
     if slope.is_finite() { slope } else { 0.0 }

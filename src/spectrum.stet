@@ -4,6 +4,7 @@
 import masks
 import ./folding { Folded }
 import ./median { Half, Lanes, greater, lesser, load, missing }
+import ./rises
 import ./sliding { Inputs, Middles, Outputs }
 import ./strips { Range, has_lane, most_items, width }
 
@@ -28,6 +29,15 @@ pub fn in_strips(values: [F32]) -> List<Lanes> {
 
   padded = pad(values, values.size, 0, missing)
   List.filled_by(padded.size / width, strip => load(padded, strip * width))
+}
+
+inline fn in_a_row(values: [Lanes]) -> List<F32> {
+  claim result.size == values.size * width
+
+  var row = List<F32>()
+  row.reserve_exact(values.size * width)
+  for lanes in values { row.extend(lanes) }
+  row
 }
 
 // Returns the median of the channels within reach of each one in the `wanted` strips. A protected
@@ -60,15 +70,28 @@ pub fn smooth(levels: [Lanes], band: Band, wanted: Range) -> List<Lanes> {
     slide_along_slopes(hide(levels, band.protected, wanted), wanted.size())
   } else {
     open = flatten(levels, band)
-    rises = List.filled_by(open.size - 1, channel => open[channel + 1] - open[channel])
-    slopes =
-      medians_along(rises, [], band.reach, Range { start: 0, end: rises.size.ceil_div(width) })
-    steps = List.filled_by(rises.size, at => finite_or(slopes[at / width][at % width], 0.0))
-    medians_along(open, steps, band.reach, wanted)
+    medians_along(open, slopes_of(open, band.reach), band.reach, wanted)
   }
 
   restore(edit smoothed, levels, band.protected, wanted)
   smoothed
+}
+
+// Returns the slope from each channel to the next, which is the median of the rises within reach.
+simd fn slopes_of(levels: [F32], full_reach: Size) -> List<F32> {
+  proved require 0 < levels.size <= most_items
+  claim result.size == levels.size - 1
+
+  reach = min(full_reach, levels.size)
+  padded = pad(levels, levels.size, reach, missing)
+  all = Range { start: 0, end: levels.size.ceil_div(width) }
+  var measured = List<F32>()
+  for strip in 0..all.end {
+    measured.extend(rises.of_strip(padded, reach + strip * width, reach))
+  }
+
+  slopes = medians_along(measured[..levels.size], [], reach, all)
+  List.filled_by(levels.size - 1, at => finite_or(slopes[at / width][at % width], 0.0))
 }
 
 pub inline fn finite_or(value: F32, fallback: F32) -> F32 {
@@ -79,7 +102,7 @@ pub inline fn finite_or(value: F32, fallback: F32) -> F32 {
 fn can_slide(reach: Size, wanted: Range) -> Bool { reach == sliding.reach and wanted.size() >= 3 }
 
 // The strips on each side that a strip's smooth levels depend on, at that reach.
-const margin = 2
+const margin = 3
 
 // Returns the wanted strips and their margins, without the protected channels, in groups of 16.
 simd fn hide(values: [Lanes], protected: [u32], wanted: Range) -> List<Lanes> {
@@ -108,8 +131,7 @@ fn flatten(values: [Lanes], band: Band) -> List<F32> {
   proved require band.is_valid() and values.size == band.protected.size
   claim result.size == band.channels
 
-  var open = List<F32>()
-  for lanes in values { open.extend(lanes) }
+  var open = in_a_row(values)
   open.truncate(band.channels)
   for strip, word in band.protected {
     if word == 0 { continue }
@@ -142,7 +164,7 @@ simd fn slide(open: [Lanes], count: Size) -> List<Lanes> {
   var medians = List.filled(count.round_up(16), [F32(0); width]), middles = Middles {}
   var inputs = [[F32(0); 16]; sliding.span], outputs = [[F32(0); 16]; width]
   for first in 0..count by 16 {
-    for at in 0..sliding.span { inputs[at] = folded.get(first + 1, at + 1) }
+    for at in 0..sliding.span { inputs[at] = folded.get(first + margin - 1, at + 1) }
     middles.find(edit inputs)
     for at in 0..width { outputs[at] = middles.median(at, (value, _) => value) }
     folding.unfold(outputs, edit medians[first..first + 16])
@@ -159,16 +181,11 @@ simd fn slide_along_slopes(open: [Lanes], count: Size) -> List<Lanes> {
   levels = Folded.of(open)
   var inputs = [[F32(0); 16]; sliding.span], outputs = [[F32(0); 16]; width], middles = Middles {}
 
-  // The slopes start one strip after the levels do.
+  // The rises start one strip after the levels do, and the slopes one after that.
+  measured = Folded.of(inner_rises(open, count + 4))
   var slopes = Folded.new(count + 2)
   for first in 0..count + 2 by 16 {
-    var before = levels.get(first, 1)
-    for at in 0..sliding.span {
-      after = levels.get(first, at + 2)
-      for k in 0..16 { inputs[at][k] = after[k] - before[k] }
-      before = after
-    }
-
+    for at in 0..sliding.span { inputs[at] = measured.get(first, at + 1) }
     middles.find(edit inputs)
     for at in 0..width {
       var slope = middles.median(at, (value, _) => value)
@@ -192,12 +209,26 @@ simd fn slide_along_slopes(open: [Lanes], count: Size) -> List<Lanes> {
   smoothed
 }
 
+// Returns the rises of `count` strips, from the second on, in groups of 16.
+simd fn inner_rises(open: [Lanes], count: Size) -> List<Lanes> {
+  proved require count + 2 <= open.size
+  claim result.size == count.round_up(16)
+
+  levels = in_a_row(open[..count + 2])
+  var measured = List.filled(count.round_up(16), [F32(0); width])
+  for strip in 0..count {
+    measured[strip] = rises.of_strip(levels, (strip + 1) * width, sliding.reach)
+  }
+
+  measured
+}
+
 // Smooths 16 strips, and returns a bit for each one whose answer can't be trusted.
 //
 // Carrying a level along the slopes to channel c gives `level - height + height of c`, where a
 // height is a running sum of slopes. So one running median of `level - height` serves every
 // channel. That matches to the last bit as long as only the last addition rounds, since rounding
-// keeps values in order. And the others seldom do round, because slopes are differences of levels.
+// keeps values in order. And the others seldom do round, because slopes are rounded as levels are.
 //
 // To be sure, we measure from the least level, and take a `bound` of a fraction of that. The levels
 // near the least are multiples of the bound's last bit. If the slopes are too, every sum that's
@@ -214,7 +245,7 @@ inline fn level_out(
 
   var least = [F32.infinity(); 16], bound = [F32(0); 16]
   for at in 0..sliding.span {
-    level = levels.get(first + 1, at + 1)
+    level = levels.get(first + margin - 1, at + 1)
     inputs[at] = level
     for k in 0..16 { least[k] = lesser(level[k], least[k]) }
   }
@@ -261,10 +292,9 @@ inline fn add_step(slope: Half, bound: Half, edit sum: Half, edit largest: Half)
 
 // Smooths one strip the long way, from the same slopes.
 fn smooth_strip(open: [Lanes], slopes: Folded, strip: Size) -> Lanes {
-  proved require strip + 4 <= open.size and strip + 18 <= slopes.pitch
+  proved require strip + margin + 2 <= open.size and strip + 18 <= slopes.pitch
 
-  var levels = List<F32>()
-  for lanes in open[strip + 1..strip + 4] { levels.extend(lanes) }
+  levels = in_a_row(open[strip + margin - 1..strip + margin + 2])
   steps = List.filled_by(3 * width, channel => slopes.get(strip, channel)[0])
   medians_along(levels, steps, sliding.reach, Range { start: 1, end: 2 })[0]
 }

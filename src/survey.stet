@@ -71,7 +71,11 @@ pub fn Survey.of(
   claim result.is_valid() and result.has_noise(band, settings)
 
   blocks = background.blocks_of(grid.times, settings.block_times)
-  margin = (2 * min(band.reach, grid.channels)).ceil_div(width)
+
+  // A level needs the slopes within reach, a slope the rises within reach, and a rise the levels
+  // within half of that.
+  reach = min(band.reach, grid.channels)
+  margin = (2 * reach + reach / 2).ceil_div(width)
   stripe_size = least_stripe * max(margin.ceil_div(4), 1)
   count = grid.strips().ceil_div(stripe_size)
 
