@@ -109,6 +109,18 @@ test "plain noise isn't flagged at the band's edges" {
   expect checked.flag(power, 32).lost.sum() == 0
 }
 
+test "interference at the only good time of a block is caught, and costs nothing else" {
+  // The second block starts at time 64.
+  (good_time, is_protected) = (each(64, 100), each(true, false))
+  known_bad =
+    List.filled_by(times * channels, at => at / channels >= 64 and at / channels != good_time)
+  protected = List.filled_by(if is_protected { channels } else { 0 }, channel => channel)
+  power = sky((time, _) => if time == good_time { 1000.0 } else { 0.0 })
+  flags = checked.flag(power, channels, known_bad, protected)
+  expect share(flags, (time, _) => time == good_time) == 1.0
+  expect share(flags, (time, _) => time < 64) < 0.001
+}
+
 test "a dropout isn't flagged, and nor are its neighbors" {
   flags = checked.flag(
     sky((time, channel) => if time == 50 or channel == 50 { -1000.0 } else { 0.0 }),
