@@ -9,8 +9,9 @@ import ./cases { Case }
 
 const trials = 400
 
-// Which channels are missing, in an observation that has a faint streak.
-type Kind = whole_band | comb | scattered_channels | missing_bands
+// The first four have a faint streak, and say which channels are missing. The rest have missing
+// times.
+type Kind = whole_band | comb | scattered_channels | missing_bands | burst | protected_blips
 
 // `is_spoiled` has the cells with interference.
 data Trial { case: Case, is_spoiled: List<Bool> }
@@ -51,6 +52,26 @@ fn with_streak(is_missing: [Bool], edit rng: random.Rng) -> Trial {
   trial
 }
 
+// A scan has a long known bad stretch, with a few good times in it or just before it. One of those
+// has bright interference in that share of the channels.
+fn with_flash(channels: Int, share: F64, edit rng: random.Rng) -> Trial {
+  times = rng.between(65, 200)
+  good_times = rng.between(24, times - 8)
+  start = good_times + rng.below(min(30, times - good_times - 4))
+  end = start + rng.between(1, 4)
+  is_reversed = rng.chance(0.5)
+  var trial = Trial.new(times, channels, edit rng)
+  for step in good_times..times {
+    time = if is_reversed { times - 1 - step } else { step }
+    trial.case.known_bad.chunk(time, channels).fill(not (start <= step < end))
+    for channel in 0..channels {
+      if step == end - 1 and rng.chance(share) { trial.spoil(time, channel, 1000.0) }
+    }
+  }
+
+  trial
+}
+
 // Returns runs of missing and present items in turn, each no longer than its limit.
 fn in_runs(size: Int, most_missing: Int, most_present: Int, edit rng: random.Rng) -> List<Bool> {
   var items = List<Bool>(), is_missing = rng.chance(0.5)
@@ -77,6 +98,12 @@ fn draw(kind: Kind, seed: Int) -> Trial {
       with_streak(List.filled_by(channels, _ => rng.chance(share)), edit rng)
     }
     :missing_bands => with_streak(in_runs(channels, 50, 100, edit rng), edit rng)
+    :burst => with_flash(channels, 1.0, edit rng)
+    :protected_blips => {
+      var trial = with_flash(channels, 0.5, edit rng)
+      trial.case.protected = List.filled_by(channels, channel => channel)
+      trial
+    }
   }
 }
 
@@ -105,7 +132,7 @@ fn main() -> u8 {
     counts = parallel.filled_by(trials, seed => draw(kind, seed).counts())
     lost = percent_flagged(counts.map(pair => pair[0]))
     caught = percent_flagged(counts.map(pair => pair[1]))
-    is_good = lost < 0.1 and caught > 95.0
+    is_good = lost < 0.1 and caught >= if kind is :burst | :protected_blips { 100.0 } else { 95.0 }
     verdict = if is_good { "ok" } else { "FAILED" }
     Console.print("{kind}: lost {lost.to_fixed(3)}%, caught {caught.to_fixed(2)}%: {verdict}")
     if not is_good { has_failed = true }
