@@ -9,6 +9,7 @@ import ./median { Lanes, missing }
 import ./slab { Slab }
 import ./spectrum { finite_or }
 import ./strips { Range, has_lane, width }
+import ./thin
 
 // A range of times.
 pub data Block { start: Size, end: Size } where start < end
@@ -74,9 +75,51 @@ pub simd fn sample(grid: Grid, block: Block, wanted: Range) -> Sample {
     gaps = median.gaps_in(words)
     offsets.push(mean_offsets(block, words, gaps))
     medians.push(median.of_usable(edit rows, words, gaps))
+    thin_lanes = thin.lanes_in(words, gaps)
+    if thin_lanes != 0 {
+      top_up(
+        grid,
+        block,
+        wanted.start + strip,
+        thin_lanes,
+        edit medians[strip],
+        edit offsets[strip],
+      )
+    }
   }
 
   Sample { block, slab, medians, offsets }
+}
+
+// Takes some lanes' medians again, with the help of cells from outside the block.
+fn top_up(
+  grid: Grid,
+  block: Block,
+  strip: Size,
+  lanes: u32,
+  edit medians: Lanes,
+  edit offsets: Lanes,
+) {
+  proved require block.end <= grid.times and strip < grid.strips()
+
+  var rows = median.scratch(thin.most_needed)
+  for k in 0..min(width, grid.channels - strip * width) {
+    if not has_lane(lanes, k) { continue }
+    channel = strip * width + k
+    times = thin.times_for(grid, Range { start: block.start, end: block.end }, channel)
+    var sum = F32(0)
+    for at, time in times {
+      rows[at][k] = grid.reading(time, channel)
+      sum += block.offset(time)
+    }
+
+    offsets[k] = sum / F32(times.size)
+  }
+
+  found = median.of_rows(edit rows, thin.most_needed)
+  for k in 0..width {
+    if has_lane(lanes, k) { medians[k] = found[k] }
+  }
 }
 
 // Up to this many times, a sum of offsets is exact in any order, and that of all of them is 0.

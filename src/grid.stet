@@ -14,6 +14,19 @@ pub data Grid { power: [F32], known_bad: [Bool], times: Size, channels: Size }
 
 pub fn Grid.strips(self) -> Size { @channels.ceil_div(width) }
 
+pub fn Grid.reading(self, time: Size, channel: Size) -> F32 {
+  proved require time < @times and channel < @channels
+
+  @power[time * @channels + channel]
+}
+
+pub fn Grid.is_usable(self, time: Size, channel: Size) -> Bool {
+  proved require time < @times and channel < @channels
+
+  (@known_bad.is_empty() or not @known_bad[time * @channels + channel])
+    and @reading(time, channel).is_finite()
+}
+
 // Some neighboring strips' cells, from some time on. Lanes that are past the last channel count as
 // known bad.
 pub type Columns { power: [F32], known_bad: [Bool], stride: Size }

@@ -3,11 +3,12 @@
 
 import masks
 import ./background { Block, Piece, along }
-import ./grid { Grid }
+import ./grid { Grid, not_finite }
 import ./median { Lanes, greater, missing }
 import ./slab { Slab }
 import ./spectrum { Band }
 import ./strips { Range, has_lane, width }
+import ./thin
 
 // Gaussian noise has a standard deviation of this many times its median distance from its center.
 const sigma_per_median: F32 = 1.4826
@@ -15,6 +16,9 @@ const sigma_per_median: F32 = 1.4826
 // No reading counts as closer to its background than this share of it. Otherwise, in data with no
 // noise, the rounding of an F32 would be flagged where it adds up along a slope.
 const resolution: F32 = 1.0 / 131_072.0
+
+// One strip's median distances in one block, and the lanes in which that block is thin.
+pub data Distances { medians: Lanes, thin_lanes: u32 }
 
 // Returns each channel's median distance from the background in block `at`. The levels are those of
 // the slab's wanted strips.
@@ -25,7 +29,7 @@ pub simd fn median_distances(
   blocks: [Block],
   levels: [List<Lanes>],
   at: Size,
-) -> List<Lanes> {
+) -> List<Distances> {
   proved require at < blocks.size and min(at + 1, blocks.size - 1) < levels.size
   proved require slab.fits(grid)
     and slab.times == blocks[at].size()
@@ -35,23 +39,25 @@ pub simd fn median_distances(
 
   block = blocks[at]
   offsets = List.filled_by(block.size(), step => block.offset(block.start + step))
-  var rows = median.scratch(block.size()), medians = List<Lanes>()
-  medians.reserve(wanted.size())
+  var rows = median.scratch(block.size()), found = List<Distances>()
+  found.reserve(wanted.size())
   for strip in wanted.start..wanted.end {
     piece = background.piece(blocks, levels, at, strip - wanted.start)
     words = slab.unusable_in(strip)
     gaps = median.gaps_in(words)
     measure(grid, slab, strip, piece, offsets, edit rows)
     middle = median.middle_of_usable(edit rows, words, gaps)
-    if (unsure_lanes(middle.below, piece, offsets) & ~gaps.empty_lanes) == 0 {
-      medians.push(middle.median(gaps))
+    medians = if (unsure_lanes(middle.below, piece, offsets) & ~gaps.empty_lanes) == 0 {
+      middle.median(gaps)
     } else {
       measure_with_care(grid, slab, strip, piece, offsets, edit rows)
-      medians.push(median.of_rows(edit rows, block.size()))
+      median.of_rows(edit rows, block.size())
     }
+
+    found.push(Distances { medians, thin_lanes: thin.lanes_in(words, gaps) })
   }
 
-  medians
+  found
 }
 
 // This leaves out the resolution and overflow, which seldom matter.
@@ -114,15 +120,26 @@ simd fn measure_with_care(
   }
 }
 
-// Returns each channel's median over the blocks.
-pub fn over_blocks(distances: [List<Lanes>]) -> List<Lanes> {
+// Returns each channel's median over the blocks. The thin ones only count if it has no others.
+pub simd fn over_blocks(distances: [List<Distances>]) -> List<Lanes> {
   proved require distances.size > 0
     and every of_block in distances { of_block.size == distances[0].size }
   claim result.size == distances[0].size
 
   var rows = median.scratch(distances.size)
   List.filled_by(distances[0].size, strip => {
-    for at, of_block in distances { rows[at] = of_block[strip] }
+    var has_others: u32 = 0
+    for of_block in distances {
+      has_others |= ~(of_block[strip].thin_lanes | not_finite(of_block[strip].medians))
+    }
+
+    for at, of_block in distances {
+      ignored = of_block[strip].thin_lanes & has_others
+      for k in 0..width {
+        rows[at][k] = if has_lane(ignored, k) { missing } else { of_block[strip].medians[k] }
+      }
+    }
+
     median.of_rows(edit rows, distances.size)
   })
 }

@@ -219,14 +219,42 @@ fn blocks_of(times: Int, block_times: Int) -> List<List<Int>> {
 
 fn center(block: [Int]) -> F64 { F64(block[0] + block[block.size - 1]) / 2.0 }
 
+fn usable_times(cells: Table, channel: Int, times: [Int]) -> List<Int> {
+  times.filter(time => 0 <= time < cells.size and cells[time][channel].is_finite())
+}
+
+// A block with fewer usable cells than this is thin.
+fn enough_for(block: [Int]) -> Int { min(5, block.size / 2) }
+
+// Returns some times, and then the usable ones within reach on each side of them, nearest first.
+fn with_nearby(cells: Table, channel: Int, times: [Int], reach: Int) -> List<Int> {
+  sorted = times.sorted()
+  nearby = List.filled_by(2 * reach, at => {
+    if at % 2 == 0 { sorted[0] - 1 - at / 2 } else { sorted[times.size - 1] + 1 + at / 2 }
+  })
+
+  times + usable_times(cells, channel, nearby)
+}
+
+// Returns the times that a block's median is taken from.
+fn sampled_times(cells: Table, channel: Int, block: [Int]) -> List<Int> {
+  (own, enough) = (usable_times(cells, channel, block), enough_for(block))
+  if own.is_empty() or own.size >= enough { return own }
+  near = with_nearby(cells, channel, own, enough)
+  if near.size >= enough { return near[..enough] }
+  next = with_nearby(cells, channel, near, block.size).get(near.size) else return near
+  others = with_nearby(cells, channel, [next], enough)
+  if others.size >= enough { others[..enough] } else { near }
+}
+
 // Returns one channel's level at the center of each block.
 fn levels_of(cells: Table, channel: Int, blocks: [List<Int>]) -> List<F32> {
-  medians = blocks.map(block => median(block.map(time => cells[time][channel])))
-  offsets = blocks.map(block => {
-    usable = block.filter(time => cells[time][channel].is_finite())
+  sampled = blocks.map(block => sampled_times(cells, channel, block))
+  medians = sampled.map(times => median(times.map(time => cells[time][channel])))
+  offsets = List.filled_by(blocks.size, block => {
     var sum = F32(0)
-    for time in usable { sum += F32(F64(time) - center(block)) }
-    sum / F32(usable.size)
+    for time in sampled[block] { sum += F32(F64(time) - center(blocks[block])) }
+    sum / F32(sampled[block].size)
   })
 
   List.filled_by(blocks.size, block => {
@@ -275,11 +303,18 @@ pub fn noise(
 ) -> List<F32> {
   blocks = blocks_of(cells.size, block_times)
   distances = List.filled_by(protected.size, channel => {
-    median(blocks.map(block => median(block.map(time => {
+    by_block = blocks.map(block => median(block.map(time => {
       distance = (cells[time][channel] - base[time][channel]).abs()
       least = base[time][channel].abs() / 131_072.0
       if distance < least { least } else { distance }
-    }))))
+    })))
+
+    without_thin = median(List.filled_by(blocks.size, at => {
+      is_thin = usable_times(cells, channel, blocks[at]).size < enough_for(blocks[at])
+      if is_thin { F32.nan() } else { by_block[at] }
+    }))
+
+    if without_thin.is_nan() { median(by_block) } else { without_thin }
   })
 
   running_median(distances, protected, reach).map(distance => 1.4826 * distance)

@@ -15,7 +15,7 @@ import ./settings { Settings }
 import ./slab { Slab }
 import ./spectrum { Band }
 import ./strips { Range, Words, depth, most_items, width }
-import ./noise
+import ./noise { Distances }
 
 // `levels` has a list of strips for each block. `unusable` goes a layer at a time. There are no
 // distances if the noise was given.
@@ -109,7 +109,7 @@ fn survey_stripe(
   seen = own.widened(margin, grid.strips())
   inner = own.within(seen)
   seen_band = band.part(seen)
-  var samples = List<Sample>(), levels = List<List<Lanes>>(), distances = List<List<Lanes>>()
+  var samples = List<Sample>(), levels = List<List<Lanes>>(), distances = List<List<Distances>>()
   var unusable = List<Words>(), finished: Size = 0
   prove grid.times.ceil_div(depth) * own.size()
     <= grid.times * own.size()
@@ -147,7 +147,7 @@ fn survey_stripe(
     levels.append(new_levels)
     ready = max(levels.size - lag, 0)
     if needs_noise {
-      var new_distances = List.filled(ready - finished, List<Lanes>())
+      var new_distances = List.filled(ready - finished, List<Distances>())
       parallel.each_index(new_distances.size, step => {
         at = finished + step
         new_distances[step] =
