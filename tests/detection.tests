@@ -137,3 +137,9 @@ test "a long, wide patch needs a stiffer background" {
   flags = checked.flag(power, channels, settings: Settings { channel_reach: 80 })
   expect share(flags, is_in_patch) == 1.0
 }
+
+test "a stiffer background doesn't flag plain noise" {
+  var rng = random.new(each(0..3))
+  power = List.filled_by(8 * 600, _ => F32(1000.0 + rng.normal()))
+  expect checked.flag(power, 600, settings: Settings { channel_reach: 600 }).lost.sum() == 0
+}
