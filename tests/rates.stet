@@ -1,6 +1,6 @@
-// Measures how much clean data the defaults lose, and how much interference they catch, over many
-// drawn observations of each kind. One observation says little, since a wrong background is rare
-// and then costs many cells. test/rates.sh runs it.
+// Measures how much clean data is lost, and how much interference is caught, over many drawn
+// observations of each kind. One observation says little, since a wrong background is rare and then
+// costs many cells. test/rates.sh runs it.
 
 import parallel
 import random
@@ -9,9 +9,15 @@ import ./cases { Case }
 
 const trials = 400
 
-// The first four have a faint streak, and say which channels are missing. The rest have missing
-// times.
-type Kind = whole_band | comb | scattered_channels | missing_bands | burst | protected_blips
+// The last two have a bright flash among missing times, and the rest have a faint streak.
+type Kind =
+  | whole_band
+  | comb
+  | scattered_channels
+  | missing_bands
+  | any_reach
+  | burst
+  | protected_blips
 
 // `is_spoiled` has the cells with interference.
 data Trial { case: Case, is_spoiled: List<Bool> }
@@ -98,6 +104,11 @@ fn draw(kind: Kind, seed: Int) -> Trial {
       with_streak(List.filled_by(channels, _ => rng.chance(share)), edit rng)
     }
     :missing_bands => with_streak(in_runs(channels, 50, 100, edit rng), edit rng)
+    :any_reach => {
+      var trial = with_streak(in_runs(4 * channels, 50, 500, edit rng), edit rng)
+      trial.case.settings.channel_reach = 8 + rng.below(8 << rng.below(9))
+      trial
+    }
     :burst => with_flash(channels, 1.0, edit rng)
     :protected_blips => {
       var trial = with_flash(channels, 0.5, edit rng)
