@@ -153,15 +153,16 @@ pub fn running_median(values: [F32], protected: [Bool], reach: Int) -> List<F32>
 }
 
 // Returns the rise from a channel to the next, as shown by a pair of channels around those two.
-// That's the closest pair that's at least 5 apart, or failing that, the closest of all.
+// That's the closest pair that's far enough apart, or failing that, the closest of all.
 fn rise_after(levels: [F32], channel: Int, reach: Int) -> F32 {
+  widest = min(reach, levels.size)
   var closest: F32? = none
-  for distance in 1..=min(reach, levels.size) {
+  for distance in 1..=widest {
     low = levels.get(channel - (distance - 1) / 2) else break
     high = levels.get(channel + 1 + distance / 2) else break
     if not (high - low).is_finite() { continue }
     rise = (low + (high - low) / F32(distance)) - low
-    if distance >= 5 { return rise }
+    if distance >= max((widest / 6) | 1, 5) { return rise }
     if closest is none { closest = rise }
   }
 

@@ -7,8 +7,10 @@ import masks
 import ./median { Lanes, load, missing }
 import ./strips { width }
 
-// A wider pair has less noise, but more of those straddle the edge of a streak.
-const usual_distance = 5
+// A wider pair has less noise, but more of those straddle the edge of a streak. A slope's error is
+// carried as far as the reach, so the distance grows with that. It's odd, so that the pair
+// is centered.
+inline fn usual_distance(reach: Size) -> Size { max(reach / 12 * 2 + 1, 5) }
 
 // Returns the rises of the strip that starts at `at`. Each is from the first pair that has both its
 // values, trying those from the usual distance up to `reach`, and then the closer ones.
@@ -16,7 +18,7 @@ pub inline fn of_strip(values: [F32], at: Size, reach: Size) -> Lanes {
   proved require reach <= at and at + width + reach <= values.size
 
   var lows = [missing; width], changes = [missing; width], distances = [missing; width]
-  closer = min(usual_distance - 1, reach)
+  closer = min(usual_distance(reach) - 1, reach)
   for tried in 0..reach {
     distance = if tried < reach - closer { closer + tried + 1 } else { closer + tried + 1 - reach }
     start = at - (distance - 1) / 2
