@@ -41,6 +41,21 @@ test "a long run is carried on into a stretch that has only its silent cells" {
   }
 }
 
+test "a run's dips stop counting, in a grid that the next window only just fits" {
+  // Two windows of 16 hit, and share the middle. A low threshold lets the sieve count the dips.
+  dips = List.filled(4, -1620)
+  middle = List.filled(4, 4179) + List.filled(4, 1791) + List.filled(4, 4179)
+  pattern = dips + middle + dips + List.filled(12, 1524)
+  power = List.filled_by(32 * 40, at => if at % 40 == 20 { F32(pattern[at / 40]) } else { 0.0 })
+  settings = Settings { threshold: 2.0, noise: List.filled(40, 4096.0) }
+  expect rfi.flag(power, 40, settings: settings).lost[20] == 32
+}
+
+test "a short run is found in a stretch that's longer than the sieve remembers" {
+  start = each(5, 40, 60, 1050)
+  expect_run([6000, 6000], start, 1100, :time_run, Settings { longest_window: 1024 })
+}
+
 test "silent cells in runs along frequency lower a long window's limit along time" {
   (times, parity) = (each(32, 33), each(0, 1))
   flags = search(times, 64, Settings { longest_window: 32 }, (time, channel) => {
