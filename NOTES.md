@@ -8,6 +8,17 @@
 - **Should a dip in power be flagged?** Interference adds power, so only an excess is.
 - **Should incoming flags be joined?** They aren't, since dropping every other dump would then cost
   the whole observation.
+- **Should a short scan's background follow a drift in gain?** A grid of one block (64 times, by
+  default) has a level background, so a drift of 3 standard deviations across it costs 28% of its
+  clean cells. Always making two blocks would cure that, but a wide burst that lasted a quarter of the
+  scan could then pass for background. Missed interference seemed worse, so it's left to `block_times`.
+- **Is a fast drift across a known bad stretch worth a second round?** A block's median is off if such
+  a stretch splits it unevenly. At 3 standard deviations a block that costs about 1% of clean cells,
+  and at 13 it has cost 24%. Taking the medians again without the drift should cure it, at a price in
+  speed.
+- **Should a flagged cell lower a window's limit at all?** Its reading never counts, but it takes off
+  half a threshold or a whole one (see below), so bright cells beside it are flagged a little sooner.
+  Taking off nothing would hide streaks in data that has many flags.
 
 ## Rules that must always hold
 1. My readings are never altered.
@@ -31,6 +42,9 @@
 - Only blips and runs are joined, and one join never leads to another.
 - A cell counts as at most one single-cell threshold below its background, so that one dropout can't
   hide a streak.
+- A block with under 5 usable cells in a channel (or under half, if it's short) takes its level from
+  the nearest usable times, if there are enough within a block's length. It has no say in that
+  channel's noise, unless all of the channel's blocks are like it.
 - The estimated noise is at least about a hundred-thousandth of the background, so that rounding
   isn't flagged.
 - A reading whose background overflows an F32 to NaN is flagged as a blip.

@@ -6,6 +6,8 @@ channel.
 
 Add it to your program with `stet add PATH/TO/THIS/FOLDER radio/rfi`.
 Your own `stet prove` then checks some of its proofs again, and saves them in your proofs/ folder.
+Your program can say `must only panic explicitly`. It can't say `must not panic`, which doesn't
+accept the guards that only this package's claims prove.
 
 ```stet
 import radio/rfi
@@ -58,13 +60,19 @@ Pass any of them as in `settings: rfi.Settings { threshold: 5.0, channel_reach: 
 | `channel_reach` | 31 | The channels on each side that the background is smoothed over |
 | `noise` | estimated | Each channel's standard deviation, if you know it |
 
-The defaults catch a persistent streak as faint as the noise, and flag under 0.1% of clean data with
-Gaussian noise and a smooth band. They need changing in these cases:
-- **Interference that's both long and wide** passes for background, if it fills over half of a block
-  and is wider than `channel_reach`. Raise either setting. In a protected channel, being that long is
-  enough.
-- **A fast ripple in the band** is flagged. Keep `channel_reach` under a sixth of its period. A jump
-  in gain can be flagged too, so pass one scan at a time.
+The defaults flag under 0.1% of clean data with Gaussian noise and a smooth band. Of a streak that's
+as faint as the noise, they catch 97% if it lasts for 128 times, and 88% if it lasts for 75. They
+fall short in these cases:
+- **Interference that's both long and wide** passes for background, and the clean times around it
+  can be flagged instead. Long is over half of a block's usable times. Wide is over half of the usable
+  channels within `channel_reach`, so it takes less at the band's edge. Raise either setting. In a
+  protected channel, or a band of under 4 channels, being long is enough.
+- **A gain that drifts** by over about a standard deviation in one block is flagged, if the grid has
+  only that block, or a long known bad stretch splits a block in two. Lower `block_times`, to at most
+  half of the grid's times. A jump in gain or a long dropout gets clean times flagged too, so pass one
+  scan at a time, and mark dropouts as known bad.
+- **A fast ripple in the band** is flagged. Keep `channel_reach` under a sixth of its period. A strong
+  curve is also followed less well near the band's edges, wide streaks and wide gaps.
 - **Give `noise`** if the readings are rounded more coarsely than their noise, or if there's little
   to estimate it from: a single time, or under 16 times for a protected channel.
 
@@ -86,7 +94,9 @@ run in tiles that stay in the cache (src/search.stet). Cheap upper bounds rule o
 without adding them up. None of that changes an answer, but some grids and settings cost more a cell:
 - Any `channel_reach` but 31, or a `block_times` over 64, uses a slower way to take medians.
 - A grid of under about 1,000 channels is searched on one core.
-- The work goes in patches of 16 times by 32 channels, and part of a patch costs as much as a whole.
+- The work goes in patches of 16 times by 32 channels, and part of a patch costs as much as a whole,
+  in memory too. A single channel takes about 40 bytes a cell.
+- A grid whose blocks mostly have under 5 usable cells in a channel takes two or three times as long.
 
 To time the night: `stet build bench/night.stet -o tmp/night && tmp/night`. To time one grid:
 `stet build bench/main.stet -o tmp/bench && tmp/bench 3600 32768`.
@@ -119,12 +129,14 @@ The compiler enforces that the readings are never altered, since `flag` only bor
   shape and settings. They draw on the whole range of every setting, with up to all channels
   protected. No proof says what values the background, the noise or the scores have, or which gaps
   are joined.
-- What a known bad cell holds changes nothing.
+- What a known bad cell holds changes nothing, and no other cell gets the reason `known_bad`.
+- A reading that isn't finite is flagged.
 - A protected channel is flagged as if it were alone, isn't joined along frequency, and changes no
   other channel's flags.
 - `flags.reason` and `flags.loss` read the right items.
-- Blips, streaks and bursts are caught, and clean data is kept. That's all on made-up data, and none
-  from a real telescope.
+- Blips, streaks and bursts are caught, and clean data is kept. No proof says that anything is
+  caught or kept. test/rates.sh measures both over 2,800 made-up observations, and there's no test on
+  data from a real telescope.
 
 **Checked at run time,** in your own code. It's a panic to make `Settings` with a value outside its
 range, or to call `flags.reason` or `flags.loss` for a cell that isn't in the grid, or after resizing
