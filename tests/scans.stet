@@ -1,0 +1,91 @@
+// Checks the shares that the owner asked for on particular scans, each pooled over many draws of
+// the noise. Readings are 1,000, with noise of 1. test/scans.sh runs it.
+
+import parallel
+import random
+import rfi { Settings }
+import ./cases { Case }
+
+const draws = 100
+
+// A `lone` cell may be flagged or not.
+type Cell = clean(F64) | spoiled(F64) | lone(F64) | known_bad(F32) | lone_zero
+
+// Each cell says what it adds to the usual reading, or what it holds instead.
+fn draw(cells: [Cell], channels: Int, seed: Int) -> Case {
+  var rng = random.new(seed)
+  power = cells.map(cell => match cell {
+    :clean(extra) | :spoiled(extra) | :lone(extra) => F32(1000.0 + extra + rng.normal())
+    :known_bad(junk) => junk
+    :lone_zero => F32(0)
+  })
+
+  known_bad = cells.map(cell => cell is :known_bad(_))
+  Case { power, channels, known_bad, protected: [], settings: Settings {} }
+}
+
+type Checks { has_failed: Bool = false }
+
+// Under `most_lost` percent of the clean cells may be flagged, and at least `least_caught` percent
+// of the spoiled ones must be.
+fn Checks.scan(
+  edit self,
+  name: Str,
+  times: Int,
+  cell_at: fn(Int, Int) -> Cell,
+  channels: Int = 256,
+  most_lost: F64 = 0.1,
+  least_caught: F64 = 0.0,
+) {
+  cells = List.filled_by(times * channels, at => cell_at(at / channels, at % channels))
+  masks = parallel.filled_by(draws, seed => draw(cells, channels, seed).flags().mask)
+  lost = percent_flagged(masks, cells.map(cell => cell is :clean(_)))
+  caught = percent_flagged(masks, cells.map(cell => cell is :spoiled(_)))
+  @report(
+    "{name}: lost {lost.to_fixed(3)}%, caught {caught.to_fixed(2)}%",
+    lost < most_lost and caught >= least_caught,
+  )
+}
+
+fn Checks.report(edit self, what: Str, is_good: Bool) {
+  Console.print("{what}: {if is_good { "ok" } else { "FAILED" }}")
+  if not is_good { @has_failed = true }
+}
+
+fn percent_flagged(masks: [List<Bool>], is_chosen: [Bool]) -> F64 {
+  chosen = List.filled_by(is_chosen.size, at => at).filter(at => is_chosen[at])
+  if chosen.is_empty() { return 0.0 }
+  100.0 * F64(masks.sum(mask => chosen.count(at => mask[at]))) / F64(masks.size * chosen.size)
+}
+
+fn Checks.lone_times(edit self) {
+  for lone_time in [167, 125] {
+    for held in [Cell.lone(0.0), Cell.lone(1000.0), Cell.lone_zero] {
+      @scan("{held} at time {lone_time}", 450, (time, _) => {
+        if time == lone_time {
+          held
+        } else if 60 <= time <= 339 {
+          :known_bad(0.0)
+        } else {
+          :clean(0.0)
+        }
+      })
+    }
+  }
+
+  @scan("a lone burst at time 146", 450, (time, _) => {
+    if time == 146 {
+      :lone(1000.0)
+    } else if 80 <= time <= 438 {
+      :known_bad(0.0)
+    } else {
+      :clean(0.0)
+    }
+  })
+}
+
+fn main() -> u8 {
+  var checks = Checks {}
+  checks.lone_times()
+  u8(checks.has_failed)
+}
