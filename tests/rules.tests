@@ -135,3 +135,42 @@ test "a protected channel changes no other's flags" (times: Side, channels: Side
     expect is_line[at] or before.reasons[at] == after.reasons[at]
   }
 }
+
+// Gives some channels a usable cell with no other within a block's length, and returns those cells.
+fn add_lone_cells(edit case: Case, edit rng: random.Rng) -> List<Int> {
+  (times, channels) = (case.power.size / case.channels, case.channels)
+  longest_block = times.ceil_div(times.ceil_div(case.settings.block_times))
+  (lone_time, share) = (rng.below(times), 2.0 * rng.float())
+  var lone = List<Int>()
+  for channel in 0..channels {
+    if rng.float() > share { continue }
+    for time in max(lone_time - longest_block, 0)..min(lone_time + longest_block + 1, times) {
+      case.known_bad[time * channels + channel] = time != lone_time
+    }
+
+    case.power[lone_time * channels + channel] = 100.0
+    lone.push(lone_time * channels + channel)
+  }
+
+  lone
+}
+
+test "what a lone cell holds makes no other cell a blip" (times: Side, channels: Side, seed: u32) {
+  var rng = random.new(seed)
+  var case = each_case(times, channels, edit rng)
+
+  // A low threshold shows any change in a cell's background or noise.
+  case.settings = Settings {
+    ..case.settings,
+    threshold: 0.5,
+    longest_window: 1,
+    join_times: 0,
+    join_channels: 0,
+  }
+
+  lone = add_lone_cells(edit case, edit rng)
+  before = case.flags()
+  held = [F32(0), 103.0, 1e6, -1e30][rng.below(4)]
+  for at in lone { case.power[at] = held }
+  for at, reason in case.flags().reasons { expect reason == before.reasons[at] or lone.has(at) }
+}
