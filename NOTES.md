@@ -31,6 +31,7 @@
 6. Every flag has a reason, and a channel's loss is exactly its flagged cells.
 7. Bright blips and faint, persistent streaks are caught, and clean data is left nearly whole.
 8. No readings or settings make `flag` panic or run forever, so it never stops my pipeline.
+9. What a lone good time holds doesn't cost me clean data at other times.
 
 ## Other rules
 - A cell has the reason of the first test that flagged it. At each length, time goes before frequency.
@@ -45,6 +46,9 @@
 - A block with under 5 usable cells in a channel (or under half, if it's short) takes its level from
   the nearest usable times, if there are enough within a block's length. It has no say in that
   channel's noise, unless all of the channel's blocks are like it.
+- A cell is lone if its channel has no other usable one within its block's length, which may be less
+  than `block_times`. Lone cells count toward a background or a noise only where the other cells
+  within `channel_reach` give none.
 - The estimated noise is at least about a hundred-thousandth of the background, so that rounding
   isn't flagged.
 - A reading whose background overflows an F32 to NaN is flagged as a blip.

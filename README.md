@@ -71,6 +71,9 @@ fall short in these cases:
   only that block, or a long known bad stretch splits a block in two. Lower `block_times`, to at most
   half of the grid's times. A jump in gain or a long dropout gets clean times flagged too, so pass one
   scan at a time, and mark dropouts as known bad.
+- **A lone good time,** with no other usable time within a block's length, has no say in the
+  background or the noise of the rest. It's judged by its own spectrum, so a blip there is caught, but
+  a wide burst passes for background, as does anything in a protected channel.
 - **A fast ripple in the band** is flagged. Keep `channel_reach` under a sixth of its period. A strong
   curve is also followed less well near the band's edges, wide streaks and wide gaps.
 - **Give `noise`** if the readings are rounded more coarsely than their noise, or if there's little

@@ -5,6 +5,7 @@
 // moved far by interference, however bright it is, so one round is enough.
 
 import ./grid { Grid }
+import ./lone { Estimates }
 import ./median { Lanes, missing }
 import ./slab { Slab }
 import ./spectrum { finite_or }
@@ -37,6 +38,8 @@ pub fn blocks_of(times: Size, block_times: Size) -> List<Block> {
 
 pub fn Block.size(self) -> Size { @end - @start }
 
+fn Block.times(self) -> Range { Range { start: @start, end: @end } }
+
 // Returns how long after the block's center a time is.
 pub inline fn Block.offset(self, time: Size) -> F32 { 0.5 * F32(2 * time - (@start + @end - 1)) }
 
@@ -47,10 +50,10 @@ fn Block.distance(self, other: Block) -> F32 {
 
 // For some strips, each channel's median over a block, and the mean offset of the cells that it was
 // taken from.
-pub data Sample { block: Block, slab: Slab, medians: List<Lanes>, offsets: List<Lanes> }
+pub data Sample { block: Block, slab: Slab, medians: Estimates, offsets: List<Lanes> }
 
 pub spec fn Sample.has_strips(self, count: Int) -> Bool {
-  @medians.size == count and @offsets.size == count
+  @medians.has_strips(count) and @offsets.size == count
 }
 
 pub spec fn Sample.is_of(self, grid: Grid, block: Block, wanted: Range) -> Bool {
@@ -66,8 +69,9 @@ pub simd fn sample(grid: Grid, block: Block, wanted: Range) -> Sample {
   claim result.is_of(grid, block, wanted)
 
   var slab = Slab.of(grid, block.start, block.size(), wanted), rows = median.scratch(block.size())
-  var medians = List<Lanes>(), offsets = List<Lanes>()
+  var medians = List<Lanes>(), offsets = List<Lanes>(), lone_lanes = List<u32>()
   medians.reserve(wanted.size())
+  lone_lanes.reserve(wanted.size())
   offsets.reserve(wanted.size())
   for strip in 0..wanted.size() {
     slab.gather(grid, strip, edit rows)
@@ -75,6 +79,7 @@ pub simd fn sample(grid: Grid, block: Block, wanted: Range) -> Sample {
     gaps = median.gaps_in(words)
     offsets.push(mean_offsets(block, words, gaps))
     medians.push(median.of_usable(edit rows, words, gaps))
+    lone_lanes.push(lone.lanes_in(grid, block.times(), wanted.start + strip, words, gaps))
     thin_lanes = thin.lanes_in(words, gaps)
     if thin_lanes != 0 {
       top_up(
@@ -88,7 +93,7 @@ pub simd fn sample(grid: Grid, block: Block, wanted: Range) -> Sample {
     }
   }
 
-  Sample { block, slab, medians, offsets }
+  Sample { block, slab, medians: Estimates { values: medians, lone_lanes }, offsets }
 }
 
 // Takes some lanes' medians again, with the help of cells from outside the block.
@@ -106,7 +111,7 @@ fn top_up(
   for k in 0..min(width, grid.channels - strip * width) {
     if not has_lane(lanes, k) { continue }
     channel = strip * width + k
-    times = thin.times_for(grid, Range { start: block.start, end: block.end }, channel)
+    times = thin.times_for(grid, block.times(), channel)
     var sum = F32(0)
     for at, time in times {
       rows[at][k] = grid.reading(time, channel)
@@ -156,18 +161,18 @@ inline fn tally(edit sums: Lanes, edit counts: Lanes, lanes: u32, offset: F32, c
 // Returns the levels at a block's center. Where one end of the block is known to be bad, the median
 // belongs to another time, so it's moved along the drift that the blocks on each side show. At each
 // end of the grid, a block is its own neighbor.
-pub simd fn centered(previous: Sample, own: Sample, next: Sample) -> List<Lanes> {
-  spec count = own.medians.size
+pub simd fn centered(previous: Sample, own: Sample, next: Sample) -> Estimates {
+  spec count = own.offsets.size
 
   proved require previous.has_strips(count) and own.has_strips(count) and next.has_strips(count)
-  claim result.size == count
+  claim result.has_strips(count)
 
   var levels = copy own.medians
   (back, ahead) = (previous.block.distance(own.block), own.block.distance(next.block))
   across = previous.block.distance(next.block)
-  for strip, edit level in levels {
+  for strip, edit level in levels.values {
     (before, offset, after) = (previous.offsets[strip], own.offsets[strip], next.offsets[strip])
-    (earlier, later) = (previous.medians[strip], next.medians[strip])
+    (earlier, later) = (previous.medians.trusted(strip), next.medians.trusted(strip))
     for k in 0..width {
       (has_earlier, has_later) = (earlier[k].is_finite(), later[k].is_finite())
       to_later = if has_earlier { across } else { ahead }
@@ -186,15 +191,18 @@ pub simd fn centered(previous: Sample, own: Sample, next: Sample) -> List<Lanes>
 // The background of one strip in one block: its levels at the center, and the slopes on each side.
 pub data Piece { levels: Lanes, early: Lanes, late: Lanes }
 
-// `levels` has a list of strips for each block. Where there's no level on one side, the slope from
+// `levels` has an item for each block. Where there's no level to trust on one side, the slope from
 // the other side is carried on. A block that's its own neighbor gives no slope, as 0 / 0 is NaN.
-pub inline fn piece(blocks: [Block], levels: [List<Lanes>], at: Size, strip: Size) -> Piece {
+pub inline fn piece(blocks: [Block], levels: [Estimates], at: Size, strip: Size) -> Piece {
   proved require at < blocks.size and min(at + 1, blocks.size - 1) < levels.size
-  proved require every of_block in levels { strip < of_block.size }
+  proved require every of_block in levels {
+    strip < min(of_block.values.size, of_block.lone_lanes.size)
+  }
 
   (previous, next) = (max(at - 1, 0), min(at + 1, blocks.size - 1))
   (back, ahead) = (blocks[at].distance(blocks[previous]), blocks[at].distance(blocks[next]))
-  (earlier, own, later) = (levels[previous][strip], levels[at][strip], levels[next][strip])
+  (earlier, later) = (levels[previous].trusted(strip), levels[next].trusted(strip))
+  own = levels[at].values[strip]
   var early = [missing; width], late = [missing; width]
   for k in 0..width {
     (before, after) = ((earlier[k] - own[k]) / back, (later[k] - own[k]) / ahead)

@@ -27,6 +27,19 @@ pub fn Grid.is_usable(self, time: Size, channel: Size) -> Bool {
     and @reading(time, channel).is_finite()
 }
 
+pub inline fn Grid.usable_lanes(self, time: Size, strip: Size) -> u32 {
+  proved require time < @times and strip < @strips()
+
+  if (strip + 1) * width <= @channels {
+    columns = @columns(strip, time)
+    return ~(columns.flags(0, 0) | not_finite(columns.readings(0, 0)))
+  }
+
+  var word: u32 = 0
+  for k in 0..@channels - strip * width { word |= u32(@is_usable(time, strip * width + k)) << k }
+  word
+}
+
 // Some neighboring strips' cells, from some time on. Lanes that are past the last channel count as
 // known bad.
 pub type Columns { power: [F32], known_bad: [Bool], stride: Size }

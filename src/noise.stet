@@ -4,6 +4,7 @@
 import masks
 import ./background { Block, Piece, along }
 import ./grid { Grid, not_finite }
+import ./lone { Estimates }
 import ./median { Lanes, greater, missing }
 import ./slab { Slab }
 import ./spectrum { Band }
@@ -17,24 +18,25 @@ const sigma_per_median: F32 = 1.4826
 // noise, the rounding of an F32 would be flagged where it adds up along a slope.
 const resolution: F32 = 1.0 / 131_072.0
 
-// One strip's median distances in one block, and the lanes in which that block is thin.
-pub data Distances { medians: Lanes, thin_lanes: u32 }
+// One strip's median distances in one block, and the lanes in which that block is thin or lone.
+pub data Distances { medians: Lanes, thin_lanes: u32, lone_lanes: u32 }
 
 // Returns each channel's median distance from the background in block `at`. The levels are those of
 // the slab's wanted strips.
 pub simd fn median_distances(
   grid: Grid,
   slab: Slab,
+  lone_lanes: [u32],
   wanted: Range,
   blocks: [Block],
-  levels: [List<Lanes>],
+  levels: [Estimates],
   at: Size,
 ) -> List<Distances> {
   proved require at < blocks.size and min(at + 1, blocks.size - 1) < levels.size
   proved require slab.fits(grid)
     and slab.times == blocks[at].size()
-    and wanted.end <= slab.strips.size()
-  proved require every of_block in levels { of_block.size == wanted.size() }
+    and wanted.end <= min(slab.strips.size(), lone_lanes.size)
+  proved require every of_block in levels { of_block.has_strips(wanted.size()) }
   claim result.size == wanted.size()
 
   block = blocks[at]
@@ -54,7 +56,11 @@ pub simd fn median_distances(
       median.of_rows(edit rows, block.size())
     }
 
-    found.push(Distances { medians, thin_lanes: thin.lanes_in(words, gaps) })
+    found.push(Distances {
+      medians,
+      thin_lanes: thin.lanes_in(words, gaps),
+      lone_lanes: lone_lanes[strip],
+    })
   }
 
   found
@@ -120,39 +126,47 @@ simd fn measure_with_care(
   }
 }
 
-// Returns each channel's median over the blocks. The thin ones only count if it has no others.
-pub simd fn over_blocks(distances: [List<Distances>]) -> List<Lanes> {
+// Returns each channel's median over the blocks. The thin ones only count if it has no others, and
+// the lone ones only if it has no thin ones either.
+pub simd fn over_blocks(distances: [List<Distances>]) -> Estimates {
   proved require distances.size > 0
     and every of_block in distances { of_block.size == distances[0].size }
-  claim result.size == distances[0].size
+  claim result.has_strips(distances[0].size)
 
   var rows = median.scratch(distances.size)
-  List.filled_by(distances[0].size, strip => {
-    var has_others: u32 = 0
+  var found = Estimates.blank(distances[0].size)
+  for strip in 0..distances[0].size {
+    var has_trusted: u32 = 0, has_enough: u32 = 0
     for of_block in distances {
-      has_others |= ~(of_block[strip].thin_lanes | not_finite(of_block[strip].medians))
+      trusted = ~(of_block[strip].lone_lanes | not_finite(of_block[strip].medians))
+      has_trusted |= trusted
+      has_enough |= trusted & ~of_block[strip].thin_lanes
     }
 
     for at, of_block in distances {
-      ignored = of_block[strip].thin_lanes & has_others
+      ignored =
+        (of_block[strip].thin_lanes & has_enough) | (of_block[strip].lone_lanes & has_trusted)
+      found.lone_lanes[strip] |= of_block[strip].lone_lanes & ~ignored
       for k in 0..width {
         rows[at][k] = if has_lane(ignored, k) { missing } else { of_block[strip].medians[k] }
       }
     }
 
-    median.of_rows(edit rows, distances.size)
-  })
+    found.values[strip] = median.of_rows(edit rows, distances.size)
+  }
+
+  found
 }
 
 // The distances are pooled with neighboring channels', so that a streak doesn't pass for noise. A
 // protected channel has only its own. The result is NaN where there's nothing to go by.
-pub simd fn pooled(distances: [Lanes], band: Band, wanted: Range) -> List<Lanes> {
+pub simd fn pooled(distances: Estimates, band: Band, wanted: Range) -> List<Lanes> {
   proved require band.is_valid()
-    and wanted.end <= distances.size
-    and distances.size == band.protected.size
+    and wanted.end <= band.protected.size
+    and distances.has_strips(band.protected.size)
   claim result.size == wanted.size()
 
-  var sigmas = spectrum.running_median(distances, band, wanted)
+  var sigmas = distances.smoothed(values => spectrum.running_median(values, band, wanted)).values
   for edit lanes in sigmas {
     for k in 0..width { lanes[k] *= sigma_per_median }
   }

@@ -137,16 +137,12 @@ fn around(values: [F32], at: Int, reach: Int) -> [F32] {
   values[max(at - span, 0)..min(at + span + 1, values.size)]
 }
 
-fn unprotected(values: [F32], protected: [Bool]) -> List<F32> {
-  List.filled_by(values.size, channel => if protected[channel] {
-    F32.nan()
-  } else {
-    values[channel]
-  })
+fn without(values: [F32], is_left_out: [Bool]) -> List<F32> {
+  List.filled_by(values.size, at => if is_left_out[at] { F32.nan() } else { values[at] })
 }
 
 pub fn running_median(values: [F32], protected: [Bool], reach: Int) -> List<F32> {
-  open = unprotected(values, protected)
+  open = without(values, protected)
   List.filled_by(values.size, channel => {
     if protected[channel] { values[channel] } else { median(around(open, channel, reach)) }
   })
@@ -172,7 +168,7 @@ fn rise_after(levels: [F32], channel: Int, reach: Int) -> F32 {
 // Each channel within reach gives an estimate of a channel's level, which is its own level less the
 // band's slope between the two. The median of those is the smooth level.
 pub fn smooth(levels: [F32], protected: [Bool], reach: Int) -> List<F32> {
-  open = unprotected(levels, protected)
+  open = without(levels, protected)
   rises = List.filled_by(open.size - 1, channel => rise_after(open, channel, reach))
   slopes = List.filled_by(rises.size, channel => {
     slope = median(around(rises, channel, reach))
@@ -248,6 +244,16 @@ fn sampled_times(cells: Table, channel: Int, block: [Int]) -> List<Int> {
   if others.size >= enough { others[..enough] } else { near }
 }
 
+// Whether a block has just one usable cell in a channel, with no other within the block's length.
+fn is_lone(cells: Table, channel: Int, block: [Int]) -> Bool {
+  own = usable_times(cells, channel, block)
+  own.size == 1 and with_nearby(cells, channel, own, block.size).size == 1
+}
+
+fn or_else(values: [F32], fallbacks: [F32]) -> List<F32> {
+  List.filled_by(values.size, at => if values[at].is_finite() { values[at] } else { fallbacks[at] })
+}
+
 // Returns one channel's level at the center of each block.
 fn levels_of(cells: Table, channel: Int, blocks: [List<Int>]) -> List<F32> {
   sampled = blocks.map(block => sampled_times(cells, channel, block))
@@ -258,9 +264,10 @@ fn levels_of(cells: Table, channel: Int, blocks: [List<Int>]) -> List<F32> {
     sum / F32(sampled[block].size)
   })
 
+  trusted = without(medians, blocks.map(block => is_lone(cells, channel, block)))
   List.filled_by(blocks.size, block => {
-    from = if block > 0 and medians[block - 1].is_finite() { block - 1 } else { block }
-    to = if block + 1 < blocks.size and medians[block + 1].is_finite() { block + 1 } else { block }
+    from = if block > 0 and trusted[block - 1].is_finite() { block - 1 } else { block }
+    to = if block + 1 < blocks.size and trusted[block + 1].is_finite() { block + 1 } else { block }
     elapsed = F32(center(blocks[to]) - center(blocks[from])) + (offsets[to] - offsets[from])
     drift = (medians[to] - medians[from]) / elapsed
     if drift.is_finite() { medians[block] - drift * offsets[block] } else { medians[block] }
@@ -270,8 +277,13 @@ fn levels_of(cells: Table, channel: Int, blocks: [List<Int>]) -> List<F32> {
 pub fn background(cells: Table, protected: [Bool], block_times: Int, reach: Int) -> Table {
   blocks = blocks_of(cells.size, block_times)
   by_channel = List.filled_by(protected.size, channel => levels_of(cells, channel, blocks))
+  trusted = List.filled_by(blocks.size, block => {
+    lone = List.filled_by(protected.size, channel => is_lone(cells, channel, blocks[block]))
+    smooth(without(by_channel.map(channel => channel[block]), lone), protected, reach)
+  })
+
   levels = List.filled_by(blocks.size, block => {
-    smooth(by_channel.map(channel => channel[block]), protected, reach)
+    or_else(trusted[block], smooth(by_channel.map(channel => channel[block]), protected, reach))
   })
 
   var rows: Table = []
@@ -283,7 +295,7 @@ pub fn background(cells: Table, protected: [Bool], block_times: Int, reach: Int)
         level = levels[block][channel]
         for other in near_then_far {
           if other < 0 or other >= blocks.size { continue }
-          slope = (levels[other][channel] - level) / F32(center(blocks[other]) - center(times))
+          slope = (trusted[other][channel] - level) / F32(center(blocks[other]) - center(times))
           if slope.is_finite() { return level + slope * offset }
         }
 
@@ -303,22 +315,24 @@ pub fn noise(
   reach: Int,
 ) -> List<F32> {
   blocks = blocks_of(cells.size, block_times)
-  distances = List.filled_by(protected.size, channel => {
+  var trusted = List<F32>(), all = List<F32>()
+  for channel in 0..protected.size {
     by_block = blocks.map(block => median(block.map(time => {
       distance = (cells[time][channel] - base[time][channel]).abs()
       least = base[time][channel].abs() / 131_072.0
       if distance < least { least } else { distance }
     })))
 
-    without_thin = median(List.filled_by(blocks.size, at => {
-      is_thin = usable_times(cells, channel, blocks[at]).size < enough_for(blocks[at])
-      if is_thin { F32.nan() } else { by_block[at] }
-    }))
+    thin = blocks.map(block => usable_times(cells, channel, block).size < enough_for(block))
+    not_lone = without(by_block, blocks.map(block => is_lone(cells, channel, block)))
+    without_thin = median(without(not_lone, thin))
+    trusted.push(if without_thin.is_nan() { median(not_lone) } else { without_thin })
+    all.push(median(by_block))
+  }
 
-    if without_thin.is_nan() { median(by_block) } else { without_thin }
-  })
-
-  running_median(distances, protected, reach).map(distance => 1.4826 * distance)
+  distances =
+    or_else(running_median(trusted, protected, reach), running_median(all, protected, reach))
+  distances.map(distance => 1.4826 * distance)
 }
 
 // Returns a usable reading's excess in 8192ths of the threshold for one cell, rounded toward 0.

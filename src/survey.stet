@@ -10,6 +10,7 @@
 import parallel
 import ./background { Block, Piece, Sample }
 import ./grid { Grid }
+import ./lone { Estimates }
 import ./median { Lanes }
 import ./settings { Settings }
 import ./slab { Slab }
@@ -17,14 +18,14 @@ import ./spectrum { Band }
 import ./strips { Range, Words, depth, most_items, width }
 import ./noise { Distances }
 
-// `levels` has a list of strips for each block. `unusable` goes a layer at a time. There are no
+// `levels` has an item for each block. `unusable` goes a layer at a time. There are no
 // distances if the noise was given.
-data Stripe { levels: List<List<Lanes>>, unusable: List<Words>, distances: List<Lanes> }
+data Stripe { levels: List<Estimates>, unusable: List<Words>, distances: Estimates }
 
 spec fn Stripe.has(self, strips: Int, blocks: Int, layers: Int) -> Bool {
   @levels.size == blocks
     and @unusable.size == layers * strips
-    and every of_block in @levels { of_block.size == strips }
+    and every of_block in @levels { of_block.has_strips(strips) }
 }
 
 pub type Survey {
@@ -51,7 +52,7 @@ pub spec fn Survey.is_valid(self) -> Bool {
 
 pub spec fn Survey.has_noise(self, band: Band, settings: Settings) -> Bool {
   if settings.noise is some(given) { return given.size == band.channels }
-  every at, stripe in @stripes { stripe.distances.size == @strips_in(at) }
+  every at, stripe in @stripes { stripe.distances.has_strips(@strips_in(at)) }
 }
 
 // Three blocks of this many strips fit in a core's own cache.
@@ -81,7 +82,7 @@ pub fn Survey.of(
 
   // If there are too few stripes to keep the cores busy, each shares out its blocks.
   batch = if count < 4 { 32 } else { 1 }
-  var stripes = List.filled(count, Stripe { levels: [], unusable: [], distances: [] })
+  var stripes = List.filled(count, Stripe { levels: [], unusable: [], distances: Estimates {} })
   parallel.each_index(count, at => {
     own = Range { start: at * stripe_size, end: min((at + 1) * stripe_size, grid.strips()) }
     stripes[at] = survey_stripe(grid, blocks, band, own, margin, batch, settings.noise is none)
@@ -104,12 +105,12 @@ fn survey_stripe(
   proved require background.are_blocks_of(blocks, grid.times)
     and own.start < own.end <= grid.strips()
   claim result.has(own.size(), blocks.size, grid.times.ceil_div(depth))
-  claim if needs_noise { result.distances.size == own.size() }
+  claim if needs_noise { result.distances.has_strips(own.size()) }
 
   seen = own.widened(margin, grid.strips())
   inner = own.within(seen)
   seen_band = band.part(seen)
-  var samples = List<Sample>(), levels = List<List<Lanes>>(), distances = List<List<Distances>>()
+  var samples = List<Sample>(), levels = List<Estimates>(), distances = List<List<Distances>>()
   var unusable = List<Words>(), finished: Size = 0
   prove grid.times.ceil_div(depth) * own.size()
     <= grid.times * own.size()
@@ -123,7 +124,7 @@ fn survey_stripe(
     invariant finished
       == if samples.size == blocks.size { blocks.size } else { max(samples.size - 2, 0) }
     invariant every at in finished..samples.size { samples[at].is_of(grid, blocks[at], seen) }
-    invariant every of_block in levels { of_block.size == own.size() }
+    invariant every of_block in levels { of_block.has_strips(own.size()) }
     invariant every of_block in distances { of_block.size == own.size() }
     invariant if needs_noise { distances.size == finished }
     invariant unusable.size == layers_in(blocks, finished) * own.size()
@@ -134,14 +135,13 @@ fn survey_stripe(
     // Each step needs the one before it to have done the next block too.
     lag = if end == blocks.size { 0 } else { 1 }
     smoothed = max(start - 1, 0)
-    var new_levels = List.filled(end - lag - smoothed, List<Lanes>())
+    var new_levels = List.filled(end - lag - smoothed, Estimates {})
     parallel.each_index(new_levels.size, step => {
-      invariant every done in 0..step { new_levels[done].size == own.size() }
+      invariant every done in 0..step { new_levels[done].has_strips(own.size()) }
 
       at = smoothed + step
       (previous, next) = (samples[max(at - 1, 0)], samples[min(at + 1, blocks.size - 1)])
-      new_levels[step] =
-        spectrum.smooth(background.centered(previous, samples[at], next), seen_band, inner)
+      new_levels[step] = smooth(background.centered(previous, samples[at], next), seen_band, inner)
     })
 
     levels.append(new_levels)
@@ -150,8 +150,15 @@ fn survey_stripe(
       var new_distances = List.filled(ready - finished, List<Distances>())
       parallel.each_index(new_distances.size, step => {
         at = finished + step
-        new_distances[step] =
-          noise.median_distances(grid, samples[at].slab, inner, blocks, levels, at)
+        new_distances[step] = noise.median_distances(
+          grid,
+          samples[at].slab,
+          samples[at].medians.lone_lanes,
+          inner,
+          blocks,
+          levels,
+          at,
+        )
       })
 
       distances.append(new_distances)
@@ -174,8 +181,17 @@ fn survey_stripe(
   Stripe {
     levels,
     unusable,
-    distances: if needs_noise { noise.over_blocks(distances) } else { [] },
+    distances: if needs_noise { noise.over_blocks(distances) } else { Estimates {} },
   }
+}
+
+fn smooth(levels: Estimates, band: Band, wanted: Range) -> Estimates {
+  proved require band.is_valid()
+    and wanted.end <= band.protected.size
+    and levels.has_strips(band.protected.size)
+  claim result.has_strips(wanted.size())
+
+  levels.smoothed(values => spectrum.smooth(values, band, wanted))
 }
 
 fn sample_each(grid: Grid, blocks: [Block], wanted: Range) -> List<Sample> {
@@ -193,7 +209,7 @@ fn sample_each(grid: Grid, blocks: [Block], wanted: Range) -> List<Sample> {
 }
 
 fn empty_sample(block: Block) -> Sample {
-  Sample { block, slab: Slab.empty(), medians: [], offsets: [] }
+  Sample { block, slab: Slab.empty(), medians: Estimates {}, offsets: [] }
 }
 
 // How many layers the first few blocks reach into.
@@ -244,7 +260,7 @@ pub fn Survey.copy_unusable(self, layer: Size, wanted: Range, edit words: List<W
     invariant words.size == (at * @stripe_size).clamp(wanted.start, wanted.end) - wanted.start
 
     (stripe, first) = (@stripes[at], at * @stripe_size)
-    patches = stripe.unusable.chunk(layer, stripe.levels[0].size)
+    patches = stripe.unusable.chunk(layer, stripe.levels[0].values.size)
     words.extend(patches[max(wanted.start - first, 0)..min(wanted.end - first, patches.size)])
   }
 }
@@ -260,10 +276,13 @@ pub fn Survey.sigmas(self, band: Band, settings: Settings, wanted: Range) -> Lis
   }
 
   seen = wanted.widened(band.reach.ceil_div(width), band.protected.size)
-  distances = List.filled_by(seen.size(), at => {
+  var distances = Estimates.blank(seen.size())
+  for at in 0..seen.size() {
     strip = seen.start + at
-    @stripes[strip / @stripe_size].distances[strip % @stripe_size]
-  })
+    of_stripe = @stripes[strip / @stripe_size].distances
+    distances.values[at] = of_stripe.values[strip % @stripe_size]
+    distances.lone_lanes[at] = of_stripe.lone_lanes[strip % @stripe_size]
+  }
 
   noise.pooled(distances, band.part(seen), wanted.within(seen))
 }

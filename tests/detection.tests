@@ -121,6 +121,14 @@ test "interference at the only good time of a block is caught, and costs nothing
   expect share(flags, (time, _) => time < 64) < 0.001
 }
 
+test "a clean lone time is kept, and a blip at it is caught" {
+  known_bad = List.filled_by(times * channels, at => at / channels >= 128 and at / channels != 220)
+  power = sky((time, channel) => if time == 220 and channel == 80 { 20.0 } else { 0.0 })
+  flags = checked.flag(power, channels, known_bad)
+  expect flags.reason(220, 80) == :blip
+  expect share(flags, (time, channel) => time == 220 and channel != 80) == 0.0
+}
+
 test "a dropout isn't flagged, and nor are its neighbors" {
   flags = checked.flag(
     sky((time, channel) => if time == 50 or channel == 50 { -1000.0 } else { 0.0 }),

@@ -155,6 +155,17 @@ fn add_lone_cells(edit case: Case, edit rng: random.Rng) -> List<Int> {
   lone
 }
 
+fn is_lone(case: Case, at: Int) -> Bool {
+  times = case.power.size / case.channels
+  for distance in 1..=times / times.ceil_div(case.settings.block_times) {
+    for other in [at - distance * case.channels, at + distance * case.channels] {
+      if case.known_bad.get(other) == false and case.power[other].is_finite() { return false }
+    }
+  }
+
+  true
+}
+
 test "what a lone cell holds makes no other cell a blip" (times: Side, channels: Side, seed: u32) {
   var rng = random.new(seed)
   var case = each_case(times, channels, edit rng)
@@ -172,5 +183,7 @@ test "what a lone cell holds makes no other cell a blip" (times: Side, channels:
   before = case.flags()
   held = [F32(0), 103.0, 1e6, -1e30][rng.below(4)]
   for at in lone { case.power[at] = held }
-  for at, reason in case.flags().reasons { expect reason == before.reasons[at] or lone.has(at) }
+  for at, reason in case.flags().reasons {
+    expect reason == before.reasons[at] or is_lone(case, at)
+  }
 }
