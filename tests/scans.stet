@@ -58,6 +58,59 @@ fn percent_flagged(masks: [List<Bool>], is_chosen: [Bool]) -> F64 {
   100.0 * F64(masks.sum(mask => chosen.count(at => mask[at]))) / F64(masks.size * chosen.size)
 }
 
+fn Checks.drifts(edit self) {
+  for times in [10, 15, 38, 64] {
+    for drift in [0.0, 1.0, 3.0, -10.0] {
+      @scan("a drift of {drift} in {times} times", times, (time, _) => {
+        :clean(drift * F64(time) / F64(times))
+      })
+    }
+  }
+
+  @scan("a drift that grows across the band", 38, channels: 1024, (time, channel) => {
+    :clean((1.0 + 4.0 * F64(channel) / 1023.0) * F64(time) / 38.0)
+  })
+}
+
+// A drift of 3 in 38 times.
+fn rise(time: Int) -> F64 { 3.0 * F64(time) / 38.0 }
+
+fn with_bad_start(time: Int, junk: F32) -> Cell {
+  if time < 4 { :known_bad(junk) } else { :clean(rise(time)) }
+}
+
+fn Checks.spoiled_drifts(edit self) {
+  @scan("a faint burst in a drift", 38, least_caught: 95.0, (time, _) => {
+    if time == 2 { :spoiled(rise(time) + 1.5) } else { :clean(rise(time)) }
+  })
+
+  @scan("a streak in a drift", 38, least_caught: 90.0, (time, channel) => {
+    if channel == 100 { :spoiled(rise(time) + 2.0) } else { :clean(rise(time)) }
+  })
+
+  @scan("a known bad start in a drift", 38, (time, _) => with_bad_start(time, 0.0))
+  reasons = [F32(0), F32.nan(), 1e6].map(junk => {
+    cells = List.filled_by(38 * 256, at => with_bad_start(at / 256, junk))
+    List.filled_by(draws, seed => draw(cells, 256, seed).flags().reasons)
+  })
+
+  @report("what that start holds changes nothing", reasons.all(other => other == reasons[0]))
+}
+
+fn Checks.long_bursts(edit self) {
+  for times in [15, 38, 64] {
+    length = times / 3
+    for start in [0, (times - length) / 2, times - length] {
+      for (strength, least_caught) in [(3.0, 95.0), (20.0, 100.0), (1000.0, 100.0)] {
+        name = "a long burst of {strength} from time {start} of {times}"
+        @scan(name, times, most_lost: 0.5, least_caught: least_caught, (time, _) => {
+          if start <= time < start + length { :spoiled(strength) } else { :clean(0.0) }
+        })
+      }
+    }
+  }
+}
+
 fn Checks.lone_times(edit self) {
   for lone_time in [167, 125] {
     for held in [Cell.lone(0.0), Cell.lone(1000.0), Cell.lone_zero] {
@@ -86,6 +139,9 @@ fn Checks.lone_times(edit self) {
 
 fn main() -> u8 {
   var checks = Checks {}
+  checks.drifts()
+  checks.spoiled_drifts()
+  checks.long_bursts()
   checks.lone_times()
   u8(checks.has_failed)
 }
