@@ -9,7 +9,8 @@ import ./cases { Case }
 
 const trials = 400
 
-// The last two have a bright flash among missing times, and the rest have a faint streak.
+// The first five have a faint streak, and the next two a bright flash among missing times. The rest
+// are scans of one block, with a burst.
 type Kind =
   | whole_band
   | comb
@@ -18,6 +19,10 @@ type Kind =
   | any_reach
   | burst
   | protected_blips
+  | short_drift
+  | short_drift_with_gaps
+  | short_drift_with_long_burst
+  | short_level_with_long_burst
 
 // `is_spoiled` has the cells with interference.
 data Trial { case: Case, is_spoiled: List<Bool> }
@@ -90,6 +95,49 @@ fn in_runs(size: Int, most_missing: Int, most_present: Int, edit rng: random.Rng
   items
 }
 
+// Makes a scan of one block, whose gain drifts by up to `most_drift`, and by different amounts
+// across the band.
+fn short_scan(times: Int, most_drift: F64, edit rng: random.Rng) -> Trial {
+  channels = rng.between(32, 700)
+  var trial = Trial.new(times, channels, edit rng)
+  (slope, phase) = (rng.normal() * rng.float().powi(3), 7.0 * rng.float())
+  (drift, scale) = (most_drift * rng.float().powi(2), 150.0 + 1000.0 * rng.float())
+  for at, edit reading in trial.case.power {
+    (elapsed, channel) = (F64(at / channels) / F64(times), F64(at % channels))
+    rise = drift * (phase + channel / scale).sin() * elapsed
+    reading = F32(5000.0 + slope * channel + rise + rng.normal())
+  }
+
+  trial
+}
+
+// The burst is as likely to be at either end of the scan as anywhere else.
+fn Trial.add_burst(edit self, length: Int, strength: F64, edit rng: random.Rng) {
+  latest = @is_spoiled.size / @case.channels - length
+  start = [0, rng.below(latest), latest][rng.below(3)]
+  for time in start..start + length {
+    for channel in 0..@case.channels { @spoil(time, channel, F32(strength)) }
+  }
+}
+
+// Marks a stretch of times in part or all of the band, or every other time, or some channels, or
+// scattered cells.
+fn Trial.add_gaps(edit self, edit rng: random.Rng) {
+  (times, channels) = (@is_spoiled.size / @case.channels, @case.channels)
+  (shape, length, span) = (rng.below(5), rng.below(times / 2), rng.below(2 * channels))
+  start = rng.below(times - length + 1)
+  is_dead = in_runs(channels, 20, 50, edit rng)
+  for at, edit is_bad in @case.known_bad {
+    (time, channel) = (at / channels, at % channels)
+    is_bad = match shape {
+      0 | 1 => start <= time < start + length and channel < span
+      2 => time % 2 == 1
+      3 => is_dead[channel]
+      else => rng.chance(0.3)
+    }
+  }
+}
+
 fn draw(kind: Kind, seed: Int) -> Trial {
   var rng = random.new(seed)
   channels = rng.between(32, 250)
@@ -113,6 +161,29 @@ fn draw(kind: Kind, seed: Int) -> Trial {
     :protected_blips => {
       var trial = with_flash(channels, 0.5, edit rng)
       trial.case.protected = List.filled_by(channels, channel => channel)
+      trial
+    }
+    :short_drift => {
+      var trial = short_scan(rng.between(10, 64), 20.0, edit rng)
+      trial.add_burst(1, 1.5, edit rng)
+      trial
+    }
+    :short_drift_with_gaps => {
+      var trial = short_scan(rng.between(20, 64), 20.0, edit rng)
+      trial.add_burst(1, 2.0, edit rng)
+      trial.add_gaps(edit rng)
+      trial
+    }
+    :short_drift_with_long_burst => {
+      times = rng.between(10, 64)
+      var trial = short_scan(times, 20.0, edit rng)
+      trial.add_burst(times / 3, 1000.0, edit rng)
+      trial
+    }
+    :short_level_with_long_burst => {
+      times = rng.between(10, 64)
+      var trial = short_scan(times, 0.0, edit rng)
+      trial.add_burst(times / 3, 1.0 + rng.float(), edit rng)
       trial
     }
   }
@@ -143,7 +214,14 @@ fn main() -> u8 {
     counts = parallel.filled_by(trials, seed => draw(kind, seed).counts())
     lost = percent_flagged(counts.map(pair => pair[0]))
     caught = percent_flagged(counts.map(pair => pair[1]))
-    is_good = lost < 0.1 and caught >= if kind is :burst | :protected_blips { 100.0 } else { 95.0 }
+    is_good = lost < 0.1
+      and caught
+        >= if kind is :burst | :protected_blips | :short_drift_with_long_burst {
+          100.0
+        } else {
+          95.0
+        }
+
     verdict = if is_good { "ok" } else { "FAILED" }
     Console.print("{kind}: lost {lost.to_fixed(3)}%, caught {caught.to_fixed(2)}%: {verdict}")
     if not is_good { has_failed = true }
