@@ -70,6 +70,36 @@ pub simd fn unfold(rows: [Half; width], edit strips: [Lanes]) {
   }
 }
 
+// Returns each row's median over its lanes, or NaN for a row with no values.
+pub simd fn medians_across(rows: [Lanes]) -> List<F32> {
+  claim result.size == rows.size
+
+  var medians = List<F32>(), columns = [[missing; width]; width]
+  medians.reserve(rows.size.round_up(width))
+  for first in 0..rows.size by width {
+    // If the rows run out, the last is repeated.
+    for half in 0..2 {
+      for side in 0..2 {
+        var square = [[missing; 16]; 16]
+        for at in 0..16 {
+          row = min(first + 16 * half + at, rows.size - 1)
+          for k in 0..16 { square[at][k] = rows[row][16 * side + k] }
+        }
+
+        turned = transposed(square)
+        for at in 0..16 {
+          for k in 0..16 { columns[16 * side + at][16 * half + k] = turned[at][k] }
+        }
+      }
+    }
+
+    medians.extend(median.of_rows(edit columns, width))
+  }
+
+  medians.truncate(rows.size)
+  medians
+}
+
 inline fn transposed(square: [Half; 16]) -> [Half; 16] {
   swap_corners(swap_corners(swap_corners(swap_corners(square, 8), 4), 2), 1)
 }
