@@ -274,6 +274,98 @@ fn levels_of(cells: Table, channel: Int, blocks: [List<Int>]) -> List<F32> {
   })
 }
 
+// Returns how far each of a channel's readings is above a point between its two middle ones.
+fn excesses_of(cells: Table, channel: Int) -> List<F32> {
+  values = cells.map(row => row[channel])
+  sorted = values.filter(value => value.is_finite()).sorted_by(value => value)
+  half = sorted.size / 2
+  middle = if half == 0 { F32.nan() } else { 0.5 * sorted[half - 1] + 0.5 * sorted[half] }
+  values.map(value => value - middle)
+}
+
+fn spread(values: [F32]) -> F32 {
+  middle = median(values)
+  median(values.map(value => (value - middle).abs()))
+}
+
+fn usual_times(levels: [F32]) -> List<Int> {
+  (middle, limit) = (median(levels), 3.0 * spread(levels))
+  times = List.filled_by(levels.size, time => time)
+  times.filter(time => levels[time].is_finite() and (levels[time] - middle).abs() <= limit)
+}
+
+// Returns the times whose levels don't stand out, before or after the usual step is taken off.
+fn quiet_times(levels: [F32]) -> List<Int> {
+  kept = usual_times(levels)
+  steps = List.filled_by(kept.size, at => {
+    if at == 0 { return F32.nan() }
+    (levels[kept[at]] - levels[kept[at - 1]]) / (F32(kept[at]) - F32(kept[at - 1]))
+  })
+
+  usual = median(steps)
+  var flattened = List.filled(levels.size, F32.nan()), sum = F32(0)
+  for at, step in steps {
+    if (step - usual).is_finite() { sum += step - usual }
+    flattened[kept[at]] = sum
+  }
+
+  usual_times(flattened)
+}
+
+// Fits a line by least squares, to the values at those times that are smaller than `limit`.
+fn slope_of(values: [F32], times: [Int], limit: F32) -> F32 {
+  var count = F32(0), offsets = F32(0), squares = F32(0), sum = F32(0), products = F32(0)
+  for time in times.filter(time => values[time].abs() < limit) {
+    offset = F32(time - times[0])
+    count += 1.0
+    offsets += offset
+    squares += offset * offset
+    sum += values[time]
+    products += offset * values[time]
+  }
+
+  (products - offsets / count * sum) / (squares - offsets / count * offsets)
+}
+
+// Returns the slope of each channel of a section, given a list of excesses for each.
+fn section_slopes(channels: [List<F32>], times: Int) -> List<F32> {
+  groups = channels.chunks(32).list()
+  levels = groups.map(group => List.filled_by(times, time => median(group.map(own => own[time]))))
+  overall = List.filled_by(times, time => median(levels.map(own => own[time])))
+  quiet_overall = Set.of(quiet_times(overall))
+  var slopes = List<F32>(), agreement = 0, votes = 0
+  for at, group in groups {
+    own = quiet_times(levels[at])
+    both = own.filter(time => quiet_overall.has(time))
+    quiet = if 2 * both.size >= own.size { both } else { own }
+    limit = 32.0 * spread(levels[at])
+    found = group.map(excesses => slope_of(excesses, quiet, limit))
+    (rising, falling) = (found.count(slope => slope > 0.0), found.count(slope => slope < 0.0))
+    agreement += (rising - falling).pow(2)
+    votes += rising + falling
+    slopes.extend(found)
+  }
+
+  if overall.count(level => level.is_finite()) >= 10 and agreement > 2 * votes { return slopes }
+  slopes.map(slope => if slope.is_finite() { 0.0 } else { slope })
+}
+
+// Returns each channel's rise from one time to the next, which is 0 unless the grid is one block.
+pub fn drifts(cells: Table, protected: [Bool], block_times: Int, reach: Int) -> List<F32> {
+  channels = protected.size
+  level = List.filled(channels, F32(0))
+  if cells.size > block_times or channels < 32 { return level }
+  open = cells.map(row => without(row, protected))
+  excesses = List.filled_by(channels, channel => excesses_of(open, channel))
+
+  // Groups of 32 channels are cut into sections, as times are into blocks.
+  slopes = blocks_of(channels.ceil_div(32), 16).flat_map(groups => {
+    section_slopes(excesses[32 * groups[0]..].first_items(32 * groups.size), cells.size)
+  })
+
+  or_else(running_median(slopes, protected, max(reach, 31)), level)
+}
+
 pub fn background(cells: Table, protected: [Bool], block_times: Int, reach: Int) -> Table {
   blocks = blocks_of(cells.size, block_times)
   by_channel = List.filled_by(protected.size, channel => levels_of(cells, channel, blocks))
