@@ -2,8 +2,10 @@
 //
 // Time is cut into blocks. Each channel's median over a block is its level there, and each block's
 // levels are smoothed along frequency. Straight lines then join the blocks' centers. Medians aren't
-// moved far by interference, however bright it is, so one round is enough.
+// moved far by interference, however bright it is, so one round is enough. A grid of one block has
+// no centers to join, so its slopes come from drift.stet.
 
+import ./drift { Drift }
 import ./grid { Grid }
 import ./lone { Estimates }
 import ./median { Lanes, missing }
@@ -64,7 +66,7 @@ pub spec fn Sample.is_of(self, grid: Grid, block: Block, wanted: Range) -> Bool 
     and @slab.strips == wanted
 }
 
-pub simd fn sample(grid: Grid, block: Block, wanted: Range) -> Sample {
+pub simd fn sample(grid: Grid, block: Block, wanted: Range, drift: Drift) -> Sample {
   proved require block.end <= grid.times and wanted.start < wanted.end <= grid.strips()
   claim result.is_of(grid, block, wanted)
 
@@ -78,8 +80,14 @@ pub simd fn sample(grid: Grid, block: Block, wanted: Range) -> Sample {
     words = slab.unusable_in(strip)
     gaps = median.gaps_in(words)
     offsets.push(mean_offsets(block, words, gaps))
-    medians.push(median.of_usable(edit rows, words, gaps))
     lone_lanes.push(lone.lanes_in(grid, block.times(), wanted.start + strip, words, gaps))
+    if drift.in_strip(wanted.start + strip) is some(slopes) {
+      // This is the only block, so there's nothing to top it up from.
+      medians.push(without_drift(edit rows, block, words, slopes))
+      continue
+    }
+
+    medians.push(median.of_usable(edit rows, words, gaps))
     thin_lanes = thin.lanes_in(words, gaps)
     if thin_lanes != 0 {
       top_up(
@@ -94,6 +102,20 @@ pub simd fn sample(grid: Grid, block: Block, wanted: Range) -> Sample {
   }
 
   Sample { block, slab, medians: Estimates { values: medians, lone_lanes }, offsets }
+}
+
+// Returns the medians of the readings, once each is carried along the slopes to the block's center.
+simd fn without_drift(edit rows: [Lanes], block: Block, unusable: [u32], slopes: Lanes) -> Lanes {
+  proved require unusable.size == block.size() and median.padded(unusable.size) <= rows.size
+
+  for step, word in unusable {
+    carried = along(rows[step], slopes, -block.offset(block.start + step))
+    for k in 0..width {
+      rows[step][k] = if has_lane(word, k) { missing } else { carried[k] }
+    }
+  }
+
+  median.of_rows(edit rows, unusable.size)
 }
 
 // Takes some lanes' medians again, with the help of cells from outside the block.
@@ -193,7 +215,13 @@ pub data Piece { levels: Lanes, early: Lanes, late: Lanes }
 
 // `levels` has an item for each block. Where there's no level to trust on one side, the slope from
 // the other side is carried on. A block that's its own neighbor gives no slope, as 0 / 0 is NaN.
-pub inline fn piece(blocks: [Block], levels: [Estimates], at: Size, strip: Size) -> Piece {
+pub inline fn piece(
+  blocks: [Block],
+  levels: [Estimates],
+  at: Size,
+  strip: Size,
+  drift: Lanes?,
+) -> Piece {
   proved require at < blocks.size and min(at + 1, blocks.size - 1) < levels.size
   proved require every of_block in levels {
     strip < min(of_block.values.size, of_block.lone_lanes.size)
@@ -203,11 +231,12 @@ pub inline fn piece(blocks: [Block], levels: [Estimates], at: Size, strip: Size)
   (back, ahead) = (blocks[at].distance(blocks[previous]), blocks[at].distance(blocks[next]))
   (earlier, later) = (levels[previous].trusted(strip), levels[next].trusted(strip))
   own = levels[at].values[strip]
+  slopes = drift else [F32(0); width]
   var early = [missing; width], late = [missing; width]
   for k in 0..width {
     (before, after) = ((earlier[k] - own[k]) / back, (later[k] - own[k]) / ahead)
-    early[k] = finite_or(before, finite_or(after, 0.0))
-    late[k] = finite_or(after, finite_or(before, 0.0))
+    early[k] = finite_or(before, finite_or(after, slopes[k]))
+    late[k] = finite_or(after, finite_or(before, slopes[k]))
   }
 
   Piece { levels: own, early, late }

@@ -3,6 +3,7 @@
 
 import masks
 import ./background { Block, Piece, along }
+import ./drift { Drift }
 import ./grid { Grid, not_finite }
 import ./lone { Estimates }
 import ./median { Lanes, greater, missing }
@@ -30,6 +31,7 @@ pub simd fn median_distances(
   wanted: Range,
   blocks: [Block],
   levels: [Estimates],
+  drift: Drift,
   at: Size,
 ) -> List<Distances> {
   proved require at < blocks.size and min(at + 1, blocks.size - 1) < levels.size
@@ -44,7 +46,8 @@ pub simd fn median_distances(
   var rows = median.scratch(block.size()), found = List<Distances>()
   found.reserve(wanted.size())
   for strip in wanted.start..wanted.end {
-    piece = background.piece(blocks, levels, at, strip - wanted.start)
+    slopes = drift.in_strip(slab.strips.start + strip)
+    piece = background.piece(blocks, levels, at, strip - wanted.start, slopes)
     words = slab.unusable_in(strip)
     gaps = median.gaps_in(words)
     measure(grid, slab, strip, piece, offsets, edit rows)

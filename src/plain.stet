@@ -368,7 +368,12 @@ pub fn drifts(cells: Table, protected: [Bool], block_times: Int, reach: Int) -> 
 
 pub fn background(cells: Table, protected: [Bool], block_times: Int, reach: Int) -> Table {
   blocks = blocks_of(cells.size, block_times)
-  by_channel = List.filled_by(protected.size, channel => levels_of(cells, channel, blocks))
+  drift = drifts(cells, protected, block_times, reach)
+  steady = List.filled_by(cells.size, time => List.filled_by(protected.size, channel => {
+    cells[time][channel] - drift[channel] * F32(F64(time) - center(blocks[0]))
+  }))
+
+  by_channel = List.filled_by(protected.size, channel => levels_of(steady, channel, blocks))
   trusted = List.filled_by(blocks.size, block => {
     lone = List.filled_by(protected.size, channel => is_lone(cells, channel, blocks[block]))
     smooth(without(by_channel.map(channel => channel[block]), lone), protected, reach)
@@ -391,7 +396,7 @@ pub fn background(cells: Table, protected: [Bool], block_times: Int, reach: Int)
           if slope.is_finite() { return level + slope * offset }
         }
 
-        level
+        level + drift[channel] * offset
       }))
     }
   }

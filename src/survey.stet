@@ -9,6 +9,7 @@
 
 import parallel
 import ./background { Block, Piece, Sample }
+import ./drift { Drift }
 import ./grid { Grid }
 import ./lone { Estimates }
 import ./median { Lanes }
@@ -32,6 +33,7 @@ pub type Survey {
   pub readonly times: Size,
   pub readonly strips: Size,
   pub readonly blocks: List<Block>,
+  drift: Drift,
   stripe_size: Size,
   stripes: List<Stripe>,
 }
@@ -72,6 +74,7 @@ pub fn Survey.of(
   claim result.is_valid() and result.has_noise(band, settings)
 
   blocks = background.blocks_of(grid.times, settings.block_times)
+  drift = Drift.of(grid, band, settings.block_times)
 
   // A level needs the slopes within reach, a slope the rises within reach, and a rise the levels
   // within half of that.
@@ -85,15 +88,17 @@ pub fn Survey.of(
   var stripes = List.filled(count, Stripe { levels: [], unusable: [], distances: Estimates {} })
   parallel.each_index(count, at => {
     own = Range { start: at * stripe_size, end: min((at + 1) * stripe_size, grid.strips()) }
-    stripes[at] = survey_stripe(grid, blocks, band, own, margin, batch, settings.noise is none)
+    stripes[at] =
+      survey_stripe(grid, blocks, drift, band, own, margin, batch, settings.noise is none)
   })
 
-  Survey { times: grid.times, strips: grid.strips(), blocks, stripe_size, stripes }
+  Survey { times: grid.times, strips: grid.strips(), blocks, drift, stripe_size, stripes }
 }
 
 fn survey_stripe(
   grid: Grid,
   blocks: [Block],
+  drift: Drift,
   band: Band,
   own: Range,
   margin: Size,
@@ -130,7 +135,7 @@ fn survey_stripe(
     invariant unusable.size == layers_in(blocks, finished) * own.size()
 
     end = min(start + batch, blocks.size)
-    samples.append(sample_each(grid, blocks[start..end], seen))
+    samples.append(sample_each(grid, blocks[start..end], seen, drift))
 
     // Each step needs the one before it to have done the next block too.
     lag = if end == blocks.size { 0 } else { 1 }
@@ -157,6 +162,7 @@ fn survey_stripe(
           inner,
           blocks,
           levels,
+          drift,
           at,
         )
       })
@@ -194,7 +200,7 @@ fn smooth(levels: Estimates, band: Band, wanted: Range) -> Estimates {
   levels.smoothed(values => spectrum.smooth(values, band, wanted))
 }
 
-fn sample_each(grid: Grid, blocks: [Block], wanted: Range) -> List<Sample> {
+fn sample_each(grid: Grid, blocks: [Block], wanted: Range, drift: Drift) -> List<Sample> {
   proved require wanted.start < wanted.end <= grid.strips()
     and every block in blocks { block.end <= grid.times }
   claim result.size == blocks.size
@@ -202,7 +208,7 @@ fn sample_each(grid: Grid, blocks: [Block], wanted: Range) -> List<Sample> {
 
   var samples = blocks.map(empty_sample)
   parallel.each_index(blocks.size, at => {
-    samples[at] = background.sample(grid, blocks[at], wanted)
+    samples[at] = background.sample(grid, blocks[at], wanted, drift)
   })
 
   samples
@@ -247,7 +253,8 @@ simd fn add_unusable(sample: Sample, wanted: Range, edit layers: List<Words>) {
 pub inline fn Survey.piece(self, block: Size, strip: Size) -> Piece {
   proved require @is_valid() and block < @blocks.size and strip < @strips
 
-  background.piece(@blocks, @stripes[strip / @stripe_size].levels, block, strip % @stripe_size)
+  levels = @stripes[strip / @stripe_size].levels
+  background.piece(@blocks, levels, block, strip % @stripe_size, @drift.in_strip(strip))
 }
 
 // Lists the cells of some patches that are known to be bad or aren't finite.
