@@ -131,17 +131,19 @@ inline fn fitted(excesses: [Lanes], chosen: Quiet, strip: Size) -> Lanes {
 }
 
 // Whether neighboring channels slope the same way more than chance would have it. In a level scan,
-// the square of a strip's majority is on average its count of votes.
+// the square of a majority is on average its count of votes. The whole section's majority shows a
+// fainter drift than the strips' do, but not one that changes sign across the band.
 inline fn agree(slopes: [Lanes]) -> Bool {
   proved require slopes.size <= quiet.most_strips
 
-  var squares = 0, votes = 0
+  var squares = 0, majority = 0, votes = 0
   for lanes in slopes {
     rising = Int(masks.bitmask_x32(k => lanes[k] > 0.0).count_ones())
     falling = Int(masks.bitmask_x32(k => lanes[k] < 0.0).count_ones())
     squares += (rising - falling) * (rising - falling)
+    majority += rising - falling
     votes += rising + falling
   }
 
-  squares > 2 * votes
+  squares > 2 * votes or majority * majority > 6 * votes
 }

@@ -283,33 +283,43 @@ fn excesses_of(cells: Table, channel: Int) -> List<F32> {
   values.map(value => value - middle)
 }
 
-fn spread(values: [F32]) -> F32 {
-  middle = median(values)
-  median(values.map(value => (value - middle).abs()))
+// Returns the spread of each list of levels. The last list is the whole section's.
+fn spreads_of(series: [List<F32>]) -> List<F32> {
+  own = series.map(levels => {
+    middle = median(levels)
+    median(levels.map(level => (level - middle).abs()))
+  })
+
+  List.filled_by(own.size, at => {
+    least = median(own) * if at == own.size - 1 { 0.5 } else { 1.5 }
+    if own[at] < least { least } else { own[at] }
+  })
 }
 
-fn usual_times(levels: [F32]) -> List<Int> {
-  (middle, limit) = (median(levels), 3.0 * spread(levels))
-  times = List.filled_by(levels.size, time => time)
-  times.filter(time => levels[time].is_finite() and (levels[time] - middle).abs() <= limit)
+fn without_outliers(series: [List<F32>]) -> List<List<F32>> {
+  spreads = spreads_of(series)
+  List.filled_by(series.size, at => {
+    middle = median(series[at])
+    without(series[at], series[at].map(level => not ((level - middle).abs() <= 3.5 * spreads[at])))
+  })
 }
 
-// Returns the times whose levels don't stand out, before or after the usual step is taken off.
-fn quiet_times(levels: [F32]) -> List<Int> {
-  kept = usual_times(levels)
-  steps = List.filled_by(kept.size, at => {
+// Adds up the steps from each level to the next, less the median step.
+fn flattened(levels: [F32]) -> List<F32> {
+  times = List.filled_by(levels.size, time => time).filter(time => levels[time].is_finite())
+  steps = List.filled_by(times.size, at => {
     if at == 0 { return F32.nan() }
-    (levels[kept[at]] - levels[kept[at - 1]]) / (F32(kept[at]) - F32(kept[at - 1]))
+    (levels[times[at]] - levels[times[at - 1]]) / (F32(times[at]) - F32(times[at - 1]))
   })
 
   usual = median(steps)
-  var flattened = List.filled(levels.size, F32.nan()), sum = F32(0)
+  var sums = List.filled(levels.size, F32.nan()), sum = F32(0)
   for at, step in steps {
     if (step - usual).is_finite() { sum += step - usual }
-    flattened[kept[at]] = sum
+    sums[times[at]] = sum
   }
 
-  usual_times(flattened)
+  sums
 }
 
 // Fits a line by least squares, to the values at those times that are smaller than `limit`.
@@ -328,25 +338,29 @@ fn slope_of(values: [F32], times: [Int], limit: F32) -> F32 {
 }
 
 // Returns the slope of each channel of a section, given a list of excesses for each.
-fn section_slopes(channels: [List<F32>], times: Int) -> List<F32> {
+fn section_slopes(channels: [List<F32>]) -> List<F32> {
+  times = List.filled_by(channels[0].size, time => time)
   groups = channels.chunks(32).list()
-  levels = groups.map(group => List.filled_by(times, time => median(group.map(own => own[time]))))
-  overall = List.filled_by(times, time => median(levels.map(own => own[time])))
-  quiet_overall = Set.of(quiet_times(overall))
-  var slopes = List<F32>(), agreement = 0, votes = 0
+  var series = groups.map(group => times.map(time => median(group.map(own => own[time]))))
+  overall = times.map(time => median(series.map(levels => levels[time])))
+  series.push(overall)
+  spreads = spreads_of(series)
+  kept = without_outliers(without_outliers(series).map(levels => flattened(levels)))
+  var slopes = List<F32>(), agreement = 0, majority = 0, votes = 0
   for at, group in groups {
-    own = quiet_times(levels[at])
-    both = own.filter(time => quiet_overall.has(time))
+    own = times.filter(time => kept[at][time].is_finite())
+    both = own.filter(time => kept[groups.size][time].is_finite())
     quiet = if 2 * both.size >= own.size { both } else { own }
-    limit = 32.0 * spread(levels[at])
-    found = group.map(excesses => slope_of(excesses, quiet, limit))
+    found = group.map(excesses => slope_of(excesses, quiet, 24.0 * spreads[at]))
     (rising, falling) = (found.count(slope => slope > 0.0), found.count(slope => slope < 0.0))
     agreement += (rising - falling).pow(2)
+    majority += rising - falling
     votes += rising + falling
     slopes.extend(found)
   }
 
-  if overall.count(level => level.is_finite()) >= 10 and agreement > 2 * votes { return slopes }
+  is_clear = agreement > 2 * votes or majority.pow(2) > 6 * votes
+  if is_clear and overall.count(level => level.is_finite()) >= 10 { return slopes }
   slopes.map(slope => if slope.is_finite() { 0.0 } else { slope })
 }
 
@@ -360,7 +374,7 @@ pub fn drifts(cells: Table, protected: [Bool], block_times: Int, reach: Int) -> 
 
   // Groups of 32 channels are cut into sections, as times are into blocks.
   slopes = blocks_of(channels.ceil_div(32), 16).flat_map(groups => {
-    section_slopes(excesses[32 * groups[0]..].first_items(32 * groups.size), cells.size)
+    section_slopes(excesses[32 * groups[0]..].first_items(32 * groups.size))
   })
 
   or_else(running_median(slopes, protected, max(reach, 31)), level)

@@ -15,10 +15,10 @@ const section_lane = most_strips
 
 // A spread is the median distance of some values from their median. An even drift takes none of
 // them further than 2 spreads.
-const most_spreads: F32 = 3.0
+const most_spreads: F32 = 3.5
 
-// A level strip's spread is about a seventh of a cell's noise, so this is near 5 times that noise.
-const spreads_in_blip: F32 = 32.0
+// A level strip's spread is about a fifth of a cell's noise, so this is near 5 times that noise.
+const spreads_in_blip: F32 = 24.0
 
 // `words` has the quiet lanes of each time.
 pub type Quiet { words: List<u32>, spreads: Lanes, pub readonly usable_times: Size }
@@ -83,7 +83,7 @@ simd fn drop_outliers(edit series: [Lanes], edit rows: [Lanes]) -> Lanes {
     for k in 0..width { rows[time][k] = (row[k] - medians[k]).abs() }
   }
 
-  spreads = median.of_rows(edit rows, series.size)
+  spreads = steadied(median.of_rows(edit rows, series.size))
   for edit row in series {
     for k in 0..width {
       row[k] = if (row[k] - medians[k]).abs() <= most_spreads * spreads[k] {
@@ -95,6 +95,18 @@ simd fn drop_outliers(edit series: [Lanes], edit rows: [Lanes]) -> Lanes {
   }
 
   spreads
+}
+
+// The spread of a few times may be small by chance, which would rule out many of them. So each lane
+// gets a floor from the median lane. The section's is lower, since it has less noise.
+inline fn steadied(spreads: Lanes) -> Lanes {
+  usual = folding.medians_across([spreads])[0]
+  var raised = spreads
+  for k in 0..width {
+    raised[k] = median.greater((if k == section_lane { 0.5 } else { 1.5 }) * usual, spreads[k])
+  }
+
+  raised
 }
 
 // Takes the median step off each step. That's too rough to carry across a gap, so a gap counts as

@@ -6,7 +6,7 @@ import random
 import rfi { Settings }
 import ./cases { Case }
 
-const draws = 100
+const usual_draws = 100
 
 // A `lone` cell may be flagged or not.
 type Cell = clean(F64) | spoiled(F64) | lone(F64) | known_bad(F32) | lone_zero
@@ -36,6 +36,7 @@ fn Checks.scan(
   channels: Int = 256,
   most_lost: F64 = 0.1,
   least_caught: F64 = 0.0,
+  draws: Int = usual_draws,
 ) {
   cells = List.filled_by(times * channels, at => cell_at(at / channels, at % channels))
   masks = parallel.filled_by(draws, seed => draw(cells, channels, seed).flags().mask)
@@ -91,7 +92,7 @@ fn Checks.spoiled_drifts(edit self) {
   @scan("a known bad start in a drift", 38, (time, _) => with_bad_start(time, 0.0))
   reasons = [F32(0), F32.nan(), 1e6].map(junk => {
     cells = List.filled_by(38 * 256, at => with_bad_start(at / 256, junk))
-    List.filled_by(draws, seed => draw(cells, 256, seed).flags().reasons)
+    List.filled_by(usual_draws, seed => draw(cells, 256, seed).flags().reasons)
   })
 
   @report("what that start holds changes nothing", reasons.all(other => other == reasons[0]))
@@ -109,6 +110,17 @@ fn Checks.long_bursts(edit self) {
       }
     }
   }
+}
+
+// These are the hardest drift and burst to tell apart. One that's mistaken costs much of its scan.
+fn Checks.close_calls(edit self) {
+  @scan("a faint drift in the shortest scan", 10, most_lost: 0.003, draws: 10_000, (time, _) => {
+    :clean(F64(time) / 10.0)
+  })
+
+  @scan("a long burst as faint as the noise", 15, least_caught: 88.0, draws: 1000, (time, _) => {
+    if time < 5 { :spoiled(1.0) } else { :clean(0.0) }
+  })
 }
 
 fn Checks.lone_times(edit self) {
@@ -142,6 +154,7 @@ fn main() -> u8 {
   checks.drifts()
   checks.spoiled_drifts()
   checks.long_bursts()
+  checks.close_calls()
   checks.lone_times()
   u8(checks.has_failed)
 }
