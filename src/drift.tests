@@ -4,7 +4,7 @@ import ./plain
 
 fn drifts_of(grid: Grid, protected: [Bool], reach: Size = 31) -> List<F32> {
   words = words_of(protected)
-  drift = Drift.of(grid, Band { channels: grid.channels, protected: words, reach }, 64)
+  drift = Drift.of(grid, Band { channels: grid.channels, protected: words, reach }, 100)
   List.filled_by(grid.channels, channel => {
     if drift.in_strip(channel / width) is some(slopes) { slopes[channel % width] } else { 0.0 }
   })
@@ -29,7 +29,7 @@ test "a drift is found past a burst, a dropout and blips, but not in a protected
   }
 }
 
-type Times = Int where 8 <= it <= 66
+type Times = Int where 8 <= it <= 102
 type Channels = Int where 30 <= it <= 700
 
 test "it finds what the plain version does" (times: Times, channels: Channels, seed: u32) {
@@ -48,5 +48,5 @@ test "it finds what the plain version does" (times: Times, channels: Channels, s
   protected = List.filled_by(channels, _ => rng.chance(0.1))
   reach = rng.below(50)
   expect drifts_of(Grid { power, known_bad, times, channels }, protected, reach)
-    == plain.drifts(plain.readings(power, known_bad, channels), protected, 64, reach)
+    == plain.drifts(plain.readings(power, known_bad, channels), protected, 100, reach)
 }

@@ -283,11 +283,13 @@ fn excesses_of(cells: Table, channel: Int) -> List<F32> {
   values.map(value => value - middle)
 }
 
+fn median_at(values: [F32], times: [Int]) -> F32 { median(times.map(time => values[time])) }
+
 // Returns the spread of each list of levels. The last list is the whole section's.
-fn spreads_of(series: [List<F32>]) -> List<F32> {
+fn spreads_of(series: [List<F32>], sampled: [Int]) -> List<F32> {
   own = series.map(levels => {
-    middle = median(levels)
-    median(levels.map(level => (level - middle).abs()))
+    middle = median_at(levels, sampled)
+    median_at(levels.map(level => (level - middle).abs()), sampled)
   })
 
   List.filled_by(own.size, at => {
@@ -296,27 +298,31 @@ fn spreads_of(series: [List<F32>]) -> List<F32> {
   })
 }
 
-fn without_outliers(series: [List<F32>]) -> List<List<F32>> {
-  spreads = spreads_of(series)
+fn without_outliers(series: [List<F32>], sampled: [Int]) -> List<List<F32>> {
+  spreads = spreads_of(series, sampled)
   List.filled_by(series.size, at => {
-    middle = median(series[at])
+    middle = median_at(series[at], sampled)
     without(series[at], series[at].map(level => not ((level - middle).abs() <= 3.5 * spreads[at])))
   })
 }
 
-// Adds up the steps from each level to the next, less the median step.
-fn flattened(levels: [F32]) -> List<F32> {
-  times = List.filled_by(levels.size, time => time).filter(time => levels[time].is_finite())
-  steps = List.filled_by(times.size, at => {
-    if at == 0 { return F32.nan() }
-    (levels[times[at]] - levels[times[at - 1]]) / (F32(times[at]) - F32(times[at - 1]))
+// Returns each of the times that has a level, with the mean step from the one before it.
+fn steps_at(levels: [F32], times: [Int]) -> List<(Int, F32)> {
+  present = times.filter(time => levels[time].is_finite())
+  List.filled_by(present.size, at => {
+    time = present[at]
+    before = present.get(at - 1) else return (time, F32.nan())
+    (time, (levels[time] - levels[before]) / (F32(time) - F32(before)))
   })
+}
 
-  usual = median(steps)
+// Adds up the steps from each level to the next, less the median step.
+fn flattened(levels: [F32], sampled: [Int]) -> List<F32> {
+  usual = median(steps_at(levels, sampled).map(((_, step)) => step))
   var sums = List.filled(levels.size, F32.nan()), sum = F32(0)
-  for at, step in steps {
+  for (time, step) in steps_at(levels, List.filled_by(levels.size, at => at)) {
     if (step - usual).is_finite() { sum += step - usual }
-    sums[times[at]] = sum
+    sums[time] = sum
   }
 
   sums
@@ -344,8 +350,12 @@ fn section_slopes(channels: [List<F32>]) -> List<F32> {
   var series = groups.map(group => times.map(time => median(group.map(own => own[time]))))
   overall = times.map(time => median(series.map(levels => levels[time])))
   series.push(overall)
-  spreads = spreads_of(series)
-  kept = without_outliers(without_outliers(series).map(levels => flattened(levels)))
+  usable = times.filter(time => overall[time].is_finite())
+  count = min(usable.size, 64)
+  sampled = List.filled_by(count, at => usable[at * usable.size / count])
+  spreads = spreads_of(series, sampled)
+  flat = without_outliers(series, sampled).map(levels => flattened(levels, sampled))
+  kept = without_outliers(flat, sampled)
   var slopes = List<F32>(), agreement = 0, majority = 0, votes = 0
   for at, group in groups {
     own = times.filter(time => kept[at][time].is_finite())
@@ -360,7 +370,7 @@ fn section_slopes(channels: [List<F32>]) -> List<F32> {
   }
 
   is_clear = agreement > 2 * votes or majority.pow(2) > 6 * votes
-  if is_clear and overall.count(level => level.is_finite()) >= 10 { return slopes }
+  if is_clear and usable.size >= 10 { return slopes }
   slopes.map(slope => if slope.is_finite() { 0.0 } else { slope })
 }
 

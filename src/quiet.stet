@@ -8,7 +8,7 @@ import ./folding
 import ./grid { not_finite }
 import ./median { Lanes, missing }
 import ./spectrum { finite_or }
-import ./strips { has_lane, width }
+import ./strips { Lane, Range, has_lane, width }
 
 pub const most_strips = 16
 const section_lane = most_strips
@@ -20,6 +20,10 @@ const most_spreads: F32 = 3.5
 // A level strip's spread is about a fifth of a cell's noise, so this is near 5 times that noise.
 const spreads_in_blip: F32 = 24.0
 
+// A series' medians are taken at this many of its usable times at most. More would have to be
+// sorted, which in a narrow band would cost more than all the other work.
+const most_sampled = 64
+
 // `words` has the quiet lanes of each time.
 pub type Quiet { words: List<u32>, spreads: Lanes, pub readonly usable_times: Size }
 
@@ -30,23 +34,28 @@ pub simd fn Quiet.of(levels: [F32], strips: Size, times: Size) -> Quiet {
   proved require strips <= most_strips and levels.size == strips * times
   claim result.times() == times
 
-  var series = List.filled(times, [missing; width]), rows = median.scratch(times)
+  var series = List.filled(times, [missing; width])
   for strip in 0..strips {
     for time, level in levels.chunk(strip, times) { series[time][strip] = level }
   }
 
   overall = folding.medians_across(series)
-  for time, level in overall { series[time][section_lane] = level }
+  var usable = List<Size>()
+  usable.reserve(times)
+  for time, level in overall {
+    series[time][section_lane] = level
+    if level.is_finite() { usable.push(time) }
+  }
+
+  count = min(usable.size, most_sampled)
+  all = Range { start: 0, end: usable.size }
+  sampled = List.filled_by(count, at => usable[all.boundary(at, count)])
 
   // A burst that's no greater than the drift only stands out once most of that is gone.
-  spreads = drop_outliers(edit series, edit rows)
-  flatten(edit series, edit rows)
-  _ = drop_outliers(edit series, edit rows)
-  Quiet {
-    words: series.map(row => ~not_finite(row)),
-    spreads,
-    usable_times: overall.count(level => level.is_finite()),
-  }
+  spreads = drop_outliers(edit series, sampled)
+  flatten(edit series, sampled)
+  _ = drop_outliers(edit series, sampled)
+  Quiet { words: series.map(row => ~not_finite(row)), spreads, usable_times: usable.size }
 }
 
 // A cell that's this far from the middle of its channel's readings is left out, even at a quiet
@@ -73,17 +82,24 @@ pub inline fn Quiet.each_time(self, strip: Size, visit: fn(Size, F32)) {
 
 inline fn Quiet.count(self, lanes: u32) -> Size { @words.count(word => (word & lanes) == lanes) }
 
-// Returns each lane's spread. The rows are scratch space.
-simd fn drop_outliers(edit series: [Lanes], edit rows: [Lanes]) -> Lanes {
-  proved require median.padded(series.size) <= rows.size
+inline fn medians_at(series: [Lanes], sampled: [Size], adjust: fn(F32, Lane) -> F32) -> Lanes {
+  proved require every time in sampled { time < series.size }
 
-  rows[..series.size].copy_from(series)
-  medians = median.of_rows(edit rows, series.size)
-  for time, row in series {
-    for k in 0..width { rows[time][k] = (row[k] - medians[k]).abs() }
+  var rows = median.scratch(sampled.size)
+  for at, time in sampled {
+    row = series[time]
+    for k in 0..width { rows[at][k] = adjust(row[k], k) }
   }
 
-  spreads = steadied(median.of_rows(edit rows, series.size))
+  median.of_rows(edit rows, sampled.size)
+}
+
+// Returns each lane's spread.
+simd fn drop_outliers(edit series: [Lanes], sampled: [Size]) -> Lanes {
+  proved require every time in sampled { time < series.size }
+
+  medians = medians_at(series, sampled, (level, _) => level)
+  spreads = steadied(medians_at(series, sampled, (level, k) => (level - medians[k]).abs()))
   for edit row in series {
     for k in 0..width {
       row[k] = if (row[k] - medians[k]).abs() <= most_spreads * spreads[k] {
@@ -110,27 +126,36 @@ inline fn steadied(spreads: Lanes) -> Lanes {
 }
 
 // Takes the median step off each step. That's too rough to carry across a gap, so a gap counts as
-// one step, of its mean size. The rows are scratch space.
-simd fn flatten(edit series: [Lanes], edit rows: [Lanes]) {
-  proved require median.padded(series.size) <= rows.size
+// one step, of its mean size.
+simd fn flatten(edit series: [Lanes], sampled: [Size]) {
+  proved require every time in sampled { time < series.size }
 
-  var steps = List.filled(series.size, [missing; width])
-  var latest = [missing; width], latest_times = [missing; width]
-  for time, row in series {
-    for k in 0..width {
-      steps[time][k] = (row[k] - latest[k]) / (F32(time) - latest_times[k])
-      latest[k] = finite_or(row[k], latest[k])
-      latest_times[k] = if row[k].is_finite() { F32(time) } else { latest_times[k] }
-    }
-  }
+  var rows = median.scratch(sampled.size), walk = Walk {}
+  for at, time in sampled { rows[at] = walk.step_to(series[time], time) }
+  usual = median.of_rows(edit rows, sampled.size)
 
-  rows[..series.size].copy_from(steps)
-  usual = median.of_rows(edit rows, series.size)
   var sums = [F32(0); width]
+  walk = Walk {}
   for time, edit row in series {
+    steps = walk.step_to(row, time)
     for k in 0..width {
-      sums[k] += finite_or(steps[time][k] - usual[k], 0.0)
+      sums[k] += finite_or(steps[k] - usual[k], 0.0)
       row[k] = if row[k].is_finite() { sums[k] } else { missing }
     }
   }
+}
+
+// Each lane's latest level, and its time.
+type Walk { levels: Lanes = [missing; width], times: Lanes = [missing; width] }
+
+// Returns each lane's mean step since its latest level.
+inline fn Walk.step_to(edit self, row: Lanes, time: Size) -> Lanes {
+  var steps = [missing; width]
+  for k in 0..width {
+    steps[k] = (row[k] - @levels[k]) / (F32(time) - @times[k])
+    @levels[k] = finite_or(row[k], @levels[k])
+    @times[k] = if row[k].is_finite() { F32(time) } else { @times[k] }
+  }
+
+  steps
 }

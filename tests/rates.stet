@@ -23,6 +23,7 @@ type Kind =
   | short_drift_with_gaps
   | short_drift_with_long_burst
   | short_level_with_long_burst
+  | drift_in_a_long_block
 
 // `is_spoiled` has the cells with interference.
 data Trial { case: Case, is_spoiled: List<Bool> }
@@ -178,6 +179,13 @@ fn draw(kind: Kind, seed: Int) -> Trial {
       times = rng.between(10, 64)
       var trial = short_scan(times, 20.0, edit rng)
       trial.add_burst(times / 3, 1000.0, edit rng)
+      trial
+    }
+    :drift_in_a_long_block => {
+      times = rng.between(65, 400)
+      var trial = short_scan(times, 20.0, edit rng)
+      trial.add_burst(rng.between(1, times / 3), 10.0, edit rng)
+      trial.case.settings.block_times = times
       trial
     }
     :short_level_with_long_burst => {
