@@ -38,9 +38,17 @@ pub fn Drift.of(grid: Grid, band: Band, block_times: Size) -> Drift {
     sections[at] = slopes_in(grid, band.protected, section)
   })
 
+  pooled(sections.flatten(), band)
+}
+
+simd fn pooled(own: [Lanes], band: Band) -> Drift {
+  proved require band.is_valid() and own.size == band.protected.size
+
+  if not own.any(lanes => masks.bitmask_x32(k => lanes[k].abs() > 0.0) != 0) { return Drift {} }
+
   // One channel's slope is mostly noise, so a short reach isn't enough.
-  pooled = Band { ..band, reach: max(band.reach, sliding.reach) }
-  var slopes = spectrum.running_median(sections.flatten(), pooled, all)
+  wide = Band { ..band, reach: max(band.reach, sliding.reach) }
+  var slopes = spectrum.running_median(own, wide, Range { start: 0, end: own.size })
   for edit lanes in slopes {
     for k in 0..width { lanes[k] = finite_or(lanes[k], 0.0) }
   }
