@@ -34,17 +34,33 @@ pub fn Drift.of(grid: Grid, band: Band, block_times: Size) -> Drift {
   count = all.end.ceil_div(quiet.most_strips)
   var sections = List.filled(count, List<Lanes>())
   parallel.each_index(count, at => {
+    invariant every done in 0..at {
+      sections[done].size == all.boundary(done + 1, count) - all.boundary(done, count)
+    }
+
+    proof strips.parts_have_items(all.end, at, count)
+    proof strips.parts_fit(all.end, at, count, quiet.most_strips)
     section = Range { start: all.boundary(at, count), end: all.boundary(at + 1, count) }
     sections[at] = slopes_in(grid, band.protected, section)
   })
 
-  pooled(sections.flatten(), band)
+  var own = List<Lanes>()
+  own.reserve_exact(all.end)
+  for at in 0..count {
+    invariant own.size == all.boundary(at, count)
+
+    own.extend(sections[at])
+  }
+
+  pooled(own, band)
 }
 
 simd fn pooled(own: [Lanes], band: Band) -> Drift {
   proved require band.is_valid() and own.size == band.protected.size
 
-  if not own.any(lanes => masks.bitmask_x32(k => lanes[k].abs() > 0.0) != 0) { return Drift {} }
+  var sloping: u32 = 0
+  for lanes in own { sloping |= masks.bitmask_x32(k => lanes[k].abs() > 0.0) }
+  if sloping == 0 { return Drift {} }
 
   // One channel's slope is mostly noise, so a short reach isn't enough.
   wide = Band { ..band, reach: max(band.reach, sliding.reach) }

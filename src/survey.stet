@@ -33,9 +33,9 @@ pub type Survey {
   pub readonly times: Size,
   pub readonly strips: Size,
   pub readonly blocks: List<Block>,
-  drift: Drift,
   stripe_size: Size,
   stripes: List<Stripe>,
+  drift: Drift,  // With this before `stripe_size`, `stet prove` doesn't finish.
 }
 
 spec fn Survey.strips_in(self, stripe: Int) -> Int {
@@ -92,7 +92,7 @@ pub fn Survey.of(
       survey_stripe(grid, blocks, drift, band, own, margin, batch, settings.noise is none)
   })
 
-  Survey { times: grid.times, strips: grid.strips(), blocks, drift, stripe_size, stripes }
+  Survey { times: grid.times, strips: grid.strips(), blocks, stripe_size, stripes, drift }
 }
 
 fn survey_stripe(
