@@ -1,24 +1,9 @@
 # Notes
 
 ## Open questions
-- **What does "only time-based tests" mean for a protected channel's background?** A line is a
-  persistent streak, so against a background smoothed across frequency, the time windows would flag
-  it. A protected channel therefore gets its background and noise from its own readings alone. The
-  price is that steady interference in that channel is kept too.
-- **Should a dip in power be flagged?** Interference adds power, so only an excess is.
-- **Should incoming flags be joined?** They aren't, since dropping every other dump would then cost
-  the whole observation.
-- **Should a short scan's background follow a drift in gain?** A grid of one block (64 times, by
-  default) has a level background, so a drift of 3 standard deviations across it costs 28% of its
-  clean cells. Always making two blocks would cure that, but a wide burst that lasted a quarter of the
-  scan could then pass for background. Missed interference seemed worse, so it's left to `block_times`.
-- **Is a fast drift across a known bad stretch worth a second round?** A block's median is off if such
-  a stretch splits it unevenly. At 3 standard deviations a block that costs about 1% of clean cells,
-  and at 13 it has cost 24%. Taking the medians again without the drift should cure it, at a price in
-  speed.
-- **Should a flagged cell lower a window's limit at all?** Its reading never counts, but it takes off
-  half a threshold or a whole one (see below), so bright cells beside it are flagged a little sooner.
-  Taking off nothing would hide streaks in data that has many flags.
+- **Should two to four good times, far from all others, count as lone too?** The ticket names a
+  single time, and has other grids keep their answers, so they don't. A wide burst in half of such a
+  group can still cost clean data in the next block.
 
 ## Rules that must always hold
 1. My readings are never altered.
@@ -32,8 +17,18 @@
 7. Bright blips and faint, persistent streaks are caught, and clean data is left nearly whole.
 8. No readings or settings make `flag` panic or run forever, so it never stops my pipeline.
 9. What a lone good time holds doesn't cost me clean data at other times.
+10. An even drift in gain doesn't cost me a short scan's clean data, and following it doesn't hide a
+    burst of up to a third of a level scan.
 
 ## Other rules
+- A protected channel's background and noise come from its own readings alone, so steady interference
+  in that channel is kept too.
+- A dip in power isn't flagged.
+- Incoming flags aren't joined.
+- The background takes one round, even where a fast drift crosses a known bad stretch.
+- A short scan's drift is judged in sections of up to 512 channels. A section counts as level if it
+  has under 10 usable times, or if its channels' slopes agree no more than chance would have them.
+- That drift is smoothed over `channel_reach`, or over 31 channels on each side if that's more.
 - A cell has the reason of the first test that flagged it. At each length, time goes before frequency.
 - A window has to fit inside the grid, so a length that's longer than an axis is skipped there.
 - A window's limit is its length times its threshold. A cell that a shorter window flagged in the

@@ -33,7 +33,8 @@ For a picture of what it catches, build the demo: `stet build demo/main.stet -o 
 
 ## How it works
 1. **Background.** Each channel's median over a block of times is smoothed along frequency, and the
-   blocks are joined by straight lines. Known bad cells are ignored.
+   blocks are joined by straight lines. A grid of one block gets its slope from a line that's fitted
+   to its quiet times (src/drift.stet). Known bad cells are ignored.
 2. **Noise.** Each channel's noise comes from the median distance to that background, pooled with
    its neighbors'.
 3. **Windows.** Single cells are tested first, and then windows of 2, 4, 8 cells and so on, along
@@ -67,13 +68,23 @@ fall short in these cases:
   can be flagged instead. Long is over half of a block's usable times. Wide is over half of the usable
   channels within `channel_reach`, so it takes less at the band's edge. Raise either setting. In a
   protected channel, or a band of under 4 channels, being long is enough.
-- **A gain that drifts** by over about a standard deviation in one block is flagged, if the grid has
-  only that block, or a long known bad stretch splits a block in two. Lower `block_times`, to at most
-  half of the grid's times. A jump in gain or a long dropout gets clean times flagged too, so pass one
-  scan at a time, and mark dropouts as known bad.
+- **A drift or a burst?** In a grid of one block, a time is left out of the drift if its level is
+  over 3.5 times as far from the median level as is usual in the scan. An even drift takes none that
+  far. So a burst of up to a third of a level scan is caught, even as faint as the noise. But wide
+  interference that grows or fades evenly over most of a scan passes for a drift. And in a scan that
+  drifts, about a tenth of a burst is missed if it lasts for the first or last third at 1.5 standard
+  deviations, and more if it's fainter.
+- **A gain that drifts** by over about a standard deviation in one block is flagged where it isn't
+  followed. That's in a block with no usable block beside it, unless it's the grid's only one and has
+  at least 10 usable times and 32 channels. Even then, a protected channel follows no drift.
+- **A drift across a long known bad stretch** is followed less well, if that splits a block unevenly.
+  With only the first 10 and the last 4 of 64 times usable, a drift of 3 costs 4% of them. A jump in
+  gain or a long dropout gets clean times flagged too, so pass one scan at a time, and mark dropouts
+  as known bad.
 - **A lone good time,** with no other usable time within a block's length, has no say in the
   background or the noise of the rest. It's judged by its own spectrum, so a blip there is caught, but
-  a wide burst passes for background, as does anything in a protected channel.
+  a wide burst passes for background, as does anything in a protected channel. Two to four good times
+  together aren't lone, so a wide burst in half of them can get clean times in the next block flagged.
 - **A fast ripple in the band** is flagged. Keep `channel_reach` under a sixth of its period. A strong
   curve is also followed less well near the band's edges, wide streaks and wide gaps.
 - **Give `noise`** if the readings are rounded more coarsely than their noise, or if there's little
@@ -96,6 +107,7 @@ The background and the noise are found in stripes of channels (src/survey.stet),
 run in tiles that stay in the cache (src/search.stet). Cheap upper bounds rule out most windows
 without adding them up. None of that changes an answer, but some grids and settings cost more a cell:
 - Any `channel_reach` but 31, or a `block_times` over 64, uses a slower way to take medians.
+- A grid of one block takes up to twice as long, to find its drift.
 - A grid of under about 1,000 channels is searched on one core.
 - The work goes in patches of 16 times by 32 channels, and part of a patch costs as much as a whole,
   in memory too. A single channel takes about 40 bytes a cell.
@@ -136,9 +148,12 @@ The compiler enforces that the readings are never altered, since `flag` only bor
 - A reading that isn't finite is flagged.
 - A protected channel is flagged as if it were alone, isn't joined along frequency, and changes no
   other channel's flags.
+- What a lone cell holds changes no background or noise but that of lone cells.
+- A short scan's drift is followed, and that hides no burst of up to a third of a level scan
+  (test/scans.sh, test/rates.sh).
 - `flags.reason` and `flags.loss` read the right items.
 - Blips, streaks and bursts are caught, and clean data is kept. No proof says that anything is
-  caught or kept. test/rates.sh measures both over 2,800 made-up observations, and there's no test on
+  caught or kept. test/rates.sh measures both over 4,800 made-up observations, and there's no test on
   data from a real telescope.
 
 **Checked at run time,** in your own code. It's a panic to make `Settings` with a value outside its
