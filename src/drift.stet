@@ -38,8 +38,6 @@ pub fn Drift.of(grid: Grid, band: Band, block_times: Size) -> Drift {
       sections[done].size == all.boundary(done + 1, count) - all.boundary(done, count)
     }
 
-    proof strips.parts_have_items(all.end, at, count)
-    proof strips.parts_fit(all.end, at, count, quiet.most_strips)
     section = Range { start: all.boundary(at, count), end: all.boundary(at + 1, count) }
     sections[at] = slopes_in(grid, band.protected, section)
   })

@@ -41,12 +41,6 @@ pub proof fn parts_have_items(size: Int, part: Int, count: Int) {
   claim size * part / count < size * (part + 1) / count
 }
 
-// No part is larger than it has to be.
-pub proof fn parts_fit(size: Int, part: Int, count: Int, most: Int) {
-  require 0 <= part < count, 0 <= size <= most * count
-  claim size * (part + 1) / count <= size * part / count + most
-}
-
 pub inline fn has_lane(word: u32, lane: Lane) -> Bool { ((word >> lane) & 1) != 0 }
 
 pub spec fn has_channel(words: [u32], channel: Int) -> Bool {
