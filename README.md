@@ -69,18 +69,18 @@ fall short in these cases:
   channels within `channel_reach`, so it takes less at the band's edge. Raise either setting. In a
   protected channel, or a band of under 4 channels, being long is enough.
 - **A drift or a burst?** In a grid of one block, a time is left out of the drift if its level is
-  over 3.5 times as far from the median level as is usual in the scan. An even drift takes none that
-  far. So a burst of up to a third of a level scan is caught, even as faint as the noise. But wide
-  interference that grows or fades evenly over most of a scan passes for a drift. And in a scan that
-  drifts, about a tenth of a burst is missed if it lasts for the first or last third at 1.5 standard
-  deviations, and more if it's fainter.
+  over 3.5 times as far from the median level as is usual in the scan. That leaves out a burst
+  across the band for up to a third of a level scan, and keeps all of an even drift. But wide
+  interference that grows or fades evenly over most of a scan passes for a drift. So does some of a
+  burst of under 2 standard deviations that fills the first or last third, if the scan drifts or the
+  burst covers only part of the band. At 1.5, that has hidden from 3% to 40% of it.
 - **A gain that drifts** by over about a standard deviation in one block is flagged where it isn't
   followed. That's in a block with no usable block beside it, unless it's the grid's only one and has
   at least 10 usable times and 32 channels. Even then, a protected channel follows no drift.
 - **A drift across a long known bad stretch** is followed less well, if that splits a block unevenly.
-  With only the first 10 and the last 4 of 64 times usable, a drift of 3 costs 4% of them. A jump in
-  gain or a long dropout gets clean times flagged too, so pass one scan at a time, and mark dropouts
-  as known bad.
+  With only the first 10 and the last 4 of 64 times usable, a drift of 3 costs 4% of them. In a longer
+  grid, 3 a block costs about 1%, and 13 has cost 24%. A jump in gain or a long dropout gets clean
+  times flagged too, so pass one scan at a time, and mark dropouts as known bad.
 - **A lone good time,** with no other usable time within a block's length, has no say in the
   background or the noise of the rest. It's judged by its own spectrum, so a blip there is caught, but
   a wide burst passes for background, as does anything in a protected channel. Two to four good times

@@ -292,6 +292,7 @@ fn spreads_of(series: [List<F32>], sampled: [Int]) -> List<F32> {
     median_at(levels.map(level => (level - middle).abs()), sampled)
   })
 
+  if own.count(spread => spread.is_finite()) <= 3 { return own }
   List.filled_by(own.size, at => {
     least = median(own) * if at == own.size - 1 { 0.5 } else { 1.5 }
     if own[at] < least { least } else { own[at] }

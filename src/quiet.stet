@@ -8,7 +8,7 @@ import ./folding
 import ./grid { not_finite }
 import ./median { Lanes, missing }
 import ./spectrum { finite_or }
-import ./strips { Lane, Range, has_lane, width }
+import ./strips { Lane, Range, width }
 
 pub const most_strips = 16
 const section_lane = most_strips
@@ -116,6 +116,9 @@ simd fn drop_outliers(edit series: [Lanes], sampled: [Size]) -> Lanes {
 // The spread of a few times may be small by chance, which would rule out many of them. So each lane
 // gets a floor from the median lane. The section's is lower, since it has less noise.
 inline fn steadied(spreads: Lanes) -> Lanes {
+  // Of just two strips, one with few channels would set the other's floor far too high.
+  if (~not_finite(spreads)).count_ones() <= 3 { return spreads }
+
   usual = folding.medians_across([spreads])[0]
   var raised = spreads
   for k in 0..width {

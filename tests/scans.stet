@@ -121,6 +121,19 @@ fn Checks.close_calls(edit self) {
   @scan("a long burst as faint as the noise", 15, least_caught: 88.0, draws: 1000, (time, _) => {
     if time < 5 { :spoiled(1.0) } else { :clean(0.0) }
   })
+
+  for channels in [32, 33, 36, 65, 97] {
+    @scan(
+      "a long burst in {channels} channels",
+      15,
+      channels: channels,
+      least_caught: 90.0,
+      draws: 1000,
+      (time, _) => {
+        if time < 5 { :spoiled(3.0) } else { :clean(0.0) }
+      },
+    )
+  }
 }
 
 fn Checks.lone_times(edit self) {
