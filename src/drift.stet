@@ -131,8 +131,7 @@ inline fn fitted(excesses: [Lanes], chosen: Quiet, strip: Size) -> Lanes {
   var counts = [F32(0); width], offsets = [F32(0); width], squares = [F32(0); width]
   var sums = [F32(0); width], products = [F32(0); width]
   limit = chosen.blip_limit(strip)
-  chosen.each_time(strip, (time, offset) => {
-    row = excesses[time]
+  chosen.each_row(strip, excesses, (row, offset) => {
     for k in 0..width {
       is_kept = row[k].abs() < limit
       counts[k] += if is_kept { 1.0 } else { 0.0 }

@@ -66,17 +66,18 @@ pub inline fn Quiet.blip_limit(self, strip: Size) -> F32 {
   spreads_in_blip * @spreads[strip]
 }
 
-// Visits a strip's quiet times, each with how long it is after the first. The section has no say if
-// it would rule out most of them, as it can when other strips are usable at other times.
-pub inline fn Quiet.each_time(self, strip: Size, visit: fn(Size, F32)) {
-  proved require strip < most_strips
+// Visits a strip's rows at its quiet times, each with how long it is after the first. The section
+// has no say if it would rule out most of them, as it can when other strips are usable at other
+// times.
+pub inline fn Quiet.each_row(self, strip: Size, rows: [Lanes], visit: fn(Lanes, F32)) {
+  proved require strip < most_strips and rows.size == @times()
 
   own = u32(1) << strip
   both = own | (u32(1) << section_lane)
   needed = if 2 * @count(both) >= @count(own) { both } else { own }
   first = @words.find_where(word => (word & needed) == needed) else return
   for time in first..@words.size {
-    if (@words[time] & needed) == needed { visit(time, F32(time - first)) }
+    if (@words[time] & needed) == needed { visit(rows[time], F32(time - first)) }
   }
 }
 
