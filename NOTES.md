@@ -1,9 +1,7 @@
 # Notes
 
 ## Open questions
-- **Should two to four good times, far from all others, count as lone too?** The ticket names a
-  single time, and has other grids keep their answers, so they don't. A wide burst in half of such a
-  group can still cost clean data in the next block.
+None.
 
 ## Rules that must always hold
 1. My readings are never altered.
@@ -19,6 +17,10 @@
 9. What a lone good time holds doesn't cost me clean data at other times.
 10. An even drift in gain doesn't cost me a short scan's clean data, and following it doesn't hide a
     burst of up to a third of a level scan.
+11. With a true bandpass, bright interference over up to a third of the band is caught however long
+    it lasts, and the band's shape costs me no clean data.
+12. A bandpass never changes a protected channel's answers, and what an uncalibrated cell holds
+    changes nothing else.
 
 ## Other rules
 - A protected channel's background and noise come from its own readings alone, so steady interference
@@ -35,7 +37,7 @@
   same direction takes a whole threshold off that, and any other flagged cell takes off half.
 - To a frequency window, a protected channel is a flagged cell. Windows and joins may reach across
   one, but never mark it or use what's in it.
-- Only blips and runs are joined, and one join never leads to another.
+- Only blips, runs and cells above the bandpass are joined, and one join never leads to another.
 - A cell counts as at most one single-cell threshold below its background, so that one dropout can't
   hide a streak.
 - A block with under 5 usable cells in a channel (or under half, if it's short) takes its level from
@@ -43,8 +45,16 @@
   channel's noise, unless all of the channel's blocks are like it.
 - A cell is lone if its channel has no other usable one within its block's length, which may be less
   than `block_times`. Lone cells count toward a background or a noise only where the other cells
-  within `channel_reach` give none.
+  within `channel_reach` give none. Two to four good times together aren't lone.
 - The estimated noise is at least about a hundred-thousandth of the background, so that rounding
   isn't flagged.
 - A reading whose background overflows an F32 to NaN is flagged as a blip.
 - A channel's loss includes the flags that came in.
+- With a bandpass, every test judges a reading, and any given noise, relative to its channel's number.
+  A protected channel ignores its number.
+- Any other channel whose number isn't finite and above 0 is `uncalibrated`, and acts as known bad.
+- A cell is `above_bandpass` if it's over its time's quiet level by more than `bandpass_error` of that
+  level plus `threshold` times the noise. It then has no say in the background, the drift or the noise.
+- That test skips a time with under 32 usable, unprotected channels, and a cell whose quiet level isn't
+  above 0.
+- The reasons go in the order `known_bad`, `not_finite`, `uncalibrated`, `above_bandpass`, and the rest.
