@@ -5,8 +5,10 @@ pub module
 // A panic would stop the caller's whole pipeline, so every index, sum and conversion is proved.
 must not panic
 
+import ./src/bandpass { Relative }
 import ./src/grid { Grid }
 import ./src/losses
+import ./src/renaming
 import ./src/report
 import ./src/search
 import ./src/settings as options
@@ -27,6 +29,7 @@ pub type Problem =
   | no_such_channel(Int)
   | wrong_noise_count
   | bad_noise(Int)  // That channel's noise isn't a finite number above 0.
+  | wrong_bandpass_count
 
 Problem is Shown {
   fn text(self) -> Text {
@@ -37,6 +40,7 @@ Problem is Shown {
       :no_such_channel(channel) => "there's no channel {channel} to protect"
       :wrong_noise_count => "noise doesn't have one value for each channel"
       :bad_noise(channel) => "the noise of channel {channel} isn't a finite number above 0"
+      :wrong_bandpass_count => "bandpass doesn't have one number for each channel"
     }
   }
 }
@@ -62,7 +66,8 @@ pub fn flag(
       and (every channel in protected { 0 <= channel < channels })
       and (if settings.noise is some(sigmas) {
         sigmas.size == channels and every sigma in sigmas { sigma > 0.0 and sigma.is_finite() }
-      }))
+      })
+      and (if settings.bandpass is some(numbers) { numbers.size == channels }))
 
   // Each reading gets an answer, and is masked exactly when it has a reason.
   claim if succeeds {
@@ -106,12 +111,32 @@ pub fn flag(
 
   lines = lines_of(protected, channels)
   if settings.noise is some(sigmas) { check_noise(sigmas, channels) }
+  if settings.bandpass is some(numbers) and numbers.size != channels { fail :wrong_bandpass_count }
 
   incoming = known_bad else no_flags[..]
   grid = Grid { power, known_bad: incoming, times: power.size / channels, channels }
   band = Band { channels, protected: lines, reach: settings.channel_reach }
-  found = search.run(grid, band, Survey.of(grid, band, settings), settings)
-  report.assemble(found, proof_only(lines), incoming, grid.times, channels)
+  relative = settings.bandpass.map(numbers => Relative.of(grid, band, numbers, settings))
+  found = if relative is some(copied) {
+    search_relative(copied, grid.times, band, settings)
+  } else {
+    search.run(grid, band, Survey.of(grid, band, settings), settings)
+  }
+
+  var flags = report.assemble(found, proof_only(lines), incoming, grid.times, channels)
+  if relative is some(copied) { renaming.run(edit flags.reasons, grid, copied) }
+  flags
+}
+
+fn search_relative(
+  relative: Relative,
+  times: Size,
+  band: Band,
+  given: Settings,
+) -> List<search.Found> {
+  grid = Grid { power: relative.power, known_bad: no_flags, times, channels: band.channels }
+  settings = Settings { ..given, noise: relative.noise, bandpass: none }
+  search.run(grid, band, Survey.of(grid, band, settings), settings)
 }
 
 const no_flags: List<Bool> = []

@@ -21,6 +21,7 @@ table symbol(reason: Reason) -> Str {
   :clean         => "."
   :known_bad     => "x"
   :not_finite    => "?"
+  :uncalibrated  => "u"
   :blip          => "*"
   :time_run      => "|"
   :frequency_run => "-"

@@ -15,10 +15,11 @@ pub fn reasons(
   times = power.size / channels
   incoming = List.filled_by(power.size, at => known_bad is some(flags) and flags[at])
   protected = List.filled_by(channels, channel => lines.has(channel))
-  cells = readings(power, incoming, channels)
+  gains = settings.bandpass.map(all => gains_of(all, protected)) else List.filled(channels, F32(1))
+  cells = readings(power, incoming, channels).map(row => divided(row, gains).map(within_range))
+  given = settings.noise.map(all => divided(all, gains))
   base = background(cells, protected, settings.block_times, settings.channel_reach)
-  sigmas =
-    settings.noise else noise(cells, base, protected, settings.block_times, settings.channel_reach)
+  sigmas = given else noise(cells, base, protected, settings.block_times, settings.channel_reach)
   scores = List.filled_by(power.size, at => {
     (time, channel) = (at / channels, at % channels)
     score(cells[time][channel], base[time][channel], sigmas[channel], settings.threshold)
@@ -26,7 +27,8 @@ pub fn reasons(
 
   var found = List<Reason>.filled_by(power.size, at => {
     if incoming[at] { return :known_bad }
-    excess = scores[at] else return :not_finite
+    if not power[at].is_finite() { return :not_finite }
+    excess = scores[at] else return :uncalibrated
     if excess > 8192 { :blip } else { :clean }
   })
 
@@ -203,6 +205,29 @@ pub fn readings(power: [F32], known_bad: [Bool], channels: Int) -> Table {
     at = time * channels + channel
     if known_bad[at] or not power[at].is_finite() { F32.nan() } else { power[at] }
   }))
+}
+
+// Returns what each channel is divided by, or NaN if it's uncalibrated. The bandpass is first
+// scaled by a power of two, so that its mean exponent is 0.
+fn gains_of(bandpass: [F32], protected: [Bool]) -> List<F32> {
+  numbers = without(bandpass, bandpass.map(number => not (0.0 < number < F32.infinity())))
+  exponents = without(numbers, protected)
+    .filter(number => number.is_finite())
+    .map(number => max(number.frexp().1 - 1, -126))
+  mean = exponents.sum().floor_div(max(exponents.size, 1))
+  List.filled_by(numbers.size, channel => {
+    if protected[channel] { return 1.0 }
+    gain = numbers[channel].ldexp(-mean)
+    if gain < F32.smallest_normal() { F32.smallest_normal() } else { gain }
+  })
+}
+
+fn divided(values: [F32], gains: [F32]) -> List<F32> {
+  List.filled_by(values.size, channel => values[channel] / gains[channel])
+}
+
+fn within_range(value: F32) -> F32 {
+  if value.abs() == F32.infinity() { F32.max_value().copysign(value) } else { value }
 }
 
 // Returns the times that are in each block.

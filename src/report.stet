@@ -11,6 +11,7 @@ pub type Reason =
   | clean          // It isn't flagged.
   | known_bad      // The caller flagged it.
   | not_finite     // The reading is NaN or infinite.
+  | uncalibrated   // Its channel's number in the bandpass isn't finite and above 0.
   | blip           // It's over the threshold by itself.
   | time_run       // It's in a window along time that's over its limit.
   | frequency_run  // It's in such a window along frequency.
@@ -352,7 +353,7 @@ const batch = 64
 const no_flags = List.filled(batch * width, false)
 
 // The position of each reason, by the three bits of a cell's marks.
-const positions: [u8; 8] = [0, 4, 5, 3, 6, 6, 6, 2]
+const positions: [u8; 8] = [0, 5, 6, 4, 7, 7, 7, 2]
 
 // Of the first few cells, only those that are marked as a run along frequency have its position.
 spec fn are_runs_marked(codes: [u8], marks: [Marks], step: Int, count: Int) -> Bool {
@@ -415,9 +416,10 @@ inline fn reason_at(position: u8) -> Reason {
     0 => :clean
     1 => :known_bad
     2 => :not_finite
-    3 => :blip
-    4 => :time_run
-    5 => :frequency_run
+    3 => :uncalibrated
+    4 => :blip
+    5 => :time_run
+    6 => :frequency_run
     else => :joined
   }
 }

@@ -25,4 +25,9 @@ pub data Settings {
   // Each channel's standard deviation, if you know it. Otherwise it's estimated from the readings,
   // which goes wrong if they're rounded more coarsely than their noise, or there are only a few.
   noise: List<F32>? = none,
+
+  // A number for each channel, in proportion to a clean spectrum. Readings are judged relative to
+  // it, though `noise` stays in their own units. A protected channel ignores its number, and any
+  // other is flagged as uncalibrated unless its number is finite and above 0.
+  bandpass: List<F32>? = none,
 }

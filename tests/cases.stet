@@ -105,6 +105,22 @@ pub fn extreme(times: Int, channels: Int, most_steps: Int, edit rng: random.Rng)
   case
 }
 
+// Gives the channels uneven gains, and passes those as the bandpass, on any scale. Some of its
+// numbers may be wrong or make no sense.
+pub fn with_bandpass(take case: Case, edit rng: random.Rng) -> Case {
+  unevenness = one_of([0.0, 0.01, 1.0], edit rng)
+  gains = List.filled_by(case.channels, _ => F32((unevenness * rng.normal()).exp()))
+  for at, edit reading in case.power { reading *= gains[at % gains.size] }
+
+  scale = any_positive(edit rng)
+  odd_share = one_of([0.0, 0.02, 0.02, 0.5], edit rng)
+  case.settings.bandpass = gains.map(gain => {
+    if rng.chance(odd_share) { one_of(odd_readings, edit rng) } else { scale * gain }
+  })
+
+  case
+}
+
 // Adds a streak of any length, in either direction, that may be too faint for all but the longest
 // windows.
 fn add_long_streak(edit case: Case, edit rng: random.Rng) {

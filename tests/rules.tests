@@ -1,9 +1,9 @@
 // The rules in NOTES.md, tried on generated observations.
 
 import random
-import rfi { Settings }
+import rfi { Reason, Settings }
 import ../src/plain
-import ./cases { Case, extreme, observation, odd_readings }
+import ./cases { Case, extreme, observation, odd_readings, with_bandpass }
 import ./chains
 import ./checked
 
@@ -42,12 +42,14 @@ test "it is with readings and settings that Stet picks" (
   channels = max(min(is_line.size, cells.size), 1)
   rows = cells[..cells.size - cells.size % channels]
   if rows.is_empty() { return }
+  bandpass =
+    settings.bandpass.map(numbers => List.filled_by(channels, at => numbers.get(at) else 1.0))
   expect_plain_answer(Case {
     power: rows.map(cell => cell.0),
     channels,
     known_bad: rows.map(cell => cell.1),
     protected: List.filled_by(channels, at => at).filter(at => is_line.get(at) == true),
-    settings: Settings { ..settings, noise: none },
+    settings: Settings { ..settings, noise: none, bandpass },
   })
 }
 
@@ -83,16 +85,56 @@ fn each_case(times: Int, channels: Int, edit rng: random.Rng) -> Case {
   observation(times, channels, edit rng)
 }
 
+// The same, each with and without a bandpass.
+fn each_band(times: Int, channels: Int, edit rng: random.Rng) -> Case {
+  case = each_case(times, channels, edit rng)
+  if each(false, true) { with_bandpass(case, edit rng) } else { case }
+}
+
+type Brief = Int where 1 <= it <= 24
+type Wide = Int where 1 <= it <= 140
+
+test "it is with a bandpass" (times: Brief, channels: Wide, seed: u32) {
+  var rng = random.new(seed)
+  expect_plain_answer(with_bandpass(each_case(times, channels, edit rng), edit rng))
+}
+
+test "a bandpass changes no protected channel's flags" (times: Side, channels: Wide, seed: u32) {
+  var rng = random.new(seed)
+  case = with_bandpass(each_case(times, channels, edit rng), edit rng)
+  flags = case.flags()
+  usual = Case { ..case, settings: Settings { ..case.settings, bandpass: none } }.flags()
+  for channel in case.protected {
+    for time in 0..times {
+      expect flags.reason(time, channel) == usual.reason(time, channel)
+    }
+  }
+}
+
+test "an uncalibrated cell acts as a known bad one" (times: Brief, channels: Wide, seed: u32) {
+  var rng = random.new(seed)
+  var case = with_bandpass(each_case(times, channels, edit rng), edit rng)
+  before = case.flags()
+  failed =
+    List.filled_by(case.power.size, at => at).filter(at => before.reasons[at] == :uncalibrated)
+  for at in failed { case.power[at] = F32(1e6 * rng.float().powi(9)) }
+  expect case.flags() == before
+
+  for at in failed { case.known_bad[at] = true }
+  expect case.flags().reasons
+    == before.reasons.map(reason => if reason == :uncalibrated { Reason.known_bad } else { reason })
+}
+
 test "no incoming flags are like a list of clear ones" (times: Side, channels: Side, seed: u32) {
   var rng = random.new(seed)
-  case = each_case(times, channels, edit rng)
+  case = each_band(times, channels, edit rng)
   expect checked.flag(case.power, channels, none, case.protected, case.settings)
     == Case { ..case, known_bad: List.filled(case.power.size, false) }.flags()
 }
 
 test "what a known bad cell holds changes nothing" (times: Side, channels: Side, seed: u32) {
   var rng = random.new(seed)
-  case = each_case(times, channels, edit rng)
+  case = each_band(times, channels, edit rng)
   power = List.filled_by(case.power.size, at => {
     if case.known_bad[at] { odd_readings[rng.below(odd_readings.size)] } else { case.power[at] }
   })
@@ -124,7 +166,7 @@ test "a protected channel is flagged as if it were alone" (times: Side, channels
 
 test "a protected channel changes no other's flags" (times: Side, channels: Side, seed: u32) {
   var rng = random.new(seed)
-  case = each_case(times, channels, edit rng)
+  case = each_band(times, channels, edit rng)
   is_line = List.filled_by(case.power.size, at => case.protected.has(at % channels))
   power = List.filled_by(case.power.size, at => {
     if is_line[at] { F32(1000.0 * rng.float().powi(9)) } else { case.power[at] }

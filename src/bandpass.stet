@@ -1,0 +1,104 @@
+// Takes the band's shape out of the readings, so that the other tests see a flat band.
+
+import parallel
+import ./grid { Grid }
+import ./median { greater, lesser, missing }
+import ./settings { Settings }
+import ./spectrum { Band }
+import ./strips { has_lane, width }
+
+// A copy of a grid, with each reading and any given noise divided by its channel's gain. A cell
+// that's known bad, isn't finite or is in one of the `uncalibrated` channels is missing.
+pub data Relative { power: List<F32>, noise: List<F32>?, uncalibrated: List<Size> }
+
+// The times are shared among the cores in up to this many parts.
+const most_parts = 16
+
+pub fn Relative.of(grid: Grid, band: Band, bandpass: [F32], settings: Settings) -> Relative {
+  proved require band.is_valid() and band.channels == grid.channels
+  proved require bandpass.size == grid.channels
+  proved require if settings.noise is some(given) { given.size == grid.channels }
+
+  channels = grid.channels
+  gains = gains_of(bandpass, band)
+  noise = settings.noise.map(given => List.filled_by(channels, at => given[at] / gains[at]))
+  part_times = grid.times.ceil_div(most_parts)
+  var power = List.filled(grid.power.size, F32(0))
+  parallel.each_index(grid.times.ceil_div(part_times), part => {
+    fill_times(grid, gains, part * part_times, edit power.chunk_up_to(part, part_times * channels))
+  })
+
+  var uncalibrated = List<Size>()
+  for channel, gain in gains {
+    if gain.is_nan() { uncalibrated.push(channel) }
+  }
+
+  Relative { power, noise, uncalibrated }
+}
+
+inline fn is_calibrated(number: F32) -> Bool { (number > 0.0) & number.is_finite() }
+
+// Returns what to divide each channel by: 1 if it's protected, and NaN if it's uncalibrated.
+simd fn gains_of(bandpass: [F32], band: Band) -> List<F32> {
+  proved require band.is_valid() and bandpass.size == band.channels
+  claim result.size == bandpass.size
+
+  var gains = copy bandpass
+  set_protected(edit gains, band, missing)
+  scale = scale_of(gains)
+  for edit gain in gains {
+    gain = if is_calibrated(gain) { greater(gain / scale, F32.smallest_normal()) } else { missing }
+  }
+
+  set_protected(edit gains, band, 1.0)
+  gains
+}
+
+fn set_protected(edit values: [F32], band: Band, value: F32) {
+  proved require band.is_valid() and values.size == band.channels
+
+  for strip, word in band.protected {
+    if word == 0 { continue }
+    for k in 0..width {
+      if has_lane(word, k) { values[strip * width + k] = value }
+    }
+  }
+}
+
+const fraction_bits = 23
+
+// Returns 2 to the mean exponent of the calibrated numbers. Dividing them by that rounds nothing,
+// and keeps the readings near their own size, whatever the bandpass's scale.
+inline fn scale_of(numbers: [F32]) -> F32 {
+  var sum = 0, count = 0
+  for number in numbers {
+    sum += if is_calibrated(number) { Int(max(number.bits() >> fraction_bits, 1)) } else { 0 }
+    count += Int(is_calibrated(number))
+  }
+
+  if count == 0 { 1.0 } else { F32.from_bits(u32(sum / count) << fraction_bits) }
+}
+
+// Writes the relative readings of the times from `start` on.
+simd fn fill_times(grid: Grid, gains: [F32], start: Size, edit power: [F32]) {
+  proved require gains.size == grid.channels and start + power.size / grid.channels <= grid.times
+
+  for step in 0..power.size / grid.channels {
+    divide(grid, start + step, gains, edit power.chunk(step, grid.channels))
+  }
+}
+
+inline fn divide(grid: Grid, time: Size, gains: [F32], edit row: [F32]) {
+  proved require time < grid.times and gains.size == grid.channels and row.size == grid.channels
+
+  for channel, reading in grid.power.chunk(time, grid.channels) {
+    // A finite reading has to stay finite, or it would get the wrong reason.
+    relative = greater(-F32.max_value(), lesser(F32.max_value(), reading / gains[channel]))
+    row[channel] = if reading.is_finite() { relative } else { missing }
+  }
+
+  if grid.known_bad.is_empty() { return }
+  for channel, is_bad in grid.known_bad.chunk(time, grid.channels) {
+    row[channel] = if is_bad { missing } else { row[channel] }
+  }
+}
