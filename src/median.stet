@@ -20,6 +20,14 @@ pub inline fn load(values: [F32], at: Int) -> Lanes {
   lanes
 }
 
+// Combines each lane with the one that's 8 further on, then 4, 2 and 1.
+pub inline fn combined(lanes: Half, combine: fn(F32, F32) -> F32) -> F32 {
+  var eight = [missing; 8], four = [missing; 4]
+  for k in 0..8 { eight[k] = combine(lanes[k], lanes[k + 8]) }
+  for k in 0..4 { four[k] = combine(eight[k], eight[k + 4]) }
+  combine(combine(four[0], four[2]), combine(four[1], four[3]))
+}
+
 // Returns space for `count` values in each lane, with some rows to spare.
 pub fn scratch(count: Size) -> List<Lanes> {
   claim result.size == padded(count)

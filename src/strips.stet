@@ -3,6 +3,8 @@
 // A grid is cut into strips of 32 channels, with a lane for each. A set of cells has a word for
 // each time of each strip, with a bit for each lane.
 
+import masks
+
 pub const width = 32
 pub type Lane = Int where 0 <= it < width
 
@@ -42,6 +44,15 @@ pub proof fn parts_have_items(size: Int, part: Int, count: Int) {
 }
 
 pub inline fn has_lane(word: u32, lane: Lane) -> Bool { ((word >> lane) & 1) != 0 }
+
+// Visits the lanes of a word, in order.
+pub inline fn each_lane(word: u32, visit: fn(Lane)) {
+  var left = u64(word)
+  while left != 0 {
+    visit(masks.first_set_bit(left))
+    left = masks.clear_first_set_bit(left)
+  }
+}
 
 pub spec fn has_channel(words: [u32], channel: Int) -> Bool {
   0 <= channel < words.size * width and has_lane(words[channel / width], channel % width)

@@ -1,0 +1,120 @@
+// Finds the value that a sort would put at some place in a long list, without sorting it.
+
+import masks
+import ./median { Lanes, greater, load, missing }
+import ./strips { width }
+
+// Up to this many values are each compared with all the others.
+const most_compared = 2 * width
+
+// A round usually leaves a quarter of the values, so only a contrived list runs out of them.
+const most_rounds = 64
+
+// The wanted value is usually within this many places of where a sample suggests.
+const leeway = 3
+
+// Returns the value of that rank among the first `count`, of which none may be NaN. The list is
+// scratch space, and is left in no useful state.
+pub simd fn nth(edit values: [F32], count: Size, rank: Size) -> F32 {
+  proved require rank < count <= values.size - width
+
+  var size: Size = count, wanted: Size = rank
+  for _ in 0..most_rounds {
+    invariant wanted < size <= count
+
+    if size <= most_compared { break }
+    values[size..size + width].fill(missing)
+    (low, high) = bracket(values[..size], wanted)
+    up_to_low = count_where(values, size, value => value <= low)
+    if wanted < up_to_low {
+      size = keep(edit values, size, value => value < low)
+      if wanted >= size { return low }
+    } else if wanted >= count_where(values, size, value => value <= high) {
+      dropped = size - keep(edit values, size, value => value > high)
+      if wanted < dropped { return high }
+      (size, wanted) = (size - dropped, wanted - dropped)
+    } else {
+      size = keep(edit values, size, value => (value > low) & (value < high))
+      wanted -= up_to_low
+      if wanted >= size { return high }
+    }
+  }
+
+  if size > most_compared { return values[..size].sorted_by(value => value)[wanted] }
+  values[size..size + width].fill(missing)
+  var found = -F32.infinity()
+  for at in 0..size by width {
+    lanes = load(values, at)
+    found = greater(greatest_up_to(lanes, ranks_among(lanes, values[..size]), wanted), found)
+  }
+
+  found
+}
+
+// Returns two of the values, which are likely to be on either side of that rank.
+inline fn bracket(values: [F32], rank: Size) -> (F32, F32) {
+  proved require rank < values.size
+
+  var sample = [missing; width]
+  for k in 0..width { sample[k] = values[(2 * k + 1) * values.size / (2 * width)] }
+  ranks = ranks_among(sample, sample)
+  place = rank * width / values.size
+  (
+    greatest_up_to(sample, ranks, max(place - leeway, 0)),
+    greatest_up_to(sample, ranks, place + leeway),
+  )
+}
+
+// Counts the values that are less than each lane's.
+inline fn ranks_among(lanes: Lanes, values: [F32]) -> [u32; width] {
+  var ranks = [u32(0); width]
+  for value in values {
+    for k in 0..width { ranks[k] = ranks[k] +% u32(value < lanes[k]) }
+  }
+
+  ranks
+}
+
+inline fn greatest_up_to(lanes: Lanes, ranks: [u32; width], rank: Size) -> F32 {
+  proved require rank <= most_compared
+
+  var kept = lanes, half = [missing; 16]
+  for k in 0..width {
+    kept[k] = if ranks[k] <= u32(rank) {
+      greater(lanes[k], -F32.infinity())
+    } else {
+      -F32.infinity()
+    }
+  }
+
+  for k in 0..16 { half[k] = greater(kept[k], kept[k + 16]) }
+  median.combined(half, (a, b) => greater(a, b))
+}
+
+inline fn count_where(values: [F32], size: Size, is_counted: fn(F32) -> Bool) -> Size {
+  proved require size <= values.size - width
+
+  var count: Size = 0
+  for at in 0..size by width {
+    lanes = load(values, at)
+    count += Int(masks.bitmask_x32(k => is_counted(lanes[k])).count_ones())
+  }
+
+  count
+}
+
+// Moves the chosen ones of the first `size` values to the front, and returns how many there are.
+inline fn keep(edit values: [F32], size: Size, is_kept: fn(F32) -> Bool) -> Size {
+  proved require size <= values.size - width
+
+  var count: Size = 0
+  for at in 0..size by width {
+    lanes = load(values, at)
+    strips.each_lane(masks.bitmask_x32(k => is_kept(lanes[k])), k => {
+      values[count] = values[at + k]
+      count += 1
+    })
+  }
+
+  count
+}
