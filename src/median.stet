@@ -20,6 +20,16 @@ pub inline fn load(values: [F32], at: Int) -> Lanes {
   lanes
 }
 
+// Returns one strip of a value for each channel. Lanes that are past the last channel are missing.
+pub inline fn strip_of(values: [F32], strip: Size) -> Lanes {
+  proved require strip * width < values.size
+
+  if (strip + 1) * width <= values.size { return load(values, strip * width) }
+  var lanes = [missing; width]
+  lanes[..values.size - strip * width].copy_from(values[strip * width..])
+  load(lanes, 0)
+}
+
 // Combines each lane with the one that's 8 further on, then 4, 2 and 1.
 pub inline fn combined(lanes: Half, combine: fn(F32, F32) -> F32) -> F32 {
   var eight = [missing; 8], four = [missing; 4]

@@ -19,6 +19,9 @@ const sigma_per_median: F32 = 1.4826
 // noise, the rounding of an F32 would be flagged where it adds up along a slope.
 const resolution: F32 = 1.0 / 131_072.0
 
+// So no estimate of the noise is under this share of the background.
+pub const least_share = sigma_per_median * resolution
+
 // One strip's median distances in one block, and the lanes in which that block is thin or lone.
 pub data Distances { medians: Lanes, thin_lanes: u32, lone_lanes: u32 }
 

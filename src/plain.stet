@@ -230,6 +230,89 @@ fn within_range(value: F32) -> F32 {
   if value.abs() == F32.infinity() { F32.max_value().copysign(value) } else { value }
 }
 
+// A straight line across the band, and the noise of the channels that are near it.
+pub data Line { center: F32, height: F32, slope: F32, noise: F32 = 0.0 }
+
+fn Line.offset(self, channel: Int) -> F32 { F32(channel) - @center }
+
+fn Line.at(self, channel: Int) -> F32 { @height + @slope * @offset(channel) }
+
+fn Line.least_noise(self) -> F32 { 1.4826 / 131_072.0 * @height.abs() }
+
+// NaN counts as infinite.
+fn of_rank(values: [F32], rank: Int) -> F32 {
+  values
+    .map(value => if value.is_nan() { F32.infinity() } else { value })
+    .sorted_by(value => value)[rank]
+}
+
+fn at_least(value: F32, least: F32) -> F32 {
+  if value > least { value } else { least }
+}
+
+// Adds up a term for each of some places in a list. The order decides the rounding: every 16th
+// place goes into one sum, and then the later half of the sums is added to the earlier until one is
+// left.
+fn total(places: [Int], term: fn(Int) -> F32) -> F32 {
+  var sums = List.filled(16, F32(0))
+  for at in places { sums[at % 16] += term(at) }
+  for half in [8, 4, 2, 1] {
+    for at in 0..half { sums[at] += sums[at + half] }
+  }
+
+  sums[0]
+}
+
+// Returns a time's quiet level, given its relative readings, with NaN for those that have no say.
+pub fn quiet_level(row: [F32], error: F32) -> Line? {
+  channels = List.filled_by(row.size, at => at).filter(at => row[at].is_finite())
+  (count, lag) = (channels.size, channels.size / 6)
+  if count < 32 { return none }
+
+  slopes = List.filled_by(count - lag, at => {
+    (low, high) = (channels[at], channels[at + lag])
+    (row[high] - row[low]) / (F32(high) - F32(low))
+  })
+
+  (center, slope) = (F32(channels[count / 2]), of_rank(slopes, slopes.size / 2))
+  height = of_rank(channels.map(at => row[at] - slope * (F32(at) - center)), count / 2)
+  var line = Line { center, height, slope }
+  spread = of_rank(channels.map(at => (row[at] - line.at(at)).abs()), 2 * count / 5)
+  var reach = at_least((1.5 + 48.0 / F32(count)) * spread, line.least_noise())
+  offsets = channels.map(at => line.offset(at))
+  for _ in 0..3 {
+    excesses = channels.map(at => row[at] - line.at(at))
+    is_near = excesses.map(excess => excess.abs() <= reach)
+    distance = refit(edit line, offsets, excesses, is_near)
+    most = 4.5 * line.noise + error * line.height.abs()
+    reach = at_least(if 4.0 * distance < most { 4.0 * distance } else { most }, 4.5 * line.noise)
+  }
+
+  line
+}
+
+// Moves a line by least squares to the points that are near it, and returns their mean distance.
+fn refit(edit line: Line, offsets: [F32], excesses: [F32], is_near: [Bool]) -> F32 {
+  near = List.filled_by(is_near.size, at => at).filter(at => is_near[at])
+  count = total(near, _ => 1.0)
+  (offset_sum, excess_sum) = (total(near, at => offsets[at]), total(near, at => excesses[at]))
+  mean = offset_sum / count
+  turn = (total(near, at => offsets[at] * excesses[at]) - mean * excess_sum)
+    / (total(near, at => offsets[at] * offsets[at]) - mean * offset_sum)
+  line.height += excess_sum / count - turn * mean
+  line.slope += turn
+
+  distance = total(near, at => excesses[at].abs()) / count
+  paired = near.filter(at => is_near.get(at + 2) == true)
+  pairs = total(paired, _ => 1.0)
+  step = total(paired, at => (excesses[at + 2] - excesses[at]).abs()) / pairs
+  line.noise = at_least(
+    if 4.0 * pairs >= count { 0.8862 * step } else { 1.2533 * distance },
+    line.least_noise(),
+  )
+  distance
+}
+
 // Returns the times that are in each block.
 fn blocks_of(times: Int, block_times: Int) -> List<List<Int>> {
   count = times.ceil_div(block_times)
