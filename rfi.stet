@@ -136,7 +136,9 @@ fn search_relative(
 ) -> List<search.Found> {
   grid = Grid { power: relative.power, known_bad: no_flags, times, channels: band.channels }
   settings = Settings { ..given, noise: relative.noise, bandpass: none }
-  search.run(grid, band, Survey.of(grid, band, settings), settings)
+  var surveyed = Survey.of(grid, band, settings)
+  surveyed.readmit(relative.above)
+  search.run(grid, band, surveyed, settings)
 }
 
 const no_flags: List<Bool> = []

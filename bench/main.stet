@@ -1,5 +1,6 @@
 // Times the flagger on a made-up observation. Its arguments are the times, the channels and
-// optionally --compare, which also runs the plain version and fails unless the two agree.
+// two options. --compare also runs the plain version, and fails unless the two agree. --bandpass
+// passes the band's true shape.
 
 import rfi { Settings }
 import ../src/plain
@@ -10,14 +11,15 @@ fn speed(took: Duration, cells: Int) -> Text {
 }
 
 fn usage() -> u8 {
-  Log.line("usage: bench TIMES CHANNELS [--compare]")
+  Log.line("usage: bench TIMES CHANNELS [--compare] [--bandpass]")
   2
 }
 
 fn main() -> u8 {
   args = Env.args()
-  should_compare = args.size == 3 and args[2] == "--compare"
-  if args.size != 2 and not should_compare { return usage() }
+  should_compare = args.any(arg => arg == "--compare")
+  has_bandpass = args.any(arg => arg == "--bandpass")
+  if args.size != 2 + Int(should_compare) + Int(has_bandpass) { return usage() }
   times = args[0].to_int() else return usage()
   channels = args[1].to_int() else return usage()
   if times < 1 or channels < 1 or times.checked_mul(channels) is none { return usage() }
@@ -25,11 +27,12 @@ fn main() -> u8 {
   var source = Sky.new(channels), seen = Observation { power: [], known_bad: [], protected: [] }
   source.observe(times, channels, edit seen)
   protected = seen.protected
+  settings = Settings { bandpass: if has_bandpass { seen.bandpass } else { none } }
   var best = 24h, flagged = 0, calls = 0
   began = Clock.monotonic()
   while calls == 0 or (not should_compare and Clock.monotonic() - began < 2s) {
     start = Clock.monotonic()
-    flagged = rfi.flag(seen.power, channels, seen.known_bad, protected).lost.sum()
+    flagged = rfi.flag(seen.power, channels, seen.known_bad, protected, settings).lost.sum()
     best = min(best, Clock.monotonic() - start)
     calls += 1
   }
@@ -38,9 +41,9 @@ fn main() -> u8 {
 
   if should_compare {
     start = Clock.monotonic()
-    reasons = plain.reasons(seen.power, channels, seen.known_bad, protected, Settings {})
+    reasons = plain.reasons(seen.power, channels, seen.known_bad, protected, settings)
     Console.print("plain: {speed(Clock.monotonic() - start, seen.power.size)}")
-    flags = rfi.flag(seen.power, channels, seen.known_bad, protected)
+    flags = rfi.flag(seen.power, channels, seen.known_bad, protected, settings)
     if flags.reasons != reasons or flags.mask != reasons.map(reason => reason != :clean) {
       Log.line("the two versions disagree")
       return 1

@@ -2,7 +2,12 @@
 
 import random
 
-pub data Observation { power: List<F32>, known_bad: List<Bool>, protected: List<Int> }
+pub data Observation {
+  power: List<F32>,
+  known_bad: List<Bool>,
+  protected: List<Int>,
+  bandpass: List<F32> = [],
+}
 
 // Drawing each cell's noise would take far longer than flagging it, so rows are cut from one list.
 pub type Sky { rng: random.Rng, noise: List<F32> }
@@ -48,6 +53,7 @@ pub fn Sky.observe(edit self, times: Int, channels: Int, edit seen: Observation)
 
   line = @rng.below(channels - channels / 100)
   seen.protected = List.filled_by(channels / 100, at => line + at)
+  seen.bandpass = band
 }
 
 // Adds patches of 1 to 55 standard deviations, until they cover that share of the cells.

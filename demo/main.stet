@@ -18,14 +18,15 @@ fn interference(time: Int, channel: Int) -> F64 {
 }
 
 table symbol(reason: Reason) -> Str {
-  :clean         => "."
-  :known_bad     => "x"
-  :not_finite    => "?"
-  :uncalibrated  => "u"
-  :blip          => "*"
-  :time_run      => "|"
-  :frequency_run => "-"
-  :joined        => "+"
+  :clean          => "."
+  :known_bad      => "x"
+  :not_finite     => "?"
+  :uncalibrated   => "u"
+  :above_bandpass => "#"
+  :blip           => "*"
+  :time_run       => "|"
+  :frequency_run  => "-"
+  :joined         => "+"
 }
 
 fn main() {

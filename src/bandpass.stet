@@ -1,7 +1,10 @@
-// Takes the band's shape out of the readings, so that the other tests see a flat band.
+// Takes the band's shape out of the readings, so that the other tests see a flat band, and finds
+// the interference that stands above each time's quiet level.
 
+import masks
 import parallel
 import ./grid { Grid }
+import ./level { Level, Points }
 import ./median { greater, lesser, missing }
 import ./settings { Settings }
 import ./spectrum { Band }
@@ -9,7 +12,15 @@ import ./strips { has_lane, width }
 
 // A copy of a grid, with each reading and any given noise divided by its channel's gain. A cell
 // that's known bad, isn't finite or is in one of the `uncalibrated` channels is missing.
-pub data Relative { power: List<F32>, noise: List<F32>?, uncalibrated: List<Size> }
+//
+// `above` has a word for each strip of each time, with the cells that are above the bandpass. Those
+// are made infinite, so the survey leaves them out, and they score as blips.
+pub data Relative {
+  power: List<F32>,
+  noise: List<F32>?,
+  uncalibrated: List<Size>,
+  above: List<u32>,
+}
 
 // The times are shared among the cores in up to this many parts.
 const most_parts = 16
@@ -22,10 +33,28 @@ pub fn Relative.of(grid: Grid, band: Band, bandpass: [F32], settings: Settings) 
   channels = grid.channels
   gains = gains_of(bandpass, band)
   noise = settings.noise.map(given => List.filled_by(channels, at => given[at] / gains[at]))
+  places = List.filled_by(channels, at => F32(at))
+  limits = Limits {
+    error: settings.bandpass_error,
+    threshold: settings.threshold,
+    places,
+    noise: if noise is some(given) { given[..] } else { places[..0] },
+  }
+
   part_times = grid.times.ceil_div(most_parts)
+  (part_cells, part_words) = (part_times * channels, part_times * grid.strips())
   var power = List.filled(grid.power.size, F32(0))
+  var above = List.filled(grid.times * grid.strips(), u32(0))
   parallel.each_index(grid.times.ceil_div(part_times), part => {
-    fill_times(grid, gains, part * part_times, edit power.chunk_up_to(part, part_times * channels))
+    fill_times(
+      grid,
+      band,
+      gains,
+      limits,
+      part * part_times,
+      edit power.chunk_up_to(part, part_cells),
+      edit above.chunk_up_to(part, part_words),
+    )
   })
 
   var uncalibrated = List<Size>()
@@ -33,7 +62,7 @@ pub fn Relative.of(grid: Grid, band: Band, bandpass: [F32], settings: Settings) 
     if gain.is_nan() { uncalibrated.push(channel) }
   }
 
-  Relative { power, noise, uncalibrated }
+  Relative { power, noise, uncalibrated, above }
 }
 
 inline fn is_calibrated(number: F32) -> Bool { (number > 0.0) & number.is_finite() }
@@ -79,13 +108,44 @@ inline fn scale_of(numbers: [F32]) -> F32 {
   if count == 0 { 1.0 } else { F32.from_bits(u32(sum / count) << fraction_bits) }
 }
 
-// Writes the relative readings of the times from `start` on.
-simd fn fill_times(grid: Grid, gains: [F32], start: Size, edit power: [F32]) {
+// Writes the relative readings of the times from `start` on, and their words of `above`.
+simd fn fill_times(
+  grid: Grid,
+  band: Band,
+  gains: [F32],
+  limits: Limits,
+  start: Size,
+  edit power: [F32],
+  edit above: [u32],
+) {
   proved require gains.size == grid.channels and start + power.size / grid.channels <= grid.times
 
+  var points = Points.new(grid.channels)
   for step in 0..power.size / grid.channels {
-    divide(grid, start + step, gains, edit power.chunk(step, grid.channels))
+    edit row = power.chunk(step, grid.channels)
+    divide(grid, start + step, gains, edit row)
+    level = points.fit(row, limits.places, band.protected, limits.error) else continue
+    for strip, edit word in above.chunk(step, grid.strips()) {
+      word = limits.lanes_above(level, row, strip) & ~band.protected[strip]
+      if word == 0 { continue }
+      for k, edit reading in row.chunk_up_to(strip, width) {
+        reading = if has_lane(word, k) { F32.infinity() } else { reading }
+      }
+    }
   }
+}
+
+// How far above its quiet level a reading may be. `places` has each channel's index, and `noise` is
+// empty unless it was given.
+data Limits { error: F32, threshold: F32, places: [F32], noise: [F32] }
+
+inline fn Limits.lanes_above(self, level: Level, row: [F32], strip: Size) -> u32 {
+  (readings, places) = (median.strip_of(row, strip), median.strip_of(@places, strip))
+  sigmas = if @noise.is_empty() { [level.noise; width] } else { median.strip_of(@noise, strip) }
+  masks.bitmask_x32(k => {
+    quiet = level.at(places[k])
+    (quiet > 0.0) & (readings[k] - quiet > @error * quiet + @threshold * sigmas[k])
+  })
 }
 
 inline fn divide(grid: Grid, time: Size, gains: [F32], edit row: [F32]) {

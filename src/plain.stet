@@ -16,8 +16,10 @@ pub fn reasons(
   incoming = List.filled_by(power.size, at => known_bad is some(flags) and flags[at])
   protected = List.filled_by(channels, channel => lines.has(channel))
   gains = settings.bandpass.map(all => gains_of(all, protected)) else List.filled(channels, F32(1))
-  cells = readings(power, incoming, channels).map(row => divided(row, gains).map(within_range))
+  relative = readings(power, incoming, channels).map(row => divided(row, gains).map(within_range))
   given = settings.noise.map(all => divided(all, gains))
+  above = relative.map(row => above_bandpass(without(row, protected), given, settings))
+  cells = List.filled_by(times, time => without(relative[time], above[time]))
   base = background(cells, protected, settings.block_times, settings.channel_reach)
   sigmas = given else noise(cells, base, protected, settings.block_times, settings.channel_reach)
   scores = List.filled_by(power.size, at => {
@@ -28,6 +30,7 @@ pub fn reasons(
   var found = List<Reason>.filled_by(power.size, at => {
     if incoming[at] { return :known_bad }
     if not power[at].is_finite() { return :not_finite }
+    if above[at / channels][at % channels] { return :above_bandpass }
     excess = scores[at] else return :uncalibrated
     if excess > 8192 { :blip } else { :clean }
   })
@@ -61,7 +64,7 @@ pub fn reasons(
     exact_threshold /= settings.falloff
   }
 
-  is_anchor = found.map(reason => reason is :blip | :time_run | :frequency_run)
+  is_anchor = found.map(reason => reason is :above_bandpass | :blip | :time_run | :frequency_run)
   for channel in 0..channels {
     line = List.filled_by(times, time => is_anchor[time * channels + channel])
     for time, is_gap in gaps(line, settings.join_times) {
@@ -311,6 +314,19 @@ fn refit(edit line: Line, offsets: [F32], excesses: [F32], is_near: [Bool]) -> F
     line.least_noise(),
   )
   distance
+}
+
+// Returns the cells of one time that are too far above its quiet level.
+fn above_bandpass(row: [F32], given: List<F32>?, settings: Settings) -> List<Bool> {
+  nothing = List.filled(row.size, false)
+  if settings.bandpass is none { return nothing }
+  line = quiet_level(row, settings.bandpass_error) else return nothing
+  List.filled_by(row.size, channel => {
+    level = line.at(channel)
+    sigma = if given is some(sigmas) { sigmas[channel] } else { line.noise }
+    level > 0.0
+      and row[channel] - level > settings.bandpass_error * level + settings.threshold * sigma
+  })
 }
 
 // Returns the times that are in each block.

@@ -8,14 +8,15 @@ import ./tile { Marks }
 
 // A cell has the reason of the first test that flagged it.
 pub type Reason =
-  | clean          // It isn't flagged.
-  | known_bad      // The caller flagged it.
-  | not_finite     // The reading is NaN or infinite.
-  | uncalibrated   // Its channel's number in the bandpass isn't finite and above 0.
-  | blip           // It's over the threshold by itself.
-  | time_run       // It's in a window along time that's over its limit.
-  | frequency_run  // It's in such a window along frequency.
-  | joined         // It's in a short gap between two of those last three.
+  | clean           // It isn't flagged.
+  | known_bad       // The caller flagged it.
+  | not_finite      // The reading is NaN or infinite.
+  | uncalibrated    // Its channel's number in the bandpass isn't finite and above 0.
+  | above_bandpass  // It's too far above its time's quiet level.
+  | blip            // It's over the threshold by itself.
+  | time_run        // It's in a window along time that's over its limit.
+  | frequency_run   // It's in such a window along frequency.
+  | joined          // It's in a short gap between two of those last four.
 
 // The mask and the reasons are in the readings' order. `lost` counts each channel's flagged cells,
 // including the ones that came in flagged.
@@ -353,7 +354,7 @@ const batch = 64
 const no_flags = List.filled(batch * width, false)
 
 // The position of each reason, by the three bits of a cell's marks.
-const positions: [u8; 8] = [0, 5, 6, 4, 7, 7, 7, 2]
+const positions: [u8; 8] = [0, 6, 7, 5, 8, 8, 8, 2]
 
 // Of the first few cells, only those that are marked as a run along frequency have its position.
 spec fn are_runs_marked(codes: [u8], marks: [Marks], step: Int, count: Int) -> Bool {
@@ -417,9 +418,10 @@ inline fn reason_at(position: u8) -> Reason {
     1 => :known_bad
     2 => :not_finite
     3 => :uncalibrated
-    4 => :blip
-    5 => :time_run
-    6 => :frequency_run
+    4 => :above_bandpass
+    5 => :blip
+    6 => :time_run
+    7 => :frequency_run
     else => :joined
   }
 }

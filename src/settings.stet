@@ -30,4 +30,7 @@ pub data Settings {
   // it, though `noise` stays in their own units. A protected channel ignores its number, and any
   // other is flagged as uncalibrated unless its number is finite and above 0.
   bandpass: List<F32>? = none,
+
+  // Relative to the bandpass, a clean time is within this share of a straight line across the band.
+  bandpass_error: F32 where it >= 0.0 and it.is_finite() = 0.01,
 }

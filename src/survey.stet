@@ -257,6 +257,23 @@ pub inline fn Survey.piece(self, block: Size, strip: Size) -> Piece {
   background.piece(@blocks, levels, block, strip % @stripe_size, @drift.in_strip(strip))
 }
 
+// Stops counting some cells as unusable, though they've had no say in the background or the noise.
+// `cells` has a word for each strip of each time.
+pub fn Survey.readmit(edit self, cells: [u32]) {
+  proved require @is_valid() and cells.size == @times * @strips
+
+  for time in 0..@times {
+    row = cells.chunk(time, @strips)
+    for at, edit stripe in @stripes {
+      count = stripe.levels[0].values.size
+      own = row[at * @stripe_size..][..count]
+      for strip, edit words in stripe.unusable.chunk(time / depth, count) {
+        if own[strip] != 0 { words[time % depth] &= ~own[strip] }
+      }
+    }
+  }
+}
+
 // Lists the cells of some patches that are known to be bad or aren't finite.
 pub fn Survey.copy_unusable(self, layer: Size, wanted: Range, edit words: List<Words>) {
   proved require @is_valid() and layer * depth < @times and wanted.start < wanted.end <= @strips

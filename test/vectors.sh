@@ -13,4 +13,7 @@ for program in tmp/vectors tmp/vectors-narrow; do
   "$program" 37 1001 --compare
   "$program" 1 5000 --compare
   "$program" 5000 1 --compare
+  "$program" 70 16400 --compare --bandpass
+  "$program" 333 517 --compare --bandpass
+  "$program" 37 1001 --compare --bandpass
 done

@@ -40,8 +40,111 @@ test "a reading and its noise are judged relative to the bandpass, on any scale"
   var case = uneven()
   scale = each(F32(1), 1024.0, 0.3, 1e38, 1e-44)
   case.settings.bandpass = case.settings.bandpass.map(all => all.map(number => scale * number))
-  expect flagged(case) == usual_flags(:blip)
+  expect flagged(case) == usual_flags(:above_bandpass)
   expect case.flags().lost[10] == 4
+}
+
+test "a reading has to exceed the limit, and not just reach it" {
+  var case = uneven()
+  case.settings.bandpass_error = 1.0 / 64.0
+  case.power[1 * 64 + 10] = 2043.25
+  case.power[4 * 64 + 10] = 2043.26
+  flags = case.flags()
+  expect flags.reason(1, 10) == :blip and flags.reason(4, 10) == :above_bandpass
+}
+
+test "what's within the bandpass's error is left to the other tests" {
+  var case = uneven()
+  case.settings.bandpass_error = 0.02
+  expect flagged(case) == usual_flags(:blip)
+}
+
+test "so is a time with under 32 usable, unprotected channels" {
+  var case = uneven()
+  (usable, reason) = each((31, Reason.blip), (32, Reason.above_bandpass))
+  way = each(0..4)
+  for channel in usable..64 {
+    for time in 0..8 {
+      match way {
+        0 => case.known_bad[time * 64 + channel] = true
+        1 => case.power[time * 64 + channel] = F32.infinity()
+        2 => set_number(edit case, channel, 0.0)
+        else => case.protected.push(channel)
+      }
+    }
+  }
+
+  expect flagged(case).filter(cell => cell.1 < usable) == usual_flags(reason)
+}
+
+// 8 times by 96 channels of calibrated readings, whose noise is said to be 1.
+fn calibrated(reading: fn(Int, Int) -> Int) -> Case {
+  ones = List.filled(96, F32(1))
+  Case {
+    power: List.filled_by(8 * 96, at => F32(reading(at / 96, at % 96))),
+    channels: 96,
+    known_bad: List.filled(8 * 96, false),
+    protected: [],
+    settings: Settings { noise: ones, bandpass: ones },
+  }
+}
+
+test "so is a cell whose quiet level isn't above 0" {
+  case = calibrated((time, channel) => {
+    channel - 40 + if time == 3 and channel is 20 | 40 | 41 { 500 } else { 0 }
+  })
+
+  expect flagged(case) == [(3, 20, :blip), (3, 40, :blip), (3, 41, :above_bandpass)]
+}
+
+test "a dip isn't flagged, and doesn't lower the quiet level" {
+  first = each(0, 30, 64)
+  brief = calibrated((time, channel) => if time == 3 and first <= channel < first + 32 {
+    0
+  } else {
+    1000
+  })
+
+  expect flagged(brief) == []
+
+  // A lasting one is a step in the band, which the smooth background may not follow.
+  lasting = calibrated((_, channel) => if first <= channel < first + 32 { 0 } else { 1000 })
+  expect flagged(lasting)
+    == flagged(Case { ..lasting, settings: Settings { ..lasting.settings, bandpass: none } })
+}
+
+test "the quiet level and its tilt may change from each time to the next" {
+  case = calibrated((time, channel) => {
+    1000 + 100 * (time % 3) + (time % 5 - 2) * channel + if channel < 32 { 30 } else { 0 }
+  })
+
+  for at, reason in case.flags().reasons { expect (reason == :above_bandpass) == (at % 96 < 32) }
+}
+
+test "cells above the bandpass are joined along frequency, to each other and to blips" {
+  case = calibrated((time, channel) => {
+    if time != 3 {
+      1000
+    } else if channel is 30 | 33 {
+      2000
+    } else if channel == 35 {
+      1010
+    } else {
+      1000
+    }
+  })
+
+  expect flagged(case).map(cell => cell.2)
+    == [:above_bandpass, :joined, :joined, :above_bandpass, :joined, :blip]
+}
+
+test "a satellite isn't part of the background of the times that it leaves" {
+  case = calibrated((time, channel) => {
+    if time < 5 and channel < 32 { 5000 } else if time == 7 and channel == 0 { 1010 } else { 1000 }
+  })
+
+  expect flagged(case).filter(cell => cell.0 >= 5)
+    == [(5, 0, :joined), (6, 0, :joined), (7, 0, :blip)]
 }
 
 test "a bandpass of the wrong size is refused" {
@@ -81,5 +184,5 @@ test "a reading that's too large to divide by its number still counts as finite"
   for time in 0..8 { case.power[time * 64 + 41] = 1.0 }
   case.power[41] = -F32.max_value()
   case.power[7 * 64 + 41] = F32.max_value()
-  expect flagged(case).filter(cell => cell.1 == 41) == [(7, 41, :blip)]
+  expect flagged(case).filter(cell => cell.1 == 41) == [(7, 41, :above_bandpass)]
 }

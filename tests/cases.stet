@@ -105,13 +105,16 @@ pub fn extreme(times: Int, channels: Int, most_steps: Int, edit rng: random.Rng)
   case
 }
 
-// Gives the channels uneven gains, and passes those as the bandpass, on any scale. Some of its
-// numbers may be wrong or make no sense.
+// Adds satellites and uneven gains, and passes those gains as the bandpass, on any scale. Some of
+// its numbers may be wrong or make no sense.
 pub fn with_bandpass(take case: Case, edit rng: random.Rng) -> Case {
+  for _ in 0..rng.below(3) { add_satellite(edit case, edit rng) }
   unevenness = one_of([0.0, 0.01, 1.0], edit rng)
   gains = List.filled_by(case.channels, _ => F32((unevenness * rng.normal()).exp()))
   for at, edit reading in case.power { reading *= gains[at % gains.size] }
 
+  case.settings.bandpass_error =
+    one_of([F32(0), 0.001, 0.01, 0.01, any_positive(edit rng)], edit rng)
   scale = any_positive(edit rng)
   odd_share = one_of([0.0, 0.02, 0.02, 0.5], edit rng)
   case.settings.bandpass = gains.map(gain => {
@@ -119,6 +122,19 @@ pub fn with_bandpass(take case: Case, edit rng: random.Rng) -> Case {
   })
 
   case
+}
+
+// It lasts from some time to the end, over up to half of the band, and may flicker.
+fn add_satellite(edit case: Case, edit rng: random.Rng) {
+  times = case.power.size / case.channels
+  span = rng.below(case.channels / 2 + 1)
+  first = rng.below(case.channels - span + 1)
+  (strength, flicker) = ((7.0 * rng.float()).exp(), one_of([0.0, 1.0], edit rng))
+  for time in one_of([0, rng.below(times)], edit rng)..times {
+    for edit reading in case.power.chunk(time, case.channels)[first..first + span] {
+      reading += F32(strength * (1.0 - flicker * rng.float()))
+    }
+  }
 }
 
 // Adds a streak of any length, in either direction, that may be too faint for all but the longest

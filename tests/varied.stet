@@ -63,7 +63,8 @@ fn main() -> u8 {
   count = Env.args().first()?.to_int() else 100
   is_wrong = parallel.filled_by(count, seed => {
     var rng = random.new(seed)
-    not [usual_case(seed), extreme_case(seed), chains.case(160, edit rng)].all(agrees)
+    usual = [usual_case(seed), extreme_case(seed), chains.case(160, edit rng)]
+    not (usual.all(agrees) and agrees(cases.with_bandpass(usual[seed % 2], edit rng)))
   })
 
   if is_wrong.find(true) is some(seed) {
