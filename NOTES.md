@@ -1,7 +1,10 @@
 # Notes
 
 ## Open questions
-None.
+- **Should the clean channels inside a comb be joined?** The ticket's case 3 spoils two of every three
+  channels from 400 to 599, and allows a loss of 0.1%. But it also has those cells joined as blips
+  are, which fills the 66 gaps, or 7.4% of the clean cells. They're joined. Under 0.1% is lost outside
+  the comb, and with a `join_channels` of 0, inside it too.
 
 ## Rules that must always hold
 1. My readings are never altered.

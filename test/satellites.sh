@@ -1,0 +1,6 @@
+#!/bin/sh
+# Like scans.sh, but with a bandpass.
+set -e
+
+stet build tests/satellites.stet -o tmp/satellites
+tmp/satellites
