@@ -7,11 +7,14 @@ import ./strips { width }
 // Up to this many values are each compared with all the others.
 const most_compared = 2 * width
 
-// A round usually leaves a quarter of the values, so only a contrived list runs out of them.
-const most_rounds = 64
+// A round usually leaves few enough, so only a contrived list runs out of rounds.
+const most_rounds = 16
 
 // The wanted value is usually within this many places of where a sample suggests.
-const leeway = 3
+const leeway = 5
+
+// A round tries up to this many pairs of bounds.
+const most_guesses = 4
 
 // Returns the value of that rank among the first `count`, of which none may be NaN. The list is
 // scratch space, and is left in no useful state.
@@ -24,20 +27,10 @@ pub simd fn nth(edit values: [F32], count: Size, rank: Size) -> F32 {
 
     if size <= most_compared { break }
     values[size..size + width].fill(missing)
-    (low, high) = bracket(values[..size], wanted)
-    up_to_low = count_where(values, size, value => value <= low)
-    if wanted < up_to_low {
-      size = keep(edit values, size, value => value < low)
-      if wanted >= size { return low }
-    } else if wanted >= count_where(values, size, value => value <= high) {
-      dropped = size - keep(edit values, size, value => value > high)
-      if wanted < dropped { return high }
-      (size, wanted) = (size - dropped, wanted - dropped)
-    } else {
-      size = keep(edit values, size, value => (value > low) & (value < high))
-      wanted -= up_to_low
-      if wanted >= size { return high }
-    }
+    bounds = Bounds.around(values, size, wanted)
+    size = keep(edit values, size, value => (not (value <= bounds.low)) & (value < bounds.high))
+    wanted -= bounds.up_to_low
+    if wanted >= size { return bounds.high }
   }
 
   if size > most_compared { return values[..size].sorted_by(value => value)[wanted] }
@@ -45,10 +38,54 @@ pub simd fn nth(edit values: [F32], count: Size, rank: Size) -> F32 {
   var found = -F32.infinity()
   for at in 0..size by width {
     lanes = load(values, at)
-    found = greater(greatest_up_to(lanes, ranks_among(lanes, values[..size]), wanted), found)
+    ranks = ranks_among(lanes, values[..size])
+    found = greater(greatest_up_to(lanes, ranks, wanted), found)
+    if wanted > 0 and masks.bitmask_x32(k => ranks[k] == u32(wanted)) != 0 { break }
   }
 
   found
+}
+
+// The wanted value is over `low`, if that isn't missing, and at most `high`. Each has a count of
+// the values that are no greater.
+data Bounds {
+  low: F32 = missing,
+  up_to_low: Size = 0,
+  high: F32 = F32.infinity(),
+  up_to_high: Size,
+}
+
+// Counting costs far less than moving values, so it's worth closing in by a few guesses.
+inline fn Bounds.around(values: [F32], size: Size, rank: Size) -> Bounds {
+  proved require rank < size <= values.size - width
+  claim result.up_to_low <= rank
+
+  var bounds = Bounds { up_to_high: size }, guesses = bracket(values[..size], rank)
+  for _ in 0..most_guesses {
+    bounds.narrow(guesses.0, values, size, rank)
+    bounds.narrow(guesses.1, values, size, rank)
+    left = bounds.up_to_high - bounds.up_to_low
+    if left <= width + size / 128 { break }
+
+    // The next ones take the values that are left to be evenly spread.
+    spacing = (bounds.high - bounds.low) / F32(left)
+    (place, margin) = (F32(rank - bounds.up_to_low), F32(8 + left / 32))
+    guesses = (bounds.low + spacing * (place - margin), bounds.low + spacing * (place + margin))
+  }
+
+  bounds
+}
+
+inline fn Bounds.narrow(edit self, guess: F32, values: [F32], size: Size, rank: Size) {
+  proved require size <= values.size - width
+
+  if guess <= @low or not (guess < @high) { return }
+  count = count_where(values, size, value => value <= guess)
+  if count <= rank {
+    (@low, @up_to_low) = (guess, count)
+  } else {
+    (@high, @up_to_high) = (guess, count)
+  }
 }
 
 // Returns two of the values, which are likely to be on either side of that rank.
