@@ -123,17 +123,19 @@ fn top_up(
   grid: Grid,
   block: Block,
   strip: Size,
-  lanes: u32,
+  thin_lanes: u32,
   edit medians: Lanes,
   edit offsets: Lanes,
 ) {
   proved require block.end <= grid.times and strip < grid.strips()
 
+  nearby = thin.Nearby.of(grid, block.times(), strip, thin_lanes)
+  lanes = nearby.worth_trying(thin_lanes)
   var rows = median.scratch(thin.most_needed)
   for k in 0..min(width, grid.channels - strip * width) {
     if not has_lane(lanes, k) { continue }
     channel = strip * width + k
-    times = thin.times_for(grid, block.times(), channel)
+    times = nearby.times_for(grid, channel)
     var sum = F32(0)
     for at, time in times {
       rows[at][k] = grid.reading(time, channel)
