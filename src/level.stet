@@ -133,28 +133,37 @@ inline fn Points.rough_line(edit self) -> Level {
   Level { center, height, slope }
 }
 
+// A point is near a line if it's within `least` of it, or `per_channel` times its offset.
+data Reach { least: F32, per_channel: F32 = 0.0 }
+
 // Returns how near to the rough line a point has to be. It goes by the nearest 2 in 5, which are
 // clean even if there are dips beside the interference. A few points may be that near by chance, so
 // they're given more room.
-inline fn Points.first_reach(edit self, level: Level) -> F32 {
+inline fn Points.first_reach(edit self, level: Level) -> Reach {
   proved require @can_be_fitted()
 
   (channels, values) = (@channels[..], @values[..])
   spread =
     nth_of(edit @scratch, @count, 2 * @count / 5, at => (values[at] - level.at(channels[at])).abs())
-  greater((1.5 + 48.0 / F32(@count)) * spread, level.least_noise())
+  Reach { least: greater((1.5 + 48.0 / F32(@count)) * spread, level.least_noise()) }
 }
 
 // Fits the line and the noise to the points within `reach` of it, and returns the next reach.
-inline fn Points.refine(edit self, edit level: Level, reach: F32, error: F32) -> F32 {
+inline fn Points.refine(edit self, edit level: Level, reach: Reach, error: F32) -> Reach {
   proved require @can_be_fitted()
 
   near = @near(level, reach)
   (pairs, steps) = steps_in(@scratch, @count)
   mean = near.offsets / near.count
-  turn = (near.products - mean * near.excesses) / (near.squares - mean * near.offsets)
+
+  // If the points are all far to one side, rounding leaves too little of this to turn the line by.
+  // So the center moves to their mean for the next time.
+  leverage = greater(near.squares - mean * near.offsets, 1e-5 * near.squares)
+  turn = (near.products - mean * near.excesses) / leverage
   level.height += near.excesses / near.count - turn * mean
   level.slope += turn
+  level.height += level.slope * mean.floor()
+  level.center += mean.floor()
 
   distance = near.distances / near.count
   sigma = if 4.0 * pairs >= near.count {
@@ -168,14 +177,17 @@ inline fn Points.refine(edit self, edit level: Level, reach: F32, error: F32) ->
   // The reach takes in nearly all of the noise, and as much of the allowed error as the points
   // show.
   least = 4.5 * level.noise
-  greater(lesser(4.0 * distance, least + error * level.height.abs()), least)
+  shown = lesser(4.0 * distance, least + error * level.height.abs())
+
+  // Beyond a wide gap, the slope's own error matters more.
+  Reach { least: greater(shown, least), per_channel: least / leverage.sqrt() }
 }
 
 // Sums over some points, of their offsets from a line's center and their excesses over it.
 data Sums { count: F32, offsets: F32, squares: F32, excesses: F32, products: F32, distances: F32 }
 
 // Adds up the points within reach. It leaves their excesses in `scratch`, with NaN for the others.
-inline fn Points.near(edit self, level: Level, reach: F32) -> Sums {
+inline fn Points.near(edit self, level: Level, reach: Reach) -> Sums {
   proved require @can_be_fitted()
 
   (channels, values) = (@channels[..], @values[..])
@@ -187,7 +199,7 @@ inline fn Points.near(edit self, level: Level, reach: F32) -> Sums {
     for k in 0..16 {
       (offset, excess) =
         (channels[at + k] - level.center, values[at + k] - level.at(channels[at + k]))
-      is_near = excess.abs() <= reach
+      is_near = excess.abs() <= greater(reach.per_channel * offset.abs(), reach.least)
       count[k] += if is_near { 1.0 } else { 0.0 }
       offsets[k] += if is_near { offset } else { 0.0 }
       squares[k] += if is_near { offset * offset } else { 0.0 }

@@ -282,11 +282,16 @@ pub fn quiet_level(row: [F32], error: F32) -> Line? {
   var line = Line { center, height, slope }
   spread = of_rank(channels.map(at => (row[at] - line.at(at)).abs()), 2 * count / 5)
   var reach = at_least((1.5 + 48.0 / F32(count)) * spread, line.least_noise())
-  offsets = channels.map(at => line.offset(at))
+  var per_channel = F32(0)
   for _ in 0..3 {
+    offsets = channels.map(at => line.offset(at))
     excesses = channels.map(at => row[at] - line.at(at))
-    is_near = excesses.map(excess => excess.abs() <= reach)
-    distance = refit(edit line, offsets, excesses, is_near)
+    is_near = List.filled_by(count, at => {
+      excesses[at].abs() <= at_least(per_channel * offsets[at].abs(), reach)
+    })
+
+    (distance, leverage) = refit(edit line, offsets, excesses, is_near)
+    per_channel = 4.5 * line.noise / leverage.sqrt()
     most = 4.5 * line.noise + error * line.height.abs()
     reach = at_least(if 4.0 * distance < most { 4.0 * distance } else { most }, 4.5 * line.noise)
   }
@@ -294,16 +299,19 @@ pub fn quiet_level(row: [F32], error: F32) -> Line? {
   line
 }
 
-// Moves a line by least squares to the points that are near it, and returns their mean distance.
-fn refit(edit line: Line, offsets: [F32], excesses: [F32], is_near: [Bool]) -> F32 {
+// Moves a line by least squares to the points that are near it. Returns their mean distance from
+// it, and the sum of their squared offsets from their mean.
+fn refit(edit line: Line, offsets: [F32], excesses: [F32], is_near: [Bool]) -> (F32, F32) {
   near = List.filled_by(is_near.size, at => at).filter(at => is_near[at])
   count = total(near, _ => 1.0)
   (offset_sum, excess_sum) = (total(near, at => offsets[at]), total(near, at => excesses[at]))
   mean = offset_sum / count
-  turn = (total(near, at => offsets[at] * excesses[at]) - mean * excess_sum)
-    / (total(near, at => offsets[at] * offsets[at]) - mean * offset_sum)
+  squares = total(near, at => offsets[at] * offsets[at])
+  leverage = at_least(squares - mean * offset_sum, 1e-5 * squares)
+  turn = (total(near, at => offsets[at] * excesses[at]) - mean * excess_sum) / leverage
   line.height += excess_sum / count - turn * mean
   line.slope += turn
+  (line.center, line.height) = (line.center + mean.floor(), line.height + line.slope * mean.floor())
 
   distance = total(near, at => excesses[at].abs()) / count
   paired = near.filter(at => is_near.get(at + 2) == true)
@@ -313,7 +321,7 @@ fn refit(edit line: Line, offsets: [F32], excesses: [F32], is_near: [Bool]) -> F
     if 4.0 * pairs >= count { 0.8862 * step } else { 1.2533 * distance },
     line.least_noise(),
   )
-  distance
+  (distance, leverage)
 }
 
 // Returns the cells of one time that are too far above its quiet level.

@@ -292,12 +292,24 @@ fn Checks.awkward_bands(edit self) {
   })
 
   @scan("a satellite in half the band", scan, (_, k, _) => spoiled_if(k >= 512, 1000.0))
+}
+
+// A line through one group of channels says little about another that's far away.
+fn Checks.far_groups(edit self) {
   for (low, high) in [(16, 16), (32, 32), (40, 8), (100, 4)] {
+    for noise in [1.0, 100.0] {
+      name = "{low} and {high} channels with noise of {noise}"
+      @scan(name, Scan { times: 38, channels: 8192, noise, draws: 50 }, (_, k, _) => {
+        if low <= k < 8192 - high { :known_bad } else { :clean(0.0) }
+      })
+    }
+
     @scan(
-      "{low} and {high} channels, far apart",
-      Scan { ..scan, noise: 100.0, draws: 200 },
+      "a satellite in {high / 2} channels, far from {low + high}",
+      Scan { times: 38 },
+      least_above: 100.0,
       (_, k, _) => {
-        if low <= k < 1024 - high { :known_bad } else { :clean(0.0) }
+        if low + high <= k < 1024 - high / 2 { :known_bad } else { spoiled_if(k > 512, 1000.0) }
       },
     )
   }
@@ -312,5 +324,6 @@ fn main() -> u8 {
   checks.errors()
   checks.protected_line()
   checks.awkward_bands()
+  checks.far_groups()
   u8(checks.has_failed)
 }
