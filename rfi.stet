@@ -10,10 +10,10 @@ import ./src/grid { Grid }
 import ./src/losses
 import ./src/renaming
 import ./src/report
-import ./src/search
+import ./src/search { Found }
 import ./src/settings as options
 import ./src/spectrum { Band }
-import ./src/strips { width }
+import ./src/strips { depth, width }
 import ./src/survey { Survey }
 import ./src/tile
 
@@ -116,9 +116,14 @@ pub fn flag(
   incoming = known_bad else no_flags[..]
   grid = Grid { power, known_bad: incoming, times: power.size / channels, channels }
   band = Band { channels, protected: lines, reach: settings.channel_reach }
-  relative = settings.bandpass.map(numbers => Relative.of(grid, band, numbers, settings))
+  relative = if settings.bandpass is some(numbers) {
+    Relative.of(grid, band, numbers, settings)
+  } else {
+    none
+  }
+
   found = if relative is some(copied) {
-    search_relative(copied, grid.times, band, settings)
+    search_relative(copied, grid, band, settings)
   } else {
     search.run(grid, band, Survey.of(grid, band, settings), settings)
   }
@@ -128,13 +133,14 @@ pub fn flag(
   flags
 }
 
-fn search_relative(
-  relative: Relative,
-  times: Size,
-  band: Band,
-  given: Settings,
-) -> List<search.Found> {
-  grid = Grid { power: relative.power, known_bad: no_flags, times, channels: band.channels }
+// Runs the usual tests on the relative readings, in place of the grid's own.
+fn search_relative(relative: Relative, own: Grid, band: Band, given: Settings) -> List<Found> {
+  proved require relative.fits(own) and band.is_valid() and band.channels == own.channels
+  claim every part in result { part.has_layers(own.times.ceil_div(depth)) }
+  claim search.covers(result, own.channels)
+  claim every part in result { part.spares(band.protected) }
+
+  grid = Grid { ..own, power: relative.power, known_bad: no_flags }
   settings = Settings { ..given, noise: relative.noise, bandpass: none }
   var surveyed = Survey.of(grid, band, settings)
   surveyed.readmit(relative.above)

@@ -8,7 +8,7 @@ import ./level { Level, Points }
 import ./median { greater, lesser, missing }
 import ./settings { Settings }
 import ./spectrum { Band }
-import ./strips { has_lane, width }
+import ./strips { Range, has_lane, width }
 
 // A copy of a grid, with each reading and any given noise divided by its channel's gain. A cell
 // that's known bad, isn't finite or is in one of the `uncalibrated` channels is missing.
@@ -22,17 +22,30 @@ pub data Relative {
   above: List<u32>,
 }
 
+pub spec fn Relative.fits(self, grid: Grid) -> Bool {
+  @power.size == grid.power.size
+    and @above.size == grid.times * grid.strips()
+    and (if @noise is some(given) { given.size == grid.channels })
+    and every channel in @uncalibrated { channel < grid.channels }
+}
+
 // The times are shared among the cores in up to this many parts.
-const most_parts = 16
+const most_parts = 8
 
 pub fn Relative.of(grid: Grid, band: Band, bandpass: [F32], settings: Settings) -> Relative {
   proved require band.is_valid() and band.channels == grid.channels
   proved require bandpass.size == grid.channels
   proved require if settings.noise is some(given) { given.size == grid.channels }
+  claim result.fits(grid)
 
   channels = grid.channels
   gains = gains_of(bandpass, band)
-  noise = settings.noise.map(given => List.filled_by(channels, at => given[at] / gains[at]))
+  noise = if settings.noise is some(given) {
+    List.filled_by(channels, at => given[at] / gains[at])
+  } else {
+    none
+  }
+
   places = List.filled_by(channels, at => F32(at))
   limits = Limits {
     error: settings.bandpass_error,
@@ -51,7 +64,7 @@ pub fn Relative.of(grid: Grid, band: Band, bandpass: [F32], settings: Settings) 
       band,
       gains,
       limits,
-      part * part_times,
+      Range { start: part * part_times, end: min((part + 1) * part_times, grid.times) },
       edit power.chunk_up_to(part, part_cells),
       edit above.chunk_up_to(part, part_words),
     )
@@ -108,22 +121,25 @@ inline fn scale_of(numbers: [F32]) -> F32 {
   if count == 0 { 1.0 } else { F32.from_bits(u32(sum / count) << fraction_bits) }
 }
 
-// Writes the relative readings of the times from `start` on, and their words of `above`.
+// Writes the relative readings of some times, and their words of `above`.
 simd fn fill_times(
   grid: Grid,
   band: Band,
   gains: [F32],
   limits: Limits,
-  start: Size,
+  times: Range,
   edit power: [F32],
   edit above: [u32],
 ) {
-  proved require gains.size == grid.channels and start + power.size / grid.channels <= grid.times
+  proved require gains.size == grid.channels and band.protected.size == grid.strips()
+  proved require limits.fit(grid.channels) and times.end <= grid.times
+  proved require power.size == times.size() * grid.channels
+  proved require above.size == times.size() * grid.strips()
 
   var points = Points.new(grid.channels)
-  for step in 0..power.size / grid.channels {
+  for step in 0..times.size() {
     edit row = power.chunk(step, grid.channels)
-    divide(grid, start + step, gains, edit row)
+    divide(grid, times.start + step, gains, edit row)
     level = points.fit(row, limits.places, band.protected, limits.error) else continue
     for strip, edit word in above.chunk(step, grid.strips()) {
       word = limits.lanes_above(level, row, strip) & ~band.protected[strip]
@@ -139,7 +155,13 @@ simd fn fill_times(
 // empty unless it was given.
 data Limits { error: F32, threshold: F32, places: [F32], noise: [F32] }
 
+spec fn Limits.fit(self, channels: Int) -> Bool {
+  @places.size == channels and (@noise.size == 0 or @noise.size == channels)
+}
+
 inline fn Limits.lanes_above(self, level: Level, row: [F32], strip: Size) -> u32 {
+  proved require @fit(row.size) and strip * width < row.size
+
   (readings, places) = (median.strip_of(row, strip), median.strip_of(@places, strip))
   sigmas = if @noise.is_empty() { [level.noise; width] } else { median.strip_of(@noise, strip) }
   masks.bitmask_x32(k => {

@@ -38,20 +38,22 @@ inline fn Level.least_noise(self) -> F32 { noise.least_share * @height.abs() }
 pub type Points { count: Size = 0, channels: List<F32>, values: List<F32>, scratch: List<F32> }
 
 pub spec fn Points.has_room(self, channels: Int) -> Bool {
-  @count <= channels
-    and @channels.size == channels + width
+  @count <= channels.round_up(width)
+    and @channels.size == channels.round_up(width) + width
     and @values.size == @channels.size
     and @scratch.size == @channels.size
 }
 
 spec fn Points.can_be_fitted(self) -> Bool {
-  @has_room(@channels.size - width) and @count >= least_channels
+  least_channels <= @count <= @channels.size - width
+    and @values.size == @channels.size
+    and @scratch.size == @channels.size
 }
 
 pub fn Points.new(channels: Size) -> Points {
   claim result.has_room(channels)
 
-  blank = List.filled(channels + width, F32(0))
+  blank = List.filled(channels.round_up(width) + width, F32(0))
   Points { channels: blank, values: blank, scratch: blank }
 }
 
@@ -85,18 +87,20 @@ inline fn Points.gather(edit self, row: [F32], places: [F32], protected: [u32]) 
   edit values = @values[..]
   var count: Size = 0
   for strip, lines in protected {
-    first = strip * width
+    invariant count <= strip * width
+
     (readings, own) = (median.strip_of(row, strip), median.strip_of(places, strip))
     left_out = not_finite(readings) | lines
+    edit next_channels = channels[count..count + width]
+    edit next_values = values[count..count + width]
     if left_out == 0 {
-      channels[count..count + width].copy_from(own)
-      values[count..count + width].copy_from(readings)
+      next_channels.copy_from(own)
+      next_values.copy_from(readings)
       count += width
     } else {
-      strips.each_lane(~left_out, k => {
-        channels[count] = places[first + k]
-        values[count] = row[first + k]
-        count += 1
+      count += strips.each_lane(~left_out, (k, before) => {
+        next_channels[before] = own[k]
+        next_values[before] = readings[k]
       })
     }
   }

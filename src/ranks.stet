@@ -28,8 +28,9 @@ pub simd fn nth(edit values: [F32], count: Size, rank: Size) -> F32 {
     if size <= most_compared { break }
     values[size..size + width].fill(missing)
     bounds = Bounds.around(values, size, wanted)
-    size = keep(edit values, size, value => (not (value <= bounds.low)) & (value < bounds.high))
-    wanted -= bounds.up_to_low
+    kept = keep(edit values, size, value => (not (value <= bounds.low)) & (value < bounds.high))
+    if kept >= size { break }
+    (size, wanted) = (kept, wanted - bounds.up_to_low)
     if wanted >= size { return bounds.high }
   }
 
@@ -143,13 +144,16 @@ inline fn count_where(values: [F32], size: Size, is_counted: fn(F32) -> Bool) ->
 // Moves the chosen ones of the first `size` values to the front, and returns how many there are.
 inline fn keep(edit values: [F32], size: Size, is_kept: fn(F32) -> Bool) -> Size {
   proved require size <= values.size - width
+  claim result <= size.round_up(width)
 
   var count: Size = 0
-  for at in 0..size by width {
-    lanes = load(values, at)
-    strips.each_lane(masks.bitmask_x32(k => is_kept(lanes[k])), k => {
-      values[count] = values[at + k]
-      count += 1
+  for strip in 0..size.ceil_div(width) {
+    invariant count <= strip * width
+
+    lanes = load(values, strip * width)
+    kept = masks.bitmask_x32(k => is_kept(lanes[k]))
+    count += strips.each_lane(kept, (k, before) => {
+      values[count + before] = values[strip * width + k]
     })
   }
 

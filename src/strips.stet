@@ -45,13 +45,18 @@ pub proof fn parts_have_items(size: Int, part: Int, count: Int) {
 
 pub inline fn has_lane(word: u32, lane: Lane) -> Bool { ((word >> lane) & 1) != 0 }
 
-// Visits the lanes of a word, in order.
-pub inline fn each_lane(word: u32, visit: fn(Lane)) {
-  var left = u64(word)
-  while left != 0 {
-    visit(masks.first_set_bit(left))
+// Visits the lanes of a word in order, each with how many came before it. Returns their count.
+pub inline fn each_lane(word: u32, visit: fn(Lane, Lane)) -> Size {
+  claim result <= width
+
+  var left = u64(word), count: Size = 0
+  while left != 0 and count < width {
+    visit(masks.first_set_bit(left), count)
     left = masks.clear_first_set_bit(left)
+    count += 1
   }
+
+  count
 }
 
 pub spec fn has_channel(words: [u32], channel: Int) -> Bool {

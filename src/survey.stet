@@ -261,15 +261,28 @@ pub inline fn Survey.piece(self, block: Size, strip: Size) -> Piece {
 // `cells` has a word for each strip of each time.
 pub fn Survey.readmit(edit self, cells: [u32]) {
   proved require @is_valid() and cells.size == @times * @strips
+  claim @is_valid() and @stripes.size == old @stripes.size
+  claim every at, stripe in @stripes { identical(stripe.distances, (old @stripes)[at].distances) }
 
-  for time in 0..@times {
-    row = cells.chunk(time, @strips)
-    for at, edit stripe in @stripes {
-      count = stripe.levels[0].values.size
-      own = row[at * @stripe_size..][..count]
-      for strip, edit words in stripe.unusable.chunk(time / depth, count) {
-        if own[strip] != 0 { words[time % depth] &= ~own[strip] }
-      }
+  for at in 0..@stripes.size {
+    invariant @is_valid() and @stripes.size == old @stripes.size
+    invariant every other, stripe in @stripes {
+      identical(stripe.distances, (old @stripes)[other].distances)
+    }
+
+    own = Range { start: at * @stripe_size, end: min((at + 1) * @stripe_size, @strips) }
+    remove_cells(edit @stripes[at].unusable, cells, @times, @strips, own)
+  }
+}
+
+fn remove_cells(edit layers: [Words], cells: [u32], times: Size, strips: Size, own: Range) {
+  proved require cells.size == times * strips and own.end <= strips
+  proved require layers.size == times.ceil_div(depth) * own.size()
+
+  for time in 0..times {
+    row = cells.chunk(time, strips)[own.start..own.end]
+    for strip, edit words in layers.chunk(time / depth, own.size()) {
+      words[time % depth] &= ~row[strip]
     }
   }
 }
