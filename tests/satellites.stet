@@ -211,6 +211,11 @@ fn Checks.errors(edit self) {
     least_caught: 99.9,
   )
   @scan("12 over a usual one", Scan { times: 75 }, steady_12, most_above: 0.999)
+
+  // README.md says that a bandpass has to be this exact.
+  var rng = random.new(2027)
+  errors = List.filled_by(1024, _ => 0.1 * rng.normal())
+  @scan("errors of a tenth of the noise", Scan { times: 450 }, (_, k, _) => :clean(errors[k]))
 }
 
 fn Checks.protected_line(edit self) {
@@ -290,6 +295,16 @@ fn Checks.awkward_bands(edit self) {
   @scan("dropouts and a satellite", scan, least_above: 100.0, (_, k, drawn) => {
     if drawn < 0.05 and k > 340 { :clean(-1000.0) } else { spoiled_if(k <= 340, 30.0) }
   })
+
+  for (span, extra) in [(341, 1000.0), (1024, 1000.0), (600, -1000.0)] {
+    @scan("{extra} in {span} channels of a lone time", Scan { times: 450 }, (time, k, _) => {
+      if time == 167 {
+        return :faint(if k < span { extra } else { 0.0 })
+      }
+
+      if 60 <= time <= 339 { :known_bad } else { :clean(0.0) }
+    })
+  }
 
   @scan("a satellite in half the band", scan, (_, k, _) => spoiled_if(k >= 512, 1000.0))
 }
