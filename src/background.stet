@@ -129,8 +129,9 @@ fn top_up(
 ) {
   proved require block.end <= grid.times and strip < grid.strips()
 
-  nearby = thin.Nearby.of(grid, block.times(), strip, thin_lanes)
+  nearby = thin.Nearby.of(grid, block.times(), strip, thin_lanes.count_ones())
   lanes = nearby.worth_trying(thin_lanes)
+  if lanes == 0 { return }
   var rows = median.scratch(thin.most_needed)
   for k in 0..min(width, grid.channels - strip * width) {
     if not has_lane(lanes, k) { continue }

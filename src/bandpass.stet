@@ -144,10 +144,22 @@ simd fn fill_times(
     for strip, edit word in above.chunk(step, grid.strips()) {
       word = limits.lanes_above(level, row, strip) & ~band.protected[strip]
       if word == 0 { continue }
-      for k, edit reading in row.chunk_up_to(strip, width) {
-        reading = if has_lane(word, k) { F32.infinity() } else { reading }
+
+      // A whole strip is done apart, so that it gets vector code.
+      if (strip + 1) * width <= row.size {
+        make_infinite(edit row.chunk(strip, width), word, width)
+      } else {
+        make_infinite(edit row[strip * width..], word, row.size - strip * width)
       }
     }
+  }
+}
+
+inline fn make_infinite(edit readings: [F32], lanes: u32, count: Size) {
+  proved require readings.size == count and count <= width
+
+  for k in 0..count {
+    readings[k] = if has_lane(lanes, k) { F32.infinity() } else { readings[k] }
   }
 }
 

@@ -5,6 +5,7 @@ import ./grid { Grid, not_finite }
 import ./median { Gaps, Lanes, missing }
 import ./spectrum { finite_or }
 import ./strips { Range, has_lane, width }
+import ./thin { Nearby }
 
 // Returns the lanes of a strip whose only usable cell in a block is lone, given a word of unusable
 // cells for each of the block's times.
@@ -21,23 +22,32 @@ pub inline fn lanes_in(grid: Grid, block: Range, strip: Size, unusable: [u32], g
     if single == 0 { return 0 }
   }
 
+  nearby = Nearby.of(grid, block, strip, unusable.count(word => (single & ~word) != 0))
   var found: u32 = 0
   for step, word in unusable {
-    found |= isolated(grid, block.start + step, strip, single & ~word, block.size())
+    if (single & ~word) == 0 { continue }
+    found |= isolated(grid, nearby, block.start + step, strip, single & ~word, block.size())
   }
 
   found
 }
 
 // Returns those of the lanes that have no usable cell within `reach` on either side of a time.
-simd fn isolated(grid: Grid, time: Size, strip: Size, lanes: u32, reach: Size) -> u32 {
+simd fn isolated(
+  grid: Grid,
+  nearby: Nearby,
+  time: Size,
+  strip: Size,
+  lanes: u32,
+  reach: Size,
+) -> u32 {
   proved require strip < grid.strips()
 
   var left = lanes
   for distance in 1..=reach {
     for other in [time - distance, time + distance] {
       if left == 0 { return 0 }
-      if 0 <= other < grid.times { left &= ~grid.usable_lanes(other, strip) }
+      if 0 <= other < grid.times { left &= ~nearby.usable_lanes(grid, other, strip) }
     }
   }
 

@@ -41,7 +41,7 @@ pub simd fn nth(edit values: [F32], count: Size, rank: Size) -> F32 {
     lanes = load(values, at)
     ranks = ranks_among(lanes, values[..size])
     found = greater(greatest_up_to(lanes, ranks, wanted), found)
-    if wanted > 0 and masks.bitmask_x32(k => ranks[k] == u32(wanted)) != 0 { break }
+    if at + width >= size or masks.bitmask_x32(k => ranks[k] == u32(wanted)) != 0 { break }
   }
 
   found

@@ -31,7 +31,7 @@ inline fn with_enough(unusable: [u32], lanes: u32, enough: Size) -> u32 {
   at_least[enough]
 }
 
-// It takes this many thin lanes for it to be quicker to read a whole strip than each of them.
+// It takes this many searches for it to be quicker to read all of a strip's nearby times first.
 const least_together = 6
 
 // One strip around a block. It may have a word of unusable cells for each of the `seen` times,
@@ -41,18 +41,25 @@ pub type Nearby { pub readonly block: Range, seen: Range, unusable: List<u32> = 
   claim @seen.start <= @block.start and @block.end <= @seen.end
   claim @unusable.size == 0 or @unusable.size == @seen.size()
 
-pub simd fn Nearby.of(grid: Grid, block: Range, strip: Size, thin_lanes: u32) -> Nearby {
+// `searches` is how often the caller will look through the times around the block.
+pub simd fn Nearby.of(grid: Grid, block: Range, strip: Size, searches: Int) -> Nearby {
   proved require block.end <= grid.times and strip < grid.strips()
   claim result.block == block
 
   seen = block.widened(block.size() + most_needed, grid.times)
-  if thin_lanes.count_ones() < least_together or (strip + 1) * width > grid.channels {
+  if searches < least_together or (strip + 1) * width > grid.channels {
     return Nearby { block, seen }
   }
 
   var unusable = List.filled(seen.size(), u32(0))
   for step, edit word in unusable { word = ~grid.usable_lanes(seen.start + step, strip) }
   Nearby { block, seen, unusable }
+}
+
+pub inline fn Nearby.usable_lanes(self, grid: Grid, time: Size, strip: Size) -> u32 {
+  proved require time < grid.times and strip < grid.strips()
+
+  ~(@unusable.get(time - @seen.start) else return grid.usable_lanes(time, strip))
 }
 
 // The channel has to be in the strip.

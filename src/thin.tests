@@ -10,7 +10,7 @@ test "a lane that isn't worth trying would have kept its own times" (times: Time
   grid = Grid { power, known_bad, times, channels: width }
   start = rng.below(times - 3)
   block = Range { start, end: min(start + 4 + rng.below(60), times) }
-  nearby = Nearby.of(grid, block, 0, u32.max_value())
+  nearby = Nearby.of(grid, block, 0, width)
   tried = nearby.worth_trying(u32.max_value())
   for channel in 0..width {
     own = List.filled_by(block.size(), at => start + at).filter(at => grid.is_usable(at, channel))
