@@ -53,11 +53,10 @@
   isn't flagged.
 - A reading whose background overflows an F32 to NaN is flagged as a blip.
 - A channel's loss includes the flags that came in.
-- With a bandpass, every test judges a reading, and any given noise, relative to its channel's number.
-  A protected channel ignores its number.
-- Any other channel whose number isn't finite and above 0 is `uncalibrated`, and acts as known bad.
-- A cell is `above_bandpass` if it's over its time's quiet level by more than `bandpass_error` of that
-  level plus `threshold` times the noise. It then has no say in the background, the drift or the noise.
-- That test skips a time with under 32 usable, unprotected channels, and a cell whose quiet level isn't
-  above 0.
-- The reasons go in the order `known_bad`, `not_finite`, `uncalibrated`, `above_bandpass`, and the rest.
+- `known_bad`, `not_finite`, `uncalibrated` and `above_bandpass` outrank the other reasons, in that
+  order.
+- Each time's quiet level, and the noise that's estimated for it, come from that time alone. That noise
+  is measured between nearby channels, so a bow doesn't count toward it, but a bandpass's errors from
+  channel to channel do.
+- A finite reading that overflows when it's divided by its number counts as the largest F32 of its sign.
+- A time whose quiet level overflows an F32 skips the test for `above_bandpass`.

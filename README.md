@@ -31,6 +31,68 @@ Both are optional. `flag` fails with an `rfi.Problem` if its arguments don't fit
 
 For a picture of what it catches, build the demo: `stet build demo/main.stet -o tmp/demo && tmp/demo`.
 
+## With a bandpass
+A satellite is long and wide, so it passes for background unless you give the band's true shape. The
+`bandpass` setting has a number for each channel, in proportion to a clean spectrum, on any scale. For
+calibrated data, pass all ones.
+
+```stet
+import radio/rfi
+
+fn main() {
+  // The channels' gains are uneven, and a satellite doubles channels 0 to 39 at every time.
+  bandpass = List.filled_by(128, channel => F32(1 + channel % 3))
+  power = List.filled_by(100 * 128, at => {
+    level: F32 = if at % 128 < 40 { 100.0 } else { 50.0 }
+    bandpass[at % 128] * (level + F32(Random.below(100)) / 100.0)
+  })
+
+  flags = rfi.flag(power, 128, settings: rfi.Settings { bandpass })
+
+  Console.print("{flags.reason(20, 7)}")  // above_bandpass
+  Console.print("{flags.loss(7)}")        // 1
+  Console.print("{flags.loss(90)}")       // 0
+}
+```
+
+Every test then judges a reading relative to its channel's number. Any `noise` stays in the readings'
+own units. A channel whose number isn't finite and above 0 is flagged as `uncalibrated`, and acts as
+known bad. A protected channel ignores its number.
+
+Each time gets a quiet level, which is a straight line across the band (src/level.stet). A reading is
+`above_bandpass` if it's over that by more than `bandpass_error` of the level plus `threshold` times
+the noise. At the defaults, with a level of 1,000 and noise of 1, that limit is 16. Such a cell has no
+say in the background, the drift or the noise, and is joined as a blip is. So the clean channels
+inside a close comb are flagged too, unless `join_channels` is 0.
+
+**How exact it must be.** From channel to channel, keep the bandpass's errors under a tenth of a
+reading's noise. If that noise is 0.1% of the level, that's 0.01%. `bandpass_error` doesn't relax
+this, since a channel whose number is too low looks just like a faint streak. These are the shares of
+clean data that are lost:
+
+| The errors' standard deviation, as a share of the noise | 0.1 | 0.2 | 0.3 | 0.5 | 1 |
+|-|-|-|-|-|-|
+| 38 times | 0% | 0% | 0.1% | 1.3% | 10% |
+| 75 times | 0% | 0.04% | 0.7% | 6% | 21% |
+| 450 times or more | 0.01% | 1% | 6% | 19% | 38% |
+
+An error that's smooth, with a period of 200 channels or more, only has to stay within
+`bandpass_error`.
+
+**Its limits:**
+- **Wider interference,** in over a third of a time's usable, unprotected channels, may be left to the
+  other tests. Beyond about half, it can be taken for the quiet level. If it's uneven too, the clean
+  channels can be flagged instead. So can those beside a dip that covers over half the band.
+- **Fainter interference,** under the limit, is left to the other tests, and may pass for background.
+  That includes a pass's skirts. In the second block from either end of a grid, those have got clean
+  times in the end block flagged, at a cost of up to 3% of the clean data.
+- **Interference near the limit** may be partly missed. It takes about 4 standard deviations more to
+  catch every cell. It takes more again in a band of under about 100 channels, or where the line has
+  to be carried across a wide gap or along a bow. A bow of 0.5% adds 0.8% to the limit at the far edge
+  of a spoiled third.
+- **A time with under 32 usable, unprotected channels** skips this test, as does a cell whose quiet
+  level isn't above 0.
+
 ## How it works
 1. **Background.** Each channel's median over a block of times is smoothed along frequency, and the
    blocks are joined by straight lines. A grid of one block gets its slope from a line that's fitted
@@ -44,9 +106,9 @@ For a picture of what it catches, build the demo: `stet build demo/main.stet -o 
 
 A protected channel does all four along time only, from its own readings.
 
-A cell's reason is `clean`, `known_bad`, `not_finite`, `blip`, `time_run`, `frequency_run` or
-`joined`. `flags.mask` and `flags.reasons` are in the readings' order. `flags.lost[channel]` counts a
-channel's flagged cells, and `flags.loss(channel)` is their share.
+A cell's reason is `clean`, `known_bad`, `not_finite`, `uncalibrated`, `above_bandpass`, `blip`,
+`time_run`, `frequency_run` or `joined`. `flags.mask` and `flags.reasons` are in the readings' order.
+`flags.lost[channel]` counts a channel's flagged cells, and `flags.loss(channel)` is their share.
 
 ## Settings
 Pass any of them as in `settings: rfi.Settings { threshold: 5.0, channel_reach: 15 }`.
@@ -60,14 +122,16 @@ Pass any of them as in `settings: rfi.Settings { threshold: 5.0, channel_reach: 
 | `block_times` | 64 | The most times in one block of the background |
 | `channel_reach` | 31 | The channels on each side that the background is smoothed over |
 | `noise` | estimated | Each channel's standard deviation, if you know it |
+| `bandpass` | none | A number for each channel, in proportion to a clean spectrum |
+| `bandpass_error` | 0.01 | The share by which clean data may depart from its quiet level. It's finite and at least 0 |
 
 The defaults flag under 0.1% of clean data with Gaussian noise and a smooth band. Of a streak that's
 as faint as the noise, they catch 97% if it lasts for 128 times, and 88% if it lasts for 75. They
 fall short in these cases:
 - **Interference that's both long and wide** passes for background, and the clean times around it
   can be flagged instead. Long is over half of a block's usable times. Wide is over half of the usable
-  channels within `channel_reach`, so it takes less at the band's edge. Raise either setting. In a
-  protected channel, or a band of under 4 channels, being long is enough.
+  channels within `channel_reach`, so it takes less at the band's edge. Give a bandpass, or raise
+  either setting. In a protected channel, or a band of under 4 channels, being long is enough.
 - **A drift or a burst?** In a grid of one block, a time is left out of the drift if its level is
   over 3.5 times as far from the median level as is usual in the scan. That leaves out a burst
   across the band for up to a third of a level scan, and keeps all of an even drift. But wide
@@ -85,8 +149,9 @@ fall short in these cases:
   background or the noise of the rest. It's judged by its own spectrum, so a blip there is caught, but
   a wide burst passes for background, as does anything in a protected channel. Two to four good times
   together aren't lone, so a wide burst in half of them can get clean times in the next block flagged.
-- **A fast ripple in the band** is flagged. Keep `channel_reach` under a sixth of its period. A strong
-  curve is also followed less well near the band's edges, wide streaks and wide gaps.
+- **A fast ripple in the band** is flagged. Give a bandpass, or keep `channel_reach` under a sixth of
+  its period. A strong curve is also followed less well near the band's edges, wide streaks and wide
+  gaps.
 - **Give `noise`** if the readings are rounded more coarsely than their noise, or if there's little
   to estimate it from: a single time, or under 16 times for a protected channel.
 
@@ -103,6 +168,10 @@ vary by a quarter from run to run:
 The plain version is over 100 times slower than one core. A large grid needs about 2.5 bytes a cell
 beside your input, of which 2 are the mask and the reasons.
 
+With a bandpass, a grid needs 4 more bytes a cell for a copy of the readings, and takes about 2 to 3
+times as long, or up to 3.4 with a satellite in a third of the band. One that flickers down to nothing
+brings that to about 4. Held to one core, a band of 256 channels or fewer takes 3.5 to 5 times as long.
+
 The background and the noise are found in stripes of channels (src/survey.stet), and the windows are
 run in tiles that stay in the cache (src/search.stet). Cheap upper bounds rule out most windows
 without adding them up. None of that changes an answer, but some grids and settings cost more a cell:
@@ -114,15 +183,15 @@ without adding them up. None of that changes an answer, but some grids and setti
 - A grid whose blocks mostly have under 5 usable cells in a channel takes two or three times as long.
 
 To time the night: `stet build bench/night.stet -o tmp/night && tmp/night`. To time one grid:
-`stet build bench/main.stet -o tmp/bench && tmp/bench 3600 32768`.
+`stet build bench/main.stet -o tmp/bench && tmp/bench 3600 32768`. Add `--bandpass` to pass one.
 
 ## What's proved and what's tested
 The compiler enforces that the readings are never altered, since `flag` only borrows them to read.
 
 **Proved of `flag`,** for all readings and all settings:
 - It always ends, and never panics. That doesn't cover running out of memory, or how long it takes.
-- Input is refused exactly when it's empty, its sizes don't fit together, a protected channel doesn't
-  exist, or a given noise isn't a finite number above 0.
+- Input is refused exactly when it's empty, its sizes don't fit together (the bandpass's included), a
+  protected channel doesn't exist, or a given noise isn't a finite number above 0.
 - Every reading gets an answer, and is in the mask exactly when its reason isn't `clean`.
 - An incoming flag is never cleared, and keeps the reason `known_bad`.
 - `flags.lost[channel]` is the count of that channel's cells in the mask.
@@ -140,15 +209,20 @@ The compiler enforces that the readings are never altered, since `flag` only bor
 
 **Only tested:**
 - The mask and reasons match those of the plain version, src/plain.stet, exactly. That's tried on
-  generated grids, and on the built vector code with up to 3.7 million cells and with 3,000 mixes of
-  shape and settings. They draw on the whole range of every setting, with up to all channels
-  protected. No proof says what values the background, the noise or the scores have, or which gaps
-  are joined.
+  generated grids, and on the built vector code with up to 3.7 million cells and with 4,000 mixes of
+  shape and settings, of which 1,000 have a bandpass. They draw on the whole range of every setting,
+  with up to all channels protected. No proof says what values the quiet level, the background, the
+  noise or the scores have, or which gaps are joined.
 - What a known bad cell holds changes nothing, and no other cell gets the reason `known_bad`.
 - A reading that isn't finite is flagged.
 - A protected channel is flagged as if it were alone, isn't joined along frequency, and changes no
   other channel's flags.
-- What a lone cell holds changes no background or noise but that of lone cells.
+- What a lone cell holds changes no background or noise but that of lone cells. With a bandpass, it
+  does have a say in its own time's quiet level.
+- A bandpass changes no protected channel's flags. An uncalibrated cell is flagged, and acts as a
+  known bad one.
+- With a true bandpass, bright interference in up to a third of the band is caught, and the band's
+  shape costs no clean data (test/satellites.sh).
 - A short scan's drift is followed, and that hides no burst of up to a third of a level scan
   (test/scans.sh, test/rates.sh).
 - `flags.reason` and `flags.loss` read the right items.
