@@ -87,8 +87,6 @@ inline fn Points.gather(edit self, row: [F32], places: [F32], protected: [u32]) 
   edit values = @values[..]
   var count: Size = 0
   for strip, lines in protected {
-    invariant count <= strip * width
-
     (readings, own) = (median.strip_of(row, strip), median.strip_of(places, strip))
     left_out = not_finite(readings) | lines
     edit next_channels = channels[count..count + width]

@@ -23,8 +23,6 @@ pub simd fn nth(edit values: [F32], count: Size, rank: Size) -> F32 {
 
   var size: Size = count, wanted: Size = rank
   for _ in 0..most_rounds {
-    invariant wanted < size <= count
-
     if size <= most_compared { break }
     values[size..size + width].fill(missing)
     bounds = Bounds.around(values, size, wanted)

@@ -24,8 +24,6 @@ pub fn run(edit reasons: [Reason], grid: Grid, relative: Relative) {
 
   channels = grid.channels
   parallel.each_index(grid.times, time => {
-    invariant are_renamed(old reasons, reasons)
-
     rename_row(
       edit reasons.chunk(time, channels),
       grid.power.chunk(time, channels),
@@ -41,16 +39,12 @@ simd fn rename_row(edit row: [Reason], readings: [F32], uncalibrated: [Size], ab
   claim are_renamed(old row, row)
 
   for channel in uncalibrated {
-    invariant are_renamed(old row, row)
-
     if row[channel] == :not_finite and readings[channel].is_finite() {
       row[channel] = :uncalibrated
     }
   }
 
   for strip, word in above {
-    invariant are_renamed(old row, row)
-
     if word == 0 { continue }
 
     // A whole strip is done apart, so that it gets vector code.

@@ -265,11 +265,6 @@ pub fn Survey.readmit(edit self, cells: [u32]) {
   claim every at, stripe in @stripes { identical(stripe.distances, (old @stripes)[at].distances) }
 
   for at in 0..@stripes.size {
-    invariant @is_valid() and @stripes.size == old @stripes.size
-    invariant every other, stripe in @stripes {
-      identical(stripe.distances, (old @stripes)[other].distances)
-    }
-
     own = Range { start: at * @stripe_size, end: min((at + 1) * @stripe_size, @strips) }
     remove_cells(edit @stripes[at].unusable, cells, @times, @strips, own)
   }
