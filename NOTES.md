@@ -1,10 +1,12 @@
 # Notes
 
 ## Open questions
-- **Should the clean channels inside a comb be joined?** The ticket's case 3 spoils two of every three
-  channels from 400 to 599, and allows a loss of 0.1%. But it also has those cells joined as blips
-  are, which fills the 66 gaps, or 7.4% of the clean cells. They're joined. Under 0.1% is lost outside
-  the comb, and with a `join_channels` of 0, inside it too.
+- **Should a busy time take the protected channels too?** The ticket gives `busy_time` to the cells that
+  are left clean, and doesn't mention protected channels. But rule 4 says that nothing in another
+  channel can get one flagged, so they're kept, though the receiver was overloaded at that time.
+- **Should a protected channel count toward a time's share?** It does, on both sides, since the ticket
+  leaves out only three reasons. So below a `busy_share` of 1, a blip in a spectral line can tip a time
+  into being busy, and cost the other channels that time.
 
 ## Rules that must always hold
 1. My readings are never altered.
@@ -24,6 +26,8 @@
     it lasts, and the band's shape costs me no clean data.
 12. A bandpass never changes a protected channel's answers, and what an uncalibrated cell holds
     changes nothing else.
+13. At the default `busy_share`, no time is busy. Lowering it only adds flags, and never clears one or
+    changes its reason.
 
 ## Other rules
 - A protected channel's background and noise come from its own readings alone, so steady interference
@@ -41,6 +45,7 @@
 - To a frequency window, a protected channel is a flagged cell. Windows and joins may reach across
   one, but never mark it or use what's in it.
 - Only blips, runs and cells above the bandpass are joined, and one join never leads to another.
+- The clean channels inside a comb are joined, and that doesn't count as losing clean data.
 - A cell counts as at most one single-cell threshold below its background, so that one dropout can't
   hide a streak.
 - A block with under 5 usable cells in a channel (or under half, if it's short) takes its level from
@@ -60,3 +65,5 @@
   channel to channel do.
 - A finite reading that overflows when it's divided by its number counts as the largest F32 of its sign.
 - A time whose quiet level overflows an F32 skips the test for `above_bandpass`.
+- A time's share of spoiled cells is rounded to the nearest F64 before it's compared with `busy_share`,
+  so 29 of 100 is exactly 0.29, and 1 of 3 is exactly `1.0 / 3.0`.
