@@ -128,7 +128,7 @@ pub fn flag(
     search.run(grid, band, Survey.of(grid, band, settings), settings)
   }
 
-  var flags = report.assemble(found, proof_only(lines), incoming, grid.times, channels)
+  var flags = report.assemble(found, lines, incoming, grid.times, channels, settings.busy_share)
   if relative is some(copied) { renaming.run(edit flags.reasons, grid, copied) }
   flags
 }

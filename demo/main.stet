@@ -27,6 +27,7 @@ table symbol(reason: Reason) -> Str {
   :time_run       => "|"
   :frequency_run  => "-"
   :joined         => "+"
+  :busy_time      => "b"
 }
 
 fn main() {

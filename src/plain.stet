@@ -81,7 +81,22 @@ pub fn reasons(
     }
   }
 
+  for time in 0..times {
+    if not is_busy(found.chunk(time, channels), settings.busy_share) { continue }
+    for channel in 0..channels {
+      at = time * channels + channel
+      if found[at] == :clean and not protected[channel] { found[at] = :busy_time }
+    }
+  }
+
   found
+}
+
+fn is_busy(row: [Reason], busy_share: F64) -> Bool {
+  sky = row.filter(reason => reason is not :known_bad | :not_finite | :uncalibrated)
+  spoiled =
+    sky.count(reason => reason is :above_bandpass | :blip | :time_run | :frequency_run | :joined)
+  not sky.is_empty() and F64(spoiled) / F64(sky.size) > busy_share
 }
 
 // Returns the cells of a line that are in a gap of at most `longest` between two anchors.

@@ -1,6 +1,7 @@
 // Turns what the search found into a mask, reasons and losses.
 
 import parallel
+import ./busy
 import ./losses { are_counts, flagged_in }
 import ./search { Found }
 import ./strips { Range, depth, has_channel, has_lane, most_items, width }
@@ -17,6 +18,7 @@ pub type Reason =
   | time_run        // It's in a window along time that's over its limit.
   | frequency_run   // It's in such a window along frequency.
   | joined          // It's in a short gap between two of those last four.
+  | busy_time       // It looks clean, but too much of its time is spoiled.
 
 // The mask and the reasons are in the readings' order. `lost` counts each channel's flagged cells,
 // including the ones that came in flagged.
@@ -90,15 +92,16 @@ const longest_band = losses.most_times / depth * depth
 
 pub fn assemble(
   found: [Found],
-  lines: ProofOnly<List<u32>>,
+  lines: [u32],
   known_bad: [Bool],
   times: Size,
   channels: Size,
+  busy_share: F64,
 ) -> Flags {
   proved require 0 < times * channels <= most_items
   proved require every part in found { part.has_layers(times.ceil_div(depth)) }
   require channels > 0, known_bad.is_empty() or known_bad.size == times * channels
-  proved require search.covers(found, channels)
+  proved require search.covers(found, channels) and lines.size == channels.ceil_div(width)
   proved require every part in found { part.spares(lines) }
   claim result.mask.size == times * channels and agree(result.reasons, result.mask)
   claim are_kept(known_bad, result.reasons, 0, times * channels)
@@ -127,6 +130,7 @@ pub fn assemble(
       lines,
       Range { start: band * band_times, end: min((band + 1) * band_times, times) },
       channels,
+      busy_share,
       if known_bad.is_empty() { known_bad } else { known_bad.chunk_up_to(band, band_size) },
       edit reasons.chunk_up_to(band, band_size),
       edit mask.chunk_up_to(band, band_size),
@@ -184,9 +188,10 @@ fn blanks(size: Size) -> (List<Reason>, List<Bool>) {
 // layer is counted while it's still in the cache.
 fn paint(
   found: [Found],
-  lines: ProofOnly<List<u32>>,
+  lines: [u32],
   times: Range,
   channels: Size,
+  busy_share: F64,
   known_bad: [Bool],
   edit reasons: [Reason],
   edit mask: [Bool],
@@ -196,6 +201,7 @@ fn paint(
   proved require mask.size == times.size() * channels and agree(reasons, mask)
   proved require known_bad.is_empty() or known_bad.size == mask.size
   proved require every part in found { part.spares(lines) }
+  proved require lines.size == channels.ceil_div(width)
   proved require every reason in reasons { reason == :clean }
   claim agree(reasons, mask) and are_kept(known_bad, reasons, 0, mask.size)
   claim are_counts(result, mask, channels, times.size())
@@ -216,13 +222,25 @@ fn paint(
     incoming = if known_bad.is_empty() { known_bad } else { known_bad[from..to] }
     paint_layer(
       found,
-      lines,
+      proof_only(lines),
       layer,
       channels,
       incoming,
       edit reasons[from..to],
       edit mask[from..to],
     )
+
+    // No time can be over a share of 1, so the default doesn't pay for counting.
+    if busy_share < 1.0 {
+      for row in time - times.start..layer.end - times.start {
+        busy.drop_if_busy(
+          edit reasons.chunk(row, channels),
+          edit mask.chunk(row, channels),
+          lines,
+          busy_share,
+        )
+      }
+    }
 
     losses.add_times(edit counts, mask, time - times.start, layer.end - times.start)
     time = layer.end
