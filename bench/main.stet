@@ -1,6 +1,6 @@
 // Times the flagger on a made-up observation. Its arguments are the times, the channels and
-// two options. --compare also runs the plain version, and fails unless the two agree. --bandpass
-// passes the band's true shape.
+// three options. --compare also runs the plain version, and fails unless the two agree. --bandpass
+// passes the band's true shape. --busy sets `busy_share` to 0, which leaves the most to drop.
 
 import rfi { Settings }
 import ../src/plain
@@ -11,7 +11,7 @@ fn speed(took: Duration, cells: Int) -> Text {
 }
 
 fn usage() -> u8 {
-  Log.line("usage: bench TIMES CHANNELS [--compare] [--bandpass]")
+  Log.line("usage: bench TIMES CHANNELS [--compare] [--bandpass] [--busy]")
   2
 }
 
@@ -19,7 +19,8 @@ fn main() -> u8 {
   args = Env.args()
   should_compare = args.any(arg => arg == "--compare")
   has_bandpass = args.any(arg => arg == "--bandpass")
-  if args.size != 2 + Int(should_compare) + Int(has_bandpass) { return usage() }
+  drops_busy = args.any(arg => arg == "--busy")
+  if args.size != 2 + Int(should_compare) + Int(has_bandpass) + Int(drops_busy) { return usage() }
   times = args[0].to_int() else return usage()
   channels = args[1].to_int() else return usage()
   if times < 1 or channels < 1 or times.checked_mul(channels) is none { return usage() }
@@ -27,7 +28,8 @@ fn main() -> u8 {
   var source = Sky.new(channels), seen = Observation { power: [], known_bad: [], protected: [] }
   source.observe(times, channels, edit seen)
   protected = seen.protected
-  settings = Settings { bandpass: if has_bandpass { seen.bandpass } else { none } }
+  var settings = Settings { bandpass: if has_bandpass { seen.bandpass } else { none } }
+  if drops_busy { settings.busy_share = 0.0 }
   var best = 24h, flagged = 0, calls = 0
   began = Clock.monotonic()
   while calls == 0 or (not should_compare and Clock.monotonic() - began < 2s) {

@@ -16,4 +16,6 @@ for program in tmp/vectors tmp/vectors-narrow; do
   "$program" 70 16400 --compare --bandpass
   "$program" 333 517 --compare --bandpass
   "$program" 37 1001 --compare --bandpass
+  "$program" 70 16400 --compare --busy
+  "$program" 333 517 --compare --bandpass --busy
 done
