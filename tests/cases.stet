@@ -124,6 +124,12 @@ pub fn with_bandpass(take case: Case, edit rng: random.Rng) -> Case {
   case
 }
 
+// Lowers `busy_share`, often to a simple fraction that some times are exactly at.
+pub fn with_lower_share(take case: Case, edit rng: random.Rng) -> Case {
+  case.settings.busy_share *= one_of([0.0, 0.1, 0.25, 0.5, rng.float()], edit rng)
+  case
+}
+
 // It lasts from some time to the end, over up to half of the band, and may flicker.
 fn add_satellite(edit case: Case, edit rng: random.Rng) {
   times = case.power.size / case.channels

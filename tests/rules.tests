@@ -3,7 +3,7 @@
 import random
 import rfi { Reason, Settings }
 import ../src/plain
-import ./cases { Case, extreme, observation, odd_readings, with_bandpass }
+import ./cases { Case, extreme, observation, odd_readings, with_bandpass, with_lower_share }
 import ./chains
 import ./checked
 
@@ -228,4 +228,46 @@ test "what a lone cell holds makes no other cell a blip" (times: Side, channels:
   for at, reason in case.flags().reasons {
     expect reason == before.reasons[at] or is_lone(case, at)
   }
+}
+
+test "busy times match the plain version's" (times: Brief, channels: Side, seed: u32) {
+  var rng = random.new(seed)
+  expect_plain_answer(with_lower_share(each_band(times, channels, edit rng), edit rng))
+}
+
+test "lowering the busy share only adds flags, and none in a protected channel" (
+  times: Side,
+  channels: Side,
+  seed: u32,
+) {
+  var rng = random.new(seed)
+  var case = each_band(times, channels, edit rng)
+  var before = case.flags()
+  expect not before.reasons.has(:busy_time)
+  for _ in 0..2 {
+    case = with_lower_share(case, edit rng)
+    after = case.flags()
+    for at, reason in after.reasons {
+      if reason == before.reasons[at] { continue }
+      expect before.reasons[at] == :clean and reason == :busy_time
+      expect not case.protected.has(at % channels)
+    }
+
+    before = after
+  }
+}
+
+test "what a bad or uncalibrated cell holds makes no time busy" (
+  times: Brief,
+  channels: Wide,
+  seed: u32,
+) {
+  var rng = random.new(seed)
+  var case = with_lower_share(each_band(times, channels, edit rng), edit rng)
+  before = case.flags()
+  for at, reason in before.reasons {
+    if reason is :known_bad | :uncalibrated { case.power[at] = F32(1e6 * rng.float().powi(9)) }
+  }
+
+  expect case.flags() == before
 }

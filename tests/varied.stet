@@ -64,7 +64,9 @@ fn main() -> u8 {
   is_wrong = parallel.filled_by(count, seed => {
     var rng = random.new(seed)
     usual = [usual_case(seed), extreme_case(seed), chains.case(160, edit rng)]
-    not (usual.all(agrees) and agrees(cases.with_bandpass(usual[seed % 2], edit rng)))
+    shaped = cases.with_bandpass(usual[seed % 2], edit rng)
+    busy = cases.with_lower_share(if seed % 3 == 0 { shaped } else { usual[seed % 2] }, edit rng)
+    not (usual.all(agrees) and agrees(shaped) and agrees(busy))
   })
 
   if is_wrong.find(true) is some(seed) {
