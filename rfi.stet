@@ -98,11 +98,16 @@ pub fn flag(
     }
   }
 
-  // No window along frequency flags a protected channel.
+  // Neither a window along frequency nor a busy time flags a protected channel.
   claim if succeeds {
     every at, reason in result.reasons {
-      if protected.has(at % channels) { reason != :frequency_run }
+      if protected.has(at % channels) { reason != :frequency_run and reason != :busy_time }
     }
+  }
+
+  // At the default, no time is busy.
+  claim if succeeds and settings.busy_share == 1.0 {
+    every reason in result.reasons { reason != :busy_time }
   }
 
   if power.is_empty() { fail :no_readings }

@@ -48,7 +48,7 @@ spec fn is_finished(is_known_bad: Bool, reason: Reason, is_masked: Bool) -> Bool
   is_masked == (reason != :clean) and (not is_known_bad or reason == :known_bad)
 }
 
-spec fn agree(reasons: [Reason], mask: [Bool]) -> Bool {
+pub spec fn agree(reasons: [Reason], mask: [Bool]) -> Bool {
   reasons.size == mask.size and every at in 0..mask.size { mask[at] == (reasons[at] != :clean) }
 }
 
@@ -80,11 +80,15 @@ spec fn are_kept_in(
   }
 }
 
-// No cell of a protected channel has the reason `frequency_run`.
+// No cell of a protected channel has the reason `frequency_run` or `busy_time`.
 pub spec fn are_spared(reasons: [Reason], channels: Int, lines: [u32]) -> Bool {
   channels > 0 and every at, reason in reasons {
-    if reason == :frequency_run { not has_channel(lines, at % channels) }
+    if reason is :frequency_run | :busy_time { not has_channel(lines, at % channels) }
   }
+}
+
+spec fn none_is_busy(reasons: [Reason]) -> Bool {
+  every reason in reasons { reason != :busy_time }
 }
 
 // The times are shared among the cores in bands.
@@ -108,6 +112,7 @@ pub fn assemble(
   claim result.times == times and result.channels == channels
   claim are_losses(result.lost, result.mask, channels, times)
   claim are_spared(result.reasons, channels, lines)
+  claim busy_share < 1.0 or none_is_busy(result.reasons)
 
   size = times * channels
   var (reasons, mask) = blanks(size)
@@ -117,6 +122,7 @@ pub fn assemble(
   parallel.each_index(counts.size, band => {
     invariant every at in band * band_size..reasons.size { reasons[at] == :clean }
     invariant are_spared(reasons, channels, lines)
+    invariant busy_share < 1.0 or none_is_busy(reasons)
     invariant every done in 0..band {
       are_band_counts(counts[done], mask, times, channels, done * band_times, band_times)
     }
@@ -206,10 +212,12 @@ fn paint(
   claim agree(reasons, mask) and are_kept(known_bad, reasons, 0, mask.size)
   claim are_counts(result, mask, channels, times.size())
   claim are_spared(reasons, channels, lines)
+  claim busy_share < 1.0 or none_is_busy(reasons)
 
   var time: Size = times.start, counts = List.filled(channels, u8(0))
   while time < times.end {
     invariant are_spared(reasons, channels, lines)
+    invariant busy_share < 1.0 or none_is_busy(reasons)
     invariant times.start <= time <= times.end and agree(reasons, mask)
 
     // The times so far are painted and counted.
@@ -268,6 +276,7 @@ simd fn paint_layer(
   proved require are_spared(reasons, channels, lines)
   claim agree(reasons, mask) and are_kept(known_bad, reasons, 0, mask.size)
   claim are_spared(reasons, channels, lines)
+  claim if none_is_busy(old reasons) { none_is_busy(reasons) }
 
   var codes = [u8(0); batch * width]
   spec var done = 0
@@ -339,6 +348,7 @@ inline fn paint_strips(
     strips.end * width,
   )
   claim are_spared(reasons, channels, lines)
+  claim if none_is_busy(old reasons) { none_is_busy(reasons) }
 
   first = times.start / depth * part.stride + part.skipped + strips.start - part.own.start
   marks = part.marks[first..][..strips.size().round_up(2)]
@@ -422,6 +432,8 @@ simd fn finish(codes: [u8], known_bad: [Bool], edit reasons: [Reason], edit mask
   claim every at, reason in reasons {
     if reason == :frequency_run { codes[at] == Int(Reason.frequency_run) }
   }
+
+  claim none_is_busy(reasons)
 
   for at in 0..known_bad.size {
     code: u8 = if known_bad[at] { 1 } else { codes[at] }
