@@ -282,6 +282,8 @@ simd fn paint_layer(
   spec var done = 0
   for at, part in found {
     invariant agree(reasons, mask) and done == search.strips_in(found, at)
+
+    // The earlier tiles' channels are painted.
     invariant are_kept_in(known_bad, reasons, times.size(), channels, 0, done * width)
 
     var strip: Size = part.own.start

@@ -131,6 +131,8 @@ fn survey_stripe(
     invariant every at in finished..samples.size { samples[at].is_of(grid, blocks[at], seen) }
     invariant every of_block in levels { of_block.has_strips(own.size()) }
     invariant every of_block in distances { of_block.size == own.size() }
+
+    // Each finished block has its distances, if the noise is to be estimated.
     invariant if needs_noise { distances.size == finished }
     invariant unusable.size == layers_in(blocks, finished) * own.size()
 
