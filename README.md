@@ -93,6 +93,21 @@ An error that's smooth, with a period of 200 channels or more, only has to stay 
 - **A time with under 32 usable, unprotected channels** skips this test, as does a cell whose quiet
   level isn't above 0.
 
+## Busy times
+Interference that fills much of the band can overload a receiver, so that the rest of that time can't
+be trusted. To drop such times, lower `busy_share`, as in `rfi.Settings { busy_share: 0.25 }`.
+
+A time is busy if the share of its cells that are spoiled is more than `busy_share`. Exactly that share
+isn't enough. A cell is spoiled if it's `above_bandpass`, `blip`, `time_run`, `frequency_run` or
+`joined`. Cells that are `known_bad`, `not_finite` or `uncalibrated` are left out of both sides of the
+share, and a time with no other cells isn't busy.
+
+A busy time's clean cells get the reason `busy_time`, which counts in the mask and the loss. A cell
+that's already flagged keeps its reason, so lowering `busy_share` only adds flags.
+
+**A protected channel never gets `busy_time`,** since nothing in another channel may get it flagged.
+Its cells do count toward the share.
+
 ## How it works
 1. **Background.** Each channel's median over a block of times is smoothed along frequency, and the
    blocks are joined by straight lines. A grid of one block gets its slope from a line that's fitted
@@ -103,12 +118,15 @@ An error that's smooth, with a period of 200 channels or more, only has to stay 
    time and along frequency, with a lower threshold for each length. This is a form of SumThreshold.
    A cell that's already flagged is left out of every later sum.
 4. **Joining.** Short gaps between the flags that were found are filled.
+5. **Busy times.** The rest of each busy time is flagged (src/busy.stet). That's done last and once, so
+   it changes no background, noise, window or join.
 
-A protected channel does all four along time only, from its own readings.
+A protected channel does the first four along time only, from its own readings.
 
 A cell's reason is `clean`, `known_bad`, `not_finite`, `uncalibrated`, `above_bandpass`, `blip`,
-`time_run`, `frequency_run` or `joined`. `flags.mask` and `flags.reasons` are in the readings' order.
-`flags.lost[channel]` counts a channel's flagged cells, and `flags.loss(channel)` is their share.
+`time_run`, `frequency_run`, `joined` or `busy_time`. `flags.mask` and `flags.reasons` are in the
+readings' order. `flags.lost[channel]` counts a channel's flagged cells, and `flags.loss(channel)` is
+their share.
 
 ## Settings
 Pass any of them as in `settings: rfi.Settings { threshold: 5.0, channel_reach: 15 }`.
@@ -124,6 +142,7 @@ Pass any of them as in `settings: rfi.Settings { threshold: 5.0, channel_reach: 
 | `noise` | estimated | Each channel's standard deviation, if you know it |
 | `bandpass` | none | A number for each channel, in proportion to a clean spectrum |
 | `bandpass_error` | 0.01 | The share by which clean data may depart from its quiet level. It's finite and at least 0 |
+| `busy_share` | 1 | A time is busy if more than this share of it is spoiled. It's from 0 to 1, and at 1 no time is busy |
 
 The defaults flag under 0.1% of clean data with Gaussian noise and a smooth band. Of a streak that's
 as faint as the noise, they catch 97% if it lasts for 128 times, and 88% if it lasts for 75. They
@@ -172,6 +191,9 @@ With a bandpass, a grid needs 4 more bytes a cell for a copy of the readings, an
 times as long, or up to 3.4 with a satellite in a third of the band. One that flickers down to nothing
 brings that to about 4. Held to one core, a band of 256 channels or fewer takes 3.5 to 5 times as long.
 
+A `busy_share` under 1 usually adds a tenth or less, and needs no more memory. It adds about a quarter
+in a narrow band where every time is busy.
+
 The background and the noise are found in stripes of channels (src/survey.stet), and the windows are
 run in tiles that stay in the cache (src/search.stet). Cheap upper bounds rule out most windows
 without adding them up. None of that changes an answer, but some grids and settings cost more a cell:
@@ -183,7 +205,8 @@ without adding them up. None of that changes an answer, but some grids and setti
 - A grid whose blocks mostly have under 5 usable cells in a channel takes two or three times as long.
 
 To time the night: `stet build bench/night.stet -o tmp/night && tmp/night`. To time one grid:
-`stet build bench/main.stet -o tmp/bench && tmp/bench 3600 32768`. Add `--bandpass` to pass one.
+`stet build bench/main.stet -o tmp/bench && tmp/bench 3600 32768`. Add `--bandpass` to pass one,
+or `--busy` for a `busy_share` of 0.
 
 ## What's proved and what's tested
 The compiler enforces that the readings are never altered, since `flag` only borrows them to read.
@@ -195,7 +218,13 @@ The compiler enforces that the readings are never altered, since `flag` only bor
 - Every reading gets an answer, and is in the mask exactly when its reason isn't `clean`.
 - An incoming flag is never cleared, and keeps the reason `known_bad`.
 - `flags.lost[channel]` is the count of that channel's cells in the mask.
-- No cell of a protected channel gets the reason `frequency_run`.
+- No cell of a protected channel gets the reason `frequency_run` or `busy_time`.
+- At the default `busy_share`, no cell gets the reason `busy_time`.
+
+**Proved of the step that drops one time** (src/busy.stet). Given that time's reasons and the protected
+channels, it flags the clean, unprotected cells exactly when the time is over the share, and changes no
+other cell. The same reasons are then over any lower share too. It's only tested that `flag` runs this
+step on each time's finished reasons, and that `busy_share` changes nothing before it.
 
 **Proved of the search's parts.** These stop short of proving that the whole matches the plain version.
 
@@ -209,14 +238,14 @@ The compiler enforces that the readings are never altered, since `flag` only bor
 
 **Only tested:**
 - The mask and reasons match those of the plain version, src/plain.stet, exactly. That's tried on
-  generated grids, and on the built vector code with up to 3.7 million cells and with 4,000 mixes of
-  shape and settings, of which 1,000 have a bandpass. They draw on the whole range of every setting,
-  with up to all channels protected. No proof says what values the quiet level, the background, the
-  noise or the scores have, or which gaps are joined.
+  generated grids, and on the built vector code with up to 3.7 million cells and with 5,000 mixes of
+  shape and settings, of which over 1,000 have a bandpass and 1,000 a lower `busy_share`. They draw on
+  the whole range of every setting, with up to all channels protected. No proof says what values the
+  quiet level, the background, the noise or the scores have, or which gaps are joined.
 - What a known bad cell holds changes nothing, and no other cell gets the reason `known_bad`.
 - A reading that isn't finite is flagged.
 - A protected channel is flagged as if it were alone, isn't joined along frequency, and changes no
-  other channel's flags.
+  other channel's flags, except by counting toward a time's share.
 - What a lone cell holds changes no background or noise but that of lone cells. With a bandpass, it
   does have a say in its own time's quiet level.
 - A bandpass changes no protected channel's flags. An uncalibrated cell is flagged, and acts as a
