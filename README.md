@@ -209,6 +209,9 @@ To time the night: `stet build bench/night.stet -o tmp/night && tmp/night`. To t
 or `--busy` for a `busy_share` of 0.
 
 ## What's proved and what's tested
+**No proof says that interference is caught, that clean data or a spectral line is kept, or that the
+mask matches the plain version's.** Those are only tested, and never on data from a real telescope.
+
 The compiler enforces that the readings are never altered, since `flag` only borrows them to read.
 
 **Proved of `flag`,** for all readings and all settings:
@@ -218,32 +221,37 @@ The compiler enforces that the readings are never altered, since `flag` only bor
 - Every reading gets an answer, and is in the mask exactly when its reason isn't `clean`.
 - An incoming flag is never cleared, and keeps the reason `known_bad`.
 - `flags.lost[channel]` is the count of that channel's cells in the mask.
-- No cell of a protected channel gets the reason `frequency_run` or `busy_time`.
-- At the default `busy_share`, no cell gets the reason `busy_time`.
+- No cell of a protected channel gets the reason `frequency_run` or `busy_time`. The rest of its
+  protection is only tested.
+- At a `busy_share` of 1, no cell gets the reason `busy_time`.
 
-**Proved of the step that drops one time** (src/busy.stet). Given that time's reasons and the protected
-channels, it flags the clean, unprotected cells exactly when the time is over the share, and changes no
-other cell. The same reasons are then over any lower share too. It's only tested that `flag` runs this
-step on each time's finished reasons, and that `busy_share` changes nothing before it.
-
-**Proved of the search's parts.** These stop short of proving that the whole matches the plain version.
-
-| What's proved | What's only tested |
-|-|-|
-| A cell that the search has marked adds a fixed amount to a window, whatever its reading. So does a protected channel, along frequency (src/tile.stet, src/frequency_sums.stet) | That every known bad cell, blip and run is marked before the next window is added up |
-| The vector code finds a window over its limit exactly when exact arithmetic does, so no wrapping spoils a sum (src/time_sums.stet, src/frequency_sums.stet) | Turning those hits into marks. Also, windows of 8, and of 16 along frequency, count on shorter ones having flagged any four cells in a row that are exactly at the single-cell threshold |
-| The sieve's bounds never rule out a window of 16 to 128 that's over its limit, if they're up to date. They are when they're made (src/tallies.stet, src/totals.stet) | That the search stores them, updates them after each new flag, and tries each window that they leave |
-| A window of up to 8 that's over its limit, with no part of a run in it, has a high pair of blocks around it, and the sieve finds every such pair (src/peaks.stet) | That the search then tries the windows at those pairs, and the ones next to a run |
-| Each tile's margin is as wide as all the windows and a join can reach. In a model of the search, such a tile finds the same runs and gaps as the whole grid (src/margins.stet) | That the real search follows the model |
+**Proved of single steps.** Each of these holds if the step is given the right input. It's only tested
+that `flag` gives it that, runs it everywhere that it should, and uses its answer.
+- **A busy time loses just its clean, unprotected cells,** and any other time is left as it is. A time
+  that's busy at one share is busy at every lower one (src/busy.stet).
+- **A flagged spike can't inflate a window.** A cell that's marked as flagged adds a fixed amount,
+  whatever its reading. So does a protected channel, along frequency (src/tile.stet,
+  src/frequency_sums.stet).
+- **Overflow never changes whether a window is over its limit** (src/time_sums.stet,
+  src/frequency_sums.stet). For windows of 8, and of 16 along frequency, this assumes that shorter ones
+  have flagged any four cells in a row that are exactly at the single-cell threshold.
+- **The shortcuts for speed don't rule out a window that's over its limit.** For windows of 16 to 128,
+  this assumes that their totals are updated after each new flag (src/tallies.stet, src/totals.stet).
+  For shorter ones, it covers only a window that holds no part of an earlier run (src/peaks.stet).
+- **The pieces that the band is searched in overlap** by as much as all the windows and a join can
+  reach. That cutting it up changes no answer is proved only of a model of the search
+  (src/margins.stet).
 
 **Only tested:**
 - The mask and reasons match those of the plain version, src/plain.stet, exactly. That's tried on
   generated grids, and on the built vector code with up to 3.7 million cells and with 5,000 mixes of
   shape and settings, of which over 1,000 have a bandpass and 1,000 a lower `busy_share`. They draw on
   the whole range of every setting, with up to all channels protected. No proof says what values the
-  quiet level, the background, the noise or the scores have, or which gaps are joined.
+  quiet level, the background or the noise have, how far above them a cell is, or which gaps are joined.
 - What a known bad cell holds changes nothing, and no other cell gets the reason `known_bad`.
 - A reading that isn't finite is flagged.
+- Across a whole grid, just the busy times are dropped, and lowering `busy_share` only adds flags.
+- Only the channels that you list are treated as protected.
 - A protected channel is flagged as if it were alone, isn't joined along frequency, and changes no
   other channel's flags, except by counting toward a time's share.
 - What a lone cell holds changes no background or noise but that of lone cells. With a bandpass, it
@@ -255,9 +263,8 @@ step on each time's finished reasons, and that `busy_share` changes nothing befo
 - A short scan's drift is followed, and that hides no burst of up to a third of a level scan
   (test/scans.sh, test/rates.sh).
 - `flags.reason` and `flags.loss` read the right items.
-- Blips, streaks and bursts are caught, and clean data is kept. No proof says that anything is
-  caught or kept. test/rates.sh measures both over 4,800 made-up observations, and there's no test on
-  data from a real telescope.
+- Blips, streaks and bursts are caught, and clean data is kept. test/rates.sh measures both over
+  4,800 made-up observations.
 
 **Checked at run time,** in your own code. It's a panic to make `Settings` with a value outside its
 range, or to call `flags.reason` or `flags.loss` for a cell that isn't in the grid, or after resizing
