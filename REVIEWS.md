@@ -57,3 +57,54 @@ README.md or NOTES.md names each of these, at least in part.
   the 4 clean times were flagged.
 - **A wide `channel_reach` takes minutes.** README.md suggests raising it for wide interference. At
   3,600 by 32,768, the default took 0.16 s, 511 took 5 s, 2,047 took 23 s and 8,191 took 133 s.
+
+## 2027-01-08, second review, at 4905931
+I looked where the first review didn't: two kinds of interference at once, noise that varies across
+the band or with time, streaks near edges and gaps, combs, narrow bands, dead channels, extreme units,
+and small blocks and reaches. I found two more bugs, and the plain version has both. The two versions
+agreed on 15,000 cases from new seeds without AVX-512, and for callers on eight threads.
+slow/caller.sh passes.
+
+Unless I say otherwise, a reading is 1,000 plus Gaussian noise of 1, and the settings are the defaults.
+Shares are pooled over several draws.
+
+### Bugs, worst first
+**1. A bright burst that's wholly caught hides the faint streaks in the rest of the scan.**
+- **Input:** 64 times by 256 channels. Streaks add 2 to channels 40, 128 and 200 at every time. A burst
+  adds 1,000 to every channel at times 0 to 19.
+- **Right answer:** the burst and nearly all of the streaks are flagged, by rule 7 in NOTES.md. The
+  burst is under a third of the scan, so it isn't "long", and README.md names no such shortfall. At
+  times 20 to 63, 99% of the streaks is caught with no burst, and 98% if the burst is known bad.
+- **What it did:** it flagged the burst as blips, and **none of the streaks** at times 20 to 63, in 50
+  draws. A bandpass of all ones doesn't help. Given the true `noise`, it catches 93%, but only 33% of
+  streaks of 1.5, against 91% if the burst is known bad.
+- Long grids suffer too. In 450 times, with the burst at every fifth time, as from a radar, it catches
+  14% of streaks of 1 between the bursts. That's 98% with no bursts, and 93% if they're known bad.
+
+**2. A true bandpass gets clean channels flagged where they're noisier than the rest of the band.**
+- **Input:** 75 times by 1,024 channels, with no interference. The bandpass is
+  b = 0.05 + 0.95 × sin²(π(k + 0.5) ÷ 1,024) in channel k, and a reading is 1,000 × b plus noise of 5.
+- **Right answer:** next to nothing is flagged. Rule 11 says that with a true bandpass, "the band's
+  shape costs me no clean data". README.md doesn't ask for noise in proportion to the bandpass, or for
+  `noise` here. Without the bandpass, this grid loses under 0.1%.
+- **What it did:** it flagged 6.6%, half as `above_bandpass` and half as `joined`, or 92% at a
+  `busy_share` of 0.05. It's also 6.6% if the readings are divided by b and the bandpass is all ones,
+  as README.md advises for calibrated data. Given the true `noise`, it flags none.
+- A level band with noise of 10, but 100 in its last quarter, loses 12% with all ones, and none without.
+
+### Gaps, for the owner to decide
+README.md or NOTES.md names each of these, at least in part, but for the last. Grids have 256 channels.
+- **"Wide" starts sooner than a user would think, and hides blips nearby.** In 75 times, only 18% of a
+  steady 1,000 in channels 16 to 37 was caught, though it's under half of the reach of each channel
+  that it's in. It's the same 16 channels from 50 known bad or protected ones. Blips of 500 in channels
+  5 and 10 were left clean, even in 450 times, where the interference itself is all caught.
+- **A slightly longer scan misses a burst.** A burst of 1,000 across the band at times 0 to 20 is all
+  caught in 64 times. In 65, none of it is, and 18% of the clean data is lost. One at times 0 to 15
+  of 65, which isn't "long", is caught, but costs 6%.
+- **A drift hides blips in a protected channel.** With a drift of 10 over 38 times, a blip of 15 at
+  time 19 was never caught there, and always was if the channel wasn't protected. README.md warns
+  that such a drift is flagged, and not that it hides anything.
+- **A bell-shaped band loses its edges.** With no bandpass, 450 times lost 9% when the readings were
+  multiplied by a centered Gaussian whose standard deviation is a third of the band.
+- **Noise that grows with time is flagged.** Readings of 100 with noise of 1, multiplied by
+  1 + (t ÷ 900)⁴ over 900 times, as when a source sets, lost 2%.
