@@ -12,7 +12,7 @@ const usual_draws = 100
 type Cell = clean(F64) | spoiled(F64) | lone(F64) | known_bad(F32) | lone_zero
 
 // Each cell says what it adds to the usual reading, or what it holds instead.
-fn draw(cells: [Cell], channels: Int, seed: Int) -> Case {
+fn draw(cells: [Cell], channels: Int, seed: Int, settings: Settings = Settings {}) -> Case {
   var rng = random.new(seed)
   power = cells.map(cell => match cell {
     :clean(extra) | :spoiled(extra) | :lone(extra) => F32(1000.0 + extra + rng.normal())
@@ -21,7 +21,7 @@ fn draw(cells: [Cell], channels: Int, seed: Int) -> Case {
   })
 
   known_bad = cells.map(cell => cell is :known_bad(_))
-  Case { power, channels, known_bad, protected: [], settings: Settings {} }
+  Case { power, channels, known_bad, protected: [], settings }
 }
 
 type Checks { has_failed: Bool = false }
@@ -162,6 +162,46 @@ fn Checks.lone_times(edit self) {
   })
 }
 
+fn is_streak(channel: Int) -> Bool { channel is 40 | 128 | 200 }
+
+// The burst has to be wholly flagged, and `least_caught` percent of the streaks at the other times.
+fn Checks.burst_and_streaks(
+  edit self,
+  name: Str,
+  is_burst: [Bool],
+  streak: F64,
+  least_caught: F64,
+) {
+  in_burst = List.filled_by(is_burst.size * 256, at => is_burst[at / 256])
+  in_streak = List.filled_by(in_burst.size, at => not in_burst[at] and is_streak(at % 256))
+  for burst in [20.0, 1000.0] {
+    cells = List<Cell>.filled_by(in_burst.size, at => {
+      extra = burst * F64(Int(in_burst[at])) + streak * F64(Int(is_streak(at % 256)))
+      if extra > 0.0 { :spoiled(extra) } else { :clean(0.0) }
+    })
+
+    for has_bandpass in [false, true] {
+      settings = Settings { bandpass: if has_bandpass { List.filled(256, F32(1)) } else { none } }
+      masks = parallel.filled_by(usual_draws, seed => draw(cells, 256, seed, settings).flags().mask)
+      lost = percent_flagged(masks, cells.map(cell => cell is :clean(_)))
+      caught = percent_flagged(masks, in_streak)
+      @report(
+        "{name} of {burst}, bandpass {has_bandpass}: lost {lost.to_fixed(3)}%, caught {caught.to_fixed(2)}%",
+        lost < 0.1 and caught >= least_caught and percent_flagged(masks, in_burst) == 100.0,
+      )
+    }
+  }
+}
+
+fn Checks.streaks_beside_bursts(edit self) {
+  for (start, least_caught) in [(0, 90.0), (22, 85.0), (44, 90.0)] {
+    is_burst = List.filled_by(64, time => start <= time < start + 20)
+    @burst_and_streaks("streaks and a burst from time {start}", is_burst, 2.0, least_caught)
+  }
+
+  @burst_and_streaks("streaks and a radar", List.filled_by(450, time => time % 5 == 0), 1.0, 85.0)
+}
+
 fn main() -> u8 {
   var checks = Checks {}
   checks.drifts()
@@ -169,5 +209,6 @@ fn main() -> u8 {
   checks.long_bursts()
   checks.close_calls()
   checks.lone_times()
+  checks.streaks_beside_bursts()
   u8(checks.has_failed)
 }
