@@ -28,6 +28,8 @@
     changes nothing else.
 13. At the default `busy_share`, no time is busy. Lowering it only adds flags, and never clears one or
     changes its reason.
+14. A bright burst that's caught doesn't hide my faint streaks, if it fills up to a third of a level
+    block.
 
 ## Other rules
 - A protected channel's background and noise come from its own readings alone, so steady interference
@@ -35,6 +37,9 @@
 - A dip in power isn't flagged.
 - Incoming flags aren't joined.
 - The background takes one round, even where a fast drift crosses a known bad stretch.
+- A channel's bright cells in a block have no say in its level or its noise. Bright is from about 3.5
+  to 5.5 standard deviations over the block's median, and more in a short block. They stay in if
+  they're under 1 in 32 of the block's usable cells, or if it has under 5 of those.
 - A short scan's drift is judged in sections of up to 512 channels. A section counts as level if it
   has under 10 usable times, or if its channels' slopes agree no more than chance would have them.
 - That drift is smoothed over `channel_reach`, or over 31 channels on each side if that's more.

@@ -111,9 +111,10 @@ Its cells do count toward the share.
 ## How it works
 1. **Background.** Each channel's median over a block of times is smoothed along frequency, and the
    blocks are joined by straight lines. A grid of one block gets its slope from a line that's fitted
-   to its quiet times (src/drift.stet). Known bad cells are ignored.
+   to its quiet times (src/drift.stet). Known bad cells are ignored, and so are cells that are far
+   above the rest of their block (src/bright.stet).
 2. **Noise.** Each channel's noise comes from the median distance to that background, pooled with
-   its neighbors'.
+   its neighbors'. It ignores the same cells.
 3. **Windows.** Single cells are tested first, and then windows of 2, 4, 8 cells and so on, along
    time and along frequency, with a lower threshold for each length. This is a form of SumThreshold.
    A cell that's already flagged is left out of every later sum.
@@ -151,6 +152,10 @@ fall short in these cases:
   can be flagged instead. Long is over half of a block's usable times. Wide is over half of the usable
   channels within `channel_reach`, so it takes less at the band's edge. Give a bandpass, or raise
   either setting. In a protected channel, or a band of under 4 channels, being long is enough.
+- **A long burst that isn't bright** raises the background and the noise of its block, which can hide
+  faint streaks at the other times. Over up to a third of a level block, a burst of 8 standard
+  deviations hides next to none that would be caught if it were known bad. It takes 10 in a scan of
+  16 times, and 20 in one of 6.
 - **A drift or a burst?** In a grid of one block, a time is left out of the drift if its level is
   over 3.5 times as far from the median level as is usual in the scan. That leaves out a burst
   across the band for up to a third of a level scan, and keeps all of an even drift. But wide
@@ -262,6 +267,7 @@ that `flag` gives it that, runs it everywhere that it should, and uses its answe
   shape costs no clean data (test/satellites.sh).
 - A short scan's drift is followed, and that hides no burst of up to a third of a level scan
   (test/scans.sh, test/rates.sh).
+- Streaks are caught as well beside a bright burst as if it were known bad (test/troubles.sh).
 - `flags.reason` and `flags.loss` read the right items.
 - Blips, streaks and bursts are caught, and clean data is kept. test/rates.sh measures both over
   4,800 made-up observations.

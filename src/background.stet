@@ -2,11 +2,12 @@
 //
 // Time is cut into blocks. Each channel's median over a block is its level there, and each block's
 // levels are smoothed along frequency. Straight lines then join the blocks' centers. Medians aren't
-// moved far by interference, however bright it is, so one round is enough. A grid of one block has
-// no centers to join, so its slopes come from drift.stet.
+// moved far by interference, and the bright cells are left out of them. A grid of one block has no
+// centers to join, so its slopes come from drift.stet.
 
+import ./bright
 import ./drift { Drift }
-import ./grid { Grid }
+import ./grid { Grid, not_finite }
 import ./lone { Estimates }
 import ./median { Lanes, missing }
 import ./slab { Slab }
@@ -51,8 +52,14 @@ fn Block.distance(self, other: Block) -> F32 {
 }
 
 // For some strips, each channel's median over a block, and the mean offset of the cells that it was
-// taken from.
-pub data Sample { block: Block, slab: Slab, medians: Estimates, offsets: List<Lanes> }
+// taken from. `left_out` has the cells that are unusable or bright, by strip and then time.
+pub data Sample {
+  block: Block,
+  slab: Slab,
+  left_out: List<u32>,
+  medians: Estimates,
+  offsets: List<Lanes>,
+}
 
 pub spec fn Sample.has_strips(self, count: Int) -> Bool {
   @medians.has_strips(count) and @offsets.size == count
@@ -64,6 +71,7 @@ pub spec fn Sample.is_of(self, grid: Grid, block: Block, wanted: Range) -> Bool 
     and @slab.fits(grid)
     and @slab.times == block.size()
     and @slab.strips == wanted
+    and @left_out.size == wanted.size() * block.size()
 }
 
 pub simd fn sample(grid: Grid, block: Block, wanted: Range, drift: Drift) -> Sample {
@@ -72,6 +80,7 @@ pub simd fn sample(grid: Grid, block: Block, wanted: Range, drift: Drift) -> Sam
 
   var slab = Slab.of(grid, block.start, block.size(), wanted), rows = median.scratch(block.size())
   var medians = List<Lanes>(), offsets = List<Lanes>(), lone_lanes = List<u32>()
+  var left_out = List.filled(wanted.size() * block.size(), u32(0))
   medians.reserve(wanted.size())
   lone_lanes.reserve(wanted.size())
   offsets.reserve(wanted.size())
@@ -79,15 +88,16 @@ pub simd fn sample(grid: Grid, block: Block, wanted: Range, drift: Drift) -> Sam
     slab.gather(grid, strip, edit rows)
     words = slab.unusable_in(strip)
     gaps = median.gaps_in(words)
-    offsets.push(mean_offsets(block, words, gaps))
     lone_lanes.push(lone.lanes_in(grid, block.times(), wanted.start + strip, words, gaps))
-    if drift.in_strip(wanted.start + strip) is some(slopes) {
-      // This is the only block, so there's nothing to top it up from.
-      medians.push(without_drift(edit rows, block, words, slopes))
-      continue
-    }
+    edit skipped = left_out.chunk(strip, block.size())
+    skipped.copy_from(words)
+    slopes = drift.in_strip(wanted.start + strip)
+    if slopes is some(lanes) { remove_drift(edit rows, block, lanes, edit skipped) }
+    medians.push(without_bright(edit rows, edit skipped))
+    offsets.push(mean_offsets(block, skipped, median.gaps_in(skipped)))
 
-    medians.push(median.of_usable(edit rows, words, gaps))
+    // Only a grid of one block has a drift, so there's nothing to top it up from.
+    if slopes is not none { continue }
     thin_lanes = thin.lanes_in(words, gaps)
     if thin_lanes != 0 {
       top_up(
@@ -101,21 +111,27 @@ pub simd fn sample(grid: Grid, block: Block, wanted: Range, drift: Drift) -> Sam
     }
   }
 
-  Sample { block, slab, medians: Estimates { values: medians, lone_lanes }, offsets }
+  Sample { block, slab, left_out, medians: Estimates { values: medians, lone_lanes }, offsets }
 }
 
-// Returns the medians of the readings, once each is carried along the slopes to the block's center.
-simd fn without_drift(edit rows: [Lanes], block: Block, unusable: [u32], slopes: Lanes) -> Lanes {
-  proved require unusable.size == block.size() and median.padded(unusable.size) <= rows.size
+// Carries the readings along the slopes to the block's center, and leaves out any that overflow.
+inline fn remove_drift(edit rows: [Lanes], block: Block, slopes: Lanes, edit left_out: [u32]) {
+  proved require left_out.size == block.size() and left_out.size <= rows.size
 
-  for step, word in unusable {
-    carried = along(rows[step], slopes, -block.offset(block.start + step))
-    for k in 0..width {
-      rows[step][k] = if has_lane(word, k) { missing } else { carried[k] }
-    }
+  for step, edit word in left_out {
+    rows[step] = along(rows[step], slopes, -block.offset(block.start + step))
+    word |= not_finite(rows[step])
   }
+}
 
-  median.of_rows(edit rows, unusable.size)
+// Returns the medians of the cells that aren't left out, once the bright ones are too.
+simd fn without_bright(edit rows: [Lanes], edit left_out: [u32]) -> Lanes {
+  proved require median.padded(left_out.size) <= rows.size
+
+  gaps = median.gaps_in(left_out)
+  rough = median.of_usable(edit rows, left_out, gaps)
+  if not bright.leave_out(rows, rough, gaps, edit left_out) { return rough }
+  median.of_usable(edit rows, left_out, median.gaps_in(left_out))
 }
 
 // Takes some lanes' medians again, with the help of cells from outside the block.

@@ -108,6 +108,7 @@ pub inline fn each_gap(unusable: [u32], gaps: Gaps, visit: fn(Size, u32)) {
 }
 
 // Like `of_rows`, for a caller who knows which values are missing, and that the others are finite.
+// It leaves those as they are, and puts an infinity in each gap of a lane that isn't empty.
 pub inline fn of_usable(edit rows: [Lanes], unusable: [u32], gaps: Gaps) -> Lanes {
   proved require padded(unusable.size) <= rows.size
 

@@ -2,7 +2,7 @@
 // from the background.
 
 import masks
-import ./background { Block, Piece, along }
+import ./background { Block, Piece, Sample, along }
 import ./drift { Drift }
 import ./grid { Grid, not_finite }
 import ./lone { Estimates }
@@ -26,11 +26,10 @@ pub const least_share = sigma_per_median * resolution
 pub data Distances { medians: Lanes, thin_lanes: u32, lone_lanes: u32 }
 
 // Returns each channel's median distance from the background in block `at`. The levels are those of
-// the slab's wanted strips.
+// the sample's wanted strips.
 pub simd fn median_distances(
   grid: Grid,
-  slab: Slab,
-  lone_lanes: [u32],
+  sample: Sample,
   wanted: Range,
   blocks: [Block],
   levels: [Estimates],
@@ -38,34 +37,33 @@ pub simd fn median_distances(
   at: Size,
 ) -> List<Distances> {
   proved require at < blocks.size and min(at + 1, blocks.size - 1) < levels.size
-  proved require slab.fits(grid)
-    and slab.times == blocks[at].size()
-    and wanted.end <= min(slab.strips.size(), lone_lanes.size)
+  proved require sample.is_of(grid, blocks[at], sample.slab.strips)
+    and wanted.end <= sample.slab.strips.size()
   proved require every of_block in levels { of_block.has_strips(wanted.size()) }
   claim result.size == wanted.size()
 
-  block = blocks[at]
+  (block, slab) = (blocks[at], sample.slab)
   offsets = List.filled_by(block.size(), step => block.offset(block.start + step))
   var rows = median.scratch(block.size()), found = List<Distances>()
   found.reserve(wanted.size())
   for strip in wanted.start..wanted.end {
     slopes = drift.in_strip(slab.strips.start + strip)
     piece = background.piece(blocks, levels, at, strip - wanted.start, slopes)
-    words = slab.unusable_in(strip)
+    words = sample.left_out.chunk(strip, block.size())
     gaps = median.gaps_in(words)
     measure(grid, slab, strip, piece, offsets, edit rows)
     middle = median.middle_of_usable(edit rows, words, gaps)
     medians = if (unsure_lanes(middle.below, piece, offsets) & ~gaps.empty_lanes) == 0 {
       middle.median(gaps)
     } else {
-      measure_with_care(grid, slab, strip, piece, offsets, edit rows)
+      measure_with_care(grid, slab, strip, words, piece, offsets, edit rows)
       median.of_rows(edit rows, block.size())
     }
 
     found.push(Distances {
       medians,
-      thin_lanes: thin.lanes_in(words, gaps),
-      lone_lanes: lone_lanes[strip],
+      thin_lanes: thin.lanes_in(slab.unusable_in(strip), gaps),
+      lone_lanes: sample.medians.lone_lanes[strip],
     })
   }
 
@@ -110,18 +108,19 @@ simd fn measure_with_care(
   grid: Grid,
   slab: Slab,
   strip: Size,
+  left_out: [u32],
   piece: Piece,
   offsets: [F32],
   edit rows: [Lanes],
 ) {
-  proved require slab.fits(grid) and strip < slab.strips.size()
+  proved require slab.fits(grid) and strip < slab.strips.size() and left_out.size == slab.times
   proved require offsets.size == slab.times and slab.times <= rows.size
 
   for sweep in slab.sweeps {
     swept = slab.swept(grid, strip, sweep)
     for step in sweep.start..sweep.end {
       readings = swept.readings(step - sweep.start)
-      (expected, word) = (piece.row(offsets[step]), slab.unusable_in(strip)[step])
+      (expected, word) = (piece.row(offsets[step]), left_out[step])
       for k in 0..width {
         distance = (readings[k] - expected[k]).abs()
         least = resolution * expected[k].abs()

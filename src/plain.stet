@@ -380,10 +380,22 @@ fn with_nearby(cells: Table, channel: Int, times: [Int], reach: Int) -> List<Int
   times + usable_times(cells, channel, nearby)
 }
 
+// Returns those of some usable times at which a channel isn't far above its median.
+fn without_bright(cells: Table, channel: Int, times: [Int]) -> List<Int> {
+  if times.size < 5 { return times }
+  (middle, count) = (median(times.map(time => cells[time][channel])), F32(times.size))
+  depths =
+    times.map(time => middle - cells[time][channel]).filter(depth => 0.0 < depth < F32.infinity())
+  rough = depths.sum() / (0.5 * count)
+  spread = depths.filter(depth => depth <= 4.0 * rough).sum() / (0.5 * count)
+  kept = times.filter(time => not (cells[time][channel] > middle + (3.5 + 40.0 / count) * spread))
+  if 32 * (times.size - kept.size) >= times.size { kept } else { times }
+}
+
 // Returns the times that a block's median is taken from.
 fn sampled_times(cells: Table, channel: Int, block: [Int]) -> List<Int> {
   (own, enough) = (usable_times(cells, channel, block), enough_for(block))
-  if own.is_empty() or own.size >= enough { return own }
+  if own.is_empty() or own.size >= enough { return without_bright(cells, channel, own) }
   near = with_nearby(cells, channel, own, enough)
   if near.size >= enough { return near[..enough] }
   next = with_nearby(cells, channel, near, block.size).get(near.size) else return near
@@ -538,13 +550,17 @@ pub fn drifts(cells: Table, protected: [Bool], block_times: Int, reach: Int) -> 
   or_else(running_median(slopes, protected, max(reach, 31)), level)
 }
 
+// Carries each reading along its channel's drift, to the center of the first block.
+fn without_drift(cells: Table, drift: [F32], first: [Int]) -> Table {
+  List.filled_by(cells.size, time => List.filled_by(drift.size, channel => {
+    cells[time][channel] - drift[channel] * F32(F64(time) - center(first))
+  }))
+}
+
 pub fn background(cells: Table, protected: [Bool], block_times: Int, reach: Int) -> Table {
   blocks = blocks_of(cells.size, block_times)
   drift = drifts(cells, protected, block_times, reach)
-  steady = List.filled_by(cells.size, time => List.filled_by(protected.size, channel => {
-    cells[time][channel] - drift[channel] * F32(F64(time) - center(blocks[0]))
-  }))
-
+  steady = without_drift(cells, drift, blocks[0])
   by_channel = List.filled_by(protected.size, channel => levels_of(steady, channel, blocks))
   trusted = List.filled_by(blocks.size, block => {
     lone = List.filled_by(protected.size, channel => is_lone(cells, channel, blocks[block]))
@@ -584,9 +600,12 @@ pub fn noise(
   reach: Int,
 ) -> List<F32> {
   blocks = blocks_of(cells.size, block_times)
+  steady = without_drift(cells, drifts(cells, protected, block_times, reach), blocks[0])
   var trusted = List<F32>(), all = List<F32>()
   for channel in 0..protected.size {
-    by_block = blocks.map(block => median(block.map(time => {
+    kept =
+      blocks.map(block => without_bright(steady, channel, usable_times(steady, channel, block)))
+    by_block = kept.map(times => median(times.map(time => {
       distance = (cells[time][channel] - base[time][channel]).abs()
       least = base[time][channel].abs() / 131_072.0
       if distance < least { least } else { distance }

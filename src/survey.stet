@@ -157,16 +157,8 @@ fn survey_stripe(
       var new_distances = List.filled(ready - finished, List<Distances>())
       parallel.each_index(new_distances.size, step => {
         at = finished + step
-        new_distances[step] = noise.median_distances(
-          grid,
-          samples[at].slab,
-          samples[at].medians.lone_lanes,
-          inner,
-          blocks,
-          levels,
-          drift,
-          at,
-        )
+        new_distances[step] =
+          noise.median_distances(grid, samples[at], inner, blocks, levels, drift, at)
       })
 
       distances.append(new_distances)
@@ -217,7 +209,7 @@ fn sample_each(grid: Grid, blocks: [Block], wanted: Range, drift: Drift) -> List
 }
 
 fn empty_sample(block: Block) -> Sample {
-  Sample { block, slab: Slab.empty(), medians: Estimates {}, offsets: [] }
+  Sample { block, slab: Slab.empty(), left_out: [], medians: Estimates {}, offsets: [] }
 }
 
 // How many layers the first few blocks reach into.

@@ -59,8 +59,11 @@ fn streaks_beside(kind: Burst, seed: Int) -> (Count, Count) {
   (period, start) = ([block, rng.between(6, 11)][rng.below(2)], rng.below(block))
   length = rng.between(1, period / 3 - Int(period < block))
   span = if kind == :part_of_the_band { rng.between(channels / 2, channels) } else { channels }
+  is_dropout = List.filled_by(block * blocks, time => kind == :with_dropouts and time % 32 == 7)
   in_burst = List.filled_by(case.power.size, at => {
-    (start + at / channels) % period < length and at % channels < span
+    (start + at / channels) % period < length
+      and at % channels < span
+      and not is_dropout[at / channels]
   })
 
   (burst, streak) = (10.0 * (7.0 * rng.float().powi(2)).exp(), 1.0 + rng.float())
@@ -68,7 +71,7 @@ fn streaks_beside(kind: Burst, seed: Int) -> (Count, Count) {
     flicker = if kind == :flickering { 1.0 + 9.0 * rng.float() } else { 1.0 }
     if in_burst[at] { reading += F32(burst * flicker) }
     if at % channels % 40 == 20 { reading += F32(streak) }
-    if kind == :with_dropouts and at / channels % 32 == 7 { reading = 0.0 }
+    if is_dropout[at / channels] { reading = 0.0 }
   }
 
   (own, twin) = (case.flags().mask, Case { ..case, known_bad: in_burst }.flags().mask)
