@@ -142,8 +142,25 @@ test "a busy time leaves a protected channel alone" {
   expect_rows(case, [(2, "*****bbbb.bbbbb."), (7, "****............")])
 }
 
-test "a protected channel's blip helps to make a time busy" {
-  var case = five_and_four()
-  case.protected = [3, 4]
-  expect_rows(case, [(2, "*****bbbbbbbbbbb"), (7, "****............")])
+fn protecting(first: Int, last: Int) -> Case {
+  Case { ..level(), protected: List.filled_by(last - first + 1, at => first + at) }
+}
+
+test "a flare in protected channels makes no time busy" {
+  var case = protecting(8, 12)
+  set(edit case, 2, 8, 12, spike)
+  expect_rows(case, [(2, "........*****...")])
+}
+
+test "clean protected channels don't keep a time from being busy" {
+  var case = protecting(8, 15)
+  set(edit case, 2, 0, 2, spike)
+  expect_rows(case, [(2, "***bbbbb........")])
+}
+
+test "a protected channel's blip doesn't help to make a time busy" {
+  var case = protecting(8, 15)
+  set(edit case, 2, 0, 1, spike)
+  set(edit case, 2, 8, 10, spike)
+  expect_rows(case, [(2, "**......***.....")])
 }
