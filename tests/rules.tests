@@ -166,7 +166,8 @@ test "a protected channel is flagged as if it were alone" (times: Side, channels
 
 test "a protected channel changes no other's flags" (times: Side, channels: Side, seed: u32) {
   var rng = random.new(seed)
-  case = each_band(times, channels, edit rng)
+  usual = each_band(times, channels, edit rng)
+  case = if each(false, true) { with_lower_share(usual, edit rng) } else { usual }
   is_line = List.filled_by(case.power.size, at => case.protected.has(at % channels))
   power = List.filled_by(case.power.size, at => {
     if is_line[at] { F32(1000.0 * rng.float().powi(9)) } else { case.power[at] }
