@@ -1,20 +1,12 @@
 # Notes
 
-## Open questions
-- **Should a busy time take the protected channels too?** The ticket gives `busy_time` to the cells that
-  are left clean, and doesn't mention protected channels. But rule 4 says that nothing in another
-  channel can get one flagged, so they're kept, though the receiver was overloaded at that time.
-- **Should a protected channel count toward a time's share?** It does, on both sides, since the ticket
-  leaves out only three reasons. So below a `busy_share` of 1, a blip in a spectral line can tip a time
-  into being busy, and cost the other channels that time.
-
 ## Rules that must always hold
 1. My readings are never altered.
 2. A flag that I passed in is never cleared.
 3. What's in a cell that I marked as bad changes nothing else, and an already flagged spike can't
    inflate a longer window's sum.
 4. A protected channel gets only time-based tests, so my spectral line is kept, and nothing in
-   another channel can get it flagged.
+   another channel can get it flagged. What it holds never changes another channel's flags.
 5. The mask and the reasons match the plain version's exactly.
 6. Every flag has a reason, and a channel's loss is exactly its flagged cells.
 7. Bright blips and faint, persistent streaks are caught, and clean data is left nearly whole.

@@ -99,14 +99,14 @@ be trusted. To drop such times, lower `busy_share`, as in `rfi.Settings { busy_s
 
 A time is busy if the share of its cells that are spoiled is more than `busy_share`. Exactly that share
 isn't enough. A cell is spoiled if it's `above_bandpass`, `blip`, `time_run`, `frequency_run` or
-`joined`. Cells that are `known_bad`, `not_finite` or `uncalibrated` are left out of both sides of the
-share, and a time with no other cells isn't busy.
+`joined`. Cells that are protected, `known_bad`, `not_finite` or `uncalibrated` are left out of both
+sides of the share, and a time with no other cells isn't busy.
 
 A busy time's clean cells get the reason `busy_time`, which counts in the mask and the loss. A cell
 that's already flagged keeps its reason, so lowering `busy_share` only adds flags.
 
 **A protected channel never gets `busy_time`,** since nothing in another channel may get it flagged.
-Its cells do count toward the share.
+And what it holds changes no other channel's flags, here or in any other test.
 
 ## How it works
 1. **Background.** Each channel's median over a block of times is smoothed along frequency, and the
@@ -233,7 +233,8 @@ The compiler enforces that the readings are never altered, since `flag` only bor
 **Proved of single steps.** Each of these holds if the step is given the right input. It's only tested
 that `flag` gives it that, runs it everywhere that it should, and uses its answer.
 - **A busy time loses just its clean, unprotected cells,** and any other time is left as it is. A time
-  that's busy at one share is busy at every lower one (src/busy.stet).
+  that's busy at one share is busy at every lower one, and its protected cells have no say in that
+  (src/busy.stet).
 - **A flagged spike can't inflate a window.** A cell that's marked as flagged adds a fixed amount,
   whatever its reading. So does a protected channel, along frequency (src/tile.stet,
   src/frequency_sums.stet).
@@ -258,7 +259,7 @@ that `flag` gives it that, runs it everywhere that it should, and uses its answe
 - Across a whole grid, just the busy times are dropped, and lowering `busy_share` only adds flags.
 - Only the channels that you list are treated as protected.
 - A protected channel is flagged as if it were alone, isn't joined along frequency, and changes no
-  other channel's flags, except by counting toward a time's share.
+  other channel's flags.
 - What a lone cell holds changes no background or noise but that of lone cells. With a bandpass, it
   does have a say in its own time's quiet level.
 - A bandpass changes no protected channel's flags. An uncalibrated cell is flagged, and acts as a

@@ -82,7 +82,7 @@ pub fn reasons(
   }
 
   for time in 0..times {
-    if not is_busy(found.chunk(time, channels), settings.busy_share) { continue }
+    if not is_busy(found.chunk(time, channels), protected, settings.busy_share) { continue }
     for channel in 0..channels {
       at = time * channels + channel
       if found[at] == :clean and not protected[channel] { found[at] = :busy_time }
@@ -92,8 +92,9 @@ pub fn reasons(
   found
 }
 
-fn is_busy(row: [Reason], busy_share: F64) -> Bool {
-  sky = row.filter(reason => reason is not :known_bad | :not_finite | :uncalibrated)
+fn is_busy(row: [Reason], protected: [Bool], busy_share: F64) -> Bool {
+  open = List.filled_by(row.size, at => at).filter(at => not protected[at]).map(at => row[at])
+  sky = open.filter(reason => reason is not :known_bad | :not_finite | :uncalibrated)
   spoiled =
     sky.count(reason => reason is :above_bandpass | :blip | :time_run | :frequency_run | :joined)
   not sky.is_empty() and F64(spoiled) / F64(sky.size) > busy_share

@@ -34,7 +34,7 @@ pub data Settings {
   // Relative to the bandpass, a clean time is within this share of a straight line across the band.
   bandpass_error: F32 where it >= 0.0 and it.is_finite() = 0.01,
 
-  // A time is busy if more than this share of its usable cells are spoiled by interference. Its
-  // clean cells are then flagged too, except in protected channels. At 1, no time is busy.
+  // A time is busy if more than this share of its usable, unprotected cells are spoiled by
+  // interference. The rest of those are then flagged too. At 1, no time is busy.
   busy_share: F64 where 0.0 <= it <= 1.0 = 1.0,
 }

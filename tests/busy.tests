@@ -139,7 +139,7 @@ test "no tie makes a time busy, but the least amount over one does" {
 test "a busy time leaves a protected channel alone" {
   var case = five_and_four()
   case.protected = [9, 15]
-  expect_rows(case, [(2, "*****bbbb.bbbbb."), (7, "****............")])
+  expect_rows(case, [(2, "*****bbbb.bbbbb."), (7, "****bbbbb.bbbbb.")])
 }
 
 fn protecting(first: Int, last: Int) -> Case {
