@@ -11,9 +11,16 @@ import ./cases { Case }
 // Each cell says what it adds. A `faint` one may be flagged or not.
 type Cell = clean(F64) | spoiled(F64) | faint(F64) | known_bad
 
+// In a `rolled_off` band, the noise doesn't roll off. A `divided` one is that band, calibrated. The
+// last two are calibrated too, and one has ten times the noise in its last quarter.
+type Band = uneven | rolled_off | divided | level | noisy_quarter
+
+fn roll_off(k: Int) -> F64 { 0.05 + 0.95 * (pi * (F64(k) + 0.5) / 1024.0).sin().powi(2) }
+
 data Scan {
   times: Int,
   channels: Int = 1024,
+  band: Band = :uneven,
   is_tilted: Bool = false,  // It has a tilt and a drift.
   noise: F64 = 1.0,
   error: F32 = 0.01,
@@ -21,9 +28,20 @@ data Scan {
   draws: Int = 20,
 }
 
+// Returns a channel's noise, relative to its number.
+fn Scan.noise_in(self, k: Int) -> F64 {
+  match @band {
+    :rolled_off | :divided => @noise / roll_off(k)
+    :noisy_quarter if k >= 768 => 10.0 * @noise
+    else => @noise
+  }
+}
+
 fn Scan.draw(self, seed: Int, cell_at: pure fn(Int, Int, F64) -> Cell) -> (Case, List<Cell>) {
   var rng = random.new(seed)
   bandpass = List.filled_by(@channels, k => {
+    if @band == :rolled_off { return F32(roll_off(k)) }
+    if @band != :uneven { return F32(1) }
     edges = min(1.0, 0.05 + F64(min(k, @channels - 1 - k)) / 100.0)
     F32(edges * (1.0 + 0.01 * (tau * F64(k) / 100.0).sin()) * (1.0 + 0.01 * rng.normal()))
   })
@@ -39,7 +57,8 @@ fn Scan.draw(self, seed: Int, cell_at: pure fn(Int, Int, F64) -> Cell) -> (Case,
 
     tilt = 100.0 * F64(k) / F64(@channels) + 3.0 * F64(time) / F64(@times)
     F32(
-      bandpass[k] * (1000.0 + @noise * rng.normal() + extra + if @is_tilted { tilt } else { 0.0 })
+      bandpass[k]
+        * (1000.0 + @noise_in(k) * rng.normal() + extra + if @is_tilted { tilt } else { 0.0 })
     )
   })
 
@@ -80,7 +99,7 @@ fn Scan.shares(self, cell_at: pure fn(Int, Int, F64) -> Cell) -> Shares {
 
 type Checks { has_failed: Bool = false }
 
-// Under 0.1% of the clean cells may be flagged.
+// Under `most_lost` percent of the clean cells may be flagged.
 fn Checks.scan(
   edit self,
   name: Str,
@@ -89,11 +108,12 @@ fn Checks.scan(
   least_caught: F64 = 0.0,
   least_above: F64 = 0.0,
   most_above: F64 = 100.0,
+  most_lost: F64 = 0.1,
 ) {
   Shares { lost, caught, above } = scan.shares(cell_at)
   @report(
     "{name}, {scan.times} by {scan.channels}: lost {lost.to_fixed(3)}%, caught {caught.to_fixed(2)}%, above {above.to_fixed(2)}%",
-    lost < 0.1 and caught >= least_caught and least_above <= above <= most_above,
+    lost < most_lost and caught >= least_caught and least_above <= above <= most_above,
   )
 }
 
@@ -330,6 +350,21 @@ fn Checks.far_groups(edit self) {
   }
 }
 
+fn Checks.uneven_noise(edit self) {
+  for band in [Band.rolled_off, Band.divided] {
+    scan = Scan { times: 75, band, noise: 5.0 }
+    @scan("level noise, {band}", scan, (_, _, _) => :clean(0.0))
+    for least in [1000.0, 100.0] {
+      @scan("level noise and {least} to 1000, {band}", scan, least_above: 100.0, (_, k, drawn) => {
+        spoiled_if(400 <= k <= 499, least + (1000.0 - least) * drawn)
+      })
+    }
+  }
+
+  scan = Scan { times: 75, band: :noisy_quarter, noise: 10.0 }
+  @scan("a noisy quarter", scan, most_lost: 0.5, (_, _, _) => :clean(0.0))
+}
+
 fn main() -> u8 {
   var checks = Checks {}
   checks.clean_grids()
@@ -340,5 +375,6 @@ fn main() -> u8 {
   checks.protected_line()
   checks.awkward_bands()
   checks.far_groups()
+  checks.uneven_noise()
   u8(checks.has_failed)
 }
