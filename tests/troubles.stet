@@ -1,6 +1,7 @@
 // Draws many observations with each kind of trouble, and checks them against a twin that's free of
 // it, or against the limits in README.md. test/troubles.sh runs it.
 
+import math { tau }
 import parallel
 import random
 import rfi { Settings }
@@ -8,10 +9,14 @@ import ./cases { Case }
 
 const trials = 400
 
-// Readings of 1,000, with noise of 1.
-fn level(times: Int, channels: Int, edit rng: random.Rng) -> Case {
+// Readings of 1,000, with a standard deviation for each channel.
+fn level(times: Int, noise: [F64], edit rng: random.Rng) -> Case {
+  channels = noise.size
   Case {
-    power: List.filled_by(times * channels, _ => F32(1000.0 + rng.normal())),
+    power: List.filled_by(
+      times * channels,
+      at => F32(1000.0 + noise[at % channels] * rng.normal()),
+    ),
     channels,
     known_bad: List.filled(times * channels, false),
     protected: [],
@@ -51,7 +56,7 @@ type Burst = steady | flickering | part_of_the_band | with_dropouts | with_a_ban
 fn streaks_beside(kind: Burst, seed: Int) -> (Count, Count) {
   var rng = random.new(seed)
   (block, blocks, channels) = (rng.between(33, 64), rng.between(1, 4), rng.between(64, 300))
-  var case = level(block * blocks, channels, edit rng)
+  var case = level(block * blocks, List.filled(channels, 1.0), edit rng)
   case.settings.block_times = block
   if kind == :with_a_bandpass { case.settings.bandpass = List.filled(channels, 1.0) }
   if kind == :noise_given { case.settings.noise = List.filled(channels, 1.0) }
@@ -92,8 +97,64 @@ fn Checks.bursts(edit self) {
   }
 }
 
+type Noise = even | wavy | stepped | wavy_with_dropouts | wavy_in_few_times
+
+// Returns each channel's noise, which is from 1 to 100.
+fn noise_of(kind: Noise, channels: Int, edit rng: random.Rng) -> List<F64> {
+  (a, b) = (100.0.pow(rng.float()), 100.0.pow(rng.float()))
+  (step, period, phase) = (rng.between(64, channels - 64), F64(rng.between(600, 3000)), rng.float())
+  List.filled_by(channels, k => match kind {
+    :even => a
+    :stepped => if k < step { a } else { b }
+    else => a * (b / a).pow(0.5 + 0.5 * (tau * (phase + F64(k) / period)).sin())
+  })
+}
+
+// Counts the clean cells that are above the bandpass, and then the cells of a satellite that are.
+// It may flicker, down to twice the limit of the noisiest channel within 48 of it.
+fn under_uneven_noise(kind: Noise, seed: Int) -> (Count, Count) {
+  var rng = random.new(seed)
+  times = if kind == :wavy_in_few_times { rng.between(1, 8) } else { rng.between(10, 100) }
+  channels = rng.between(256, 1500)
+  noise = noise_of(kind, channels, edit rng)
+  var case = level(times, noise, edit rng)
+  case.settings.bandpass = List.filled(channels, 1.0)
+
+  span = rng.between(1, channels / 3)
+  first = rng.between(48, channels - span - 48)
+  least = 2.0 * (10.0 + 6.0 * (noise[first - 48..first + span + 48].max() else never))
+  flicker = [0.0, 20.0 * rng.float()][rng.below(2)]
+  in_satellite = List.filled_by(case.power.size, at => first <= at % channels < first + span)
+  for at, edit reading in case.power {
+    if in_satellite[at] { reading += F32(least * (1.0 + flicker * rng.float())) }
+    is_dropout = rng.chance(0.03) or at / channels % 5 == 0
+    if kind == :wavy_with_dropouts and is_dropout { reading = 0.0 }
+  }
+
+  reasons = case.flags().reasons
+  (
+    count(reasons.size, at => not in_satellite[at], at => reasons[at] == :above_bandpass),
+    count(
+      reasons.size,
+      at => in_satellite[at] and case.power[at] != 0.0,
+      at => reasons[at] == :above_bandpass,
+    ),
+  )
+}
+
+fn Checks.uneven_noise(edit self) {
+  for kind in Noise.all {
+    (lost, caught) = percentages(seed => under_uneven_noise(kind, seed))
+    @report(
+      "noise that's {kind}: {lost.to_fixed(4)}% of clean cells above, and {caught.to_fixed(3)}% of a satellite's",
+      lost < 0.03 and caught > 99.9,
+    )
+  }
+}
+
 fn main() -> u8 {
   var checks = Checks {}
   checks.bursts()
+  checks.uneven_noise()
   u8(checks.has_failed)
 }
