@@ -57,9 +57,13 @@
 - A channel's loss includes the flags that came in.
 - `known_bad`, `not_finite`, `uncalibrated` and `above_bandpass` outrank the other reasons, in that
   order.
-- Each time's quiet level, and the noise that's estimated for it, come from that time alone. That noise
-  is measured between nearby channels, so a bow doesn't count toward it, but a bandpass's errors from
-  channel to channel do.
+- Each time's quiet level comes from that time alone.
+- Without `noise`, the noise for `above_bandpass` is one figure for each channel, from up to 32 evenly
+  spread times. It's measured between channels that are two apart, where their mean is quiet, so a bow
+  doesn't count toward it, but a bandpass's errors from channel to channel do. It's pooled over the 31
+  measured channels on each side, whatever `channel_reach` is. A lone time only counts if all are lone.
+- That noise is never less than the quiet level's own error at that time. If under 32 channels can be
+  measured, each time uses one noise for its whole band.
 - A finite reading that overflows when it's divided by its number counts as the largest F32 of its sign.
 - A time whose quiet level overflows an F32 skips the test for `above_bandpass`.
 - A time's share of spoiled cells is rounded to the nearest F64 before it's compared with `busy_share`,

@@ -61,9 +61,11 @@ known bad. A protected channel ignores its number.
 
 Each time gets a quiet level, which is a straight line across the band (src/level.stet). A reading is
 `above_bandpass` if it's over that by more than `bandpass_error` of the level plus `threshold` times
-the noise. At the defaults, with a level of 1,000 and noise of 1, that limit is 16. Such a cell has no
-say in the background, the drift or the noise, and is joined as a blip is. So the clean channels
-inside a close comb are flagged too, unless `join_channels` is 0.
+the noise. At the defaults, with a level of 1,000 and noise of 1, that limit is 16. Unless you give
+`noise`, it's the clean noise in that part of the band (src/scatter.stet), which needn't be in
+proportion to the bandpass. Such a cell has no say in the background, the drift or the noise, and is
+joined as a blip is. So the clean channels inside a close comb are flagged too, unless
+`join_channels` is 0.
 
 **How exact it must be.** From channel to channel, keep the bandpass's errors under a tenth of a
 reading's noise. If that noise is 0.1% of the level, that's 0.01%. `bandpass_error` doesn't relax

@@ -39,6 +39,13 @@ pub fn blocks_of(times: Size, block_times: Size) -> List<Block> {
   })
 }
 
+// Returns the size of the shortest of those blocks.
+pub fn shortest_block(times: Size, block_times: Size) -> Size {
+  proved require times > 0 and block_times > 0
+
+  times / times.ceil_div(block_times)
+}
+
 pub fn Block.size(self) -> Size { @end - @start }
 
 fn Block.times(self) -> Range { Range { start: @start, end: @end } }

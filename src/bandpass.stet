@@ -5,10 +5,11 @@ import masks
 import parallel
 import ./grid { Grid }
 import ./level { Level, Points }
-import ./median { greater, lesser, missing }
+import ./median { Lanes, greater, lesser, missing }
+import ./scatter
 import ./settings { Settings }
 import ./spectrum { Band }
-import ./strips { Range, has_lane, width }
+import ./strips { has_lane, width }
 
 // A copy of a grid, with each reading and any given noise divided by its channel's gain. A cell
 // that's known bad, isn't finite or is in one of the `uncalibrated` channels is missing.
@@ -46,25 +47,41 @@ pub fn Relative.of(grid: Grid, band: Band, bandpass: [F32], settings: Settings) 
     none
   }
 
-  places = List.filled_by(channels, at => F32(at))
-  limits = Limits {
-    error: settings.bandpass_error,
-    threshold: settings.threshold,
-    places,
-    noise: if noise is some(given) { given[..] } else { places[..0] },
-  }
+  var places = List.filled_by(channels, at => F32(at))
+  set_protected(edit places, band, missing)
+  error = settings.bandpass_error
 
   part_times = grid.times.ceil_div(most_parts)
   (part_cells, part_words) = (part_times * channels, part_times * grid.strips())
-  var power = List.filled(grid.power.size, F32(0))
-  var above = List.filled(grid.times * grid.strips(), u32(0))
+  var power = List.filled(grid.power.size, F32(0)), levels = List<Level?>.filled(grid.times, none)
   parallel.each_index(grid.times.ceil_div(part_times), part => {
-    fill_times(
+    fit_times(
       grid,
       band,
       gains,
+      places,
+      error,
+      part * part_times,
+      edit power.chunk_up_to(part, part_cells),
+      edit levels.chunk_up_to(part, part_times),
+    )
+  })
+
+  sigmas =
+    noise else scatter.of(Grid { ..grid, power }, levels, places, error, settings.block_times)
+  limits = Limits {
+    error,
+    threshold: settings.threshold,
+    places,
+    noise: if sigmas is some(found) { found[..] } else { places[..0] },
+    is_given: noise is not none,
+  }
+
+  var above = List.filled(grid.times * grid.strips(), u32(0))
+  parallel.each_index(grid.times.ceil_div(part_times), part => {
+    mark_times(
       limits,
-      Range { start: part * part_times, end: min((part + 1) * part_times, grid.times) },
+      levels.chunk_up_to(part, part_times),
       edit power.chunk_up_to(part, part_cells),
       edit above.chunk_up_to(part, part_words),
     )
@@ -121,28 +138,40 @@ inline fn scale_of(numbers: [F32]) -> F32 {
   if count == 0 { 1.0 } else { F32.from_bits(u32(sum / count) << fraction_bits) }
 }
 
-// Writes the relative readings of some times, and their words of `above`.
-simd fn fill_times(
+// Writes the relative readings and the quiet levels of the times from `first` on.
+simd fn fit_times(
   grid: Grid,
   band: Band,
   gains: [F32],
-  limits: Limits,
-  times: Range,
+  places: [F32],
+  error: F32,
+  first: Size,
   edit power: [F32],
-  edit above: [u32],
+  edit levels: [Level?],
 ) {
   proved require gains.size == grid.channels and band.protected.size == grid.strips()
-  proved require limits.fit(grid.channels) and times.end <= grid.times
-  proved require power.size == times.size() * grid.channels
-  proved require above.size == times.size() * grid.strips()
+  proved require places.size == grid.channels and first + levels.size <= grid.times
+  proved require power.size == levels.size * grid.channels
 
   var points = Points.new(grid.channels)
-  for step in 0..times.size() {
+  for step, edit level in levels {
     edit row = power.chunk(step, grid.channels)
-    divide(grid, times.start + step, gains, edit row)
-    level = points.fit(row, limits.places, band.protected, limits.error) else continue
-    for strip, edit word in above.chunk(step, grid.strips()) {
-      word = limits.lanes_above(level, row, strip) & ~band.protected[strip]
+    divide(grid, first + step, gains, edit row)
+    level = points.fit(row, places, band.protected, error)
+  }
+}
+
+// Finds the cells of some times that are above the bandpass, and makes them infinite.
+simd fn mark_times(limits: Limits, levels: [Level?], edit power: [F32], edit above: [u32]) {
+  proved require limits.fit(limits.places.size) and power.size == levels.size * limits.places.size
+  proved require above.size == levels.size * limits.places.size.ceil_div(width)
+
+  channels = limits.places.size
+  for step, found in levels {
+    level = found else continue
+    edit row = power.chunk(step, channels)
+    for strip, edit word in above.chunk(step, channels.ceil_div(width)) {
+      word = limits.lanes_above(level, row, strip)
       if word == 0 { continue }
 
       // A whole strip is done apart, so that it gets vector code.
@@ -163,19 +192,30 @@ inline fn make_infinite(edit readings: [F32], lanes: u32, count: Size) {
   }
 }
 
-// How far above its quiet level a reading may be. `places` has each channel's index, and `noise` is
-// empty unless it was given.
-data Limits { error: F32, threshold: F32, places: [F32], noise: [F32] }
+// How far above its quiet level a reading may be. `places` has each channel's index, or NaN if it's
+// protected. `noise` is empty if there was too little to estimate each channel's from.
+data Limits { error: F32, threshold: F32, places: [F32], noise: [F32], is_given: Bool }
 
 spec fn Limits.fit(self, channels: Int) -> Bool {
   @places.size == channels and (@noise.size == 0 or @noise.size == channels)
+}
+
+// A noisy part of the band can move the line by more than a quiet part's own noise.
+inline fn Limits.sigmas(self, level: Level, strip: Size) -> Lanes {
+  proved require @fit(@places.size) and strip * width < @places.size
+
+  if @noise.is_empty() { return [level.noise; width] }
+  var sigmas = median.strip_of(@noise, strip)
+  least = if @is_given { 0.0 } else { level.doubt }
+  for k in 0..width { sigmas[k] = greater(sigmas[k], least) }
+  sigmas
 }
 
 inline fn Limits.lanes_above(self, level: Level, row: [F32], strip: Size) -> u32 {
   proved require @fit(row.size) and strip * width < row.size
 
   (readings, places) = (median.strip_of(row, strip), median.strip_of(@places, strip))
-  sigmas = if @noise.is_empty() { [level.noise; width] } else { median.strip_of(@noise, strip) }
+  sigmas = @sigmas(level, strip)
   masks.bitmask_x32(k => {
     quiet = level.at(places[k])
     (quiet > 0.0) & (readings[k] - quiet > @error * quiet + @threshold * sigmas[k])

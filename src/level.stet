@@ -20,15 +20,16 @@ const refinements = 3
 
 // The noise is measured between points this far apart. A bow in the band adds next to nothing to
 // that, and unlike neighbors, they seldom share any noise.
-const noise_lag = 2
+pub const noise_lag = 2
 
 // Gaussian noise has a standard deviation of this many times the mean distance between two values,
 // or from one to their center.
 const sigma_per_step: F32 = 0.8862
 const sigma_per_distance: F32 = 1.2533
 
-// A line whose `height` is at channel `center`, and the noise of the channels that are near it.
-pub data Level { center: F32, height: F32, slope: F32, noise: F32 = missing }
+// A line whose `height` is at channel `center`, and the noise of the channels that are near it. By
+// chance, the line itself is off by about `doubt` at the band's edges.
+pub data Level { center: F32, height: F32, slope: F32, noise: F32 = missing, doubt: F32 = missing }
 
 pub inline fn Level.at(self, channel: F32) -> F32 { @height + @slope * (channel - @center) }
 
@@ -175,6 +176,7 @@ inline fn Points.refine(edit self, edit level: Level, reach: Reach, error: F32) 
   }
 
   level.noise = greater(sigma, level.least_noise())
+  level.doubt = greater(2.0 * level.noise / near.count.sqrt(), level.least_noise())
 
   // The reach takes in nearly all of the noise, and as much of the allowed error as the points
   // show.

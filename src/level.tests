@@ -33,7 +33,7 @@ test "the line and the noise are the plain version's" (
         [fast.center, fast.height, fast.slope],
         [slow.center, slow.height, slow.slope],
       )
-      expect are_same([fast.noise], [slow.noise])
+      expect are_same([fast.noise, fast.doubt], [slow.noise, slow.doubt])
     }
     (fast, slow) => expect fast is none and slow is none
   }

@@ -18,7 +18,7 @@ pub fn reasons(
   gains = settings.bandpass.map(all => gains_of(all, protected)) else List.filled(channels, F32(1))
   relative = readings(power, incoming, channels).map(row => divided(row, gains).map(within_range))
   given = settings.noise.map(all => divided(all, gains))
-  above = relative.map(row => above_bandpass(without(row, protected), given, settings))
+  above = above_bandpass(relative.map(row => without(row, protected)), given, settings)
   cells = List.filled_by(times, time => without(relative[time], above[time]))
   base = background(cells, protected, settings.block_times, settings.channel_reach)
   sigmas = given else noise(cells, base, protected, settings.block_times, settings.channel_reach)
@@ -249,8 +249,9 @@ fn within_range(value: F32) -> F32 {
   if value.abs() == F32.infinity() { F32.max_value().copysign(value) } else { value }
 }
 
-// A straight line across the band, and the noise of the channels that are near it.
-pub data Line { center: F32, height: F32, slope: F32, noise: F32 = 0.0 }
+// A straight line across the band, and the noise of the channels that are near it. `doubt` is
+// the least noise that any one channel is taken to have.
+pub data Line { center: F32, height: F32, slope: F32, noise: F32 = 0.0, doubt: F32 = 0.0 }
 
 fn Line.offset(self, channel: Int) -> F32 { F32(channel) - @center }
 
@@ -337,19 +338,77 @@ fn refit(edit line: Line, offsets: [F32], excesses: [F32], is_near: [Bool]) -> (
     if 4.0 * pairs >= count { 0.8862 * step } else { 1.2533 * distance },
     line.least_noise(),
   )
+  line.doubt = at_least(2.0 * line.noise / count.sqrt(), line.least_noise())
   (distance, leverage)
 }
 
-// Returns the cells of one time that are too far above its quiet level.
-fn above_bandpass(row: [F32], given: List<F32>?, settings: Settings) -> List<Bool> {
-  nothing = List.filled(row.size, false)
-  if settings.bandpass is none { return nothing }
-  line = quiet_level(row, settings.bandpass_error) else return nothing
-  List.filled_by(row.size, channel => {
-    level = line.at(channel)
-    sigma = if given is some(sigmas) { sigmas[channel] } else { line.noise }
-    level > 0.0
-      and row[channel] - level > settings.bandpass_error * level + settings.threshold * sigma
+// Returns the times that the noise across the band is measured at, each with its quiet level.
+fn sampled_lines(lines: [Line?], block_times: Int) -> List<(Int, Line)> {
+  reach = blocks_of(lines.size, block_times)[0].size
+  fitted =
+    List.filled_by(lines.size, time => lines[time].map(line => (time, line))).filter_map(one => one)
+  together = fitted.filter(((time, _)) => {
+    lines[max(time - reach, 0)..min(time + reach + 1, lines.size)].count(line => line is not none)
+      > 1
+  })
+
+  chosen = if together.is_empty() { fitted } else { together }
+  count = min(chosen.size, 32)
+  List.filled_by(count, at => chosen[at * chosen.size / count])
+}
+
+// Returns the step from a channel to the next but one, at each sampled time when both are usable.
+// It's NaN unless their mean is quiet.
+fn quiet_steps(rows: Table, sampled: [(Int, Line)], channel: Int, error: F32) -> List<F32> {
+  sampled.filter_map(((time, line)) => {
+    own = rows[time][channel] - line.at(channel)
+    next = (try rows[time].get(channel + 2)) - line.at(channel + 2)
+    if not (own + next).is_finite() { return none }
+    is_quiet = -1.5 * line.at(channel) < own + next <= error * line.at(channel)
+    if is_quiet { (next - own).abs() } else { F32.nan() }
+  })
+}
+
+fn is_clean(steps: [F32]) -> Bool { 4 * steps.count(step => step.is_finite()) >= steps.size }
+
+// Returns the clean noise of each channel, if enough of them show it.
+pub fn noise_across(rows: Table, lines: [Line?], error: F32, block_times: Int) -> List<F32>? {
+  sampled = sampled_lines(lines, block_times)
+  pairs = List.filled_by(rows[0].size, channel => quiet_steps(rows, sampled, channel, error))
+  steps = pairs.chunks(32).list().flat_map(group => {
+    is_group_clean = is_clean(group.flatten())
+    group.map(own => if is_clean(own) and is_group_clean { median(own) } else { F32.nan() })
+  })
+
+  measured = List.filled_by(steps.size, at => at).filter(at => steps[at].is_finite())
+  if measured.size < 32 { return none }
+  values = measured.map(channel => steps[channel])
+  sigmas = List.filled_by(values.size, at => 1.0484 * median(around(values, at, 31)))
+  List.filled_by(steps.size, channel => {
+    next = measured.partition_point(other => other < channel)
+    if next == measured.size { return sigmas[next - 1] }
+    if next == 0 or measured[next] == channel { return sigmas[next] }
+    share = F32(channel - measured[next - 1]) / F32(measured[next] - measured[next - 1])
+    sigmas[next - 1] + (sigmas[next] - sigmas[next - 1]) * share
+  })
+}
+
+// Returns the cells of each time that are too far above its quiet level.
+fn above_bandpass(rows: Table, given: List<F32>?, settings: Settings) -> List<List<Bool>> {
+  if settings.bandpass is none { return rows.map(row => row.map(_ => false)) }
+  error = settings.bandpass_error
+  lines = rows.map(row => quiet_level(row, error))
+  estimated = noise_across(rows, lines, error, settings.block_times)
+  List.filled_by(rows.size, time => {
+    row = rows[time]
+    line = lines[time] else return row.map(_ => false)
+    sigmas = given
+      else estimated.map(all => all.map(sigma => at_least(sigma, line.doubt)))
+      else row.map(_ => line.noise)
+    List.filled_by(row.size, channel => {
+      level = line.at(channel)
+      level > 0.0 and row[channel] - level > error * level + settings.threshold * sigmas[channel]
+    })
   })
 }
 
