@@ -1,5 +1,6 @@
 // Exact answers with a bandpass, on grids with no noise.
 
+import math { tau }
 import rfi { Reason, Settings }
 import ./cases { Case }
 
@@ -145,6 +146,18 @@ test "a satellite isn't part of the background of the times that it leaves" {
 
   expect flagged(case).filter(cell => cell.0 >= 5)
     == [(5, 0, :joined), (6, 0, :joined), (7, 0, :blip)]
+}
+
+test "a smooth error costs no channel beyond a satellite" {
+  (first, ones) = (each(600, 100), List.filled(1024, F32(1)))
+  in_satellite = List.filled_by(8 * 1024, at => first <= at % 1024 < first + 300)
+  power = List.filled_by(8 * 1024, at => {
+    F32(1000.0 + 5.0 * (tau * F64(at % 1024) / 1024.0).cos() + 1000.0 * F64(Int(in_satellite[at])))
+  })
+
+  flags = rfi.flag(power, 1024, settings: Settings { noise: ones, bandpass: ones })
+  expect flags.reasons
+    == in_satellite.map(is_in => if is_in { Reason.above_bandpass } else { Reason.clean })
 }
 
 test "a bandpass of the wrong size is refused" {

@@ -365,6 +365,23 @@ fn Checks.uneven_noise(edit self) {
   @scan("a noisy quarter", scan, most_lost: 0.5, (_, _, _) => :clean(0.0))
 }
 
+fn Checks.smooth_errors(edit self) {
+  scan = Scan { times: 75, band: :level }
+  for eighths in 0..8 {
+    curve = List.filled_by(1024, k => 5.0 * (tau * (F64(k) / 1024.0 + F64(eighths) / 8.0)).cos())
+    for first in [100, 362, 600] {
+      name = "a curve at {eighths} eighths"
+      @scan("{name} and a satellite from {first}", scan, least_above: 100.0, (_, k, _) => {
+        if first <= k < first + 300 { :spoiled(curve[k] + 1000.0) } else { :clean(curve[k]) }
+      })
+
+      @scan("{name} and a gap from {first}", scan, (_, k, _) => {
+        if first <= k < first + 300 { :known_bad } else { :clean(curve[k]) }
+      })
+    }
+  }
+}
+
 fn main() -> u8 {
   var checks = Checks {}
   checks.clean_grids()
@@ -376,5 +393,6 @@ fn main() -> u8 {
   checks.awkward_bands()
   checks.far_groups()
   checks.uneven_noise()
+  checks.smooth_errors()
   u8(checks.has_failed)
 }
