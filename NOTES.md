@@ -22,6 +22,8 @@
     changes its reason.
 14. A bright burst that's caught doesn't hide my faint streaks, if it fills up to a third of a level
     block.
+15. A smooth error of up to half of `bandpass_error` gets no clean channel flagged as `above_bandpass`,
+    wherever a satellite or a gap of up to a third of the band lies.
 
 ## Other rules
 - A protected channel's background and noise come from its own readings alone, so steady interference
@@ -57,11 +59,14 @@
 - A channel's loss includes the flags that came in.
 - `known_bad`, `not_finite`, `uncalibrated` and `above_bandpass` outrank the other reasons, in that
   order.
-- Each time's quiet level comes from that time alone.
+- Each time's quiet level is fitted to that time alone. It gives way to another line if part of the band
+  strays from it, and that line is within half of `bandpass_error` of that part and of over half of the
+  band. A part that begins with a jump up is a satellite, and is no reason to change the line.
 - Without `noise`, the noise for `above_bandpass` is one figure for each channel, from up to 32 evenly
   spread times. It's measured between channels that are two apart, where their mean is quiet, so a bow
-  doesn't count toward it, but a bandpass's errors from channel to channel do. It's pooled over the 31
-  measured channels on each side, whatever `channel_reach` is. A lone time only counts if all are lone.
+  doesn't count toward it, but a bandpass's errors from channel to channel do. It's pooled over 31
+  channels on each side, whatever `channel_reach` is. A channel that's mostly not quiet takes its noise
+  from a straight line between the nearest ones that are. A lone time only counts if all are lone.
 - That noise is never less than the quiet level's own error at that time. If under 32 channels can be
   measured, each time uses one noise for its whole band.
 - A finite reading that overflows when it's divided by its number counts as the largest F32 of its sign.

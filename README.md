@@ -78,8 +78,14 @@ clean data that are lost:
 | 75 times | 0% | 0.04% | 0.7% | 6% | 21% |
 | 450 times or more | 0.01% | 1% | 6% | 19% | 38% |
 
-An error that's smooth, with a period of 200 channels or more, only has to stay within
-`bandpass_error`.
+An error that's smooth, with a period of 200 channels or more, only has to stay within **half** of
+`bandpass_error` of a straight line. That's 0.5% at the defaults, and holds wherever a satellite or a
+gap of up to a third of the band lies. If a time's fitted line strays from part of the band, it gives
+way to a line that's within that half of most of the band, that part included (src/corridor.stet).
+
+With a larger error there's no such line, so the fitted one stands, and clean channels can be
+`above_bandpass`, even with no satellite or gap. A curve of 0.9% has cost 5%. So set `bandpass_error`
+to twice the smooth error that you expect.
 
 **Its limits:**
 - **Wider interference,** in over a third of a time's usable, unprotected channels, may be left to the

@@ -3,6 +3,7 @@
 
 import masks
 import parallel
+import ./corridor
 import ./grid { Grid }
 import ./level { Level, Points }
 import ./median { Lanes, greater, lesser, missing }
@@ -168,8 +169,15 @@ simd fn mark_times(limits: Limits, levels: [Level?], edit power: [F32], edit abo
 
   channels = limits.places.size
   for step, found in levels {
-    level = found else continue
+    fitted = found else continue
     edit row = power.chunk(step, channels)
+    level = corridor.checked(
+      fitted,
+      row,
+      limits.places,
+      limits.error,
+      strip => limits.sigmas(fitted, strip),
+    )
     for strip, edit word in above.chunk(step, channels.ceil_div(width)) {
       word = limits.lanes_above(level, row, strip)
       if word == 0 { continue }

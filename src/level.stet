@@ -242,6 +242,6 @@ inline fn steps_in(excesses: [F32], count: Size) -> (F32, F32) {
   (total(pairs), total(steps))
 }
 
-const zeros: Half = [0.0; 16]
+pub const zeros: Half = [0.0; 16]
 
-inline fn total(sums: Half) -> F32 { median.combined(sums, (a, b) => a + b) }
+pub inline fn total(sums: Half) -> F32 { median.combined(sums, (a, b) => a + b) }

@@ -8,15 +8,18 @@
 
 import parallel
 import ./background
-import ./grid { Grid }
+import ./grid { Grid, not_finite }
 import ./level { Level, least_channels, noise_lag }
 import ./median { Lanes, missing }
 import ./sliding
 import ./spectrum { Band }
-import ./strips { Range, width }
+import ./strips { Range, has_lane, most_items, width }
 
 // With 63 channels pooled, this many times give the noise to within about 5%.
 const most_sampled = 32
+
+// A strip with fewer quiet pairs than this, at all those times together, isn't measured.
+const least_pairs: F32 = 8.0
 
 // Gaussian noise has a standard deviation of this many times the median distance between two
 // values.
@@ -116,7 +119,8 @@ simd fn measure(
     }
 
     // With few times, one channel's share says little, so its strip's has to be enough too.
-    if not is_clean(quiet.sum(), usable.sum()) { continue }
+    in_all = quiet.sum()
+    if in_all < least_pairs or not is_clean(in_all, usable.sum()) { continue }
     own = median.of_rows(edit rows, sampled.size)
     for k in 0..width {
       medians[k] = if is_clean(quiet[k], usable[k]) { own[k] } else { missing }
@@ -127,43 +131,49 @@ simd fn measure(
 // Half or more of clean pairs are quiet. Far fewer are just the low points of a satellite.
 inline fn is_clean(quiet: F32, usable: F32) -> Bool { 4.0 * quiet >= usable }
 
-// Takes a running median over just the channels that were measured, so that it's never of only a
-// few. The others get a straight line between the nearest of those.
+// Pools each channel that was measured with its neighbors. The others get a straight line between
+// the nearest of those.
 simd fn pooled(steps: [Lanes], channels: Size) -> List<F32>? {
-  proved require steps.size == channels.ceil_div(width)
+  proved require steps.size == channels.ceil_div(width) and 0 < channels <= most_items
   claim if result is some(sigmas) { sigmas.size == channels }
 
-  var measured = List<Size>(), values = List<F32>()
-  measured.reserve(channels)
-  values.reserve(channels)
-  for channel in 0..channels {
-    step = steps[channel / width][channel % width]
-    if step.is_finite() {
-      measured.push(channel)
-      values.push(step)
+  measured = steps.map(lanes => ~not_finite(lanes))
+  if measured.sum(word => word.count_ones()) < least_channels { return none }
+  no_lines = List.filled(steps.size, u32(0))
+  band = Band { channels, protected: no_lines, reach: sliding.reach }
+  var sigmas =
+    spectrum.in_a_row(spectrum.running_median(steps, band, Range { start: 0, end: steps.size }))
+  for edit sigma in sigmas { sigma *= sigma_per_median_step }
+
+  var next: Size = 0
+  for strip, word in measured {
+    invariant next <= strip * width
+
+    if word == u32.max_value() and next == strip * width {
+      next += width
+      continue
+    }
+
+    for k in 0..width {
+      if not has_lane(word, k) { continue }
+      bridge(edit sigmas, next, strip * width + k)
+      next = strip * width + k + 1
     }
   }
 
-  if values.size < least_channels { return none }
-  no_lines = List.filled(values.size.ceil_div(width), u32(0))
-  band = Band { channels: values.size, protected: no_lines, reach: sliding.reach }
-  medians = spectrum.running_median(spectrum.in_strips(values), band, Range {
-    start: 0,
-    end: no_lines.size,
-  })
-
-  var sigmas = List.filled(channels, missing), last = -1, before = missing
-  for at, channel in measured {
-    sigma = sigma_per_median_step * medians[at / width][at % width]
-    for between in last + 1..channel {
-      share = F32(between - last) / F32(channel - last)
-      sigmas[between] = if last < 0 { sigma } else { before + (sigma - before) * share }
-    }
-
-    sigmas[channel] = sigma
-    (last, before) = (channel, sigma)
-  }
-
-  sigmas[last + 1..].fill(before)
+  last = sigmas.get(next - 1) else missing
+  sigmas[next..].fill(last)
+  sigmas.truncate(channels)
   sigmas
+}
+
+// Fills some channels from the one after them, and the one before if there is one.
+inline fn bridge(edit sigmas: [F32], start: Size, end: Size) {
+  proved require start <= end < sigmas.size
+
+  after = sigmas[end]
+  before = sigmas.get(start - 1) else return sigmas[..end].fill(after)
+  for channel in start..end {
+    sigmas[channel] = before + (after - before) * (F32(channel - start + 1) / F32(end - start + 1))
+  }
 }

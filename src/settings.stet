@@ -31,7 +31,8 @@ pub data Settings {
   // other is flagged as uncalibrated unless its number is finite and above 0.
   bandpass: List<F32>? = none,
 
-  // Relative to the bandpass, a clean time is within this share of a straight line across the band.
+  // Relative to the bandpass, a clean reading may be over its time's quiet level by this share.
+  // Make it twice the bandpass's smooth error.
   bandpass_error: F32 where it >= 0.0 and it.is_finite() = 0.01,
 
   // A time is busy if more than this share of its usable, unprotected cells are spoiled by

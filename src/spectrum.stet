@@ -31,7 +31,7 @@ pub fn in_strips(values: [F32]) -> List<Lanes> {
   List.filled_by(padded.size / width, strip => load(padded, strip * width))
 }
 
-inline fn in_a_row(values: [Lanes]) -> List<F32> {
+pub inline fn in_a_row(values: [Lanes]) -> List<F32> {
   claim result.size == values.size * width
 
   var row = List<F32>()

@@ -109,12 +109,13 @@ pub fn extreme(times: Int, channels: Int, most_steps: Int, edit rng: random.Rng)
 // its numbers may be wrong or make no sense.
 pub fn with_bandpass(take case: Case, edit rng: random.Rng) -> Case {
   for _ in 0..rng.below(3) { add_satellite(edit case, edit rng) }
+  if rng.chance(0.5) { add_curve(edit case, edit rng) }
   unevenness = one_of([0.0, 0.01, 1.0], edit rng)
   gains = List.filled_by(case.channels, _ => F32((unevenness * rng.normal()).exp()))
   for at, edit reading in case.power { reading *= gains[at % gains.size] }
 
   case.settings.bandpass_error =
-    one_of([F32(0), 0.001, 0.01, 0.01, any_positive(edit rng)], edit rng)
+    one_of([F32(0), 0.001, 0.01, 0.01, 0.2, any_positive(edit rng)], edit rng)
   scale = any_positive(edit rng)
   odd_share = one_of([0.0, 0.02, 0.02, 0.5], edit rng)
   case.settings.bandpass = gains.map(gain => {
@@ -128,6 +129,17 @@ pub fn with_bandpass(take case: Case, edit rng: random.Rng) -> Case {
 pub fn with_lower_share(take case: Case, edit rng: random.Rng) -> Case {
   case.settings.busy_share *= one_of([0.0, 0.1, 0.25, 0.5, rng.float()], edit rng)
   case
+}
+
+// A smooth error that the bandpass doesn't know of. It's often large enough to show over the noise.
+fn add_curve(edit case: Case, edit rng: random.Rng) {
+  depth = one_of([0.005, 0.1, 0.1], edit rng)
+  (phase, turns) = (7.0 * rng.float(), 10.0 * rng.float())
+  for at, edit reading in case.power {
+    reading *= F32(
+      1.0 + depth * (phase + turns * F64(at % case.channels) / F64(case.channels)).sin()
+    )
+  }
 }
 
 // It lasts from some time to the end, over up to half of the band, and may flicker.
