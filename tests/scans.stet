@@ -202,6 +202,42 @@ fn Checks.streaks_beside_bursts(edit self) {
   @burst_and_streaks("streaks and a radar", List.filled_by(450, time => time % 5 == 0), 1.0, 85.0)
 }
 
+// Returns the masks of readings that are rounded to whole numbers, once `streak` is added.
+fn whole_numbers(times: Int, level: F64, noise: F64, given: F32?, streak: F64) -> List<List<Bool>> {
+  settings = Settings { noise: given.map(sigma => List.filled(256, sigma)) }
+  parallel.filled_by(20, seed => {
+    var rng = random.new(seed)
+    power = List.filled_by(times * 256, at => {
+      F32((level + noise * rng.normal() + streak * F64(Int(is_streak(at % 256)))).round())
+    })
+
+    rfi.flag(power, 256, settings: settings).mask
+  })
+}
+
+fn Checks.rounded(edit self, times: Int, level: F64, noise: F64, given: F32?) {
+  in_streak = List.filled_by(times * 256, at => is_streak(at % 256))
+  lost = percent_flagged(whole_numbers(times, level, noise, given, 0.0), in_streak.map(_ => true))
+  masks = whole_numbers(times, level, noise, given, 2.0 * noise)
+  (beside, caught) =
+    (percent_flagged(masks, in_streak.map(is_in => not is_in)), percent_flagged(masks, in_streak))
+  @report(
+    "{times} whole numbers near {level} with noise of {noise}, given {given is not none}: lost {max(lost, beside).to_fixed(3)}%, caught {caught.to_fixed(2)}%",
+    max(lost, beside) < 0.1 and (times < 450 or caught >= 95.0),
+  )
+}
+
+fn Checks.whole_numbers(edit self) {
+  for times in [75, 450] {
+    for level in [100.0, 100.25, 100.4, 100.5, 100.75] {
+      @rounded(times, level, 0.5, 0.58)
+      @rounded(times, level, 0.8, 0.85)
+      @rounded(times, level, 0.8, none)
+      @rounded(times, level, 2.0, none)
+    }
+  }
+}
+
 fn main() -> u8 {
   var checks = Checks {}
   checks.drifts()
@@ -210,5 +246,6 @@ fn main() -> u8 {
   checks.close_calls()
   checks.lone_times()
   checks.streaks_beside_bursts()
+  checks.whole_numbers()
   u8(checks.has_failed)
 }
