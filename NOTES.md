@@ -24,6 +24,10 @@
     block.
 15. A smooth error of up to half of `bandpass_error` gets no clean channel flagged as `above_bandpass`,
     wherever a satellite or a gap of up to a third of the band lies.
+16. Clean whole numbers are kept at any level, if their noise before rounding is at least 0.8, or at
+    least 0.5 where I give `noise`.
+17. Without `noise`, the limit for `above_bandpass` goes by the clean noise in that part of the band,
+    and a satellite's own flicker doesn't hide it.
 
 ## Other rules
 - A protected channel's background and noise come from its own readings alone, so steady interference
@@ -53,6 +57,11 @@
 - A cell is lone if its channel has no other usable one within its block's length, which may be less
   than `block_times`. Lone cells count toward a background or a noise only where the other cells
   within `channel_reach` give none. Two to four good times together aren't lone.
+- Noisy whole numbers are dithered wherever a background, a drift, a noise or a quiet level is estimated,
+  by a fixed amount of up to a half for each cell. Each cell is still judged by its own reading.
+- A channel has noisy whole numbers if it has no fraction, and over 1 in 32 of its changes from time to
+  time are up by 1, and as many are down by 1. Unprotected channels pool their counts in groups of 32.
+  Lone cells don't count, except in a single spectrum, where the changes are from channel to channel.
 - The estimated noise is at least about a hundred-thousandth of the background, so that rounding
   isn't flagged.
 - A reading whose background overflows an F32 to NaN is flagged as a blip.

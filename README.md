@@ -130,6 +130,9 @@ And what it holds changes no other channel's flags, here or in any other test.
 5. **Busy times.** The rest of each busy time is flagged (src/busy.stet). That's done last and once, so
    it changes no background, noise, window or join.
 
+The median of whole numbers can be off by half, so noisy ones are dithered for the first two steps
+(src/rounding.stet). The dither is the same on every call, and cells are judged by their own readings.
+
 A protected channel does the first four along time only, from its own readings.
 
 A cell's reason is `clean`, `known_bad`, `not_finite`, `uncalibrated`, `above_bandpass`, `blip`,
@@ -184,8 +187,15 @@ fall short in these cases:
 - **A fast ripple in the band** is flagged. Give a bandpass, or keep `channel_reach` under a sixth of
   its period. A strong curve is also followed less well near the band's edges, wide streaks and wide
   gaps.
-- **Give `noise`** if the readings are rounded more coarsely than their noise, or if there's little
-  to estimate it from: a single time, or under 16 times for a protected channel.
+- **Coarse rounding.** Whole numbers under a million are kept wherever their level lies, if their noise
+  before rounding is at least 0.8, or at least 0.5 where you give `noise`. Give it as it is after
+  rounding, which is the square root of (its square before + 1/12). With less noise, clean data can be
+  flagged whether you give it or not: 1% at 0.3, and 4% at 0.2.
+- **Steps other than 1** aren't recognized, and nor is a channel that has any fraction in it. Those need
+  noise of at least 3 steps. With under 1 step, half or more of the clean data can be flagged. So divide
+  the readings and any `noise` by the step, and round them to exact whole numbers.
+- **Give `noise`** if there's little to estimate it from: a single time, or under 16 times for a
+  protected channel.
 
 ## Speed
 These are times for a night's observing at the default settings, on a shared 2.7 GHz Xeon where they

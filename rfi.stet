@@ -10,6 +10,7 @@ import ./src/grid { Grid }
 import ./src/losses
 import ./src/renaming
 import ./src/report
+import ./src/rounding
 import ./src/search { Found }
 import ./src/settings as options
 import ./src/spectrum { Band }
@@ -130,7 +131,8 @@ pub fn flag(
   found = if relative is some(copied) {
     search_relative(copied, grid, band, settings)
   } else {
-    search.run(grid, band, Survey.of(grid, band, settings), settings)
+    rounded = rounding.of(grid, band, none, settings.block_times)
+    search.run(grid, band, Survey.of(Grid { ..grid, rounded }, band, settings), settings)
   }
 
   var flags = report.assemble(found, lines, incoming, grid.times, channels, settings.busy_share)
@@ -145,7 +147,7 @@ fn search_relative(relative: Relative, own: Grid, band: Band, given: Settings) -
   claim search.covers(result, own.channels)
   claim every part in result { part.spares(band.protected) }
 
-  grid = Grid { ..own, power: relative.power, known_bad: no_flags }
+  grid = Grid { ..own, power: relative.power, known_bad: no_flags, rounded: relative.rounded }
   settings = Settings { ..given, noise: relative.noise, bandpass: none }
   var surveyed = Survey.of(grid, band, settings)
   surveyed.readmit(relative.above)

@@ -88,6 +88,13 @@ test "noise that's given is used in place of the estimate" {
   }).lost == [0, 1, 0]
 }
 
+test "whole numbers with no noise are judged exactly" {
+  // A spike of 6 is just at the threshold, so any dither would tip some of these over it.
+  power = List.filled_by(8 * 64, at => F32(100 + if at / 64 == 4 and at % 8 == 0 { 6 } else { 0 }))
+  settings = Settings { noise: List.filled(64, 1.0), longest_window: 1 }
+  expect checked.flag(power, 64, settings: settings).lost.sum() == 0
+}
+
 test "noise that makes no sense is refused" {
   power = List.filled(4, F32(7))
   expect flag(power, 2, settings: Settings { noise: [1.0] }) fails :wrong_noise_count

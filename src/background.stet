@@ -162,7 +162,7 @@ fn top_up(
     times = nearby.times_for(grid, channel)
     var sum = F32(0)
     for at, time in times {
-      rows[at][k] = grid.reading(time, channel)
+      rows[at][k] = grid.dithered(time, channel)
       sum += block.offset(time)
     }
 

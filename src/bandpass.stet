@@ -7,6 +7,7 @@ import ./corridor
 import ./grid { Grid }
 import ./level { Level, Points }
 import ./median { Lanes, greater, lesser, missing }
+import ./rounding { Rounded }
 import ./scatter
 import ./settings { Settings }
 import ./spectrum { Band }
@@ -22,11 +23,13 @@ pub data Relative {
   noise: List<F32>?,
   uncalibrated: List<Size>,
   above: List<u32>,
+  rounded: List<Rounded>,
 }
 
 pub spec fn Relative.fits(self, grid: Grid) -> Bool {
   @power.size == grid.power.size
     and @above.size == grid.times * grid.strips()
+    and @rounded.size <= grid.strips()
     and (if @noise is some(given) { given.size == grid.channels })
     and every channel in @uncalibrated { channel < grid.channels }
 }
@@ -51,13 +54,15 @@ pub fn Relative.of(grid: Grid, band: Band, bandpass: [F32], settings: Settings) 
   var places = List.filled_by(channels, at => F32(at))
   set_protected(edit places, band, missing)
   error = settings.bandpass_error
+  rounded = rounding.of(grid, band, gains, settings.block_times)
+  source = Grid { ..grid, rounded }
 
   part_times = grid.times.ceil_div(most_parts)
   (part_cells, part_words) = (part_times * channels, part_times * grid.strips())
   var power = List.filled(grid.power.size, F32(0)), levels = List<Level?>.filled(grid.times, none)
   parallel.each_index(grid.times.ceil_div(part_times), part => {
     fit_times(
-      grid,
+      source,
       band,
       gains,
       places,
@@ -81,7 +86,10 @@ pub fn Relative.of(grid: Grid, band: Band, bandpass: [F32], settings: Settings) 
   var above = List.filled(grid.times * grid.strips(), u32(0))
   parallel.each_index(grid.times.ceil_div(part_times), part => {
     mark_times(
+      source,
+      gains,
       limits,
+      part * part_times,
       levels.chunk_up_to(part, part_times),
       edit power.chunk_up_to(part, part_cells),
       edit above.chunk_up_to(part, part_words),
@@ -93,7 +101,7 @@ pub fn Relative.of(grid: Grid, band: Band, bandpass: [F32], settings: Settings) 
     if gain.is_nan() { uncalibrated.push(channel) }
   }
 
-  Relative { power, noise, uncalibrated, above }
+  Relative { power, noise, uncalibrated, above, rounded }
 }
 
 inline fn is_calibrated(number: F32) -> Bool { (number > 0.0) & number.is_finite() }
@@ -139,7 +147,8 @@ inline fn scale_of(numbers: [F32]) -> F32 {
   if count == 0 { 1.0 } else { F32.from_bits(u32(sum / count) << fraction_bits) }
 }
 
-// Writes the relative readings and the quiet levels of the times from `first` on.
+// Writes the relative readings and the quiet levels of the times from `first` on. Whole numbers
+// are left dithered, for the noise to be estimated from.
 simd fn fit_times(
   grid: Grid,
   band: Band,
@@ -158,19 +167,38 @@ simd fn fit_times(
   for step, edit level in levels {
     edit row = power.chunk(step, grid.channels)
     divide(grid, first + step, gains, edit row)
+    for strip, rounded in grid.rounded {
+      // A whole strip is done apart, so that it gets vector code.
+      if (strip + 1) * width <= row.size {
+        rounded.dither(edit row.chunk(strip, width), first + step, strip)
+      } else {
+        rounded.dither(edit row[strip * width..], first + step, strip)
+      }
+    }
+
     level = points.fit(row, places, band.protected, error)
   }
 }
 
-// Finds the cells of some times that are above the bandpass, and makes them infinite.
-simd fn mark_times(limits: Limits, levels: [Level?], edit power: [F32], edit above: [u32]) {
-  proved require limits.fit(limits.places.size) and power.size == levels.size * limits.places.size
-  proved require above.size == levels.size * limits.places.size.ceil_div(width)
+// Finds the cells that are above the bandpass at the times from `first` on, and makes them
+// infinite. Any dither is taken out first.
+simd fn mark_times(
+  grid: Grid,
+  gains: [F32],
+  limits: Limits,
+  first: Size,
+  levels: [Level?],
+  edit power: [F32],
+  edit above: [u32],
+) {
+  proved require limits.fit(grid.channels) and gains.size == grid.channels
+  proved require first + levels.size <= grid.times and power.size == levels.size * grid.channels
+  proved require above.size == levels.size * grid.strips()
 
-  channels = limits.places.size
   for step, found in levels {
+    edit row = power.chunk(step, grid.channels)
+    if not grid.rounded.is_empty() { divide(grid, first + step, gains, edit row) }
     fitted = found else continue
-    edit row = power.chunk(step, channels)
     level = corridor.checked(
       fitted,
       row,
@@ -178,7 +206,7 @@ simd fn mark_times(limits: Limits, levels: [Level?], edit power: [F32], edit abo
       limits.error,
       strip => limits.sigmas(fitted, strip),
     )
-    for strip, edit word in above.chunk(step, channels.ceil_div(width)) {
+    for strip, edit word in above.chunk(step, grid.strips()) {
       word = limits.lanes_above(level, row, strip)
       if word == 0 { continue }
 

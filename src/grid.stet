@@ -2,15 +2,26 @@
 
 import masks
 import ./median { Lanes }
+import ./rounding { Rounded }
 import ./strips { Range, width }
 
 // Both lists have all the channels of the first time, then those of the second, and so on.
-// `known_bad` is empty if there are no incoming flags.
-pub data Grid { power: [F32], known_bad: [Bool], times: Size, channels: Size }
+// `known_bad` is empty if there are no incoming flags. `rounded` has an item for each strip, or is
+// empty if no channel is rounded.
+pub data Grid {
+  power: [F32],
+  known_bad: [Bool],
+  times: Size,
+  channels: Size,
+  rounded: [Rounded] = none_rounded,
+}
   where times > 0
     and channels > 0
     and power.size == times * channels
     and (known_bad.size == power.size or known_bad.size == 0)
+    and rounded.size <= channels.ceil_div(width)
+
+const none_rounded: List<Rounded> = []
 
 pub fn Grid.strips(self) -> Size { @channels.ceil_div(width) }
 
@@ -18,6 +29,13 @@ pub fn Grid.reading(self, time: Size, channel: Size) -> F32 {
   proved require time < @times and channel < @channels
 
   @power[time * @channels + channel]
+}
+
+pub fn Grid.dithered(self, time: Size, channel: Size) -> F32 {
+  proved require time < @times and channel < @channels
+
+  rounded = @rounded.get(channel / width) else return @reading(time, channel)
+  rounded.dithered(@reading(time, channel), time, channel / width, channel % width)
 }
 
 pub fn Grid.is_usable(self, time: Size, channel: Size) -> Bool {
@@ -38,6 +56,17 @@ pub inline fn Grid.usable_lanes(self, time: Size, strip: Size) -> u32 {
   var word: u32 = 0
   for k in 0..@channels - strip * width { word |= u32(@is_usable(time, strip * width + k)) << k }
   word
+}
+
+// Whether any of those lanes is usable. Where they're all known bad, no reading is fetched.
+pub inline fn Grid.has_usable(self, time: Size, strip: Size, lanes: u32) -> Bool {
+  proved require time < @times and strip < @strips()
+
+  if (strip + 1) * width <= @channels and (lanes & ~@columns(strip, time).flags(0, 0)) == 0 {
+    return false
+  }
+
+  (lanes & @usable_lanes(time, strip)) != 0
 }
 
 // Some neighboring strips' cells, from some time on. Lanes that are past the last channel count as

@@ -16,15 +16,24 @@ pub fn reasons(
   incoming = List.filled_by(power.size, at => known_bad is some(flags) and flags[at])
   protected = List.filled_by(channels, channel => lines.has(channel))
   gains = settings.bandpass.map(all => gains_of(all, protected)) else List.filled(channels, F32(1))
-  relative = readings(power, incoming, channels).map(row => divided(row, gains).map(within_range))
+  own = readings(power, incoming, channels)
+  steps = divided(rounding_steps(own, protected, gains, settings.block_times), gains)
+  relative = own.map(row => divided(row, gains).map(within_range))
+  dithered = List.filled_by(times, time => dither(relative[time], time, steps, protected))
   given = settings.noise.map(all => divided(all, gains))
-  above = above_bandpass(relative.map(row => without(row, protected)), given, settings)
-  cells = List.filled_by(times, time => without(relative[time], above[time]))
+  above = above_bandpass(
+    relative.map(row => without(row, protected)),
+    dithered.map(row => without(row, protected)),
+    given,
+    settings,
+  )
+  cells = List.filled_by(times, time => without(dithered[time], above[time]))
   base = background(cells, protected, settings.block_times, settings.channel_reach)
   sigmas = given else noise(cells, base, protected, settings.block_times, settings.channel_reach)
   scores = List.filled_by(power.size, at => {
     (time, channel) = (at / channels, at % channels)
-    score(cells[time][channel], base[time][channel], sigmas[channel], settings.threshold)
+    if above[time][channel] { return none }
+    score(relative[time][channel], base[time][channel], sigmas[channel], settings.threshold)
   })
 
   var found = List<Reason>.filled_by(power.size, at => {
@@ -247,6 +256,62 @@ fn divided(values: [F32], gains: [F32]) -> List<F32> {
 
 fn within_range(value: F32) -> F32 {
   if value.abs() == F32.infinity() { F32.max_value().copysign(value) } else { value }
+}
+
+// Returns each usable reading of a channel that has another shortly before it, with that other.
+// In a single spectrum, that's the reading of the unprotected channel before it in its group of 32.
+fn changes_in(cells: Table, channel: Int, is_shared: [Bool], reach: Int) -> List<(F32, F32)> {
+  if cells.size == 1 {
+    if channel % 32 == 0 or not (is_shared[channel - 1] and is_shared[channel]) { return [] }
+    pair = (cells[0][channel - 1], cells[0][channel])
+    return if pair.0.is_finite() and pair.1.is_finite() { [pair] } else { [] }
+  }
+
+  times = usable_times(cells, channel, List.filled_by(cells.size, time => time))
+  List
+    .filled_by(times.size, at => at)
+    .filter(at => at > 0 and times[at] - times[at - 1] <= reach)
+    .map(at => (cells[times[at - 1]][channel], cells[times[at]][channel]))
+}
+
+// Whether enough of some channels' changes are up by 1, and enough are down by 1. Each count stops
+// where an F32's would.
+fn is_noisy(channels: [List<(F32, F32)>]) -> Bool {
+  all = channels.sum(pairs => min(pairs.size, 1 << 24))
+  [F32(1), -1.0].all(unit => {
+    32 * channels.sum(pairs => min(pairs.count(pair => pair.1 - pair.0 == unit), 1 << 24)) > all
+  })
+}
+
+// Returns 1 for each channel of noisy whole numbers, and 0 for the others.
+fn rounding_steps(cells: Table, protected: [Bool], gains: [F32], block_times: Int) -> List<F32> {
+  reach = min(blocks_of(cells.size, block_times)[0].size, 64)
+  is_shared =
+    List.filled_by(gains.size, channel => not protected[channel] and not gains[channel].is_nan())
+  changes = List.filled_by(gains.size, channel => changes_in(cells, channel, is_shared, reach))
+  is_whole = changes.map(pairs => pairs.all(((a, b)) => a == a.floor() and b == b.floor()))
+  List.filled_by(gains.size, channel => channel).chunks(32).list().flat_map(group => {
+    pooled = is_noisy(group.filter(at => is_shared[at] and is_whole[at]).map(at => changes[at]))
+    group.map(at => {
+      if is_whole[at] and if protected[at] { is_noisy(changes[at..at + 1]) } else { pooled } {
+        F32(1)
+      } else {
+        F32(0)
+      }
+    })
+  })
+}
+
+// Moves each reading of one time by up to half of its step, by a hash of which cell it is.
+fn dither(row: [F32], time: Int, steps: [F32], protected: [Bool]) -> List<F32> {
+  List.filled_by(row.size, channel => {
+    key = if protected[channel] { 0 } else { channel }
+    var hash = u32.wrap(time) *% 0x9E37_79B1 +% u32.wrap(key) *% 0x85EB_CA6B
+    hash = (hash ^ (hash >> 16)) *% 0x7FEB_352D
+    hash = (hash ^ (hash >> 15)) *% 0x846C_A68B
+    moved = row[channel] + steps[channel] * ((F32(hash / 65_536) + 0.5) / 65_536.0 - 0.5)
+    if moved.is_finite() { moved } else { row[channel] }
+  })
 }
 
 // A straight line across the band, and the noise of the channels that are near it. `doubt` is
@@ -499,11 +564,16 @@ pub fn second_look(row: [F32], line: Line, sigmas: [F32], error: F32) -> Line {
 }
 
 // Returns the cells of each time that are too far above its quiet level.
-fn above_bandpass(rows: Table, given: List<F32>?, settings: Settings) -> List<List<Bool>> {
+fn above_bandpass(
+  rows: Table,
+  dithered: Table,
+  given: List<F32>?,
+  settings: Settings,
+) -> List<List<Bool>> {
   if settings.bandpass is none { return rows.map(row => row.map(_ => false)) }
   error = settings.bandpass_error
-  lines = rows.map(row => quiet_level(row, error))
-  estimated = noise_across(rows, lines, error, settings.block_times)
+  lines = dithered.map(row => quiet_level(row, error))
+  estimated = noise_across(dithered, lines, error, settings.block_times)
   List.filled_by(rows.size, time => {
     row = rows[time]
     line = lines[time] else return row.map(_ => false)

@@ -23,7 +23,7 @@ pub data Settings {
   channel_reach: Size = 31,
 
   // Each channel's standard deviation, if you know it. Otherwise it's estimated from the readings,
-  // which goes wrong if they're rounded more coarsely than their noise, or there are only a few.
+  // which goes wrong if there are only a few. For whole numbers, it's that after the rounding.
   noise: List<F32>? = none,
 
   // A number for each channel, in proportion to a clean spectrum. Readings are judged relative to

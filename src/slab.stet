@@ -3,7 +3,7 @@
 // A median needs a strip at all of a block's times. Reading a wide grid that way is slow, since the
 // processor only follows a few rows at once, and with a power of two of channels, they all fall on
 // the same place in its cache. So a wide grid is copied, in sweeps of a few times across the
-// strips.
+// strips. So is a grid of whole numbers, to be dithered.
 
 import ./grid { Columns, Grid, not_finite }
 import ./median { Lanes }
@@ -49,7 +49,9 @@ pub fn Slab.of(grid: Grid, start: Size, times: Size, wanted: Range) -> Slab {
   claim result.fits(grid) and result.times == times and result.strips == wanted
 
   var slab = Slab { start, times, strips: wanted, unusable: List.filled(wanted.size() * times, 0) }
-  is_in_place = times * grid.channels <= most_in_place and wanted.end * width <= grid.channels
+  is_in_place = times * grid.channels <= most_in_place
+    and wanted.end * width <= grid.channels
+    and grid.rounded.is_empty()
   if not is_in_place { slab.copied.reserve_exact(wanted.size() * times * width) }
   slab.add_sweeps(grid, Range { start: 0, end: times / 2 }, is_in_place)
   slab.add_sweeps(grid, Range { start: times / 2, end: times }, is_in_place)
@@ -80,6 +82,29 @@ fn Slab.add_sweeps(edit self, grid: Grid, half: Range, is_in_place: Bool) {
     grid.each_part(wanted, @start + sweep.start, sweep.size(), (columns, part) => {
       @copy_strips(columns, part, sweep)
     })
+
+    if not grid.rounded.is_empty() {
+      dither(
+        grid,
+        wanted,
+        @start + sweep.start,
+        sweep.size(),
+        edit @copied[sweep.start * wanted.size() * width..],
+      )
+    }
+  }
+}
+
+// Dithers the copy of one sweep, which has `count` times.
+simd fn dither(grid: Grid, wanted: Range, first: Size, count: Size, edit copied: [F32]) {
+  proved require copied.size == wanted.size() * count * width and first + count <= grid.times
+
+  for at in 0..wanted.size() {
+    rounded = grid.rounded.get(wanted.start + at) else return
+    edit own = copied.chunk(at, count * width)
+    for step in 0..count {
+      rounded.dither(edit own.chunk(step, width), first + step, wanted.start + at)
+    }
   }
 }
 

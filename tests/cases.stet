@@ -79,7 +79,12 @@ pub fn observation(times: Int, channels: Int, edit rng: random.Rng) -> Case {
 pub fn extreme(times: Int, channels: Int, most_steps: Int, edit rng: random.Rng) -> Case {
   var case = observation(times, channels, edit rng)
   for _ in 0..rng.below(4) { add_long_streak(edit case, edit rng) }
-  if rng.chance(0.5) { rescale(edit case, edit rng) }
+  if rng.chance(0.5) {
+    rescale(edit case, edit rng)
+  } else if rng.chance(0.5) {
+    round(edit case, edit rng)
+  }
+
   if rng.chance(0.3) { case.known_bad = any_subset(case.power.size, edit rng) }
   if rng.chance(0.5) {
     is_line = any_subset(channels, edit rng)
@@ -113,6 +118,7 @@ pub fn with_bandpass(take case: Case, edit rng: random.Rng) -> Case {
   unevenness = one_of([0.0, 0.01, 1.0], edit rng)
   gains = List.filled_by(case.channels, _ => F32((unevenness * rng.normal()).exp()))
   for at, edit reading in case.power { reading *= gains[at % gains.size] }
+  if rng.chance(0.25) { round(edit case, edit rng) }
 
   case.settings.bandpass_error =
     one_of([F32(0), 0.001, 0.01, 0.01, 0.2, any_positive(edit rng)], edit rng)
@@ -178,6 +184,14 @@ fn rescale(edit case: Case, edit rng: random.Rng) {
   is_rounded = rng.chance(0.3)
   for edit reading in case.power {
     reading = unit * (shift + if is_rounded { reading.round() } else { reading })
+  }
+}
+
+// Rounds the readings to whole numbers, in all the channels or just some.
+fn round(edit case: Case, edit rng: random.Rng) {
+  is_spared = if rng.chance(0.5) { any_subset(case.channels, edit rng) } else { [] }
+  for at, edit reading in case.power {
+    if is_spared.get(at % case.channels) != true { reading = reading.round() }
   }
 }
 
