@@ -29,7 +29,6 @@ pub data Relative {
 pub spec fn Relative.fits(self, grid: Grid) -> Bool {
   @power.size == grid.power.size
     and @above.size == grid.times * grid.strips()
-    and @rounded.size <= grid.strips()
     and (if @noise is some(given) { given.size == grid.channels })
     and every channel in @uncalibrated { channel < grid.channels }
 }
@@ -167,7 +166,9 @@ simd fn fit_times(
   for step, edit level in levels {
     edit row = power.chunk(step, grid.channels)
     divide(grid, first + step, gains, edit row)
-    for strip, rounded in grid.rounded {
+    for strip in 0..grid.strips() {
+      rounded = grid.rounded.get(strip) else break
+
       // A whole strip is done apart, so that it gets vector code.
       if (strip + 1) * width <= row.size {
         rounded.dither(edit row.chunk(strip, width), first + step, strip)

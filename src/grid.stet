@@ -19,7 +19,6 @@ pub data Grid {
     and channels > 0
     and power.size == times * channels
     and (known_bad.size == power.size or known_bad.size == 0)
-    and rounded.size <= channels.ceil_div(width)
 
 const none_rounded: List<Rounded> = []
 

@@ -48,7 +48,6 @@ const section_strips = 32
 pub fn of(grid: Grid, band: Band, gains: [F32]?, block_times: Size) -> List<Rounded> {
   proved require band.is_valid() and band.channels == grid.channels and block_times > 0
   proved require if gains is some(all) { all.size == grid.channels }
-  claim result.size <= grid.strips()
 
   reach = F32(min(background.shortest_block(grid.times, block_times), longest_change))
   var rounded = List.filled_by(grid.strips(), strip => {

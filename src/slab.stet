@@ -55,6 +55,7 @@ pub fn Slab.of(grid: Grid, start: Size, times: Size, wanted: Range) -> Slab {
   if not is_in_place { slab.copied.reserve_exact(wanted.size() * times * width) }
   slab.add_sweeps(grid, Range { start: 0, end: times / 2 }, is_in_place)
   slab.add_sweeps(grid, Range { start: times / 2, end: times }, is_in_place)
+  if not grid.rounded.is_empty() { slab.dither(grid) }
   slab
 }
 
@@ -82,28 +83,25 @@ fn Slab.add_sweeps(edit self, grid: Grid, half: Range, is_in_place: Bool) {
     grid.each_part(wanted, @start + sweep.start, sweep.size(), (columns, part) => {
       @copy_strips(columns, part, sweep)
     })
-
-    if not grid.rounded.is_empty() {
-      dither(
-        grid,
-        wanted,
-        @start + sweep.start,
-        sweep.size(),
-        edit @copied[sweep.start * wanted.size() * width..],
-      )
-    }
   }
 }
 
-// Dithers the copy of one sweep, which has `count` times.
-simd fn dither(grid: Grid, wanted: Range, first: Size, count: Size, edit copied: [F32]) {
-  proved require copied.size == wanted.size() * count * width and first + count <= grid.times
+simd fn Slab.dither(edit self, grid: Grid) {
+  proved require @is_within(grid) and @copied.size == @times * @strips.size() * width
+  claim @copied.size == old @copied.size
 
-  for at in 0..wanted.size() {
-    rounded = grid.rounded.get(wanted.start + at) else return
-    edit own = copied.chunk(at, count * width)
-    for step in 0..count {
-      rounded.dither(edit own.chunk(step, width), first + step, wanted.start + at)
+  for sweep in @sweeps {
+    for strip in 0..@strips.size() {
+      rounded = grid.rounded.get(@strips.start + strip) else break
+      first = (sweep.start * @strips.size() + strip * sweep.size()) * width
+      edit own = @copied[first..first + sweep.size() * width]
+      for step in 0..sweep.size() {
+        rounded.dither(
+          edit own.chunk(step, width),
+          @start + sweep.start + step,
+          @strips.start + strip,
+        )
+      }
     }
   }
 }
