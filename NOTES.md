@@ -36,8 +36,8 @@
 - Incoming flags aren't joined.
 - The background takes one round, even where a fast drift crosses a known bad stretch.
 - A channel's bright cells in a block have no say in its level or its noise. Bright is from about 3.5
-  to 5.5 standard deviations over the block's median, and more in a short block. They stay in if
-  they're under 1 in 32 of the block's usable cells, or if it has under 5 of those.
+  to 5.5 standard deviations over the block's median, and up to 11 in a short block. They stay in if
+  there's only a cell or two that's barely bright, or if the block has under 5 usable cells.
 - A short scan's drift is judged in sections of up to 512 channels. A section counts as level if it
   has under 10 usable times, or if its channels' slopes agree no more than chance would have them.
 - That drift is smoothed over `channel_reach`, or over 31 channels on each side if that's more.

@@ -165,8 +165,9 @@ fall short in these cases:
   either setting. In a protected channel, or a band of under 4 channels, being long is enough.
 - **A long burst that isn't bright** raises the background and the noise of its block, which can hide
   faint streaks at the other times. Over up to a third of a level block, a burst of 8 standard
-  deviations hides next to none that would be caught if it were known bad. It takes 10 in a scan of
-  16 times, and 20 in one of 6.
+  deviations hides next to none that would be caught if it were known bad. It takes 15 in a scan of
+  15 times, and 20 in one of 6 to 12. A burst of 4 to 6 that long has also cost up to 7% of the clean
+  data, in the times beside it.
 - **A drift or a burst?** In a grid of one block, a time is left out of the drift if its level is
   over 3.5 times as far from the median level as is usual in the scan. That leaves out a burst
   across the band for up to a third of a level scan, and keeps all of an even drift. But wide

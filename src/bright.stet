@@ -11,14 +11,15 @@ import ./thin
 // little to. It's 0.8 of the noise, or 1.1 if a third of the block is bright. A cell is bright if
 // it's this many spreads over the median. A few cells may be close by chance, so they get more
 // room.
-inline fn most_spreads(count: F32) -> F32 { 3.5 + 40.0 / count }
+inline fn most_spreads(count: F32) -> F32 { lesser(4.0 + 1000.0 / (count * count), 10.0) }
 
 // A cell that's this many spreads under the median is a dropout, and the spread is taken again
 // without it.
 const spreads_in_dropout: F32 = 4.0
 
-// Fewer than one bright cell in this many move a median too little to be worth taking it again.
-const cells_per_bright: F32 = 32.0
+// Noise alone puts a few cells just over that height, and leaving those out would make a channel
+// seem quieter than it is. So their own heights have to add up to this many times as much.
+inline fn least_total(count: F32) -> F32 { 2.5 + count / 64.0 }
 
 // Adds a strip's bright cells to `left_out`, which has a word for each of the block's times.
 // Returns whether there were any. `rows` is as `median.of_usable` leaves it, with an infinity in
@@ -40,22 +41,23 @@ pub inline fn leave_out(rows: [Lanes], medians: Lanes, gaps: Gaps, edit left_out
   }
 
   limits = spreads(own, medians, counts, limits)
-  for k in 0..width { limits[k] = medians[k] + most_spreads(counts[k]) * limits[k] }
+  for k in 0..width { limits[k] *= most_spreads(counts[k]) }
 
-  var found = [F32(0); width]
+  var totals = [F32(0); width]
   for row in own {
     for k in 0..width {
-      found[k] += if (row[k] > limits[k]) & (row[k] < F32.infinity()) { 1.0 } else { 0.0 }
+      height = row[k] - medians[k]
+      totals[k] += if (height > limits[k]) & (row[k] < F32.infinity()) { height } else { 0.0 }
     }
   }
 
   lanes = masks.bitmask_x32(k => {
-    (counts[k] >= F32(thin.most_needed)) & (cells_per_bright * found[k] >= counts[k])
+    (counts[k] >= F32(thin.most_needed)) & (totals[k] > least_total(counts[k]) * limits[k])
   })
 
   if lanes == 0 { return false }
   for step, edit word in left_out {
-    word |= lanes & masks.bitmask_x32(k => own[step][k] > limits[k])
+    word |= lanes & masks.bitmask_x32(k => own[step][k] - medians[k] > limits[k])
   }
 
   true

@@ -624,8 +624,10 @@ fn without_bright(cells: Table, channel: Int, times: [Int]) -> List<Int> {
     times.map(time => middle - cells[time][channel]).filter(depth => 0.0 < depth < F32.infinity())
   rough = depths.sum() / (0.5 * count)
   spread = depths.filter(depth => depth <= 4.0 * rough).sum() / (0.5 * count)
-  kept = times.filter(time => not (cells[time][channel] > middle + (3.5 + 40.0 / count) * spread))
-  if 32 * (times.size - kept.size) >= times.size { kept } else { times }
+  limit = spread * if count <= 12.0 { 10.0 } else { 4.0 + 1000.0 / (count * count) }
+  in_all = times.map(time => cells[time][channel] - middle).filter(height => height > limit).sum()
+  if not (in_all > (2.5 + count / 64.0) * limit) { return times }
+  times.filter(time => not (cells[time][channel] - middle > limit))
 }
 
 // Returns the times that a block's median is taken from.

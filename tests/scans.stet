@@ -199,6 +199,11 @@ fn Checks.streaks_beside_bursts(edit self) {
     @burst_and_streaks("streaks and a burst from time {start}", is_burst, 2.0, least_caught)
   }
 
+  for (times, streak) in [(6, 4.5), (10, 3.5), (15, 3.0)] {
+    is_burst = List.filled_by(times, time => time < times / 3)
+    @burst_and_streaks("streaks in {times} times and a burst", is_burst, streak, 85.0)
+  }
+
   @burst_and_streaks("streaks and a radar", List.filled_by(450, time => time % 5 == 0), 1.0, 85.0)
 }
 
@@ -238,6 +243,20 @@ fn Checks.whole_numbers(edit self) {
   }
 }
 
+// A protected channel has no neighbors to outvote it, if its own noise is taken for a burst.
+fn Checks.short_protected_scans(edit self) {
+  lines = List.filled_by(256, channel => channel)
+  for times in [16, 20, 38] {
+    cells = List.filled(times * 256, Cell.clean(0.0))
+    masks = parallel.filled_by(
+      400,
+      seed => Case { ..draw(cells, 256, seed), protected: lines }.flags().mask,
+    )
+    lost = percent_flagged(masks, cells.map(_ => true))
+    @report("{times} clean times in protected channels: lost {lost.to_fixed(3)}%", lost < 0.1)
+  }
+}
+
 fn main() -> u8 {
   var checks = Checks {}
   checks.drifts()
@@ -246,6 +265,7 @@ fn main() -> u8 {
   checks.close_calls()
   checks.lone_times()
   checks.streaks_beside_bursts()
+  checks.short_protected_scans()
   checks.whole_numbers()
   u8(checks.has_failed)
 }
