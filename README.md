@@ -97,7 +97,17 @@ to twice the smooth error that you expect.
 - **Interference near the limit** may be partly missed. It takes about 4 standard deviations more to
   catch every cell. It takes more again in a band of under about 100 channels, or where the line has
   to be carried across a wide gap or along a bow. A bow of 0.5% adds 0.8% to the limit at the far edge
-  of a spoiled third.
+  of a spoiled third. Where the line gives way to another, the limit can move by up to about
+  `bandpass_error` more, as it sometimes does for a satellite that flickers down to nothing.
+- **Noise that changes sharply** is followed if the noisier part is at least 32 channels wide. A
+  narrower one is judged by its neighbors' noise, here and in the other tests: with ten times theirs, it
+  loses over half of its cells. So does a steep edge, less badly. With level noise, a bandpass that
+  rolls off to a twentieth in its last 100 channels costs 0.1%, and one that does so over the whole of
+  a band of 128 costs 3%. Give `noise` to avoid all of that.
+- **A satellite's channels borrow their noise** from a straight line between the clean channels on each
+  side. So within 32 channels of a much noisier part, it may have to be over that part's limit to be
+  caught. Each channel has one noise for the whole grid, so quieter times get no lower limit. If under
+  32 clean channels have a usable one two further on, each time has one noise for its whole band.
 - **A time with under 32 usable, unprotected channels** skips this test, as does a cell whose quiet
   level isn't above 0.
 
@@ -226,6 +236,7 @@ without adding them up. None of that changes an answer, but some grids and setti
 - A grid of under about 1,000 channels is searched on one core.
 - The work goes in patches of 16 times by 32 channels, and part of a patch costs as much as a whole,
   in memory too. A single channel takes about 40 bytes a cell.
+- Noisy whole numbers take about a quarter longer, to find and dither them.
 - A grid whose blocks mostly have under 5 usable cells in a channel takes two or three times as long.
 
 To time the night: `stet build bench/night.stet -o tmp/night && tmp/night`. To time one grid:
@@ -280,14 +291,18 @@ that `flag` gives it that, runs it everywhere that it should, and uses its answe
 - A protected channel is flagged as if it were alone, isn't joined along frequency, and changes no
   other channel's flags.
 - What a lone cell holds changes no background or noise but that of lone cells. With a bandpass, it
-  does have a say in its own time's quiet level.
+  does have a say in its own time's quiet level, and in the noise for `above_bandpass` unless its whole
+  time is lone.
 - A bandpass changes no protected channel's flags. An uncalibrated cell is flagged, and acts as a
   known bad one.
 - With a true bandpass, bright interference in up to a third of the band is caught, and the band's
   shape costs no clean data (test/satellites.sh).
 - A short scan's drift is followed, and that hides no burst of up to a third of a level scan
   (test/scans.sh, test/rates.sh).
-- Streaks are caught as well beside a bright burst as if it were known bad (test/troubles.sh).
+- Streaks are caught as well beside a bright burst as if it were known bad. Whole numbers are kept, and
+  so is clean data under a smooth error or uneven noise (test/troubles.sh). That tries 12,000 smooth
+  errors at the limit. In a longer run of 40,000, one lost 2 cells, and with a satellite of about 3.5 times
+  `bandpass_error`, 6 missed some or most of it.
 - `flags.reason` and `flags.loss` read the right items.
 - Blips, streaks and bursts are caught, and clean data is kept. test/rates.sh measures both over
   4,800 made-up observations.

@@ -182,7 +182,7 @@ fn Checks.passes(edit self) {
     spoiled_if(400 <= k <= 499 and 120 <= time <= 219, 1000.0)
   })
 
-  // The single channels between its teeth are joined. See the open question in NOTES.md.
+  // The single channels between its teeth are joined.
   @scan("a comb and its gaps", track, least_caught: 100.0, (_, k, _) => {
     spoiled_if(400 <= k <= 599, if k % 3 != 0 { 100.0 } else { 0.0 })
   })
