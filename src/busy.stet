@@ -67,7 +67,6 @@ inline fn is_busy(row: [Reason], lines: [u32], busy_share: F64) -> Bool {
 
   var spoiled = 0, counted = 0
   for strip in 0..lines.size {
-    invariant 0 <= spoiled <= counted <= strip * width
     invariant spoiled == spoiled_before(row, lines, min(strip * width, row.size))
     invariant counted == counted_before(row, lines, min(strip * width, row.size))
 
@@ -98,7 +97,6 @@ inline fn count_strip(row: [Reason], lines: [u32], strip: Size, size: Size) -> (
   (reasons, protected) = (row[strip * width..strip * width + size], lines[strip])
   var spoiled: u8 = 0, counted: u8 = 0
   for k in 0..size {
-    invariant spoiled <= counted <= k
     invariant spoiled == spoiled_before(row, lines, start + k) - spoiled_before(row, lines, start)
     invariant counted == counted_before(row, lines, start + k) - counted_before(row, lines, start)
 

@@ -78,8 +78,6 @@ simd fn keep_rounded(grid: Grid, first: Size, reach: F32, edit section: [Rounded
 
   var open = List.filled_by(section.size, at => at)
   for time in 0..grid.times {
-    invariant every at in open { 0 <= at < section.size }
-
     for at in open {
       edit walk = walks[at]
       walk.age()

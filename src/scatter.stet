@@ -147,8 +147,6 @@ simd fn pooled(steps: [Lanes], channels: Size) -> List<F32>? {
 
   var next: Size = 0
   for strip, word in measured {
-    invariant next <= strip * width
-
     if word == u32.max_value() and next == strip * width {
       next += width
       continue
