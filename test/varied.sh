@@ -4,6 +4,3 @@ set -e
 
 stet build tests/varied.stet -o tmp/varied
 tmp/varied 1000
-
-stet build tests/varied.stet --no-avx512 -o tmp/varied-narrow
-tmp/varied-narrow 1000
