@@ -210,13 +210,13 @@ fall short in these cases:
 
 ## Speed
 These are times for a night's observing at the default settings, on a shared 2.7 GHz Xeon where they
-vary by a quarter from run to run:
+vary by a quarter from run to run, and were taken on a busy day. A quiet one takes about a third off:
 
 | Grids | Times by channels | Four cores | Four, without AVX-512 | One core |
 |-|-|-|-|-|
-| 1,000 | 75 by 4,096 | 0.38 s | 0.77 s | 0.91 s |
-| 100 | 113 by 32,768 | 0.34 s | 0.62 s | 1.10 s |
-| 4 | 3,600 by 32,768 | 0.60 s | 0.95 s | 1.82 s |
+| 1,000 | 75 by 4,096 | 0.80 s | 1.21 s | 1.87 s |
+| 100 | 113 by 32,768 | 0.68 s | 1.10 s | 2.28 s |
+| 4 | 3,600 by 32,768 | 0.90 s | 1.54 s | 3.33 s |
 
 The plain version is over 100 times slower than one core. A large grid needs about 2.5 bytes a cell
 beside your input, of which 2 are the mask and the reasons.
