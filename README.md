@@ -300,7 +300,7 @@ that `flag` gives it that, runs it everywhere that it should, and uses its answe
 - A short scan's drift is followed, and that hides no burst of up to a third of a level scan
   (test/scans.sh, test/rates.sh).
 - Streaks are caught as well beside a bright burst as if it were known bad. Whole numbers are kept, and
-  so is clean data under a smooth error or uneven noise (test/troubles.sh). That tries 12,000 smooth
+  so is clean data under a smooth error or uneven noise (test/shares.sh). That tries 12,000 smooth
   errors at the limit. In a longer run of 40,000, one lost 2 cells, and with a satellite of about 3.5 times
   `bandpass_error`, 6 missed some or most of it.
 - `flags.reason` and `flags.loss` read the right items.
