@@ -298,7 +298,7 @@ that `flag` gives it that, runs it everywhere that it should, and uses its answe
 - With a true bandpass, bright interference in up to a third of the band is caught, and the band's
   shape costs no clean data (test/satellites.sh).
 - A short scan's drift is followed, and that hides no burst of up to a third of a level scan
-  (test/scans.sh, test/rates.sh).
+  (test/shares.sh, test/rates.sh).
 - Streaks are caught as well beside a bright burst as if it were known bad. Whole numbers are kept, and
   so is clean data under a smooth error or uneven noise (test/shares.sh). That tries 12,000 smooth
   errors at the limit. In a longer run of 40,000, one lost 2 cells, and with a satellite of about 3.5 times

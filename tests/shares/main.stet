@@ -1,7 +1,11 @@
 // Measures how much clean data is lost, and how much interference is caught, over many made-up
 // observations. Each subject has a module. test/shares.sh runs it.
 
+import ./bursts
 import ./checks { Checks }
+import ./drifts
+import ./lone_times
+import ./protected_channels
 import ./smooth_errors
 import ./streaks
 import ./uneven_noise
@@ -10,6 +14,10 @@ import ./whole_numbers
 fn main() -> u8 {
   var checks = Checks()
   streaks.check(edit checks)
+  bursts.check(edit checks)
+  drifts.check(edit checks)
+  lone_times.check(edit checks)
+  protected_channels.check(edit checks)
   whole_numbers.check(edit checks)
   uneven_noise.check(edit checks)
   smooth_errors.check(edit checks)

@@ -4,9 +4,13 @@ import random
 import ../cases { Case }
 import ./checks { Checks }
 import ./counts { Count, count, pooled }
+import ./scans { Scan, is_streak, spoiled_if }
 import ./trials { level_case }
 
-pub fn check(edit checks: Checks) { beside_drawn_bursts(edit checks) }
+pub fn check(edit checks: Checks) {
+  beside_drawn_bursts(edit checks)
+  beside_set_bursts(edit checks)
+}
 
 type Burst = steady | flickering | part_of_the_band | with_dropouts | with_a_bandpass | noise_given
 
@@ -53,5 +57,51 @@ fn beside_drawn_bursts(edit checks: Checks) {
       "streaks beside a burst, {kind}: caught {own.to_fixed(2)}%, or {twin.to_fixed(2)}% if it's known bad",
       own > twin - 1.0 and twin > 50.0,
     )
+  }
+}
+
+fn beside_set_bursts(edit checks: Checks) {
+  for (start, least_caught) in [(0, 90.0), (22, 85.0), (44, 90.0)] {
+    is_burst = List.filled_by(64, time => start <= time < start + 20)
+    beside(edit checks, "streaks and a burst from time {start}", is_burst, 2.0, least_caught)
+  }
+
+  for (times, streak) in [(6, 4.5), (10, 3.5), (15, 3.0)] {
+    is_burst = List.filled_by(times, time => time < times / 3)
+    beside(edit checks, "streaks in {times} times and a burst", is_burst, streak, 85.0)
+  }
+
+  beside(edit checks, "streaks and a radar", List.filled_by(450, time => time % 5 == 0), 1.0, 85.0)
+}
+
+// The burst has to be wholly flagged, and `least_caught` percent of the streaks at the other times.
+fn beside(edit checks: Checks, name: Str, is_burst: [Bool], streak: F64, least_caught: F64) {
+  scan = Scan { times: is_burst.size }
+  in_burst = List.filled_by(scan.times * scan.channels, at => is_burst[at / scan.channels])
+  for burst in [20.0, 1000.0] {
+    for has_bandpass in [false, true] {
+      [lost, caught, of_burst] = pooled(scan.draws, seed => {
+        var trial = scan.draw(seed, (time, channel) => {
+          extra = burst * F64(Int(is_burst[time])) + streak * F64(Int(is_streak(channel)))
+          spoiled_if(extra > 0.0, extra)
+        })
+
+        if has_bandpass {
+          trial.case.settings.bandpass = List.filled(scan.channels, 1.0)
+        }
+
+        mask = trial.case.flags().mask
+        [
+          count(mask.size, at => trial.truths[at] == :clean, at => mask[at]),
+          count(mask.size, at => trial.truths[at] == :spoiled and not in_burst[at], at => mask[at]),
+          count(mask.size, at => in_burst[at], at => mask[at]),
+        ]
+      })
+
+      checks.report(
+        "{name} of {burst}, bandpass {has_bandpass}: lost {lost.to_fixed(3)}%, caught {caught.to_fixed(2)}%",
+        lost < 0.1 and caught >= least_caught and of_burst == 100.0,
+      )
+    }
   }
 }

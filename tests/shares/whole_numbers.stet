@@ -1,12 +1,17 @@
 // Rounding the readings to whole numbers costs no clean data, and hides no streak.
 
 import random
+import rfi { Settings }
 import ../cases { Case }
-import ./checks { Checks }
+import ./checks { Checks, Limits }
 import ./counts { Count, count, pooled }
-import ./trials { level_case }
+import ./scans { is_streak }
+import ./trials { Trial, Truth, level_case }
 
-pub fn check(edit checks: Checks) { drawn_roundings(edit checks) }
+pub fn check(edit checks: Checks) {
+  drawn_roundings(edit checks)
+  set_levels(edit checks)
+}
 
 type Rounded =
   | plainly
@@ -71,4 +76,41 @@ fn drawn_roundings(edit checks: Checks) {
       own < twin + 0.03,
     )
   }
+}
+
+fn set_levels(edit checks: Checks) {
+  for times in [75, 450] {
+    for level in [100.0, 100.25, 100.4, 100.5, 100.75] {
+      at_level(edit checks, times, level, 0.5, 0.58)
+      at_level(edit checks, times, level, 0.8, 0.85)
+      at_level(edit checks, times, level, 0.8, none)
+      at_level(edit checks, times, level, 2.0, none)
+    }
+  }
+}
+
+// Tries a clean scan, and then one with streaks of twice the noise. `given` is the `noise` setting.
+fn at_level(edit checks: Checks, times: Int, level: F64, noise: F64, given: F32?) {
+  name = "{times} whole numbers near {level} with noise of {noise}, given {given is not none}"
+  checks.trials(name, 20, Limits {}, seed => rounded(seed, times, level, noise, given, 0.0))
+
+  limits = Limits { least_caught: if times < 450 { none } else { 95.0 } }
+  checks.trials("{name}, and streaks", 20, limits, seed => {
+    rounded(seed, times, level, noise, given, 2.0 * noise)
+  })
+}
+
+// The readings are rounded to whole numbers once `streak` is added.
+fn rounded(seed: Int, times: Int, level: F64, noise: F64, given: F32?, streak: F64) -> Trial {
+  var rng = random.new(seed)
+  extras = List.filled_by(times * 256, at => if is_streak(at % 256) { streak } else { 0.0 })
+  case = Case {
+    power: extras.map(extra => F32((level + noise * rng.normal() + extra).round())),
+    channels: 256,
+    known_bad: extras.map(_ => false),
+    protected: [],
+    settings: Settings { noise: given.map(sigma => List.filled(256, sigma)) },
+  }
+
+  Trial { case, truths: extras.map(extra => if extra > 0.0 { Truth.spoiled } else { Truth.clean }) }
 }
