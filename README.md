@@ -296,7 +296,7 @@ that `flag` gives it that, runs it everywhere that it should, and uses its answe
 - A bandpass changes no protected channel's flags. An uncalibrated cell is flagged, and acts as a
   known bad one.
 - With a true bandpass, bright interference in up to a third of the band is caught, and the band's
-  shape costs no clean data (test/satellites.sh).
+  shape costs no clean data (test/shares.sh).
 - A short scan's drift is followed, and that hides no burst of up to a third of a level scan
   (test/shares.sh, test/rates.sh).
 - Streaks are caught as well beside a bright burst as if it were known bad. Whole numbers are kept, and

@@ -1,11 +1,12 @@
 // A burst across the band is caught, if it fills up to a third of a short scan.
 
 import ./checks { Checks, Limits }
-import ./scans { Scan, spoiled_if }
+import ./scans { BandScan, Scan, spoiled_if }
 
 pub fn check(edit checks: Checks) {
   long_bursts(edit checks)
   close_calls(edit checks)
+  with_a_bandpass(edit checks)
 }
 
 fn long_bursts(edit checks: Checks) {
@@ -40,4 +41,20 @@ fn close_calls(edit checks: Checks) {
       (time, _) => spoiled_if(time < 5, 3.0),
     )
   }
+}
+
+fn with_a_bandpass(edit checks: Checks) {
+  checks.band_scan(
+    "a faint burst",
+    BandScan { times: 450 },
+    Limits { least_caught: 95.0 },
+    (time, _, _) => spoiled_if(time == 100, 1.5),
+  )
+
+  checks.band_scan(
+    "a long burst",
+    BandScan { times: 38 },
+    Limits { least_caught: 100.0 },
+    (time, _, _) => spoiled_if(time <= 11, 20.0),
+  )
 }

@@ -1,7 +1,7 @@
 // Prints a line for each check, and remembers whether any has failed.
 
 import ./counts { pooled }
-import ./scans { Cell, Scan }
+import ./scans { BandScan, Cell, Scan }
 import ./trials { Trial }
 
 pub type Checks { pub readonly has_failed: Bool = false }
@@ -55,4 +55,20 @@ pub fn Checks.scan(
   cell_at: pure fn(Int, Int) -> Cell,
 ) {
   @trials(name, scan.draws, limits, seed => scan.draw(seed, cell_at))
+}
+
+// `cell_at` is also given a number that's drawn evenly from 0 to 1.
+pub fn Checks.band_scan(
+  edit self,
+  name: Str,
+  scan: BandScan,
+  limits: Limits = Limits {},
+  cell_at: pure fn(Int, Int, F64) -> Cell,
+) {
+  @trials(
+    "{name}, {scan.times} by {scan.channels}",
+    scan.draws,
+    limits,
+    seed => scan.draw(seed, cell_at),
+  )
 }

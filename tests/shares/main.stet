@@ -6,6 +6,7 @@ import ./checks { Checks }
 import ./drifts
 import ./lone_times
 import ./protected_channels
+import ./satellites
 import ./smooth_errors
 import ./streaks
 import ./uneven_noise
@@ -19,6 +20,7 @@ fn main() -> u8 {
   lone_times.check(edit checks)
   protected_channels.check(edit checks)
   whole_numbers.check(edit checks)
+  satellites.check(edit checks)
   uneven_noise.check(edit checks)
   smooth_errors.check(edit checks)
   u8(checks.has_failed)

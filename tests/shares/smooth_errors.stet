@@ -3,11 +3,15 @@
 import math { tau }
 import random
 import rfi { Settings }
-import ./checks { Checks }
+import ./checks { Checks, Limits }
 import ./counts { Count, count, pooled }
+import ./scans { BandScan }
 import ./trials { level_case }
 
-pub fn check(edit checks: Checks) { drawn_curves(edit checks) }
+pub fn check(edit checks: Checks) {
+  drawn_curves(edit checks)
+  set_curves(edit checks)
+}
 
 // Returns a curve that reaches from -1 to 1. It's one wave, or two, or a line with a rounded
 // corner.
@@ -80,5 +84,27 @@ fn drawn_curves(edit checks: Checks) {
       "a smooth error and a {kind}: {lost.to_fixed(5)}% of clean cells above, and {caught.to_fixed(3)}% of the others",
       lost < 0.0001 and caught > 99.9,
     )
+  }
+}
+
+fn set_curves(edit checks: Checks) {
+  scan = BandScan { times: 75, band: :level }
+  for eighths in 0..8 {
+    curve = List.filled_by(1024, k => 5.0 * (tau * (F64(k) / 1024.0 + F64(eighths) / 8.0)).cos())
+    for first in [100, 362, 600] {
+      name = "a curve at {eighths} eighths"
+      checks.band_scan(
+        "{name} and a satellite from {first}",
+        scan,
+        Limits { least_above: 100.0 },
+        (_, k, _) => {
+          if first <= k < first + 300 { :spoiled(curve[k] + 1000.0) } else { :clean(curve[k]) }
+        },
+      )
+
+      checks.band_scan("{name} and a gap from {first}", scan, (_, k, _) => {
+        if first <= k < first + 300 { :known_bad } else { :clean(curve[k]) }
+      })
+    }
   }
 }

@@ -2,14 +2,15 @@
 
 import random
 import ../cases { Case }
-import ./checks { Checks }
+import ./checks { Checks, Limits }
 import ./counts { Count, count, pooled }
-import ./scans { Scan, is_streak, spoiled_if }
+import ./scans { BandScan, Scan, is_streak, spoiled_if }
 import ./trials { level_case }
 
 pub fn check(edit checks: Checks) {
   beside_drawn_bursts(edit checks)
   beside_set_bursts(edit checks)
+  with_a_bandpass(edit checks)
 }
 
 type Burst = steady | flickering | part_of_the_band | with_dropouts | with_a_bandpass | noise_given
@@ -104,4 +105,13 @@ fn beside(edit checks: Checks, name: Str, is_burst: [Bool], streak: F64, least_c
       )
     }
   }
+}
+
+fn with_a_bandpass(edit checks: Checks) {
+  checks.band_scan(
+    "faint streaks",
+    BandScan { times: 450 },
+    Limits { least_caught: 95.0 },
+    (_, k, _) => spoiled_if(k % 100 == 50, 1.0),
+  )
 }

@@ -2,11 +2,15 @@
 
 import math { tau }
 import random
-import ./checks { Checks }
+import ./checks { Checks, Limits }
 import ./counts { Count, count, pooled }
+import ./scans { Band, BandScan, spoiled_if }
 import ./trials { level_case }
 
-pub fn check(edit checks: Checks) { drawn_noise(edit checks) }
+pub fn check(edit checks: Checks) {
+  drawn_noise(edit checks)
+  set_bands(edit checks)
+}
 
 type Noise = even | wavy | stepped | wavy_with_dropouts | wavy_in_few_times
 
@@ -61,4 +65,24 @@ fn drawn_noise(edit checks: Checks) {
       lost < 0.03 and caught > 99.9,
     )
   }
+}
+
+fn set_bands(edit checks: Checks) {
+  for band in [Band.rolled_off, Band.divided] {
+    scan = BandScan { times: 75, band, noise: 5.0 }
+    checks.band_scan("level noise, {band}", scan, (_, _, _) => :clean(0.0))
+    for least in [1000.0, 100.0] {
+      checks.band_scan(
+        "level noise and {least} to 1000, {band}",
+        scan,
+        Limits { least_above: 100.0 },
+        (_, k, drawn) => {
+          spoiled_if(400 <= k <= 499, least + (1000.0 - least) * drawn)
+        },
+      )
+    }
+  }
+
+  scan = BandScan { times: 75, band: :noisy_quarter, noise: 10.0 }
+  checks.band_scan("a noisy quarter", scan, Limits { most_lost: 0.5 }, (_, _, _) => :clean(0.0))
 }
