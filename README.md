@@ -298,13 +298,13 @@ that `flag` gives it that, runs it everywhere that it should, and uses its answe
 - With a true bandpass, bright interference in up to a third of the band is caught, and the band's
   shape costs no clean data (test/shares.sh).
 - A short scan's drift is followed, and that hides no burst of up to a third of a level scan
-  (test/shares.sh, test/rates.sh).
+  (test/shares.sh).
 - Streaks are caught as well beside a bright burst as if it were known bad. Whole numbers are kept, and
   so is clean data under a smooth error or uneven noise (test/shares.sh). That tries 12,000 smooth
   errors at the limit. In a longer run of 40,000, one lost 2 cells, and with a satellite of about 3.5 times
   `bandpass_error`, 6 missed some or most of it.
 - `flags.reason` and `flags.loss` read the right items.
-- Blips, streaks and bursts are caught, and clean data is kept. test/rates.sh measures both over
+- Blips, streaks and bursts are caught, and clean data is kept. test/shares.sh measures both over
   4,800 made-up observations.
 
 **Checked at run time,** in your own code. It's a panic to make `Settings` with a value outside its

@@ -5,12 +5,13 @@ import ../cases { Case }
 import ./checks { Checks, Limits }
 import ./counts { Count, count, pooled }
 import ./scans { BandScan, Scan, is_streak, spoiled_if }
-import ./trials { level_case }
+import ./trials { Trial, in_runs, level_case }
 
 pub fn check(edit checks: Checks) {
   beside_drawn_bursts(edit checks)
   beside_set_bursts(edit checks)
   with_a_bandpass(edit checks)
+  among_missing_channels(edit checks)
 }
 
 type Burst = steady | flickering | part_of_the_band | with_dropouts | with_a_bandpass | noise_given
@@ -114,4 +115,58 @@ fn with_a_bandpass(edit checks: Checks) {
     Limits { least_caught: 95.0 },
     (_, k, _) => spoiled_if(k % 100 == 50, 1.0),
   )
+}
+
+type Missing = whole_band | comb | scattered_channels | missing_bands | any_reach
+
+fn among_missing_channels(edit checks: Checks) {
+  for kind in Missing.all {
+    checks.trials(
+      "a streak, {kind}",
+      400,
+      Limits { least_caught: 95.0 },
+      seed => streak_among(kind, seed),
+    )
+  }
+}
+
+fn streak_among(kind: Missing, seed: Int) -> Trial {
+  var rng = random.new(seed)
+  channels = rng.between(32, 250)
+  match kind {
+    :whole_band => with_streak(List.filled(channels, false), edit rng)
+    :comb => {
+      period = rng.between(2, 6)
+      with_streak(List.filled_by(channels, channel => channel % period != 0), edit rng)
+    }
+    :scattered_channels => {
+      share = 0.8 * rng.float()
+      with_streak(List.filled_by(channels, _ => rng.chance(share)), edit rng)
+    }
+    :missing_bands => with_streak(in_runs(channels, 50, 100, edit rng), edit rng)
+    :any_reach => {
+      var trial = with_streak(in_runs(4 * channels, 50, 500, edit rng), edit rng)
+      trial.case.settings.channel_reach = 8 + rng.below(8 << rng.below(9))
+      trial
+    }
+  }
+}
+
+// The missing channels are known bad or protected, and another has a streak as faint as the noise.
+fn with_streak(is_missing: [Bool], edit rng: random.Rng) -> Trial {
+  (times, channels) = (rng.between(128, 300), is_missing.size)
+  all = List.filled_by(channels, channel => channel)
+  var trial = Trial.sloping(times, channels, edit rng)
+  if rng.chance(0.7) {
+    trial.case.known_bad = List.filled_by(times * channels, at => is_missing[at % channels])
+  } else {
+    trial.case.protected = all.filter(channel => is_missing[channel])
+  }
+
+  present = all.filter(channel => not is_missing[channel])
+  if rng.choice(present) is some(channel) {
+    for time in 0..times { trial.spoil(time, channel, 1.0) }
+  }
+
+  trial
 }
