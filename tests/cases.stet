@@ -2,6 +2,7 @@
 
 import random
 import rfi { Flags, Settings }
+import ../src/plain
 import ./checked
 
 pub data Case {
@@ -14,6 +15,15 @@ pub data Case {
 
 pub fn Case.flags(self) -> Flags {
   checked.flag(@power, @channels, @known_bad, @protected, @settings)
+}
+
+// Returns what `flags` should, going by the plain version's reasons.
+pub fn Case.plain_flags(self) -> Flags {
+  reasons = plain.reasons(@power, @channels, @known_bad, @protected, @settings)
+  var lost = List.filled(@channels, 0)
+  for at, reason in reasons { lost[at % @channels] += Int(reason != :clean) }
+  mask = reasons.map(reason => reason != :clean)
+  Flags { times: @power.size / @channels, channels: @channels, mask, reasons, lost }
 }
 
 pub const odd_readings: List<F32> = [

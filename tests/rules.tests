@@ -2,7 +2,6 @@
 
 import random
 import rfi { Reason, Settings }
-import ../src/plain
 import ./cases { Case, extreme, observation, odd_readings, with_bandpass, with_lower_share }
 import ./chains
 import ./checked
@@ -11,17 +10,8 @@ type Side = Int where 1 <= it <= 70
 
 fn expect_plain_answer(case: Case) {
   flags = case.flags()
-  reasons = plain.reasons(case.power, case.channels, case.known_bad, case.protected, case.settings)
-  expect flags.reasons == reasons
-  expect flags.mask == reasons.map(reason => reason != :clean)
-
-  var lost = List.filled(case.channels, 0)
-  for at, reason in reasons {
-    if reason != :clean { lost[at % case.channels] += 1 }
-    expect (reason == :known_bad) == case.known_bad[at]
-  }
-
-  expect flags.lost == lost
+  expect flags == case.plain_flags()
+  expect flags.reasons.map(reason => reason == :known_bad) == case.known_bad
 }
 
 test "the answer is the plain version's" (times: Side, channels: Side, seed: u32) {

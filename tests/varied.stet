@@ -4,7 +4,6 @@
 import parallel
 import random
 import rfi { Settings }
-import ../src/plain
 import ./cases { Case }
 import ./chains
 
@@ -48,16 +47,7 @@ fn longest_case(is_along_time: Bool) -> Case {
   }
 }
 
-fn agrees(case: Case) -> Bool {
-  channels = case.channels
-  flags = case.flags()
-  reasons = plain.reasons(case.power, channels, case.known_bad, case.protected, case.settings)
-  var lost = List.filled(channels, 0)
-  for at, reason in reasons { lost[at % channels] += Int(reason != :clean) }
-  flags.reasons == reasons
-    and flags.mask == reasons.map(reason => reason != :clean)
-    and flags.lost == lost
-}
+fn agrees(case: Case) -> Bool { case.flags() == case.plain_flags() }
 
 fn main() -> u8 {
   count = Env.args().first()?.to_int() else 100
