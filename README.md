@@ -59,10 +59,10 @@ Every test then judges a reading relative to its channel's number. Any `noise` s
 own units. A channel whose number isn't finite and above 0 is flagged as `uncalibrated`, and acts as
 known bad. A protected channel ignores its number.
 
-Each time gets a quiet level, which is a straight line across the band (src/level.stet). A reading is
+Each time gets a quiet level, which is a straight line across the band (src/bandpass/level.stet). A reading is
 `above_bandpass` if it's over that by more than `bandpass_error` of the level plus `threshold` times
 the noise. At the defaults, with a level of 1,000 and noise of 1, that limit is 16. Unless you give
-`noise`, it's the clean noise in that part of the band (src/scatter.stet), which needn't be in
+`noise`, it's the clean noise in that part of the band (src/bandpass/scatter.stet), which needn't be in
 proportion to the bandpass. Such a cell has no say in the background, the drift or the noise, and is
 joined as a blip is. So the clean channels inside a close comb are flagged too, unless
 `join_channels` is 0.
@@ -81,7 +81,7 @@ clean data that are lost:
 An error that's smooth, with a period of 200 channels or more, only has to stay within **half** of
 `bandpass_error` of a straight line. That's 0.5% at the defaults, and holds wherever a satellite or a
 gap of up to a third of the band lies. If a time's fitted line strays from part of the band, it gives
-way to a line that's within that half of most of the band, that part included (src/corridor.stet).
+way to a line that's within that half of most of the band, that part included (src/bandpass/corridor.stet).
 
 With a larger error there's no such line, so the fitted one stands, and clean channels can be
 `above_bandpass`, even with no satellite or gap. A curve of 0.9% has cost 5%. So set `bandpass_error`
@@ -129,19 +129,19 @@ And what it holds changes no other channel's flags, here or in any other test.
 ## How it works
 1. **Background.** Each channel's median over a block of times is smoothed along frequency, and the
    blocks are joined by straight lines. A grid of one block gets its slope from a line that's fitted
-   to its quiet times (src/drift.stet). Known bad cells are ignored, and so are cells that are far
-   above the rest of their block (src/bright.stet).
+   to its quiet times (src/survey/drift.stet). Known bad cells are ignored, and so are cells that are far
+   above the rest of their block (src/survey/bright.stet).
 2. **Noise.** Each channel's noise comes from the median distance to that background, pooled with
    its neighbors'. It ignores the same cells.
 3. **Windows.** Single cells are tested first, and then windows of 2, 4, 8 cells and so on, along
    time and along frequency, with a lower threshold for each length. This is a form of SumThreshold.
    A cell that's already flagged is left out of every later sum.
 4. **Joining.** Short gaps between the flags that were found are filled.
-5. **Busy times.** The rest of each busy time is flagged (src/busy.stet). That's done last and once, so
+5. **Busy times.** The rest of each busy time is flagged (src/report/busy.stet). That's done last and once, so
    it changes no background, noise, window or join.
 
 The median of whole numbers can be off by half, so noisy ones are dithered for the first two steps
-(src/rounding.stet). The dither is the same on every call, and cells are judged by their own readings.
+(src/survey/rounding.stet). The dither is the same on every call, and cells are judged by their own readings.
 
 A protected channel does the first four along time only, from its own readings.
 
@@ -228,8 +228,8 @@ brings that to about 4. Held to one core, a band of 256 channels or fewer takes 
 A `busy_share` under 1 usually adds a tenth or less, and needs no more memory. It adds about a quarter
 in a narrow band where every time is busy.
 
-The background and the noise are found in stripes of channels (src/survey.stet), and the windows are
-run in tiles that stay in the cache (src/search.stet). Cheap upper bounds rule out most windows
+The background and the noise are found in stripes of channels (src/survey/survey.stet), and the windows are
+run in tiles that stay in the cache (src/search/search.stet). Cheap upper bounds rule out most windows
 without adding them up. None of that changes an answer, but some grids and settings cost more a cell:
 - Any `channel_reach` but 31, or a `block_times` over 64, uses a slower way to take medians.
 - A grid of one block takes up to twice as long, to find its drift.
@@ -264,22 +264,22 @@ The compiler enforces that the readings are never altered, since `flag` only bor
 that `flag` gives it that, runs it everywhere that it should, and uses its answer.
 - **A busy time loses just its clean, unprotected cells,** and any other time is left as it is. A time
   that's busy at one share is busy at every lower one, and its protected cells have no say in that
-  (src/busy.stet).
+  (src/report/busy.stet).
 - **A flagged spike can't inflate a window.** A cell that's marked as flagged adds a fixed amount,
-  whatever its reading. So does a protected channel, along frequency (src/tile.stet,
-  src/frequency_sums.stet).
-- **Overflow never changes whether a window is over its limit** (src/time_sums.stet,
-  src/frequency_sums.stet). For windows of 8, and of 16 along frequency, this assumes that shorter ones
+  whatever its reading. So does a protected channel, along frequency (src/search/tile.stet,
+  src/search/frequency_sums.stet).
+- **Overflow never changes whether a window is over its limit** (src/search/time_sums.stet,
+  src/search/frequency_sums.stet). For windows of 8, and of 16 along frequency, this assumes that shorter ones
   have flagged any four cells in a row that are exactly at the single-cell threshold.
 - **The shortcuts for speed don't rule out a window that's over its limit.** For windows of 16 to 128,
-  this assumes that their totals are updated after each new flag (src/tallies.stet, src/totals.stet).
-  For shorter ones, it covers only a window that holds no part of an earlier run (src/peaks.stet).
+  this assumes that their totals are updated after each new flag (src/sieve/tallies.stet, src/sieve/totals.stet).
+  For shorter ones, it covers only a window that holds no part of an earlier run (src/sieve/peaks.stet).
 - **The pieces that the band is searched in overlap** by as much as all the windows and a join can
   reach. That cutting it up changes no answer is proved only of a model of the search
-  (src/margins.stet).
+  (src/search/margins.stet).
 
 **Only tested:**
-- The mask and reasons match those of the plain version, src/plain.stet, exactly. That's tried on
+- The mask and reasons match those of the plain version, src/plain/plain.stet, exactly. That's tried on
   generated grids, and on the built vector code with up to 3.7 million cells and with 5,000 mixes of
   shape and settings, of which over 1,000 have a bandpass and 1,000 a lower `busy_share`. They draw on
   the whole range of every setting, with up to all channels protected. No proof says what values the
@@ -310,3 +310,17 @@ that `flag` gives it that, runs it everywhere that it should, and uses its answe
 **Checked at run time,** in your own code. It's a panic to make `Settings` with a value outside its
 range, or to call `flags.reason` or `flags.loss` for a cell that isn't in the grid, or after resizing
 the lists that they read.
+
+## The code
+`flag` is in rfi.stet, and calls the steps in order. Each step has a folder, and the file that's named
+after the folder is the one to read first. To learn the exact rules, start with src/plain.
+
+| Folder | What it does |
+|-|-|
+| src/bandpass | Divides the readings by the bandpass, and finds the cells that are above it |
+| src/survey | Estimates the background and the noise |
+| src/search | Scores each cell, slides the windows and joins the flags |
+| src/sieve | Rules out most windows for the search, and changes no answer |
+| src/report | Writes the reasons and the mask, drops busy times and counts the losses |
+| src/common | Has what the steps share: the grid, its strips and lanes, and medians. Start with strips.stet |
+| src/plain | Does the whole job a cell at a time, for the tests to compare with |

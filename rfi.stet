@@ -5,18 +5,18 @@ pub module
 // A panic would stop the caller's whole pipeline, so every index, sum and conversion is proved.
 must not panic
 
-import ./src/bandpass { Relative }
-import ./src/grid { Grid }
-import ./src/losses
-import ./src/renaming
-import ./src/report
-import ./src/rounding
-import ./src/search { Found }
+import ./src/bandpass/bandpass { Relative }
+import ./src/bandpass/renaming
+import ./src/common/grid { Grid }
+import ./src/common/spectrum { Band }
+import ./src/common/strips { depth, width }
+import ./src/report/losses
+import ./src/report/report
+import ./src/search/search { Found }
+import ./src/search/tile
 import ./src/settings as options
-import ./src/spectrum { Band }
-import ./src/strips { depth, width }
-import ./src/survey { Survey }
-import ./src/tile
+import ./src/survey/rounding
+import ./src/survey/survey { Survey }
 
 pub type Settings = options.Settings
 pub type Length = tile.Length

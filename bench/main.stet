@@ -3,7 +3,7 @@
 // passes the band's true shape. --busy sets `busy_share` to 0, which leaves the most to drop.
 
 import rfi { Settings }
-import ../src/plain
+import ../src/plain/plain
 import ./sky { Observation, Sky }
 
 fn speed(took: Duration, cells: Int) -> Text {

@@ -1,7 +1,7 @@
 // Lets tests work with tiles a cell at a time.
 
-import ./strips { depth, has_lane, width }
-import ./tile { Marks, Score, Tile }
+import ./common/strips { depth, has_lane, width }
+import ./search/tile { Marks, Score, Tile }
 
 // Returns a tile that keeps all of its scores, with nothing flagged or protected.
 pub fn blank_tile(times: Size, channels: Size) -> Tile {

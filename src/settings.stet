@@ -1,4 +1,4 @@
-import ./tile { Length }
+import ./search/tile { Length }
 
 // The defaults suit averaged readings, whose noise is close to Gaussian.
 pub data Settings {

@@ -2,7 +2,7 @@
 
 import random
 import rfi { Flags, Settings }
-import ../src/plain
+import ../src/plain/plain
 import ./checked
 
 pub data Case {

@@ -2,7 +2,7 @@
 // so that the package doesn't import the plain version, which isn't proved free of panics.
 
 import rfi { Flags, Problem, Settings }
-import ../src/plain
+import ../src/plain/plain
 
 pub fn flag(
   power: [F32],

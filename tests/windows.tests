@@ -1,13 +1,13 @@
 // One length of window, which has to flag the same cells along time and along frequency.
 
 import random
-import ../src/along_frequency
-import ../src/along_time { Pass }
+import ../src/common/strips { Range, depth }
 import ../src/helpers { bits_of, blank_tile, mark, score_of }
-import ../src/plain { Cell }
-import ../src/sieve { Sieve }
-import ../src/strips { Range, depth }
-import ../src/tile { Length, Scores, Tile, Window }
+import ../src/plain/plain { Cell }
+import ../src/search/along_frequency
+import ../src/search/along_time { Pass }
+import ../src/search/tile { Length, Scores, Tile, Window }
+import ../src/sieve/sieve { Sieve }
 
 // Flagged cells get a score too, which no window may use.
 fn tile_of(lines: [List<Cell>], is_along_time: Bool) -> Tile {

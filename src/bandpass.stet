@@ -1,275 +1,0 @@
-// Takes the band's shape out of the readings, so that the other tests see a flat band, and finds
-// the interference that stands above each time's quiet level.
-
-import masks
-import parallel
-import ./corridor
-import ./grid { Grid }
-import ./level { Level, Points }
-import ./median { Lanes, greater, lesser, missing }
-import ./rounding { Rounded }
-import ./scatter
-import ./settings { Settings }
-import ./spectrum { Band }
-import ./strips { has_lane, width }
-
-// A copy of a grid, with each reading and any given noise divided by its channel's gain. A cell
-// that's known bad, isn't finite or is in one of the `uncalibrated` channels is missing.
-//
-// `above` has a word for each strip of each time, with the cells that are above the bandpass. Those
-// are made infinite, so the survey leaves them out, and they score as blips.
-pub data Relative {
-  power: List<F32>,
-  noise: List<F32>?,
-  uncalibrated: List<Size>,
-  above: List<u32>,
-  rounded: List<Rounded>,
-}
-
-pub spec fn Relative.fits(self, grid: Grid) -> Bool {
-  @power.size == grid.power.size
-    and @above.size == grid.times * grid.strips()
-    and (if @noise is some(given) { given.size == grid.channels })
-    and every channel in @uncalibrated { channel < grid.channels }
-}
-
-// The times are shared among the cores in up to this many parts.
-const most_parts = 8
-
-pub fn Relative.of(grid: Grid, band: Band, bandpass: [F32], settings: Settings) -> Relative {
-  proved require band.is_valid() and band.channels == grid.channels
-  proved require bandpass.size == grid.channels
-  proved require if settings.noise is some(given) { given.size == grid.channels }
-  claim result.fits(grid)
-
-  channels = grid.channels
-  gains = gains_of(bandpass, band)
-  noise = if settings.noise is some(given) {
-    List.filled_by(channels, at => given[at] / gains[at])
-  } else {
-    none
-  }
-
-  var places = List.filled_by(channels, at => F32(at))
-  set_protected(edit places, band, missing)
-  error = settings.bandpass_error
-  rounded = rounding.of(grid, band, gains, settings.block_times)
-  source = Grid { ..grid, rounded }
-
-  part_times = grid.times.ceil_div(most_parts)
-  (part_cells, part_words) = (part_times * channels, part_times * grid.strips())
-  var power = List.filled(grid.power.size, F32(0)), levels = List<Level?>.filled(grid.times, none)
-  parallel.each_index(grid.times.ceil_div(part_times), part => {
-    fit_times(
-      source,
-      band,
-      gains,
-      places,
-      error,
-      part * part_times,
-      edit power.chunk_up_to(part, part_cells),
-      edit levels.chunk_up_to(part, part_times),
-    )
-  })
-
-  sigmas =
-    noise else scatter.of(Grid { ..grid, power }, levels, places, error, settings.block_times)
-  limits = Limits {
-    error,
-    threshold: settings.threshold,
-    places,
-    noise: if sigmas is some(found) { found[..] } else { places[..0] },
-    is_given: noise is not none,
-  }
-
-  var above = List.filled(grid.times * grid.strips(), u32(0))
-  parallel.each_index(grid.times.ceil_div(part_times), part => {
-    mark_times(
-      source,
-      gains,
-      limits,
-      part * part_times,
-      levels.chunk_up_to(part, part_times),
-      edit power.chunk_up_to(part, part_cells),
-      edit above.chunk_up_to(part, part_words),
-    )
-  })
-
-  var uncalibrated = List<Size>()
-  for channel, gain in gains {
-    if gain.is_nan() { uncalibrated.push(channel) }
-  }
-
-  Relative { power, noise, uncalibrated, above, rounded }
-}
-
-inline fn is_calibrated(number: F32) -> Bool { (number > 0.0) & number.is_finite() }
-
-// Returns what to divide each channel by: 1 if it's protected, and NaN if it's uncalibrated.
-simd fn gains_of(bandpass: [F32], band: Band) -> List<F32> {
-  proved require band.is_valid() and bandpass.size == band.channels
-  claim result.size == bandpass.size
-
-  var gains = copy bandpass
-  set_protected(edit gains, band, missing)
-  scale = scale_of(gains)
-  for edit gain in gains {
-    gain = if is_calibrated(gain) { greater(gain / scale, F32.smallest_normal()) } else { missing }
-  }
-
-  set_protected(edit gains, band, 1.0)
-  gains
-}
-
-fn set_protected(edit values: [F32], band: Band, value: F32) {
-  proved require band.is_valid() and values.size == band.channels
-
-  for strip, word in band.protected {
-    if word == 0 { continue }
-    for k in 0..width {
-      if has_lane(word, k) { values[strip * width + k] = value }
-    }
-  }
-}
-
-const fraction_bits = 23
-
-// Returns 2 to the mean exponent of the calibrated numbers. Dividing them by that rounds nothing,
-// and keeps the readings near their own size, whatever the bandpass's scale.
-inline fn scale_of(numbers: [F32]) -> F32 {
-  var sum = 0, count = 0
-  for number in numbers {
-    sum += if is_calibrated(number) { Int(max(number.bits() >> fraction_bits, 1)) } else { 0 }
-    count += Int(is_calibrated(number))
-  }
-
-  if count == 0 { 1.0 } else { F32.from_bits(u32(sum / count) << fraction_bits) }
-}
-
-// Writes the relative readings and the quiet levels of the times from `first` on. Whole numbers
-// are left dithered, for the noise to be estimated from.
-simd fn fit_times(
-  grid: Grid,
-  band: Band,
-  gains: [F32],
-  places: [F32],
-  error: F32,
-  first: Size,
-  edit power: [F32],
-  edit levels: [Level?],
-) {
-  proved require gains.size == grid.channels and band.protected.size == grid.strips()
-  proved require places.size == grid.channels and first + levels.size <= grid.times
-  proved require power.size == levels.size * grid.channels
-
-  var points = Points.new(grid.channels)
-  for step, edit level in levels {
-    edit row = power.chunk(step, grid.channels)
-    divide(grid, first + step, gains, edit row)
-    for strip in 0..grid.strips() {
-      rounded = grid.rounded.get(strip) else break
-
-      // A whole strip is done apart, so that it gets vector code.
-      if (strip + 1) * width <= row.size {
-        rounded.dither(edit row.chunk(strip, width), first + step, strip)
-      } else {
-        rounded.dither(edit row[strip * width..], first + step, strip)
-      }
-    }
-
-    level = points.fit(row, places, band.protected, error)
-  }
-}
-
-// Finds the cells that are above the bandpass at the times from `first` on, and makes them
-// infinite. Any dither is taken out first.
-simd fn mark_times(
-  grid: Grid,
-  gains: [F32],
-  limits: Limits,
-  first: Size,
-  levels: [Level?],
-  edit power: [F32],
-  edit above: [u32],
-) {
-  proved require limits.fit(grid.channels) and gains.size == grid.channels
-  proved require first + levels.size <= grid.times and power.size == levels.size * grid.channels
-  proved require above.size == levels.size * grid.strips()
-
-  for step, found in levels {
-    edit row = power.chunk(step, grid.channels)
-    if not grid.rounded.is_empty() { divide(grid, first + step, gains, edit row) }
-    fitted = found else continue
-    level = corridor.checked(
-      fitted,
-      row,
-      limits.places,
-      limits.error,
-      strip => limits.sigmas(fitted, strip),
-    )
-    for strip, edit word in above.chunk(step, grid.strips()) {
-      word = limits.lanes_above(level, row, strip)
-      if word == 0 { continue }
-
-      // A whole strip is done apart, so that it gets vector code.
-      if (strip + 1) * width <= row.size {
-        make_infinite(edit row.chunk(strip, width), word, width)
-      } else {
-        make_infinite(edit row[strip * width..], word, row.size - strip * width)
-      }
-    }
-  }
-}
-
-inline fn make_infinite(edit readings: [F32], lanes: u32, count: Size) {
-  proved require readings.size == count and count <= width
-
-  for k in 0..count {
-    readings[k] = if has_lane(lanes, k) { F32.infinity() } else { readings[k] }
-  }
-}
-
-// How far above its quiet level a reading may be. `places` has each channel's index, or NaN if it's
-// protected. `noise` is empty if there was too little to estimate each channel's from.
-data Limits { error: F32, threshold: F32, places: [F32], noise: [F32], is_given: Bool }
-
-spec fn Limits.fit(self, channels: Int) -> Bool {
-  @places.size == channels and (@noise.size == 0 or @noise.size == channels)
-}
-
-// A noisy part of the band can move the line by more than a quiet part's own noise.
-inline fn Limits.sigmas(self, level: Level, strip: Size) -> Lanes {
-  proved require @fit(@places.size) and strip * width < @places.size
-
-  if @noise.is_empty() { return [level.noise; width] }
-  var sigmas = median.strip_of(@noise, strip)
-  least = if @is_given { 0.0 } else { level.doubt }
-  for k in 0..width { sigmas[k] = greater(sigmas[k], least) }
-  sigmas
-}
-
-inline fn Limits.lanes_above(self, level: Level, row: [F32], strip: Size) -> u32 {
-  proved require @fit(row.size) and strip * width < row.size
-
-  (readings, places) = (median.strip_of(row, strip), median.strip_of(@places, strip))
-  sigmas = @sigmas(level, strip)
-  masks.bitmask_x32(k => {
-    quiet = level.at(places[k])
-    (quiet > 0.0) & (readings[k] - quiet > @error * quiet + @threshold * sigmas[k])
-  })
-}
-
-inline fn divide(grid: Grid, time: Size, gains: [F32], edit row: [F32]) {
-  proved require time < grid.times and gains.size == grid.channels and row.size == grid.channels
-
-  for channel, reading in grid.power.chunk(time, grid.channels) {
-    // A finite reading has to stay finite, or it would get the wrong reason.
-    relative = greater(-F32.max_value(), lesser(F32.max_value(), reading / gains[channel]))
-    row[channel] = if reading.is_finite() { relative } else { missing }
-  }
-
-  if grid.known_bad.is_empty() { return }
-  for channel, is_bad in grid.known_bad.chunk(time, grid.channels) {
-    row[channel] = if is_bad { missing } else { row[channel] }
-  }
-}

@@ -1,138 +1,0 @@
-// Drops the rest of a time that's badly spoiled, since the receiver was overloaded then.
-
-import ./report { Reason }
-import ./strips { has_channel, has_lane, width }
-
-inline fn is_spoiled(reason: Reason) -> Bool {
-  reason is :above_bandpass | :blip | :time_run | :frequency_run | :joined
-}
-
-// The cells that tell nothing of the sky are left out of both sides of a time's share.
-inline fn is_counted(reason: Reason) -> Bool {
-  reason is not :known_bad | :not_finite | :uncalibrated
-}
-
-// These count the unprotected cells before channel `end`, and share no code with `is_busy`.
-spec fn spoiled_before(row: [Reason], lines: [u32], end: Int) -> Int {
-  claim 0 <= result <= max(end, 0)
-
-  if not (0 < end <= row.size) { return 0 }
-  is_one = row[end - 1] is :above_bandpass | :blip | :time_run | :frequency_run | :joined
-  spoiled_before(row, lines, end - 1) + Int(is_one and not has_channel(lines, end - 1))
-}
-
-spec fn counted_before(row: [Reason], lines: [u32], end: Int) -> Int {
-  claim 0 <= result <= max(end, 0)
-
-  if not (0 < end <= row.size) { return 0 }
-  is_one = row[end - 1] is not :known_bad | :not_finite | :uncalibrated
-  counted_before(row, lines, end - 1) + Int(is_one and not has_channel(lines, end - 1))
-}
-
-// The rule for a busy time.
-spec fn is_over_share(row: [Reason], lines: [u32], busy_share: F64) -> Bool {
-  (spoiled, counted) = (spoiled_before(row, lines, row.size), counted_before(row, lines, row.size))
-  counted > 0 and F64(spoiled) / F64(counted) > busy_share
-}
-
-// Flags the clean cells of one time, if it's busy. `lines` has the protected channels. Those have
-// no say in the share and are left alone, so no flag spreads to or from one.
-pub simd fn drop_if_busy(edit row: [Reason], edit mask: [Bool], lines: [u32], busy_share: F64) {
-  proved require mask.size == row.size and lines.size == row.size.ceil_div(width)
-  proved require report.agree(row, mask)
-  claim report.agree(row, mask)
-  claim every channel, before in old row {
-    is_dropped = is_over_share(old row, lines, busy_share)
-      and before == :clean
-      and not has_channel(lines, channel)
-    row[channel] == if is_dropped { :busy_time } else { before }
-  }
-
-  if not is_busy(row, lines, busy_share) { return }
-  for strip, word in lines {
-    // A whole strip is done apart, so that it gets vector code.
-    if (strip + 1) * width <= row.size {
-      drop_clean(edit row.chunk(strip, width), word, width)
-    } else {
-      drop_clean(edit row[strip * width..], word, row.size - strip * width)
-    }
-  }
-
-  for channel, reason in row { mask[channel] = reason != :clean }
-}
-
-inline fn is_busy(row: [Reason], lines: [u32], busy_share: F64) -> Bool {
-  proved require lines.size == row.size.ceil_div(width)
-  claim result == is_over_share(row, lines, busy_share)
-
-  var spoiled = 0, counted = 0
-  for strip in 0..lines.size {
-    invariant spoiled == spoiled_before(row, lines, min(strip * width, row.size))
-    invariant counted == counted_before(row, lines, min(strip * width, row.size))
-
-    // A whole strip is done apart, so that it gets vector code.
-    more = if (strip + 1) * width <= row.size {
-      count_strip(row, lines, strip, width)
-    } else {
-      count_strip(row, lines, strip, row.size - strip * width)
-    }
-
-    spoiled += Int(more.0)
-    counted += Int(more.1)
-  }
-
-  // Multiplying instead would break ties: 0.29 times 100 rounds to just under 29.
-  counted > 0 and F64(spoiled) / F64(counted) > busy_share
-}
-
-// Returns how many of a strip's unprotected cells are spoiled, and how many are counted.
-inline fn count_strip(row: [Reason], lines: [u32], strip: Size, size: Size) -> (u8, u8) {
-  spec start = strip * width
-
-  proved require strip < lines.size and size <= width and start + size <= row.size
-  claim result.0 <= result.1 <= size
-  claim result.0 == spoiled_before(row, lines, start + size) - spoiled_before(row, lines, start)
-  claim result.1 == counted_before(row, lines, start + size) - counted_before(row, lines, start)
-
-  (reasons, protected) = (row[strip * width..strip * width + size], lines[strip])
-  var spoiled: u8 = 0, counted: u8 = 0
-  for k in 0..size {
-    invariant spoiled == spoiled_before(row, lines, start + k) - spoiled_before(row, lines, start)
-    invariant counted == counted_before(row, lines, start + k) - counted_before(row, lines, start)
-
-    spoiled += u8((not has_lane(protected, k)) & is_spoiled(reasons[k]))
-    counted += u8((not has_lane(protected, k)) & is_counted(reasons[k]))
-  }
-
-  (spoiled, counted)
-}
-
-inline fn drop_clean(edit reasons: [Reason], protected: u32, count: Size) {
-  proved require reasons.size == count and count <= width
-
-  for k in 0..count {
-    is_dropped = (not has_lane(protected, k)) & (reasons[k] == :clean)
-    reasons[k] = if is_dropped { :busy_time } else { reasons[k] }
-  }
-}
-
-// So a lower share only adds flags, since `drop_if_busy` changes nothing but clean cells.
-pub proof fn stays_busy_at_a_lower_share(row: [Reason], lines: [u32], lower: F64, higher: F64) {
-  require lower <= higher, is_over_share(row, lines, higher)
-  claim is_over_share(row, lines, lower)
-}
-
-// What a protected channel holds never changes whether a time is busy.
-pub proof fn protected_cells_have_no_say(row: [Reason], other: [Reason], lines: [u32], share: F64) {
-  require row.size == other.size
-  require every channel in 0..row.size {
-    has_channel(lines, channel) or row[channel] == other[channel]
-  }
-
-  claim is_over_share(row, lines, share) == is_over_share(other, lines, share)
-
-  prove every end in 0..row.size + 1 {
-    spoiled_before(row, lines, end) == spoiled_before(other, lines, end)
-      and counted_before(row, lines, end) == counted_before(other, lines, end)
-  }
-}

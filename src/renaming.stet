@@ -1,70 +1,0 @@
-// Gives the cells that a bandpass flagged their own reasons. The search knows nothing of a
-// bandpass. It takes an uncalibrated cell for one that isn't finite, and one that's above the
-// bandpass for a blip.
-
-import parallel
-import ./bandpass { Relative }
-import ./grid { Grid }
-import ./report { Reason }
-import ./strips { has_lane, width }
-
-// Only those two reasons change, so each cell stays flagged or clean.
-pub spec fn are_renamed(before: [Reason], after: [Reason]) -> Bool {
-  before.size == after.size and every at, reason in after {
-    reason == before[at]
-      or (before[at] == :not_finite and reason == :uncalibrated)
-      or (before[at] == :blip and reason == :above_bandpass)
-  }
-}
-
-// `grid` has the caller's own readings.
-pub fn run(edit reasons: [Reason], grid: Grid, relative: Relative) {
-  proved require reasons.size == grid.power.size and relative.fits(grid)
-  claim are_renamed(old reasons, reasons)
-
-  channels = grid.channels
-  parallel.each_index(grid.times, time => {
-    rename_row(
-      edit reasons.chunk(time, channels),
-      grid.power.chunk(time, channels),
-      relative.uncalibrated,
-      relative.above.chunk(time, grid.strips()),
-    )
-  })
-}
-
-simd fn rename_row(edit row: [Reason], readings: [F32], uncalibrated: [Size], above: [u32]) {
-  proved require readings.size == row.size and above.size == row.size.ceil_div(width)
-  proved require every channel in uncalibrated { channel < row.size }
-  claim are_renamed(old row, row)
-
-  for channel in uncalibrated {
-    if row[channel] == :not_finite and readings[channel].is_finite() {
-      row[channel] = :uncalibrated
-    }
-  }
-
-  for strip, word in above {
-    if word == 0 { continue }
-
-    // A whole strip is done apart, so that it gets vector code.
-    if (strip + 1) * width <= row.size {
-      rename_blips(edit row.chunk(strip, width), word, width)
-    } else {
-      rename_blips(edit row[strip * width..], word, row.size - strip * width)
-    }
-  }
-}
-
-inline fn rename_blips(edit reasons: [Reason], lanes: u32, count: Size) {
-  proved require reasons.size == count and count <= width
-  claim are_renamed(old reasons, reasons)
-
-  for k in 0..count {
-    reasons[k] = if has_lane(lanes, k) & (reasons[k] == :blip) {
-      :above_bandpass
-    } else {
-      reasons[k]
-    }
-  }
-}
