@@ -4,7 +4,7 @@
 import masks
 import parallel
 import ../common/grid { Grid }
-import ../common/median { Lanes, greater, lesser, missing }
+import ../common/lanes { Lanes, greater, lesser, missing, strip_of }
 import ../common/spectrum { Band }
 import ../common/strips { has_lane, width }
 import ../settings { Settings }
@@ -242,7 +242,7 @@ inline fn Limits.sigmas(self, level: Level, strip: Size) -> Lanes {
   proved require @fit(@places.size) and strip * width < @places.size
 
   if @noise.is_empty() { return [level.noise; width] }
-  var sigmas = median.strip_of(@noise, strip)
+  var sigmas = strip_of(@noise, strip)
   least = if @is_given { 0.0 } else { level.doubt }
   for k in 0..width { sigmas[k] = greater(sigmas[k], least) }
   sigmas
@@ -251,7 +251,7 @@ inline fn Limits.sigmas(self, level: Level, strip: Size) -> Lanes {
 inline fn Limits.lanes_above(self, level: Level, row: [F32], strip: Size) -> u32 {
   proved require @fit(row.size) and strip * width < row.size
 
-  (readings, places) = (median.strip_of(row, strip), median.strip_of(@places, strip))
+  (readings, places) = (strip_of(row, strip), strip_of(@places, strip))
   sigmas = @sigmas(level, strip)
   masks.bitmask_x32(k => {
     quiet = level.at(places[k])

@@ -6,10 +6,10 @@
 // that's within that fits wholly inside a corridor, and so is well under the limit of its line.
 
 import masks { Lane16 }
-import ../common/median { Half, Lanes, greater, lesser, missing }
+import ../common/lanes { Half, Lanes, combined, greater, lesser, missing, strip_of, total, zeros }
 import ../common/strips { Range, width }
 import ../survey/noise
-import ./level { Level, total, zeros }
+import ./level { Level }
 
 // The band is cut into up to this many groups of whole strips, with a lane for each.
 const most_groups = 16
@@ -114,7 +114,7 @@ inline fn Groups.measure(
     usable[k] += if cell.excess.is_finite() { 1.0 } else { 0.0 }
   })
 
-  least = median.combined(lowest, (a, b) => lesser(a, b))
+  least = combined(lowest, (a, b) => lesser(a, b))
   var counts = zeros, sums = zeros, excesses = zeros, sigmas = zeros
   each_cell(own, level, row, places, error, sigmas_in, (k, cell) => {
     is_floor =
@@ -152,7 +152,7 @@ inline fn each_cell(
   proved require places.size == row.size and own.end <= row.size.ceil_div(width)
 
   for strip in own.start..own.end {
-    (readings, channels) = (median.strip_of(row, strip), median.strip_of(places, strip))
+    (readings, channels) = (strip_of(row, strip), strip_of(places, strip))
     sigmas = sigmas_in(strip)
     for side in 0..2 {
       for k in 0..16 {

@@ -1,10 +1,11 @@
 import random
+import ../common/lanes { strip_of }
 import ../helpers { are_same }
 import ../plain/plain { Line }
 
 fn checked_with(level: Level, row: [F32], sigmas: [F32]) -> Level {
   places = List.filled_by(row.size, at => F32(at))
-  checked(level, row, places, 0.01, strip => median.strip_of(sigmas, strip))
+  checked(level, row, places, 0.01, strip => strip_of(sigmas, strip))
 }
 
 const ones = List.filled(1024, F32(1))

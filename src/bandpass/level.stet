@@ -3,8 +3,7 @@
 // Medians give a rough line, which a third of the channels can't pull away, however bright they are
 // and wherever they lie. Least squares then refine it, from the channels that are close to it.
 
-import ../common/grid { not_finite }
-import ../common/median { Half, greater, lesser, load, missing }
+import ../common/lanes { greater, lesser, missing, not_finite, strip_of, total, zeros }
 import ../common/strips { width }
 import ../survey/noise
 import ./ranks
@@ -88,7 +87,7 @@ inline fn Points.gather(edit self, row: [F32], places: [F32], protected: [u32]) 
   edit values = @values[..]
   var count: Size = 0
   for strip, lines in protected {
-    (readings, own) = (median.strip_of(row, strip), median.strip_of(places, strip))
+    (readings, own) = (strip_of(row, strip), strip_of(places, strip))
     left_out = not_finite(readings) | lines
     edit next_channels = channels[count..count + width]
     edit next_values = values[count..count + width]
@@ -241,7 +240,3 @@ inline fn steps_in(excesses: [F32], count: Size) -> (F32, F32) {
 
   (total(pairs), total(steps))
 }
-
-pub const zeros: Half = [0.0; 16]
-
-pub inline fn total(sums: Half) -> F32 { median.combined(sums, (a, b) => a + b) }

@@ -1,7 +1,7 @@
 // Finds the value that a sort would put at some place in a long list, without sorting it.
 
 import masks
-import ../common/median { Lanes, greater, load, missing }
+import ../common/lanes { Lanes, combined, greater, load, missing }
 import ../common/strips { width }
 
 // Up to this many values are each compared with all the others.
@@ -124,7 +124,7 @@ inline fn greatest_up_to(lanes: Lanes, ranks: [u32; width], rank: Size) -> F32 {
   }
 
   for k in 0..16 { half[k] = greater(kept[k], kept[k + 16]) }
-  median.combined(half, (a, b) => greater(a, b))
+  combined(half, (a, b) => greater(a, b))
 }
 
 inline fn count_where(values: [F32], size: Size, is_counted: fn(F32) -> Bool) -> Size {

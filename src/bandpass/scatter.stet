@@ -7,8 +7,9 @@
 // bias.
 
 import parallel
-import ../common/grid { Grid, not_finite }
-import ../common/median { Lanes, missing }
+import ../common/grid { Grid }
+import ../common/lanes { Lanes, missing, not_finite, strip_of }
+import ../common/median
 import ../common/sliding
 import ../common/spectrum { Band }
 import ../common/strips { Range, has_lane, most_items, width }
@@ -97,12 +98,11 @@ simd fn measure(
   for at, edit medians in steps {
     strip = first + at
     if strip * width + noise_lag >= grid.channels { break }
-    (own_places, next_places) =
-      (median.strip_of(places, strip), median.strip_of(places[noise_lag..], strip))
+    (own_places, next_places) = (strip_of(places, strip), strip_of(places[noise_lag..], strip))
     var usable = [F32(0); width], quiet = [F32(0); width]
     for step, one in sampled {
       row = grid.power.chunk(one.time, grid.channels)
-      (own, next) = (median.strip_of(row, strip), median.strip_of(row[noise_lag..], strip))
+      (own, next) = (strip_of(row, strip), strip_of(row[noise_lag..], strip))
       var found = [missing; width]
       for k in 0..width {
         level = one.level.at(own_places[k])

@@ -1,6 +1,7 @@
 // A spectrum with a strip in each lane, so that vector code can walk along 16 strips at once.
 
-import ./median { Half, Lanes, missing }
+import ./lanes { Half, Lanes, missing }
+import ./median
 import ./strips { most_items, width }
 
 // Row p has channel p of every strip.

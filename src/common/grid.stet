@@ -2,7 +2,7 @@
 
 import masks
 import ../survey/rounding { Rounded }
-import ./median { Lanes }
+import ./lanes { Lanes, load, not_finite }
 import ./strips { Range, width }
 
 // Both lists have all the channels of the first time, then those of the second, and so on.
@@ -133,7 +133,7 @@ fn Grid.copy_short_strip(self, time: Size, count: Size) -> (List<F32>, List<Bool
 pub inline fn Columns.readings(self, step: Size, across: Size) -> Lanes {
   proved require @has(step, across)
 
-  median.load(@power, step * @stride + across)
+  load(@power, step * @stride + across)
 }
 
 pub inline fn Columns.flags(self, step: Size, across: Size) -> u32 {
@@ -157,8 +157,4 @@ pub inline fn Columns.prefetch_flags(self, step: Size, across: Size) {
   proved require @has(step, across)
 
   @known_bad.prefetch(step * @stride + across + 4 * width)
-}
-
-pub inline fn not_finite(readings: Lanes) -> u32 {
-  ~masks.bitmask_x32(k => readings[k].is_finite())
 }

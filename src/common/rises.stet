@@ -4,7 +4,7 @@
 // would give mostly noise, and nothing at all if one of them were missing.
 
 import masks
-import ./median { Lanes, load, missing }
+import ./lanes { Lanes, load, missing }
 import ./strips { width }
 
 // A wider pair has less noise, but more of those straddle the edge of a streak. A slope's error is

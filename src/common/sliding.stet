@@ -6,7 +6,8 @@
 // window has one value left. It takes 48 operations a median, where a network takes 594.
 
 import masks
-import ./median { Half, greater, lesser }
+import ./lanes { Half, greater, lesser }
+import ./median
 import ./strips { width }
 
 pub const reach = 31

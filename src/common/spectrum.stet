@@ -3,7 +3,8 @@
 
 import masks
 import ./folding { Folded }
-import ./median { Half, Lanes, greater, lesser, load, missing }
+import ./lanes { Half, Lanes, finite_or, greater, lesser, load, missing }
+import ./median
 import ./rises
 import ./sliding { Inputs, Middles, Outputs }
 import ./strips { Range, has_lane, most_items, width }
@@ -92,10 +93,6 @@ simd fn slopes_of(levels: [F32], full_reach: Size) -> List<F32> {
 
   slopes = medians_along(measured[..levels.size], [], reach, all)
   List.filled_by(levels.size - 1, at => finite_or(slopes[at / width][at % width], 0.0))
-}
-
-pub inline fn finite_or(value: F32, fallback: F32) -> F32 {
-  if value.is_finite() { value } else { fallback }
 }
 
 // Sliding works on 16 strips at once, which doesn't pay if there are only a few.

@@ -2,7 +2,7 @@
 
 import masks
 import ../common/grid { Columns, Grid }
-import ../common/median { Lanes }
+import ../common/lanes { Lanes, greater }
 import ../common/strips { Range, Words, depth, either, most_items, width }
 import ../sieve/sieve { Sieve }
 import ../survey/background { along }
@@ -52,7 +52,7 @@ pub simd fn Scorer.new(
 // Returns the power that one point of score stands for. It's never 0, so that a reading that equals
 // its background scores 0 even if there's no noise.
 inline fn unit(sigma: F32, threshold: F32) -> F32 {
-  median.greater(sigma * (threshold / F32(full_scale)), F32.smallest_normal())
+  greater(sigma * (threshold / F32(full_scale)), F32.smallest_normal())
 }
 
 // Where the first strip's levels and slopes are for one time, and its offset in its block.

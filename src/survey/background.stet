@@ -5,9 +5,9 @@
 // moved far by interference, and the bright cells are left out of them. A grid of one block has no
 // centers to join, so its slopes come from drift.stet.
 
-import ../common/grid { Grid, not_finite }
-import ../common/median { Lanes, missing }
-import ../common/spectrum { finite_or }
+import ../common/grid { Grid }
+import ../common/lanes { Lanes, finite_or, missing, not_finite }
+import ../common/median
 import ../common/strips { Range, has_lane, width }
 import ./bright
 import ./drift { Drift }

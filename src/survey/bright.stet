@@ -3,7 +3,8 @@
 // and doubles the estimate of that noise. So they're left out of both.
 
 import masks
-import ../common/median { Gaps, Lanes, greater, lesser }
+import ../common/lanes { Lanes, greater, lesser }
+import ../common/median { Gaps }
 import ../common/strips { has_lane, width }
 import ./thin
 

@@ -9,9 +9,10 @@ import masks
 import parallel
 import ../common/folding
 import ../common/grid { Grid }
-import ../common/median { Lanes, missing }
+import ../common/lanes { Lanes, finite_or, missing }
+import ../common/median
 import ../common/sliding
-import ../common/spectrum { Band, finite_or }
+import ../common/spectrum { Band }
 import ../common/strips { Range, has_lane, width }
 import ./quiet { Quiet }
 import ./slab { Slab }

@@ -1,9 +1,9 @@
 // Deals with a cell that has no other usable one in its channel within a block's length. Nothing
 // can outvote it, so it has no say in the background or the noise of any cell that isn't lone too.
 
-import ../common/grid { Grid, not_finite }
-import ../common/median { Gaps, Lanes, missing }
-import ../common/spectrum { finite_or }
+import ../common/grid { Grid }
+import ../common/lanes { Lanes, finite_or, missing, not_finite }
+import ../common/median { Gaps }
 import ../common/strips { Range, has_lane, width }
 import ./thin { Nearby }
 

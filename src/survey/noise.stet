@@ -2,8 +2,9 @@
 // from the background.
 
 import masks
-import ../common/grid { Grid, not_finite }
-import ../common/median { Lanes, greater, missing }
+import ../common/grid { Grid }
+import ../common/lanes { Lanes, greater, missing, not_finite }
+import ../common/median
 import ../common/spectrum { Band }
 import ../common/strips { Range, has_lane, width }
 import ./background { Block, Piece, Sample, along }

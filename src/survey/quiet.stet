@@ -5,9 +5,8 @@
 // as a whole, in which a fainter burst shows.
 
 import ../common/folding
-import ../common/grid { not_finite }
-import ../common/median { Lanes, missing }
-import ../common/spectrum { finite_or }
+import ../common/lanes { Lanes, finite_or, greater, missing, not_finite }
+import ../common/median
 import ../common/strips { Lane, Range, width }
 
 pub const most_strips = 16
@@ -123,7 +122,7 @@ inline fn steadied(spreads: Lanes) -> Lanes {
   usual = folding.medians_across([spreads])[0]
   var raised = spreads
   for k in 0..width {
-    raised[k] = median.greater((if k == section_lane { 0.5 } else { 1.5 }) * usual, spreads[k])
+    raised[k] = greater((if k == section_lane { 0.5 } else { 1.5 }) * usual, spreads[k])
   }
 
   raised

@@ -8,8 +8,8 @@
 import masks
 import parallel
 import ../common/grid { Grid }
-import ../common/median { Lanes, missing }
-import ../common/spectrum { Band, finite_or }
+import ../common/lanes { Lanes, finite_or, missing, strip_of }
+import ../common/spectrum { Band }
 import ../common/strips { Lane, has_lane, width }
 import ./background
 
@@ -51,7 +51,7 @@ pub fn of(grid: Grid, band: Band, gains: [F32]?, block_times: Size) -> List<Roun
 
   reach = F32(min(background.shortest_block(grid.times, block_times), longest_change))
   var rounded = List.filled_by(grid.strips(), strip => {
-    var steps = if gains is some(all) { median.strip_of(all, strip) } else { [F32(1); width] }
+    var steps = if gains is some(all) { strip_of(all, strip) } else { [F32(1); width] }
     for k in 0..width { steps[k] = 1.0 / steps[k] }
     Rounded { steps, protected: band.protected[strip] }
   })
@@ -83,7 +83,7 @@ simd fn keep_rounded(grid: Grid, first: Size, reach: F32, edit section: [Rounded
       walk.age()
       if not grid.has_usable(time, first + at, walk.open) { continue }
       usable = walk.open & grid.usable_lanes(time, first + at)
-      readings = median.strip_of(grid.power.chunk(time, grid.channels), first + at)
+      readings = strip_of(grid.power.chunk(time, grid.channels), first + at)
       if grid.times == 1 { walk.start_beside(readings, usable & ~section[at].protected) }
       walk.step_to(readings, usable, reach)
     }

@@ -5,8 +5,8 @@
 // the same place in its cache. So a wide grid is copied, in sweeps of a few times across the
 // strips. So is a grid of whole numbers, to be dithered.
 
-import ../common/grid { Columns, Grid, not_finite }
-import ../common/median { Lanes }
+import ../common/grid { Columns, Grid }
+import ../common/lanes { Lanes, load, not_finite }
 import ../common/strips { Range, width }
 
 const longest_sweep = 16
@@ -136,7 +136,7 @@ pub inline fn Swept.readings(self, step: Size) -> Lanes {
 
   @power.prefetch(step * @stride + @next)
   @power.prefetch(step * @stride + @next + width / 2)
-  median.load(@power, step * @stride)
+  load(@power, step * @stride)
 }
 
 pub inline fn Slab.swept(self, grid: Grid, strip: Size, sweep: Range) -> Swept {

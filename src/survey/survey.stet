@@ -9,7 +9,7 @@
 
 import parallel
 import ../common/grid { Grid }
-import ../common/median { Lanes }
+import ../common/lanes { Lanes }
 import ../common/spectrum { Band }
 import ../common/strips { Range, Words, depth, most_items, width }
 import ../settings { Settings }
