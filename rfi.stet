@@ -115,13 +115,13 @@ pub fn flag(
   if channels < 1 or power.size % channels != 0 { fail :uneven_rows }
   if known_bad is some(flags) and flags.size != power.size { fail :wrong_flag_count }
 
-  lines = lines_of(protected, channels)
+  protected_words = words_for(protected, channels)
   if settings.noise is some(sigmas) { check_noise(sigmas, channels) }
   if settings.bandpass is some(numbers) and numbers.size != channels { fail :wrong_bandpass_count }
 
   incoming = known_bad else no_flags[..]
   grid = Grid { power, known_bad: incoming, times: power.size / channels, channels }
-  band = Band { channels, protected: lines, reach: settings.channel_reach }
+  band = Band { channels, protected: protected_words, reach: settings.channel_reach }
   relative = if settings.bandpass is some(numbers) {
     Relative.of(grid, band, numbers, settings)
   } else {
@@ -135,7 +135,8 @@ pub fn flag(
     search.run(grid, band, Survey.of(Grid { ..grid, rounded }, band, settings), settings)
   }
 
-  var flags = report.assemble(found, lines, incoming, grid.times, channels, settings.busy_share)
+  var flags =
+    report.assemble(found, protected_words, incoming, grid.times, channels, settings.busy_share)
   if relative is some(copied) { renaming.run(edit flags.reasons, grid, copied) }
   flags
 }
@@ -157,20 +158,20 @@ fn search_relative(relative: Relative, own: Grid, band: Band, given: Settings) -
 const no_flags: List<Bool> = []
 
 // Returns a word for each strip, with a bit for each protected channel.
-fn lines_of(protected: [Int], channels: Size) -> List<u32> {
+fn words_for(protected: [Int], channels: Size) -> List<u32> {
   claim succeeds == every channel in protected { 0 <= channel < channels }
   claim if succeeds { strips.are_channels(result, channels) }
   claim if succeeds {
     every channel in protected { strips.has_channel(result, channel) }
   }
 
-  var lines = List.filled(channels.ceil_div(width), u32(0))
+  var words = List.filled(channels.ceil_div(width), u32(0))
   for channel in protected {
     if not (0 <= channel < channels) { fail Problem.no_such_channel(channel) }
-    lines[channel / width] |= u32(1) << (channel % width)
+    words[channel / width] |= u32(1) << (channel % width)
   }
 
-  lines
+  words
 }
 
 fn check_noise(sigmas: [F32], channels: Int) {

@@ -5,8 +5,8 @@ import ./search/tile { Marks, Score, Tile }
 
 // Returns a tile that keeps all of its scores, with nothing flagged or protected.
 pub fn blank_tile(times: Size, channels: Size) -> Tile {
-  lines = List.filled(channels.ceil_div(width), u32(0))
-  var tile = Tile.new(times, channels, lines, max(times.ceil_div(depth), 1))
+  protected = List.filled(channels.ceil_div(width), u32(0))
+  var tile = Tile.new(times, channels, protected, max(times.ceil_div(depth), 1))
   tile.scores.grow_to(tile.layers() * tile.stride(), [[0; width]; depth])
   tile.marks.grow_to(tile.layers() * tile.stride(), Marks {})
   tile

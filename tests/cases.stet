@@ -97,8 +97,8 @@ pub fn extreme(times: Int, channels: Int, most_steps: Int, edit rng: random.Rng)
 
   if rng.chance(0.3) { case.known_bad = any_subset(case.power.size, edit rng) }
   if rng.chance(0.5) {
-    is_line = any_subset(channels, edit rng)
-    case.protected += List.filled_by(channels, at => at).filter(at => is_line[at])
+    is_protected = any_subset(channels, edit rng)
+    case.protected += List.filled_by(channels, at => at).filter(at => is_protected[at])
     rng.shuffle(edit case.protected)
   }
 

@@ -26,10 +26,10 @@ test "it is with any settings, and readings in any unit" (times: Side, channels:
 
 test "it is with readings and settings that Stet picks" (
   cells: List<(F32, Bool)>,
-  is_line: List<Bool>,
+  is_protected: List<Bool>,
   settings: Settings,
 ) {
-  channels = max(min(is_line.size, cells.size), 1)
+  channels = max(min(is_protected.size, cells.size), 1)
   rows = cells[..cells.size - cells.size % channels]
   if rows.is_empty() { return }
   bandpass =
@@ -38,7 +38,7 @@ test "it is with readings and settings that Stet picks" (
     power: rows.map(cell => cell.0),
     channels,
     known_bad: rows.map(cell => cell.1),
-    protected: List.filled_by(channels, at => at).filter(at => is_line.get(at) == true),
+    protected: List.filled_by(channels, at => at).filter(at => is_protected.get(at) == true),
     settings: Settings { ..settings, noise: none, bandpass },
   })
 }
@@ -158,14 +158,14 @@ test "a protected channel changes no other's flags" (times: Side, channels: Side
   var rng = random.new(seed)
   usual = each_band(times, channels, edit rng)
   case = if each(false, true) { with_lower_share(usual, edit rng) } else { usual }
-  is_line = List.filled_by(case.power.size, at => case.protected.has(at % channels))
+  is_protected = List.filled_by(case.power.size, at => case.protected.has(at % channels))
   power = List.filled_by(case.power.size, at => {
-    if is_line[at] { F32(1000.0 * rng.float().powi(9)) } else { case.power[at] }
+    if is_protected[at] { F32(1000.0 * rng.float().powi(9)) } else { case.power[at] }
   })
 
   (before, after) = (case.flags(), Case { ..case, power }.flags())
   for at in 0..power.size {
-    expect is_line[at] or before.reasons[at] == after.reasons[at]
+    expect is_protected[at] or before.reasons[at] == after.reasons[at]
   }
 }
 

@@ -86,9 +86,9 @@ inline fn Points.gather(edit self, row: [F32], places: [F32], protected: [u32]) 
   edit channels = @channels[..]
   edit values = @values[..]
   var count: Size = 0
-  for strip, lines in protected {
+  for strip, word in protected {
     (readings, own) = (strip_of(row, strip), strip_of(places, strip))
-    left_out = not_finite(readings) | lines
+    left_out = not_finite(readings) | word
     edit next_channels = channels[count..count + width]
     edit next_values = values[count..count + width]
     if left_out == 0 {

@@ -139,8 +139,8 @@ simd fn pooled(steps: [Lanes], channels: Size) -> List<F32>? {
 
   measured = steps.map(lanes => ~not_finite(lanes))
   if measured.sum(word => word.count_ones()) < least_channels { return none }
-  no_lines = List.filled(steps.size, u32(0))
-  band = Band { channels, protected: no_lines, reach: sliding.reach }
+  none_protected = List.filled(steps.size, u32(0))
+  band = Band { channels, protected: none_protected, reach: sliding.reach }
   var sigmas =
     spectrum.in_a_row(spectrum.running_median(steps, band, Range { start: 0, end: steps.size }))
   for edit sigma in sigmas { sigma *= sigma_per_median_step }

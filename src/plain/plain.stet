@@ -9,12 +9,12 @@ pub fn reasons(
   power: [F32],
   channels: Int,
   known_bad: [Bool]?,
-  lines: [Int],
+  protected_channels: [Int],
   settings: Settings,
 ) -> List<Reason> {
   times = power.size / channels
   incoming = List.filled_by(power.size, at => known_bad is some(flags) and flags[at])
-  protected = List.filled_by(channels, channel => lines.has(channel))
+  protected = List.filled_by(channels, channel => protected_channels.has(channel))
   gains = settings.bandpass.map(all => gains_of(all, protected)) else List.filled(channels, F32(1))
   own = readings(power, incoming, channels)
   steps = divided(rounding_steps(own, protected, gains, settings.block_times), gains)

@@ -13,43 +13,44 @@ inline fn is_counted(reason: Reason) -> Bool {
 }
 
 // These count the unprotected cells before channel `end`, and share no code with `is_busy`.
-spec fn spoiled_before(row: [Reason], lines: [u32], end: Int) -> Int {
+spec fn spoiled_before(row: [Reason], protected: [u32], end: Int) -> Int {
   claim 0 <= result <= max(end, 0)
 
   if not (0 < end <= row.size) { return 0 }
   is_one = row[end - 1] is :above_bandpass | :blip | :time_run | :frequency_run | :joined
-  spoiled_before(row, lines, end - 1) + Int(is_one and not has_channel(lines, end - 1))
+  spoiled_before(row, protected, end - 1) + Int(is_one and not has_channel(protected, end - 1))
 }
 
-spec fn counted_before(row: [Reason], lines: [u32], end: Int) -> Int {
+spec fn counted_before(row: [Reason], protected: [u32], end: Int) -> Int {
   claim 0 <= result <= max(end, 0)
 
   if not (0 < end <= row.size) { return 0 }
   is_one = row[end - 1] is not :known_bad | :not_finite | :uncalibrated
-  counted_before(row, lines, end - 1) + Int(is_one and not has_channel(lines, end - 1))
+  counted_before(row, protected, end - 1) + Int(is_one and not has_channel(protected, end - 1))
 }
 
 // The rule for a busy time.
-spec fn is_over_share(row: [Reason], lines: [u32], busy_share: F64) -> Bool {
-  (spoiled, counted) = (spoiled_before(row, lines, row.size), counted_before(row, lines, row.size))
+spec fn is_over_share(row: [Reason], protected: [u32], busy_share: F64) -> Bool {
+  (spoiled, counted) =
+    (spoiled_before(row, protected, row.size), counted_before(row, protected, row.size))
   counted > 0 and F64(spoiled) / F64(counted) > busy_share
 }
 
-// Flags the clean cells of one time, if it's busy. `lines` has the protected channels. Those have
-// no say in the share and are left alone, so no flag spreads to or from one.
-pub simd fn drop_if_busy(edit row: [Reason], edit mask: [Bool], lines: [u32], busy_share: F64) {
-  proved require mask.size == row.size and lines.size == row.size.ceil_div(width)
+// Flags the clean cells of one time, if it's busy. The protected channels have no say in the share
+// and are left alone, so no flag spreads to or from one.
+pub simd fn drop_if_busy(edit row: [Reason], edit mask: [Bool], protected: [u32], busy_share: F64) {
+  proved require mask.size == row.size and protected.size == row.size.ceil_div(width)
   proved require report.agree(row, mask)
   claim report.agree(row, mask)
   claim every channel, before in old row {
-    is_dropped = is_over_share(old row, lines, busy_share)
+    is_dropped = is_over_share(old row, protected, busy_share)
       and before == :clean
-      and not has_channel(lines, channel)
+      and not has_channel(protected, channel)
     row[channel] == if is_dropped { :busy_time } else { before }
   }
 
-  if not is_busy(row, lines, busy_share) { return }
-  for strip, word in lines {
+  if not is_busy(row, protected, busy_share) { return }
+  for strip, word in protected {
     // A whole strip is done apart, so that it gets vector code.
     if (strip + 1) * width <= row.size {
       drop_clean(edit row.chunk(strip, width), word, width)
@@ -61,20 +62,20 @@ pub simd fn drop_if_busy(edit row: [Reason], edit mask: [Bool], lines: [u32], bu
   for channel, reason in row { mask[channel] = reason != :clean }
 }
 
-inline fn is_busy(row: [Reason], lines: [u32], busy_share: F64) -> Bool {
-  proved require lines.size == row.size.ceil_div(width)
-  claim result == is_over_share(row, lines, busy_share)
+inline fn is_busy(row: [Reason], protected: [u32], busy_share: F64) -> Bool {
+  proved require protected.size == row.size.ceil_div(width)
+  claim result == is_over_share(row, protected, busy_share)
 
   var spoiled = 0, counted = 0
-  for strip in 0..lines.size {
-    invariant spoiled == spoiled_before(row, lines, min(strip * width, row.size))
-    invariant counted == counted_before(row, lines, min(strip * width, row.size))
+  for strip in 0..protected.size {
+    invariant spoiled == spoiled_before(row, protected, min(strip * width, row.size))
+    invariant counted == counted_before(row, protected, min(strip * width, row.size))
 
     // A whole strip is done apart, so that it gets vector code.
     more = if (strip + 1) * width <= row.size {
-      count_strip(row, lines, strip, width)
+      count_strip(row, protected, strip, width)
     } else {
-      count_strip(row, lines, strip, row.size - strip * width)
+      count_strip(row, protected, strip, row.size - strip * width)
     }
 
     spoiled += Int(more.0)
@@ -86,22 +87,26 @@ inline fn is_busy(row: [Reason], lines: [u32], busy_share: F64) -> Bool {
 }
 
 // Returns how many of a strip's unprotected cells are spoiled, and how many are counted.
-inline fn count_strip(row: [Reason], lines: [u32], strip: Size, size: Size) -> (u8, u8) {
+inline fn count_strip(row: [Reason], protected: [u32], strip: Size, size: Size) -> (u8, u8) {
   spec start = strip * width
 
-  proved require strip < lines.size and size <= width and start + size <= row.size
+  proved require strip < protected.size and size <= width and start + size <= row.size
   claim result.0 <= result.1 <= size
-  claim result.0 == spoiled_before(row, lines, start + size) - spoiled_before(row, lines, start)
-  claim result.1 == counted_before(row, lines, start + size) - counted_before(row, lines, start)
+  claim result.0
+    == spoiled_before(row, protected, start + size) - spoiled_before(row, protected, start)
+  claim result.1
+    == counted_before(row, protected, start + size) - counted_before(row, protected, start)
 
-  (reasons, protected) = (row[strip * width..strip * width + size], lines[strip])
+  (reasons, word) = (row[strip * width..strip * width + size], protected[strip])
   var spoiled: u8 = 0, counted: u8 = 0
   for k in 0..size {
-    invariant spoiled == spoiled_before(row, lines, start + k) - spoiled_before(row, lines, start)
-    invariant counted == counted_before(row, lines, start + k) - counted_before(row, lines, start)
+    invariant spoiled
+      == spoiled_before(row, protected, start + k) - spoiled_before(row, protected, start)
+    invariant counted
+      == counted_before(row, protected, start + k) - counted_before(row, protected, start)
 
-    spoiled += u8((not has_lane(protected, k)) & is_spoiled(reasons[k]))
-    counted += u8((not has_lane(protected, k)) & is_counted(reasons[k]))
+    spoiled += u8((not has_lane(word, k)) & is_spoiled(reasons[k]))
+    counted += u8((not has_lane(word, k)) & is_counted(reasons[k]))
   }
 
   (spoiled, counted)
@@ -117,22 +122,27 @@ inline fn drop_clean(edit reasons: [Reason], protected: u32, count: Size) {
 }
 
 // So a lower share only adds flags, since `drop_if_busy` changes nothing but clean cells.
-pub proof fn stays_busy_at_a_lower_share(row: [Reason], lines: [u32], lower: F64, higher: F64) {
-  require lower <= higher, is_over_share(row, lines, higher)
-  claim is_over_share(row, lines, lower)
+pub proof fn stays_busy_at_a_lower_share(row: [Reason], protected: [u32], lower: F64, higher: F64) {
+  require lower <= higher, is_over_share(row, protected, higher)
+  claim is_over_share(row, protected, lower)
 }
 
 // What a protected channel holds never changes whether a time is busy.
-pub proof fn protected_cells_have_no_say(row: [Reason], other: [Reason], lines: [u32], share: F64) {
+pub proof fn protected_cells_have_no_say(
+  row: [Reason],
+  other: [Reason],
+  protected: [u32],
+  share: F64,
+) {
   require row.size == other.size
   require every channel in 0..row.size {
-    has_channel(lines, channel) or row[channel] == other[channel]
+    has_channel(protected, channel) or row[channel] == other[channel]
   }
 
-  claim is_over_share(row, lines, share) == is_over_share(other, lines, share)
+  claim is_over_share(row, protected, share) == is_over_share(other, protected, share)
 
   prove every end in 0..row.size + 1 {
-    spoiled_before(row, lines, end) == spoiled_before(other, lines, end)
-      and counted_before(row, lines, end) == counted_before(other, lines, end)
+    spoiled_before(row, protected, end) == spoiled_before(other, protected, end)
+      and counted_before(row, protected, end) == counted_before(other, protected, end)
   }
 }

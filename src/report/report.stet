@@ -81,9 +81,9 @@ spec fn are_kept_in(
 }
 
 // No cell of a protected channel has the reason `frequency_run` or `busy_time`.
-pub spec fn are_spared(reasons: [Reason], channels: Int, lines: [u32]) -> Bool {
+pub spec fn are_spared(reasons: [Reason], channels: Int, protected: [u32]) -> Bool {
   channels > 0 and every at, reason in reasons {
-    if reason is :frequency_run | :busy_time { not has_channel(lines, at % channels) }
+    if reason is :frequency_run | :busy_time { not has_channel(protected, at % channels) }
   }
 }
 
@@ -96,7 +96,7 @@ const longest_band = losses.most_times / depth * depth
 
 pub fn assemble(
   found: [Found],
-  lines: [u32],
+  protected: [u32],
   known_bad: [Bool],
   times: Size,
   channels: Size,
@@ -105,13 +105,13 @@ pub fn assemble(
   proved require 0 < times * channels <= most_items
   proved require every part in found { part.has_layers(times.ceil_div(depth)) }
   require channels > 0, known_bad.is_empty() or known_bad.size == times * channels
-  proved require search.covers(found, channels) and lines.size == channels.ceil_div(width)
-  proved require every part in found { part.spares(lines) }
+  proved require search.covers(found, channels) and protected.size == channels.ceil_div(width)
+  proved require every part in found { part.spares(protected) }
   claim result.mask.size == times * channels and agree(result.reasons, result.mask)
   claim are_kept(known_bad, result.reasons, 0, times * channels)
   claim result.times == times and result.channels == channels
   claim are_losses(result.lost, result.mask, channels, times)
-  claim are_spared(result.reasons, channels, lines)
+  claim are_spared(result.reasons, channels, protected)
   claim busy_share < 1.0 or none_is_busy(result.reasons)
 
   size = times * channels
@@ -121,7 +121,7 @@ pub fn assemble(
   var counts = List.filled(times.ceil_div(band_times), List<u8>())
   parallel.each_index(counts.size, band => {
     invariant every at in band * band_size..reasons.size { reasons[at] == :clean }
-    invariant are_spared(reasons, channels, lines)
+    invariant are_spared(reasons, channels, protected)
     invariant busy_share < 1.0 or none_is_busy(reasons)
     invariant every done in 0..band {
       are_band_counts(counts[done], mask, times, channels, done * band_times, band_times)
@@ -133,7 +133,7 @@ pub fn assemble(
     proof strips.rows_repeat(band * band_times, channels, size)
     counts[band] = paint(
       found,
-      lines,
+      protected,
       Range { start: band * band_times, end: min((band + 1) * band_times, times) },
       channels,
       busy_share,
@@ -194,7 +194,7 @@ fn blanks(size: Size) -> (List<Reason>, List<Bool>) {
 // layer is counted while it's still in the cache.
 fn paint(
   found: [Found],
-  lines: [u32],
+  protected: [u32],
   times: Range,
   channels: Size,
   busy_share: F64,
@@ -206,17 +206,17 @@ fn paint(
   proved require search.covers(found, channels) and times.size() <= longest_band
   proved require mask.size == times.size() * channels and agree(reasons, mask)
   proved require known_bad.is_empty() or known_bad.size == mask.size
-  proved require every part in found { part.spares(lines) }
-  proved require lines.size == channels.ceil_div(width)
+  proved require every part in found { part.spares(protected) }
+  proved require protected.size == channels.ceil_div(width)
   proved require every reason in reasons { reason == :clean }
   claim agree(reasons, mask) and are_kept(known_bad, reasons, 0, mask.size)
   claim are_counts(result, mask, channels, times.size())
-  claim are_spared(reasons, channels, lines)
+  claim are_spared(reasons, channels, protected)
   claim busy_share < 1.0 or none_is_busy(reasons)
 
   var time: Size = times.start, counts = List.filled(channels, u8(0))
   while time < times.end {
-    invariant are_spared(reasons, channels, lines)
+    invariant are_spared(reasons, channels, protected)
     invariant busy_share < 1.0 or none_is_busy(reasons)
     invariant times.start <= time <= times.end and agree(reasons, mask)
 
@@ -230,7 +230,7 @@ fn paint(
     incoming = if known_bad.is_empty() { known_bad } else { known_bad[from..to] }
     paint_layer(
       found,
-      proof_only(lines),
+      proof_only(protected),
       layer,
       channels,
       incoming,
@@ -244,7 +244,7 @@ fn paint(
         busy.drop_if_busy(
           edit reasons.chunk(row, channels),
           edit mask.chunk(row, channels),
-          lines,
+          protected,
           busy_share,
         )
       }
@@ -261,7 +261,7 @@ fn paint(
 // so that their marks stay in the cache.
 simd fn paint_layer(
   found: [Found],
-  lines: ProofOnly<List<u32>>,
+  protected: ProofOnly<List<u32>>,
   times: Range,
   channels: Size,
   known_bad: [Bool],
@@ -272,10 +272,10 @@ simd fn paint_layer(
   proved require every part in found { part.has_layers(times.start / depth + 1) }
   proved require search.covers(found, channels)
   proved require mask.size == times.size() * channels and agree(reasons, mask)
-  proved require every part in found { part.spares(lines) }
-  proved require are_spared(reasons, channels, lines)
+  proved require every part in found { part.spares(protected) }
+  proved require are_spared(reasons, channels, protected)
   claim agree(reasons, mask) and are_kept(known_bad, reasons, 0, mask.size)
-  claim are_spared(reasons, channels, lines)
+  claim are_spared(reasons, channels, protected)
   claim if none_is_busy(old reasons) { none_is_busy(reasons) }
 
   var codes = [u8(0); batch * width]
@@ -294,7 +294,7 @@ simd fn paint_layer(
       strips = Range { start: strip, end: min(strip + batch, part.own.end) }
       paint_strips(
         part,
-        lines,
+        protected,
         strips,
         times,
         channels,
@@ -321,7 +321,7 @@ proof fn whole_rows_are_kept(known_bad: [Bool], reasons: [Reason], times: Int, c
 
 inline fn paint_strips(
   part: Found,
-  lines: ProofOnly<List<u32>>,
+  protected: ProofOnly<List<u32>>,
   strips: Range,
   times: Range,
   channels: Size,
@@ -339,7 +339,7 @@ inline fn paint_strips(
   proved require mask.size == times.size() * channels
     and (known_bad.is_empty() or known_bad.size == mask.size)
   proved require agree(reasons, mask)
-  proved require part.spares(lines) and are_spared(reasons, channels, lines)
+  proved require part.spares(protected) and are_spared(reasons, channels, protected)
   claim agree(reasons, mask) and stay_kept(known_bad, old reasons, reasons)
   claim are_kept_in(
     known_bad,
@@ -349,7 +349,7 @@ inline fn paint_strips(
     strips.start * width,
     strips.end * width,
   )
-  claim are_spared(reasons, channels, lines)
+  claim are_spared(reasons, channels, protected)
   claim if none_is_busy(old reasons) { none_is_busy(reasons) }
 
   first = times.start / depth * part.stride + part.skipped + strips.start - part.own.start
@@ -365,10 +365,10 @@ inline fn paint_strips(
     })
 
     prove every at in from..to {
-      if codes[at - from] == Int(Reason.frequency_run) { not has_channel(lines, at % channels) }
+      if codes[at - from] == Int(Reason.frequency_run) { not has_channel(protected, at % channels) }
     } by {
       index_splits(step, at - step * channels, channels)
-      prove marks[(at - from) / width].spare(lines[at % channels / width])
+      prove marks[(at - from) / width].spare(protected[at % channels / width])
     }
 
     finish(

@@ -5,7 +5,7 @@ import ../common/strips { Range, Step, depth, lanes_from, most_items, width }
 import ../sieve/sieve { Sieve, Suspect }
 import ../sieve/tallies
 import ./frequency_sums { Carry, Layer, long_starts, short_starts }
-import ./tile { Tile, Window, spare_lines }
+import ./tile { Tile, Window, spare_protected }
 
 // A bit for each window over its limit that starts in one strip at one time.
 data Hit { strip: Size, step: Step, starts: u32 }
@@ -30,10 +30,10 @@ pub simd fn run(
   proved require window.length <= sieve.longest_short
     or sifted.totals.size >= tile.kept_patches(stretch.end)
   proved require scratch.suspects.size > tile.strips
-  proved require spare_lines(tile.marks, tile.lines)
+  proved require spare_protected(tile.marks, tile.protected)
   proved require window.length > 1
   claim tile.is_valid() and sifted.fits(tile) and scratch.suspects.size > tile.strips
-  claim spare_lines(tile.marks, tile.lines)
+  claim spare_protected(tile.marks, tile.protected)
 
   if window.length > tile.channels { return }
   for at in stretch.start..stretch.end {
@@ -45,9 +45,9 @@ pub simd fn run(
     needs_tallies =
       tallies.shortest <= window.length <= tallies.longest and 2 * window.length <= tile.times
     each_covered(scratch.hits, window.length, (strip, step, covered) => {
-      invariant every other, patch in marks { patch.spare(tile.lines[other]) }
+      invariant every other, patch in marks { patch.spare(tile.protected[other]) }
 
-      found = marks[strip].add_frequency_runs(step, covered, tile.lines[strip])
+      found = marks[strip].add_frequency_runs(step, covered, tile.protected[strip])
       if needs_tallies {
         sifted.tallies[place + strip].add_flags(step, found, sifted.floor)
       }

@@ -4,7 +4,7 @@ import masks
 import ../common/strips { Range, Words, depth, either, has_lane, lanes_from, width }
 import ../sieve/sieve { Sieve }
 import ../sieve/tallies
-import ./tile { Sums, Tile, Window, spare_lines }
+import ./tile { Sums, Tile, Window, spare_protected }
 import ./time_sums { Patches, by_doubling, by_running_sum }
 
 // One length of window, which is moved on through a tile a stretch of layers at a time. It holds
@@ -50,9 +50,9 @@ pub simd fn Pass.run(
   proved require @window.length < tallies.shortest
     or sifted.totals.size >= tile.kept_patches(@reach(tile, stretch))
   proved require @window.length > 1 and @fits(tile.strips)
-  proved require spare_lines(tile.marks, tile.lines)
+  proved require spare_protected(tile.marks, tile.protected)
   claim tile.is_valid() and sifted.fits(tile) and @fits(tile.strips)
-  claim spare_lines(tile.marks, tile.lines)
+  claim spare_protected(tile.marks, tile.protected)
 
   (length, extra) = (@window.length, lag(@window))
   if length > tile.times { return }
@@ -75,7 +75,7 @@ pub simd fn Pass.run(
 
   stride = tile.stride()
   for strip in 0..tile.strips {
-    invariant spare_lines(tile.marks, tile.lines)
+    invariant spare_protected(tile.marks, tile.protected)
 
     first = stretch.start * stride + strip
     var suspect = Range { start: 0, end: layers }

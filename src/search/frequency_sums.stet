@@ -7,12 +7,12 @@ import ./model { is_over, sum_is_bounded, sum_of, worth }
 import ./tile { Marks, Scores, Sums, Tile, Window, counted }
 
 // One layer of a tile.
-pub data Layer { scores: [Scores], marks: [Marks], lines: [u32], channels: Size }
+pub data Layer { scores: [Scores], marks: [Marks], protected: [u32], channels: Size }
 
 pub spec fn Layer.is_valid(self) -> Bool {
   @marks.size == @channels.ceil_div(width) + 1
     and @scores.size == @marks.size
-    and @lines.size == @marks.size
+    and @protected.size == @marks.size
 }
 
 pub inline fn Layer.of(tile: Tile, at: Size) -> Layer {
@@ -21,7 +21,7 @@ pub inline fn Layer.of(tile: Tile, at: Size) -> Layer {
   Layer {
     scores: tile.scores_in(at),
     marks: tile.marks_in(at),
-    lines: tile.lines,
+    protected: tile.protected,
     channels: tile.channels,
   }
 }
@@ -44,7 +44,7 @@ pub spec fn Layer.line(self, window: Window, step: Step) -> List<Int> {
 spec fn Layer.worth_at(self, window: Window, step: Step, channel: Int) -> Int {
   if not (@is_valid() and 0 <= channel < @marks.size * width) { return 0 }
   (strip, lane) = (channel / width, channel % width)
-  is_flagged = has_lane(@marks[strip].by_time[step], lane) or has_lane(@lines[strip], lane)
+  is_flagged = has_lane(@marks[strip].by_time[step], lane) or has_lane(@protected[strip], lane)
   worth(
     @scores[strip][step][lane],
     has_lane(@marks[strip].by_frequency[step], lane),
@@ -72,7 +72,7 @@ inline fn values_at(layer: Layer, window: Window, strip: Size, step: Step) -> Su
   claim every value in result { -8192 <= value <= 8193 }
 
   marks = layer.marks[strip]
-  flagged = marks.by_time[step] | layer.lines[strip]
+  flagged = marks.by_time[step] | layer.protected[strip]
   counted(layer.scores[strip][step], marks.by_frequency[step], flagged, i16(window.threshold))
 }
 

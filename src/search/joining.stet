@@ -5,14 +5,14 @@
 // joined cell is no anchor, so one join never leads to another.
 
 import ../common/strips { Words, both, depth, either, width, without }
-import ./tile { Marks, Tile, spare_lines }
+import ./tile { Marks, Tile, spare_protected }
 
 // Joins one strip's flags along time.
 pub simd fn join_times(edit tile: Tile, strip: Size, longest_gap: Size, edit scratch: List<u32>) {
   proved require tile.is_valid() and tile.scored == tile.layers() and strip < tile.strips
-  proved require spare_lines(tile.marks, tile.lines)
+  proved require spare_protected(tile.marks, tile.protected)
   claim tile.is_valid()
-  claim spare_lines(tile.marks, tile.lines)
+  claim spare_protected(tile.marks, tile.protected)
 
   gap = min(longest_gap, tile.times)
   (margin, layers, stride) = (gap.round_up(depth), tile.layers(), tile.stride())
@@ -65,9 +65,9 @@ pub simd fn join_channels(
   edit scratch: List<Words>,
 ) {
   proved require tile.is_valid() and layer < tile.scored
-  proved require spare_lines(tile.marks, tile.lines)
+  proved require spare_protected(tile.marks, tile.protected)
   claim tile.is_valid()
-  claim spare_lines(tile.marks, tile.lines)
+  claim spare_protected(tile.marks, tile.protected)
 
   gap = min(longest_gap, tile.channels)
   margin = gap / width + 1
@@ -75,7 +75,7 @@ pub simd fn join_channels(
   edit words = scratch[..]
   edit marks = tile.marks.chunk(layer, tile.stride())[..tile.strips]
   for strip, patch in marks {
-    words[margin + strip] = without(anchors(patch), [tile.lines[strip]; depth])
+    words[margin + strip] = without(anchors(patch), [tile.protected[strip]; depth])
   }
 
   end = tile.strips + 2 * margin
@@ -96,7 +96,7 @@ pub simd fn join_channels(
   })
 
   for strip, edit patch in marks {
-    add_joined(edit patch, without(words[margin + strip], [tile.lines[strip]; depth]))
+    add_joined(edit patch, without(words[margin + strip], [tile.protected[strip]; depth]))
   }
 }
 

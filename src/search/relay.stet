@@ -5,7 +5,7 @@ import ../common/strips { Range, most_items }
 import ../sieve/sieve { Sieve }
 import ./along_frequency
 import ./along_time { Pass }
-import ./tile { Tile, Window, spare_lines }
+import ./tile { Tile, Window, spare_protected }
 
 pub spec fn is_ladder(windows: [Window]) -> Bool {
   windows.size <= 17 and every at, window in windows { window.length == 2 << at }
@@ -76,10 +76,10 @@ pub fn Relay.new(windows: [Window], tile: Tile) -> Relay {
 pub fn Relay.run(edit self, edit tile: Tile, scored: Range, edit sifted: Sieve) -> Range {
   proved require tile.is_valid() and sifted.fits(tile) and sifted.layers_seen == tile.scored
   proved require scored.end == tile.scored and @has_seen(scored.start, tile, sifted)
-  proved require spare_lines(tile.marks, tile.lines)
+  proved require spare_protected(tile.marks, tile.protected)
   claim tile.is_valid() and sifted.fits(tile) and @has_seen(tile.scored, tile, sifted)
   claim result.end <= tile.scored
-  claim spare_lines(tile.marks, tile.lines)
+  claim spare_protected(tile.marks, tile.protected)
 
   var ready = scored
   for at in 0..@runners.size {
@@ -117,13 +117,13 @@ fn Runner.run(
   proved require min(stretch.end + lag(@pass.window, tile.times), tile.layers()) <= ahead
   proved require @pass.window.length <= sieve.longest_short
     or sifted.totals.size >= tile.kept_patches(ahead)
-  proved require spare_lines(tile.marks, tile.lines)
+  proved require spare_protected(tile.marks, tile.protected)
   claim tile.is_valid()
     and sifted.fits(tile)
     and @pass.fits(tile.strips)
     and across.suspects.size > tile.strips
   claim @done == stretch.end and @lag == old @lag and @pass.window == old @pass.window
-  claim spare_lines(tile.marks, tile.lines)
+  claim spare_protected(tile.marks, tile.protected)
 
   @pass.run(edit tile, stretch, edit sifted, edit down)
   along_frequency.run(edit tile, @pass.window, stretch, edit sifted, edit across)

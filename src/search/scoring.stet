@@ -7,7 +7,7 @@ import ../common/strips { Range, Words, depth, either, most_items, width }
 import ../sieve/sieve { Sieve }
 import ../survey/background { along }
 import ../survey/survey { Survey }
-import ./tile { Marks, Row, Scores, Tile, full_scale, put, spare_lines }
+import ./tile { Marks, Row, Scores, Tile, full_scale, put, spare_protected }
 
 // Scores one tile, a layer at a time. `pieces` has the levels, early slopes and late slopes of each
 // strip, for each of the latest `slots` blocks, which are enough for any layer.
@@ -77,10 +77,10 @@ pub fn Scorer.run(
   proved require @fits(surveyed) and tile.strips == @wanted.size() and tile.times == grid.times
   proved require tile.is_valid() and layer == tile.scored and layer < tile.layers()
   proved require sifted.fits(tile) and sifted.layers_seen == layer
-  proved require spare_lines(tile.marks, tile.lines)
+  proved require spare_protected(tile.marks, tile.protected)
   claim @fits(surveyed) and tile.is_valid() and sifted.fits(tile)
   claim tile.scored == layer + 1 and sifted.layers_seen == layer + 1
-  claim spare_lines(tile.marks, tile.lines)
+  claim spare_protected(tile.marks, tile.protected)
 
   time = layer * depth
   count = min(depth, grid.times - time)
@@ -148,12 +148,12 @@ simd fn Scorer.score_strips(
   proved require columns.has(steps.size - 1, (part.size() - 1) * width)
   proved require steps.size > 0 and every step in steps { @has_pieces_for(step) }
   proved require tile.scores.size >= tile.place(layer) + part.start
-  proved require spare_lines(tile.marks, tile.lines)
+  proved require spare_protected(tile.marks, tile.protected)
   claim tile.scores.size == max(old tile.scores.size, tile.place(layer) + part.end)
   claim tile.marks.size == old tile.marks.size + part.size()
   claim sifted.fits(tile) and sifted.layers_seen == old sifted.layers_seen + Int(part.start == 0)
   require steps.size <= depth
-  claim spare_lines(tile.marks, tile.lines)
+  claim spare_protected(tile.marks, tile.protected)
 
   place = tile.place(layer)
   var rows: Scores = [[0; width]; depth], blips = [u32(0); depth]

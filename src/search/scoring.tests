@@ -18,8 +18,8 @@ fn survey_of(grid: grid.Grid, protected: [Bool], block_times: Size) -> survey.Su
 
 // Scores a grid whose noise is 2, at a threshold of 4.
 fn score(grid: grid.Grid, surveyed: survey.Survey) -> tile.Tile {
-  lines = List.filled(grid.strips(), u32(0))
-  var tile = Tile.new(grid.times, grid.channels, lines, grid.times)
+  protected = List.filled(grid.strips(), u32(0))
+  var tile = Tile.new(grid.times, grid.channels, protected, grid.times)
   var sifted = Sieve.new(tile, [], 4.0)
   sigmas = List.filled(grid.strips(), [F32(2); width])
   var scorer = Scorer.new(surveyed, Range { start: 0, end: grid.strips() }, sigmas, 4.0)

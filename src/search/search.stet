@@ -16,7 +16,7 @@ import ./joining
 import ./margins
 import ./relay { Relay, is_ladder }
 import ./scoring { Scorer }
-import ./tile { Marks, Tile, Window, full_scale, spare_lines }
+import ./tile { Marks, Tile, Window, full_scale, spare_protected }
 
 // The marks of some of the grid's strips. Each layer has `stride` patches, and starts `skipped`
 // early.
@@ -27,11 +27,11 @@ pub spec fn Found.has_layers(self, layers: Int) -> Bool {
   @skipped + @own.size() < @stride and @marks.size >= layers * @stride
 }
 
-// `lines` has the protected channels of the whole grid.
-pub spec fn Found.spares(self, lines: [u32]) -> Bool {
-  @stride > 0 and @own.end <= lines.size and every at, patch in @marks {
+// `protected` has a word for each strip of the whole grid.
+pub spec fn Found.spares(self, protected: [u32]) -> Bool {
+  @stride > 0 and @own.end <= protected.size and every at, patch in @marks {
     strip = @own.start - @skipped + at % @stride
-    if @own.start <= strip < @own.end { patch.spare(lines[strip]) }
+    if @own.start <= strip < @own.end { patch.spare(protected[strip]) }
   }
 }
 
@@ -170,7 +170,7 @@ fn search_tile(
   var start: Size = 0
   while start < all {
     invariant start == tile.scored
-    invariant spare_lines(tile.marks, tile.lines)
+    invariant spare_protected(tile.marks, tile.protected)
     invariant tile.is_valid() and scorer.fits(surveyed)
     invariant sifted.fits(tile) and sifted.layers_seen == tile.scored
     invariant runners.has_seen(tile.scored, tile, sifted)
@@ -197,9 +197,10 @@ fn search_tile(
 fn finish(take tile: Tile, own: Range, seen: Range, longest_gap: Size) -> Found {
   proved require tile.is_valid() and tile.scored == tile.layers() and tile.strips == seen.size()
   proved require seen.start <= own.start and own.end <= seen.end
-  proved require spare_lines(tile.marks, tile.lines)
+  proved require spare_protected(tile.marks, tile.protected)
   claim result.own == own and result.has_layers((old tile).layers())
-  claim spare_lines(result.marks, (old tile).lines) and result.stride == (old tile).lines.size
+  claim spare_protected(result.marks, (old tile).protected)
+    and result.stride == (old tile).protected.size
   claim result.skipped == own.start - seen.start
 
   inner = own.within(seen)

@@ -54,27 +54,27 @@ pub inline fn Marks.add_time_runs(edit self, covered: Words) -> Words {
 }
 
 // The same for one time's windows along frequency, which leave out the protected channels.
-pub inline fn Marks.add_frequency_runs(edit self, step: Step, covered: u32, lines: u32) -> u32 {
-  claim if (old self).spare(lines) { @spare(lines) }
+pub inline fn Marks.add_frequency_runs(edit self, step: Step, covered: u32, protected: u32) -> u32 {
+  claim if (old self).spare(protected) { @spare(protected) }
 
-  found = covered & ~(@by_time[step] | @by_frequency[step] | lines)
+  found = covered & ~(@by_time[step] | @by_frequency[step] | protected)
   @by_frequency[step] |= found
   found
 }
 
 // No protected channel has one, in any layer.
-pub spec fn spare_lines(marks: [Marks], lines: [u32]) -> Bool {
-  lines.size > 0 and every at, patch in marks { patch.spare(lines[at % lines.size]) }
+pub spec fn spare_protected(marks: [Marks], protected: [u32]) -> Bool {
+  protected.size > 0 and every at, patch in marks { patch.spare(protected[at % protected.size]) }
 }
 
 // Both lists go a layer at a time, and each layer has a blank patch after its last strip. They grow
-// with the `scored` layers, but only the latest `kept` layers have scores. `lines` has each strip's
-// protected channels.
+// with the `scored` layers, but only the latest `kept` layers have scores. `protected` has a word
+// for each strip.
 pub data Tile {
   times: Size,
   channels: Size,
   strips: Size,
-  lines: List<u32>,
+  protected: List<u32>,
   kept: Size where it > 0,
   scored: Size = 0,
   scores: List<Scores> = [],
@@ -85,7 +85,7 @@ pub spec fn Tile.has_shape(self) -> Bool {
   0 < @times <= most_items
     and 0 < @channels <= most_items
     and @strips == @channels.ceil_div(width)
-    and @lines.size == @strips + 1
+    and @protected.size == @strips + 1
     and @kept <= @layers()
     and @layers() * (@strips + 1) <= 2 * most_items
 }
@@ -100,14 +100,14 @@ pub spec fn Tile.is_valid(self) -> Bool {
     and @scores.size == @kept_patches(@scored)
 }
 
-pub fn Tile.new(times: Size, channels: Size, lines: [u32], kept: Size) -> Tile {
+pub fn Tile.new(times: Size, channels: Size, protected: [u32], kept: Size) -> Tile {
   proved require times > 0 and channels > 0 and times * channels <= most_items
-  proved require lines.size == channels.ceil_div(width) and 0 < kept <= times.ceil_div(depth)
+  proved require protected.size == channels.ceil_div(width) and 0 < kept <= times.ceil_div(depth)
   claim result.is_valid() and result.scored == 0
-  claim result.lines == lines + [0]
+  claim result.protected == protected + [0]
 
-  proof mul_monotonic(times.ceil_div(depth), times, lines.size + 1)
-  var tile = Tile { times, channels, strips: lines.size, lines: lines + [0], kept }
+  proof mul_monotonic(times.ceil_div(depth), times, protected.size + 1)
+  var tile = Tile { times, channels, strips: protected.size, protected: protected + [0], kept }
   tile.scores.reserve_exact(kept * tile.stride())
   tile.marks.reserve_exact(tile.layers() * tile.stride())
   tile

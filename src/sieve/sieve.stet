@@ -111,7 +111,7 @@ pub simd fn Sieve.add_totals(edit self, tile: Tile, stretch: Range) {
 
       @totals.prefetch(place + strip + 4)
       @tallies.prefetch(place + strip + 4)
-      (sums, tally) = totals.of_patch(scores[strip], marks, tile.lines[strip], floor)
+      (sums, tally) = totals.of_patch(scores[strip], marks, tile.protected[strip], floor)
       put(edit @totals, place + strip, sums)
       put(edit @tallies, place + strip, tally)
     }

@@ -17,16 +17,19 @@ import ./tallies { Floor, Tally, flag_at, unit, units_at }
 // They're for the two halves of a patch.
 pub type Totals = [Blocks; 2]
 
-// What a cell has to add to its block's total. `lines` has the strip's protected channels.
+// What a cell has to add to its block's total.
 spec fn share_at(
   rows: Scores,
   marks: Marks,
-  lines: u32,
+  protected: u32,
   step: Step,
   lane: Int,
   floor: Floor,
 ) -> Int {
-  if not (0 <= lane < width) or has_lane(lines, lane) or flag_at(marks, step, lane) > 0 { return 0 }
+  if not (0 <= lane < width) or has_lane(protected, lane) or flag_at(marks, step, lane) > 0 {
+    return 0
+  }
+
   units_at(rows, step, lane, floor) + 1 - floor
 }
 
@@ -34,19 +37,27 @@ spec fn cover_half(
   totals: Blocks,
   rows: Scores,
   marks: Marks,
-  lines: u32,
+  protected: u32,
   half: Int,
   floor: Floor,
 ) -> Bool {
   0 <= half < 2 and every k in 0..width {
-    sum_of_8(at => share_at(rows, marks, lines, 8 * half + k % 8, k / 8 * 8 + at, floor))
+    sum_of_8(at => share_at(rows, marks, protected, 8 * half + k % 8, k / 8 * 8 + at, floor))
       <= totals[k]
       <= 1288
   }
 }
 
-pub spec fn cover(totals: Totals, rows: Scores, marks: Marks, lines: u32, floor: Floor) -> Bool {
-  every half in 0..2 { cover_half(totals[half], rows, marks, lines, half, floor) }
+pub spec fn cover(
+  totals: Totals,
+  rows: Scores,
+  marks: Marks,
+  protected: u32,
+  floor: Floor,
+) -> Bool {
+  every half in 0..2 {
+    cover_half(totals[half], rows, marks, protected, half, floor)
+  }
 }
 
 // Totals never go out of date, since a cell that's flagged later needs no share.
@@ -55,31 +66,37 @@ pub proof fn later_flags_are_covered(
   rows: Scores,
   marks: Marks,
   marked: Marks,
-  lines: u32,
+  protected: u32,
   floor: Floor,
 ) {
-  require cover(totals, rows, marks, lines, floor)
+  require cover(totals, rows, marks, protected, floor)
   require every step in 0..depth {
     every k in 0..width { flag_at(marks, step, k) == 0 or flag_at(marked, step, k) > 0 }
   }
 
-  claim cover(totals, rows, marked, lines, floor)
+  claim cover(totals, rows, marked, protected, floor)
 
   prove every step in 0..depth {
     every k in 0..width {
-      share_at(rows, marked, lines, step, k, floor) <= share_at(rows, marks, lines, step, k, floor)
+      share_at(rows, marked, protected, step, k, floor)
+        <= share_at(rows, marks, protected, step, k, floor)
     }
   }
 }
 
 // Returns a patch's totals, and its tally, which comes from the same coarse scores.
-pub inline fn of_patch(rows: Scores, marks: Marks, lines: u32, floor: Floor) -> (Totals, Tally) {
-  claim cover(result.0, rows, marks, lines, floor) and result.1.covers(rows, marks, floor)
+pub inline fn of_patch(
+  rows: Scores,
+  marks: Marks,
+  protected: u32,
+  floor: Floor,
+) -> (Totals, Tally) {
+  claim cover(result.0, rows, marks, protected, floor) and result.1.covers(rows, marks, floor)
 
   var totals = [[u16(0); width]; 2], tally = Tally {}
   for half in 0..2 {
     invariant every done in 0..half {
-      cover_half(totals[done], rows, marks, lines, done, floor)
+      cover_half(totals[done], rows, marks, protected, done, floor)
         and tally.covers_half(rows, marks, done, floor)
     }
 
@@ -87,16 +104,16 @@ pub inline fn of_patch(rows: Scores, marks: Marks, lines: u32, floor: Floor) -> 
     prove every step in 0..8 {
       every k in 0..width {
         coarse[step][k] <= 128
-          and share_at(rows, marks, lines, 8 * half + step, k, floor)
+          and share_at(rows, marks, protected, 8 * half + step, k, floor)
             <= max(coarse[step][k], floor) + 1 - floor
       }
     }
 
     totals[half] = of_half(coarse, floor)
-    prove cover_half(totals[half], rows, marks, lines, half, floor)
+    prove cover_half(totals[half], rows, marks, protected, half, floor)
   }
 
-  if lines == u32.max_value() { totals = [[0; width]; 2] }
+  if protected == u32.max_value() { totals = [[0; width]; 2] }
 
   (totals, tally)
 }
@@ -150,13 +167,13 @@ spec fn count_in(word: u32, block: Int) -> Int {
 spec fn bound_of(
   totals: Totals,
   marks: Marks,
-  lines: u32,
+  protected: u32,
   step: Step,
   block: Int,
   weights: Weights,
 ) -> Int {
   (totals[step / 8].get(8 * block + step % 8) else 0)
-    + count_in(marks.by_time[step] | lines, block) * weights.flag
+    + count_in(marks.by_time[step] | protected, block) * weights.flag
     + count_in(marks.by_frequency[step] & ~marks.by_time[step], block) * weights.run
 }
 
@@ -181,7 +198,7 @@ pub spec fn Sifting.is_valid(self) -> Bool {
 
 pub spec fn Sifting.is_covered(self) -> Bool {
   @is_valid() and every strip, totals in @totals {
-    cover(totals, @layer.scores[strip], @layer.marks[strip], @layer.lines[strip], @floor)
+    cover(totals, @layer.scores[strip], @layer.marks[strip], @layer.protected[strip], @floor)
   }
 }
 
@@ -199,7 +216,7 @@ spec fn Sifting.bound_at(self, step: Step, strip: Int, block: Int) -> Int {
   bound_of(
     @totals[strip],
     @layer.marks[strip],
-    @layer.lines[strip],
+    @layer.protected[strip],
     step,
     block,
     Weights.of(@window, @floor),
@@ -230,7 +247,7 @@ pub inline fn Sifting.add_up(self, edit running: [Totals]) {
   var before = [[u16(0); width]; 2]
   running[0] = before
   for strip, totals in @totals {
-    bounds = bounds_of(totals, @layer.marks[strip], @layer.lines[strip], weights)
+    bounds = bounds_of(totals, @layer.marks[strip], @layer.protected[strip], weights)
     before = [@carry_on(before[0], bounds[0], strip, 0), @carry_on(before[1], bounds[1], strip, 1)]
     running[strip + 1] = before
   }
@@ -276,15 +293,15 @@ inline fn plus_earlier(sums: Blocks, distance: Int) -> Blocks {
   more
 }
 
-inline fn bounds_of(totals: Totals, marks: Marks, lines: u32, weights: Weights) -> Totals {
+inline fn bounds_of(totals: Totals, marks: Marks, protected: u32, weights: Weights) -> Totals {
   claim every half in 0..2 {
     every k in 0..width {
       result[half][k]
-        == bound_of(totals, marks, lines, 8 * half + k % 8, k / 8, weights).floor_mod(65_536)
+        == bound_of(totals, marks, protected, 8 * half + k % 8, k / 8, weights).floor_mod(65_536)
     }
   }
 
-  flags = counts(either(marks.by_time, [lines; depth]))
+  flags = counts(either(marks.by_time, [protected; depth]))
   runs = counts(without(marks.by_frequency, marks.by_time))
   [weighted(totals[0], 0, flags, runs, weights), weighted(totals[1], 1, flags, runs, weights)]
 }

@@ -37,27 +37,27 @@ proof fn totals_are_bounds(sifting: Sifting, step: Step) {
     0 <= bounds[at] <= 3800 and sum_of(over, 8 * at, 8) <= 64 * bounds[at]
   } by {
     (strip, block) = (at / 4, at % 4)
-    (rows, marks, lines) = (layer.scores[strip], layer.marks[strip], layer.lines[strip])
+    (rows, marks, protected) = (layer.scores[strip], layer.marks[strip], layer.protected[strip])
     prove every k in 0..8 {
-      over[8 * at + k] == height_at(rows, marks, lines, step, 8 * block + k, window, floor)
+      over[8 * at + k] == height_at(rows, marks, protected, step, 8 * block + k, window, floor)
     }
 
     model.eight_cells(over, 8 * at)
-    total_is_a_bound(sifting.totals[strip], rows, marks, lines, step, block, window, floor)
+    total_is_a_bound(sifting.totals[strip], rows, marks, protected, step, block, window, floor)
   }
 }
 
 spec fn height_at(
   rows: Scores,
   marks: Marks,
-  lines: u32,
+  protected: u32,
   step: Step,
   lane: Int,
   window: Window,
   floor: Floor,
 ) -> Int {
   if not (0 <= lane < width) { return 0 }
-  is_flagged = has_lane(marks.by_time[step], lane) or has_lane(lines, lane)
+  is_flagged = has_lane(marks.by_time[step], lane) or has_lane(protected, lane)
   is_in_run = has_lane(marks.by_frequency[step], lane)
   max(model.worth(rows[step][lane], is_in_run, is_flagged, window.threshold) - floor * unit, 0)
 }
@@ -66,29 +66,29 @@ proof fn total_is_a_bound(
   totals: Totals,
   rows: Scores,
   marks: Marks,
-  lines: u32,
+  protected: u32,
   step: Step,
   block: Int,
   window: Window,
   floor: Floor,
 ) {
   spec weights = Weights.of(window, floor)
-  spec bound = bound_of(totals, marks, lines, step, block, weights)
+  spec bound = bound_of(totals, marks, protected, step, block, weights)
 
-  require 0 <= block < 4, cover(totals, rows, marks, lines, floor)
+  require 0 <= block < 4, cover(totals, rows, marks, protected, floor)
 
   claim 0 <= bound <= 3800
-  claim sum_of_8(at => height_at(rows, marks, lines, step, 8 * block + at, window, floor))
+  claim sum_of_8(at => height_at(rows, marks, protected, step, 8 * block + at, window, floor))
     <= unit * bound
 
-  (flags, runs) = (marks.by_time[step] | lines, marks.by_frequency[step] & ~marks.by_time[step])
-  prove sum_of_8(at => share_at(rows, marks, lines, step, 8 * block + at, floor))
+  (flags, runs) = (marks.by_time[step] | protected, marks.by_frequency[step] & ~marks.by_time[step])
+  prove sum_of_8(at => share_at(rows, marks, protected, step, 8 * block + at, floor))
     <= totals[step / 8][8 * block + step % 8]
     <= 1288
   prove every k in 0..width {
     for_flags = Int(has_lane(flags, k)) * weights.flag + Int(has_lane(runs, k)) * weights.run
-    height_at(rows, marks, lines, step, k, window, floor)
-      <= unit * (share_at(rows, marks, lines, step, k, floor) + for_flags)
+    height_at(rows, marks, protected, step, k, window, floor)
+      <= unit * (share_at(rows, marks, protected, step, k, floor) + for_flags)
   }
 }
 
