@@ -129,7 +129,7 @@ And what it holds changes no other channel's flags, here or in any other test.
 ## How it works
 1. **Background.** Each channel's median over a block of times is smoothed along frequency, and the
    blocks are joined by straight lines. A grid of one block gets its slope from a line that's fitted
-   to its quiet times (src/survey/drift.stet). Known bad cells are ignored, and so are cells that are far
+   to the times that have no burst (src/survey/drift.stet). Known bad cells are ignored, and so are cells that are far
    above the rest of their block (src/survey/bright.stet).
 2. **Noise.** Each channel's noise comes from the median distance to that background, pooled with
    its neighbors'. It ignores the same cells.

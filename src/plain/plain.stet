@@ -758,8 +758,8 @@ fn section_slopes(channels: [List<F32>]) -> List<F32> {
   for at, group in groups {
     own = times.filter(time => kept[at][time].is_finite())
     both = own.filter(time => kept[groups.size][time].is_finite())
-    quiet = if 2 * both.size >= own.size { both } else { own }
-    found = group.map(excesses => slope_of(excesses, quiet, 24.0 * spreads[at]))
+    chosen = if 2 * both.size >= own.size { both } else { own }
+    found = group.map(excesses => slope_of(excesses, chosen, 24.0 * spreads[at]))
     (rising, falling) = (found.count(slope => slope > 0.0), found.count(slope => slope < 0.0))
     agreement += (rising - falling).pow(2)
     majority += rising - falling

@@ -43,17 +43,17 @@ pub spec fn heights(line: [Int], floor: Int) -> List<Int> {
   line.map(value => max(value - floor, 0))
 }
 
-// Each block of 8 cells has a bound, in units of 64, on how far its cells are over the floor. The
-// bounds are small enough for 17 of them to fit in 16 bits.
-pub spec fn are_bounds(blocks: [Int], line: [Int], floor: Int) -> Bool {
-  line.size == 8 * blocks.size and every at, bound in blocks {
+// Each octet, or 8 cells in a row, has a bound, in units of 64, on how far its cells are over the
+// floor. The bounds are small enough for 17 of them to fit in 16 bits.
+pub spec fn are_bounds(octets: [Int], line: [Int], floor: Int) -> Bool {
+  line.size == 8 * octets.size and every at, bound in octets {
     0 <= bound <= 3800 and sum_of(heights(line, floor), 8 * at, 8) <= 64 * bound
   }
 }
 
-// A window adds up to no more than the blocks that it touches allow.
-pub proof fn blocks_bound_a_window(
-  blocks: [Int],
+// A window adds up to no more than the octets that it touches allow.
+pub proof fn octets_bound_a_window(
+  octets: [Int],
   line: [Int],
   floor: Int,
   start: Int,
@@ -61,9 +61,9 @@ pub proof fn blocks_bound_a_window(
   first: Int,
   count: Int,
 ) {
-  require are_bounds(blocks, line, floor), 0 <= start <= start + length <= line.size
+  require are_bounds(octets, line, floor), 0 <= start <= start + length <= line.size
   require 8 * first <= start, start + length <= 8 * (first + count)
-  claim sum_of(line, start, length) - length * floor <= 64 * sum_of(blocks, first, count)
+  claim sum_of(line, start, length) - length * floor <= 64 * sum_of(octets, first, count)
 
   over = heights(line, floor)
   prove every size in 0..length + 1 {
@@ -71,7 +71,7 @@ pub proof fn blocks_bound_a_window(
   }
 
   prove every size in 0..count + 1 {
-    sum_of(over, 8 * first, 8 * size) <= 64 * sum_of(blocks, first, size)
+    sum_of(over, 8 * first, 8 * size) <= 64 * sum_of(octets, first, size)
   }
 
   sum_is_at_least_0(over, 8 * first, start - 8 * first)

@@ -1,6 +1,6 @@
 // Rules out most windows of up to 8 cells, in both directions.
 //
-// A cell's peak is the part of its score that's over `base`. A short window lies in two blocks, and
+// A cell's peak is the part of its score that's over `base`. A short window lies in two octets, and
 // unless it has part of a run, it can only hit if their peaks add up to over `least`. That holds
 // whichever of its cells are flagged later.
 
@@ -8,7 +8,7 @@ import masks
 import ../common/strips { Lane, Step, depth, has_lane, width }
 import ../search/model { is_over, sum_of, sum_of_8 }
 import ../search/tile { Row, Scores, Window, full_scale }
-import ./blocks { Blocks, steps_of, straddling }
+import ./octets { OctetSums, steps_of, straddling }
 
 pub data Peaks { base: i16 where 0 <= it < full_scale, least: u16 where it <= 2 * full_scale }
 
@@ -89,12 +89,12 @@ pub spec fn Peaks.down(self, rows: Scores, half: Int, lane: Lane) -> Int {
   min(sum_of_8(at => @of_score(rows[(8 * half + at) & 15][lane])), 65_535)
 }
 
-// The same across a block of channels.
-pub spec fn Peaks.across(self, rows: Scores, step: Step, block: Int) -> Int {
-  min(sum_of_8(at => @of_score(rows[step].get(8 * block + at) else 0)), 65_535)
+// The same across an octet of channels.
+pub spec fn Peaks.across(self, rows: Scores, step: Step, octet: Int) -> Int {
+  min(sum_of_8(at => @of_score(rows[step].get(8 * octet + at) else 0)), 65_535)
 }
 
-// Where two blocks in a row have peaks over `least`. Along frequency, there's a bit for each time,
+// Where two octets in a row have peaks over `least`. Along frequency, there's a bit for each time,
 // both for the pairs in this strip, and for the pair that starts in the strip before.
 pub data Peaked { is_along_time: Bool, own_steps: u16, steps_before: u16 }
 
@@ -104,19 +104,19 @@ pub inline fn Peaks.sift(
   self,
   rows: Scores,
   edit above: [u16; width],
-  edit beside: [Blocks; 2],
+  edit beside: [OctetSums; 2],
 ) -> Peaked {
   claim every k in 0..width { above[k] == @down(rows, 1, k) }
   claim every step in 0..depth { beside[step / 8][24 + step % 8] == @across(rows, step, 3) }
 
-  // It misses no pair of blocks that's over `least`.
+  // It misses no pair of octets that's over `least`.
   claim result.is_along_time or every k in 0..width {
     @down(rows, 0, k) + max((old above)[k], @down(rows, 1, k)) <= @least
   }
 
   claim every step in 0..depth {
-    has_lane(result.own_steps, step) or every block in 1..4 {
-      @across(rows, step, block - 1) + @across(rows, step, block) <= @least
+    has_lane(result.own_steps, step) or every octet in 1..4 {
+      @across(rows, step, octet - 1) + @across(rows, step, octet) <= @least
     }
   }
 
@@ -129,14 +129,14 @@ pub inline fn Peaks.sift(
   (late_lanes, late) = @sift_half(rows, 1, edit above, edit beside[1])
   own_steps = steps_of(early >> 8, late >> 8)
   prove every step in 0..depth {
-    every block in 1..4 {
+    every octet in 1..4 {
       has_lane(own_steps, step)
-        or @across(rows, step, block - 1) + @across(rows, step, block) <= @least
+        or @across(rows, step, octet - 1) + @across(rows, step, octet) <= @least
     }
   } by {
-    (lanes, k) = (if step < 8 { early } else { late }, 8 * block + step % 8)
-    prove beside[step / 8][k] == @across(rows, step, block)
-      and beside[step / 8][k - 8] == @across(rows, step, block - 1)
+    (lanes, k) = (if step < 8 { early } else { late }, 8 * octet + step % 8)
+    prove beside[step / 8][k] == @across(rows, step, octet)
+      and beside[step / 8][k - 8] == @across(rows, step, octet - 1)
     prove has_lane(lanes, k) or beside[step / 8][k] + beside[step / 8][k - 8] <= @least
     prove has_lane(lanes, k) == has_lane(lanes >> 8, k - 8)
   }
@@ -154,7 +154,7 @@ inline fn Peaks.sift_half(
   rows: Scores,
   half: Int,
   edit above: [u16; width],
-  edit beside: Blocks,
+  edit beside: OctetSums,
 ) -> (u32, u32) {
   require 0 <= half < 2
   claim every k in 0..width {
@@ -169,7 +169,7 @@ inline fn Peaks.sift_half(
 
   var parts = [[u16(0); width]; 8]
   for step in 0..8 { parts[step] = @of_row(rows[8 * half + step]) }
-  (down, across) = (add_rows(parts), blocks.saturating_sums(parts))
+  (down, across) = (add_rows(parts), octets.saturating_sums(parts))
   over = (@pairs_over(above, down), @pairs_over(straddling(beside, across, 24), across))
   (above, beside) = (down, across)
   over

@@ -4,7 +4,7 @@
 import ../common/strips { Range, depth, lanes_from, most_items, width }
 import ../search/frequency_sums { Layer }
 import ../search/tile { Scores, Tile, Window, full_scale, put }
-import ./blocks { Blocks }
+import ./octets { OctetSums }
 import ./peaks { Peaks }
 import ./tallies { Floor, Tally, unit }
 import ./totals { Sifting, Totals }
@@ -28,7 +28,7 @@ pub type Sieve {
   pub readonly floor: Floor,
   pub tallies: List<Tally> = [],
   peaked: List<u16>,
-  last_peaks: [Blocks; 2] = [[0; width]; 2],
+  last_peaks: [OctetSums; 2] = [[0; width]; 2],
   columns: List<Column>,
   pub readonly layers_seen: Size = 0,
   pub readonly totals: List<Totals> = [],

@@ -316,12 +316,12 @@ pub spec fn is_quiet(line: [Int], window: Window) -> Bool {
   every start in 0..line.size - window.length + 1 { not is_over(line, start, window) }
 }
 
-// A window touches one more block than it would fill. No such run that ends by block `end` adds up
+// A window touches one more octet than it would fill. No such run that ends by octet `end` adds up
 // to more than `most`.
-spec fn are_at_most(blocks: [Int], window: Window, end: Int, most: Int) -> Bool {
+spec fn are_at_most(octets: [Int], window: Window, end: Int, most: Int) -> Bool {
   touched = window.length / 8 + 1
   every at in 1..end + 1 {
-    sum_of(blocks, at - touched, touched).floor_mod(65_536) <= most
+    sum_of(octets, at - touched, touched).floor_mod(65_536) <= most
   }
 }
 

@@ -1,7 +1,7 @@
-// Rules out most windows of 16 to 128 along frequency, from totals over blocks of 8 channels.
+// Rules out most windows of 16 to 128 along frequency, from totals over octets of 8 channels.
 //
-// A total is how far the open cells of a block are over the floor, which is half a standard
-// deviation under the background. Nothing counts as under the floor, so the blocks that a window
+// A total is how far the open cells of an octet are over the floor, which is half a standard
+// deviation under the background. Nothing counts as under the floor, so the octets that a window
 // touches add up to at least as much as the window does.
 
 part proofs/totals
@@ -11,13 +11,13 @@ import ../common/strips { Step, Words, depth, either, has_lane, width, without }
 import ../search/frequency_sums { Layer }
 import ../search/model { is_over, sum_of, sum_of_8, sum_to }
 import ../search/tile { Marks, Scores, Sums, Window }
-import ./blocks { Blocks, straddling }
+import ./octets { OctetSums, straddling }
 import ./tallies { Floor, Tally, flag_at, unit, units_at }
 
 // They're for the two halves of a patch.
-pub type Totals = [Blocks; 2]
+pub type Totals = [OctetSums; 2]
 
-// What a cell has to add to its block's total.
+// What a cell has to add to its octet's total.
 spec fn share_at(
   rows: Scores,
   marks: Marks,
@@ -34,7 +34,7 @@ spec fn share_at(
 }
 
 spec fn cover_half(
-  totals: Blocks,
+  totals: OctetSums,
   rows: Scores,
   marks: Marks,
   protected: u32,
@@ -118,7 +118,7 @@ pub inline fn of_patch(
   (totals, tally)
 }
 
-inline fn of_half(coarse: [Sums; 8], floor: Floor) -> Blocks {
+inline fn of_half(coarse: [Sums; 8], floor: Floor) -> OctetSums {
   proved require every row in coarse {
     every value in row { value <= 128 }
   }
@@ -129,7 +129,7 @@ inline fn of_half(coarse: [Sums; 8], floor: Floor) -> Blocks {
 
   var parts = [[u16(0); width]; 8]
   for step in 0..8 { parts[step] = raised(coarse[step], floor) }
-  sums = blocks.wrapping_sums(parts)
+  sums = octets.wrapping_sums(parts)
   prove every k in 0..width {
     units = sum_of_8(at => max(coarse[k % 8].get(k / 8 * 8 + at) else 0, floor))
     8 * floor <= units <= 1024 and sums[k] == units.floor_mod(65_536)
@@ -140,7 +140,7 @@ inline fn of_half(coarse: [Sums; 8], floor: Floor) -> Blocks {
   plus_each(sums, u16(8 * (1 - floor)))
 }
 
-inline fn plus_each(sums: Blocks, more: u16) -> Blocks {
+inline fn plus_each(sums: OctetSums, more: u16) -> OctetSums {
   claim every k in 0..width { result[k] == (sums[k] + more) % 65_536 }
 
   var lanes = sums
@@ -148,7 +148,7 @@ inline fn plus_each(sums: Blocks, more: u16) -> Blocks {
   lanes
 }
 
-inline fn raised(row: Sums, floor: Floor) -> Blocks {
+inline fn raised(row: Sums, floor: Floor) -> OctetSums {
   claim every k in 0..width { result[k] == Int(max(row[k], floor)).floor_mod(65_536) }
 
   var lanes = [u16(0); width]
@@ -156,25 +156,25 @@ inline fn raised(row: Sums, floor: Floor) -> Blocks {
   lanes
 }
 
-spec fn count_in(word: u32, block: Int) -> Int {
+spec fn count_in(word: u32, octet: Int) -> Int {
   claim 0 <= result <= 8
 
-  sum_of_8(at => Int(0 <= 8 * block + at < width and has_lane(word, 8 * block + at)))
+  sum_of_8(at => Int(0 <= 8 * octet + at < width and has_lane(word, 8 * octet + at)))
 }
 
-// The most that a block can add to a window, in units over the floor. Each flagged cell adds what
+// The most that an octet can add to a window, in units over the floor. Each flagged cell adds what
 // it takes off the limit. If it was open when the totals were taken, it's counted twice.
 spec fn bound_of(
   totals: Totals,
   marks: Marks,
   protected: u32,
   step: Step,
-  block: Int,
+  octet: Int,
   weights: Weights,
 ) -> Int {
-  (totals[step / 8].get(8 * block + step % 8) else 0)
-    + count_in(marks.by_time[step] | protected, block) * weights.flag
-    + count_in(marks.by_frequency[step] & ~marks.by_time[step], block) * weights.run
+  (totals[step / 8].get(8 * octet + step % 8) else 0)
+    + count_in(marks.by_time[step] | protected, octet) * weights.flag
+    + count_in(marks.by_frequency[step] & ~marks.by_time[step], octet) * weights.run
 }
 
 data Weights { flag: u16, run: u16 }
@@ -202,7 +202,7 @@ pub spec fn Sifting.is_covered(self) -> Bool {
   }
 }
 
-// The bounds of all the blocks at one time.
+// The bounds of all the octets at one time.
 spec fn Sifting.bounds(self, step: Step) -> List<Int> {
   opaque
 
@@ -211,21 +211,21 @@ spec fn Sifting.bounds(self, step: Step) -> List<Int> {
   range_list(0, 4 * @totals.size).map(at => @bound_at(step, at / 4, at % 4))
 }
 
-spec fn Sifting.bound_at(self, step: Step, strip: Int, block: Int) -> Int {
+spec fn Sifting.bound_at(self, step: Step, strip: Int, octet: Int) -> Int {
   if not (@is_valid() and 0 <= strip < @totals.size) { return 0 }
   bound_of(
     @totals[strip],
     @layer.marks[strip],
     @layer.protected[strip],
     step,
-    block,
+    octet,
     Weights.of(@window, @floor),
   )
 }
 
-// The first block's lanes have the sums of the bounds before block `end`, the second's have one
+// The first octet's lanes have the sums of the bounds before octet `end`, the second's have one
 // more, and so on.
-spec fn Sifting.run_to(self, sums: Blocks, half: Int, end: Int) -> Bool {
+spec fn Sifting.run_to(self, sums: OctetSums, half: Int, end: Int) -> Bool {
   0 <= half < 2 and every k in 0..width {
     sums[k] == sum_to(@bounds(8 * half + k % 8), end + k / 8).floor_mod(65_536)
   }
@@ -238,7 +238,7 @@ pub spec fn Sifting.are_running(self, running: [Totals], strips: Int) -> Bool {
   }
 }
 
-// Writes the running sums of the blocks, which wrap, though no window's sum does.
+// Writes the running sums of the octets, which wrap, though no window's sum does.
 pub inline fn Sifting.add_up(self, edit running: [Totals]) {
   proved require @is_valid() and running.size > @totals.size
   claim @are_running(running, @totals.size)
@@ -253,7 +253,13 @@ pub inline fn Sifting.add_up(self, edit running: [Totals]) {
   }
 }
 
-inline fn Sifting.carry_on(self, before: Blocks, bounds: Blocks, strip: Size, half: Int) -> Blocks {
+inline fn Sifting.carry_on(
+  self,
+  before: OctetSums,
+  bounds: OctetSums,
+  strip: Size,
+  half: Int,
+) -> OctetSums {
   proved require strip < @totals.size and @run_to(before, half, 4 * strip - 3)
   proved require every k in 0..width {
     bounds[k] == @bound_at(8 * half + k % 8, strip, k / 8).floor_mod(65_536)
@@ -274,7 +280,7 @@ inline fn Sifting.carry_on(self, before: Blocks, bounds: Blocks, strip: Size, ha
   sums
 }
 
-inline fn running_sums(before: Blocks, bounds: Blocks) -> Blocks {
+inline fn running_sums(before: OctetSums, bounds: OctetSums) -> OctetSums {
   claim every k in 0..width {
     result[k] == bounds[k] +% if k < 8 { before[24 + k] } else { result[k - 8] }
   }
@@ -284,7 +290,7 @@ inline fn running_sums(before: Blocks, bounds: Blocks) -> Blocks {
   sums
 }
 
-inline fn plus_earlier(sums: Blocks, distance: Int) -> Blocks {
+inline fn plus_earlier(sums: OctetSums, distance: Int) -> OctetSums {
   var more = [u16(0); width]
   for k in 0..width {
     more[k] = sums[k] +% if k >= distance { sums[(k - distance) & 31] } else { 0 }
@@ -307,12 +313,12 @@ inline fn bounds_of(totals: Totals, marks: Marks, protected: u32, weights: Weigh
 }
 
 inline fn weighted(
-  totals: Blocks,
+  totals: OctetSums,
   half: Int,
   flags: [u8; 64],
   runs: [u8; 64],
   weights: Weights,
-) -> Blocks {
+) -> OctetSums {
   require 0 <= half < 2
   claim every k in 0..width {
     at = 4 * (8 * half + k % 8) + k / 8
@@ -350,8 +356,8 @@ pub inline fn Sifting.steps_in(self, running: [Totals], strip: Size) -> u16 {
   // It never rules out a window that's over its limit.
   claim if @is_covered() { @layer.hits_only_at(@window, strip, result) }
 
-  (early, late) = (@blocks_in(running, strip, 0), @blocks_in(running, strip, 1))
-  steps = blocks.steps_of(early, late)
+  (early, late) = (@octets_in(running, strip, 0), @octets_in(running, strip, 1))
+  steps = octets.steps_of(early, late)
   prove every step in 0..depth {
     every k in 0..width {
       if @is_covered() and is_over(@layer.line(@window, step), strip * width + k, @window) {
@@ -366,9 +372,9 @@ pub inline fn Sifting.steps_in(self, running: [Totals], strip: Size) -> u16 {
   steps
 }
 
-// Returns the blocks of half a patch whose windows' bounds are over the limit. A window of 16 that
-// starts in block j touches blocks j to j + 2, and so on.
-inline fn Sifting.blocks_in(self, running: [Totals], strip: Size, half: Int) -> u32 {
+// Returns the octets of half a patch whose windows' bounds are over the limit. A window of 16 that
+// starts in octet j touches octets j to j + 2, and so on.
+inline fn Sifting.octets_in(self, running: [Totals], strip: Size, half: Int) -> u32 {
   require 0 <= half < 2
   proved require @is_valid()
     and @are_running(running, @totals.size)
@@ -386,8 +392,8 @@ inline fn Sifting.blocks_in(self, running: [Totals], strip: Size, half: Int) -> 
   masks.bitmask_x32(k => to[k] -% from[k] > limit)
 }
 
-spec fn Sifting.is_suspect(self, step: Step, block: Int) -> Bool {
+spec fn Sifting.is_suspect(self, step: Step, octet: Int) -> Bool {
   @is_valid()
-    and sum_of(@bounds(step), block, @window.length / 8 + 1).floor_mod(65_536)
+    and sum_of(@bounds(step), octet, @window.length / 8 + 1).floor_mod(65_536)
       > tallies.limit_of(@window, @floor)
 }

@@ -1,9 +1,9 @@
 // Finds the drift in gain of a grid that has one block, and so no other block to take a slope from.
 //
-// Each channel gets the straight line that best fits its readings at the quiet times, and a drift
-// is the median of the slopes within reach. A burst too faint to show in one channel would still
-// tilt them all, so the quiet times are chosen for a strip at once, and for a section of several
-// strips.
+// Each channel gets the straight line that best fits its readings at the times that
+// drift_times.stet chooses, and a drift is the median of the slopes within reach. A burst too faint
+// to show in one channel would still tilt them all, so the times are chosen for a strip at once,
+// and for a section of several strips.
 
 import masks
 import parallel
@@ -14,7 +14,7 @@ import ../common/median
 import ../common/sliding
 import ../common/spectrum { Band }
 import ../common/strips { Range, has_lane, width }
-import ./quiet { Quiet }
+import ./drift_times { DriftTimes }
 import ./slab { Slab }
 
 // Any fewer can't tell a drift from a burst.
@@ -32,7 +32,7 @@ pub fn Drift.of(grid: Grid, band: Band, block_times: Size) -> Drift {
   }
 
   all = Range { start: 0, end: grid.strips() }
-  count = all.end.ceil_div(quiet.most_strips)
+  count = all.end.ceil_div(drift_times.most_strips)
   var sections = List.filled(count, List<Lanes>())
   parallel.each_index(count, at => {
     invariant every done in 0..at {
@@ -77,11 +77,11 @@ pub inline fn Drift.in_strip(self, strip: Size) -> Lanes? { @slopes.get(strip) }
 // channel, and for one with too few cells.
 simd fn slopes_in(grid: Grid, protected: [u32], section: Range) -> List<Lanes> {
   proved require section.start < section.end <= grid.strips() and protected.size == grid.strips()
-  proved require section.size() <= quiet.most_strips
+  proved require section.size() <= drift_times.most_strips
   claim result.size == section.size()
 
   excesses = excesses_in(grid, protected, section)
-  chosen = Quiet.of(folding.medians_across(excesses), section.size(), grid.times)
+  chosen = DriftTimes.of(folding.medians_across(excesses), section.size(), grid.times)
   var slopes = List.filled_by(section.size(), strip => {
     fitted(excesses.chunk(strip, grid.times), chosen, strip)
   })
@@ -126,8 +126,8 @@ simd fn excesses_in(grid: Grid, protected: [u32], section: Range) -> List<Lanes>
 }
 
 // Returns a strip's slopes, by least squares.
-inline fn fitted(excesses: [Lanes], chosen: Quiet, strip: Size) -> Lanes {
-  proved require strip < quiet.most_strips and excesses.size == chosen.times()
+inline fn fitted(excesses: [Lanes], chosen: DriftTimes, strip: Size) -> Lanes {
+  proved require strip < drift_times.most_strips and excesses.size == chosen.times()
 
   var counts = [F32(0); width], offsets = [F32(0); width], squares = [F32(0); width]
   var sums = [F32(0); width], products = [F32(0); width]
@@ -156,7 +156,7 @@ inline fn fitted(excesses: [Lanes], chosen: Quiet, strip: Size) -> Lanes {
 // the square of a majority is on average its count of votes. The whole section's majority shows a
 // fainter drift than the strips' do, but not one that changes sign across the band.
 inline fn agree(slopes: [Lanes]) -> Bool {
-  proved require slopes.size <= quiet.most_strips
+  proved require slopes.size <= drift_times.most_strips
 
   var squares = 0, majority = 0, votes = 0
   for lanes in slopes {

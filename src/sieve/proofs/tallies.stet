@@ -21,18 +21,18 @@ proof fn low_peaks_are_quiet(
   }
 }
 
-proof fn low_sums_are_quiet(blocks: [Int], line: [Int], window: Window, floor: Int, most: Int) {
-  require window.length is 16 | 32 | 64 | 128, are_bounds(blocks, line, floor * unit)
-  require are_at_most(blocks, window, blocks.size, most)
+proof fn low_sums_are_quiet(octets: [Int], line: [Int], window: Window, floor: Int, most: Int) {
+  require window.length is 16 | 32 | 64 | 128, are_bounds(octets, line, floor * unit)
+  require are_at_most(octets, window, octets.size, most)
   require unit * most + window.length * (floor * unit) <= window.length * window.threshold
   claim is_quiet(line, window)
 
   touched = window.length / 8 + 1
   prove every start in 0..line.size - window.length + 1 { not is_over(line, start, window) } by {
     end = (start + window.length + 7) / 8
-    model.sum_is_at_most(blocks, end - touched, touched, 3800)
-    model.blocks_bound_a_window(
-      blocks,
+    model.sum_is_at_most(octets, end - touched, touched, 3800)
+    model.octets_bound_a_window(
+      octets,
       line,
       floor * unit,
       start,
@@ -57,14 +57,14 @@ proof fn tallies_are_bounds(
     floor * unit,
   )
 
-  blocks = bounds(tallies, patches.places, window, lane)
+  octets = bounds(tallies, patches.places, window, lane)
   over = model.heights(patches.line(window, lane), floor * unit)
-  prove every at in 0..blocks.size {
-    0 <= blocks[at] <= 3800 and sum_of(over, 8 * at, 8) <= 64 * blocks[at]
+  prove every at in 0..octets.size {
+    0 <= octets[at] <= 3800 and sum_of(over, 8 * at, 8) <= 64 * octets[at]
   } by {
     (place, half) = (patches.places[at / 2], at % 2)
     (rows, marks) = (patches.scores[place], patches.marks[at / 2 * patches.stride])
-    prove blocks[at] == bound_of(tallies[place].halves[half][lane], window)
+    prove octets[at] == bound_of(tallies[place].halves[half][lane], window)
     prove every step in 0..8 {
       over[8 * at + step] == height_at(rows, marks, 8 * half + step, lane, window, floor)
     }

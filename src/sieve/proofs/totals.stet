@@ -1,4 +1,4 @@
-// Why a window along frequency that's over its limit has blocks whose bounds are over it too.
+// Why a window along frequency that's over its limit has octets whose bounds are over it too.
 
 part of totals
 
@@ -11,7 +11,7 @@ proof fn hits_are_over_their_bounds(sifting: Sifting, step: Step, start: Int) {
   line = sifting.layer.line(sifting.window, step)
   totals_are_bounds(sifting, step)
   model.sum_is_at_most(bounds, start / 8, length / 8 + 1, 3800)
-  model.blocks_bound_a_window(
+  model.octets_bound_a_window(
     bounds,
     line,
     sifting.floor * unit,
@@ -36,14 +36,14 @@ proof fn totals_are_bounds(sifting: Sifting, step: Step) {
   prove every at in 0..bounds.size {
     0 <= bounds[at] <= 3800 and sum_of(over, 8 * at, 8) <= 64 * bounds[at]
   } by {
-    (strip, block) = (at / 4, at % 4)
+    (strip, octet) = (at / 4, at % 4)
     (rows, marks, protected) = (layer.scores[strip], layer.marks[strip], layer.protected[strip])
     prove every k in 0..8 {
-      over[8 * at + k] == height_at(rows, marks, protected, step, 8 * block + k, window, floor)
+      over[8 * at + k] == height_at(rows, marks, protected, step, 8 * octet + k, window, floor)
     }
 
     model.eight_cells(over, 8 * at)
-    total_is_a_bound(sifting.totals[strip], rows, marks, protected, step, block, window, floor)
+    total_is_a_bound(sifting.totals[strip], rows, marks, protected, step, octet, window, floor)
   }
 }
 
@@ -68,22 +68,22 @@ proof fn total_is_a_bound(
   marks: Marks,
   protected: u32,
   step: Step,
-  block: Int,
+  octet: Int,
   window: Window,
   floor: Floor,
 ) {
   spec weights = Weights.of(window, floor)
-  spec bound = bound_of(totals, marks, protected, step, block, weights)
+  spec bound = bound_of(totals, marks, protected, step, octet, weights)
 
-  require 0 <= block < 4, cover(totals, rows, marks, protected, floor)
+  require 0 <= octet < 4, cover(totals, rows, marks, protected, floor)
 
   claim 0 <= bound <= 3800
-  claim sum_of_8(at => height_at(rows, marks, protected, step, 8 * block + at, window, floor))
+  claim sum_of_8(at => height_at(rows, marks, protected, step, 8 * octet + at, window, floor))
     <= unit * bound
 
   (flags, runs) = (marks.by_time[step] | protected, marks.by_frequency[step] & ~marks.by_time[step])
-  prove sum_of_8(at => share_at(rows, marks, protected, step, 8 * block + at, floor))
-    <= totals[step / 8][8 * block + step % 8]
+  prove sum_of_8(at => share_at(rows, marks, protected, step, 8 * octet + at, floor))
+    <= totals[step / 8][8 * octet + step % 8]
     <= 1288
   prove every k in 0..width {
     for_flags = Int(has_lane(flags, k)) * weights.flag + Int(has_lane(runs, k)) * weights.run
@@ -92,12 +92,12 @@ proof fn total_is_a_bound(
   }
 }
 
-proof fn ones_are_counted(word: u32, block: Int) {
-  require 0 <= block < 4
-  claim u8.wrap(word >> (8 * block)).count_ones() == count_in(word, block)
+proof fn ones_are_counted(word: u32, octet: Int) {
+  require 0 <= octet < 4
+  claim u8.wrap(word >> (8 * octet)).count_ones() == count_in(word, octet)
 }
 
-proof fn wraps_cancel(row: Sums, wrapped: Blocks, first: Int, floor: Floor) {
+proof fn wraps_cancel(row: Sums, wrapped: OctetSums, first: Int, floor: Floor) {
   require 0 <= first <= width - 8
   require every k in 0..width { wrapped[k] == Int(max(row[k], floor)).floor_mod(65_536) }
   claim sum_of_8(at => wrapped.get(first + at) else 0) % 65_536

@@ -23,13 +23,13 @@ const spreads_in_blip: F32 = 24.0
 // sorted, which in a narrow band would cost more than all the other work.
 const most_sampled = 64
 
-// `words` has the quiet lanes of each time.
-pub type Quiet { words: List<u32>, spreads: Lanes, pub readonly usable_times: Size }
+// `words` has the lanes in which each time is chosen.
+pub type DriftTimes { words: List<u32>, spreads: Lanes, pub readonly usable_times: Size }
 
-pub spec fn Quiet.times(self) -> Int { @words.size }
+pub spec fn DriftTimes.times(self) -> Int { @words.size }
 
 // `levels` goes by strip, and then by time.
-pub simd fn Quiet.of(levels: [F32], strips: Size, times: Size) -> Quiet {
+pub simd fn DriftTimes.of(levels: [F32], strips: Size, times: Size) -> DriftTimes {
   proved require strips <= most_strips and levels.size == strips * times
   claim result.times() == times
 
@@ -54,21 +54,21 @@ pub simd fn Quiet.of(levels: [F32], strips: Size, times: Size) -> Quiet {
   spreads = drop_outliers(edit series, sampled)
   flatten(edit series, sampled)
   _ = drop_outliers(edit series, sampled)
-  Quiet { words: series.map(row => ~not_finite(row)), spreads, usable_times: usable.size }
+  DriftTimes { words: series.map(row => ~not_finite(row)), spreads, usable_times: usable.size }
 }
 
-// A cell that's this far from the middle of its channel's readings is left out, even at a quiet
+// A cell that's this far from the middle of its channel's readings is left out, even at a chosen
 // time.
-pub inline fn Quiet.blip_limit(self, strip: Size) -> F32 {
+pub inline fn DriftTimes.blip_limit(self, strip: Size) -> F32 {
   proved require strip < most_strips
 
   spreads_in_blip * @spreads[strip]
 }
 
-// Visits a strip's rows at its quiet times, each with how long it is after the first. The section
+// Visits a strip's rows at its chosen times, each with how long it is after the first. The section
 // has no say if it would rule out most of them, as it can when other strips are usable at other
 // times.
-pub inline fn Quiet.each_row(self, strip: Size, rows: [Lanes], visit: fn(Lanes, F32)) {
+pub inline fn DriftTimes.each_row(self, strip: Size, rows: [Lanes], visit: fn(Lanes, F32)) {
   proved require strip < most_strips and rows.size == @times()
 
   own = u32(1) << strip
@@ -80,7 +80,9 @@ pub inline fn Quiet.each_row(self, strip: Size, rows: [Lanes], visit: fn(Lanes, 
   }
 }
 
-inline fn Quiet.count(self, lanes: u32) -> Size { @words.count(word => (word & lanes) == lanes) }
+inline fn DriftTimes.count(self, lanes: u32) -> Size {
+  @words.count(word => (word & lanes) == lanes)
+}
 
 inline fn medians_at(series: [Lanes], sampled: [Size], adjust: fn(F32, Lane) -> F32) -> Lanes {
   proved require every time in sampled { time < series.size }
