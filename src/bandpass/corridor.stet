@@ -74,7 +74,7 @@ inline fn Groups.strays(self, level: Level, error: F32) -> u16 {
 
 // Returns the groups between a jump up and the next jump down or gap, from either side. No smooth
 // error jumps like that, so they're a steady satellite, even if a line can be turned to reach it.
-inline fn Groups.raised(self, level: Level, lift: Level, error: F32) -> u16 {
+inline fn Groups.raised(self, level: Level, lift: Lift, error: F32) -> u16 {
   var raised: u16 = 0
   for is_reversed in [false, true] {
     var is_raised = false, before = missing, place = missing
@@ -169,13 +169,22 @@ inline fn each_cell(
   }
 }
 
+// A change to a level: a straight line of how much to add to it, which is `height` at `center`.
+data Lift { center: F32, height: F32, slope: F32 }
+
+inline fn Lift.at(self, channel: F32) -> F32 { @height + @slope * (channel - @center) }
+
+inline fn Lift.added_to(self, level: Level) -> Level {
+  Level { ..level, height: level.height + @at(level.center), slope: level.slope + @slope }
+}
+
 // How far over the fitted line another may be at each group. From `lows` to `highs`, its corridor
 // holds the group, and under `lowest`, the group is over its limit. A line through one end of a
 // range may miss it by `slack`, in rounding.
 data Ranges { lowest: Half, lows: Half, highs: Half, slack: F32 }
 
-inline fn Ranges.holds(self, group: Lane16, lift: F32) -> Bool {
-  (lift >= @lows[group] - @slack) & (lift <= @highs[group] + @slack)
+inline fn Ranges.holds(self, group: Lane16, added: F32) -> Bool {
+  (added >= @lows[group] - @slack) & (added <= @highs[group] + @slack)
 }
 
 // Returns the best line, if it holds one of the strays and most of the band besides.
@@ -199,17 +208,17 @@ simd fn moved(level: Level, groups: Groups, strays: u16, error: F32) -> Level {
   span = present.bit_width() - present.trailing_zeros()
   if 2 * held.count_ones() <= span { return level }
   if (strays & held & ~groups.raised(level, lift, error)) == 0 { return level }
-  Level { ..level, height: level.height + lift.at(level.center), slope: level.slope + lift.slope }
+  lift.added_to(level)
 }
 
-// Returns the change to the line that scores best, if that's over half of the usable cells. The
+// Returns the lift that scores best, if that's over half of the usable cells. The
 // groups that its corridor holds count for it. The others count against it unless they're over its
 // limit, or else it could be turned toward a faint satellite at the band's edge.
 //
 // A corridor can be turned until it touches one group with its top and another with its bottom, or
 // is as steep as it may be, so those are the only lines to try.
-inline fn best_lift(groups: Groups, ranges: Ranges, steepest: F32) -> Level? {
-  var best: Level? = none, most = 0.5 * total(groups.usable)
+inline fn best_lift(groups: Groups, ranges: Ranges, steepest: F32) -> Lift? {
+  var best: Lift? = none, most = 0.5 * total(groups.usable)
   for pivot in 0..16 {
     if groups.counts[pivot] == 0.0 { continue }
     (center, height) = (groups.places[pivot], ranges.lows[pivot])
@@ -221,15 +230,15 @@ inline fn best_lift(groups: Groups, ranges: Ranges, steepest: F32) -> Level? {
 
     for group in 0..16 {
       for k in 0..16 {
-        lift = height + slopes[k] * (groups.places[group] - center)
-        against = if lift >= ranges.lowest[group] { -groups.counts[group] } else { 0.0 }
-        scores[k] += if ranges.holds(group, lift) { groups.counts[group] } else { against }
+        added = height + slopes[k] * (groups.places[group] - center)
+        against = if added >= ranges.lowest[group] { -groups.counts[group] } else { 0.0 }
+        scores[k] += if ranges.holds(group, added) { groups.counts[group] } else { against }
       }
     }
 
     for k in 0..16 {
       if scores[k] > most {
-        (best, most) = (Level { center, height, slope: slopes[k] }, scores[k])
+        (best, most) = (Lift { center, height, slope: slopes[k] }, scores[k])
       }
     }
   }

@@ -2,7 +2,7 @@
 
 import masks
 import ./lanes { Half, Lanes, greater, lesser, missing }
-import ./networks { Step }
+import ./networks { Comparison }
 import ./strips { has_lane, width }
 
 // Returns space for `count` values in each lane, with some rows to spare.
@@ -145,7 +145,7 @@ pub simd fn middle_of(rows: [Lanes]) -> Middle {
 }
 
 // The answer is right unless `below` is over `above`, which shows that the halves overlap.
-inline fn by_network<n>(rows: [Lanes], steps: [Step]) -> Middle {
+inline fn by_network<n>(rows: [Lanes], network: [Comparison]) -> Middle {
   require rows.size == n
 
   var middle = Middle { below: [missing; width], above: [missing; width] }
@@ -153,24 +153,24 @@ inline fn by_network<n>(rows: [Lanes], steps: [Step]) -> Middle {
     var held = [[missing; 16]; n], below = [-F32.infinity(); 16], above = [F32.infinity(); 16]
 
     // Every index has to be a constant, and the compiler unrolls at most 64 passes of a loop.
-    for at in min(0, steps.size)..min(64, steps.size) {
-      compare(rows, side, steps[at], edit held, edit below, edit above)
+    for at in min(0, network.size)..min(64, network.size) {
+      compare(rows, side, network[at], edit held, edit below, edit above)
     }
 
-    for at in min(64, steps.size)..min(128, steps.size) {
-      compare(rows, side, steps[at], edit held, edit below, edit above)
+    for at in min(64, network.size)..min(128, network.size) {
+      compare(rows, side, network[at], edit held, edit below, edit above)
     }
 
-    for at in min(128, steps.size)..min(192, steps.size) {
-      compare(rows, side, steps[at], edit held, edit below, edit above)
+    for at in min(128, network.size)..min(192, network.size) {
+      compare(rows, side, network[at], edit held, edit below, edit above)
     }
 
-    for at in min(192, steps.size)..min(256, steps.size) {
-      compare(rows, side, steps[at], edit held, edit below, edit above)
+    for at in min(192, network.size)..min(256, network.size) {
+      compare(rows, side, network[at], edit held, edit below, edit above)
     }
 
-    for at in min(256, steps.size)..min(320, steps.size) {
-      compare(rows, side, steps[at], edit held, edit below, edit above)
+    for at in min(256, network.size)..min(320, network.size) {
+      compare(rows, side, network[at], edit held, edit below, edit above)
     }
 
     for k in 0..16 { middle.below[16 * side + k] = below[k] }
@@ -183,23 +183,23 @@ inline fn by_network<n>(rows: [Lanes], steps: [Step]) -> Middle {
 inline fn compare<n>(
   rows: [Lanes],
   side: Int,
-  step: Step,
+  pair: Comparison,
   edit held: [Half; n],
   edit below: Half,
   edit above: Half,
 ) {
   require rows.size == n, 0 <= side < 2
 
-  (low, high) = (Int(step.low), Int(step.high))
+  (low, high) = (Int(pair.low), Int(pair.high))
   for k in 0..16 {
-    a = if step.starts_low { rows[low][16 * side + k] } else { held[low][k] }
-    b = if step.starts_high { rows[high][16 * side + k] } else { held[high][k] }
+    a = if pair.starts_low { rows[low][16 * side + k] } else { held[low][k] }
+    b = if pair.starts_high { rows[high][16 * side + k] } else { held[high][k] }
     held[low][k] = lesser(a, b)
     held[high][k] = greater(a, b)
   }
 
-  if step.ends_low { finish(held[low], low < n / 2, edit below, edit above) }
-  if step.ends_high { finish(held[high], high < n / 2, edit below, edit above) }
+  if pair.ends_low { finish(held[low], low < n / 2, edit below, edit above) }
+  if pair.ends_high { finish(held[high], high < n / 2, edit below, edit above) }
 }
 
 inline fn finish(values: Half, is_lower: Bool, edit below: Half, edit above: Half) {

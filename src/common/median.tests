@@ -55,8 +55,8 @@ test "each network touches all of its wires" {
     (64, networks.for_64),
   ]
 
-  for (size, steps) in tables {
-    wires = Set.of(steps.map(step => Int(step.low)) + steps.map(step => Int(step.high)))
+  for (size, network) in tables {
+    wires = Set.of(network.map(pair => Int(pair.low)) + network.map(pair => Int(pair.high)))
     expect wires.keys().sorted() == List.filled_by(size, wire => wire)
   }
 }

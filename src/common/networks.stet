@@ -6,7 +6,7 @@
 
 // A comparison leaves the lesser value on wire `low`. The flags say if it's the first or the last
 // to touch each wire, so that a value takes up a register only while it's needed.
-pub data Step {
+pub data Comparison {
   low: u8,
   high: u8,
   starts_low: Bool,
@@ -18,11 +18,11 @@ pub data Step {
 // Each wire is written as one of these, and each comparison as two.
 const digits = "0123456789ABCDEFGHIJKLMNOPQRSTUVWXYZabcdefghijklmnopqrstuvwxyz+/"
 
-fn parse(text: Str) -> List<Step> {
+fn parse(text: Str) -> List<Comparison> {
   wires = text.bytes.filter_map(digit => digits.find(digit))
   List.filled_by(wires.size / 2, at => {
     (low, high) = (wires[2 * at], wires[2 * at + 1])
-    Step {
+    Comparison {
       low: u8(low),
       high: u8(high),
       starts_low: not wires[..2 * at].has(low),

@@ -56,10 +56,10 @@ inline fn unit(sigma: F32, threshold: F32) -> F32 {
 }
 
 // Where the first strip's levels and slopes are for one time, and its offset in its block.
-data Step { levels: Size, slopes: Size, offset: F32 }
+data Lookup { levels: Size, slopes: Size, offset: F32 }
 
-spec fn Scorer.has_pieces_for(self, step: Step) -> Bool {
-  step.levels + 3 * @units.size <= @pieces.size and step.slopes <= step.levels + 2
+spec fn Scorer.has_pieces_for(self, lookup: Lookup) -> Bool {
+  lookup.levels + 3 * @units.size <= @pieces.size and lookup.slopes <= lookup.levels + 2
 }
 
 // Scores the next layer, and flags its blips and unusable cells.
@@ -84,17 +84,17 @@ pub fn Scorer.run(
 
   time = layer * depth
   count = min(depth, grid.times - time)
-  var steps = [Step { levels: 0, slopes: 0, offset: 0.0 }; depth]
+  var lookups = [Lookup { levels: 0, slopes: 0, offset: 0.0 }; depth]
   for step in 0..count {
-    invariant @fits(surveyed) and every done in 0..step { @has_pieces_for(steps[done]) }
+    invariant @fits(surveyed) and every done in 0..step { @has_pieces_for(lookups[done]) }
 
-    steps[step] = @step_at(surveyed, time + step)
+    lookups[step] = @lookup_at(surveyed, time + step)
   }
 
   surveyed.copy_unusable(layer, @wanted, edit @unusable)
 
   grid.each_part(@wanted, time, count, (columns, part) => {
-    @score_strips(columns, part, layer, steps[..count], edit tile, edit sifted)
+    @score_strips(columns, part, layer, lookups[..count], edit tile, edit sifted)
   })
 
   put(edit tile.scores, tile.place(layer) + tile.strips, [[0; width]; depth])
@@ -102,7 +102,7 @@ pub fn Scorer.run(
   tile.scored = layer + 1
 }
 
-fn Scorer.step_at(edit self, surveyed: Survey, time: Size) -> Step {
+fn Scorer.lookup_at(edit self, surveyed: Survey, time: Size) -> Lookup {
   proved require surveyed.is_valid() and @fits(surveyed) and time < surveyed.times
   claim @fits(surveyed) and @has_pieces_for(result) and @pieces.size >= old @pieces.size
 
@@ -110,7 +110,7 @@ fn Scorer.step_at(edit self, surveyed: Survey, time: Size) -> Step {
   block = @blocks_begun - 1
   levels = block % @slots * 3 * @units.size
   offset = surveyed.blocks[block].offset(time)
-  Step { levels, slopes: levels + if offset < 0.0 { 1 } else { 2 }, offset }
+  Lookup { levels, slopes: levels + if offset < 0.0 { 1 } else { 2 }, offset }
 }
 
 simd fn Scorer.begin_block(edit self, surveyed: Survey) {
@@ -137,7 +137,7 @@ simd fn Scorer.score_strips(
   columns: Columns,
   part: Range,
   layer: Size,
-  steps: [Step],
+  lookups: [Lookup],
   edit tile: Tile,
   edit sifted: Sieve,
 ) {
@@ -145,14 +145,14 @@ simd fn Scorer.score_strips(
   proved require part.start < part.end <= tile.strips
     and @units.size == tile.strips
     and @unusable.size == tile.strips
-  proved require columns.has(steps.size - 1, (part.size() - 1) * width)
-  proved require steps.size > 0 and every step in steps { @has_pieces_for(step) }
+  proved require columns.has(lookups.size - 1, (part.size() - 1) * width)
+  proved require lookups.size > 0 and every lookup in lookups { @has_pieces_for(lookup) }
   proved require tile.scores.size >= tile.place(layer) + part.start
   proved require spare_protected(tile.marks, tile.protected)
   claim tile.scores.size == max(old tile.scores.size, tile.place(layer) + part.end)
   claim tile.marks.size == old tile.marks.size + part.size()
   claim sifted.fits(tile) and sifted.layers_seen == old sifted.layers_seen + Int(part.start == 0)
-  require steps.size <= depth
+  require lookups.size <= depth
   claim spare_protected(tile.marks, tile.protected)
 
   place = tile.place(layer)
@@ -166,9 +166,9 @@ simd fn Scorer.score_strips(
     // A store that misses the cache holds up all those after it.
     tile.scores.prefetch(place + strip + 1)
     tile.marks.prefetch(tile.marks.size + 2)
-    for k, step in steps {
+    for k, lookup in lookups {
       columns.prefetch(k, across)
-      expected = along(pieces[step.levels], pieces[step.slopes], step.offset)
+      expected = along(pieces[lookup.levels], pieces[lookup.slopes], lookup.offset)
       row = score_row(columns.readings(k, across), expected, units)
       rows[k] = row
       blips[k] = masks.bitmask_x32(lane => row[lane] > full_scale)
