@@ -52,34 +52,38 @@ pub simd fn of_rows(edit rows: [Lanes], count: Size) -> Lanes {
   medians
 }
 
-// Sums up a word for each row, which has a bit for each lane whose value is unusable. The empty
-// lanes have no usable value. Gaps in any other lane are scattered.
-pub data Gaps { empty_lanes: u32, are_scattered: Bool }
+// The values that a median is to skip: a word for each row, with a bit for each lane. The empty
+// lanes have nothing but gaps. Gaps in any other lane are scattered.
+pub type Gaps {
+  pub readonly words: [u32],
+  pub readonly empty_lanes: u32,
+  pub readonly are_scattered: Bool,
+}
 
-pub inline fn gaps_in(unusable: [u32]) -> Gaps {
+pub inline fn Gaps.of(words: [u32]) -> Gaps {
   var in_all = u32.max_value(), in_any: u32 = 0
-  for word in unusable {
+  for word in words {
     in_all &= word
     in_any |= word
   }
 
-  Gaps { empty_lanes: in_all, are_scattered: in_any != in_all }
+  Gaps { words, empty_lanes: in_all, are_scattered: in_any != in_all }
 }
 
 // Visits the rows that have scattered gaps.
-pub inline fn each_gap(unusable: [u32], gaps: Gaps, visit: fn(Size, u32)) {
-  if not gaps.are_scattered { return }
-  for step, word in unusable {
-    if word != gaps.empty_lanes { visit(step, word) }
+pub inline fn Gaps.each_scattered(self, visit: fn(Size, u32)) {
+  if not @are_scattered { return }
+  for step, word in @words {
+    if word != @empty_lanes { visit(step, word) }
   }
 }
 
-// Like `of_rows`, for a caller who knows which values are missing, and that the others are finite.
-// It leaves those as they are, and puts an infinity in each gap of a lane that isn't empty.
-pub inline fn of_usable(edit rows: [Lanes], unusable: [u32], gaps: Gaps) -> Lanes {
-  proved require padded(unusable.size) <= rows.size
+// Like `of_rows`, for a caller who knows which values to skip, and that the others are finite. It
+// leaves those as they are, and puts an infinity in each gap of a lane that isn't empty.
+pub inline fn without(edit rows: [Lanes], gaps: Gaps) -> Lanes {
+  proved require padded(gaps.words.size) <= rows.size
 
-  middle_of_usable(edit rows, unusable, gaps).median(gaps)
+  middle_without(edit rows, gaps).median(gaps)
 }
 
 // The greatest of the lower half of each lane's values, and the least of the upper half.
@@ -98,17 +102,17 @@ pub inline fn Split.median(self, gaps: Gaps) -> Lanes {
   medians
 }
 
-pub simd fn middle_of_usable(edit rows: [Lanes], unusable: [u32], gaps: Gaps) -> Split {
-  proved require padded(unusable.size) <= rows.size
+pub simd fn middle_without(edit rows: [Lanes], gaps: Gaps) -> Split {
+  proved require padded(gaps.words.size) <= rows.size
 
-  edit used = rows[..padded(unusable.size)]
+  edit used = rows[..padded(gaps.words.size)]
   var odd_lanes: u32 = 0
-  for edit row in used[unusable.size..] {
+  for edit row in used[gaps.words.size..] {
     row = [if odd_lanes == 0 { -F32.infinity() } else { F32.infinity() }; width]
     odd_lanes = ~odd_lanes
   }
 
-  each_gap(unusable, gaps, (step, word) => {
+  gaps.each_scattered((step, word) => {
     for k in 0..width {
       filler = if has_lane(odd_lanes, k) { F32.infinity() } else { -F32.infinity() }
       used[step][k] = if has_lane(word, k) { filler } else { used[step][k] }

@@ -7,9 +7,9 @@
 
 import ../common/grid { Grid }
 import ../common/lanes { Lanes, finite_or, missing, not_finite }
-import ../common/median
+import ../common/median { Gaps }
 import ../common/strips { Range, has_lane, width }
-import ./bright
+import ./bright { Bright }
 import ./drift { Drift }
 import ./lone { Estimates }
 import ./slab { Slab }
@@ -93,19 +93,17 @@ pub simd fn sample(grid: Grid, block: Block, wanted: Range, drift: Drift) -> Sam
   offsets.reserve(wanted.size())
   for strip in 0..wanted.size() {
     slab.gather(grid, strip, edit rows)
-    words = slab.unusable_in(strip)
-    gaps = median.gaps_in(words)
-    lone_lanes.push(lone.lanes_in(grid, block.times(), wanted.start + strip, words, gaps))
+    lone_lanes.push(lone.lanes_in(grid, slab, strip))
     edit skipped = left_out.chunk(strip, block.size())
-    skipped.copy_from(words)
+    skipped.copy_from(slab.unusable_in(strip))
     slopes = drift.in_strip(wanted.start + strip)
     if slopes is some(lanes) { remove_drift(edit rows, block, lanes, edit skipped) }
     medians.push(without_bright(edit rows, edit skipped))
-    offsets.push(mean_offsets(block, skipped, median.gaps_in(skipped)))
+    offsets.push(mean_offsets(block, Gaps.of(skipped)))
 
     // Only a grid of one block has a drift, so there's nothing to top it up from.
     if slopes is not none { continue }
-    thin_lanes = thin.lanes_in(words, gaps)
+    thin_lanes = thin.lanes_in(slab, strip)
     if thin_lanes != 0 {
       top_up(
         grid,
@@ -135,10 +133,12 @@ inline fn remove_drift(edit rows: [Lanes], block: Block, slopes: Lanes, edit lef
 simd fn without_bright(edit rows: [Lanes], edit left_out: [u32]) -> Lanes {
   proved require median.padded(left_out.size) <= rows.size
 
-  gaps = median.gaps_in(left_out)
-  rough = median.of_usable(edit rows, left_out, gaps)
-  if not bright.leave_out(rows, rough, gaps, edit left_out) { return rough }
-  median.of_usable(edit rows, left_out, median.gaps_in(left_out))
+  gaps = Gaps.of(left_out)
+  rough = median.without(edit rows, gaps)
+  found = Bright.find(rows, rough, gaps)
+  if found.lanes == 0 { return rough }
+  for step, edit word in left_out { word |= found.lanes_in(rows[step]) }
+  median.without(edit rows, Gaps.of(left_out))
 }
 
 // Takes some lanes' medians again, with the help of cells from outside the block.
@@ -178,17 +178,17 @@ fn top_up(
 // Up to this many times, a sum of offsets is exact in any order, and that of all of them is 0.
 const longest_exact_block = 4096
 
-inline fn mean_offsets(block: Block, unusable: [u32], gaps: median.Gaps) -> Lanes {
-  require unusable.size == block.size()
+inline fn mean_offsets(block: Block, left_out: Gaps) -> Lanes {
+  require left_out.words.size == block.size()
 
   var sums = [F32(0); width], counts = [F32(0); width]
   if block.size() > longest_exact_block {
-    for step, word in unusable {
+    for step, word in left_out.words {
       tally(edit sums, edit counts, ~word, block.offset(block.start + step), 1.0)
     }
-  } else if gaps.are_scattered {
+  } else if left_out.are_scattered {
     counts = [F32(block.size()); width]
-    median.each_gap(unusable, gaps, (step, word) => {
+    left_out.each_scattered((step, word) => {
       tally(edit sums, edit counts, word, -block.offset(block.start + step), -1.0)
     })
   } else {

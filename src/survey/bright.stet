@@ -6,13 +6,15 @@ import masks
 import ../common/lanes { Lanes, greater, lesser }
 import ../common/median { Gaps }
 import ../common/strips { has_lane, width }
-import ./thin
 
 // A spread is the mean depth of a block's lower half under its median, which interference adds
 // little to. It's 0.8 of the noise, or 1.1 if a third of the block is bright. A cell is bright if
 // it's this many spreads over the median. A few cells may be close by chance, so they get more
 // room.
 inline fn most_spreads(count: F32) -> F32 { lesser(4.0 + 1000.0 / (count * count), 10.0) }
+
+// In a block with fewer cells than this, a spread says too little for any to be called bright.
+const least_cells: F32 = 5.0
 
 // A cell that's this many spreads under the median is a dropout, and the spread is taken again
 // without it.
@@ -22,15 +24,17 @@ const spreads_in_dropout: F32 = 4.0
 // seem quieter than it is. So their own heights have to add up to this many times as much.
 inline fn least_total(count: F32) -> F32 { 2.5 + count / 64.0 }
 
-// Adds a strip's bright cells to `left_out`, which has a word for each of the block's times.
-// Returns whether there were any. `rows` is as `median.of_usable` leaves it, with an infinity in
-// each gap.
-pub inline fn leave_out(rows: [Lanes], medians: Lanes, gaps: Gaps, edit left_out: [u32]) -> Bool {
-  proved require left_out.size <= rows.size
+// The lanes of a strip that have bright cells, which are those over their median by more than their
+// limit.
+pub data Bright { lanes: u32, medians: Lanes, limits: Lanes }
 
-  own = rows[..left_out.size]
+// `rows` is as `median.without` leaves it, with an infinity in each gap.
+pub inline fn Bright.find(rows: [Lanes], medians: Lanes, left_out: Gaps) -> Bright {
+  proved require left_out.words.size <= rows.size
+
+  own = rows[..left_out.words.size]
   var counts = [F32(own.size); width]
-  median.each_gap(left_out, gaps, (_, word) => {
+  left_out.each_scattered((_, word) => {
     for k in 0..width {
       counts[k] -= if has_lane(word, k) { 1.0 } else { 0.0 }
     }
@@ -53,15 +57,15 @@ pub inline fn leave_out(rows: [Lanes], medians: Lanes, gaps: Gaps, edit left_out
   }
 
   lanes = masks.bitmask_x32(k => {
-    (counts[k] >= F32(thin.most_needed)) & (totals[k] > least_total(counts[k]) * limits[k])
+    (counts[k] >= least_cells) & (totals[k] > least_total(counts[k]) * limits[k])
   })
 
-  if lanes == 0 { return false }
-  for step, edit word in left_out {
-    word |= lanes & masks.bitmask_x32(k => own[step][k] - medians[k] > limits[k])
-  }
+  Bright { lanes, medians, limits }
+}
 
-  true
+// Returns the bright cells of one of those rows.
+pub inline fn Bright.lanes_in(self, row: Lanes) -> u32 {
+  @lanes & masks.bitmask_x32(k => row[k] - @medians[k] > @limits[k])
 }
 
 // Returns each lane's spread, from the cells that are under its median by at most `deepest`.

@@ -10,7 +10,7 @@ import parallel
 import ../common/folding
 import ../common/grid { Grid }
 import ../common/lanes { Lanes, finite_or, missing }
-import ../common/median
+import ../common/median { Gaps }
 import ../common/sliding
 import ../common/spectrum { Band }
 import ../common/strips { Range, has_lane, width }
@@ -108,9 +108,9 @@ simd fn excesses_in(grid: Grid, protected: [u32], section: Range) -> List<Lanes>
   excesses.reserve_exact(section.size() * grid.times)
   for strip in 0..section.size() {
     slab.gather(grid, strip, edit rows)
-    words = slab.unusable_in(strip)
-    middle = median.middle_of_usable(edit rows, words, median.gaps_in(words))
-    for time, word in words {
+    unusable = slab.unusable_in(strip)
+    middle = median.middle_without(edit rows, Gaps.of(unusable))
+    for time, word in unusable {
       left_out = word | protected[section.start + strip]
       var row = rows[time]
       for k in 0..width {

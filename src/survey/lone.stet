@@ -5,23 +5,27 @@ import ../common/grid { Grid }
 import ../common/lanes { Lanes, finite_or, missing, not_finite }
 import ../common/median { Gaps }
 import ../common/strips { Range, has_lane, width }
+import ./slab { Slab }
 import ./thin { Nearby }
 
-// Returns the lanes of a strip whose only usable cell in a block is lone, given a word of unusable
-// cells for each of the block's times.
-pub inline fn lanes_in(grid: Grid, block: Range, strip: Size, unusable: [u32], gaps: Gaps) -> u32 {
-  proved require block.end <= grid.times and strip < grid.strips() and unusable.size == block.size()
+// Returns the lanes whose only usable cell in a block is lone, in one of the block's strips. That
+// has to have been gathered, and `at` counts from the slab's first.
+pub inline fn lanes_in(grid: Grid, slab: Slab, at: Size) -> u32 {
+  proved require slab.fits(grid) and at < slab.strips.size()
 
   // A single spectrum has no other times to spoil, so it needn't be smoothed twice.
   if grid.times == 1 { return 0 }
 
-  var seen: u32 = 0, single = ~gaps.empty_lanes
+  unusable = slab.unusable_in(at)
+  var seen: u32 = 0, single = ~Gaps.of(unusable).empty_lanes
   for word in unusable {
     single &= word | ~seen
     seen |= ~word
     if single == 0 { return 0 }
   }
 
+  (block, strip) =
+    (Range { start: slab.start, end: slab.start + slab.times }, slab.strips.start + at)
   nearby = Nearby.of(grid, block, strip, unusable.count(word => (single & ~word) != 0))
   var found: u32 = 0
   for step, word in unusable {

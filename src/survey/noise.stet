@@ -4,7 +4,7 @@
 import masks
 import ../common/grid { Grid }
 import ../common/lanes { Lanes, greater, missing, not_finite }
-import ../common/median
+import ../common/median { Gaps }
 import ../common/spectrum { Band }
 import ../common/strips { Range, has_lane, width }
 import ./background { Block, Piece, Sample, along }
@@ -50,20 +50,19 @@ pub simd fn median_distances(
   for strip in wanted.start..wanted.end {
     slopes = drift.in_strip(slab.strips.start + strip)
     piece = background.piece(blocks, levels, at, strip - wanted.start, slopes)
-    words = sample.left_out.chunk(strip, block.size())
-    gaps = median.gaps_in(words)
+    left_out = Gaps.of(sample.left_out.chunk(strip, block.size()))
     measure(grid, slab, strip, piece, offsets, edit rows)
-    middle = median.middle_of_usable(edit rows, words, gaps)
-    medians = if (unsure_lanes(middle.below, piece, offsets) & ~gaps.empty_lanes) == 0 {
-      middle.median(gaps)
+    middle = median.middle_without(edit rows, left_out)
+    medians = if (unsure_lanes(middle.below, piece, offsets) & ~left_out.empty_lanes) == 0 {
+      middle.median(left_out)
     } else {
-      measure_with_care(grid, slab, strip, words, piece, offsets, edit rows)
+      measure_with_care(grid, slab, strip, left_out.words, piece, offsets, edit rows)
       median.of_rows(edit rows, block.size())
     }
 
     found.push(Distances {
       medians,
-      thin_lanes: thin.lanes_in(slab.unusable_in(strip), gaps),
+      thin_lanes: thin.lanes_in(slab, strip),
       lone_lanes: sample.medians.lone_lanes[strip],
     })
   }

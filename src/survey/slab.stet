@@ -17,7 +17,7 @@ const most_in_place = 1 << 18
 // `copied` goes by sweep, then strip, then time, and `unusable` by strip and then time. No sweep
 // crosses the middle of the block.
 pub type Slab {
-  start: Size = 0,
+  pub readonly start: Size = 0,
   pub readonly times: Size = 0,
   pub readonly strips: Range = Range { start: 0, end: 0 },
   pub readonly sweeps: List<Range> = [],

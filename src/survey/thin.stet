@@ -4,6 +4,7 @@
 import ../common/grid { Grid }
 import ../common/median { Gaps }
 import ../common/strips { Range, has_lane, width }
+import ./slab { Slab }
 
 // One spike moves the median of this many cells by only about a third of their noise.
 pub const most_needed = 5
@@ -11,9 +12,13 @@ pub const most_needed = 5
 // Returns how many usable cells are enough, in a block of this many times.
 fn needed(times: Size) -> Size { min(most_needed, times / 2) }
 
-// Returns a strip's thin lanes, given a word of unusable cells for each of the block's times.
-pub fn lanes_in(unusable: [u32], gaps: Gaps) -> u32 {
-  ~gaps.empty_lanes & ~with_enough(unusable, ~gaps.empty_lanes, needed(unusable.size))
+// Returns the thin lanes of one of a slab's strips, which has to have been gathered. A bright cell
+// is still usable, so it makes no lane thin.
+pub inline fn lanes_in(slab: Slab, strip: Size) -> u32 {
+  proved require (strip + 1) * slab.times <= slab.unusable.size
+
+  unusable = Gaps.of(slab.unusable_in(strip))
+  ~unusable.empty_lanes & ~with_enough(unusable.words, ~unusable.empty_lanes, needed(slab.times))
 }
 
 // Returns those of the lanes that have enough usable cells.
