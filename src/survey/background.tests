@@ -1,5 +1,6 @@
 import random
 import ../common/spectrum { Band }
+import ../common/grid { Grid }
 import ../helpers { are_same, words_of }
 import ../plain/plain
 import ../settings { Settings }

@@ -71,6 +71,8 @@ simd fn pooled(own: [Lanes], band: Band) -> Drift {
   Drift { slopes }
 }
 
+pub fn Drift.is_followed(self) -> Bool { not @slopes.is_empty() }
+
 pub inline fn Drift.in_strip(self, strip: Size) -> Lanes? { @slopes.get(strip) }
 
 // Returns each channel's own slope, or 0 if the section seems level. It's missing for a protected

@@ -7,11 +7,11 @@ import ../common/lanes { Lanes, greater, missing, not_finite }
 import ../common/median { Gaps }
 import ../common/spectrum { Band }
 import ../common/strips { Range, has_lane, width }
-import ./background { Block, Piece, Sample, along }
+import ./background { Block, Piece, along }
 import ./drift { Drift }
 import ./lone { Estimates }
+import ./sample { Sample }
 import ./slab { Slab }
-import ./thin
 
 // Gaussian noise has a standard deviation of this many times its median distance from its center.
 const sigma_per_median: F32 = 1.4826
@@ -62,7 +62,7 @@ pub simd fn median_distances(
 
     found.push(Distances {
       medians,
-      thin_lanes: thin.lanes_in(slab, strip),
+      thin_lanes: sample.thin_lanes[strip],
       lone_lanes: sample.medians.lone_lanes[strip],
     })
   }

@@ -13,11 +13,11 @@ import ../common/lanes { Lanes }
 import ../common/spectrum { Band }
 import ../common/strips { Range, Words, depth, most_items, width }
 import ../settings { Settings }
-import ./background { Block, Piece, Sample }
+import ./background { Block, Piece }
 import ./drift { Drift }
 import ./lone { Estimates }
 import ./noise { Distances }
-import ./slab { Slab }
+import ./sample { Sample }
 
 // `levels` has an item for each block. `unusable` goes a layer at a time. There are no
 // distances if the noise was given.
@@ -172,7 +172,7 @@ fn survey_stripe(
       prove sampled[at].is_of(grid, blocks[at], seen)
       prove layers_in(blocks, at) * own.size() <= blocks[at].end.ceil_div(depth) * own.size()
       add_unusable(used, inner, edit unusable)
-      used = empty_sample(used.block)
+      used = Sample.empty(used.block)
     }
 
     (start, finished) = (end, ready)
@@ -200,16 +200,12 @@ fn sample_each(grid: Grid, blocks: [Block], wanted: Range, drift: Drift) -> List
   claim result.size == blocks.size
     and every at, sample in result { sample.is_of(grid, blocks[at], wanted) }
 
-  var samples = blocks.map(empty_sample)
+  var samples = blocks.map(Sample.empty)
   parallel.each_index(blocks.size, at => {
-    samples[at] = background.sample(grid, blocks[at], wanted, drift)
+    samples[at] = Sample.of(grid, blocks[at], wanted, drift)
   })
 
   samples
-}
-
-fn empty_sample(block: Block) -> Sample {
-  Sample { block, slab: Slab.empty(), left_out: [], medians: Estimates {}, offsets: [] }
 }
 
 // How many layers the first few blocks reach into.
