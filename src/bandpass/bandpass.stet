@@ -168,13 +168,9 @@ simd fn fit_times(
     divide(grid, first + step, gains, edit row)
     for strip in 0..grid.strips() {
       rounded = grid.rounded.get(strip) else break
-
-      // A whole strip is done apart, so that it gets vector code.
-      if (strip + 1) * width <= row.size {
-        rounded.dither(edit row.chunk(strip, width), first + step, strip)
-      } else {
-        rounded.dither(edit row[strip * width..], first + step, strip)
-      }
+      strips.with_size(strip, row.size, size => {
+        rounded.dither(edit row[strip * width..][..size], first + step, strip)
+      })
     }
 
     level = points.fit(row, places, band.protected, error)
@@ -210,21 +206,19 @@ simd fn mark_times(
     for strip, edit word in above.chunk(step, grid.strips()) {
       word = limits.lanes_above(level, row, strip)
       if word == 0 { continue }
-
-      // A whole strip is done apart, so that it gets vector code.
-      if (strip + 1) * width <= row.size {
-        make_infinite(edit row.chunk(strip, width), word, width)
-      } else {
-        make_infinite(edit row[strip * width..], word, row.size - strip * width)
-      }
+      strips.with_size(
+        strip,
+        row.size,
+        size => make_infinite(edit row[strip * width..][..size], word),
+      )
     }
   }
 }
 
-inline fn make_infinite(edit readings: [F32], lanes: u32, count: Size) {
-  proved require readings.size == count and count <= width
+inline fn make_infinite(edit readings: [F32], lanes: u32) {
+  proved require readings.size <= width
 
-  for k in 0..count {
+  for k in 0..readings.size {
     readings[k] = if has_lane(lanes, k) { F32.infinity() } else { readings[k] }
   }
 }

@@ -46,21 +46,15 @@ simd fn rename_row(edit row: [Reason], readings: [F32], uncalibrated: [Size], ab
 
   for strip, word in above {
     if word == 0 { continue }
-
-    // A whole strip is done apart, so that it gets vector code.
-    if (strip + 1) * width <= row.size {
-      rename_blips(edit row.chunk(strip, width), word, width)
-    } else {
-      rename_blips(edit row[strip * width..], word, row.size - strip * width)
-    }
+    strips.with_size(strip, row.size, size => rename_blips(edit row[strip * width..][..size], word))
   }
 }
 
-inline fn rename_blips(edit reasons: [Reason], lanes: u32, count: Size) {
-  proved require reasons.size == count and count <= width
+inline fn rename_blips(edit reasons: [Reason], lanes: u32) {
+  proved require reasons.size <= width
   claim are_renamed(old reasons, reasons)
 
-  for k in 0..count {
+  for k in 0..reasons.size {
     reasons[k] = if has_lane(lanes, k) & (reasons[k] == :blip) {
       :above_bandpass
     } else {

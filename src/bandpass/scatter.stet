@@ -7,6 +7,7 @@
 // bias.
 
 import parallel
+import ../common/choose
 import ../common/grid { Grid }
 import ../common/lanes { Lanes, missing, not_finite, strip_of }
 import ../common/median
@@ -77,9 +78,7 @@ fn sample(levels: [Level?], block: Size) -> List<Sampled> {
     if has_earlier or has_later { together.push(one) }
   }
 
-  chosen = if together.is_empty() { fitted } else { together }
-  (all, count) = (Range { start: 0, end: chosen.size }, min(chosen.size, most_sampled))
-  List.filled_by(count, at => chosen[all.boundary(at, count)])
+  choose.evenly(if together.is_empty() { fitted } else { together }, most_sampled)
 }
 
 // Finds the median step within each channel's quiet pairs, for the strips from `first` on.

@@ -59,6 +59,14 @@ pub inline fn each_lane(word: u32, visit: fn(Lane, Lane)) -> Size {
   count
 }
 
+// Calls `visit` with how many of a band's channels are in one strip. A whole strip is done apart,
+// so that its count is a constant, and it gets vector code.
+pub inline fn with_size<R>(strip: Size, channels: Size, visit: fn(Size) -> R) -> R {
+  proved require strip * width < channels
+
+  if (strip + 1) * width <= channels { visit(width) } else { visit(channels - strip * width) }
+}
+
 pub spec fn has_channel(words: [u32], channel: Int) -> Bool {
   0 <= channel < words.size * width and has_lane(words[channel / width], channel % width)
 }

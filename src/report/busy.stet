@@ -51,12 +51,7 @@ pub simd fn drop_if_busy(edit row: [Reason], edit mask: [Bool], protected: [u32]
 
   if not is_busy(row, protected, busy_share) { return }
   for strip, word in protected {
-    // A whole strip is done apart, so that it gets vector code.
-    if (strip + 1) * width <= row.size {
-      drop_clean(edit row.chunk(strip, width), word, width)
-    } else {
-      drop_clean(edit row[strip * width..], word, row.size - strip * width)
-    }
+    strips.with_size(strip, row.size, size => drop_clean(edit row[strip * width..][..size], word))
   }
 
   for channel, reason in row { mask[channel] = reason != :clean }
@@ -71,13 +66,7 @@ inline fn is_busy(row: [Reason], protected: [u32], busy_share: F64) -> Bool {
     invariant spoiled == spoiled_before(row, protected, min(strip * width, row.size))
     invariant counted == counted_before(row, protected, min(strip * width, row.size))
 
-    // A whole strip is done apart, so that it gets vector code.
-    more = if (strip + 1) * width <= row.size {
-      count_strip(row, protected, strip, width)
-    } else {
-      count_strip(row, protected, strip, row.size - strip * width)
-    }
-
+    more = strips.with_size(strip, row.size, size => count_strip(row, protected, strip, size))
     spoiled += Int(more.0)
     counted += Int(more.1)
   }
@@ -112,10 +101,10 @@ inline fn count_strip(row: [Reason], protected: [u32], strip: Size, size: Size) 
   (spoiled, counted)
 }
 
-inline fn drop_clean(edit reasons: [Reason], protected: u32, count: Size) {
-  proved require reasons.size == count and count <= width
+inline fn drop_clean(edit reasons: [Reason], protected: u32) {
+  proved require reasons.size <= width
 
-  for k in 0..count {
+  for k in 0..reasons.size {
     is_dropped = (not has_lane(protected, k)) & (reasons[k] == :clean)
     reasons[k] = if is_dropped { :busy_time } else { reasons[k] }
   }

@@ -4,10 +4,11 @@
 // A series has a row for each time. Each of a section's strips has a lane, and so does the section
 // as a whole, in which a fainter burst shows.
 
+import ../common/choose
 import ../common/folding
 import ../common/lanes { Lanes, finite_or, greater, missing, not_finite }
 import ../common/median
-import ../common/strips { Lane, Range, width }
+import ../common/strips { Lane, width }
 
 pub const most_strips = 16
 const section_lane = most_strips
@@ -46,9 +47,7 @@ pub simd fn DriftTimes.of(levels: [F32], strips: Size, times: Size) -> DriftTime
     if level.is_finite() { usable.push(time) }
   }
 
-  count = min(usable.size, most_sampled)
-  all = Range { start: 0, end: usable.size }
-  sampled = List.filled_by(count, at => usable[all.boundary(at, count)])
+  sampled = choose.evenly(usable, most_sampled)
 
   // A burst that's no greater than the drift only stands out once most of that is gone.
   spreads = drop_outliers(edit series, sampled)
