@@ -1,5 +1,6 @@
 // Turns what the search found into a mask, reasons and losses.
 
+import arrays
 import parallel
 import ../common/strips { Range, depth, has_channel, has_lane, most_items, width }
 import ../search/search { Found }
@@ -383,8 +384,21 @@ inline fn paint_strips(
 const batch = 64
 const no_flags = List.filled(batch * width, false)
 
-// The position of each reason, by the three bits of a cell's marks.
-const positions: [u8; 8] = [0, 6, 7, 5, 8, 8, 8, 2]
+// A cell's reason by its three bits in `Marks`, of which `by_time` is the lowest and `other` the
+// highest. No cell has 101 or 110.
+const marked_reasons: [Reason; 8] = [
+  :clean,
+  :time_run,
+  :frequency_run,
+  :blip,
+  :joined,
+  :joined,
+  :joined,
+  :not_finite,
+]
+
+// The same, as positions in `Reason`.
+const positions: [u8; 8] = arrays.map(marked_reasons, reason => u8(reason))
 
 // Of the first few cells, only those that are marked as a run along frequency have its position.
 spec fn are_runs_marked(codes: [u8], marks: [Marks], step: Int, count: Int) -> Bool {
@@ -438,22 +452,20 @@ simd fn finish(codes: [u8], known_bad: [Bool], edit reasons: [Reason], edit mask
   claim none_is_busy(reasons)
 
   for at in 0..known_bad.size {
-    code: u8 = if known_bad[at] { 1 } else { codes[at] }
+    code: u8 = if known_bad[at] { u8(Reason.known_bad) } else { codes[at] }
     reasons[at] = reason_at(code)
-    mask[at] = code != 0
+    mask[at] = code != u8(Reason.clean)
   }
 }
 
+// Undoes `u8(reason)`, for the reasons that `finish` writes. Indexing `Reason.all` would do that a
+// cell at a time.
 inline fn reason_at(position: u8) -> Reason {
-  match position {
-    0 => :clean
-    1 => :known_bad
-    2 => :not_finite
-    3 => :uncalibrated
-    4 => :above_bandpass
-    5 => :blip
-    6 => :time_run
-    7 => :frequency_run
-    else => :joined
-  }
+  if position == u8(Reason.clean) { return :clean }
+  if position == u8(Reason.known_bad) { return :known_bad }
+  if position == u8(Reason.not_finite) { return :not_finite }
+  if position == u8(Reason.blip) { return :blip }
+  if position == u8(Reason.time_run) { return :time_run }
+  if position == u8(Reason.frequency_run) { return :frequency_run }
+  :joined
 }
