@@ -1,17 +1,16 @@
 // Takes the band's shape out of the readings, so that the other tests see a flat band, and finds
 // the interference that stands above each time's quiet level.
 
-import masks
 import parallel
 import ../common/grid { Grid }
-import ../common/lanes { Lanes, greater, lesser, missing, strip_of }
+import ../common/lanes { greater, lesser, missing }
 import ../common/spectrum { Band }
 import ../common/strips { has_lane, width }
 import ../settings { Settings }
 import ../survey/rounding { Rounded }
-import ./corridor
 import ./level { Level, Points }
-import ./scatter
+import ./limits { Limits }
+import ./open_band { OpenBand }
 
 // A copy of a grid, with each reading and any given noise divided by its channel's gain. A cell
 // that's known bad, isn't finite or is in one of the `uncalibrated` channels is missing.
@@ -50,21 +49,18 @@ pub fn Relative.of(grid: Grid, band: Band, bandpass: [F32], settings: Settings) 
     none
   }
 
-  var places = List.filled_by(channels, at => F32(at))
-  set_protected(edit places, band, missing)
   error = settings.bandpass_error
   rounded = rounding.of(grid, band, gains, settings.block_times)
-  source = Grid { ..grid, rounded }
+  open = OpenBand(channels, band.protected, rounded)
 
   part_times = grid.times.ceil_div(most_parts)
   (part_cells, part_words) = (part_times * channels, part_times * grid.strips())
   var power = List.filled(grid.power.size, F32(0)), levels = List<Level?>.filled(grid.times, none)
   parallel.each_index(grid.times.ceil_div(part_times), part => {
     fit_times(
-      source,
-      band,
+      grid,
+      open,
       gains,
-      places,
       error,
       part * part_times,
       edit power.chunk_up_to(part, part_cells),
@@ -72,21 +68,14 @@ pub fn Relative.of(grid: Grid, band: Band, bandpass: [F32], settings: Settings) 
     )
   })
 
-  sigmas =
-    noise else scatter.of(Grid { ..grid, power }, levels, places, error, settings.block_times)
-  limits = Limits {
-    error,
-    threshold: settings.threshold,
-    places,
-    noise: if sigmas is some(found) { found[..] } else { places[..0] },
-    is_given: noise is not none,
-  }
+  limits =
+    Limits.of(Grid { ..grid, power }, open, levels, Settings { ..settings, noise, bandpass: none })
 
   var above = List.filled(grid.times * grid.strips(), u32(0))
   parallel.each_index(grid.times.ceil_div(part_times), part => {
     mark_times(
-      source,
-      gains,
+      grid,
+      open,
       limits,
       part * part_times,
       levels.chunk_up_to(part, part_times),
@@ -146,65 +135,49 @@ inline fn scale_of(numbers: [F32]) -> F32 {
   if count == 0 { 1.0 } else { F32.from_bits(u32(sum / count) << fraction_bits) }
 }
 
-// Writes the relative readings and the quiet levels of the times from `first` on. Whole numbers
-// are left dithered, for the noise to be estimated from.
+// Writes the relative readings and the quiet levels of the times from `first` on.
 simd fn fit_times(
   grid: Grid,
-  band: Band,
+  band: OpenBand,
   gains: [F32],
-  places: [F32],
   error: F32,
   first: Size,
   edit power: [F32],
   edit levels: [Level?],
 ) {
-  proved require gains.size == grid.channels and band.protected.size == grid.strips()
-  proved require places.size == grid.channels and first + levels.size <= grid.times
+  proved require gains.size == grid.channels and band.channels == grid.channels
+  proved require first + levels.size <= grid.times
   proved require power.size == levels.size * grid.channels
 
   var points = Points.new(grid.channels)
   for step, edit level in levels {
     edit row = power.chunk(step, grid.channels)
     divide(grid, first + step, gains, edit row)
-    for strip in 0..grid.strips() {
-      rounded = grid.rounded.get(strip) else break
-      strips.with_size(strip, row.size, size => {
-        rounded.dither(edit row[strip * width..][..size], first + step, strip)
-      })
-    }
-
-    level = points.fit(row, places, band.protected, error)
+    level = points.fit(band.row(first + step, row), error)
   }
 }
 
 // Finds the cells that are above the bandpass at the times from `first` on, and makes them
-// infinite. Any dither is taken out first.
+// infinite.
 simd fn mark_times(
   grid: Grid,
-  gains: [F32],
+  band: OpenBand,
   limits: Limits,
   first: Size,
   levels: [Level?],
   edit power: [F32],
   edit above: [u32],
 ) {
-  proved require limits.fit(grid.channels) and gains.size == grid.channels
+  proved require limits.has_strips(grid.strips()) and band.channels == grid.channels
   proved require first + levels.size <= grid.times and power.size == levels.size * grid.channels
   proved require above.size == levels.size * grid.strips()
 
   for step, found in levels {
     edit row = power.chunk(step, grid.channels)
-    if not grid.rounded.is_empty() { divide(grid, first + step, gains, edit row) }
     fitted = found else continue
-    level = corridor.checked(
-      fitted,
-      row,
-      limits.places,
-      limits.error,
-      strip => limits.sigmas(fitted, strip),
-    )
-    for strip, edit word in above.chunk(step, grid.strips()) {
-      word = limits.lanes_above(level, row, strip)
+    edit words = above.chunk(step, grid.strips())
+    limits.find_above(band.row(first + step, row), fitted, edit words)
+    for strip, word in words {
       if word == 0 { continue }
       strips.with_size(
         strip,
@@ -221,36 +194,6 @@ inline fn make_infinite(edit readings: [F32], lanes: u32) {
   for k in 0..readings.size {
     readings[k] = if has_lane(lanes, k) { F32.infinity() } else { readings[k] }
   }
-}
-
-// How far above its quiet level a reading may be. `places` has each channel's index, or NaN if it's
-// protected. `noise` is empty if there was too little to estimate each channel's from.
-data Limits { error: F32, threshold: F32, places: [F32], noise: [F32], is_given: Bool }
-
-spec fn Limits.fit(self, channels: Int) -> Bool {
-  @places.size == channels and (@noise.size == 0 or @noise.size == channels)
-}
-
-// A noisy part of the band can move the line by more than a quiet part's own noise.
-inline fn Limits.sigmas(self, level: Level, strip: Size) -> Lanes {
-  proved require @fit(@places.size) and strip * width < @places.size
-
-  if @noise.is_empty() { return [level.noise; width] }
-  var sigmas = strip_of(@noise, strip)
-  least = if @is_given { 0.0 } else { level.doubt }
-  for k in 0..width { sigmas[k] = greater(sigmas[k], least) }
-  sigmas
-}
-
-inline fn Limits.lanes_above(self, level: Level, row: [F32], strip: Size) -> u32 {
-  proved require @fit(row.size) and strip * width < row.size
-
-  (readings, places) = (strip_of(row, strip), strip_of(@places, strip))
-  sigmas = @sigmas(level, strip)
-  masks.bitmask_x32(k => {
-    quiet = level.at(places[k])
-    (quiet > 0.0) & (readings[k] - quiet > @error * quiet + @threshold * sigmas[k])
-  })
 }
 
 inline fn divide(grid: Grid, time: Size, gains: [F32], edit row: [F32]) {

@@ -6,10 +6,11 @@
 // that's within that fits wholly inside a corridor, and so is well under the limit of its line.
 
 import masks { Lane16 }
-import ../common/lanes { Half, Lanes, combined, greater, lesser, missing, strip_of, total, zeros }
+import ../common/lanes { Half, Lanes, combined, greater, lesser, missing, total, zeros }
 import ../common/strips { Range, width }
 import ../survey/noise
 import ./level { Level }
+import ./open_band { OpenRow }
 
 // The band is cut into up to this many groups of whole strips, with a lane for each.
 const most_groups = 16
@@ -35,24 +36,20 @@ data Groups {
   sigmas: Half = [missing; 16],
 }
 
-// Returns the line to judge a time by. `places` has each channel's index, or NaN if it's protected,
-// and `sigmas_in` gives a strip's noise.
+// Returns the line to judge a time by. `sigmas_in` gives a strip's noise.
 pub inline fn checked(
   level: Level,
-  row: [F32],
-  places: [F32],
+  row: OpenRow,
   error: F32,
   sigmas_in: fn(Size) -> Lanes,
 ) -> Level {
-  proved require places.size == row.size
-
-  strips = row.size.ceil_div(width)
+  strips = row.strips()
   size = strips.ceil_div(most_groups)
   var groups = Groups { channels: F32(size * width) }
   for group in 0..most_groups {
     if group * size >= strips { break }
     own = Range { start: group * size, end: min((group + 1) * size, strips) }
-    groups.measure(group, own, level, row, places, error, sigmas_in)
+    groups.measure(group, own, level, row, error, sigmas_in)
   }
 
   strays = groups.strays(level, error)
@@ -99,24 +96,21 @@ inline fn Groups.measure(
   group: Size,
   own: Range,
   level: Level,
-  row: [F32],
-  places: [F32],
+  row: OpenRow,
   error: F32,
   sigmas_in: fn(Size) -> Lanes,
 ) {
-  proved require group < most_groups
-    and places.size == row.size
-    and own.end <= row.size.ceil_div(width)
+  proved require group < most_groups and own.end <= row.strips()
 
   var lowest = [F32.infinity(); 16], usable = zeros
-  each_cell(own, level, row, places, error, sigmas_in, (k, cell) => {
+  each_cell(own, level, row, error, sigmas_in, (k, cell) => {
     lowest[k] = lesser(if cell.is_in_reach() { cell.excess } else { F32.infinity() }, lowest[k])
     usable[k] += if cell.excess.is_finite() { 1.0 } else { 0.0 }
   })
 
   least = combined(lowest, (a, b) => lesser(a, b))
   var counts = zeros, sums = zeros, excesses = zeros, sigmas = zeros
-  each_cell(own, level, row, places, error, sigmas_in, (k, cell) => {
+  each_cell(own, level, row, error, sigmas_in, (k, cell) => {
     is_floor =
       cell.is_in_reach() & (cell.excess - least <= cell.error + sigmas_in_floor * cell.sigma)
     counts[k] += if is_floor { 1.0 } else { 0.0 }
@@ -143,23 +137,22 @@ inline fn Cell.is_in_reach(self) -> Bool {
 inline fn each_cell(
   own: Range,
   level: Level,
-  row: [F32],
-  places: [F32],
+  row: OpenRow,
   error: F32,
   sigmas_in: fn(Size) -> Lanes,
   visit: fn(Lane16, Cell),
 ) {
-  proved require places.size == row.size and own.end <= row.size.ceil_div(width)
+  proved require own.end <= row.strips()
 
   for strip in own.start..own.end {
-    (readings, channels) = (strip_of(row, strip), strip_of(places, strip))
+    (readings, places) = (row.strip(strip), row.places[strip])
     sigmas = sigmas_in(strip)
     for side in 0..2 {
       for k in 0..16 {
         at = 16 * side + k
-        quiet = level.at(channels[at])
+        quiet = level.at(places[at])
         visit(k, Cell {
-          place: channels[at],
+          place: places[at],
           excess: readings[at] - quiet,
           error: error * quiet,
           sigma: sigmas[at],

@@ -1,11 +1,14 @@
 import random
 import ../common/lanes { strip_of }
-import ../helpers { are_same }
+import ../helpers { are_same, words_of }
 import ../plain/plain { Line }
+import ../survey/rounding { Rounded }
+import ./open_band { OpenBand }
 
 fn checked_with(level: Level, row: [F32], sigmas: [F32]) -> Level {
-  places = List.filled_by(row.size, at => F32(at))
-  checked(level, row, places, 0.01, strip => strip_of(sigmas, strip))
+  (protected, rounded) = (words_of(row.map(_ => false)), List<Rounded>())
+  band = OpenBand(row.size, protected, rounded)
+  checked(level, band.row(0, row), 0.01, strip => strip_of(sigmas, strip))
 }
 
 const ones = List.filled(1024, F32(1))

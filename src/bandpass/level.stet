@@ -3,9 +3,10 @@
 // Medians give a rough line, which a third of the channels can't pull away, however bright they are
 // and wherever they lie. Least squares then refine it, from the channels that are close to it.
 
-import ../common/lanes { greater, lesser, missing, not_finite, strip_of, total, zeros }
+import ../common/lanes { greater, lesser, missing, not_finite, total, zeros }
 import ../common/strips { width }
 import ../survey/noise
+import ./open_band { OpenRow }
 import ./ranks
 
 // A time with fewer usable, unprotected channels than this has no quiet level.
@@ -57,20 +58,12 @@ pub fn Points.new(channels: Size) -> Points {
   Points { channels: blank, values: blank, scratch: blank }
 }
 
-// `row` has a time's relative readings, and NaN where one is unusable. `places` has each channel's
-// index. Clean readings may depart from the line by `error` of it.
-pub simd fn Points.fit(
-  edit self,
-  row: [F32],
-  places: [F32],
-  protected: [u32],
-  error: F32,
-) -> Level? {
-  proved require @has_room(row.size) and protected.size == row.size.ceil_div(width)
-  proved require places.size == row.size
-  claim @has_room(row.size)
+// Clean readings may depart from the line by `error` of it.
+pub simd fn Points.fit(edit self, row: OpenRow, error: F32) -> Level? {
+  proved require @has_room(row.readings.size)
+  claim @has_room(row.readings.size)
 
-  @gather(row, places, protected)
+  @gather(row)
   if @count < least_channels { return none }
   var level = @rough_line()
   var reach = @first_reach(level)
@@ -78,26 +71,25 @@ pub simd fn Points.fit(
   level
 }
 
-inline fn Points.gather(edit self, row: [F32], places: [F32], protected: [u32]) {
-  proved require @has_room(row.size) and protected.size == row.size.ceil_div(width)
-  proved require places.size == row.size
-  claim @has_room(row.size)
+inline fn Points.gather(edit self, row: OpenRow) {
+  proved require @has_room(row.readings.size)
+  claim @has_room(row.readings.size)
 
   edit channels = @channels[..]
   edit values = @values[..]
   var count: Size = 0
-  for strip, word in protected {
-    (readings, own) = (strip_of(row, strip), strip_of(places, strip))
-    left_out = not_finite(readings) | word
+  for strip in 0..row.strips() {
+    (readings, places) = (row.dithered(strip), row.places[strip])
+    left_out = not_finite(readings)
     edit next_channels = channels[count..count + width]
     edit next_values = values[count..count + width]
     if left_out == 0 {
-      next_channels.copy_from(own)
+      next_channels.copy_from(places)
       next_values.copy_from(readings)
       count += width
     } else {
       count += strips.each_lane(~left_out, (k, before) => {
-        next_channels[before] = own[k]
+        next_channels[before] = places[k]
         next_values[before] = readings[k]
       })
     }

@@ -1,14 +1,20 @@
 import random
 import ../helpers { are_same, words_of }
 import ../plain/plain
+import ../survey/rounding { Rounded }
+import ./open_band { OpenBand }
 
 fn fitted(row: [F32], protected: [Bool], error: F32) -> Level? {
   var points = Points.new(row.size)
-  places = List.filled_by(row.size, at => F32(at))
 
   // Whatever another time has left behind mustn't matter.
-  _ = points.fit(row.map(_ => F32(1000)), places, words_of(row.map(_ => false)), error)
-  points.fit(row, places, words_of(protected), error)
+  _ = fit_with(edit points, row.map(_ => F32(1000)), row.map(_ => false), error)
+  fit_with(edit points, row, protected, error)
+}
+
+fn fit_with(edit points: Points, row: [F32], protected: [Bool], error: F32) -> Level? {
+  (words, rounded) = (words_of(protected), List<Rounded>())
+  points.fit(OpenBand(row.size, words, rounded).row(0, row), error)
 }
 
 type Channels = Int where 1 <= it <= 700

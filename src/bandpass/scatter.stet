@@ -9,13 +9,14 @@
 import parallel
 import ../common/choose
 import ../common/grid { Grid }
-import ../common/lanes { Lanes, missing, not_finite, strip_of }
+import ../common/lanes { Lanes, missing, not_finite }
 import ../common/median
 import ../common/sliding
 import ../common/spectrum { Band }
 import ../common/strips { Range, has_lane, most_items, width }
 import ../survey/background
 import ./level { Level, least_channels, noise_lag }
+import ./open_band { OpenBand }
 
 // With 63 channels pooled, this many times give the noise to within about 5%.
 const most_sampled = 32
@@ -34,16 +35,15 @@ const section_strips = 16
 data Sampled { time: Size, level: Level }
 
 // Returns each channel's standard deviation, or none if too few channels have quiet pairs. `grid`
-// has the relative readings, and `levels` has an item for each time. `places` has each channel's
-// index, or NaN if it's protected.
+// has the relative readings, and `levels` has an item for each time.
 pub fn of(
   grid: Grid,
   levels: [Level?],
-  places: [F32],
+  band: OpenBand,
   error: F32,
   block_times: Size,
 ) -> List<F32>? {
-  proved require levels.size == grid.times and places.size == grid.channels and block_times > 0
+  proved require levels.size == grid.times and band.channels == grid.channels and block_times > 0
   claim if result is some(sigmas) { sigmas.size == grid.channels }
 
   sampled = sample(levels, background.shortest_block(grid.times, block_times))
@@ -52,7 +52,7 @@ pub fn of(
     measure(
       grid,
       sampled,
-      places,
+      band,
       error,
       at * section_strips,
       edit steps.chunk_up_to(at, section_strips),
@@ -85,23 +85,25 @@ fn sample(levels: [Level?], block: Size) -> List<Sampled> {
 simd fn measure(
   grid: Grid,
   sampled: [Sampled],
-  places: [F32],
+  band: OpenBand,
   error: F32,
   first: Size,
   edit steps: [Lanes],
 ) {
-  proved require places.size == grid.channels and first + steps.size <= grid.strips()
+  proved require band.channels == grid.channels and first + steps.size <= grid.strips()
   proved require every one in sampled { one.time < grid.times }
 
   var rows = median.scratch(sampled.size)
+  var latest = sampled.map(one => readings_at(grid, band, one.time, first))
   for at, edit medians in steps {
     strip = first + at
-    if strip * width + noise_lag >= grid.channels { break }
-    (own_places, next_places) = (strip_of(places, strip), strip_of(places[noise_lag..], strip))
+    own_places = band.places[strip]
+    next_places = lagged(own_places, band.places.get(strip + 1) else [missing; width])
     var usable = [F32(0); width], quiet = [F32(0); width]
     for step, one in sampled {
-      row = grid.power.chunk(one.time, grid.channels)
-      (own, next) = (strip_of(row, strip), strip_of(row[noise_lag..], strip))
+      (own, after) = (latest[step], readings_at(grid, band, one.time, strip + 1))
+      next = lagged(own, after)
+      latest[step] = after
       var found = [missing; width]
       for k in 0..width {
         level = one.level.at(own_places[k])
@@ -125,6 +127,25 @@ simd fn measure(
       medians[k] = if is_clean(quiet[k], usable[k]) { own[k] } else { missing }
     }
   }
+}
+
+// Returns a strip's readings at one time, which are all missing if it's past the last.
+inline fn readings_at(grid: Grid, band: OpenBand, time: Size, strip: Size) -> Lanes {
+  proved require time < grid.times and band.channels == grid.channels
+
+  row = band.row(time, grid.power.chunk(time, grid.channels))
+  if strip < row.strips() { row.dithered(strip) } else { [missing; width] }
+}
+
+// Returns the values that are `noise_lag` channels further on than a strip's own.
+inline fn lagged(own: Lanes, after: Lanes) -> Lanes {
+  var lanes = [missing; width]
+  for k in 0..width {
+    from = (k + noise_lag) % width
+    lanes[k] = if k + noise_lag < width { own[from] } else { after[from] }
+  }
+
+  lanes
 }
 
 // Half or more of clean pairs are quiet. Far fewer are just the low points of a satellite.

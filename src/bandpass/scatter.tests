@@ -1,6 +1,7 @@
 import random
-import ../helpers { are_same }
+import ../helpers { are_same, words_of }
 import ../plain/plain { Line }
+import ../survey/rounding { Rounded }
 
 type Times = Int where 1 <= it <= 45
 type Channels = Int where 1 <= it <= 200
@@ -20,9 +21,9 @@ test "it estimates what the plain version does" (times: Times, channels: Channel
     Level { center: 50.0, height: F32(100.0 + rng.normal()), slope: F32(0.01 * rng.normal()) }
   })
 
-  places = List.filled_by(channels, at => if rng.chance(0.05) { missing } else { F32(at) })
+  protected = List.filled_by(channels, _ => rng.chance(0.05))
   rows = List.filled_by(times, time => List.filled_by(channels, at => {
-    if places[at].is_nan() { missing } else { power[time * channels + at] }
+    if protected[at] { missing } else { power[time * channels + at] }
   }))
 
   lines = levels.map(found => found.map(level => {
@@ -30,6 +31,8 @@ test "it estimates what the plain version does" (times: Times, channels: Channel
   }))
 
   (known_bad, block_times) = (List<Bool>(), 1 + rng.below(8))
-  fast = of(Grid { power, known_bad, times, channels }, levels, places, 0.01, block_times)
+  (words, rounded) = (words_of(protected), List<Rounded>())
+  band = OpenBand(channels, words, rounded)
+  fast = of(Grid { power, known_bad, times, channels }, levels, band, 0.01, block_times)
   expect are_same(fast else [], plain.noise_across(rows, lines, 0.01, block_times) else [])
 }

@@ -3,7 +3,7 @@
 
 import masks
 import ./folding { Folded }
-import ./lanes { Half, Lanes, finite_or, greater, lesser, load, missing }
+import ./lanes { Half, Lanes, finite_or, greater, lesser, load, missing, strip_of }
 import ./median
 import ./rises
 import ./sliding { Inputs, Middles, Outputs }
@@ -28,8 +28,7 @@ pub fn Band.part(self, part: Range) -> Band {
 pub fn in_strips(values: [F32]) -> List<Lanes> {
   claim result.size == values.size.ceil_div(width)
 
-  padded = pad(values, values.size, 0, missing)
-  List.filled_by(padded.size / width, strip => load(padded, strip * width))
+  List.filled_by(values.size.ceil_div(width), strip => strip_of(values, strip))
 }
 
 pub inline fn in_a_row(values: [Lanes]) -> List<F32> {
