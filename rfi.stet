@@ -6,13 +6,12 @@ pub module
 must not panic
 
 import ./src/bandpass/bandpass { Relative }
-import ./src/bandpass/renaming
 import ./src/common/grid { Grid }
 import ./src/common/spectrum { Band }
-import ./src/common/strips { depth, width }
+import ./src/common/strips { width }
 import ./src/report/losses
 import ./src/report/report
-import ./src/search/search { Found }
+import ./src/search/search
 import ./src/search/tile
 import ./src/settings as options
 import ./src/survey/rounding
@@ -129,7 +128,7 @@ pub fn flag(
   }
 
   found = if relative is some(copied) {
-    search_relative(copied, grid, band, settings)
+    copied.search(grid, band)
   } else {
     rounded = rounding.of(grid, band, none, settings.block_times)
     search.run(grid, band, Survey.of(Grid { ..grid, rounded }, band, settings), settings)
@@ -137,22 +136,8 @@ pub fn flag(
 
   var flags =
     report.assemble(found, protected_words, incoming, grid.times, channels, settings.busy_share)
-  if relative is some(copied) { renaming.run(edit flags.reasons, grid, copied) }
+  if relative is some(copied) { copied.name_reasons(edit flags.reasons, grid) }
   flags
-}
-
-// Runs the usual tests on the relative readings, in place of the grid's own.
-fn search_relative(relative: Relative, own: Grid, band: Band, given: Settings) -> List<Found> {
-  proved require relative.fits(own) and band.is_valid() and band.channels == own.channels
-  claim every part in result { part.has_layers(own.times.ceil_div(depth)) }
-  claim search.covers(result, own.channels)
-  claim every part in result { part.spares(band.protected) }
-
-  grid = Grid { ..own, power: relative.power, known_bad: no_flags, rounded: relative.rounded }
-  settings = Settings { ..given, noise: relative.noise, bandpass: none }
-  var surveyed = Survey.of(grid, band, settings)
-  surveyed.readmit(relative.above)
-  search.run(grid, band, surveyed, settings)
 }
 
 const no_flags: List<Bool> = []

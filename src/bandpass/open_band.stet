@@ -22,6 +22,8 @@ pub fn OpenBand.new(channels: Size, protected: [u32], rounded: [Rounded]) -> Ope
   OpenBand { channels, places, protected, rounded }
 }
 
+pub fn OpenBand.strips(self) -> Size { @channels.ceil_div(width) }
+
 // One time's relative readings.
 pub type OpenRow {
   pub readonly readings: [F32],

@@ -8,7 +8,7 @@
 import parallel
 import ../common/grid { Grid }
 import ../common/spectrum { Band }
-import ../common/strips { Range, Words, depth, most_items, parts_have_items, width }
+import ../common/strips { Range, Words, depth, most_items, width }
 import ../settings { Settings }
 import ../sieve/sieve { Sieve }
 import ../survey/survey { Survey }
@@ -80,14 +80,20 @@ spec fn belong_together(grid: Grid, band: Band, surveyed: Survey, settings: Sett
     and surveyed.strips == grid.strips()
 }
 
+const no_cells: List<u32> = []
+
+// `known_blips` is empty, or has a word for each strip of each time. An earlier test has caught
+// those cells and made their readings missing, and they're marked as blips.
 pub fn run(
   grid: Grid,
   band: Band,
   surveyed: Survey,
   settings: Settings,
   sizes: Sizes = Sizes {},
+  known_blips: [u32] = no_cells,
 ) -> List<Found> {
   proved require belong_together(grid, band, surveyed, settings)
+  proved require known_blips.is_empty() or known_blips.size == grid.times * grid.strips()
   claim every part in result { part.has_layers(grid.times.ceil_div(depth)) }
   claim covers(result, grid.channels)
   claim every part in result { part.spares(band.protected) }
@@ -108,7 +114,8 @@ pub fn run(
 
     own = Range { start: bounds[at], end: bounds[at + 1] }
     seen = own.widened(margin, grid.strips())
-    found[at] = search_tile(grid, band, surveyed, settings, windows, own, seen, sizes.stretch)
+    found[at] =
+      search_tile(grid, band, surveyed, settings, known_blips, windows, own, seen, sizes.stretch)
   })
 
   found
@@ -145,12 +152,14 @@ fn search_tile(
   band: Band,
   surveyed: Survey,
   settings: Settings,
+  known_blips: [u32],
   windows: [Window],
   own: Range,
   seen: Range,
   least_stretch: Count,
 ) -> Found {
   proved require belong_together(grid, band, surveyed, settings) and is_ladder(windows)
+  proved require known_blips.is_empty() or known_blips.size == grid.times * grid.strips()
   proved require seen.start <= own.start < own.end <= seen.end <= grid.strips()
   proved require margins.is_wide_enough(seen, own, windows, settings.join_channels, grid.channels)
   claim result.own == own and result.has_layers(grid.times.ceil_div(depth))
@@ -182,6 +191,9 @@ fn search_tile(
       invariant sifted.fits(tile) and sifted.layers_seen == layer
 
       scorer.run(grid, surveyed, layer, edit tile, edit sifted)
+      if not known_blips.is_empty() {
+        mark_blips(edit tile, layer, known_blips, grid.strips(), seen)
+      }
     }
 
     finished = runners.run(edit tile, ready, edit sifted)
@@ -191,6 +203,27 @@ fn search_tile(
   }
 
   finish(tile, own, seen, settings.join_times)
+}
+
+// Marks some of a layer's cells as blips. `cells` has `stride` words for each time, of which the
+// tile has the `seen` ones.
+simd fn mark_blips(edit tile: Tile, layer: Size, cells: [u32], stride: Size, seen: Range) {
+  proved require tile.is_valid() and layer < tile.scored and tile.strips == seen.size()
+  proved require cells.size == tile.times * stride and seen.end <= stride
+  proved require spare_protected(tile.marks, tile.protected)
+  claim tile.is_valid()
+  claim spare_protected(tile.marks, tile.protected)
+
+  count = min(depth, tile.times - layer * depth)
+  edit marks = tile.marks.chunk(layer, tile.stride())[..tile.strips]
+  for strip, edit patch in marks {
+    var words: Words = [0; depth]
+    for step in 0..count {
+      words[step] = cells.chunk(layer * depth + step, stride)[seen.start + strip]
+    }
+
+    patch.set_blips(words)
+  }
 }
 
 // Joins the tile's own strips along time.

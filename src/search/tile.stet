@@ -42,6 +42,17 @@ pub spec fn Marks.spare(self, lanes: u32) -> Bool {
   every step in 0..depth { (@by_frequency[step] & ~@by_time[step] & lanes) == 0 }
 }
 
+// Marks some cells as blips, whatever they were.
+pub inline fn Marks.set_blips(edit self, cells: Words) {
+  claim every lanes: u32 {
+    if (old self).spare(lanes) { @spare(lanes) }
+  }
+
+  @by_time = either(@by_time, cells)
+  @by_frequency = either(@by_frequency, cells)
+  @other = without(@other, cells)
+}
+
 // Marks the covered cells that are still open, and returns them.
 pub inline fn Marks.add_time_runs(edit self, covered: Words) -> Words {
   claim every lanes: u32 {

@@ -247,31 +247,6 @@ pub inline fn Survey.piece(self, block: Size, strip: Size) -> Piece {
   background.piece(@blocks, levels, block, strip % @stripe_size, @drift.in_strip(strip))
 }
 
-// Stops counting some cells as unusable, though they've had no say in the background or the noise.
-// `cells` has a word for each strip of each time.
-pub fn Survey.readmit(edit self, cells: [u32]) {
-  proved require @is_valid() and cells.size == @times * @strips
-  claim @is_valid() and @stripes.size == old @stripes.size
-  claim every at, stripe in @stripes { identical(stripe.distances, (old @stripes)[at].distances) }
-
-  for at in 0..@stripes.size {
-    own = Range { start: at * @stripe_size, end: min((at + 1) * @stripe_size, @strips) }
-    remove_cells(edit @stripes[at].unusable, cells, @times, @strips, own)
-  }
-}
-
-fn remove_cells(edit layers: [Words], cells: [u32], times: Size, strips: Size, own: Range) {
-  proved require cells.size == times * strips and own.end <= strips
-  proved require layers.size == times.ceil_div(depth) * own.size()
-
-  for time in 0..times {
-    row = cells.chunk(time, strips)[own.start..own.end]
-    for strip, edit words in layers.chunk(time / depth, own.size()) {
-      words[time % depth] &= ~row[strip]
-    }
-  }
-}
-
 // Lists the cells of some patches that are known to be bad or aren't finite.
 pub fn Survey.copy_unusable(self, layer: Size, wanted: Range, edit words: List<Words>) {
   proved require @is_valid() and layer * depth < @times and wanted.start < wanted.end <= @strips
