@@ -20,7 +20,7 @@ pub type Limits { error: F32, threshold: F32, noise: Noise }
 
 pub spec fn Limits.has_strips(self, count: Int) -> Bool {
   match @noise {
-    :given(sigmas) | :estimated(sigmas) => sigmas.size == count
+    :given(sigmas) | :estimated(sigmas) => sigmas.size >= count
     :by_time => true
   }
 }
@@ -60,6 +60,8 @@ pub inline fn Limits.find_above(self, row: OpenRow, fitted: Level, edit above: [
 }
 
 inline fn Limits.sigmas(self, level: Level, strip: Size) -> Lanes {
+  proved require @has_strips(strip + 1)
+
   match @noise {
     :given(sigmas) => sigmas[strip]
     :by_time => [level.noise; width]

@@ -4,6 +4,10 @@ import ./strips { Range }
 
 // Returns up to `most` of the items, evenly spread and in order, starting with the first.
 pub inline fn evenly<T: Plain>(items: [T], most: Size) -> List<T> {
+  claim every item in result {
+    any other in items { identical(item, other) }
+  }
+
   (all, count) = (Range { start: 0, end: items.size }, min(items.size, most))
   List.filled_by(count, at => items[all.boundary(at, count)])
 }

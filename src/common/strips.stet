@@ -62,7 +62,7 @@ pub inline fn each_lane(word: u32, visit: fn(Lane, Lane)) -> Size {
 // Calls `visit` with how many of a band's channels are in one strip. A whole strip is done apart,
 // so that its count is a constant, and it gets vector code.
 pub inline fn with_size<R>(strip: Size, channels: Size, visit: fn(Size) -> R) -> R {
-  proved require strip * width < channels
+  require strip * width < channels
 
   if (strip + 1) * width <= channels { visit(width) } else { visit(channels - strip * width) }
 }
