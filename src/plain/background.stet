@@ -2,6 +2,9 @@
 
 part of plain
 
+// One spike moves the median of this many cells by only about a third of their noise.
+const cells_for_a_median = 5
+
 // Returns each cell's background: its block's smooth level, carried along the slope to the next.
 pub fn background(cells: Table, protected: [Bool], block_times: Int, reach: Int) -> Table {
   blocks = blocks_of(cells.size, block_times)
@@ -70,7 +73,7 @@ fn sampled_times(cells: Table, channel: Int, block: [Int]) -> List<Int> {
 }
 
 // A block with fewer usable cells than this is thin.
-fn enough_for(block: [Int]) -> Int { min(5, block.size / 2) }
+fn enough_for(block: [Int]) -> Int { min(cells_for_a_median, block.size / 2) }
 
 // Returns some times, and then the usable ones within reach on each side of them, nearest first.
 fn with_nearby(cells: Table, channel: Int, times: [Int], reach: Int) -> List<Int> {
@@ -82,17 +85,34 @@ fn with_nearby(cells: Table, channel: Int, times: [Int], reach: Int) -> List<Int
   times + usable_times(cells, channel, nearby)
 }
 
+// In a block with fewer cells than this, none is called bright.
+const least_cells_for_bright = 5
+
+// A spread is the mean depth of a block's lower half under its median, leaving out any dropout
+// that's deeper than this many.
+const spreads_in_dropout: F32 = 4.0
+
+// Returns how many spreads over the median a bright cell is. That's 4 in a long block. The spread
+// of a few cells may be small by chance, so it rises to 5 for 32 cells, and stops at 10 for 12.
+fn spreads_to_be_bright(count: F32) -> F32 {
+  if count <= 12.0 { 10.0 } else { 4.0 + 1000.0 / (count * count) }
+}
+
+// Noise alone puts a few cells just over that limit, and more in a longer block. So the bright
+// cells' heights have to add up to this many limits: 2.5, and one more for each 64 cells.
+fn limits_in_all(count: F32) -> F32 { 2.5 + count / 64.0 }
+
 // Returns those of some usable times at which a channel isn't far above its median.
 fn without_bright(cells: Table, channel: Int, times: [Int]) -> List<Int> {
-  if times.size < 5 { return times }
+  if times.size < least_cells_for_bright { return times }
   (middle, count) = (median(times.map(time => cells[time][channel])), F32(times.size))
   depths =
     times.map(time => middle - cells[time][channel]).filter(depth => 0.0 < depth < F32.infinity())
   rough = depths.sum() / (0.5 * count)
-  spread = depths.filter(depth => depth <= 4.0 * rough).sum() / (0.5 * count)
-  limit = spread * if count <= 12.0 { 10.0 } else { 4.0 + 1000.0 / (count * count) }
+  spread = depths.filter(depth => depth <= spreads_in_dropout * rough).sum() / (0.5 * count)
+  limit = spread * spreads_to_be_bright(count)
   in_all = times.map(time => cells[time][channel] - middle).filter(height => height > limit).sum()
-  if not (in_all > (2.5 + count / 64.0) * limit) { return times }
+  if not (in_all > limits_in_all(count) * limit) { return times }
   times.filter(time => not (cells[time][channel] - middle > limit))
 }
 
@@ -131,6 +151,10 @@ pub fn smooth(levels: [F32], protected: [Bool], reach: Int) -> List<F32> {
   })
 }
 
+// Returns how far apart a pair should be: an odd distance of about a sixth of the reach, and at least
+// 5. A closer pair shows mostly noise, and a wider one more often straddles a streak's edge.
+fn far_enough(reach: Int) -> Int { max((reach / 6) | 1, 5) }
+
 // Returns the rise from a channel to the next, as shown by a pair of channels around those two.
 // That's the closest pair that's far enough apart, or failing that, the closest of all.
 fn rise_after(levels: [F32], channel: Int, reach: Int) -> F32 {
@@ -141,7 +165,7 @@ fn rise_after(levels: [F32], channel: Int, reach: Int) -> F32 {
     high = levels.get(channel + 1 + distance / 2) else break
     if not (high - low).is_finite() { continue }
     rise = (low + (high - low) / F32(distance)) - low
-    if distance >= max((widest / 6) | 1, 5) { return rise }
+    if distance >= far_enough(widest) { return rise }
     if closest is none { closest = rise }
   }
 

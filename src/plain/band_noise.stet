@@ -2,19 +2,38 @@
 
 part of plain
 
+// The noise is measured at up to this many times, and pooled over this many channels on each side.
+const most_noise_times = 32
+const noise_reach = 31
+
+// A pair whose excesses add up to this many levels under the line has a mean of a quarter of the
+// level, and is a dropout.
+const levels_in_dropout: F32 = 1.5
+
+// Half or more of clean pairs are quiet. Under one in this many are just a satellite's low points.
+const pairs_per_quiet = 4
+
+// A group with fewer quiet pairs than this, at all those times together, isn't measured.
+const least_pairs = 8
+
+// Gaussian noise has a standard deviation of this many times the median distance between two
+// values.
+const sigma_per_median_step: F32 = 1.0484
+
 // Returns the clean noise of each channel, if enough of them show it.
 pub fn noise_across(rows: Table, levels: [Line?], error: F32, block_times: Int) -> List<F32>? {
   sampled = sampled_levels(levels, block_times)
   pairs = List.filled_by(rows[0].size, channel => quiet_steps(rows, sampled, channel, error))
-  steps = pairs.chunks(32).list().flat_map(group => {
+  steps = pairs.chunks(group_size).list().flat_map(group => {
     all = group.flatten()
-    is_group_clean = is_clean(all) and all.count(step => step.is_finite()) >= 8
+    is_group_clean = is_clean(all) and all.count(step => step.is_finite()) >= least_pairs
     group.map(own => if is_clean(own) and is_group_clean { median(own) } else { F32.nan() })
   })
 
   measured = List.filled_by(steps.size, at => at).filter(at => steps[at].is_finite())
-  if measured.size < 32 { return none }
-  sigmas = measured.map(channel => 1.0484 * median(around(steps, channel, 31)))
+  if measured.size < least_channels { return none }
+  sigmas =
+    measured.map(channel => sigma_per_median_step * median(around(steps, channel, noise_reach)))
   List.filled_by(steps.size, channel => {
     next = measured.partition_point(other => other < channel)
     if next == measured.size { return sigmas[next - 1] }
@@ -36,7 +55,7 @@ fn sampled_levels(levels: [Line?], block_times: Int) -> List<(Int, Line)> {
   })
 
   chosen = if together.is_empty() { fitted } else { together }
-  count = min(chosen.size, 32)
+  count = min(chosen.size, most_noise_times)
   List.filled_by(count, at => chosen[at * chosen.size / count])
 }
 
@@ -45,11 +64,13 @@ fn sampled_levels(levels: [Line?], block_times: Int) -> List<(Int, Line)> {
 fn quiet_steps(rows: Table, sampled: [(Int, Line)], channel: Int, error: F32) -> List<F32> {
   sampled.filter_map(((time, line)) => {
     own = rows[time][channel] - line.at(channel)
-    next = (try rows[time].get(channel + 2)) - line.at(channel + 2)
+    next = (try rows[time].get(channel + noise_lag)) - line.at(channel + noise_lag)
     if not (own + next).is_finite() { return none }
-    is_quiet = -1.5 * line.at(channel) < own + next <= error * line.at(channel)
+    is_quiet = -levels_in_dropout * line.at(channel) < own + next <= error * line.at(channel)
     if is_quiet { (next - own).abs() } else { F32.nan() }
   })
 }
 
-fn is_clean(steps: [F32]) -> Bool { 4 * steps.count(step => step.is_finite()) >= steps.size }
+fn is_clean(steps: [F32]) -> Bool {
+  pairs_per_quiet * steps.count(step => step.is_finite()) >= steps.size
+}

@@ -2,20 +2,51 @@
 
 part of plain
 
+// Any fewer can't tell a drift from a burst.
+const least_drift_times = 10
+const least_drift_channels = 32
+
+// A drift is judged in sections of up to this many groups, and smoothed over at least this many
+// channels on each side.
+const most_groups = 16
+const least_drift_reach = 31
+
+// A series' medians are taken at up to this many of its usable times.
+const most_drift_times = 64
+
+// A spread is the median distance of some levels from their median. An even drift takes none of
+// them further than 2 spreads, and one that's further than this is a burst or a dropout.
+const most_spreads: F32 = 3.5
+
+// A cell that's this many spreads from its channel's middle is a blip. That's near 5 times its
+// noise.
+const spreads_in_blip: F32 = 24.0
+
+// A spread may be small by chance. So if there are this many, each is at least a share of their
+// median, which is lower for the whole section since that has less noise.
+const least_spreads_to_compare = 4
+const least_group_share: F32 = 1.5
+const least_section_share: F32 = 0.5
+
+// In a level scan, the square of a majority of slopes is on average its count of votes. A drift is
+// clear if the groups' squares add up to this many times that, or the section's is this many.
+const clear_in_groups = 2
+const clear_in_section = 6
+
 // Returns each channel's rise from one time to the next, which is 0 unless the grid is one block.
 pub fn drifts(cells: Table, protected: [Bool], block_times: Int, reach: Int) -> List<F32> {
   channels = protected.size
   level = List.filled(channels, F32(0))
-  if cells.size > block_times or channels < 32 { return level }
+  if cells.size > block_times or channels < least_drift_channels { return level }
   open = cells.map(row => without(row, protected))
   excesses = List.filled_by(channels, channel => excesses_of(open, channel))
 
-  // Groups of 32 channels are cut into sections, as times are into blocks.
-  slopes = blocks_of(channels.ceil_div(32), 16).flat_map(groups => {
-    section_slopes(excesses[32 * groups[0]..].first_items(32 * groups.size))
+  // Groups of channels are cut into sections, as times are into blocks.
+  slopes = blocks_of(channels.ceil_div(group_size), most_groups).flat_map(groups => {
+    section_slopes(excesses[group_size * groups[0]..].first_items(group_size * groups.size))
   })
 
-  or_else(running_median(slopes, protected, max(reach, 31)), level)
+  or_else(running_median(slopes, protected, max(reach, least_drift_reach)), level)
 }
 
 // Returns how far each of a channel's readings is above a point between its two middle ones.
@@ -30,12 +61,12 @@ fn excesses_of(cells: Table, channel: Int) -> List<F32> {
 // Returns the slope of each channel of a section, given a list of excesses for each.
 fn section_slopes(channels: [List<F32>]) -> List<F32> {
   times = List.filled_by(channels[0].size, time => time)
-  groups = channels.chunks(32).list()
+  groups = channels.chunks(group_size).list()
   var series = groups.map(group => times.map(time => median(group.map(own => own[time]))))
   overall = times.map(time => median(series.map(levels => levels[time])))
   series.push(overall)
   usable = times.filter(time => overall[time].is_finite())
-  count = min(usable.size, 64)
+  count = min(usable.size, most_drift_times)
   sampled = List.filled_by(count, at => usable[at * usable.size / count])
   spreads = spreads_of(series, sampled)
   flat = without_outliers(series, sampled).map(levels => flattened(levels, sampled))
@@ -45,7 +76,7 @@ fn section_slopes(channels: [List<F32>]) -> List<F32> {
     own = times.filter(time => kept[at][time].is_finite())
     both = own.filter(time => kept[groups.size][time].is_finite())
     chosen = if 2 * both.size >= own.size { both } else { own }
-    found = group.map(excesses => slope_of(excesses, chosen, 24.0 * spreads[at]))
+    found = group.map(excesses => slope_of(excesses, chosen, spreads_in_blip * spreads[at]))
     (rising, falling) = (found.count(slope => slope > 0.0), found.count(slope => slope < 0.0))
     agreement += (rising - falling).pow(2)
     majority += rising - falling
@@ -53,8 +84,8 @@ fn section_slopes(channels: [List<F32>]) -> List<F32> {
     slopes.extend(found)
   }
 
-  is_clear = agreement > 2 * votes or majority.pow(2) > 6 * votes
-  if is_clear and usable.size >= 10 { return slopes }
+  is_clear = agreement > clear_in_groups * votes or majority.pow(2) > clear_in_section * votes
+  if is_clear and usable.size >= least_drift_times { return slopes }
   slopes.map(slope => if slope.is_finite() { 0.0 } else { slope })
 }
 
@@ -67,9 +98,9 @@ fn spreads_of(series: [List<F32>], sampled: [Int]) -> List<F32> {
     median_at(levels.map(level => (level - middle).abs()), sampled)
   })
 
-  if own.count(spread => spread.is_finite()) <= 3 { return own }
+  if own.count(spread => spread.is_finite()) < least_spreads_to_compare { return own }
   List.filled_by(own.size, at => {
-    least = median(own) * if at == own.size - 1 { 0.5 } else { 1.5 }
+    least = median(own) * if at == own.size - 1 { least_section_share } else { least_group_share }
     if own[at] < least { least } else { own[at] }
   })
 }
@@ -78,7 +109,10 @@ fn without_outliers(series: [List<F32>], sampled: [Int]) -> List<List<F32>> {
   spreads = spreads_of(series, sampled)
   List.filled_by(series.size, at => {
     middle = median_at(series[at], sampled)
-    without(series[at], series[at].map(level => not ((level - middle).abs() <= 3.5 * spreads[at])))
+    without(
+      series[at],
+      series[at].map(level => not ((level - middle).abs() <= most_spreads * spreads[at])),
+    )
   })
 }
 

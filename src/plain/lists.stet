@@ -2,6 +2,9 @@
 
 part of plain
 
+// Several steps pool their channels in groups of this many.
+const group_size = 32
+
 // A table has a list of channels for each time, or for each block of times.
 pub type Table = List<List<F32>>
 
@@ -30,6 +33,7 @@ pub fn median(values: [F32]) -> F32 {
   }
 }
 
+// Returns the median of the unprotected channels within reach. A protected one keeps its own value.
 pub fn running_median(values: [F32], protected: [Bool], reach: Int) -> List<F32> {
   open = without(values, protected)
   List.filled_by(values.size, channel => {
@@ -41,12 +45,15 @@ fn at_least(value: F32, least: F32) -> F32 {
   if value > least { value } else { least }
 }
 
+// A total is made from this many sums, as a vector register would make it.
+const partial_sums = 16
+
 // Adds up a term for each of some places in a list. The order decides the rounding: every 16th
 // place goes into one sum, and then the later half of the sums is added to the earlier until one is
 // left.
 fn total(places: [Int], term: fn(Int) -> F32) -> F32 {
-  var sums = List.filled(16, F32(0))
-  for at in places { sums[at % 16] += term(at) }
+  var sums = List.filled(partial_sums, F32(0))
+  for at in places { sums[at % partial_sums] += term(at) }
   for half in [8, 4, 2, 1] {
     for at in 0..half { sums[at] += sums[at + half] }
   }

@@ -2,6 +2,13 @@
 
 part of plain
 
+// Gaussian noise has a standard deviation of this many times its median distance from its center.
+const sigma_per_median: F32 = 1.4826
+
+// No reading counts as closer to its background than one part in this many, so that the rounding of
+// an F32 isn't flagged.
+const parts_in_level: F32 = 131_072.0
+
 // Returns each channel's standard deviation, from its cells' distances to the background `base`.
 pub fn noise(
   cells: Table,
@@ -18,7 +25,7 @@ pub fn noise(
       blocks.map(block => without_bright(steady, channel, usable_times(steady, channel, block)))
     by_block = kept.map(times => median(times.map(time => {
       distance = (cells[time][channel] - base[time][channel]).abs()
-      least = base[time][channel].abs() / 131_072.0
+      least = base[time][channel].abs() / parts_in_level
       if distance < least { least } else { distance }
     })))
 
@@ -31,5 +38,5 @@ pub fn noise(
 
   distances =
     or_else(running_median(trusted, protected, reach), running_median(all, protected, reach))
-  distances.map(distance => 1.4826 * distance)
+  distances.map(distance => sigma_per_median * distance)
 }

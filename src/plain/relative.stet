@@ -2,6 +2,9 @@
 
 part of plain
 
+// The exponent of the smallest normal F32.
+const least_exponent = -126
+
 // Cells are judged by their `readings`, and every estimate is made from the `dithered` ones. Both
 // have NaN where a cell is unusable. `noise` is any that was given.
 data Relative { readings: Table, dithered: Table, noise: List<F32>? }
@@ -28,7 +31,7 @@ fn gains_of(bandpass: [F32], protected: [Bool]) -> List<F32> {
   numbers = without(bandpass, bandpass.map(number => not (0.0 < number < F32.infinity())))
   exponents = without(numbers, protected)
     .filter(number => number.is_finite())
-    .map(number => max(number.frexp().1 - 1, -126))
+    .map(number => max(number.frexp().1 - 1, least_exponent))
   mean = exponents.sum().floor_div(max(exponents.size, 1))
   List.filled_by(numbers.size, channel => {
     if protected[channel] { return 1.0 }
