@@ -22,4 +22,5 @@ fn main() -> u8 {
 }
 END
 
-stet prove
+# A proof that this machine kept from an earlier version could hide one that a user wouldn't find.
+stet prove --fresh

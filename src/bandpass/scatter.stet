@@ -68,17 +68,24 @@ fn sample(levels: [Level?], block: Size) -> List<Sampled> {
   claim every one in result { one.time < levels.size }
 
   var fitted = List<Sampled>(), together = List<Sampled>()
+
+  // A program that imports the package may not find these two invariants by itself.
   for time, found in levels {
+    invariant every one in fitted { one.time < levels.size }
+
     if found is some(level) { fitted.push(Sampled { time, level }) }
   }
 
   for at, one in fitted {
+    invariant every kept in together { kept.time < levels.size }
+
     has_earlier = at > 0 and one.time - fitted[at - 1].time <= block
     has_later = at + 1 < fitted.size and fitted[at + 1].time - one.time <= block
     if has_earlier or has_later { together.push(one) }
   }
 
-  choose.evenly(if together.is_empty() { fitted } else { together }, most_sampled)
+  candidates = if together.is_empty() { fitted } else { together }
+  choose.evenly(candidates.size, most_sampled).map(at => candidates[at])
 }
 
 // Finds the median step within each channel's quiet pairs, for the strips from `first` on.

@@ -47,7 +47,7 @@ pub simd fn DriftTimes.of(levels: [F32], strips: Size, times: Size) -> DriftTime
     if level.is_finite() { usable.push(time) }
   }
 
-  sampled = choose.evenly(usable, most_sampled)
+  sampled = choose.evenly(usable.size, most_sampled).map(at => usable[at])
 
   // A burst that's no greater than the drift only stands out once most of that is gone.
   spreads = drop_outliers(edit series, sampled)
