@@ -1,6 +1,5 @@
 // Turns what the search found into a mask, reasons and losses.
 
-import arrays
 import parallel
 import ../common/strips { Range, depth, has_channel, has_lane, most_items, width }
 import ../search/search { Found }
@@ -384,21 +383,18 @@ inline fn paint_strips(
 const batch = 64
 const no_flags = List.filled(batch * width, false)
 
-// A cell's reason by its three bits in `Marks`, of which `by_time` is the lowest and `other` the
-// highest. No cell has 101 or 110.
-const marked_reasons: [Reason; 8] = [
-  :clean,
-  :time_run,
-  :frequency_run,
-  :blip,
-  :joined,
-  :joined,
-  :joined,
-  :not_finite,
+// The position of a cell's reason, by its three bits in `Marks`: `other`, `by_frequency`,
+// `by_time`.
+const positions: [u8; 8] = [
+  u8(Reason.clean),          // 000
+  u8(Reason.time_run),       // 001
+  u8(Reason.frequency_run),  // 010
+  u8(Reason.blip),           // 011
+  u8(Reason.joined),         // 100
+  u8(Reason.joined),         // 101, which no cell has
+  u8(Reason.joined),         // 110, which no cell has
+  u8(Reason.not_finite),     // 111
 ]
-
-// The same, as positions in `Reason`.
-const positions: [u8; 8] = arrays.map(marked_reasons, reason => u8(reason))
 
 // Of the first few cells, only those that are marked as a run along frequency have its position.
 spec fn are_runs_marked(codes: [u8], marks: [Marks], step: Int, count: Int) -> Bool {
